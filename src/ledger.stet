@@ -1,0 +1,140 @@
+// Reads a CSV of dates and amounts.
+import csv
+import ./amounts { DecimalMark, Unit }
+import ./stamps { Stamp }
+import ./walk { Amount }
+
+pub data Row { at: Stamp, amount: Amount }
+
+// `rows` and `blanks` are in order of time. A blank is a row that has a date and no amount.
+pub data Ledger { rows: List<Row>, blanks: List<Stamp>, unit: Unit, amount_name: Text? }
+  where rows.size > 0
+
+// The columns that the user asked for, by their names in the header.
+pub data ColumnNames { date: Text? = none, amount: Text? = none }
+
+pub type Problem =
+  | no_rows
+  | no_column(name: Text)
+  | no_amount_column
+  | bad_date(line: Int, cell: Text)
+  | bad_amount(line: Int, cell: Text)
+  | extra_cells(line: Int)
+
+pub fn Problem.message(self) -> Text {
+  match self {
+    :no_rows => "there are no rows with a date and an amount"
+    :no_column(name) => "no column is named \"{name}\""
+    :no_amount_column => "there's no column of amounts beside the dates"
+    :bad_date(line, cell) =>
+      "line {line}: \"{cell}\" isn't a date such as 2026-03-14 or 2026-03-14 09:30"
+    :bad_amount(line, cell) => "line {line}: \"{cell}\" isn't an amount"
+    :extra_cells(line) =>
+      "line {line} has more cells than the first row, so an amount may need quotes"
+  }
+}
+
+data Line { number: Int, cells: List<Text> }
+
+// A spreadsheet may leave off a row's last cells if they're empty.
+fn Line.cell(self, column: Int) -> Str {
+  if column < @cells.size { @cells[column].trim() } else { "" }
+}
+
+data Columns { date: Int, time: Int?, amount: Int }
+
+pub fn parse(text: Str, wanted: ColumnNames = ColumnNames {}) -> Ledger {
+  separator = csv.guess_separator(text)
+  var lines = read_lines(text, separator)
+  width = (lines.first() else fail Problem.no_rows).cells.size
+  header = if is_header(lines[0]) { lines.remove(0).cells } else { List<Text>() }
+  if lines.is_empty() { fail Problem.no_rows }
+  columns = find_columns(header, lines, width, wanted)
+  has_decimal_commas = separator == ';' and lines.any(line => line.cell(columns.amount).has(','))
+  mark: DecimalMark = if has_decimal_commas { :comma } else { :point }
+
+  var stamps = List<Stamp>(), values = List<F64>(), blanks = List<Stamp>()
+  for line in lines {
+    if line.cells.size > width { fail Problem.extra_cells(line.number) }
+    at = read_stamp(line, columns)
+    cell = line.cell(columns.amount)
+    if amounts.is_blank(cell) {
+      blanks.push(at)
+    } else {
+      values.push(amounts.parse(cell, mark) else fail Problem.bad_amount(line.number, cell))
+      stamps.push(at)
+    }
+  }
+
+  if values.is_empty() { fail Problem.no_rows }
+  unit = Unit.fitting(values)
+  var rows = List.filled_by(values.size, i => Row { at: stamps[i], amount: unit.count(values[i]) })
+  rows.sort_by(row => row.at)
+  amount_name: Text? = header.get(columns.amount).map(name => copy name.trim())
+  Ledger { rows, blanks: blanks.sorted(), unit, amount_name }
+}
+
+fn read_lines(text: Str, separator: csv.Separator) -> List<Line> {
+  repaired =
+    csv.repair(text, separator, csv.Leniency { trim_around_quotes: true, allow_lone_cr: true })
+  var reader = csv.reader(repaired, separator), lines = List<Line>()
+  while reader.next() {
+    if reader.row.all(cell => cell.is_blank()) { continue }
+    lines.push(Line { number: reader.line, cells: reader.row })
+  }
+
+  lines
+}
+
+// A first row whose date is mistyped still has digits at its start, so it isn't dropped as a
+// header.
+fn is_header(line: Line) -> Bool {
+  not line.cells.any(cell => is_amount(cell) or Stamp.parse(cell) is not none)
+    and not (line.cell(0).get(0) is some(first) and first.is_digit())
+}
+
+fn is_amount(cell: Str) -> Bool {
+  amounts.parse(cell, :point) is not none or amounts.parse(cell, :comma) is not none
+}
+
+fn find_columns(header: [Text], lines: [Line], width: Int, wanted: ColumnNames) -> Columns {
+  date = if wanted.date is some(name) {
+    column_named(header, name) else fail Problem.no_column(name)
+  } else {
+    column_named(header, "date")
+      else lines[0].cells.find_where(cell => Stamp.parse(cell) is not none)
+      else 0  // No cell is a date, which reading the first row will report.
+  }
+
+  time: Int? = if column_named(header, "time") is some(column) and column != date {
+    column
+  } else {
+    none
+  }
+
+  amount = if wanted.amount is some(name) {
+    column_named(header, name) else fail Problem.no_column(name)
+  } else {
+    others = List.filled_by(width, i => (date + i) % width).filter(i => i != date and time != i)
+    column_named(header, "amount")
+      else others.first_where(column => lines.any(line => is_amount(line.cell(column))))
+      else others.first()
+      else fail Problem.no_amount_column
+  }
+
+  Columns { date, time, amount }
+}
+
+fn column_named(header: [Text], name: Str) -> Int? {
+  header.find_where(cell => cell.trim().equals_no_case_ascii(name))
+}
+
+fn read_stamp(line: Line, columns: Columns) -> Stamp {
+  var text = copy line.cell(columns.date)
+  if columns.time is some(column) and not text.has(':') {
+    clock = line.cell(column)
+    text.add(if clock.get(1) == ':' { " 0{clock}" } else { " {clock}" })
+  }
+
+  Stamp.parse(text) else fail Problem.bad_date(line.number, text.trim())
+}

@@ -1,0 +1,54 @@
+// Each row as its date, its second and its amount.
+fn summary(text: Str, wanted: ColumnNames = ColumnNames {}) -> Text {
+  ledger = parse(text, wanted)
+  ledger.rows
+    .map(row => "{row.at.date()} {row.at.second} {ledger.unit.text(row.amount)}")
+    .join("; ")
+}
+
+expect summary("2026-01-02,5\n2026-01-01,-7\n2026-01-02,3")
+  == "2026-01-01 0 -7; 2026-01-02 0 5; 2026-01-02 0 3"
+
+expect summary("\u{feff}Day,Buns\r\n\r\n2026-01-01, \"$1,200\"\r\n,\r\n") == "2026-01-01 0 1,200"
+
+expect summary("Tag;Umsatz\n2026-01-01;1.500\n2026-01-02;2,25")
+  == "2026-01-01 0 1,500; 2026-01-02 0 2.25"
+
+expect summary("id\tday\tshop\tsold\n9\t2026-01-01\tnorth\t4") == "2026-01-01 0 4"
+expect summary("date,time,till,amount\n2026-01-01,6:00,2,4") == "2026-01-01 21600 4"
+expect summary("time,sold\n2026-01-01 00:01,4") == "2026-01-01 60 4"
+
+test "columns can be named" {
+  text = "ordered,baked,buns,pies\n2026-01-01,2026-01-05,1,2"
+  expect summary(text) == "2026-01-01 0 1"
+  expect summary(text, ColumnNames { date: "Baked", amount: "pies" }) == "2026-01-05 0 2"
+  expect parse(text, ColumnNames { amount: "tarts" }) fails :no_column("tarts")
+}
+
+test "a row without an amount is a blank, and not a zero" {
+  ledger = parse("date,sold\n2026-01-01,\n2026-01-02,0\n2026-01-03,N/A\n2026-01-04")
+  expect ledger.rows.size == 1
+  expect ledger.blanks.map(at => at.date().day) == [1, 3, 4]
+}
+
+test "what can't be read is refused, with its line" {
+  expect parse(each("", "date,amount\n", "date,amount\n2026-01-01,\n")) fails :no_rows
+  expect parse("2026-01-01\n") fails :no_amount_column
+  expect parse("2026-02-30,5\n2026-03-01,5") fails :bad_date(1, "2026-02-30")
+  expect parse("date,amount\n\n03/04/2026,5") fails :bad_date(3, "03/04/2026")
+  expect parse("2026-01-01,5\n2026-01-02,five") fails :bad_amount(2, "five")
+  expect parse("date,amount\n2026-01-01,1,200") fails :extra_cells(2)
+}
+
+test "every row is read, whatever their order" (written: List<(Stamp, i16)>) {
+  if written.is_empty() { return }
+  lines = written.map(((at, amount)) => {
+    clock = [at.second / 3600, at.second / 60 % 60, at.second % 60].map(part => part.zero_pad(2))
+    "{at.date()}T{clock.join(":")},{amount}"
+  })
+
+  ledger = parse(lines.join("\n"))
+  expect ledger.rows == written
+    .sorted_by(((at, _)) => at)
+    .map(((at, amount)) => Row { at, amount: ledger.unit.count(F64(amount)) })
+}

@@ -1,0 +1,40 @@
+// Dates and times as the shop's own clock showed them. Time zones play no part.
+import time
+import zone
+
+pub const seconds_per_day = 86_400
+
+// `day` counts from January 1, 1970, and `second` from midnight.
+pub data Stamp { day: time.DayNumber, second: Second }
+
+pub type Second = Int where 0 <= it < seconds_per_day
+
+pub Stamp is Ordered
+
+// Reads a date with the year first, and perhaps a time after it. A month stands for its first day.
+pub fn Stamp.parse(cell: Str) -> Stamp? {
+  text = cell.trim().replace("/", "-")
+
+  // ISO 8601 also has dates without dashes, which would be mistaken for amounts and the reverse.
+  if text.get(4) != '-' { return none }
+  if time.YearMonth.parse(text) is some(month) {
+    return Stamp { day: month.first_day().day_number(), second: 0 }
+  }
+
+  local = (try zone.parse_iso8601(text)).local_time()
+  Stamp { day: local.date.day_number(), second: local.time.ms_since_midnight() / 1000 }
+}
+
+pub fn Stamp.date(self) -> time.Date { time.Date.from_day_number(@day) }
+
+// Counts months from January of the year 0.
+pub fn Stamp.month_number(self) -> Int {
+  date = @date()
+  date.year * 12 + date.month - 1
+}
+
+expect Stamp.parse("1970-01-02") == Stamp { day: 1, second: 0 }
+expect Stamp.parse(" 1970/01/02 06:30 ") == Stamp { day: 1, second: 23_400 }
+expect Stamp.parse("1970-01-01T23:00:05.25-08:00") == Stamp { day: 0, second: 82_805 }
+expect Stamp.parse("1970-02") == Stamp { day: 31, second: 0 }
+expect Stamp.parse(each("2026-02-30", "03/04/2026", "20260304", "2026", "")) is none
