@@ -10,6 +10,12 @@ pub data Row { at: Stamp, amount: Amount }
 pub data Ledger { rows: List<Row>, blanks: List<Stamp>, unit: Unit, amount_name: Text? }
   where rows.size > 0
 
+// The time of every row and every blank, in order.
+pub fn Ledger.stamps(self) -> List<Stamp> { (@rows.map(row => row.at) + @blanks).sorted() }
+
+// Whether the file gives times of day, and not just dates.
+pub fn Ledger.has_times(self) -> Bool { @rows.any(row => row.at.second != 0) }
+
 // The columns that the user asked for, by their names in the header.
 pub data ColumnNames { date: Text? = none, amount: Text? = none }
 

@@ -1,0 +1,48 @@
+// How often a file has rows: every so many days, or every so many months.
+import ./ledger { Ledger }
+import ./stamps { Stamp }
+
+pub type Tick = day | month
+
+// Rows come every `step` ticks. A file with several rows a day has a beat of one day.
+pub data Beat { tick: Tick, step: Int } where step >= 1
+
+// Rows on each month's last working day can be this close together.
+const shortest_month = 25
+
+// The longest beat that every row keeps to.
+pub fn Beat.of(ledger: Ledger) -> Beat {
+  var dates = ledger.stamps()
+  dates.dedup_by(at => at.day)
+  var days = 0, months = 0, is_monthly = dates.size > 1
+  for i in 1..dates.size {
+    day_gap = dates[i].day - dates[i - 1].day
+    month_gap = dates[i].month_number() - dates[i - 1].month_number()
+    days = days.gcd(day_gap)
+    months = months.gcd(month_gap)
+    if month_gap == 0 or day_gap < shortest_month { is_monthly = false }
+  }
+
+  if is_monthly {
+    Beat { tick: :month, step: months }
+  } else {
+    Beat { tick: :day, step: max(days, 1) }
+  }
+}
+
+pub fn Tick.between(self, from: Stamp, to: Stamp) -> Int {
+  match self {
+    :day => to.day - from.day
+    :month => to.month_number() - from.month_number()
+  }
+}
+
+fn beat(dates: Str) -> Beat {
+  Beat.of(ledger.parse(dates.words().map(date => "{date},1").join("\n")))
+}
+
+expect beat("2026-01-01") == Beat { tick: :day, step: 1 }
+expect beat("2026-01-31 2026-02-01 2026-02-05") == Beat { tick: :day, step: 1 }
+expect beat("2026-01-01 2026-01-08 2026-01-22") == Beat { tick: :day, step: 7 }
+expect beat("2026-01-30 2026-02-27 2026-04-30") == Beat { tick: :month, step: 1 }
+expect beat("2026-01 2026-04 2026-10") == Beat { tick: :month, step: 3 }

@@ -1,0 +1,112 @@
+// Gives each row its place in a day, a week or a year, and walks the mixer.
+import time
+import ./beats { Beat }
+import ./ledger { Ledger, Row }
+import ./stamps { Stamp, seconds_per_day }
+import ./walk { Dial, PlaceCount, Shove, Spot }
+
+pub type Cycle = day | week | year
+
+// The rows from `start` up to `end` fall in one turn of the beater. Turns are counted from the
+// first row, so that a file needn't begin on a Monday or in January to hold whole ones.
+pub data Turn { start: Size, end: Size }
+
+// Row i is `shoves[i]`, which takes the mixer from `trail[i]` to `trail[i + 1]`.
+pub data Walk { cycle: Cycle, shoves: List<Shove>, trail: List<Spot>, turns: List<Turn> }
+
+data Placed { turn: Int, shove: Shove }
+
+pub fn Walk.of(ledger: Ledger, cycle: Cycle) -> Walk {
+  placed = match cycle {
+    :day => place_in_days(ledger.rows)
+    :week => place_in_weeks(ledger.rows)
+    :year => place_in_years(ledger.rows, Beat.of(ledger))
+  }
+
+  var turns = List<Turn>(), start = 0
+  for rows in placed.chunks_by(row => row.turn) {
+    turns.push(Turn { start, end: start + rows.size })
+    start += rows.size
+  }
+
+  shoves = placed.map(row => row.shove)
+  Walk { cycle, trail: walk.trail(shoves), shoves, turns }
+}
+
+// The turns that are over. Only the last can be cut short by the end of the file.
+pub fn Walk.whole_turns(self) -> [Turn] {
+  last = @shoves[@shoves.size - 1]
+  is_over = (last.place + 1) % last.dial.places() == @shoves[0].place
+  if is_over { @turns } else { @turns[..@turns.size - 1] }
+}
+
+// Midnight is straight up. The dial is as coarse as the rows allow, so that three even shifts go
+// round a triangle, which closes exactly.
+fn place_in_days(rows: [Row]) -> List<Placed> {
+  first = rows[0].at
+  var step = seconds_per_day
+  for row in rows { step = step.gcd(row.at.second - first.second) }
+  if step == seconds_per_day { step /= 2 }
+  dial = Dial(PlaceCount(seconds_per_day / step), F64(first.second % step) / F64(seconds_per_day))
+  rows.map(row => Placed {
+    turn: row.at.day - first.day - if row.at.second < first.second { 1 } else { 0 },
+    shove: Shove { dial, place: row.at.second / step, amount: row.amount },
+  })
+}
+
+// Monday is straight up, and all of a day's rows shove the same way.
+fn place_in_weeks(rows: [Row]) -> List<Placed> {
+  dial = Dial(7, 0.0)
+  rows.map(row => Placed {
+    turn: (row.at.day - rows[0].at.day) / 7,
+    shove: Shove { dial, place: row.at.date().weekday() - 1, amount: row.amount },
+  })
+}
+
+// New Year is straight up. Each turn has a dial with a place for each of its beats, whether that's
+// 12 months, 52 or 53 weeks, or 365 or 366 days.
+fn place_in_years(rows: [Row], beat: Beat) -> List<Placed> {
+  first = rows[0].at
+
+  // A dial needs two places, so rows that are rarer than that go by their day or their month.
+  half_year = match beat.tick {
+    :day => 182
+    :month => 6
+  }
+
+  step = if beat.step <= half_year { beat.step } else { 1 }
+  var placed = List<Placed>(), turn = 0, start_tick = 0
+  while placed.size < rows.size {
+    end_tick = start_tick + ticks_in_year(beat, first, turn)
+    (start, end) = (nearest_beat(start_tick, step), nearest_beat(end_tick, step))
+    dial = Dial(PlaceCount(end - start), year_offset(beat, first))
+    for row in rows[placed.size..] {
+      number = beat.tick.between(first, row.at) / step
+      if number >= end { break }
+      placed.push(Placed { turn, shove: Shove { dial, place: number - start, amount: row.amount } })
+    }
+
+    turn += 1
+    start_tick = end_tick
+  }
+
+  placed
+}
+
+fn nearest_beat(ticks: Int, step: Int) -> Int { (2 * ticks + step) / (2 * step) }
+
+// The length of the year that begins `turn` years after `first`.
+fn ticks_in_year(beat: Beat, first: Stamp, turn: Int) -> Int {
+  if beat.tick is :month { return 12 }
+  date = first.date()
+  year_of_next_february = date.year + turn + if date.month > 2 { 1 } else { 0 }
+  if time.days_in_month(year_of_next_february, 2) == 29 { 366 } else { 365 }
+}
+
+// How far round the year this is. A month's row stands in the middle of its month.
+fn year_offset(beat: Beat, at: Stamp) -> F64 {
+  match beat.tick {
+    :day => F64(at.date().day_of_year() - 1) / 365.25
+    :month => (F64(at.date().month) - 0.5) / 12.0
+  }
+}

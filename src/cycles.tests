@@ -1,0 +1,88 @@
+import math { tau }
+import ./fixtures { daily, date, days_after, rows_at }
+
+const home = Spot { x: 0, y: 0 }
+
+// Any day in four years, of which one is a leap year.
+type Start = Int where 0 <= it < 1461
+
+fn first_date(start: Start) -> time.Date { days_after(date("2023-01-01"), start) }
+
+fn expect_home_after_each_turn(ledger: Ledger, cycle: Cycle, turns: Int) {
+  walked = Walk.of(ledger, cycle)
+  expect walked.whole_turns().size == turns
+  expect walked.trail.last() == home
+  for turn in walked.turns { expect walked.trail[turn.end] == home }
+}
+
+test "even weeks come home, from any weekday" (start: Start, amount: i32) {
+  expect_home_after_each_turn(daily("{first_date(start)}", 21, _ => Int(amount)), :week, 3)
+}
+
+test "even years come home, from any day and through a leap year" (start: Start) {
+  expect_home_after_each_turn(daily("{first_date(start)}", 1461, _ => 417), :year, 4)
+}
+
+test "a year from a leap day comes home" {
+  expect_home_after_each_turn(daily("2024-02-29", 366, _ => 417), :year, 1)
+}
+
+test "an even year of weeks comes home" (start: Start) {
+  weeks = List.filled_by(52, i => "{days_after(first_date(start), 7 * i)}")
+  expect_home_after_each_turn(rows_at(weeks.join(" ")), :year, 1)
+}
+
+test "even years of months or quarters come home" (start: Start) {
+  step = each(1, 3, 6)
+  months = List.filled_by(
+    24 / step,
+    i => "{first_date(start).plus_months(step * i) else panic("in range")}",
+  )
+  expect_home_after_each_turn(rows_at(months.join(" ")), :year, 2)
+}
+
+test "even days come home, whatever the rows' spacing" (first_minute: u8) {
+  minutes = each(15, 60, 90, 480, 720)
+  first = date("2026-03-01").start_of_day() + 1m * Int(first_minute)
+  stamps = List.filled_by(2 * 1440 / minutes, i => time.format(first + 1m * minutes * i))
+  expect_home_after_each_turn(rows_at(stamps.join(" ")), :day, 2)
+}
+
+test "a week is even if its days' totals are" {
+  lines =
+    List.filled_by(7, i => "2026-03-0{i + 1} 09:00,0.{i}\n2026-03-0{i + 1} 1{i}:30,0.{9 - i}\n")
+  expect_home_after_each_turn(ledger.parse(lines.join("")), :week, 1)
+}
+
+// The share of a turn by which a row's shove misses `expected`, clockwise from straight up.
+fn miss(walked: Walk, row: Int, expected: F64) -> F64 {
+  step = walked.shoves[row].step()
+  heading = F64(step.x).atan2(-F64(step.y)) / tau
+  ((heading - expected + 0.5).floor_mod(1.0) - 0.5).abs()
+}
+
+type Nearby { day: Start, second: stamps.Second }
+
+test "every row shoves toward its place on the clock and the calendar" (written: List<Nearby>) {
+  if written.is_empty() { return }
+  times = written.map(at => time.format(first_date(at.day).start_of_day() + 1s * at.second))
+  ledger = rows_at(times.join(" "))
+  (by_day, by_week, by_year) =
+    (Walk.of(ledger, :day), Walk.of(ledger, :week), Walk.of(ledger, :year))
+
+  // A year's places are evenly spaced, so a row can be up to a beat off its date.
+  beat = Beat.of(ledger)
+  beat_days = beat.step * if beat.tick is :month { 31 } else { 1 }
+  for i, row in ledger.rows {
+    expect miss(by_day, i, F64(row.at.second) / 86_400.0) < 1e-6
+    expect miss(by_week, i, F64(row.at.day + 3) / 7.0) < 1e-6  // Day 0 was a Thursday.
+    expect miss(by_year, i, F64(row.at.date().day_of_year() - 1) / 365.25)
+      < F64(beat_days + 1) / 365.0
+  }
+}
+
+test "the ends of the calendar can be walked" {
+  expect Walk.of(rows_at("0000-01-01 9999-12-31"), each(Cycle.all)).trail.size == 3
+}
+
+expect Walk.of(daily("2026-01-01", 13, _ => 1), :week).whole_turns() == [Turn { start: 0, end: 7 }]
