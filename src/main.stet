@@ -6,6 +6,7 @@ import system
 import ./chart
 import ./cycles { Cycle }
 import ./ledger { ColumnNames, Ledger }
+import ./sample
 
 // Loads a CSV of dates and amounts into a bakery mixer, and draws its walk across the floor as SVG.
 // With no FILE, it reads standard input.
@@ -15,6 +16,7 @@ data Options {
   cycle: Cycle = :week,  // what one turn of the beater stands for
   date_column: Text?,    // the header of the column of dates
   amount_column: Text?,  // the header of the column of amounts
+  sample: Bool,          // write a made-up year of takings as CSV, to try this on
 }
 
 Options is cli.Cli {
@@ -50,14 +52,22 @@ fn refuse_to_overwrite_input(options: Options) {
   if is_same { fail Failure.bad_request("--out would overwrite the input") }
 }
 
-fn run(options: Options) {
+fn draw_chart(options: Options) -> Text {
   refuse_to_overwrite_input(options)
   rows = read_ledger(options)
   if options.cycle is :day and not rows.has_times() {
     fail Failure.bad_data("--cycle day needs times of day, as in 2026-03-14 09:30")
   }
 
-  output = chart.draw(rows, options.cycle)
+  chart.draw(rows, options.cycle)
+}
+
+fn run(options: Options) {
+  if options.sample and options.file is not none {
+    fail Failure.bad_request("--sample reads no FILE")
+  }
+
+  output = if options.sample { sample.year() } else { draw_chart(options) }
   io.save_or_print(options.out?.path(), add => add(output)) catch e {
     fail Failure.write_failed("{e}")
   }

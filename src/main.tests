@@ -24,6 +24,14 @@ test "the same chart comes from a file or a pipe, and goes to either" with scena
   })
 }
 
+test "the sample year can be drawn" with scenarios {
+  with_tool(() => {
+    expect run_command("--sample -o year.csv") == CommandResult {}
+    expect run_command("year.csv --cycle {each(Cycle.all).name}").stdout.ends_with("</svg>\n")
+    expect run_command("sales.csv --sample") == refusal(2, "--sample reads no FILE")
+  })
+}
+
 test "each refusal says why, and draws nothing" with scenarios {
   with_tool(() => {
     expect run_command("", input: "2026-03-02,1\n2026-03-03,lots")
