@@ -40,6 +40,7 @@ pub data Unit { exponent: Int }
 // The unit that gives the largest of these values 15 digits.
 pub fn Unit.fitting(values: [F64]) -> Unit {
   largest = values.map(value => value.abs()).max_by(value => value) else 0.0
+  if largest == 0.0 { return Unit { exponent: 0 } }
   (digits, exponent) = decimal_digits(largest)
   Unit { exponent: exponent + "{digits}".size - 15 }
 }

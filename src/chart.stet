@@ -1,20 +1,49 @@
 // Puts the whole picture together.
 import markup
+import ./colors
 import ./cycles { Cycle, Walk }
-import ./geometry { Rect }
+import ./geometry { Point, Rect }
 import ./ledger { Ledger }
+import ./lettering { Words }
 import ./plots { Plot }
+import ./room
+import ./rulers { Ruler }
 import ./svg
+import ./walk { stride }
 
-const page = Rect { left: 0, top: 0, right: 16_000, bottom: 11_000 }
+const page = Rect { left: 0, top: 0, right: 16_000, bottom: 11_500 }
+const textures: Html = embed "textures.svg"
 
-pub fn draw(ledger: Ledger, cycle: Cycle) -> Text {
-  plot = Plot.of(Walk.of(ledger, cycle).trail, page.grown(-1000))
+pub fn draw(ledger: Ledger, cycle: Cycle, title: Str) -> Text {
+  // The least scale only matters if every amount is 0, when it keeps the tiles a sensible size.
+  plot = Plot.of(Walk.of(ledger, cycle).trail, room.trail_frame, min_scale: stride)
+  tile = Ruler.at_least(600, plot.scale)
   picture: Html = """
-    <svg xmlns="http://www.w3.org/2000/svg" width="{page.right / 10}" height="{page.bottom / 10}" viewBox="0 0 {page.right} {page.bottom}">
-    {svg.filled(page, "#2f3a42")}<path d="{svg.line_through(plot.points)}" fill="none" stroke="white" stroke-width="25"/>
+    <svg xmlns="http://www.w3.org/2000/svg" width="{page.right / 10}" height="{page.bottom / 10}" viewBox="0 0 {page.right} {page.bottom}" stroke-linecap="round" stroke-linejoin="round">
+    <title>{title}</title>
+    {textures}{svg.filled(page, colors.paper)}{draw_heading(title, caption(ledger, cycle))}
+    {room.draw_walls(cycle)}{room.draw_floor(tile, plot.points[0])}
+    <path d="{svg.line_through(plot.points)}" fill="none" stroke="white" stroke-width="25"/>
+    {tile.draw(Point { x: 12_700, y: 10_600 }, ledger.unit)}
     </svg>
 
     """
   picture.xml()
+}
+
+fn caption(ledger: Ledger, cycle: Cycle) -> Text {
+  rows = "{ledger.rows.size.with_commas()} {if ledger.rows.size == 1 { "row" } else { "rows" }}"
+  subject = if ledger.amount_name is some(name) and not name.is_empty() { " of {name}" } else { "" }
+  (first, last) = (ledger.first().day_text(true), ledger.last().day_text(true))
+  dates = if first == last { first } else { "{first} to {last}" }
+  "{rows}{subject}, {dates}. One turn of the beater is a {cycle.name}."
+}
+
+fn draw_heading(title: Str, caption: Str) -> Html {
+  width = page.width() - 2 * room.walls.left
+  heading = Words { text: title, size: 480, color: colors.ink }.within(width)
+  below = Words { text: caption, size: 180, color: colors.faded_ink }.within(width)
+  """
+    {heading.draw(Point { x: room.walls.left, y: 200 })}{below.draw(Point { x: room.walls.left + 50, y: 1020 })}
+    """
 }

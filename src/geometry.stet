@@ -1,4 +1,5 @@
 // Points and boxes on the page. They're measured in dots, which are tenths of a pixel.
+import math { tau }
 
 pub data Point { x: Int, y: Int }
 
@@ -6,6 +7,15 @@ pub data Point { x: Int, y: Int }
 pub data Rect { left: Int, top: Int, right: Int, bottom: Int }
 
 pub fn Point.moved(self, x: Int, y: Int) -> Point { Point { x: @x + x, y: @y + y } }
+
+// The point at this distance, `turn` of the way round clockwise from straight up.
+pub fn Point.toward(self, turn: F64, distance: F64) -> Point {
+  @moved(to_dots(distance * (tau * turn).sin()), to_dots(-distance * (tau * turn).cos()))
+}
+
+pub fn to_dots(length: F64) -> Int { length.round().to_int() else panic("a length is finite") }
+
+pub fn Rect.center(self) -> Point { Point { x: (@left + @right) / 2, y: (@top + @bottom) / 2 } }
 
 pub fn Rect.width(self) -> Int { @right - @left }
 

@@ -10,6 +10,10 @@ pub data Row { at: Stamp, amount: Amount }
 pub data Ledger { rows: List<Row>, blanks: List<Stamp>, unit: Unit, amount_name: Text? }
   where rows.size > 0
 
+pub fn Ledger.first(self) -> Stamp { @rows[0].at }
+
+pub fn Ledger.last(self) -> Stamp { @rows[@rows.size - 1].at }
+
 // The time of every row and every blank, in order.
 pub fn Ledger.stamps(self) -> List<Stamp> { (@rows.map(row => row.at) + @blanks).sorted() }
 

@@ -3,7 +3,7 @@
 import markup
 import random
 import vectors { Vec2, vec2 }
-import ./geometry { Point, Rect }
+import ./geometry { Point, to_dots }
 
 // Each line has a character and its strokes, as SVG path commands. Capitals run from 0 down to the
 // baseline, and tails go on to 19.
@@ -11,7 +11,7 @@ const alphabet: [u8] = embed "alphabet.txt"
 
 const baseline = 14.0
 const letter_gap = 3.0
-const space_width = 3.5
+const space_width = 4.5
 
 // How far a letter may bob and lean, and how much room that and the pen take around the strokes.
 const max_bob = 0.45
@@ -53,8 +53,6 @@ fn read_alphabet() -> Map<Char, Glyph> {
 pub data Words { text: Text, size: Int, color: Text }
 
 fn Words.dots_per_unit(self) -> F64 { F64(@size) / baseline }
-
-fn to_dots(length: F64) -> Int { length.round().to_int() else panic("a length is finite") }
 
 // What we can't letter is left to a font, which is given this much room for each character.
 fn foreign_width(c: Char) -> F64 {

@@ -1,3 +1,5 @@
+import ./geometry { Rect }
+
 test "every letter's ink stays inside the words' box" (repeats: u8) {
   letter = each(glyphs.keys())
   words = Words { text: "{letter}".repeat(Int(repeats) % 9 + 1), size: 140, color: "white" }

@@ -12,11 +12,12 @@ import ./sample
 // With no FILE, it reads standard input.
 data Options {
   file: cli.FileOrDash?,
-  out: cli.File?,        // save to this file, and don't print
-  cycle: Cycle = :week,  // what one turn of the beater stands for
-  date_column: Text?,    // the header of the column of dates
-  amount_column: Text?,  // the header of the column of amounts
-  sample: Bool,          // write a made-up year of takings as CSV, to try this on
+  out: cli.File?,                          // save to this file, and don't print
+  cycle: Cycle = :week,                    // what one turn of the beater stands for
+  title: Text = "Where the Mixer Walked",  // the chart's heading
+  date_column: Text?,                      // the header of the column of dates
+  amount_column: Text?,                    // the header of the column of amounts
+  sample: Bool,                            // write a made-up year of takings as CSV, to try this on
 }
 
 Options is cli.Cli {
@@ -59,7 +60,7 @@ fn draw_chart(options: Options) -> Text {
     fail Failure.bad_data("--cycle day needs times of day, as in 2026-03-14 09:30")
   }
 
-  chart.draw(rows, options.cycle)
+  chart.draw(rows, options.cycle, options.title)
 }
 
 fn run(options: Options) {

@@ -4,6 +4,10 @@ import zone
 
 pub const seconds_per_day = 86_400
 
+pub const weekday_names: [Str; 7] = [
+  "Monday", "Tuesday", "Wednesday", "Thursday", "Friday", "Saturday", "Sunday",
+]
+
 // `day` counts from January 1, 1970, and `second` from midnight.
 pub data Stamp { day: time.DayNumber, second: Second }
 
@@ -33,6 +37,19 @@ pub fn Stamp.month_number(self) -> Int {
   date.year * 12 + date.month - 1
 }
 
+pub fn month_name(date: time.Date) -> Str { time.month_names[date.month - 1][..3] }
+
+// As in 4 Apr, or 4 Apr 2026.
+pub fn Stamp.day_text(self, with_year: Bool) -> Text {
+  date = @date()
+  if with_year {
+    "{date.day} {month_name(date)} {date.year}"
+  } else {
+    "{date.day} {month_name(date)}"
+  }
+}
+
+expect Stamp { day: 31, second: 0 }.day_text(with_year: true) == "1 Feb 1970"
 expect Stamp.parse("1970-01-02") == Stamp { day: 1, second: 0 }
 expect Stamp.parse(" 1970/01/02 06:30 ") == Stamp { day: 1, second: 23_400 }
 expect Stamp.parse("1970-01-01T23:00:05.25-08:00") == Stamp { day: 0, second: 82_805 }

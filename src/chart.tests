@@ -1,0 +1,16 @@
+import ./fixtures { daily }
+
+fn lettered(picture: Str, text: Str) -> Bool { picture.contains("aria-label=\"{text}\"") }
+
+test "the heading says what's drawn, and the walls say which way is which" {
+  ledger = daily("2026-03-02", 14, _ => 10)
+  picture = draw(ledger, :week, "Buns & more")
+  expect lettered(picture, "Buns &amp; more")
+  expect lettered(picture, "14 rows, 2 Mar 2026 to 15 Mar 2026. One turn of the beater is a week.")
+  expect lettered(picture, "Saturday")
+  expect lettered(draw(ledger, :year, ""), "December")
+}
+
+test "a mixer that never moves is still drawn" {
+  expect lettered(draw(daily("2026-03-02", 3, _ => 0), :week, ""), "= 1,000")
+}
