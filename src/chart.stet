@@ -1,5 +1,6 @@
 // Puts the whole picture together.
 import markup
+import ./chalk
 import ./colors
 import ./cycles { Cycle, Walk }
 import ./geometry { Point, Rect }
@@ -12,23 +13,34 @@ import ./svg
 import ./walk { stride }
 
 const page = Rect { left: 0, top: 0, right: 16_000, bottom: 11_500 }
+const tray = Rect { ..room.walls, top: 10_870, bottom: 11_300 }
 const textures: Html = embed "textures.svg"
 
 pub fn draw(ledger: Ledger, cycle: Cycle, title: Str) -> Text {
   // The least scale only matters if every amount is 0, when it keeps the tiles a sensible size.
   plot = Plot.of(Walk.of(ledger, cycle).trail, room.trail_frame, min_scale: stride)
   tile = Ruler.at_least(600, plot.scale)
+  sticks = chalk.sticks(ledger)
   picture: Html = """
     <svg xmlns="http://www.w3.org/2000/svg" width="{page.right / 10}" height="{page.bottom / 10}" viewBox="0 0 {page.right} {page.bottom}" stroke-linecap="round" stroke-linejoin="round">
     <title>{title}</title>
     {textures}{svg.filled(page, colors.paper)}{draw_heading(title, caption(ledger, cycle))}
     {room.draw_walls(cycle)}{room.draw_floor(tile, plot.points[0])}
-    <path d="{svg.line_through(plot.points)}" fill="none" stroke="white" stroke-width="25"/>
+    {chalk.draw_trail(plot.points, sticks, chalk_width(ledger))}{chalk.draw_tray(sticks, tray)}
     {tile.draw(Point { x: 12_700, y: 10_600 }, ledger.unit)}
     </svg>
 
     """
   picture.xml()
+}
+
+// A long walk has small loops, which a thick line would fill in.
+fn chalk_width(ledger: Ledger) -> Int {
+  match ledger.last().day - ledger.first().day {
+    0..=100 => 44
+    101..=800 => 32
+    else => 20
+  }
 }
 
 fn caption(ledger: Ledger, cycle: Cycle) -> Text {

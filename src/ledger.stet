@@ -14,6 +14,8 @@ pub fn Ledger.first(self) -> Stamp { @rows[0].at }
 
 pub fn Ledger.last(self) -> Stamp { @rows[@rows.size - 1].at }
 
+pub fn Ledger.spans_years(self) -> Bool { @first().date().year != @last().date().year }
+
 // The time of every row and every blank, in order.
 pub fn Ledger.stamps(self) -> List<Stamp> { (@rows.map(row => row.at) + @blanks).sorted() }
 

@@ -9,7 +9,7 @@ const habits: [Habit] = [
   Habit { from: 1, busy_weekday: 6, boost: 0.0 },     // Trade starts even.
   Habit { from: 61, busy_weekday: 6, boost: 1.0 },    // In March the Saturday market opens.
   Habit { from: 173, busy_weekday: 7, boost: 1.1 },   // For summer it moves to Sundays.
-  Habit { from: 264, busy_weekday: 3, boost: 1.25 },  // In autumn a school orders on Wednesdays.
+  Habit { from: 264, busy_weekday: 2, boost: 1.25 },  // In autumn a school orders on Tuesdays.
 ]
 
 // Each bake's time, and its share of the day's takings.
@@ -19,7 +19,7 @@ const bakes: [(Str, F64)] = [("06:00", 0.35), ("14:00", 0.33), ("22:00", 0.32)]
 table holiday_boost(month: Int, day: Int) -> F64 {
   4  | 4  => 0.7  // Easter Saturday
   8  | 16 => 1.1  // the town fair
-  12 | 23 => 1.6
+  12 | 22 => 0.9
   _  | _  => 0.0
 }
 
