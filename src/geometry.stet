@@ -15,6 +15,13 @@ pub fn Point.toward(self, turn: F64, distance: F64) -> Point {
 
 pub fn to_dots(length: F64) -> Int { length.round().to_int() else panic("a length is finite") }
 
+pub fn Rect.around(center: Point, width: Int, height: Int) -> Rect {
+  (left, top) = (center.x - width / 2, center.y - height / 2)
+  Rect { left, top, right: left + width, bottom: top + height }
+}
+
+pub fn Rect.corner(self) -> Point { Point { x: @left, y: @top } }
+
 pub fn Rect.center(self) -> Point { Point { x: (@left + @right) / 2, y: (@top + @bottom) / 2 } }
 
 pub fn Rect.width(self) -> Int { @right - @left }
@@ -23,6 +30,18 @@ pub fn Rect.height(self) -> Int { @bottom - @top }
 
 pub fn Rect.has(self, point: Point) -> Bool {
   @left <= point.x <= @right and @top <= point.y <= @bottom
+}
+
+pub fn Rect.holds(self, other: Rect) -> Bool {
+  @left <= other.left and other.right <= @right and @top <= other.top and other.bottom <= @bottom
+}
+
+pub fn Rect.overlaps(self, other: Rect) -> Bool {
+  @left <= other.right and other.left <= @right and @top <= other.bottom and other.top <= @bottom
+}
+
+pub fn Rect.nearest_to(self, point: Point) -> Point {
+  Point { x: point.x.clamp(@left, @right), y: point.y.clamp(@top, @bottom) }
 }
 
 // A negative margin shrinks it.
