@@ -49,6 +49,10 @@ pub fn Stamp.day_text(self, with_year: Bool) -> Text {
   }
 }
 
+pub fn Stamp.clock_text(self) -> Text {
+  "{(@second / 3600).zero_pad(2)}:{(@second / 60 % 60).zero_pad(2)}"
+}
+
 expect Stamp { day: 31, second: 0 }.day_text(with_year: true) == "1 Feb 1970"
 expect Stamp.parse("1970-01-02") == Stamp { day: 1, second: 0 }
 expect Stamp.parse(" 1970/01/02 06:30 ") == Stamp { day: 1, second: 23_400 }

@@ -1,0 +1,113 @@
+// Finds where rows are missing.
+import time
+import ./beats { Beat }
+import ./ledger { Ledger }
+import ./stamps { Second, Stamp, month_name, seconds_per_day }
+
+// The rows due from `first` to `last` are missing. `after` rows come before them, so that's the
+// point of the trail where the mixer stood meanwhile.
+pub data Gap { after: Size, first: Stamp, last: Stamp }
+
+pub fn find(ledger: Ledger) -> List<Gap> {
+  beat = Beat.of(ledger)
+  var written = ledger.stamps()
+  written.dedup()
+  timetable = Timetable.of(written)
+
+  // A gap may last for centuries, so only the ends of each are listed.
+  var ends = copy ledger.blanks
+  for i in 1..written.size {
+    ends.append(skipped_beats(beat, written[i - 1], written[i]))
+    ends.append(timetable.skipped(written[i - 1], written[i]))
+  }
+
+  ends.sort()
+  var gaps = List<Gap>()
+  for at in ends {
+    after = ledger.rows.partition_point(row => row.at <= at)
+    if gaps.last()?.after == after {
+      gaps[gaps.size - 1].last = at
+    } else {
+      gaps.push(Gap { after, first: at, last: at })
+    }
+  }
+
+  gaps
+}
+
+// The first and the last beat between two rows, if there are any.
+fn skipped_beats(beat: Beat, before: Stamp, after: Stamp) -> List<Stamp> {
+  if beat.tick.between(before, after) <= beat.step { return [] }
+  [(before, beat.step), (after, -beat.step)].map(((from, ticks)) => {
+    date = match beat.tick {
+      :day => from.date().plus_days(ticks)
+      :month => from.date().with_day(1).plus_months(ticks)
+    }
+
+    Stamp { day: (date else panic("it's between two dates")).day_number(), second: 0 }
+  })
+}
+
+// The times of day at which a row is due. One that's early or late by up to `leeway` still counts.
+data Timetable { times: List<Second>, leeway: Int }
+
+// A log of single sales has no timetable, and nor has a file with one row a day.
+fn Timetable.of(written: [Stamp]) -> Timetable {
+  days = Set.of(written.map(at => at.day)).size
+  times = if days >= 3 { usual_times(written, days) } else { regular_times(written) }
+  if times.size < 2 { return Timetable { times: [], leeway: 0 } }
+  spacing =
+    List.filled_by(times.size - 1, i => times[i + 1] - times[i]).min() else panic("there are two")
+  Timetable { times, leeway: spacing / 2 }
+}
+
+// The times that two days in three have, provided that they account for most rows.
+fn usual_times(written: [Stamp], days: Int) -> List<Second> {
+  var counts = Map<Second, Int>()
+  for at in written { counts.increment(at.second) }
+  counts.retain((_, count) => 3 * count >= 2 * days)
+  if 4 * counts.values().sum() >= 3 * written.size { counts.keys().sorted() } else { [] }
+}
+
+// A day or two can't show what's usual, but most of their rows may be evenly spaced.
+fn regular_times(written: [Stamp]) -> List<Second> {
+  var spaces = List<Int>(), step = seconds_per_day
+  for i in 1..written.size {
+    space = written[i].second - written[i - 1].second
+    step = step.gcd(space)
+    if written[i].day == written[i - 1].day { spaces.push(space) }
+  }
+
+  if 2 * spaces.count(space => space == step) <= spaces.size { return [] }
+  seconds = written.map(at => at.second).sorted()
+  count = (seconds[seconds.size - 1] - seconds[0]) / step + 1
+  List.filled_by(count, i => Second(seconds[0] + i * step))
+}
+
+// The first and last times that were skipped between two rows, on each of their days.
+fn Timetable.skipped(self, before: Stamp, after: Stamp) -> List<Stamp> {
+  from = @times.partition_point(due => due <= before.second + @leeway)
+  to = @times.partition_point(due => due < after.second - @leeway)
+  if before.day == after.day { return @ends(before.day, from, to) }
+  @ends(before.day, from, @times.size) + @ends(after.day, 0, to)
+}
+
+fn Timetable.ends(self, day: time.DayNumber, from: Int, to: Int) -> List<Stamp> {
+  if from >= to { return [] }
+  [Stamp { day, second: @times[from] }, Stamp { day, second: @times[to - 1] }]
+}
+
+pub fn Gap.days(self) -> Int { @last.day - @first.day + 1 }
+
+// As in "11 May to 17 May", "29 Oct 14:00" or "Mar 2026".
+pub fn Gap.text(self, beat: Beat, with_year: Bool) -> Text {
+  names = [@first, @last].map(at => match beat.tick {
+    :day => at.day_text(with_year)
+    :month => "{month_name(at.date())} {at.date().year}"
+  })
+
+  if names[0] != names[1] { return "{names[0]} to {names[1]}" }
+  if beat.tick is :month or @last.second == 0 { return names[0] }
+  (from, to) = (@first.clock_text(), @last.clock_text())
+  if from == to { "{names[0]} {from}" } else { "{names[0]} {from} to {to}" }
+}

@@ -1,0 +1,61 @@
+import ./fixtures { daily, date, days_after, rows_at }
+
+fn listed(ledger: Ledger) -> Text {
+  find(ledger).map(gap => "{gap.after}: {gap.text(Beat.of(ledger), false)}").join(", ")
+}
+
+fn gaps_in(stamps: Str) -> Text { listed(rows_at(stamps)) }
+
+expect gaps_in("2026-03-01 2026-03-02 2026-03-06 2026-03-08") == "2: 3 Mar to 5 Mar, 3: 7 Mar"
+expect gaps_in("2026-03-01 2026-03-08 2026-03-22") == "2: 15 Mar"
+expect gaps_in("2026-01-31 2026-02-28 2026-04-30") == "2: Mar 2026"
+expect gaps_in("0000-01-01 0000-01-02 9999-12-31") == "2: 3 Jan to 30 Dec"
+
+expect gaps_in("2026-03-01T08:00 2026-03-01T09:00 2026-03-01T10:00 2026-03-01T13:00")
+  == "3: 1 Mar 11:00 to 12:00"
+
+test "a blank is missing, even at either end, and a zero isn't" {
+  text =
+    "2026-03-01,\n2026-03-02,4\n2026-03-03,0\n2026-03-04,4\n2026-03-04,\n2026-03-05,4\n2026-03-06,"
+  expect listed(ledger.parse(text)) == "0: 1 Mar, 3: 4 Mar, 4: 6 Mar"
+}
+
+test "closing for the night or for lunch leaves no gap, and nor does a late row" {
+  days = List.filled_by(
+    4,
+    i => ["09:00", if i == 2 { "10:02" } else { "10:00" }, "14:00"]
+      .map(at => "2026-03-0{i + 1}T{at}")
+      .join(" "),
+  )
+  expect gaps_in(days.join(" ")) == ""
+}
+
+test "a log of single sales only misses whole days" {
+  expect gaps_in("2026-03-01T09:12 2026-03-01T15:40 2026-03-02T11:03 2026-03-04T08:55")
+    == "3: 3 Mar"
+}
+
+test "exactly the days that were left out are in gaps" (kept: List<Bool>) {
+  is_kept = [true, true] + kept + [true]
+  first = date("2024-02-20")
+  ledger = daily("{first}", is_kept.size, day => if is_kept[time.days_between(first, day)] {
+    5
+  } else {
+    none
+  })
+
+  gaps = find(ledger)
+  for i, has_row in is_kept {
+    day = days_after(first, i).day_number()
+    holding = gaps.filter(gap => gap.first.day <= day <= gap.last.day).map(gap => gap.after)
+    expect holding == if has_row { [] } else { [is_kept[..i].count(each => each)] }
+  }
+}
+
+type Shift = Int where 1 <= it < 23
+
+test "a shift that's left out of a timetable is a gap" (left_out: Shift) {
+  var times = List.filled_by(24, i => "2026-03-0{i / 3 + 1}T{["06", "14", "22"][i % 3]}:00")
+  at = Stamp.parse(times.remove(left_out)) else panic("that's a time")
+  expect find(rows_at(times.join(" "))) == [Gap { after: left_out, first: at, last: at }]
+}
