@@ -3,12 +3,14 @@ import markup
 import ./chalk
 import ./colors
 import ./cycles { Cycle, Walk }
+import ./gaps
 import ./geometry { Point, Rect }
 import ./ledger { Ledger }
 import ./lettering { Words }
 import ./plots { Plot }
 import ./room
 import ./rulers { Ruler }
+import ./scene
 import ./svg
 import ./walk { stride }
 
@@ -26,21 +28,12 @@ pub fn draw(ledger: Ledger, cycle: Cycle, title: Str) -> Text {
     <title>{title}</title>
     {textures}{svg.filled(page, colors.paper)}{draw_heading(title, caption(ledger, cycle))}
     {room.draw_walls(cycle)}{room.draw_floor(tile, plot.points[0])}
-    {chalk.draw_trail(plot.points, sticks, chalk_width(ledger))}{chalk.draw_tray(sticks, tray)}
+    {scene.draw(ledger, plot.points, sticks, gaps.find(ledger))}{chalk.draw_tray(sticks, tray)}
     {tile.draw(Point { x: 12_700, y: 10_600 }, ledger.unit)}
     </svg>
 
     """
   picture.xml()
-}
-
-// A long walk has small loops, which a thick line would fill in.
-fn chalk_width(ledger: Ledger) -> Int {
-  match ledger.last().day - ledger.first().day {
-    0..=100 => 44
-    101..=800 => 32
-    else => 20
-  }
 }
 
 fn caption(ledger: Ledger, cycle: Cycle) -> Text {

@@ -14,3 +14,10 @@ test "the heading says what's drawn, and the walls say which way is which" {
 test "a mixer that never moves is still drawn" {
   expect lettered(draw(daily("2026-03-02", 3, _ => 0), :week, ""), "= 1,000")
 }
+
+test "missing rows are marked and named, and a whole file has no such mark" {
+  holed =
+    draw(daily("2026-03-02", 21, day => if 9 <= day.day <= 11 { none } else { 10 }), :week, "")
+  expect holed.contains(`class="gaps"`) and lettered(holed, "9 Mar to 11 Mar")
+  expect not draw(daily("2026-03-02", 21, _ => 10), :week, "").contains(`class="gaps"`)
+}
