@@ -1,0 +1,69 @@
+import random
+import time
+import ./cycles { Cycle }
+import ./fixtures { daily }
+import ./sample
+
+// Each bend's date, and the weekday that it heads for.
+fn listed(ledger: Ledger, cycle: Cycle = :week) -> List<Text> {
+  find(ledger, Walk.of(ledger, cycle)).map(bend => {
+    change = match bend.change {
+      :sets_off(heading) => "sets off {(7.0 * heading + 1.0).round()}"
+      :veers(heading) => "veers {(7.0 * heading + 1.0).round()}"
+      :evens_out => "evens out"
+      :tightest => "tightest"
+    }
+
+    "{ledger.rows[bend.row].at.date()} {change}"
+  })
+}
+
+// Fifty-two weeks from a Monday. `busy` gives each month's busy weekday, or 0.
+fn year_of(busy: [Int], seed: Int, noise: Int) -> Ledger {
+  var rng = random.new(seed)
+  daily("2024-01-01", 364, day => {
+    (if day.weekday() == busy[day.month - 1] { 2000 } else { 1000 }) + rng.between(-noise, noise)
+  })
+}
+
+// They change on 2 March, 22 June and 21 September, and the sample's turns start on Thursdays.
+test "the sample's three habits are found" {
+  expect listed(ledger.parse(sample.year()))
+    == ["2026-03-05 sets off 6", "2026-06-25 veers 7", "2026-09-24 veers 2"]
+}
+
+test "a switch from Saturdays to Sundays is one bend, in its week" {
+  ledger = year_of([6, 6, 6, 6, 6, 6, 7, 7, 7, 7, 7, 7], seed: each(0..40), noise: 100)
+  expect listed(ledger) == ["2024-07-01 veers 7"]
+}
+
+test "a habit that comes and goes is two bends" {
+  ledger = year_of([0, 0, 0, 4, 4, 4, 0, 0, 0, 0, 0, 0], seed: 0, noise: 0)
+  expect listed(ledger) == ["2024-04-01 sets off 4", "2024-07-01 evens out"]
+}
+
+test "steady trade has no bends, however noisy" {
+  ledger = year_of(List.filled(12, each(0, 6)), seed: each(0..40), noise: each(0, 100, 900))
+  expect listed(ledger).is_empty()
+}
+
+test "a holiday, a gap and steady growth aren't bends" {
+  ledger = daily("2024-01-01", 364, day => {
+    if day.month == 5 and 8 <= day.day <= 24 { return none }
+    if day.month == 9 and day.day == 3 { return 50_000 }
+    (1000 + 3 * day.day_of_year()) * if day.weekday() == 6 { 2 } else { 1 }
+  })
+
+  expect listed(ledger).is_empty()
+}
+
+test "only the four sharpest are kept" {
+  ledger = year_of([1, 1, 2, 2, 5, 5, 1, 1, 4, 4, 7, 7], seed: 0, noise: 0)
+  expect listed(ledger).map(bend => bend.last_bytes(1)).join(" ") == "5 1 4 7"
+}
+
+test "a single year turns most sharply in its quiet month" {
+  expect listed(daily("2026-01-01", 365, day => if day.month == 8 { 3 } else { 10 }), :year)
+    == ["2026-08-16 tightest"]
+  expect listed(daily("2026-01-01", 365, _ => 10), :year).is_empty()
+}
