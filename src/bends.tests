@@ -1,5 +1,4 @@
 import random
-import time
 import ./cycles { Cycle }
 import ./fixtures { daily }
 import ./sample

@@ -1,5 +1,6 @@
 // Puts the whole picture together.
 import markup
+import ./bends
 import ./chalk
 import ./colors
 import ./cycles { Cycle, Walk }
@@ -10,7 +11,7 @@ import ./lettering { Words }
 import ./plots { Plot }
 import ./room
 import ./rulers { Ruler }
-import ./scene
+import ./scene { Story }
 import ./svg
 import ./walk { stride }
 
@@ -19,16 +20,25 @@ const tray = Rect { ..room.walls, top: 10_870, bottom: 11_300 }
 const textures: Html = embed "textures.svg"
 
 pub fn draw(ledger: Ledger, cycle: Cycle, title: Str) -> Text {
+  walked = Walk.of(ledger, cycle)
+
   // The least scale only matters if every amount is 0, when it keeps the tiles a sensible size.
-  plot = Plot.of(Walk.of(ledger, cycle).trail, room.trail_frame, min_scale: stride)
+  plot = Plot.of(walked.trail, room.trail_frame, min_scale: stride)
   tile = Ruler.at_least(600, plot.scale)
-  sticks = chalk.sticks(ledger)
+  story = Story {
+    cycle,
+    points: plot.points,
+    sticks: chalk.sticks(ledger),
+    gaps: gaps.find(ledger),
+    bends: bends.find(ledger, walked),
+  }
+
   picture: Html = """
     <svg xmlns="http://www.w3.org/2000/svg" width="{page.right / 10}" height="{page.bottom / 10}" viewBox="0 0 {page.right} {page.bottom}" stroke-linecap="round" stroke-linejoin="round">
     <title>{title}</title>
     {textures}{svg.filled(page, colors.paper)}{draw_heading(title, caption(ledger, cycle))}
     {room.draw_walls(cycle)}{room.draw_floor(tile, plot.points[0])}
-    {scene.draw(ledger, plot.points, sticks, gaps.find(ledger))}{chalk.draw_tray(sticks, tray)}
+    {scene.draw(ledger, story)}{chalk.draw_tray(story.sticks, tray)}
     {tile.draw(Point { x: 12_700, y: 10_600 }, ledger.unit)}
     </svg>
 

@@ -21,3 +21,21 @@ test "missing rows are marked and named, and a whole file has no such mark" {
   expect holed.contains(`class="gaps"`) and lettered(holed, "9 Mar to 11 Mar")
   expect not draw(daily("2026-03-02", 21, _ => 10), :week, "").contains(`class="gaps"`)
 }
+
+test "bunting spells the date of a change, and says where the mixer went" {
+  ledger = daily(
+    "2026-01-05",
+    140,
+    day => if day.weekday() == if day < fixtures.date("2026-03-02") { 6 } else { 7 } {
+      20
+    } else {
+      10
+    },
+  )
+  picture = draw(ledger, :week, "")
+  flags = picture.split_text("aria-label=\"")
+    .filter(rest => rest.get(1) == '"')
+    .map(rest => copy rest[..1])
+  expect flags.join("") == "2MAR"
+  expect lettered(picture, "veers to Sunday")
+}

@@ -10,10 +10,10 @@ pub fn Point.moved(self, x: Int, y: Int) -> Point { Point { x: @x + x, y: @y + y
 
 // The point at this distance, `turn` of the way round clockwise from straight up.
 pub fn Point.toward(self, turn: F64, distance: F64) -> Point {
-  @moved(to_dots(distance * (tau * turn).sin()), to_dots(-distance * (tau * turn).cos()))
+  @moved(rounded(distance * (tau * turn).sin()), rounded(-distance * (tau * turn).cos()))
 }
 
-pub fn to_dots(length: F64) -> Int { length.round().to_int() else panic("a length is finite") }
+pub fn rounded(number: F64) -> Int { number.round().to_int() else panic("it is finite") }
 
 pub fn Rect.around(center: Point, width: Int, height: Int) -> Rect {
   (left, top) = (center.x - width / 2, center.y - height / 2)

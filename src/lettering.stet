@@ -3,7 +3,7 @@
 import markup
 import random
 import vectors { Vec2, vec2 }
-import ./geometry { Point, to_dots }
+import ./geometry { Point, rounded }
 
 // Each line has a character and its strokes, as SVG path commands. Capitals run from 0 down to the
 // baseline, and tails go on to 19.
@@ -65,10 +65,10 @@ pub fn Words.width(self) -> Int {
     units += letter_gap + (glyphs.get(c)?.width else foreign_width(c))
   }
 
-  to_dots(units * @dots_per_unit())
+  rounded(units * @dots_per_unit())
 }
 
-pub fn Words.height(self) -> Int { to_dots(line_height * @dots_per_unit()) }
+pub fn Words.height(self) -> Int { rounded(line_height * @dots_per_unit()) }
 
 // The same words, made smaller if they'd be wider than this.
 pub fn Words.within(self, width: Int) -> Words {
@@ -95,8 +95,8 @@ fn Words.strokes(self, corner: Point) -> Text {
     bob = max_bob * (2.0 * rng.float() - 1.0)
     lean = slant + max_lean * (2.0 * rng.float() - 1.0)
     for node in glyph.nodes {
-      x = to_dots((pen + node.at.x + lean * (9.0 - node.at.y)) * @dots_per_unit())
-      y = to_dots((padding + node.at.y + bob) * @dots_per_unit())
+      x = rounded((pen + node.at.x + lean * (9.0 - node.at.y)) * @dots_per_unit())
+      y = rounded((padding + node.at.y + bob) * @dots_per_unit())
       path.add("{node.command}{corner.x + x} {corner.y + y}")
     }
 
@@ -107,7 +107,7 @@ fn Words.strokes(self, corner: Point) -> Text {
 }
 
 fn Words.draw_with_font(self, corner: Point) -> Html {
-  inset = to_dots(padding * @dots_per_unit())
+  inset = rounded(padding * @dots_per_unit())
   """
     <text x="{corner.x + inset}" y="{corner.y + inset + @size}" font-family="cursive" font-size="{@size * 4 / 3}" textLength="{@width() - 2 * inset}" lengthAdjust="spacingAndGlyphs" fill="{@color}">{@text}</text>
 

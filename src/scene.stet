@@ -1,8 +1,11 @@
 // Everything on the floor: the trail, the marks on it and the labels around it.
 import markup
 import ./beats { Beat }
+import ./bends { Bend }
+import ./bunting { Bunting }
 import ./chalk { Stick }
 import ./colors
+import ./cycles { Cycle }
 import ./floor_plan { FloorPlan, Request }
 import ./gaps { Gap }
 import ./geometry { Point, Rect }
@@ -13,26 +16,55 @@ import ./room
 // Every gap is marked, but only the longest few are spelled out.
 const max_gap_tags = 3
 
-// `under` is drawn before the trail, so that it can't hide any.
-type Scene { plan: FloorPlan, under: List<Html> = [], labels: List<Html> = [] }
+// What there is to say about a walk. `points` has the start, and then a point for each row.
+pub data Story {
+  cycle: Cycle,
+  points: List<Point>,
+  sticks: List<Stick>,
+  gaps: List<Gap>,
+  bends: List<Bend>,
+}
 
-// `points` has the start, and then a point for each row.
-pub fn draw(ledger: Ledger, points: [Point], sticks: [Stick], gaps: [Gap]) -> Html {
+// `under` is drawn before the trail, so that it can't hide any.
+type Scene { plan: FloorPlan, under: List<Html> = [], over: List<Html> = [] }
+
+// What's placed first gets the best room.
+pub fn draw(ledger: Ledger, story: Story) -> Html {
+  points = story.points
   var scene = Scene { plan: FloorPlan(room.floor, points) }
+  for bend in story.bends {
+    scene.add_bunting(points[bend.row], bunting_for(ledger, story.cycle, bend))
+  }
+
   with_year = ledger.spans_years()
   scene.add_tag(points[0], Tag("start", ledger.first().day_text(with_year), colors.white_chalk))
   beat = Beat.of(ledger)
-  for gap in gaps.sorted_by(each => -each.days()).first_items(max_gap_tags) {
+  for gap in story.gaps.sorted_by(each => -each.days()).first_items(max_gap_tags) {
     scene.add_tag(
       points[gap.after],
       Tag("missing", gap.text(beat, with_year), colors.missing_chalk),
     )
   }
 
-  trail = chalk.draw_trail(points, sticks, chalk_width(ledger))
-  gap_marks =
-    marks.draw_gaps(gaps.map(gap => points[gap.after]), if gaps.size > 20 { 50 } else { 85 })
-  "{scene.under}{trail}{marks.draw_start(points[0], 65)}{gap_marks}{scene.labels}"
+  trail = chalk.draw_trail(points, story.sticks, chalk_width(ledger))
+  gap_radius = if story.gaps.size > 20 { 50 } else { 85 }
+  gap_marks = marks.draw_gaps(story.gaps.map(gap => points[gap.after]), gap_radius)
+  "{scene.under}{trail}{marks.draw_start(points[0], 65)}{scene.over}{gap_marks}"
+}
+
+fn bunting_for(ledger: Ledger, cycle: Cycle, bend: Bend) -> Bunting {
+  at = ledger.rows[bend.row].at
+  caption = match bend.change {
+    :sets_off(heading) => "sets off for {room.direction_name(cycle, heading)}"
+    :veers(heading) => "veers to {room.direction_name(cycle, heading)}"
+    :evens_out => "evens out"
+    :tightest => "tightest turn"
+  }
+
+  Bunting(
+    at.day_text(with_year: false),
+    if ledger.spans_years() { "{at.date().year}: {caption}" } else { caption },
+  )
 }
 
 // A long walk has small loops, which a thick line would fill in.
@@ -52,6 +84,12 @@ fn Scene.add_tag(edit self, anchor: Point, tag: Tag) {
   @add_label(tag.draw(rect))
 }
 
-fn Scene.add_label(edit self, drawing: Html) {
-  @labels.push("<g class=\"label\">\n{drawing}</g>\n")
+fn Scene.add_bunting(edit self, anchor: Point, flags: Bunting) {
+  @over.push(bunting.draw_pin(anchor))
+  request = Request { anchor, width: flags.width(), height: flags.height(), nearest: 300 }
+  rect = @plan.place(request) else return
+  @under.push(marks.draw_leader(anchor, rect, colors.paper))
+  @add_label(flags.draw(rect))
 }
+
+fn Scene.add_label(edit self, drawing: Html) { @over.push("<g class=\"label\">\n{drawing}</g>\n") }
