@@ -9,6 +9,7 @@ import ./geometry { Point, Rect }
 import ./ledger { Ledger }
 import ./lettering { Words }
 import ./plots { Plot }
+import ./records
 import ./room
 import ./rulers { Ruler }
 import ./scene { Story }
@@ -31,6 +32,7 @@ pub fn draw(ledger: Ledger, cycle: Cycle, title: Str) -> Text {
     sticks: chalk.sticks(ledger),
     gaps: gaps.find(ledger),
     bends: bends.find(ledger, walked),
+    records: records.find(ledger),
   }
 
   picture: Html = """

@@ -39,3 +39,9 @@ test "bunting spells the date of a change, and says where the mixer went" {
   expect flags.join("") == "2MAR"
   expect lettered(picture, "veers to Sunday")
 }
+
+test "a record day bursts flour, and says how much" {
+  picture = draw(daily("2026-03-02", 21, day => if day.day == 14 { 1250 } else { 900 }), :week, "")
+  expect picture.count(`class="flour"`) == 1
+  expect lettered(picture, "record 1,250") and lettered(picture, "14 Mar")
+}

@@ -7,10 +7,12 @@ import ./chalk { Stick }
 import ./colors
 import ./cycles { Cycle }
 import ./floor_plan { FloorPlan, Request }
+import ./flour
 import ./gaps { Gap }
 import ./geometry { Point, Rect }
 import ./ledger { Ledger }
 import ./marks { Tag }
+import ./records { Record }
 import ./room
 
 // Every gap is marked, but only the longest few are spelled out.
@@ -23,6 +25,7 @@ pub data Story {
   sticks: List<Stick>,
   gaps: List<Gap>,
   bends: List<Bend>,
+  records: List<Record>,
 }
 
 // `under` is drawn before the trail, so that it can't hide any.
@@ -32,12 +35,25 @@ type Scene { plan: FloorPlan, under: List<Html> = [], over: List<Html> = [] }
 pub fn draw(ledger: Ledger, story: Story) -> Html {
   points = story.points
   var scene = Scene { plan: FloorPlan(room.floor, points) }
+  for rank, record in story.records {
+    scene.add_flour(points[record.end], if rank == 0 { 520 } else { 380 })
+  }
+
   for bend in story.bends {
     scene.add_bunting(points[bend.row], bunting_for(ledger, story.cycle, bend))
   }
 
   with_year = ledger.spans_years()
   scene.add_tag(points[0], Tag("start", ledger.first().day_text(with_year), colors.white_chalk))
+  for record in story.records {
+    tag = Tag(
+      "record {ledger.unit.text(record.total)}",
+      record.at.day_text(with_year),
+      colors.white_chalk,
+    )
+    scene.add_tag(points[record.end], tag)
+  }
+
   beat = Beat.of(ledger)
   for gap in story.gaps.sorted_by(each => -each.days()).first_items(max_gap_tags) {
     scene.add_tag(
@@ -82,6 +98,11 @@ fn Scene.add_tag(edit self, anchor: Point, tag: Tag) {
   rect = @plan.place(request) else return
   @under.push(marks.draw_leader(anchor, rect, tag.what.color))
   @add_label(tag.draw(rect))
+}
+
+fn Scene.add_flour(edit self, center: Point, radius: Int) {
+  @under.push(flour.draw_burst(center, radius))
+  @plan.add_prop(Rect.around(center, radius * 3 / 2, radius * 3 / 2))
 }
 
 fn Scene.add_bunting(edit self, anchor: Point, flags: Bunting) {

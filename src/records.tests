@@ -1,0 +1,17 @@
+import ./fixtures { daily }
+
+fn record_days(amounts: [Int]) -> List<Int> {
+  find(daily("2026-03-01", amounts.size, day => amounts[day.day - 1]))
+    .map(record => record.at.date().day)
+}
+
+expect record_days([1, 5, 9, 5, 9, 12, 5]) == [6, 3]
+expect record_days([9, 1, 2, 3]) == [1]
+expect record_days([5, 5, 5]).is_empty()
+expect record_days([-5, -5, -1]) == [3]
+expect record_days(List.filled_by(20, i => i)) == [20, 19, 18, 17]
+
+test "a day's rows count together" {
+  read = ledger.parse("2026-03-01,5\n2026-03-02 06:00,4\n2026-03-02 14:00,4\n2026-03-03,6")
+  expect find(read).map(record => (record.end, read.unit.text(record.total))) == [(3, "8")]
+}
