@@ -1,3 +1,4 @@
+import random
 import ./fixtures { daily }
 
 fn lettered(picture: Str, text: Str) -> Bool { picture.contains("aria-label=\"{text}\"") }
@@ -44,4 +45,10 @@ test "a record day bursts flour, and says how much" {
   picture = draw(daily("2026-03-02", 21, day => if day.day == 14 { 1250 } else { 900 }), :week, "")
   expect picture.count(`class="flour"`) == 1
   expect lettered(picture, "record 1,250") and lettered(picture, "14 Mar")
+}
+
+test "the mixer and its cord are there, even if the trail covers the floor" {
+  var rng = random.new(1)
+  picture = draw(daily("2026-03-02", each(1, 7, 400), _ => rng.between(-100, 100)), :week, "")
+  expect picture.count(`class="mixer"`) == 1 and picture.count(`class="cord"`) == 1
 }

@@ -89,6 +89,12 @@ fn Request.candidate(self, turn: F64, distance: Int) -> Rect {
   Rect.around(@anchor.toward(turn, F64(distance) + min(to_side, to_end)), @width, @height)
 }
 
+// Whether the floor is bare of the trail around this point.
+pub fn FloorPlan.is_bare(self, point: Point, radius: Int) -> Bool {
+  rect = Rect.around(point, 2 * radius, 2 * radius)
+  @floor.holds(rect) and is_clear(@trail, rect)
+}
+
 fn FloorPlan.is_free(self, rect: Rect) -> Bool {
   spaced = rect.grown(elbow_room / 2)
   @floor.holds(spaced)

@@ -13,6 +13,10 @@ pub fn Point.toward(self, turn: F64, distance: F64) -> Point {
   @moved(rounded(distance * (tau * turn).sin()), rounded(-distance * (tau * turn).cos()))
 }
 
+pub fn Point.heading_to(self, other: Point) -> F64 {
+  F64(other.x - @x).atan2(F64(@y - other.y)) / tau
+}
+
 pub fn rounded(number: F64) -> Int { number.round().to_int() else panic("it is finite") }
 
 pub fn Rect.around(center: Point, width: Int, height: Int) -> Rect {

@@ -29,6 +29,15 @@ pub fn draw_start(at: Point, radius: Int) -> Html {
     """
 }
 
+// Dashes from the end of the trail to the mixer's feet.
+pub fn draw_hops(end: Point, feet: Point) -> Html {
+  """
+    <path d="M{end.x} {end.y}L{feet.x} {feet.y}" stroke="{colors.white_chalk}" stroke-width="22" stroke-dasharray="50 70" opacity="0.7"/>
+    <circle class="end" cx="{end.x}" cy="{end.y}" r="48" fill="{colors.white_chalk}"/>
+
+    """
+}
+
 // Two lines of chalk: what happened, and when.
 pub data Tag { what: Words, when: Words }
 

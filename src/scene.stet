@@ -12,6 +12,7 @@ import ./gaps { Gap }
 import ./geometry { Point, Rect }
 import ./ledger { Ledger }
 import ./marks { Tag }
+import ./mixer { Mixer }
 import ./records { Record }
 import ./room
 
@@ -35,6 +36,7 @@ type Scene { plan: FloorPlan, under: List<Html> = [], over: List<Html> = [] }
 pub fn draw(ledger: Ledger, story: Story) -> Html {
   points = story.points
   var scene = Scene { plan: FloorPlan(room.floor, points) }
+  scene.add_mixer(points)
   for rank, record in story.records {
     scene.add_flour(points[record.end], if rank == 0 { 520 } else { 380 })
   }
@@ -98,6 +100,45 @@ fn Scene.add_tag(edit self, anchor: Point, tag: Tag) {
   rect = @plan.place(request) else return
   @under.push(marks.draw_leader(anchor, rect, tag.what.color))
   @add_label(tag.draw(rect))
+}
+
+// The mixer stands just off the end of the trail, so that it hides none. If the trail leaves no
+// room nearby, a smaller one is sure to fit between the trail's frame and the wall.
+fn Scene.add_mixer(edit self, points: [Point]) {
+  end = points[points.size - 1]
+  turn = points[points.size * 9 / 10 - 1].heading_to(end)
+  for (zoom, farthest) in [(10, 700), (7, 1500), (5, room.floor.width())] {
+    request = Request {
+      anchor: end,
+      width: mixer.width(zoom),
+      height: mixer.height(zoom),
+      nearest: 120,
+      farthest,
+      turn,
+    }
+
+    rect = @plan.place(request) else continue
+    runaway = Mixer { rect, zoom, faces_left: rect.center().x < end.x }
+    @add_cord(runaway)
+    @under.push(marks.draw_hops(end, runaway.feet()))
+    @over.push(runaway.draw())
+    return
+  }
+
+  panic("the smallest mixer fits outside the trail's frame")
+}
+
+// The cord lies as nearly behind the mixer as it can on bare floor, or else under the trail.
+fn Scene.add_cord(edit self, runaway: Mixer) {
+  swings = [0.0, 0.06, -0.06, 0.12, -0.12, 0.18, -0.18, 0.25, -0.25]
+  cords = [1900, 1200].flat_map(
+    length => swings.map(swing => runaway.cord(runaway.behind() + swing, length))
+  )
+  cord = cords.max_by(each => each.count(point => @plan.is_bare(point, 200)))
+    else panic("there are several")
+  @under.push(mixer.draw_cord(cord))
+  @plan.add_prop(Rect.around(cord[cord.size - 1], 500, 500))
+  @plan.add_string(cord)
 }
 
 fn Scene.add_flour(edit self, center: Point, radius: Int) {
