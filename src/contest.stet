@@ -1,0 +1,67 @@
+// Tries each cycle, to find the one in which the load is most lopsided.
+import ./beats { Beat }
+import ./cycles { Cycle, Walk }
+import ./ledger { Ledger }
+
+// A cycle that lost, or that the file can't show, with the reason.
+pub type RunnerUp = walked(walk: Walk, verdict: Text) | untried(cycle: Cycle, reason: Text)
+
+pub data Outcome { winner: Walk, runners_up: List<RunnerUp> }
+
+// The winner is the cycle in which the mixer drifts farthest. A tie goes to the shorter one.
+pub fn hold(ledger: Ledger) -> Outcome {
+  var walks = List<Walk>(), untried = List<RunnerUp>()
+  beat = Beat.of(ledger)
+  for cycle in Cycle.all {
+    if obstacle(ledger, beat, cycle) is some(reason) {
+      untried.push(:untried(cycle, reason))
+    } else {
+      walks.push(Walk.of(ledger, cycle))
+    }
+  }
+
+  if walks.is_empty() {
+    return Outcome { winner: Walk.of(ledger, :year), runners_up: untried.first_items(2) }
+  }
+
+  // A cycle that never finishes a turn comes after all those that do.
+  walks.sort_by(walked => -(drift(walked) else -1.0))
+  winner = walks.remove(0)
+  best = drift(winner)
+  beaten = walks.map(walked => RunnerUp.walked(walked, verdict(drift(walked), best)))
+  Outcome { winner, runners_up: beaten + untried }
+}
+
+// Why a walk in this cycle would say nothing about the amounts, if it wouldn't.
+fn obstacle(ledger: Ledger, beat: Beat, cycle: Cycle) -> Text? {
+  first = ledger.first()
+  match cycle {
+    :day if not ledger.has_times() => "no times of day"
+    :day if is_daily_reading(ledger) => "one time of day"
+    :week if beat.tick is :month => "no daily rows"
+    :week if ledger.rows.all(row => (row.at.day - first.day) % 7 == 0) => "just one weekday"
+    :year if ledger.last().day == first.day => "just one date"
+    else => none
+  }
+}
+
+// Whether each day has rows at just one time, and always at about the same hour.
+fn is_daily_reading(ledger: Ledger) -> Bool {
+  times = Set.of(ledger.rows.map(row => row.at)).size
+  days = Set.of(ledger.rows.map(row => row.at.day)).size
+  times == days and Set.of(ledger.rows.map(row => row.at.second / 3600)).size <= 3
+}
+
+// The farthest from its start that the mixer ends a whole turn. Partway through one it's always
+// away from home, and would be farther in a long cycle than in a short one.
+fn drift(walked: Walk) -> F64? {
+  ends = walked.whole_turns().map(turn => walked.trail[turn.end])
+  ends.map(end => F64(end.x).hypot(F64(end.y))).max_by(distance => distance)
+}
+
+fn verdict(own: F64?, best: F64?) -> Text {
+  (some(distance), some(farthest)) = (own, best) else return "less than one whole turn"
+  if distance == 0.0 { return "comes back to its start" }
+  percent = 100.0 * distance / farthest
+  if percent < 1.0 { "drifts under 1% as far" } else { "drifts {percent.floor()}% as far" }
+}

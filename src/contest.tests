@@ -1,0 +1,39 @@
+import ./fixtures { daily, rows_at }
+import ./sample
+
+fn results(ledger: Ledger) -> Text {
+  outcome = hold(ledger)
+  others = outcome.runners_up.map(runner_up => match runner_up {
+    :walked(walked, words) => "{walked.cycle.name}: {words}"
+    :untried(cycle, reason) => "{cycle.name}: {reason}"
+  })
+
+  "{outcome.winner.cycle.name} wins; {others.join("; ")}"
+}
+
+fn winner(ledger: Ledger) -> Cycle { hold(ledger).winner.cycle }
+
+expect winner(ledger.parse(sample.year())) == :week
+expect winner(daily("2026-01-01", 730, day => if day.month == 12 { 20 } else { 10 })) == :year
+expect winner(daily("2026-01-01", 730, day => if day.weekday() == 6 { 12 } else { 10 })) == :week
+
+expect results(rows_at("2026-01-01T08:00 2026-01-01T09:00 2026-01-02T08:00"))
+  == "day wins; week: less than one whole turn; year: less than one whole turn"
+
+test "part of a year doesn't win by being an open arc" {
+  expect results(daily("2026-01-01", 180, _ => 10))
+    == "week wins; year: less than one whole turn; day: no times of day"
+}
+
+test "a tie goes to the shorter cycle" {
+  expect results(daily("2026-01-01", 365, _ => 10))
+    == "week wins; year: comes back to its start; day: no times of day"
+}
+
+test "a cycle that the rows can't show isn't tried" {
+  expect results(rows_at("2026-01 2026-02 2026-03"))
+    == "year wins; day: no times of day; week: no daily rows"
+  expect results(rows_at("2026-01-01T23:58 2026-01-08T23:59"))
+    == "year wins; day: one time of day; week: just one weekday"
+  expect results(rows_at("2026-01-01")) == "year wins; day: no times of day; week: just one weekday"
+}
