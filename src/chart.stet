@@ -3,11 +3,13 @@ import markup
 import ./bends
 import ./chalk
 import ./colors
+import ./contest { Outcome }
 import ./cycles { Cycle, Walk }
 import ./gaps
 import ./geometry { Point, Rect }
 import ./ledger { Ledger }
 import ./lettering { Words }
+import ./margin
 import ./plots { Plot }
 import ./records
 import ./room
@@ -16,18 +18,26 @@ import ./scene { Story }
 import ./svg
 import ./walk { stride }
 
-const page = Rect { left: 0, top: 0, right: 16_000, bottom: 11_500 }
+const page_height = 11_600
 const tray = Rect { ..room.walls, top: 10_870, bottom: 11_300 }
 const textures: Html = embed "textures.svg"
 
-pub fn draw(ledger: Ledger, cycle: Cycle, title: Str) -> Text {
-  walked = Walk.of(ledger, cycle)
+// With no cycle, this tries them all, and adds a margin for those that lose.
+pub fn draw(ledger: Ledger, cycle: Cycle?, title: Str) -> Text {
+  outcome = match cycle {
+    some(chosen) => Outcome { winner: Walk.of(ledger, chosen), runners_up: [] }
+    none => contest.hold(ledger)
+  }
+
+  walked = outcome.winner
+  page_width = room.walls.right + room.walls.left + if cycle is none { margin.width } else { 0 }
+  page = Rect { left: 0, top: 0, right: page_width, bottom: page_height }
 
   // The least scale only matters if every amount is 0, when it keeps the tiles a sensible size.
   plot = Plot.of(walked.trail, room.trail_frame, min_scale: stride)
   tile = Ruler.at_least(600, plot.scale)
   story = Story {
-    cycle,
+    cycle: walked.cycle,
     points: plot.points,
     sticks: chalk.sticks(ledger),
     gaps: gaps.find(ledger),
@@ -38,10 +48,11 @@ pub fn draw(ledger: Ledger, cycle: Cycle, title: Str) -> Text {
   picture: Html = """
     <svg xmlns="http://www.w3.org/2000/svg" width="{page.right / 10}" height="{page.bottom / 10}" viewBox="0 0 {page.right} {page.bottom}" stroke-linecap="round" stroke-linejoin="round">
     <title>{title}</title>
-    {textures}{svg.filled(page, colors.paper)}{draw_heading(title, caption(ledger, cycle))}
-    {room.draw_walls(cycle)}{room.draw_floor(tile, plot.points[0])}
+    {textures}{svg.filled(page, colors.paper)}{draw_heading(title, caption(ledger, walked.cycle))}
+    {room.draw_walls(walked.cycle)}{room.draw_floor(tile, plot.points[0])}
     {scene.draw(ledger, story)}{chalk.draw_tray(story.sticks, tray)}
-    {tile.draw(Point { x: 12_700, y: 10_600 }, ledger.unit)}
+    {tile.draw(Point { x: 400, y: 11_450 }, ledger.unit)}
+    {margin.draw(outcome.runners_up, story.sticks, story.gaps, ledger.unit)}
     </svg>
 
     """
@@ -57,7 +68,7 @@ fn caption(ledger: Ledger, cycle: Cycle) -> Text {
 }
 
 fn draw_heading(title: Str, caption: Str) -> Html {
-  width = page.width() - 2 * room.walls.left
+  width = room.walls.width()
   heading = Words { text: title, size: 480, color: colors.ink }.within(width)
   below = Words { text: caption, size: 180, color: colors.faded_ink }.within(width)
   """

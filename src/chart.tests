@@ -1,5 +1,6 @@
 import random
 import ./fixtures { daily }
+import ./sample
 
 fn lettered(picture: Str, text: Str) -> Bool { picture.contains("aria-label=\"{text}\"") }
 
@@ -51,4 +52,18 @@ test "the mixer and its cord are there, even if the trail covers the floor" {
   var rng = random.new(1)
   picture = draw(daily("2026-03-02", each(1, 7, 400), _ => rng.between(-100, 100)), :week, "")
   expect picture.count(`class="mixer"`) == 1 and picture.count(`class="cord"`) == 1
+}
+
+test "runners-up are sketched only when no cycle was chosen" {
+  year = ledger.parse(sample.year())
+  tried = draw(year, none, "")
+  expect tried.count(`class="trail"`) == 3 and tried.count(`class="gaps"`) == 3
+  expect lettered(tried, "Saturday")
+    and lettered(tried, "By the day")
+    and lettered(tried, "By the year")
+  expect draw(year, :week, "").count(`class="trail"`) == 1
+}
+
+test "the margin says why a cycle wasn't tried" {
+  expect lettered(draw(daily("2026-03-02", 21, _ => 10), none, ""), "no times of day")
 }

@@ -12,12 +12,12 @@ import ./sample
 // With no FILE, it reads standard input.
 data Options {
   file: cli.FileOrDash?,
-  out: cli.File?,                          // save to this file, and don't print
-  cycle: Cycle = :week,                    // what one turn of the beater stands for
+  out: cli.File?,  // save to this file, and don't print
+  cycle: Cycle?,  // what one turn of the beater stands for; if it's left out, each is tried
   title: Text = "Where the Mixer Walked",  // the chart's heading
-  date_column: Text?,                      // the header of the column of dates
-  amount_column: Text?,                    // the header of the column of amounts
-  sample: Bool,                            // write a made-up year of takings as CSV, to try this on
+  date_column: Text?,  // the header of the column of dates
+  amount_column: Text?,  // the header of the column of amounts
+  sample: Bool,  // write a made-up year of takings as CSV, to try this on
 }
 
 Options is cli.Cli {
@@ -56,7 +56,7 @@ fn refuse_to_overwrite_input(options: Options) {
 fn draw_chart(options: Options) -> Text {
   refuse_to_overwrite_input(options)
   rows = read_ledger(options)
-  if options.cycle is :day and not rows.has_times() {
+  if options.cycle == :day and not rows.has_times() {
     fail Failure.bad_data("--cycle day needs times of day, as in 2026-03-14 09:30")
   }
 
