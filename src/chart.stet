@@ -7,6 +7,7 @@ import ./contest { Outcome }
 import ./cycles { Cycle, Walk }
 import ./gaps
 import ./geometry { Point, Rect }
+import ./key
 import ./ledger { Ledger }
 import ./lettering { Words }
 import ./margin
@@ -18,8 +19,9 @@ import ./scene { Story }
 import ./svg
 import ./walk { stride }
 
-const page_height = 11_600
+const page_height = 11_850
 const tray = Rect { ..room.walls, top: 10_870, bottom: 11_300 }
+const key_strip = Rect { ..room.walls, top: 11_400, bottom: 11_700 }
 const textures: Html = embed "textures.svg"
 
 // With no cycle, this tries them all, and adds a margin for those that lose.
@@ -51,7 +53,7 @@ pub fn draw(ledger: Ledger, cycle: Cycle?, title: Str) -> Text {
     {textures}{svg.filled(page, colors.paper)}{draw_heading(title, caption(ledger, walked.cycle))}
     {room.draw_walls(walked.cycle)}{room.draw_floor(tile, plot.points[0])}
     {scene.draw(ledger, story)}{chalk.draw_tray(story.sticks, tray)}
-    {tile.draw(Point { x: 400, y: 11_450 }, ledger.unit)}
+    {key.draw(key_strip, tile, ledger.unit, story.gaps.size)}
     {margin.draw(outcome.runners_up, story.sticks, story.gaps, ledger.unit)}
     </svg>
 

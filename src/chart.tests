@@ -20,8 +20,10 @@ test "a mixer that never moves is still drawn" {
 test "missing rows are marked and named, and a whole file has no such mark" {
   holed =
     draw(daily("2026-03-02", 21, day => if 9 <= day.day <= 11 { none } else { 10 }), :week, "")
-  expect holed.contains(`class="gaps"`) and lettered(holed, "9 Mar to 11 Mar")
-  expect not draw(daily("2026-03-02", 21, _ => 10), :week, "").contains(`class="gaps"`)
+  expect holed.count(`class="gaps"`) == 2 and lettered(holed, "9 Mar to 11 Mar")
+  expect lettered(holed, "1 gap in the rows")
+  whole = draw(daily("2026-03-02", 21, _ => 10), :week, "")
+  expect not whole.contains(`class="gaps"`) and lettered(whole, "No rows are missing.")
 }
 
 test "bunting spells the date of a change, and says where the mixer went" {
@@ -57,7 +59,7 @@ test "the mixer and its cord are there, even if the trail covers the floor" {
 test "runners-up are sketched only when no cycle was chosen" {
   year = ledger.parse(sample.year())
   tried = draw(year, none, "")
-  expect tried.count(`class="trail"`) == 3 and tried.count(`class="gaps"`) == 3
+  expect tried.count(`class="trail"`) == 3 and tried.count(`class="gaps"`) == 4
   expect lettered(tried, "Saturday")
     and lettered(tried, "By the day")
     and lettered(tried, "By the year")

@@ -1,0 +1,35 @@
+// The line under the room that says how to read it.
+import markup
+import ./amounts { Unit }
+import ./colors
+import ./geometry { Point, Rect }
+import ./lettering { Words }
+import ./marks
+import ./rulers { Ruler }
+
+fn note(text: Str) -> Words { Words { text, size: 130, color: colors.faded_ink } }
+
+pub fn draw(strip: Rect, tile: Ruler, unit: Unit, gap_count: Size) -> Html {
+  middle = strip.center().y
+  how = note("Each row shoves the mixer toward its wall, as far as its amount.")
+  ruler_left = Point { x: strip.left + how.width() + 900, y: middle }
+  tile_name = note("A tile:")
+  gaps = note(
+    if gap_count == 0 {
+      "No rows are missing."
+    } else {
+      "{gap_count.with_noun("gap", "gaps")} in the rows"
+    }
+  )
+  gaps_left = strip.right - gaps.width()
+  gap_points: List<Point> = if gap_count == 0 {
+    []
+  } else {
+    [Point { x: gaps_left - 130, y: middle }]
+  }
+
+  """
+    {how.draw(Point { x: strip.left, y: middle - 100 })}{tile_name.draw(ruler_left.moved(-tile_name.width() - 60, -100))}
+    {tile.draw(ruler_left, unit)}{marks.draw_gaps(gap_points, 85)}{gaps.draw(Point { x: gaps_left, y: middle - 100 })}
+    """
+}
