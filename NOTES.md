@@ -2,8 +2,8 @@
 
 ## Open questions about the spec
 - **Does "one scale" cover the margin?** A runner-up can be far larger than the winner (a year is one
-  big ring), so it can't be sketched at the floor's scale. The floor has one scale, and the sketches
-  share a second, with a bar of their own.
+  big ring), so it can't be sketched at the floor's scale. The floor has one scale, and each sketch has
+  one of its own, with a bar to say what it is.
 - **Is a closed day a missing row?** The file can't say, so a day without a row is marked as missing.
   A row of 0 says that the shop was shut.
 

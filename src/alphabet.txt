@@ -76,3 +76,5 @@ _ M 0 15.5 L 7 15.3
 ( M 3.4 -0.8 Q 0 3 0 8 Q 0 13 3.4 16.5
 ) M 0 -0.8 Q 3.4 3 3.4 8 Q 3.4 13 0 16.5
 & M 10 14 Q 2 6.4 2 2.8 Q 2 0 4.4 0 Q 6.8 0 6.8 2.6 Q 6.8 4.6 3.2 6.8 Q 0 8.8 0 11 Q 0 14 3.4 14 Q 7.4 14 9.4 7.6
+% M 9.4 0.5 L 1.2 14 M 2.2 0.8 Q 0 0.8 0 3.2 Q 0 5.6 2 5.6 Q 4.2 5.6 4.2 3.1 Q 4.2 0.8 2.2 0.8 M 8.6 9 Q 6.4 9 6.4 11.5 Q 6.4 14 8.4 14 Q 10.6 14 10.6 11.4 Q 10.6 9 8.6 9
+$ M 7.4 2.8 Q 6.2 1.6 4.2 1.6 Q 0.6 1.8 0.6 4.3 Q 0.6 6.1 4 7 Q 7.8 8 7.8 10.1 Q 7.8 12.8 3.8 12.8 Q 1.4 12.8 0 11.2 M 4.2 -0.6 L 3.8 15.2

@@ -63,6 +63,8 @@ test "runners-up are sketched only when no cycle was chosen" {
   expect lettered(tried, "Saturday")
     and lettered(tried, "By the day")
     and lettered(tried, "By the year")
+  expect tried.count(`class="ruler"`) == 3
+  expect not tried.contains("<text")  // All of our own words are lettered by hand.
   expect draw(year, :week, "").count(`class="trail"`) == 1
 }
 

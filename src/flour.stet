@@ -16,6 +16,13 @@ pub fn draw_burst(center: Point, radius: Int) -> Html {
     streaks.add("M{left.x} {left.y}L{tip.x} {tip.y}L{right.x} {right.y}z")
   }
 
+  var puffs = List<Html>()
+  for i in 0..9 {
+    at = center.toward((F64(i) + rng.float()) / 9.0, reach * 0.32)
+    size = rounded(reach * (0.16 + 0.14 * rng.float()))
+    puffs.push("<circle cx=\"{at.x}\" cy=\"{at.y}\" r=\"{size}\" opacity=\"0.16\"/>")
+  }
+
   for _ in 0..70 {
     at = center.toward(rng.float(), reach * (0.3 + 0.67 * rng.float()))
     size = rounded(5.0 + reach * 0.035 * rng.float() * rng.float())
@@ -23,7 +30,7 @@ pub fn draw_burst(center: Point, radius: Int) -> Html {
   }
 
   """
-    <g class="flour" fill="white"><circle cx="{center.x}" cy="{center.y}" r="{radius}" fill="url(#flour)"/><path d="{streaks}" opacity="0.55"/><g opacity="0.8">{specks}</g></g>
+    <g class="flour" fill="white"><circle cx="{center.x}" cy="{center.y}" r="{radius}" fill="url(#flour)"/>{puffs}<path d="{streaks}" opacity="0.3"/><g opacity="0.8">{specks}</g></g>
 
     """
 }

@@ -12,54 +12,41 @@ import ./plots { Plot }
 import ./room
 import ./rulers { Ruler }
 import ./svg
-import ./walk { stride }
+import ./walk { Spot, stride }
 
 pub const width = 3400
 
 const left: Int = room.walls.right + 300
-const slot_height = 4600
+const slot_height = 5200
 
 fn slate(slot: Int) -> Rect {
   top = room.walls.top + 480 + slot * slot_height
-  Rect { left, top, right: left + width - 300, bottom: top + 3500 }
+  Rect { left, top, right: left + width - 300, bottom: top + 3950 }
 }
 
-fn frame(slot: Int) -> Rect { slate(slot).grown(-330) }
-
 pub fn draw(runners_up: [RunnerUp], sticks: [Stick], gaps: [Gap], unit: Unit) -> Html {
-  scale = shared_scale(runners_up)
   var parts = List<Html>()
   for slot, runner_up in runners_up {
     parts.push(match runner_up {
       :untried(cycle, reason) => draw_untried(slot, "By the {cycle.name}", reason)
       :walked(walked, verdict) => {
-        points = Plot.of(walked.trail, frame(slot), min_scale: scale).points
         board = draw_slate(slot, "By the {walked.cycle.name}", verdict)
-        gap_marks = marks.draw_gaps(gaps.map(gap => points[gap.after]), 45)
-        "{board}{chalk.draw_trail(points, sticks, 26)}{marks.draw_start(points[0], 45)}{gap_marks}"
+        "{board}{draw_sketch(slate(slot), walked.trail, sticks, gaps, unit)}"
       }
     })
-  }
-
-  if runners_up.any(runner_up => runner_up is :walked(_, _)) {
-    note = Words { text: "The margin has its own scale:", size: 130, color: colors.faded_ink }
-    parts.push(note.draw(Point { x: left, y: room.walls.bottom + 130 }))
-    parts.push(
-      Ruler.at_least(500, scale).draw(Point { x: left + 30, y: room.walls.bottom + 520 }, unit)
-    )
   }
 
   "{parts}"
 }
 
-// The scale at which the largest sketch just fits, so that they can be compared.
-fn shared_scale(runners_up: [RunnerUp]) -> i128 {
-  var scale: i128 = stride
-  for slot, runner_up in runners_up {
-    if runner_up is :walked(walked, _) { scale = Plot.of(walked.trail, frame(slot), scale).scale }
-  }
-
-  scale
+// A sketch has its own scale, since beside a year's ring any other walk would be a speck.
+fn draw_sketch(board: Rect, trail: [Spot], sticks: [Stick], gaps: [Gap], unit: Unit) -> Html {
+  plot = Plot.of(trail, board.grown(-330), min_scale: stride)
+  start = marks.draw_start(plot.points[0], 45)
+  gap_marks =
+    marks.draw_gaps(gaps.map(gap => plot.points[gap.after]), if gaps.size > 20 { 25 } else { 50 })
+  ruler = Ruler.at_least(400, plot.scale).draw(Point { x: left + 40, y: board.bottom + 510 }, unit)
+  "{chalk.draw_trail(plot.points, sticks, 28)}{start}{gap_marks}{ruler}"
 }
 
 fn draw_slate(slot: Int, name: Str, verdict: Str) -> Html {

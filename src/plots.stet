@@ -5,8 +5,7 @@ import ./walk { Spot }
 // One dot stands for `scale` of the walk's own distance, both across and down.
 pub data Plot { scale: i128, points: List<Point> }
 
-// Centers the spots in the frame, as large as they fit. `min_scale` keeps them smaller than that,
-// so that several plots can share a scale.
+// Centers the spots in the frame, as large as they fit. The scale is at least `min_scale`.
 pub fn Plot.of(spots: [Spot], frame: Rect, min_scale: i128 = 1) -> Plot {
   require spots.size > 0, frame.left < frame.right, frame.top < frame.bottom, min_scale >= 1
 
