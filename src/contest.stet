@@ -1,14 +1,17 @@
 // Tries each cycle, to find the one in which the load is most lopsided.
+import math
 import ./beats { Beat }
 import ./cycles { Cycle, Walk }
 import ./ledger { Ledger }
+import ./walk { stride }
 
 // A cycle that lost, or that the file can't show, with the reason.
 pub type RunnerUp = walked(walk: Walk, verdict: Text) | untried(cycle: Cycle, reason: Text)
 
 pub data Outcome { winner: Walk, runners_up: List<RunnerUp> }
 
-// The winner is the cycle in which the mixer drifts farthest. A tie goes to the shorter one.
+// The winner is the cycle in which the mixer drifts farthest. If none drifts farther than chance
+// would take it, the trade is even, and the shortest cycle wins, since it draws the best rosette.
 pub fn hold(ledger: Ledger) -> Outcome {
   var walks = List<Walk>(), untried = List<RunnerUp>()
   beat = Beat.of(ledger)
@@ -25,10 +28,16 @@ pub fn hold(ledger: Ledger) -> Outcome {
   }
 
   // A cycle that never finishes a turn comes after all those that do.
-  walks.sort_by(walked => -(drift(walked) else -1.0))
+  chance = chance_drift(ledger)
+  walks.sort_by(walked => match drift(walked) {
+    some(distance) if distance > chance => -distance
+    some(_) => 0.0
+    none => 1.0
+  })
+
   winner = walks.remove(0)
   best = drift(winner)
-  beaten = walks.map(walked => RunnerUp.walked(walked, verdict(drift(walked), best)))
+  beaten = walks.map(walked => RunnerUp.walked(walked, verdict(drift(walked), best, chance)))
   Outcome { winner, runners_up: beaten + untried }
 }
 
@@ -59,9 +68,16 @@ fn drift(walked: Walk) -> F64? {
   ends.map(end => F64(end.x).hypot(F64(end.y))).max_by(distance => distance)
 }
 
-fn verdict(own: F64?, best: F64?) -> Text {
+// Amounts that vary with no rhythm at all drift this far about once in fifty files.
+fn chance_drift(ledger: Ledger) -> F64 {
+  mean = math.sum_of(ledger.rows, row => F64(row.amount)) / F64(ledger.rows.size)
+  2.0 * F64(stride) * math.sum_of(ledger.rows, row => (F64(row.amount) - mean).powi(2)).sqrt()
+}
+
+fn verdict(own: F64?, best: F64?, chance: F64) -> Text {
   (some(distance), some(farthest)) = (own, best) else return "less than one whole turn"
   if distance == 0.0 { return "comes back to its start" }
+  if distance <= chance { return "drifts no more than chance" }
   percent = 100.0 * distance / farthest
   if percent < 1.0 { "drifts under 1% as far" } else { "drifts {percent.floor()}% as far" }
 }

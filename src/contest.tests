@@ -1,3 +1,4 @@
+import random
 import ./fixtures { daily, rows_at }
 import ./sample
 
@@ -36,4 +37,10 @@ test "a cycle that the rows can't show isn't tried" {
   expect results(rows_at("2026-01-01T23:58 2026-01-08T23:59"))
     == "year wins; day: one time of day; week: just one weekday"
   expect results(rows_at("2026-01-01")) == "year wins; day: no times of day; week: just one weekday"
+}
+
+test "even trade with some noise is drawn as a rosette, and not as one big ring" {
+  var rng = random.new(each(0..10))
+  expect results(daily("2026-01-01", 365, _ => rng.between(90, 110)))
+    == "week wins; year: drifts no more than chance; day: no times of day"
 }
