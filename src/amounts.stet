@@ -12,24 +12,34 @@ pub fn is_blank(cell: Str) -> Bool {
 
 // Reads an amount such as 12, -3.5, 1e6 or $1,234.50.
 pub fn parse(cell: Str, mark: DecimalMark) -> F64? {
-  var text = copy cell
-  for sign in currency_signs { text = text.replace(sign, "") }
+  text = without_currency(cell.trim())
   (point, grouper) = match mark {
     :point => (".", ",")
     :comma => (",", ".")
   }
 
-  (whole, fraction) = text.trim().cut_text(point)
+  (whole, fraction) = text.cut_text(point)
 
   // A separator that doesn't split off thousands may be a decimal mark, so it can't be dropped.
   groups = whole.split_text(grouper).list()
   if groups.size > 1 {
-    if not is_first_group(groups[0]) or groups[1..].any(group => group.size != 3) { return none }
+    if not is_first_group(groups[0]) or not groups[1..].all(is_later_group) { return none }
   }
 
   digits = whole.replace(grouper, "")
   if fraction is some(rest) { "{digits}.{rest}".to_float() } else { digits.to_float() }
 }
+
+fn without_currency(text: Str) -> Text {
+  for sign in currency_signs {
+    if text.strip_prefix("-{sign}") is some(rest) { return "-{rest.trim()}" }
+    if (text.strip_prefix(sign) else text.strip_suffix(sign)) is some(rest) { return rest.trim() }
+  }
+
+  text
+}
+
+fn is_later_group(group: Str) -> Bool { group.size == 3 and group.to_u64() is not none }
 
 fn is_first_group(group: Str) -> Bool { group.to_int() is some(n) and 1 <= n.abs() <= 999 }
 

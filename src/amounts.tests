@@ -6,6 +6,8 @@ expect parse("2.5e3", :point) == 2500.0
 expect parse(each("1,5", "0,500", "1234,567", "1.2.3", "12 buns", "inf", "1e999", "$"), :point)
   is none
 
+expect parse(each("1$2", "1,2e3", "-$-3"), :point) is none
+
 test "decimals add up exactly" {
   unit = Unit.fitting([0.1, 0.2, 0.3])
   expect unit.count(0.1) + unit.count(0.2) == unit.count(0.3)

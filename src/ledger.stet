@@ -118,7 +118,9 @@ fn find_columns(header: [Text], lines: [Line], width: Int, wanted: ColumnNames) 
       else 0  // No cell is a date, which reading the first row will report.
   }
 
-  time: Int? = if column_named(header, "time") is some(column) and column != date {
+  time: Int? = if column_named(header, "time") is some(column)
+      and column != date
+      and lines.any(line => line.cell(column).has(':')) {
     column
   } else {
     none
@@ -143,10 +145,6 @@ fn column_named(header: [Text], name: Str) -> Int? {
 
 fn read_stamp(line: Line, columns: Columns) -> Stamp {
   var text = copy line.cell(columns.date)
-  if columns.time is some(column) and not text.has(':') {
-    clock = line.cell(column)
-    text.add(if clock.get(1) == ':' { " 0{clock}" } else { " {clock}" })
-  }
-
+  if columns.time is some(column) and not text.has(':') { text.add(" {line.cell(column)}") }
   Stamp.parse(text) else fail Problem.bad_date(line.number, text.trim())
 }

@@ -17,6 +17,7 @@ expect summary("Tag;Umsatz\n2026-01-01;1.500\n2026-01-02;2,25")
 expect summary("id\tday\tshop\tsold\n9\t2026-01-01\tnorth\t4") == "2026-01-01 0 4"
 expect summary("date,time,till,amount\n2026-01-01,6:00,2,4") == "2026-01-01 21600 4"
 expect summary("time,sold\n2026-01-01 00:01,4") == "2026-01-01 60 4"
+expect summary("date,time\n2026-01-01,45") == "2026-01-01 0 45"
 
 test "columns can be named" {
   text = "ordered,baked,buns,pies\n2026-01-01,2026-01-05,1,2"

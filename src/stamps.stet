@@ -17,7 +17,10 @@ pub Stamp is Ordered
 
 // Reads a date with the year first, and perhaps a time after it. A month stands for its first day.
 pub fn Stamp.parse(cell: Str) -> Stamp? {
-  text = cell.trim().replace("/", "-")
+  var text = cell.trim().replace("/", "-")
+
+  // Spreadsheets write six in the morning as 6:00.
+  if text.get(10) == ' ' and text.get(12) == ':' { text.insert(11, "0") }
 
   // ISO 8601 also has dates without dashes, which would be mistaken for amounts and the reverse.
   if text.get(4) != '-' { return none }
@@ -55,7 +58,9 @@ pub fn Stamp.clock_text(self) -> Text {
 
 expect Stamp { day: 31, second: 0 }.day_text(with_year: true) == "1 Feb 1970"
 expect Stamp.parse("1970-01-02") == Stamp { day: 1, second: 0 }
-expect Stamp.parse(" 1970/01/02 06:30 ") == Stamp { day: 1, second: 23_400 }
+expect Stamp.parse(" 1970/01/02 6:30 ") == Stamp { day: 1, second: 23_400 }
 expect Stamp.parse("1970-01-01T23:00:05.25-08:00") == Stamp { day: 0, second: 82_805 }
 expect Stamp.parse("1970-02") == Stamp { day: 31, second: 0 }
 expect Stamp.parse(each("2026-02-30", "03/04/2026", "20260304", "2026", "")) is none
+expect Stamp.parse("1970-01-01 23:59:60") == Stamp { day: 1, second: 0 }
+expect Stamp.parse("9999-12-31T24:00") == Stamp { day: 2_932_896, second: 86_399 }
