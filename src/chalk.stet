@@ -70,7 +70,7 @@ fn draw_stroke(points: [Point], color: Str) -> Html {
 
 // The sticks in a row, as the key to their colors.
 pub fn draw_tray(sticks: [Stick], tray: Rect) -> Html {
-  slot = tray.width() / box_of_chalk.size
+  slot = tray.width() / max(sticks.size, 7)
   var parts: List<Html> = [svg.filled(tray, colors.slate, 110)]
   for i, stick in sticks {
     at = Point { x: tray.left + 110 + i * (slot - 10), y: tray.center().y }

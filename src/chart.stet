@@ -40,6 +40,7 @@ pub fn draw(ledger: Ledger, cycle: Cycle?, title: Str) -> Text {
   tile = Ruler.at_least(600, plot.scale)
   story = Story {
     cycle: walked.cycle,
+    turns: walked.turns.size,
     points: plot.points,
     sticks: chalk.sticks(ledger),
     gaps: gaps.find(ledger),

@@ -17,11 +17,11 @@ import ./walk { Spot, stride }
 pub const width = 3400
 
 const left: Int = room.walls.right + 300
-const slot_height = 5200
+const slot_height = 5250
 
 fn slate(slot: Int) -> Rect {
   top = room.walls.top + 480 + slot * slot_height
-  Rect { left, top, right: left + width - 300, bottom: top + 3950 }
+  Rect { left, top, right: left + width - 300, bottom: top + 3850 }
 }
 
 pub fn draw(runners_up: [RunnerUp], sticks: [Stick], gaps: [Gap], unit: Unit) -> Html {
@@ -44,7 +44,7 @@ fn draw_sketch(board: Rect, trail: [Spot], sticks: [Stick], gaps: [Gap], unit: U
   plot = Plot.of(trail, board.grown(-330), min_scale: stride)
   start = marks.draw_start(plot.points[0], 45)
   gap_marks =
-    marks.draw_gaps(gaps.map(gap => plot.points[gap.after]), if gaps.size > 20 { 25 } else { 50 })
+    marks.draw_gaps(gaps.map(gap => plot.points[gap.after]), if gaps.size > 20 { 20 } else { 50 })
   ruler = Ruler.at_least(400, plot.scale).draw(Point { x: left + 40, y: board.bottom + 510 }, unit)
   "{chalk.draw_trail(plot.points, sticks, 28)}{start}{gap_marks}{ruler}"
 }

@@ -12,8 +12,11 @@ const habits: [Habit] = [
   Habit { from: 264, busy_weekday: 2, boost: 1.25 },  // In autumn a school orders on Tuesdays.
 ]
 
-// Each bake's time, and its share of the day's takings.
-const bakes: [(Str, F64)] = [("06:00", 0.35), ("14:00", 0.33), ("22:00", 0.32)]
+// Each bake's time, and its share of the day's takings. Light evenings bring out late customers.
+fn bakes(month: Int) -> List<(Text, F64)> {
+  late = if 5 <= month <= 9 { 0.02 } else { -0.01 }
+  [("06:00", 0.34), ("14:00", 0.33 - late), ("22:00", 0.33 + late)]
+}
 
 // What a holiday adds to an ordinary day's takings.
 table holiday_boost(month: Int, day: Int) -> F64 {
@@ -38,7 +41,7 @@ pub fn year() -> Text {
       else panic("the first habit starts on day 1")
     habit_boost = if date.weekday() == habit.busy_weekday { habit.boost } else { 0.0 }
     takings = 600.0 * (1.0 + habit_boost + holiday_boost(date.month, date.day))
-    for (clock, share) in bakes {
+    for (clock, share) in bakes(date.month) {
       text.add("{date} {clock},{(takings * share * (1.0 + 0.07 * rng.normal())).to_fixed(2)}\n")
     }
   }

@@ -22,6 +22,7 @@ const max_gap_tags = 3
 // What there is to say about a walk. `points` has the start, and then a point for each row.
 pub data Story {
   cycle: Cycle,
+  turns: Size,
   points: List<Point>,
   sticks: List<Stick>,
   gaps: List<Gap>,
@@ -64,9 +65,8 @@ pub fn draw(ledger: Ledger, story: Story) -> Html {
     )
   }
 
-  trail = chalk.draw_trail(points, story.sticks, chalk_width(ledger))
-  gap_radius = if story.gaps.size > 20 { 50 } else { 85 }
-  gap_marks = marks.draw_gaps(story.gaps.map(gap => points[gap.after]), gap_radius)
+  trail = chalk.draw_trail(points, story.sticks, chalk_width(story.turns))
+  gap_marks = marks.draw_gaps(story.gaps.map(gap => points[gap.after]), gap_radius(story.gaps.size))
   "{scene.under}{trail}{marks.draw_start(points[0], 65)}{scene.over}{gap_marks}"
 }
 
@@ -85,13 +85,17 @@ fn bunting_for(ledger: Ledger, cycle: Cycle, bend: Bend) -> Bunting {
   )
 }
 
-// A long walk has small loops, which a thick line would fill in.
-fn chalk_width(ledger: Ledger) -> Int {
-  match ledger.last().day - ledger.first().day {
-    0..=100 => 44
-    101..=800 => 32
-    else => 20
-  }
+// A walk of many turns has small loops, which a thick line or a large mark would fill in.
+table chalk_width(turns: Int) -> Int {
+  0..=15   => 48
+  16..=120 => 36
+  else     => 22
+}
+
+table gap_radius(gaps: Int) -> Int {
+  0..=20  => 85
+  21..=60 => 55
+  else    => 38
 }
 
 // A label with no room anywhere is left out, since it may not cover the trail.
@@ -143,7 +147,7 @@ fn Scene.add_cord(edit self, runaway: Mixer) {
 
 fn Scene.add_flour(edit self, center: Point, radius: Int) {
   @under.push(flour.draw_burst(center, radius))
-  @plan.add_prop(Rect.around(center, radius * 3 / 2, radius * 3 / 2))
+  @plan.add_prop(Rect.around(center, radius * 7 / 4, radius * 7 / 4))
 }
 
 fn Scene.add_bunting(edit self, anchor: Point, flags: Bunting) {
