@@ -1,4 +1,5 @@
 import random
+import time
 import ./fixtures { daily }
 import ./sample
 
@@ -70,4 +71,16 @@ test "runners-up are sketched only when no cycle was chosen" {
 
 test "the margin says why a cycle wasn't tried" {
   expect lettered(draw(daily("2026-03-02", 21, _ => 10), none, ""), "no times of day")
+}
+
+test "any rows can be drawn, in any cycle" (rows: List<(u16, u16, i32?)>, cycle: Cycle?) {
+  set_time_limit(120s)
+  var text = "1970-01-01,1\n"
+  for (day, minute, amount) in rows {
+    at = time.format(Moment.epoch() + 24h * Int(day) + 1m * Int(minute))
+    text.add(if amount is some(sold) { "{at},{sold}\n" } else { "{at},\n" })
+  }
+
+  picture = draw(ledger.parse(text), cycle, "")
+  expect lettered(picture, "start") and picture.count(`class="mixer"`) == 1
 }

@@ -1,0 +1,18 @@
+#!/bin/sh
+# Draws a million rows in every cycle, and then three rows that span the whole calendar.
+set -eu
+
+awk 'BEGIN {
+  srand(1)
+  for (i = 0; i < 1000000; i++) {
+    hour = i % 24; day = int(i / 24) % 28 + 1; month = int(i / 672) % 12 + 1; year = 1900 + int(i / 8064)
+    printf "%d-%02d-%02d %02d:00,%.2f\n", year, month, day, hour, 600 * rand() - 300
+  }
+}' > large.csv
+"$PROGRAM" large.csv -o large.svg
+grep -q 'aria-label="1,000,000 rows' large.svg
+grep -q 'class="mixer"' large.svg
+
+printf '0000-01-01 00:00:01,1e300\n0000-01-02,-1e-300\n9999-12-31 23:59:59,1e300\n' > long.csv
+"$PROGRAM" long.csv -o long.svg
+grep -q 'class="gaps"' long.svg
