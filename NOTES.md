@@ -16,3 +16,31 @@
 4. Where rows are missing I can see a mark, and no amount is made up for them.
 5. No label covers the trail.
 6. Bunting hangs where my habits changed, and not where they didn't.
+
+## Other rules
+- Midnight, Monday and New Year are straight up, and the beater turns clockwise. In a week or a year,
+  all of a day's rows shove the same way.
+- Turns are counted from the first row. Each year is divided evenly among its own days, weeks or
+  months, so a row can point up to one of those away from its date.
+- A negative amount shoves backward. Rows with the same time each shove, in the file's order.
+- Amounts are kept to 15 digits of the file's largest. Times are taken as written, to the second, and
+  a zone's offset is ignored.
+- An amount that's empty, `-`, `NA`, `N/A`, `NaN` or `null` is a missing row. If a file has semicolons
+  and any amount has a comma, commas are its decimal marks.
+- The columns named `date` and `amount` are used. Without those, it's the first column with a date,
+  and the next one with numbers.
+- The winning cycle is the one whose whole turns end farthest from the start. Drift that chance would
+  explain counts as none, a tie goes to the shorter cycle, and a cycle with no whole turn comes last.
+- A cycle that the rows can't show, such as a week for monthly rows, isn't tried, and the margin says
+  why. `--cycle` draws it anyway, except that a day is refused if there are no times.
+- Rows are due at the longest beat that they all keep to, such as each day, week or month. If most
+  days share a timetable, a row is also due at each of its times. Nothing is due before the first row
+  or after the last. Every gap is marked, and the three longest are labeled.
+- A bend is a change of 25 degrees or more in the drift, or a start or a stop, that lasts three turns.
+  The four sharpest get bunting, dated by the first turn after the change.
+- A walk of under six whole turns has no such bends. If its turns are years, the bunting goes to each
+  year's quietest month, where the ring is tightest, if that's under 80% of the usual month.
+- A record day's total beats every earlier day's, and the file's median. The best four get flour.
+- The mixer stands just off the trail's end, with dashes leading to it, and shrinks if it's crowded.
+  A label with no room anywhere on the floor is left out, and its mark stays.
+- A title or a column's name with a character that we don't letter is set in the viewer's font.
