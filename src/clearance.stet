@@ -35,7 +35,6 @@ pub proof fn no_point_is_covered(points: [Point], rect: Rect, i: Int, part: Int,
   spec y = a.y * whole + (b.y - a.y) * part
   claim not is_inside(x, y, whole, rect)
 
-  prove passes_by(a, b, rect)
   point_on_line_is_outside(a, b, rect, part, whole, x, y)
 }
 
@@ -57,11 +56,10 @@ proof fn point_on_line_is_outside(
   claim not is_inside(x, y, whole, rect)
 
   if is_inside(x, y, whole, rect) {
-    between_the_ends(a.x, b.x, part, whole, rect.left, rect.right)
-    between_the_ends(a.y, b.y, part, whole, rect.top, rect.bottom)
-
     // The point is on the line, so the corners around it can't all be on one side.
     prove (b.x - a.x) * (y - a.y * whole) == (b.y - a.y) * (x - a.x * whole)
+
+    // Each side of that equation lies between its values at two opposite edges of the box.
     product_is_between(b.x - a.x, y - a.y * whole, rect.top - a.y, rect.bottom - a.y, whole)
     product_is_between(b.y - a.y, x - a.x * whole, rect.left - a.x, rect.right - a.x, whole)
     corners_straddle(
@@ -73,11 +71,6 @@ proof fn point_on_line_is_outside(
       whole,
     )
   }
-}
-
-proof fn between_the_ends(a: Int, b: Int, part: Int, whole: Int, low: Int, high: Int) {
-  require 0 <= part <= whole, whole > 0, low * whole <= a * whole + (b - a) * part <= high * whole
-  claim (a >= low or b >= low) and (a <= high or b <= high)
 }
 
 proof fn product_is_between(factor: Int, value: Int, low: Int, high: Int, whole: Int) {

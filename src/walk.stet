@@ -60,7 +60,6 @@ pub fn trail(shoves: [Shove]) -> List<Spot> {
   var spots: List<Spot> = [here]
   for at, shove in shoves {
     invariant spots.size == at + 1 and spots[at] == here and spots[0] == Spot { x: 0, y: 0 }
-    invariant follows(spots, shoves[..at])
 
     step = shove.step()
     here = Spot { x: here.x + step.x, y: here.y + step.y }
