@@ -77,7 +77,7 @@ fn chance_drift(ledger: Ledger) -> F64 {
 fn verdict(own: F64?, best: F64?, chance: F64) -> Text {
   (some(distance), some(farthest)) = (own, best) else return "less than one whole turn"
   if distance == 0.0 { return "comes back to its start" }
-  if distance <= chance { return "drifts no more than chance" }
+  if farthest <= chance { return "drifts no more than chance" }
   percent = 100.0 * distance / farthest
   if percent < 1.0 { "drifts under 1% as far" } else { "drifts {percent.floor()}% as far" }
 }

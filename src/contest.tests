@@ -14,7 +14,9 @@ fn results(ledger: Ledger) -> Text {
 
 fn winner(ledger: Ledger) -> Cycle { hold(ledger).winner.cycle }
 
-expect winner(ledger.parse(sample.year())) == :week
+expect results(ledger.parse(sample.year()))
+  == "week wins; year: drifts 48% as far; day: drifts 15% as far"
+
 expect winner(daily("2026-01-01", 730, day => if day.month == 12 { 20 } else { 10 })) == :year
 expect winner(daily("2026-01-01", 730, day => if day.weekday() == 6 { 12 } else { 10 })) == :week
 
