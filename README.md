@@ -34,7 +34,7 @@ Proved:
   moves the mixer once, by its own step. That rows get the right places, and that a step has the right
   direction and length, is only tested, with leap years and with weekly, monthly and hourly rows.
 - The trail's points keep one scale, across and down, to a tenth of a pixel, and all are inside their
-  frame. That the tiles and the bars show that scale is only tested.
+  frame. That the bar under the room shows that scale is only tested.
 - The box that's found for a label or the mixer touches no part of the trail, and no other such box.
   That a box is found, and that the lettering and the flags stay in it, is only tested.
 

@@ -57,3 +57,12 @@ pub fn Rect.grown(self, margin: Int) -> Rect {
     bottom: @bottom + margin,
   }
 }
+
+// The claims about labels rest on these.
+const square = Rect { left: 0, top: 0, right: 10, bottom: 10 }
+
+test "boxes overlap if they share a point" (x: i8, y: i8) {
+  other = Rect.around(Point { x, y }, 4, 6)
+  expect square.overlaps(other) == (-2 <= x <= 12 and -3 <= y <= 13)
+  expect square.grown(1).has(Point { x, y }) == (-1 <= x <= 11 and -1 <= y <= 11)
+}
