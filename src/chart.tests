@@ -84,3 +84,29 @@ test "any rows can be drawn, in any cycle" (rows: List<(u16, u16, i32?)>, cycle:
   picture = draw(ledger.parse(text), cycle, "")
   expect lettered(picture, "start") and picture.count(`class="mixer"`) == 1
 }
+
+// What each string of bunting in the picture reads, as in "31MAR veers to Sunday".
+fn bunting_in(ledger: Ledger, cycle: Cycle? = none) -> List<Text> {
+  draw(ledger, cycle, "").split_text(`<g class="label">`).list()[1..].filter_map(label => {
+    words = label.split_text(`aria-label="`).map(rest => copy rest.cut('"').0)[1..]
+    flags = try words.find_where(word => word.size > 1)
+    if flags == 0 { none } else { some("{words[..flags].join("")} {words[flags]}") }
+  })
+}
+
+const busy_saturday: [Int] = [480, 510, 540, 570, 720, 1080, 600]
+const busy_sunday: [Int] = [480, 510, 540, 570, 720, 600, 1080]
+
+// Twelve weeks of one habit from 6 January 2025, and then twelve of another.
+fn usual_on(day: time.Date, before: [Int], after: [Int]) -> Int {
+  if day < fixtures.date("2025-03-31") {
+    before[day.weekday() - 1]
+  } else {
+    after[day.weekday() - 1]
+  }
+}
+
+test "a move from Saturdays to Sundays veers to Sunday, though Saturday's wall is still nearer" {
+  switch = daily("2025-01-06", 168, day => usual_on(day, busy_saturday, busy_sunday))
+  expect bunting_in(switch) == ["31MAR veers to Sunday"]
+}
