@@ -1,5 +1,6 @@
 // Ledgers for the other tests.
 import time
+import ./cycles { Cycle }
 import ./ledger { Ledger }
 
 pub fn date(text: Str) -> time.Date { time.Date.parse(text) else panic("that's a date") }
@@ -22,4 +23,28 @@ pub fn daily(first: Str, days: Size, amount: fn(time.Date) -> Int?) -> Ledger {
 // A row of 10 at each of these times, which are separated by spaces.
 pub fn rows_at(stamps: Str) -> Ledger {
   ledger.parse(stamps.words().map(at => "{at},10").join("\n"))
+}
+
+// A row for each place of each turn, except where `amount` gives none. Both are counted from 0.
+pub fn by_place(cycle: Cycle, turns: Size, amount: fn(Int, Int) -> Int?) -> Ledger {
+  var text = ""
+  for turn in 0..turns {
+    for place in 0..place_count(cycle) {
+      at = match cycle {
+        :day => "{days_after(date("2025-01-06"), turn)} {place.zero_pad(2)}:00"
+        :week => "{days_after(date("2025-01-06"), 7 * turn + place)}"
+        :year => "{2000 + turn}-{(place + 1).zero_pad(2)}"
+      }
+
+      if amount(turn, place) is some(sold) { text.add("{at},{sold}\n") }
+    }
+  }
+
+  ledger.parse(text)
+}
+
+pub table place_count(cycle: Cycle) -> Size {
+  :day  => 24
+  :week => 7
+  :year => 12
 }

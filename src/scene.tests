@@ -1,0 +1,85 @@
+// Makes up shops whose habits are known, and reads what their bunting says.
+import random
+import time
+import ./cycles { Walk }
+import ./fixtures { by_place, place_count }
+
+data Flag { turn: Int, caption: Text }
+
+fn flags(ledger: Ledger, cycle: Cycle) -> List<Flag> {
+  walked = Walk.of(ledger, cycle)
+  bends.find(ledger, walked).map(bend => {
+    caption = bunting_for(ledger, cycle, bend).caption.text
+    Flag {
+      turn: walked.turns.find_where(turn => turn.start == bend.row) else panic("it starts a turn"),
+      caption: caption.cut_text(": ").1 else caption,
+    }
+  })
+}
+
+// What each place takes in a turn, or none where the shop is shut and writes no row.
+type Amounts = List<Int?>
+
+// The amounts are small, so that ties are common.
+fn any_habit(edit rng: random.Rng, cycle: Cycle) -> Amounts {
+  (most, open) =
+    (rng.choice([0, 3, 12]) else 0, place_count(cycle) - rng.below(2) * place_count(cycle) / 4)
+  var amounts: Amounts = List.filled_by(place_count(cycle), place => {
+    if place < open { some(10 * rng.between(4, 4 + most)) } else { none }
+  })
+
+  if rng.chance(0.3) { amounts[rng.below(open)] = 10 * rng.between(0, 200) }
+  amounts
+}
+
+// Two places swap, a few take a new amount, or the whole habit is new.
+fn changed(edit rng: random.Rng, before: Amounts) -> Amounts {
+  open = before.count(amount => amount is not none)
+  var after = copy before
+  match rng.below(4) {
+    0 => after.swap(rng.below(open), rng.below(open))
+    1 => for place in 0..open { after[place] = 40 }
+    2 => for place in 0..open { after[place] = 10 * rng.between(1, 9) }
+    else => for _ in 0..rng.between(1, 3) { after[rng.below(open)] = 20 * rng.between(0, 15) }
+  }
+
+  after
+}
+
+fn total(amounts: Amounts) -> Int { amounts.sum(amount => amount else 0) }
+
+// Under 2.5% of the trade would have to move, for each open place to take the same.
+fn is_level(amounts: Amounts) -> Bool {
+  open = amounts.filter_map(amount => amount)
+  20 * open.sum(amount => (open.size * amount - total(amounts)).abs()) < open.size * total(amounts)
+}
+
+fn name_of(cycle: Cycle, place: Int) -> Text {
+  match cycle {
+    :day => "{place.zero_pad(2)}:00"
+    :week => ["Monday", "Tuesday", "Wednesday", "Thursday", "Friday", "Saturday", "Sunday"][place]
+    :year => time.month_names[place]
+  }
+}
+
+// A model of the owner's rules, in exact arithmetic. It's none if the habit hasn't changed.
+fn right_caption(cycle: Cycle, before: Amounts, after: Amounts) -> Text? {
+  rises = List.filled_by(before.size, place => {
+    (after[place] else 0) * total(before) - (before[place] else 0) * total(after)
+  })
+
+  if 20 * rises.sum(rise => max(rise, 0)) < total(before) * total(after) { return none }
+  if is_level(after) { return "evens out" }
+  (risen, fallen) = (try rises.find_max_by(rise => rise), try rises.find_min_by(rise => rise))
+  if -rises[fallen] > 2 * rises[risen] { return "leaves {name_of(cycle, fallen)}" }
+  "{if is_level(before) { "sets off for" } else { "veers to" }} {name_of(cycle, risen)}"
+}
+
+test "any flag says where the trade went" {
+  var rng = random.new(each(0..300))
+  cycle = each(Cycle.all)
+  before = any_habit(edit rng, cycle)
+  after = changed(edit rng, before)
+  ledger = by_place(cycle, 12, (turn, place) => if turn < 6 { before[place] } else { after[place] })
+  for flag in flags(ledger, cycle) { expect flag.caption == right_caption(cycle, before, after) }
+}
