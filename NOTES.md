@@ -16,6 +16,7 @@
 4. Where rows are missing I can see a mark, and no amount is made up for them.
 5. No label covers the trail.
 6. Bunting hangs where my habits changed, and not where they didn't.
+7. A flag never says that trade went to a place whose share fell.
 
 ## Other rules
 - Midnight, Monday and New Year are straight up, and the beater turns clockwise. In a week or a year,
@@ -38,6 +39,9 @@
   or after the last. Every gap is marked, and the three longest are labeled.
 - A bend is a change of 25 degrees or more in the drift, or a start or a stop, that lasts three turns.
   The four sharpest get bunting, dated by the first turn after the change.
+- A flag names the place whose share rose most, and a tie goes to the earliest from Monday, midnight or
+  January. If another's share fell more than twice as far, the flag "leaves" that one. Lopsided trade
+  that becomes even "evens out", and even trade "sets off for" its place.
 - A walk of under six whole turns has no such bends. If its turns are years, the bunting goes to each
   year's quietest month, where the ring is tightest, if that's under 80% of the usual month.
 - A record day's total beats every earlier day's, and the file's median. The best four get flour.

@@ -5,16 +5,13 @@
 // is cut into legs of steady drift, and a bend is where two legs differ.
 import math { tau }
 import vectors { Vec2, vec2 }
-import ./cycles { Turn, Walk }
+import ./changes { Change, Rise }
+import ./cycles { Cycle, Turn, Walk }
+import ./geometry { rounded }
+import ./habits { Habit, least_shift }
 import ./ledger { Ledger }
+import ./takings { Takings }
 import ./walk { stride }
-
-// A heading is a share of a turn, clockwise from straight up.
-pub type Change =
-  | sets_off(heading: F64)
-  | veers(heading: F64)
-  | evens_out
-  | tightest  // the slowest part of a year's ring
 
 // `row` is the first row after the bend, so it's at that point of the trail.
 pub data Bend { row: Size, change: Change, degrees: F64 }
@@ -29,7 +26,7 @@ const least_degrees = 25.0
 // The sharpest bends, in order of time.
 pub fn find(ledger: Ledger, walked: Walk) -> List<Bend> {
   found = if walked.whole_turns().size >= 2 * shortest_leg {
-    changes_of_habit(walked)
+    changes_of_habit(ledger, walked)
   } else if walked.cycle is :year {
     walked.turns.filter_map(turn => tightest_month(ledger, walked, turn))
   } else {
@@ -39,8 +36,43 @@ pub fn find(ledger: Ledger, walked: Walk) -> List<Bend> {
   found.sorted_by(bend => -bend.degrees).first_items(max_bends).sorted_by(bend => bend.row)
 }
 
-fn changes_of_habit(walked: Walk) -> List<Bend> {
-  drifts = Drifts.of(walked)
+fn changes_of_habit(ledger: Ledger, walked: Walk) -> List<Bend> {
+  (drifts, takings) = (Drifts.of(walked), Takings.of(ledger, walked))
+  cuts = sharp_cuts(walked, drifts)
+  var found = List<Bend>()
+  for i in 2..cuts.size {
+    (start, cut, end) = (cuts[i - 2], cuts[i - 1], cuts[i])
+    before = habit_of(takings.turns[start..cut]) else continue
+    after = habit_of(takings.turns[cut..end]) else continue
+    if before.shift_to(after) < least_shift { continue }
+    found.push(Bend {
+      row: walked.turns[cut].start,
+      change: describe(walked.cycle, takings.places, before, after),
+      degrees: drifts.degrees(start, cut, end),
+    })
+  }
+
+  found
+}
+
+fn habit_of(turns: [List<F64>]) -> Habit? {
+  each_turn = turns.filter_map(amounts => Habit.of(amounts))
+  var habit = try each_turn.first()
+  for next in each_turn[1..] { habit = habit.joined(next) }
+  habit
+}
+
+fn describe(cycle: Cycle, places: [Size], before: Habit, after: Habit) -> Change {
+  var rises = List.filled(cycle.place_count(), Rise(0))
+  for i, rise in before.rises_to(after) {
+    rises[places[i]] = rounded(rise * F64(changes.whole_trade))
+  }
+
+  changes.describe(rises, was_even: before.is_even(), is_even: after.is_even())
+}
+
+// The turns at which the legs start, and then the end of the last.
+fn sharp_cuts(walked: Walk, drifts: Drifts) -> List<Int> {
   var cuts: List<Int> = [0, walked.whole_turns().size]
   while cuts.size <= max_legs and drifts.best_cut(cuts) is some(cut) {
     cuts.insert(cuts.partition_point(other => other < cut), cut)
@@ -48,16 +80,16 @@ fn changes_of_habit(walked: Walk) -> List<Bend> {
 
   // A slow change is cut into several slight ones. Joining legs again leaves it as one bend.
   loop {
-    corners = List.filled_by(cuts.size - 2, i => drifts.corner(cuts[i], cuts[i + 1], cuts[i + 2]))
-    slightest = corners.find_min_by(corner => corner.degrees) else return []
-    if corners[slightest].degrees >= least_degrees { return corners }
+    corners = List.filled_by(cuts.size - 2, i => drifts.degrees(cuts[i], cuts[i + 1], cuts[i + 2]))
+    slightest = corners.find_min_by(degrees => degrees) else return cuts
+    if corners[slightest] >= least_degrees { return cuts }
     _ = cuts.remove(slightest + 1)
   }
 }
 
 // `totals[i]` is the sum of the first i drifts. `noise` is the usual squared difference between one
 // turn's drift and the next, and a drift under `slight` is too small to call a habit.
-type Drifts { turns: List<Turn>, totals: List<Vec2<F64>>, noise: F64, slight: F64 }
+type Drifts { totals: List<Vec2<F64>>, noise: F64, slight: F64 }
 
 fn Drifts.of(walked: Walk) -> Drifts {
   turns = walked.whole_turns()
@@ -76,7 +108,7 @@ fn Drifts.of(walked: Walk) -> Drifts {
 
   noise = median(List.filled_by(raw.size - 1, i => (raw[i + 1] - raw[i]).length_squared()))
   turn_length = median(turns.map(turn => distance_walked(walked, turn.start, turn.end)))
-  Drifts { turns, totals, noise, slight: 0.015 * turn_length }
+  Drifts { totals, noise, slight: 0.015 * turn_length }
 }
 
 fn median(values: [F64]) -> F64 { values.sorted_by(value => value)[values.size / 2] }
@@ -114,15 +146,12 @@ fn Drifts.is_going(self, start: Int, end: Int) -> Bool {
 }
 
 // Setting off or stopping counts as a right angle.
-fn Drifts.corner(self, start: Int, cut: Int, end: Int) -> Bend {
+fn Drifts.degrees(self, start: Int, cut: Int, end: Int) -> F64 {
   (before, after) = (@mean(start, cut), @mean(cut, end))
-  (row, heading) = (@turns[cut].start, (after.x.atan2(-after.y) / tau).floor_mod(1.0))
-  angle = before.cross(after).atan2(before.dot(after)).abs().to_degrees()
   match (@is_going(start, cut), @is_going(cut, end)) {
-    (false, true) => Bend { row, change: :sets_off(heading), degrees: 90.0 }
-    (true, false) => Bend { row, change: :evens_out, degrees: 90.0 }
-    (true, true) => Bend { row, change: :veers(heading), degrees: angle }
-    (false, false) => Bend { row, change: :evens_out, degrees: 0.0 }
+    (true, true) => before.cross(after).atan2(before.dot(after)).abs().to_degrees()
+    (false, false) => 0.0
+    else => 90.0
   }
 }
 

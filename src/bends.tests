@@ -3,12 +3,13 @@ import ./cycles { Cycle }
 import ./fixtures { daily }
 import ./sample
 
-// Each bend's date, and the weekday that it heads for.
+// Each bend's date, and the weekday that it names.
 fn listed(ledger: Ledger, cycle: Cycle = :week) -> List<Text> {
   find(ledger, Walk.of(ledger, cycle)).map(bend => {
     change = match bend.change {
-      :sets_off(heading) => "sets off {(7.0 * heading + 1.0).round()}"
-      :veers(heading) => "veers {(7.0 * heading + 1.0).round()}"
+      :sets_off(place) => "sets off {place + 1}"
+      :veers(place) => "veers {place + 1}"
+      :leaves(place) => "leaves {place + 1}"
       :evens_out => "evens out"
       :tightest => "tightest"
     }

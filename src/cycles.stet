@@ -7,6 +7,29 @@ import ./walk { Dial, PlaceCount, Shove, Spot }
 
 pub type Cycle = day | week | year
 
+// The hour, the weekday or the month, counted from 0 at midnight, Monday or January.
+pub fn Cycle.place_of(self, at: Stamp) -> Size {
+  match self {
+    :day => at.second / 3600
+    :week => at.date().weekday() - 1
+    :year => at.date().month - 1
+  }
+}
+
+pub table Cycle.place_count(self) -> Size {
+  :day  => 24
+  :week => 7
+  :year => 12
+}
+
+pub fn Cycle.place_name(self, place: Size) -> Text {
+  match self {
+    :day => "{place.zero_pad(2)}:00"
+    :week => stamps.weekday_names[place]
+    :year => time.month_names[place]
+  }
+}
+
 // The rows from `start` up to `end` fall in one turn of the beater. Turns are counted from the
 // first row, so that a file needn't begin on a Monday or in January to hold whole ones.
 pub data Turn { start: Size, end: Size }

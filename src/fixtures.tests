@@ -29,7 +29,7 @@ pub fn rows_at(stamps: Str) -> Ledger {
 pub fn by_place(cycle: Cycle, turns: Size, amount: fn(Int, Int) -> Int?) -> Ledger {
   var text = ""
   for turn in 0..turns {
-    for place in 0..place_count(cycle) {
+    for place in 0..cycle.place_count() {
       at = match cycle {
         :day => "{days_after(date("2025-01-06"), turn)} {place.zero_pad(2)}:00"
         :week => "{days_after(date("2025-01-06"), 7 * turn + place)}"
@@ -41,10 +41,4 @@ pub fn by_place(cycle: Cycle, turns: Size, amount: fn(Int, Int) -> Int?) -> Ledg
   }
 
   ledger.parse(text)
-}
-
-pub table place_count(cycle: Cycle) -> Size {
-  :day  => 24
-  :week => 7
-  :year => 12
 }

@@ -70,20 +70,6 @@ fn wall_signs(cycle: Cycle) -> List<(Text, F64)> {
   }
 }
 
-// The weekday, the month or the hour that lies in this direction.
-pub fn direction_name(cycle: Cycle, turn: F64) -> Text {
-  match cycle {
-    :day => "{(rounded(24.0 * turn) % 24).zero_pad(2)}:00"
-    :week => stamps.weekday_names[rounded(7.0 * turn) % 7]
-    :year => time.month_names[rounded(12.0 * turn + 11.5) % 12]
-  }
-}
-
-expect direction_name(:week, 0.99) == "Monday"
-expect direction_name(:year, 0.99) == "December"
-expect direction_name(:year, 0.01) == "January"
-expect direction_name(:day, 0.26) == "06:00"
-
 // A sign hangs where a line from the middle of the room meets the wall, or as near as the corner
 // allows. Its arrow has the exact direction.
 fn draw_sign(name: Str, turn: F64) -> Html {

@@ -73,8 +73,9 @@ pub fn draw(ledger: Ledger, story: Story) -> Html {
 fn bunting_for(ledger: Ledger, cycle: Cycle, bend: Bend) -> Bunting {
   at = ledger.rows[bend.row].at
   caption = match bend.change {
-    :sets_off(heading) => "sets off for {room.direction_name(cycle, heading)}"
-    :veers(heading) => "veers to {room.direction_name(cycle, heading)}"
+    :sets_off(place) => "sets off for {cycle.place_name(place)}"
+    :veers(place) => "veers to {cycle.place_name(place)}"
+    :leaves(place) => "leaves {cycle.place_name(place)}"
     :evens_out => "evens out"
     :tightest => "tightest turn"
   }

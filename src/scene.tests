@@ -2,7 +2,7 @@
 import random
 import time
 import ./cycles { Walk }
-import ./fixtures { by_place, place_count }
+import ./fixtures { by_place }
 
 data Flag { turn: Int, caption: Text }
 
@@ -23,8 +23,8 @@ type Amounts = List<Int?>
 // The amounts are small, so that ties are common.
 fn any_habit(edit rng: random.Rng, cycle: Cycle) -> Amounts {
   (most, open) =
-    (rng.choice([0, 3, 12]) else 0, place_count(cycle) - rng.below(2) * place_count(cycle) / 4)
-  var amounts: Amounts = List.filled_by(place_count(cycle), place => {
+    (rng.choice([0, 3, 12]) else 0, cycle.place_count() - rng.below(2) * cycle.place_count() / 4)
+  var amounts: Amounts = List.filled_by(cycle.place_count(), place => {
     if place < open { some(10 * rng.between(4, 4 + most)) } else { none }
   })
 
