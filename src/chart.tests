@@ -110,3 +110,22 @@ test "a move from Saturdays to Sundays veers to Sunday, though Saturday's wall i
   switch = daily("2025-01-06", 168, day => usual_on(day, busy_saturday, busy_sunday))
   expect bunting_in(switch) == ["31MAR veers to Sunday"]
 }
+
+test "Saturdays with no rows get crosses, and no bunting" {
+  lost = daily("2025-01-06", 168, day => {
+    if day.month == 3 and day.weekday() == 6 { none } else { busy_saturday[day.weekday() - 1] }
+  })
+
+  expect bunting_in(lost).is_empty()
+  expect lettered(draw(lost, none, ""), "5 gaps in the rows")
+}
+
+test "a shop that's always shut on Mondays, or whose trade doubles, gets no bunting" {
+  steady = daily("2025-01-06", 168, day => {
+    if day.weekday() == 1 { none } else { busy_saturday[day.weekday() - 1] }
+  })
+
+  twice = busy_saturday.map(amount => 2 * amount)
+  expect bunting_in(steady).is_empty()
+  expect bunting_in(daily("2025-01-06", 168, day => usual_on(day, busy_saturday, twice))).is_empty()
+}
