@@ -83,3 +83,29 @@ test "any flag says where the trade went" {
   ledger = by_place(cycle, 12, (turn, place) => if turn < 6 { before[place] } else { after[place] })
   for flag in flags(ledger, cycle) { expect flag.caption == right_caption(cycle, before, after) }
 }
+
+// Something that lasts from one turn up to another.
+data Spell { start: Int, end: Int }
+
+fn any_spell(edit rng: random.Rng, turns: Int) -> Spell {
+  start = rng.between(1, turns - 1)
+  Spell { start, end: rng.between(start + 1, turns) }
+}
+
+fn Spell.has(self, turn: Int) -> Bool { @start <= turn < @end }
+
+test "one habit raises no flag, whichever places are missing and however trade grows or stops" {
+  var rng = random.new(each(0..200))
+  cycle = each(Cycle.all)
+  habit = any_habit(edit rng, cycle)
+  losses = List.filled_by(rng.below(6), _ => (rng.below(habit.size), any_spell(edit rng, 24)))
+  (boom, shut) = (any_spell(edit rng, 24), any_spell(edit rng, 48))
+  stray_loss = rng.choice([0.0, 0.1, 0.5]) else 0.0
+  ledger = by_place(cycle, 24, (turn, place) => {
+    if losses.any(((lost, spell)) => lost == place and spell.has(turn)) { return none }
+    if turn > 0 and rng.chance(stray_loss) { return none }
+    (try habit[place]) * if shut.has(turn) { 0 } else if boom.has(turn) { 3 } else { 1 }
+  })
+
+  expect flags(ledger, cycle).is_empty()
+}
