@@ -42,6 +42,8 @@
 - A flag names the place whose share rose most, and a tie goes to the earliest from Monday, midnight or
   January. If another's share fell more than twice as far, the flag "leaves" that one. Lopsided trade
   that becomes even "evens out", and even trade "sets off for" its place.
+- A missing row says nothing about a habit, and nor does a turn whose amounts are all 0. A single 0 is
+  real trade. Trade that grows or shrinks with the same shares is no change.
 - A walk of under six whole turns has no such bends. If its turns are years, the bunting goes to each
   year's quietest month, where the ring is tightest, if that's under 80% of the usual month.
 - A record day's total beats every earlier day's, and the file's median. The best four get flour.

@@ -55,10 +55,10 @@ fn changes_of_habit(ledger: Ledger, walked: Walk) -> List<Bend> {
   found
 }
 
-fn habit_of(turns: [List<F64>]) -> Habit? {
+fn habit_of(turns: [List<F64?>]) -> Habit? {
   each_turn = turns.filter_map(amounts => Habit.of(amounts))
   var habit = try each_turn.first()
-  for next in each_turn[1..] { habit = habit.joined(next) }
+  for next in each_turn[1..] { habit = habit.joined(next) else continue }
   habit
 }
 
