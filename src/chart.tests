@@ -129,3 +129,14 @@ test "a shop that's always shut on Mondays, or whose trade doubles, gets no bunt
   expect bunting_in(steady).is_empty()
   expect bunting_in(daily("2025-01-06", 168, day => usual_on(day, busy_saturday, twice))).is_empty()
 }
+
+test "Saturday mornings with no rows get no bunting" {
+  var text = ""
+  for i in 0..168 {
+    day = fixtures.days_after(fixtures.date("2025-01-06"), i)
+    if day.month != 3 or day.weekday() != 6 { text.add("{day} 08:00,450\n") }
+    text.add("{day} 12:00,250\n{day} 16:00,300\n")
+  }
+
+  expect bunting_in(ledger.parse(text), :week).is_empty()
+}
