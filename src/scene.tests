@@ -2,7 +2,7 @@
 import random
 import time
 import ./cycles { Walk }
-import ./fixtures { by_place }
+import ./fixtures { by_place, date, days_after }
 
 data Flag { turn: Int, caption: Text }
 
@@ -105,6 +105,51 @@ test "one habit raises no flag, whichever places are missing and however trade g
     if losses.any(((lost, spell)) => lost == place and spell.has(turn)) { return none }
     if turn > 0 and rng.chance(stray_loss) { return none }
     (try habit[place]) * if shut.has(turn) { 0 } else if boom.has(turn) { 3 } else { 1 }
+  })
+
+  expect flags(ledger, cycle).is_empty()
+}
+
+// Rows for `days` days from a Monday in January, at each of these times.
+fn by_time(days: Int, times: [Str], amount: fn(time.Date, Int) -> Text?) -> Ledger {
+  var text = ""
+  for i in 0..days {
+    day = days_after(date("2001-01-01"), i)
+    for shift, clock in times {
+      if amount(day, shift) is some(cell) { text.add("{day} {clock},{cell}\n") }
+    }
+  }
+
+  ledger.parse(text)
+}
+
+test "one habit raises no flag when a place loses some of its rows" {
+  var rng = random.new(each(0..15))
+  (cycle, days) = each((Cycle.day, 36), (Cycle.week, 168), (Cycle.year, 3287))
+  times: [Str] = if cycle is :year {
+    ["08:00", "12:00"]
+  } else {
+    ["08:00", "08:30", "12:00", "12:30"]
+  }
+
+  by_shift = times.map(_ => rng.between(1, 9))
+  by_weekday = List.filled_by(7, _ => rng.between(1, 9))
+
+  // For a third of the file, one place loses a shift or a weekday, and trade is doubled.
+  first = days_after(date("2001-01-01"), days / 3 * rng.below(3))
+  place = if cycle is :day { 8 } else { rng.below(cycle.place_count()) }
+  (lost_shift, lost_weekday) = (rng.below(times.size), rng.between(1, 7))
+  lost: Text? = if rng.chance(0.5) { "" } else { none }
+  ledger = by_time(days, times, (day, shift) => {
+    amount = by_shift[shift] * by_weekday[day.weekday() - 1]
+    if not (first <= day < days_after(first, days / 3)) { return "{amount}" }
+    is_lost = match cycle {
+      :day => shift == lost_shift
+      :week => day.weekday() - 1 == place and shift == lost_shift
+      :year => day.month - 1 <= place and (shift == lost_shift or day.weekday() == lost_weekday)
+    }
+
+    if is_lost { lost } else { "{2 * amount}" }
   })
 
   expect flags(ledger, cycle).is_empty()
