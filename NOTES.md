@@ -44,6 +44,9 @@
   that becomes even "evens out", and even trade "sets off for" its place.
 - A missing row says nothing about a habit, and nor does a turn whose amounts are all 0. A single 0 is
   real trade. Trade that grows or shrinks with the same shares is no change.
+- Where a place has lost some of the rows that were due, the rest stand for it in their usual
+  proportion, unless they're under half of its trade. That's only for the bunting. In a log of single
+  sales with no blanks, an hour without a sale took nothing.
 - A walk of under six whole turns has no such bends. If its turns are years, the bunting goes to each
   year's quietest month, where the ring is tightest, if that's under 80% of the usual month.
 - A record day's total beats every earlier day's, and the file's median. The best four get flour.

@@ -10,9 +10,8 @@ pub data Gap { after: Size, first: Stamp, last: Stamp }
 
 pub fn find(ledger: Ledger) -> List<Gap> {
   beat = Beat.of(ledger)
-  var written = ledger.stamps()
-  written.dedup()
-  timetable = Timetable.of(written)
+  written = times_written(ledger)
+  timetable = Timetable.kept_by(written)
 
   // A gap may last for centuries, so only the ends of each are listed.
   var ends = copy ledger.blanks
@@ -35,6 +34,12 @@ pub fn find(ledger: Ledger) -> List<Gap> {
   gaps
 }
 
+fn times_written(ledger: Ledger) -> List<Stamp> {
+  var written = ledger.stamps()
+  written.dedup()
+  written
+}
+
 // The first and the last beat between two rows, if there are any.
 fn skipped_beats(beat: Beat, before: Stamp, after: Stamp) -> List<Stamp> {
   if beat.tick.between(before, after) <= beat.step { return [] }
@@ -49,10 +54,18 @@ fn skipped_beats(beat: Beat, before: Stamp, after: Stamp) -> List<Stamp> {
 }
 
 // The times of day at which a row is due. One that's early or late by up to `leeway` still counts.
-data Timetable { times: List<Second>, leeway: Int }
+pub data Timetable { times: List<Second>, leeway: Int }
+
+pub fn Timetable.of(ledger: Ledger) -> Timetable { Timetable.kept_by(times_written(ledger)) }
+
+// Which of the times a row at this second was due at, if any.
+pub fn Timetable.find(self, second: Second) -> Size? {
+  next = @times.partition_point(due => due < second - @leeway)
+  if next < @times.size and @times[next] <= second + @leeway { next } else { none }
+}
 
 // A log of single sales has no timetable, and nor has a file with one row a day.
-fn Timetable.of(written: [Stamp]) -> Timetable {
+fn Timetable.kept_by(written: [Stamp]) -> Timetable {
   days = Set.of(written.map(at => at.day)).size
   times = if days >= 3 { usual_times(written, days) } else { regular_times(written) }
   if times.size < 2 { return Timetable { times: [], leeway: 0 } }

@@ -1,0 +1,34 @@
+// Each turn's takings, in the file's own unit, with a dash where the rows don't say.
+fn listed(rows: Str, cycle: Cycle) -> Text {
+  parsed = ledger.parse(rows.words().map(row => "2026-06-{row}").join("\n"))
+  turns = Takings.of(parsed, Walk.of(parsed, cycle)).turns.map(turn => turn.map(each => {
+    amount = each else return "-"
+    (amount * 10.0.powi(parsed.unit.exponent)).to_fixed(0)
+  }))
+
+  turns.map(turn => turn.join(" ")).join(", ")
+}
+
+test "a missing shift is worth what it usually takes, unless that's most of the place's trade" {
+  rows = """
+    01T08:00,30 01T08:30,10 01T09:00,5
+    02T08:00,60 02T09:00,5
+    03T08:30,10 03T09:00,5
+    04T08:00,30 04T08:30,10
+    """
+  expect listed(rows, :day) == "40 5, 80 5, - 5, 40 -"
+}
+
+test "in a log of single sales, an hour with no sale took nothing, and a day with none is missing" {
+  log = "01T08:01,3 01T08:40,4 01T09:15,5 02T08:12,6 03T09:31,7 08T09:05,8"
+  expect listed(log, :day) == "7 5, 6 0, 0 7, 0 8"
+  expect listed(log, :week) == "12 6 7, 8 - -"
+}
+
+test "a blank is like the other rows of its day" {
+  expect listed("01,3 01,5 01, 02,7", :week) == "12 7"
+}
+
+test "outgoings count as trade, and refunds against it" {
+  expect listed("01,-3 02,-5 03,1", :week) == "3 5 -1"
+}
