@@ -140,3 +140,26 @@ test "Saturday mornings with no rows get no bunting" {
 
   expect bunting_in(ledger.parse(text), :week).is_empty()
 }
+
+test "the move to Sundays is found in a shop that's shut on Mondays" {
+  (monday, date) = each((none, "1APR"), (some(0), "31MAR"))
+  shut = daily("2025-01-06", 168, day => {
+    if day.weekday() == 1 { monday } else { usual_on(day, busy_saturday, busy_sunday) }
+  })
+
+  expect bunting_in(shut) == ["{date} veers to Sunday"]
+}
+
+test "a rush that moves is found in a shop that's open ten hours a day" {
+  lunch = fixtures.by_place(:day, 20, (day, hour) => {
+    if not (7 <= hour <= 16) { return none }
+    if hour == if day < 10 { 8 } else { 12 } { 150 } else { 50 }
+  })
+
+  expect bunting_in(lunch, :day) == ["16JAN veers to 12:00"]
+}
+
+test "a shop that starts to write 0 on Mondays leaves Monday" {
+  closing = daily("2025-01-06", 168, day => usual_on(day, busy_saturday, [0] + busy_saturday[1..]))
+  expect bunting_in(closing) == ["31MAR leaves Monday"]
+}
