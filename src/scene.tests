@@ -75,13 +75,57 @@ fn right_caption(cycle: Cycle, before: Amounts, after: Amounts) -> Text? {
   "{if is_level(before) { "sets off for" } else { "veers to" }} {name_of(cycle, risen)}"
 }
 
-test "any flag says where the trade went" {
+test "a habit that changes gets one flag, in that turn, which says where the trade went" {
   var rng = random.new(each(0..300))
   cycle = each(Cycle.all)
   before = any_habit(edit rng, cycle)
   after = changed(edit rng, before)
-  ledger = by_place(cycle, 12, (turn, place) => if turn < 6 { before[place] } else { after[place] })
-  for flag in flags(ledger, cycle) { expect flag.caption == right_caption(cycle, before, after) }
+
+  // A shorter walk in years would get its tightest turns.
+  switch = rng.between(3, 9)
+  turns = max(switch + rng.between(3, 9), if cycle is :year { 7 } else { 6 })
+  ledger = by_place(cycle, turns, (turn, place) => if turn < switch {
+    before[place]
+  } else {
+    after[place]
+  })
+
+  expect flags(ledger, cycle) == match right_caption(cycle, before, after) {
+    some(caption) => [Flag { turn: switch, caption }]
+    none => List<Flag>()
+  }
+}
+
+// Real trade is up or down by as much as a tenth.
+fn varied(edit rng: random.Rng, amount: Int?) -> Int? { (try amount) * rng.between(900, 1100) }
+
+test "in trade that varies, a move of 7% is dated within a turn, and a move of 2% is no change" {
+  var rng = random.new(each(0..60))
+  (cycle, percent) = (each(Cycle.all), each(0, 2, 7))
+  before = any_habit(edit rng, cycle)
+
+  // The busiest place is left out, since its share may have no room to rise.
+  busiest = before.find_max_by(amount => amount else 0) else panic("there are places")
+  open = before.count(amount => amount is not none)
+  gainer = (busiest + rng.between(1, open - 1)) % open
+  rest = total(before) - (before[gainer] else 0)
+  var after = copy before
+  after[gainer] = 100 * total(before) * rest / (100 * rest - percent * total(before)) - rest
+  found = flags(
+    by_place(
+      cycle,
+      24,
+      (turn, place) => varied(edit rng, if turn < 12 { before[place] } else { after[place] }),
+    ),
+    cycle,
+  )
+
+  expect found.size == if percent == 7 { 1 } else { 0 }
+  for flag in found {
+    expect 11 <= flag.turn <= 13
+    name = name_of(cycle, gainer)
+    expect flag.caption == "veers to {name}" or flag.caption == "sets off for {name}"
+  }
 }
 
 // Something that lasts from one turn up to another.
