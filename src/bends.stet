@@ -10,6 +10,7 @@ import ./cycles { Cycle, Turn, Walk }
 import ./geometry { rounded }
 import ./habits { Habit, least_shift }
 import ./ledger { Ledger }
+import ./noise { median }
 import ./takings { Takings }
 import ./walk { stride }
 
@@ -110,8 +111,6 @@ fn Drifts.of(walked: Walk) -> Drifts {
   turn_length = median(turns.map(turn => distance_walked(walked, turn.start, turn.end)))
   Drifts { totals, noise, slight: 0.015 * turn_length }
 }
-
-fn median(values: [F64]) -> F64 { values.sorted_by(value => value)[values.size / 2] }
 
 fn distance_walked(walked: Walk, start: Int, end: Int) -> F64 {
   math.sum_of(walked.shoves[start..end], shove => F64(shove.amount.abs()))

@@ -7,15 +7,21 @@ import math
 // This much of the trade has to move for a habit to change. It's 5%, less what floats may lose.
 pub const least_shift = 0.05 - 1e-9
 
-// `part` is the mean of `turns` turns.
-data Share { part: F64, turns: Int }
+// `part` is the mean of `turns` turns. Its variance is relative, so 0.01 is a tenth up or down.
+data Share { part: F64, turns: Int, variance: F64 }
 
 // The sizes of the parts add up to 1. A place with no rows has no share.
 pub type Habit { shares: List<Share?> }
 
-// One turn's habit.
+// One turn's habit. Its variances are 1 until they're set.
 pub fn Habit.of(amounts: [F64?]) -> Habit? {
-  scaled(amounts.map(amount => Share { part: try amount, turns: 1 }))
+  scaled(amounts.map(amount => Share { part: try amount, turns: 1, variance: 1.0 }))
+}
+
+pub fn Habit.set_variances(edit self, of_place: fn(Int) -> F64) {
+  for i in 0..@shares.size {
+    if edit @shares[i] is some(share) { share.variance = of_place(i) }
+  }
 }
 
 // It takes two places and some trade to show a habit.
@@ -52,11 +58,9 @@ pub fn Habit.joined(self, other: Habit) -> Habit? {
     share = other.shares[i] else return @shares[i]
     theirs = Share { ..share, part: share.part * both.own / both.other }
     own = @shares[i] else return theirs
-    turns = own.turns + theirs.turns
-    Share {
-      part: (own.part * F64(own.turns) + theirs.part * F64(theirs.turns)) / F64(turns),
-      turns,
-    }
+    variance = 1.0 / (1.0 / own.variance + 1.0 / theirs.variance)
+    part = variance * (own.part / own.variance + theirs.part / theirs.variance)
+    Share { part, turns: own.turns + theirs.turns, variance }
   }))
 }
 
@@ -73,6 +77,49 @@ pub fn Habit.rises_to(self, other: Habit) -> List<F64> {
 // The part of a turn's trade that changes places.
 pub fn Habit.shift_to(self, other: Habit) -> F64 {
   math.sum_of(@rises_to(other), rise => rise.abs()) / 2.0
+}
+
+// How one place grew between two habits, as a part of its size. `say` is how much the place counts.
+data Growth { rate: F64, say: F64, weight: F64 }
+
+fn Overlap.growth(self, own: Share, other: Share) -> Growth {
+  (from, to) = (own.part / @own, other.part / @other)
+  size = (from.abs() + to.abs()) / 2.0
+
+  // One sale can double a dead hour, so a place with under a quarter of an even share counts less.
+  say = min(4.0 * size * F64(@places), 1.0).powi(2)
+  rate = if size == 0.0 { 0.0 } else { (to - from) / size }
+  Growth { rate, say, weight: say / (own.variance + other.variance) }
+}
+
+// `squares` says how far each place's growth is from that of the rest, squared and in variances. By
+// chance, they add up to a chi-square with `freedom` degrees of freedom.
+pub data Difference { squares: List<F64?>, freedom: F64 }
+
+pub fn Habit.difference(self, other: Habit) -> Difference? {
+  both = try @overlap(other)
+  growths =
+    List.filled_by(@shares.size, i => some(both.growth(try @shares[i], try other.shares[i])))
+  known = growths.filter_map(growth => growth)
+  mean =
+    math.sum_of(known, each => each.weight * each.rate) / math.sum_of(known, each => each.weight)
+
+  // If each place has a full say, that's one less than the number of places.
+  says = math.sum_of(known, each => each.say)
+  freedom = says - math.sum_of(known, each => each.say * each.say) / says
+  Difference {
+    squares: growths.map(growth => growth.map(each => each.weight * (each.rate - mean).powi(2))),
+    freedom: max(freedom, 1.0),
+  }
+}
+
+pub fn Difference.chi_square(self) -> F64 { math.sum_of(@squares, square => square else 0.0) }
+
+// How far it is beyond what chance gives, in standard deviations (by Wilson and Hilferty's
+// formula).
+pub fn Difference.surprise(self) -> F64 {
+  variance = 2.0 / (9.0 * @freedom)
+  ((@chi_square() / @freedom).cbrt() - 1.0 + variance) / variance.sqrt()
 }
 
 // The limit is half of a change, so that there's no change between two even habits.
