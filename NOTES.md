@@ -15,7 +15,8 @@
    walk is on the floor.
 4. Where rows are missing I can see a mark, and no amount is made up for them.
 5. No label covers the trail.
-6. Bunting hangs where my habits changed, and not where they didn't.
+6. Bunting hangs where my habits changed, however lopsided my trade already was, and not where they
+   didn't.
 7. A flag never says that trade went to a place whose share fell.
 
 ## Other rules
@@ -37,8 +38,11 @@
 - Rows are due at the longest beat that they all keep to, such as each day, week or month. If most
   days share a timetable, a row is also due at each of its times. Nothing is due before the first row
   or after the last. Every gap is marked, and the three longest are labeled.
-- A bend is a change of 25 degrees or more in the drift, or a start or a stop, that lasts three turns.
-  The four sharpest get bunting, dated by the first turn after the change.
+- A place is a weekday, an hour or a month, and its share is its part of a turn's trade. A habit has
+  changed when 5% or more of that trade shifts between places, for three turns or longer, and the
+  file's ordinary ups and downs wouldn't explain it.
+- The four changes that bend the drift most get bunting, dated by the first turn after the change.
+  Setting off and evening out count as right angles.
 - A flag names the place whose share rose most, and a tie goes to the earliest from Monday, midnight or
   January. If another's share fell more than twice as far, the flag "leaves" that one. Lopsided trade
   that becomes even "evens out", and even trade "sets off for" its place.
@@ -47,8 +51,8 @@
 - Where a place has lost some of the rows that were due, the rest stand for it in their usual
   proportion, unless they're under half of its trade. That's only for the bunting. In a log of single
   sales with no blanks, an hour without a sale took nothing.
-- A walk of under six whole turns has no such bends. If its turns are years, the bunting goes to each
-  year's quietest month, where the ring is tightest, if that's under 80% of the usual month.
+- In a walk of under six whole years with no change of habit, the bunting goes to each year's quietest
+  month, where the ring is tightest, if that's under 80% of the usual month.
 - A record day's total beats every earlier day's, and the file's median. The best four get flour.
 - The mixer stands just off the trail's end, with dashes leading to it, and shrinks if it's crowded.
   A label with no room anywhere on the floor is left out, and its mark stays.

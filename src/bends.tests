@@ -67,3 +67,12 @@ test "a single year turns most sharply in its quiet month" {
     == ["2026-08-16 tightest"]
   expect listed(daily("2026-01-01", 365, _ => 10), :year).is_empty()
 }
+
+test "six seasons show a change, though the last year isn't over" {
+  seasons = fixtures.by_place(:year, 6, (year, month) => {
+    if not (3 <= month <= 8) { return none }
+    if month == if year < 3 { 5 } else { 7 } { 300 } else { 100 }
+  })
+
+  expect listed(seasons, :year) == ["2003-04-01 veers 8"]
+}

@@ -7,6 +7,9 @@ import math
 // This much of the trade has to move for a habit to change. It's 5%, less what floats may lose.
 pub const least_shift = 0.05 - 1e-9
 
+// One look at the rows can be this many standard deviations out, and still be chance.
+pub const most_by_chance = 3.0
+
 // `part` is the mean of `turns` turns. Its variance is relative, so 0.01 is a tenth up or down.
 data Share { part: F64, turns: Int, variance: F64 }
 
@@ -34,6 +37,18 @@ fn scaled(take shares: List<Share?>) -> Habit? {
 
   Habit { shares }
 }
+
+// The habit at just the places that had rows in this many turns.
+pub fn Habit.seen_for(self, turns: Int) -> Habit? {
+  scaled(@shares.map(each => if each is some(share) and share.turns >= turns {
+    each
+  } else {
+    none
+  }))
+}
+
+// Each place's share, or 0 if it has none.
+pub fn Habit.parts(self) -> List<F64> { @shares.map(share => share?.part else 0.0) }
 
 // How many places two habits both have, and how much of each one's trade is at those places.
 data Overlap { places: Int, own: F64, other: F64 }
@@ -125,6 +140,7 @@ pub fn Difference.surprise(self) -> F64 {
 // The limit is half of a change, so that there's no change between two even habits.
 pub fn Habit.is_even(self) -> Bool {
   part = 1.0 / F64(@shares.count(share => share is not none))
-  even = Habit { shares: @shares.map(share => Share { ..try share, part }) }
-  @shift_to(even) < least_shift / 2.0
+  even = Habit { shares: @shares.map(share => Share { ..try share, part, variance: 0.0 }) }
+  difference = @difference(even) else panic("they have the same places")
+  @shift_to(even) < least_shift / 2.0 or difference.surprise() < most_by_chance
 }

@@ -1,4 +1,8 @@
-fn habit(amounts: [F64?]) -> Habit { Habit.of(amounts) else panic("it shows a habit") }
+fn habit(amounts: [F64?]) -> Habit {
+  var shown = Habit.of(amounts) else panic("it shows a habit")
+  shown.set_variances(_ => 0.01)
+  shown
+}
 
 fn percent_moved(before: [F64?], after: [F64?]) -> Text {
   (100.0 * habit(before).shift_to(habit(after))).to_fixed(1)
@@ -17,4 +21,8 @@ test "a single 0 is trade, but a turn of them shows no habit, and nor does one p
 
 test "trade is even if the places that have rows take the same" {
   expect habit([none, 5.0, 5.0]).is_even() and not habit([0.0, 5.0, 5.0]).is_even()
+}
+
+test "trade is even if chance explains how it isn't" {
+  expect habit([5.0, 5.0, 6.0]).is_even() and not habit([5.0, 5.0, 9.0]).is_even()
 }

@@ -1,0 +1,119 @@
+// Cuts a walk into legs that have one habit each, and finds where the habit changed.
+//
+// Each turn starts as a leg of its own, and neighbors are joined while chance explains how they
+// differ. A holiday is left as a leg too short to keep, and the legs on each side of it then join.
+import ./habits { Habit, least_shift }
+import ./noise
+import ./takings { Takings }
+
+// A habit has to last this many turns.
+pub const shortest_leg = 3
+
+// `turn` is the walk's first turn with the new habit.
+pub data Switch { turn: Size, before: Habit, after: Habit }
+
+// The turns from `start` up to `end`. Here, only turns that show a habit are counted.
+data Leg { start: Size, end: Size, habit: Habit }
+
+fn Leg.middle(self) -> Size { (@start + @end) / 2 }
+
+pub fn find_switches(takings: Takings) -> List<Switch> {
+  var turns = List<Habit>(), numbers = List<Size>()
+  for number, amounts in takings.turns {
+    turns.push(Habit.of(amounts) else continue)
+    numbers.push(number)
+  }
+
+  if turns.size < 2 * shortest_leg { return [] }
+  noise.measure(edit turns, takings.places.size)
+  legs = cut_into_legs(turns)
+  changes_among(legs).map(((from, to)) => Switch {
+    turn: numbers[first_turn_after(turns, legs[from], legs[to])],
+    before: legs[from].habit,
+    after: legs[to].habit,
+  })
+}
+
+fn cut_into_legs(turns: [Habit]) -> List<Leg> {
+  singles = List.filled_by(turns.size, i => Leg { start: i, end: i + 1, habit: turns[i] })
+  lasting = join(singles, habits.most_by_chance)
+    .filter_map(leg => { Leg { ..leg, habit: try leg.habit.seen_for(shortest_leg) } })
+
+  // A long file gives chance more tries.
+  join(lasting, (habits.most_by_chance.powi(2) + 2.0 * F64(turns.size).ln()).sqrt())
+}
+
+// Two neighbors that could be joined, by their indexes. `end` shows if the right one has since
+// grown.
+data Pair { surprise: F64, left: Size, right: Size, end: Size }
+
+fn is_more_alike(a: Pair, b: Pair) -> Bool { a.surprise < b.surprise }
+
+// Joins neighbors, the most alike first, until they all differ by more than `limit`.
+fn join(take given: List<Leg>, limit: F64) -> List<Leg> {
+  var legs = List<Leg?>(), pairs = Heap<Pair>()
+  for leg in take given { legs.push(leg) }
+  var previous = List.filled_by(legs.size, i => i - 1), next = List.filled_by(legs.size, i => i + 1)
+  for i in 1..legs.size { offer(edit pairs, legs, i - 1, i, limit) }
+  while pairs.pop(is_more_alike) is some(pair) {
+    (some(left), some(right)) = (legs[pair.left], legs[pair.right]) else continue
+    if right.end != pair.end { continue }
+    habit = left.habit.joined(right.habit) else continue
+    legs[pair.left] = Leg { start: left.start, end: right.end, habit }
+    legs[pair.right] = none
+    (before, after) = (previous[pair.left], next[pair.right])
+    next[pair.left] = after
+    if before >= 0 { offer(edit pairs, legs, before, pair.left, limit) }
+    if after < legs.size {
+      previous[after] = pair.left
+      offer(edit pairs, legs, pair.left, after, limit)
+    }
+  }
+
+  legs.filter_map(leg => leg)
+}
+
+fn offer(edit pairs: Heap<Pair>, legs: [Leg?], left: Size, right: Size, limit: F64) {
+  (some(first), some(second)) = (legs[left], legs[right]) else panic("neighbors are still legs")
+  surprise = (first.habit.difference(second.habit) else return).surprise()
+  if surprise < limit {
+    pairs.push(Pair { surprise, left, right, end: second.end }, is_more_alike)
+  }
+}
+
+// The indexes of the legs before and after each change of habit.
+fn changes_among(legs: [Leg]) -> List<(Size, Size)> {
+  var found = List<(Size, Size)>()
+  for next in 1..legs.size {
+    if legs[next - 1].habit.shift_to(legs[next].habit) >= least_shift {
+      found.push((next - 1, next))
+    }
+  }
+
+  found
+}
+
+// A lean this small says nothing, as when the places that changed are missing.
+const slight_lean = 0.02
+
+// This is near 1 if the turn is like `to`, near -1 if it's like `from`, and near 0 for a holiday.
+fn lean(turn: Habit, from: Habit, to: Habit) -> F64 {
+  (some(first), some(second)) = (turn.difference(from), turn.difference(to)) else return 0.0
+  (first.chi_square() - second.chi_square()) / (first.chi_square() + second.chi_square() + 1.0)
+}
+
+// Chance can put a turn in the wrong leg, so the date goes where it best parts the turns that lean
+// each way. A turn that says nothing stays with the old habit.
+fn first_turn_after(turns: [Habit], before: Leg, after: Leg) -> Size {
+  var best = after.start, tally = 0.0, lowest = F64.infinity()
+  for i in before.middle()..after.middle() {
+    tally += lean(turns[i], before.habit, after.habit) - slight_lean
+    if tally <= lowest {
+      best = i + 1
+      lowest = tally
+    }
+  }
+
+  // One turn that belongs to neither leg is the one that the change came in the middle of.
+  if best == before.end and best + 1 == after.start { after.start } else { best }
+}
