@@ -15,6 +15,8 @@ pub data Switch { turn: Size, before: Habit, after: Habit }
 // The turns from `start` up to `end`. Here, only turns that show a habit are counted.
 data Leg { start: Size, end: Size, habit: Habit }
 
+fn Leg.is_short(self) -> Bool { @end - @start < shortest_leg }
+
 fn Leg.middle(self) -> Size { (@start + @end) / 2 }
 
 pub fn find_switches(takings: Takings) -> List<Switch> {
@@ -40,7 +42,29 @@ fn cut_into_legs(turns: [Habit]) -> List<Leg> {
     .filter_map(leg => { Leg { ..leg, habit: try leg.habit.seen_for(shortest_leg) } })
 
   // A long file gives chance more tries.
-  join(lasting, (habits.most_by_chance.powi(2) + 2.0 * F64(turns.size).ln()).sqrt())
+  limit = (habits.most_by_chance.powi(2) + 2.0 * F64(turns.size).ln()).sqrt()
+  legs = join(lasting, limit)
+  var kept = List<Leg>()
+  for i, leg in legs {
+    neighbors = [i - 1, i + 1].filter_map(other => legs.get(other))
+    if neighbors.all(rival => lasts(turns, leg, rival)) { kept.push(leg) }
+  }
+
+  join(kept, limit)
+}
+
+// Two odd turns and an ordinary one can be joined by chance. So a leg needs enough turns running
+// that are more like it than like its neighbor.
+fn lasts(turns: [Habit], leg: Leg, rival: Leg) -> Bool {
+  if leg.habit.difference(rival.habit) is none { return true }
+  var run = 0
+  for turn in turns[leg.start..leg.end] {
+    leaning = lean(turn, rival.habit, leg.habit)
+    if leaning > slight_lean { run += 1 } else if leaning < -slight_lean { run = 0 }
+    if run == shortest_leg { return true }
+  }
+
+  false
 }
 
 // Two neighbors that could be joined, by their indexes. `end` shows if the right one has since
@@ -76,7 +100,11 @@ fn join(take given: List<Leg>, limit: F64) -> List<Leg> {
 fn offer(edit pairs: Heap<Pair>, legs: [Leg?], left: Size, right: Size, limit: F64) {
   (some(first), some(second)) = (legs[left], legs[right]) else panic("neighbors are still legs")
   surprise = (first.habit.difference(second.habit) else return).surprise()
-  if surprise < limit {
+
+  // A new habit needn't be as steady as the rest of the file. It's enough that it doesn't change.
+  is_unsteady_habit =
+    first.is_short() and second.is_short() and first.habit.shift_to(second.habit) < least_shift
+  if surprise < limit or is_unsteady_habit {
     pairs.push(Pair { surprise, left, right, end: second.end }, is_more_alike)
   }
 }

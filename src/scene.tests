@@ -198,3 +198,41 @@ test "one habit raises no flag when a place loses some of its rows" {
 
   expect flags(ledger, cycle).is_empty()
 }
+
+const busy_saturday: [Int] = [480, 510, 540, 570, 720, 1080, 600]
+
+// A week for each item, in which that many percent of the takings move from Saturday to Sunday.
+fn weeks_of(moved: [Int], seed: Int?) -> Ledger {
+  var rng = random.new(seed else 0)
+  by_place(:week, moved.size, (week, day) => {
+    amount = busy_saturday[day]
+      + 45 * moved[week] * match day {
+        5 => -1
+        6 => 1
+        else => 0
+      }
+
+    if seed is none { return amount }
+    (F64(amount) * (1.0 + 0.1 * rng.normal())).to_int()
+  })
+}
+
+const twelve_weeks: List<Int> = List.filled(12, 0)
+
+test "a move that never lasts three turns running is no change" {
+  moved: List<Int> = each([11], [11, 11], [11, 0, 11], [11, 11, 0, 11, 11])
+  (before, after): (List<Int>, List<Int>) =
+    each(([0], twelve_weeks), (twelve_weeks, twelve_weeks), (twelve_weeks, [0]))
+  expect flags(weeks_of(before + moved + after, none), :week).is_empty()
+
+  // Where days vary by a tenth, an ordinary week sometimes looks as if it had moved.
+  fooled = List.filled_by(100, seed => flags(weeks_of(before + moved + after, seed), :week))
+  expect fooled.count(found => not found.is_empty()) <= 5
+}
+
+test "a move of three turns is a change, though it's not the same in each" {
+  expect flags(weeks_of(twelve_weeks + [8, 12, 10] + twelve_weeks, none), :week) == [
+    Flag { turn: 12, caption: "veers to Sunday" },
+    Flag { turn: 15, caption: "veers to Saturday" },
+  ]
+}
