@@ -41,6 +41,8 @@
 - A place is a weekday, an hour or a month, and its share is its part of a turn's trade. A habit has
   changed when 5% or more of that trade shifts between places, for three turns or longer, and the
   file's ordinary ups and downs wouldn't explain it.
+- Steps of under 5% are one change once they add up to 5%, and so is a steady slide, which is dated
+  near its middle. In trade that varies, a long slide may get two flags.
 - The four changes that bend the drift most get bunting, dated by the first turn after the change.
   Setting off and evening out count as right angles.
 - A flag names the place whose share rose most, and a tie goes to the earliest from Monday, midnight or

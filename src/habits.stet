@@ -94,6 +94,17 @@ pub fn Habit.shift_to(self, other: Habit) -> F64 {
   math.sum_of(@rises_to(other), rise => rise.abs()) / 2.0
 }
 
+// The habit that's `way` of the way to the other. It's made up, so it has no variance.
+pub fn Habit.partway_to(self, other: Habit, way: F64) -> Habit {
+  rises = @rises_to(other)
+  Habit {
+    shares: List.filled_by(@shares.size, i => {
+      share = try @shares[i]
+      Share { ..share, part: share.part + way * rises[i], variance: 0.0 }
+    }),
+  }
+}
+
 // How one place grew between two habits, as a part of its size. `say` is how much the place counts.
 data Growth { rate: F64, say: F64, weight: F64 }
 

@@ -46,11 +46,29 @@ fn cut_into_legs(turns: [Habit]) -> List<Leg> {
   legs = join(lasting, limit)
   var kept = List<Leg>()
   for i, leg in legs {
+    if 0 < i < legs.size - 1 and is_on_the_way(turns, legs[i - 1], leg, legs[i + 1]) { continue }
     neighbors = [i - 1, i + 1].filter_map(other => legs.get(other))
     if neighbors.all(rival => lasts(turns, leg, rival)) { kept.push(leg) }
   }
 
   join(kept, limit)
+}
+
+// Whether the leg is just part of a slow change, because a steady slide from one neighbor to the
+// other fits its turns about as well as its own habit does. That one was fitted to them, which is
+// worth about one for each degree of freedom, so it has to win by more.
+fn is_on_the_way(turns: [Habit], before: Leg, leg: Leg, after: Leg) -> Bool {
+  level = leg.habit.partway_to(leg.habit, 0.0)
+  var lead = 0.0, freedom = 0.0
+  for i in leg.start..leg.end {
+    way = F64(i + 1 - before.end) / F64(after.start + 1 - before.end)
+    sliding = turns[i].difference(before.habit.partway_to(after.habit, way)) else return false
+    staying = turns[i].difference(level) else return false
+    lead += sliding.chi_square() - staying.chi_square()
+    freedom = max(freedom, staying.freedom)
+  }
+
+  lead < 2.0 * freedom
 }
 
 // Two odd turns and an ordinary one can be joined by chance. So a leg needs enough turns running
@@ -109,16 +127,28 @@ fn offer(edit pairs: Heap<Pair>, legs: [Leg?], left: Size, right: Size, limit: F
   }
 }
 
-// The indexes of the legs before and after each change of habit.
+fn shift(legs: [Leg], from: Size, to: Size) -> F64 { legs[from].habit.shift_to(legs[to].habit) }
+
+// The indexes of the legs before and after each change of habit. Small steps add up to one change,
+// which runs from the leg `from` to the farthest that they get from it.
 fn changes_among(legs: [Leg]) -> List<(Size, Size)> {
-  var found = List<(Size, Size)>()
+  var found = List<(Size, Size)>(), from: Size = 0, farthest: Size = 0
   for next in 1..legs.size {
-    if legs[next - 1].habit.shift_to(legs[next].habit) >= least_shift {
-      found.push((next - 1, next))
+    if shift(legs, next - 1, next) >= least_shift {
+      found.append([(from, farthest), (next - 1, next)])
+      from = next
+      farthest = next
+    } else if shift(legs, from, next) > shift(legs, from, farthest) {
+      farthest = next
+    } else if shift(legs, farthest, next) >= least_shift {
+      found.push((from, farthest))
+      from = farthest
+      farthest = next
     }
   }
 
-  found
+  found.push((from, farthest))
+  found.filter(((first, last)) => first < last and shift(legs, first, last) >= least_shift)
 }
 
 // A lean this small says nothing, as when the places that changed are missing.

@@ -236,3 +236,18 @@ test "a move of three turns is a change, though it's not the same in each" {
     Flag { turn: 15, caption: "veers to Saturday" },
   ]
 }
+
+test "a slow move is one change, dated halfway through" {
+  (weeks, percent) = (each(1, 2, 3, 4, 6, 12, 20, 40), each(8, 12, 20))
+  moving = List.filled_by(weeks, week => percent * (week + 1) / (weeks + 1))
+  found = flags(weeks_of(twelve_weeks + moving + List.filled(12, percent), none), :week)
+  expect found.map(flag => flag.caption) == ["veers to Sunday"]
+  expect (found[0].turn - 12 - weeks / 2).abs() <= 1 + weeks / 4
+}
+
+test "steps of 5% are a change each, and smaller ones are a change once they add up" {
+  (first, second, turns): (Int, Int, List<Int>) =
+    each((2, 2, []), (2, 4, [15]), (4, 2, [12]), (5, 5, [12, 15]))
+  moved = twelve_weeks + List.filled(3, first) + List.filled(12, first + second)
+  expect flags(weeks_of(moved, none), :week).map(flag => flag.turn) == turns
+}
