@@ -2,7 +2,7 @@
 //
 // Each turn starts as a leg of its own, and neighbors are joined while chance explains how they
 // differ. A holiday is left as a leg too short to keep, and the legs on each side of it then join.
-import ./habits { Habit, least_shift }
+import ./habits { Habit, least_shift, most_by_chance }
 import ./noise
 import ./takings { Takings }
 
@@ -38,11 +38,14 @@ pub fn find_switches(takings: Takings) -> List<Switch> {
 
 fn cut_into_legs(turns: [Habit]) -> List<Leg> {
   singles = List.filled_by(turns.size, i => Leg { start: i, end: i + 1, habit: turns[i] })
-  lasting = join(singles, habits.most_by_chance)
+
+  // Lone turns are dropped first, so that a holiday can't cut a habit into two that are too short.
+  runs = join(singles, most_by_chance).filter(leg => leg.end - leg.start > 1)
+  lasting = join(runs, most_by_chance)
     .filter_map(leg => { Leg { ..leg, habit: try leg.habit.seen_for(shortest_leg) } })
 
   // A long file gives chance more tries.
-  limit = (habits.most_by_chance.powi(2) + 2.0 * F64(turns.size).ln()).sqrt()
+  limit = (most_by_chance.powi(2) + 2.0 * F64(turns.size).ln()).sqrt()
   legs = join(lasting, limit)
   var kept = List<Leg>()
   for i, leg in legs {

@@ -251,3 +251,12 @@ test "steps of 5% are a change each, and smaller ones are a change once they add
   moved = twelve_weeks + List.filled(3, first) + List.filled(12, first + second)
   expect flags(weeks_of(moved, none), :week).map(flag => flag.turn) == turns
 }
+
+test "a holiday in the middle of a short habit doesn't hide it" {
+  ledger = by_place(:week, 17, (week, day) => {
+    if week == 14 and day == 2 { return 5000 }
+    busy_saturday[if week >= 12 and day >= 5 { 11 - day } else { day }]
+  })
+
+  expect flags(ledger, :week) == [Flag { turn: 12, caption: "veers to Sunday" }]
+}
