@@ -75,9 +75,9 @@ fn is_on_the_way(turns: [Habit], before: Leg, leg: Leg, after: Leg) -> Bool {
 }
 
 // Two odd turns and an ordinary one can be joined by chance. So a leg needs enough turns running
-// that are more like it than like its neighbor.
+// that are more like it than like its neighbor, unless the two are too close to tell apart.
 fn lasts(turns: [Habit], leg: Leg, rival: Leg) -> Bool {
-  if leg.habit.difference(rival.habit) is none { return true }
+  if leg.habit.shift_to(rival.habit) < least_shift { return true }
   var run = 0
   for turn in turns[leg.start..leg.end] {
     leaning = lean(turn, rival.habit, leg.habit)

@@ -260,3 +260,12 @@ test "a holiday in the middle of a short habit doesn't hide it" {
 
   expect flags(ledger, :week) == [Flag { turn: 12, caption: "veers to Sunday" }]
 }
+
+test "a long habit isn't lost because its neighbor is almost the same" {
+  ledger = by_place(:week, 12_012, (week, day) => {
+    if week >= 12_000 and day >= 5 { return 100 * busy_saturday[11 - day] }
+    100 * busy_saturday[day] + if week >= 6000 and day == 0 { 140 } else { 0 }
+  })
+
+  expect flags(ledger, :week) == [Flag { turn: 12_000, caption: "veers to Sunday" }]
+}
