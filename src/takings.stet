@@ -94,7 +94,7 @@ fn list_entries(ledger: Ledger, walked: Walk, slots: Slots, places: [Size]) -> L
 // `size` ignores the amounts' signs, and `weight` is what the same slots usually take.
 data Cell { has_rows: Bool = false, amount: F64 = 0.0, size: F64 = 0.0, weight: F64 = 0.0 }
 
-const fitting_rounds = 12
+const max_fitting_rounds = 12
 
 fn add_up(entries: [Entry], cell_count: Size, slot_count: Size) -> List<Cell> {
   var cells = List.filled(cell_count, Cell {}), slot_sizes = List.filled(slot_count, 0.0)
@@ -110,17 +110,22 @@ fn add_up(entries: [Entry], cell_count: Size, slot_count: Size) -> List<Cell> {
   // A slot's plain mean would be too low if it was missing while trade was high. So how busy each
   // cell was, and what each slot usually takes, are worked out from each other by turns.
   var usual = List.filled(slot_count, 1.0)
-  for _ in 0..fitting_rounds {
+  for _ in 0..max_fitting_rounds {
     var levels = List.filled(slot_count, 0.0)
     for entry in entries {
       cell = cells[entry.cell]
       if cell.size > 0.0 { levels[entry.slot] += cell.size / cell.weight }
     }
 
+    var has_settled = true
     for slot, level in levels {
-      if level > 0.0 { usual[slot] = slot_sizes[slot] / level }
+      if level == 0.0 { continue }
+      fitted = slot_sizes[slot] / level
+      if (fitted - usual[slot]).abs() > 1e-9 * fitted { has_settled = false }
+      usual[slot] = fitted
     }
 
+    if has_settled { break }
     for edit cell in cells { cell.weight = 0.0 }
     for entry in entries { cells[entry.cell].weight += usual[entry.slot] }
   }
