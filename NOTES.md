@@ -1,11 +1,12 @@
 # Notes
 
 ## Open questions about the spec
-- **Does "one scale" cover the margin?** A runner-up can be far larger than the winner (a year is one
-  big ring), so it can't be sketched at the floor's scale. The floor has one scale, and each sketch has
-  one of its own, with a bar to say what it is.
-- **Is a closed day a missing row?** The file can't say, so a day without a row is marked as missing.
-  A row of 0 says that the shop was shut.
+- **What does even trade that shuts on Mondays set off for?** No one place gains, so the flag says
+  "leaves Monday", as it would for lopsided trade.
+- **Can a shop with no Monday rows be even?** Missing rows say nothing, so it is if its other days take
+  the same, though the mixer still drifts. With a 0 on Mondays it isn't.
+- **Which four changes get the flags?** They're the sharpest bends, as SPEC.md says, and not the largest
+  shifts. So a Saturday that only gets busier is the first to lose its flag.
 
 ## Rules that must always hold
 1. If my trade is perfectly even, the mixer ends each turn exactly where it began.
@@ -22,6 +23,8 @@
 ## Other rules
 - Midnight, Monday and New Year are straight up, and the beater turns clockwise. In a week or a year,
   all of a day's rows shove the same way.
+- The floor has one scale, and each sketch in the margin has its own, with a bar to say what it is.
+- A day with no row is missing, even if the shop was shut.
 - Turns are counted from the first row. Each year is divided evenly among its own days, weeks or
   months, so a row can point up to one of those away from its date.
 - A negative amount shoves backward. Rows with the same time each shove, in the file's order.
@@ -40,19 +43,25 @@
   or after the last. Every gap is marked, and the three longest are labeled.
 - A place is a weekday, an hour or a month, and its share is its part of a turn's trade. A habit has
   changed when 5% or more of that trade shifts between places, for three turns or longer, and the
-  file's ordinary ups and downs wouldn't explain it.
+  file's ordinary ups and downs wouldn't explain it. The shift is the one in the file's own figures, so
+  in trade that varies, a move of 4% or 5% can fall on either side.
+- Each habit needs three turns running that are all its own, though a holiday may come between them.
+  A place only counts in a habit if it has rows in three of those turns.
 - Steps of under 5% are one change once they add up to 5%, and so is a steady slide, which is dated
   near its middle. In trade that varies, a long slide may get two flags.
-- The four changes that bend the drift most get bunting, dated by the first turn after the change.
-  Setting off and evening out count as right angles.
+- The four changes that bend the drift most get bunting, dated by the first turn that shows the new
+  habit. Setting off and evening out count as right angles.
 - A flag names the place whose share rose most, and a tie goes to the earliest from Monday, midnight or
   January. If another's share fell more than twice as far, the flag "leaves" that one. Lopsided trade
   that becomes even "evens out", and even trade "sets off for" its place.
-- A missing row says nothing about a habit, and nor does a turn whose amounts are all 0. A single 0 is
-  real trade. Trade that grows or shrinks with the same shares is no change.
-- Where a place has lost some of the rows that were due, the rest stand for it in their usual
-  proportion, unless they're under half of its trade. That's only for the bunting. In a log of single
-  sales with no blanks, an hour without a sale took nothing.
+- Trade is even if under 2.5% of it would have to move to level it, or if chance explains the rest.
+- A missing row says nothing about a habit, and nor does a turn whose amounts are all 0. So a stall
+  with rows only on Saturdays, and then only on Sundays, gets no flag. A single 0 is real trade. Trade
+  that grows or shrinks with the same shares is no change.
+- If a place has lost some of the rows that were due, the bunting judges it by the rest, unless those
+  are usually under half of its trade. Rows that weren't due, and so get no cross, just add to their
+  place. In a log of single sales with no blanks, an hour without a sale took nothing.
+- Refunds count against a place's share, and a file whose total is negative is read as outgoings.
 - In a walk of under six whole years with no change of habit, the bunting goes to each year's quietest
   month, where the ring is tightest, if that's under 80% of the usual month.
 - A record day's total beats every earlier day's, and the file's median. The best four get flour.

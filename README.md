@@ -25,7 +25,9 @@ semicolons, tabs or bars. If it picks the wrong columns, name them with `--date-
 ## The picture
 - **Chalk** is the trail. Its colors tell the time, and the tray below is their key.
 - **Tiles** are the scale: each is a round amount across.
-- **Bunting** dates the sharpest bends, and **flour** marks the days that broke the record.
+- **Bunting** dates up to four changes of habit, and says where the trade went. That's when 5% or more
+  of it moves between weekdays, hours or months for three turns, however slightly the trail bends.
+- **Flour** marks the days that broke the record.
 - **A red cross** marks each place where rows are missing.
 
 ## What's proved, and what's tested
@@ -37,7 +39,12 @@ Proved:
   frame. That the bar under the room shows that scale is only tested.
 - The box that's found for a label or the mixer touches no part of the trail, and no other such box.
   That a box is found, and that the lettering and the flags stay in it, is only tested.
+- Given how far each share rose, a flag never says that trade went to a place whose share fell. It names
+  the one that rose most, or one that fell over twice as far, or says that trade evened out. Working out
+  the shares, and whether they're even, is only tested, and so is turning a place into its name.
 
-The rest is only tested: reading the CSV, choosing the cycle, and finding gaps, bends and records.
+The rest is only tested: reading the CSV, choosing the cycle, and finding gaps, changes of habit and
+records. src/scene.tests checks the bunting of made-up shops against an exact model, and again with rows
+missing and with trade that varies by a tenth. Such trade can now and then hide a change or fake one.
 test/picture.py measures finished SVGs for scale and for labels on the trail, and test/large.sh draws a
 million rows, which takes about 5 seconds and 320 MB.
