@@ -47,4 +47,5 @@ The rest is only tested: reading the CSV, choosing the cycle, and finding gaps, 
 records. src/scene.tests checks the bunting of made-up shops against an exact model, and again with rows
 missing and with trade that varies by a tenth. Such trade can now and then hide a change or fake one.
 test/picture.py measures finished SVGs for scale and for labels on the trail, and test/large.sh draws a
-million rows, which takes about 5 seconds and 320 MB.
+million rows, which takes about 5 seconds and 320 MB. A million single sales over a thousand years, drawn
+by the day, take twice that.
