@@ -1,90 +1,49 @@
 #!/usr/bin/env python3
-"""Measures the SVG that the built program prints, knowing nothing of how it was laid out."""
+"""Measures the SVG that the built program prints, against the rows that it was given."""
 import datetime
+import itertools
 import math
-import os
 import random
 import re
-import subprocess
-import xml.etree.ElementTree as ElementTree
 
-SVG = "{http://www.w3.org/2000/svg}"
+from reading import Picture, box_around, holds, ink, kind, overlap, run, words_in
+
 MONDAY = datetime.datetime(2024, 1, 1)
 
 
-def run(*arguments, text=""):
-    command = [os.environ["PROGRAM"], *arguments]
-    return subprocess.run(command, input=text.encode(), stdout=subprocess.PIPE, check=True).stdout
-
-
-def draw(rows, cycle):
+def draw(rows, cycle=None):
     text = "".join(f"{at.isoformat()},{amount}\n" for at, amount in rows)
-    return ElementTree.fromstring(run("--cycle", cycle, "--title", "<Buns> & \x01パン", text=text))
-
-
-def of_class(picture, name):
-    return [element for element in picture.iter() if element.get("class") == name]
-
-
-def pairs(path):
-    numbers = [int(number) for number in re.findall(r"-?\d+", path)]
-    return list(zip(numbers[::2], numbers[1::2]))
-
-
-def trail(picture):
-    strokes = [pairs(path.get("d")) for path in of_class(picture, "trail")[0]]
-    return strokes[0] + [point for stroke in strokes[1:] for point in stroke[1:]]
-
-
-def ink(element):
-    """The points of a label's letters and flags."""
-    if element.tag == SVG + "path":
-        path = element.get("d")
-        if element.get("aria-label"):
-            return pairs(path)
-        if path.endswith("z"):
-            return pairs(re.sub(r"H(\d+)", r"L\1 0", path))
-        return pairs(path)[:1]
-    points = [point for child in element for point in ink(child)]
-    if not element.get("transform"):
-        return points
-    left, top, degrees = map(int, re.findall(r"-?\d+", element.get("transform")))
-    cos, sin = math.cos(math.radians(degrees)), math.sin(math.radians(degrees))
-    return [(left + x * cos - y * sin, top + x * sin + y * cos) for x, y in points]
-
-
-def crosses(a, b, box):
-    """Clips the line from a to b to the box, and says whether any is left."""
-    enter, leave = 0, 1
-    for start, end, (low, high) in zip(a, b, box):
-        if start == end:
-            if not low <= start <= high:
-                return False
-        else:
-            near, far = sorted([(low - start) / (end - start), (high - start) / (end - start)])
-            enter, leave = max(enter, near), min(leave, far)
-    return enter <= leave
+    options = ["--cycle", cycle] if cycle else []
+    return Picture(run(*options, "--title", "<Buns> & \x01パン", text=text))
 
 
 def check_labels(picture):
-    points = trail(picture)
-    labels = of_class(picture, "label")
-    for label in labels:
-        box = [(min(axis) - 50, max(axis) + 50) for axis in zip(*ink(label))]
-        assert not any(crosses(a, b, box) for a, b in zip(points, points[1:])), "a label is on the trail"
+    # Any lettering counts, so that a new kind of label is measured too.
+    (mixer,) = picture.of_class("mixer")
+    lettered = [each for each in picture.page if words_in(each) or kind(each) == "text"]
+    boxes = [box_around(ink(each)) for each in lettered + [mixer]]
+    for slate in picture.slates:
+        assert holds(slate.box, slate.points), "the walk leaves its slate"
+        assert not any(slate.is_under(box, margin=50) for box in boxes), "something covers a trail"
+
+    labels = picture.of_class("label")
+    placed = [ink(each) for each in labels + [mixer]]
+    assert all(holds(picture.floor.box, each) for each in placed), "a label leaves the floor"
+    for one, other in itertools.combinations(map(box_around, placed), 2):
+        assert not overlap(one, other), "a label covers another"
 
     # Leaving labels out would be an easy way to keep them off the trail.
-    words = [element.get("aria-label", "") for label in labels for element in label.iter()]
+    words = [word for label in labels for word in words_in(label)]
     assert words.count("start") == 1
-    assert sum(word.startswith("record") for word in words) == len(of_class(picture, "flour"))
+    assert sum(word.startswith("record") for word in words) == len(picture.of_class("flour"))
 
 
 def check_scale(picture, rows, turn_of):
     """Walks the rows again with plain sines and cosines, at the scale that the key gives."""
-    length = int(re.search(r"h(\d+)", of_class(picture, "ruler")[0].get("d")).group(1))
-    words = [element.get("aria-label", "") for element in picture.iter()]
+    length = int(re.search(r"h(\d+)", picture.of_class("ruler")[0].get("d")).group(1))
+    words = words_in(picture.page)
     tile = float(next(word for word in words if word.startswith("= "))[2:].replace(",", ""))
-    points = trail(picture)
+    points = picture.floor.points
     assert len(points) == len(rows) + 1
     x, y = 0, 0
     for (at, amount), point in zip(rows, points[1:]):
@@ -122,13 +81,14 @@ for seed in range(40):
     check_labels(by_week)
     check_scale(by_week, rows, in_week)
     check_labels(draw(rows, "year"))
+    check_labels(draw(rows))
     if has_times:
         by_day = draw(rows, "day")
         check_labels(by_day)
         check_scale(by_day, rows, in_day)
 
-check_labels(ElementTree.fromstring(run(text=run("--sample").decode())))
+check_labels(Picture(run(text=run("--sample").decode())))
 
 for cycle, hours, count in [("day", 1, 24), ("week", 24, 7), ("year", 24, 366)]:
-    even = trail(draw([(MONDAY + datetime.timedelta(hours=hours * i), 0.1) for i in range(count)], cycle))
+    even = draw([(MONDAY + datetime.timedelta(hours=hours * i), 0.1) for i in range(count)], cycle).floor.points
     assert even[0] == even[-1] and len(even) == count + 1, cycle

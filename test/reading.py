@@ -1,0 +1,152 @@
+"""Reads a finished SVG as a viewer would see it, knowing nothing of how it was laid out."""
+import math
+import os
+import re
+import subprocess
+import xml.etree.ElementTree as ElementTree
+
+# How many numbers each path command takes.
+ARGUMENT_COUNTS = {"M": 2, "L": 2, "H": 1, "V": 1, "Q": 4, "T": 2, "A": 7, "Z": 0}
+
+
+def run(*arguments, text=""):
+    command = [os.environ["PROGRAM"], *arguments]
+    return subprocess.run(command, input=text.encode(), stdout=subprocess.PIPE, check=True).stdout
+
+
+def kind(element):
+    return element.tag.split("}")[1]
+
+
+def numbers(text):
+    return [float(number) for number in re.findall(r"-?[\d.]+", text)]
+
+
+def path_points(path):
+    """The ends of a path's pieces, and the control points that its curves stay between."""
+    points, here, start = [], (0, 0), (0, 0)
+    for command, text in re.findall(r"([A-Za-z])([^A-Za-z]*)", path):
+        name, values = command.upper(), numbers(text)
+        assert len(values) == ARGUMENT_COUNTS[name], command + text
+        x, y = here if command.islower() else (0, 0)
+        if name == "Q":
+            points.append((x + values[0], y + values[1]))
+        if name == "T":
+            points.append((2 * here[0] - points[-2][0], 2 * here[1] - points[-2][1]))
+        if name == "H":
+            here = (x + values[0], here[1])
+        elif name == "V":
+            here = (here[0], y + values[0])
+        else:
+            here = start if name == "Z" else (x + values[-2], y + values[-1])
+        if name == "M":
+            start = here
+        points.append(here)
+    return points
+
+
+def transformed(points, transform):
+    for name, text in reversed(re.findall(r"(\w+)\((.*?)\)", transform)):
+        values = numbers(text)
+        if name == "rotate":
+            degrees, pivot_x, pivot_y = (values + [0, 0])[:3]
+            cos, sin = math.cos(math.radians(degrees)), math.sin(math.radians(degrees))
+            around = [(x - pivot_x, y - pivot_y) for x, y in points]
+            points = [(pivot_x + x * cos - y * sin, pivot_y + x * sin + y * cos) for x, y in around]
+        elif name == "scale":
+            points = [(x * values[0], y * values[1]) for x, y in points]
+        else:
+            assert name == "translate", name
+            points = [(x + values[0], y + values[1]) for x, y in points]
+    return points
+
+
+def outline(shape):
+    """Points whose box holds the shape, apart from the width of its pen."""
+    size = lambda name: float(shape.get(name))
+    if kind(shape) == "path":
+        return path_points(shape.get("d"))
+    if kind(shape) == "rect":
+        return [(size("x") + across, size("y") + down) for across in (0, size("width")) for down in (0, size("height"))]
+    if kind(shape) == "text":
+        return [(size("x"), size("y") - size("font-size")), (size("x") + size("textLength"), size("y") + size("font-size") / 3)]
+    radii = (size("r"), size("r")) if kind(shape) == "circle" else (size("rx"), size("ry"))
+    return [(size("cx") + across * radii[0], size("cy") + down * radii[1]) for across in (-1, 1) for down in (-1, 1)]
+
+
+def ink(element, pen=0.0):
+    """Points whose box holds all that the element draws."""
+    pen = float(element.get("stroke-width", pen))
+    if kind(element) == "g":
+        points = [point for child in element for point in ink(child, pen)]
+    else:
+        points = outline(element)
+        points = corners(box_around(points, pen / 2)) if points else []
+    return transformed(points, element.get("transform", ""))
+
+
+def box_around(points, margin=0):
+    """A box is its range across, and its range down."""
+    return [(min(axis) - margin, max(axis) + margin) for axis in zip(*points)]
+
+
+def corners(box):
+    return [(x, y) for x in box[0] for y in box[1]]
+
+
+def distance_to(box, point):
+    return math.hypot(*(max(low - at, 0, at - high) for at, (low, high) in zip(point, box)))
+
+
+def holds(box, points):
+    return all(distance_to(box, point) == 0 for point in points)
+
+
+def overlap(box, other):
+    return all(a[0] <= b[1] and b[0] <= a[1] for a, b in zip(box, other))
+
+
+def touches(a, b, box):
+    """Clips the line from a to b to the box, and says whether any is left."""
+    enter, leave = 0, 1
+    for start, end, (low, high) in zip(a, b, box):
+        if start == end:
+            if not low <= start <= high:
+                return False
+        else:
+            near, far = sorted([(low - start) / (end - start), (high - start) / (end - start)])
+            enter, leave = max(enter, near), min(leave, far)
+    return enter <= leave
+
+
+def words_in(element):
+    return [each.get("aria-label") for each in element.iter() if each.get("aria-label")]
+
+
+class Slate:
+    """The floor, or one of the margin's sketches, and what's drawn on it."""
+
+    def __init__(self, page, trail):
+        strokes = [path_points(path.get("d")) for path in trail]
+        assert all(a[-1] == b[0] for a, b in zip(strokes, strokes[1:])), "the chalk is broken"
+        self.points = strokes[0] + [point for stroke in strokes[1:] for point in stroke[1:]]
+        self.chalk_width = float(trail.get("stroke-width"))
+
+        # It's the last slab that's drawn under the trail's start, leaving aside the floor's tiles.
+        slabs = [box_around(outline(each)) for each in page if kind(each) == "rect" and int(each.get("width")) > 2000]
+        self.box = [slab for slab in slabs if holds(slab, self.points[:1])][-1]
+
+    def is_under(self, box, margin):
+        """Whether the box comes within the margin of the chalk's edge."""
+        grown = box_around(corners(box), self.chalk_width / 2 + margin)
+        return overlap(grown, self.box) and any(touches(a, b, grown) for a, b in zip(self.points, self.points[1:]))
+
+
+class Picture:
+    def __init__(self, svg):
+        self.page = ElementTree.fromstring(svg)
+        self.slates = [Slate(self.page, trail) for trail in self.of_class("trail")]
+        self.floor = self.slates[0]
+
+    def of_class(self, name):
+        return [element for element in self.page if element.get("class") == name]
