@@ -1,12 +1,13 @@
 #!/usr/bin/env python3
 """Measures the SVG that the built program prints, against the rows that it was given."""
+import calendar
+import csv
 import datetime
 import itertools
 import math
 import random
-import re
 
-from reading import Picture, box_around, holds, ink, kind, overlap, run, words_in
+from reading import Picture, box_around, corners, holds, ink, kind, outline, overlap, run, transformed, words_in
 
 MONDAY = datetime.datetime(2024, 1, 1)
 
@@ -38,28 +39,83 @@ def check_labels(picture):
     assert sum(word.startswith("record") for word in words) == len(picture.of_class("flour"))
 
 
-def check_scale(picture, rows, turn_of):
-    """Walks the rows again with plain sines and cosines, at the scale that the key gives."""
-    length = int(re.search(r"h(\d+)", picture.of_class("ruler")[0].get("d")).group(1))
-    words = words_in(picture.page)
-    tile = float(next(word for word in words if word.startswith("= "))[2:].replace(",", ""))
-    points = picture.floor.points
-    assert len(points) == len(rows) + 1
-    x, y = 0, 0
-    for (at, amount), point in zip(rows, points[1:]):
-        x += amount * math.sin(math.tau * turn_of(at)) * length / tile
-        y -= amount * math.cos(math.tau * turn_of(at)) * length / tile
-        # The ruler's own length was rounded down to a whole dot.
-        tolerance = 1.5 + math.hypot(x, y) / length
-        assert math.dist((points[0][0] + x, points[0][1] + y), point) <= tolerance, at
+def headings_in(cycle, rows):
+    """How far round the turn each row points, clockwise from straight up."""
+    if cycle == "year":
+        return year_headings(rows)
+    return [at.weekday() / 7 if cycle == "week" else (at.hour * 60 + at.minute) / 1440 for at, _ in rows]
 
 
-def in_week(at):
-    return at.weekday() / 7
+def year_headings(rows):
+    """Each year from the first row is divided evenly among its own months, weeks or days."""
+    dates = [at.date() for at, _ in rows]
+    first = dates[0]
+    if all(date.day == 1 for date in dates):
+        return [(date.month - 0.5) / 12 for date in dates]
+    beat = math.gcd(*((date - first).days for date in dates))
+    year_starts = [round((first.replace(year=first.year + n) - first).days / beat) for n in range(12)]
+    headings = []
+    for date in dates:
+        number = (date - first).days // beat
+        start, end = next(year for year in itertools.pairwise(year_starts) if number < year[1])
+        heading = (first.timetuple().tm_yday - 1) / 365.25 + (number - start) / (end - start)
+        by_calendar = (date.timetuple().tm_yday - 1) / 365.25
+        assert abs(math.remainder(heading - by_calendar, 1)) <= beat / 365, "it's over a beat off its date"
+        headings.append(heading)
+    return headings
 
 
-def in_day(at):
-    return (at.hour * 60 + at.minute) / 1440
+def check_steps(slate, rows):
+    """Walks the rows again with plain sines and cosines, at the scale that the slate's bar gives."""
+    assert len(slate.points) == len(rows) + 1
+    (start_x, start_y), x, y = slate.points[0], 0, 0
+    for (at, amount), heading, point in zip(rows, headings_in(slate.cycle, rows), slate.points[1:]):
+        x += amount * math.sin(math.tau * heading) * slate.bar_length / slate.bar_amount
+        y -= amount * math.cos(math.tau * heading) * slate.bar_length / slate.bar_amount
+        # The bar's own length was rounded down to a whole dot.
+        tolerance = 1.5 + math.hypot(x, y) / slate.bar_length
+        assert math.dist((start_x + x, start_y + y), point) <= tolerance, (slate.cycle, at)
+
+
+def check_tiles(picture):
+    """A tile is as long as the bar, across and down."""
+    boxes = [box_around(outline(each)) for each in picture.page if kind(each) == "rect"]
+    tiles = [box for box in boxes if box != picture.floor.box and holds(picture.floor.box, corners(box))]
+    for axis in (0, 1):
+        # The first tile is cut short by the wall.
+        joints = sorted({tile[axis][0] for tile in tiles})[1:]
+        assert len(joints) >= 4
+        assert all(0 <= b - a - picture.floor.bar_length <= 1 for a, b in itertools.pairwise(joints))
+
+
+SIGNS = {
+    "day": {f"{hour:02}:00": hour / 24 for hour in range(0, 24, 3)},
+    "week": {calendar.day_name[day]: day / 7 for day in range(7)},
+    "year": {calendar.month_name[month]: (month - 0.5) / 12 for month in range(1, 13)},
+}
+
+
+def check_signs(picture):
+    """Each wall's sign hangs on the side that its rows shove toward, and its arrow points that way."""
+    middle = [sum(axis) / 2 for axis in picture.floor.box]
+    for name, turn in SIGNS[picture.floor.cycle].items():
+        (sign,) = [each for each in picture.page if kind(each) == "g" and words_in(each) == [name]]
+        placing = sign.get("transform") + sign[-1].get("transform")
+        tail, tip = transformed(outline(sign[-1])[:2], placing)
+        assert abs(math.remainder(heading_to(tail, tip) - turn, 1)) < 0.001, name
+        assert abs(math.remainder(heading_to(middle, tip) - turn, 1)) < 0.04, name
+
+
+def heading_to(start, end):
+    return math.atan2(end[0] - start[0], start[1] - end[1]) / math.tau
+
+
+def check(picture, rows):
+    check_labels(picture)
+    check_tiles(picture)
+    check_signs(picture)
+    for slate in picture.slates:
+        check_steps(slate, rows)
 
 
 def made_up_rows(seed):
@@ -75,19 +131,33 @@ def made_up_rows(seed):
     return rows, hours < 24
 
 
+def rare_rows(seed):
+    """A row for most weeks, or for most months, starting on any of them."""
+    rng = random.Random(seed)
+    if seed % 2:
+        first = MONDAY + datetime.timedelta(days=rng.randrange(60, 366))
+        dates = [first + datetime.timedelta(weeks=i) for i in range(330)]
+    else:
+        dates = [datetime.datetime(2023 + i // 12, i % 12 + 1, 1) for i in range(rng.randrange(12), 50)]
+    return [(at, rng.randint(80, 120)) for i, at in enumerate(dates) if i < 2 or rng.random() > 0.05]
+
+
 for seed in range(40):
     rows, has_times = made_up_rows(seed)
-    by_week = draw(rows, "week")
-    check_labels(by_week)
-    check_scale(by_week, rows, in_week)
-    check_labels(draw(rows, "year"))
-    check_labels(draw(rows))
-    if has_times:
-        by_day = draw(rows, "day")
-        check_labels(by_day)
-        check_scale(by_day, rows, in_day)
+    for cycle in ["day", "week", "year"] if has_times else ["week", "year"]:
+        picture = draw(rows, cycle)
+        assert [slate.cycle for slate in picture.slates] == [cycle]
+        check(picture, rows)
+    picture = draw(rows)
+    assert len({slate.cycle for slate in picture.slates}) == (3 if has_times else 2)
+    check(picture, rows)
 
-check_labels(Picture(run(text=run("--sample").decode())))
+for seed in range(10):
+    check(draw(rare_rows(seed), "year"), rare_rows(seed))
+
+sample = run("--sample").decode()
+sample_rows = [(datetime.datetime.fromisoformat(at), float(amount)) for at, amount in csv.reader(sample.splitlines()[1:])]
+check(Picture(run(text=sample)), sample_rows)
 
 for cycle, hours, count in [("day", 1, 24), ("week", 24, 7), ("year", 24, 366)]:
     even = draw([(MONDAY + datetime.timedelta(hours=hours * i), 0.1) for i in range(count)], cycle).floor.points

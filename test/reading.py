@@ -136,6 +136,15 @@ class Slate:
         slabs = [box_around(outline(each)) for each in page if kind(each) == "rect" and int(each.get("width")) > 2000]
         self.box = [slab for slab in slabs if holds(slab, self.points[:1])][-1]
 
+        # Its cycle is named before it's drawn, and its bar and the bar's amount come after.
+        before, after = page[: list(page).index(trail)], page[list(page).index(trail) :]
+        names = [re.search(r"(?:By the|beater is a) (\w+)", word) for each in before for word in words_in(each)]
+        self.cycle = [name for name in names if name][-1].group(1)
+        bar = next(i for i, each in enumerate(after) if each.get("class") == "ruler")
+        left, right = path_points(after[bar].get("d"))[:2]
+        self.bar_length = math.dist(left, right)
+        (self.bar_amount,) = numbers(after[bar + 1].get("aria-label").replace(",", ""))
+
     def is_under(self, box, margin):
         """Whether the box comes within the margin of the chalk's edge."""
         grown = box_around(corners(box), self.chalk_width / 2 + margin)
