@@ -94,6 +94,12 @@ pub fn Habit.shift_to(self, other: Habit) -> F64 {
   math.sum_of(@rises_to(other), rise => rise.abs()) / 2.0
 }
 
+// The part of that shift that a turn could show, with the places that it has rows for.
+pub fn Habit.shift_shown_by(self, other: Habit, turn: Habit) -> F64 {
+  shares = List.filled_by(@shares.size, i => if turn.shares[i] is none { none } else { @shares[i] })
+  Habit { shares }.shift_to(other)
+}
+
 // The habit that's `way` of the way to the other. It's made up, so it has no variance.
 pub fn Habit.partway_to(self, other: Habit, way: F64) -> Habit {
   rises = @rises_to(other)

@@ -168,7 +168,10 @@ fn lean(turn: Habit, from: Habit, to: Habit) -> F64 {
 fn first_turn_after(turns: [Habit], before: Leg, after: Leg) -> Size {
   var best = after.start, tally = 0.0, lowest = F64.infinity()
   for i in before.middle()..after.middle() {
-    tally += lean(turns[i], before.habit, after.habit) - slight_lean
+    // Without rows for the places that changed, a turn could only lean by chance.
+    can_tell = before.habit.shift_shown_by(after.habit, turns[i]) >= least_shift / 2.0
+    if can_tell { tally += lean(turns[i], before.habit, after.habit) }
+    tally -= slight_lean
     if tally <= lowest {
       best = i + 1
       lowest = tally

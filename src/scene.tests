@@ -269,3 +269,14 @@ test "a long habit isn't lost because its neighbor is almost the same" {
 
   expect flags(ledger, :week) == [Flag { turn: 12_000, caption: "veers to Sunday" }]
 }
+
+test "a flag isn't dated by turns that have no rows for the places that changed" {
+  var rng = random.new(each(0..40))
+  lost_weeks = each(1, 5)
+  ledger = by_place(:week, 24, (week, day) => {
+    if day >= 5 and 12 - lost_weeks <= week < 12 { return none }
+    varied(edit rng, busy_saturday[if week >= 12 and day >= 5 { 11 - day } else { day }])
+  })
+
+  expect flags(ledger, :week) == [Flag { turn: 12, caption: "veers to Sunday" }]
+}

@@ -119,6 +119,14 @@ def touches(a, b, box):
     return enter <= leave
 
 
+def center(circle):
+    return (float(circle.get("cx")), float(circle.get("cy")))
+
+
+def halfway(a, b):
+    return ((a[0] + b[0]) / 2, (a[1] + b[1]) / 2)
+
+
 def words_in(element):
     return [each.get("aria-label") for each in element.iter() if each.get("aria-label")]
 
@@ -145,10 +153,28 @@ class Slate:
         self.bar_length = math.dist(left, right)
         (self.bar_amount,) = numbers(after[bar + 1].get("aria-label").replace(",", ""))
 
+        # A cross is a ring, which is drawn in two halves, and then two strokes.
+        gaps = [path_points(each.get("d")) for each in after[:bar] if each.get("class") == "gaps"]
+        self.crosses = [halfway(*points[i : i + 2]) for points in gaps for i in range(0, len(points), 7)]
+        strokes = [halfway(*points[i : i + 2]) for first in (3, 5) for points in gaps for i in range(first, len(points), 7)]
+        assert strokes == 2 * self.crosses, "a cross is off its ring"
+        self.start = next(center(each) for each in after if each.get("class") == "start")
+
     def is_under(self, box, margin):
         """Whether the box comes within the margin of the chalk's edge."""
         grown = box_around(corners(box), self.chalk_width / 2 + margin)
         return overlap(grown, self.box) and any(touches(a, b, grown) for a, b in zip(self.points, self.points[1:]))
+
+
+class Label:
+    """`words` has its lines, with a date that's spelled in flags as one. It's tied to the trail at `anchors`."""
+
+    def __init__(self, group, leaders):
+        words = words_in(group)
+        self.is_bunting = len(words[0]) == 1
+        self.words = ["".join(words[:-1]), words[-1]] if self.is_bunting else words
+        box = box_around(ink(group))
+        self.anchors = [anchor for anchor, end in leaders if distance_to(box, end) < 100]
 
 
 class Picture:
@@ -156,6 +182,9 @@ class Picture:
         self.page = ElementTree.fromstring(svg)
         self.slates = [Slate(self.page, trail) for trail in self.of_class("trail")]
         self.floor = self.slates[0]
+        self.leaders = [path_points(each.get("d")) for each in self.page if each.get("stroke-dasharray") == "1 42"]
+        self.labels = [Label(group, self.leaders) for group in self.of_class("label")]
+        self.pins = [center(each) for each in self.page if kind(each) == "circle" and not each.get("class")]
 
     def of_class(self, name):
         return [element for element in self.page if element.get("class") == name]
