@@ -1,7 +1,7 @@
 // Finds where rows are missing.
 import time
 import ./beats { Beat }
-import ./ledger { Ledger }
+import ./ledger { Ledger, Row }
 import ./stamps { Second, Stamp, month_name, seconds_per_day }
 
 // The rows due from `first` to `last` are missing. `after` rows come before them, so that's the
@@ -110,7 +110,45 @@ fn Timetable.ends(self, day: time.DayNumber, from: Int, to: Int) -> List<Stamp> 
   [Stamp { day, second: @times[from] }, Stamp { day, second: @times[to - 1] }]
 }
 
-pub fn Gap.days(self) -> Int { @last.day - @first.day + 1 }
+// The gaps in which the most rows were due come first.
+pub fn longest_first(ledger: Ledger, gaps: [Gap]) -> List<Gap> {
+  schedule = Schedule {
+    start: ledger.first(),
+    beat: Beat.of(ledger),
+    timetable: Timetable.of(ledger),
+  }
+
+  gaps.sorted_by(gap => -schedule.rows_due_in(gap, ledger.rows))
+}
+
+// Numbers the rows that are due, from the first beat that has one.
+data Schedule { start: Stamp, beat: Beat, timetable: Timetable }
+
+// A gap of whole days doesn't say how many times each has, so this counts between its neighbors.
+fn Schedule.rows_due_in(self, gap: Gap, rows: [Row]) -> Int {
+  from = if gap.after == 0 { @due_at(gap.first).start } else { @due_at(rows[gap.after - 1].at).end }
+  to = if gap.after == rows.size {
+    @due_at(gap.last).end
+  } else {
+    @due_at(rows[gap.after].at).start
+  }
+
+  max(to - from, 0)
+}
+
+// The numbers from `start` up to `end`.
+data Due { start: Int, end: Int }
+
+// The due rows that a row at this time stands for, which are none if it's off the timetable.
+fn Schedule.due_at(self, at: Stamp) -> Due {
+  beats = @beat.tick.between(@start, at) / @beat.step
+  times = @timetable.times
+  if times.is_empty() { return Due { start: beats, end: beats + 1 } }
+  Due {
+    start: beats * times.size + times.partition_point(due => due < at.second - @timetable.leeway),
+    end: beats * times.size + times.partition_point(due => due <= at.second + @timetable.leeway),
+  }
+}
 
 // As in "11 May to 17 May", "29 Oct 14:00" or "Mar 2026".
 pub fn Gap.text(self, beat: Beat, with_year: Bool) -> Text {

@@ -59,3 +59,18 @@ test "a shift that's left out of a timetable is a gap" (left_out: Shift) {
   at = Stamp.parse(times.remove(left_out)) else panic("that's a time")
   expect find(rows_at(times.join(" "))) == [Gap { after: left_out, first: at, last: at }]
 }
+
+test "the longest gap is the one in which the most rows were due" {
+  is_missing =
+    Set.of(["2T10", "3T22", "4T06", "5T10", "5T14", "5T18", "7T06", "7T10", "7T14", "7T18", "7T22"])
+  due = List.filled_by(45, i => "{i / 5 + 1}T{(6 + 4 * (i % 5)).zero_pad(2)}")
+  ledger = rows_at(due.filter(at => not is_missing.has(at)).map(at => "2026-03-0{at}:00").join(" "))
+  expect longest_first(ledger, find(ledger)).map(gap => gap.text(Beat.of(ledger), false))
+    == ["7 Mar", "5 Mar 10:00 to 18:00", "3 Mar to 4 Mar", "2 Mar 10:00"]
+}
+
+test "blanks at the ends of a file count toward a gap's length, and one beside a row doesn't" {
+  days = ["1,", "2,", "3,4", "3,", "4,4", "6,4", "7,", "8,", "9,"]
+  read = ledger.parse(days.map(day => "2026-03-0{day}").join("\n"))
+  expect longest_first(read, find(read)).map(gap => gap.first.date().day) == [7, 1, 5, 3]
+}

@@ -58,7 +58,7 @@ pub fn draw(ledger: Ledger, story: Story) -> Html {
   }
 
   beat = Beat.of(ledger)
-  for gap in story.gaps.sorted_by(each => -each.days()).first_items(max_gap_tags) {
+  for gap in gaps.longest_first(ledger, story.gaps).first_items(max_gap_tags) {
     scene.add_tag(
       points[gap.after],
       Tag("missing", gap.text(beat, with_year), colors.missing_chalk),

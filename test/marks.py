@@ -111,7 +111,7 @@ def check_crosses(picture, shop):
     tags = labeled(picture, "missing")
     for tag in tags:
         assert picture.floor.points[shop.rows_before(by_text[tag.words[1]][0])] in tag.anchors, tag.words
-    assert len(tags) == min(len(gaps), 3)
+    assert sorted(len(by_text[tag.words[1]]) for tag in tags) == sorted(map(len, gaps))[-3:]
 
 
 def check_flour(picture, shop):
