@@ -1,4 +1,5 @@
 """Reads a finished SVG as a viewer would see it, knowing nothing of how it was laid out."""
+import itertools
 import math
 import os
 import re
@@ -137,7 +138,7 @@ class Slate:
     def __init__(self, page, trail):
         strokes = [path_points(path.get("d")) for path in trail]
         assert all(a[-1] == b[0] for a, b in zip(strokes, strokes[1:])), "the chalk is broken"
-        self.points = strokes[0] + [point for stroke in strokes[1:] for point in stroke[1:]]
+        self.points = [point for point, _repeats in itertools.groupby(itertools.chain(*strokes))]
         self.chalk_width = float(trail.get("stroke-width"))
 
         # It's the last slab that's drawn under the trail's start, leaving aside the floor's tiles.
