@@ -2,7 +2,7 @@
 import time
 import ./beats { Beat }
 import ./ledger { Ledger, Row }
-import ./stamps { Stamp, seconds_per_day }
+import ./stamps { Second, Stamp, seconds_per_day }
 import ./walk { Dial, PlaceCount, Shove, Spot }
 
 pub type Cycle = day | week | year
@@ -63,18 +63,67 @@ pub fn Walk.whole_turns(self) -> [Turn] {
   if is_over { @turns } else { @turns[..@turns.size - 1] }
 }
 
-// Midnight is straight up. The dial is as coarse as the rows allow, so that three even shifts go
-// round a triangle, which closes exactly.
+// Midnight is straight up. A turn whose rows are evenly spaced has a dial with just their places,
+// so that three even shifts go round a triangle, which closes exactly. The other turns share a dial
+// that's as coarse as the whole file allows.
 fn place_in_days(rows: [Row]) -> List<Placed> {
   first = rows[0].at
   var step = seconds_per_day
   for row in rows { step = step.gcd(row.at.second - first.second) }
-  if step == seconds_per_day { step /= 2 }
-  dial = Dial(PlaceCount(seconds_per_day / step), F64(first.second % step) / F64(seconds_per_day))
-  rows.map(row => Placed {
-    turn: row.at.day - first.day - if row.at.second < first.second { 1 } else { 0 },
-    shove: Shove { dial, place: row.at.second / step, amount: row.amount },
-  })
+  shared = ClockFace(first, min(step, seconds_per_day / 2))
+  var placed = List<Placed>()
+  while placed.size < rows.size {
+    start = placed.size
+    turn = whole_days(first, rows[start].at)
+    end = end_of_day(rows, start)
+    face = match even_spacing(rows, start, end) {
+      some(spacing) if spacing != shared.step => ClockFace(rows[start].at, spacing)
+      else => shared
+    }
+
+    for row in rows[start..end] { placed.push(Placed { turn, shove: face.shove(row) }) }
+  }
+
+  placed
+}
+
+// A dial with a place every `step` seconds, of which the first is at the time of day `zero`.
+data ClockFace { dial: Dial, zero: Second, step: Int }
+
+fn ClockFace.new(first: Stamp, step: Int) -> ClockFace {
+  dial = Dial(PlaceCount(seconds_per_day / step), F64(first.second) / F64(seconds_per_day))
+  ClockFace { dial, zero: first.second, step }
+}
+
+fn ClockFace.shove(self, row: Row) -> Shove {
+  place = (row.at.second - @zero).floor_mod(seconds_per_day) / @step
+  Shove { dial: @dial, place, amount: row.amount }
+}
+
+fn whole_days(from: Stamp, to: Stamp) -> Int {
+  to.day - from.day - if to.second < from.second { 1 } else { 0 }
+}
+
+// The end of the rows that are in the same turn of a day as row `start`.
+fn end_of_day(rows: [Row], start: Size) -> Size {
+  turn = whole_days(rows[0].at, rows[start].at)
+  for end in start + 1..rows.size {
+    if whole_days(rows[0].at, rows[end].at) != turn { return end }
+  }
+
+  rows.size
+}
+
+// The seconds from each of these rows' times to the next, if that's the same all round the clock.
+fn even_spacing(rows: [Row], start: Size, end: Size) -> Int? {
+  spacing = seconds_per_day - rows[start].at.seconds_until(rows[end - 1].at)
+  if not (0 < spacing < seconds_per_day) { return none }
+  for i in start + 1..end {
+    space = rows[i - 1].at.seconds_until(rows[i].at)
+    if space != 0 and space != spacing { return none }
+  }
+
+  spacing
 }
 
 // Monday is straight up, and all of a day's rows shove the same way.

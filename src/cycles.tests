@@ -86,3 +86,15 @@ test "the ends of the calendar can be walked" {
 }
 
 expect Walk.of(daily("2026-01-01", 13, _ => 1), :week).whole_turns() == [Turn { start: 0, end: 7 }]
+
+test "an even day comes home, though another day has a late row" {
+  (shifts, minutes_late) = (each(2, 3, 5, 24), each(1, 2, 7, 30))
+  first = date("2026-03-01").start_of_day() + 1m * each(0, 25, 400)
+  stamps = List.filled_by(3 * shifts, i => {
+    time.format(first + 24h * i / shifts + 1m * if i == shifts + 1 { minutes_late } else { 0 })
+  })
+
+  walked = Walk.of(rows_at(stamps.join(" ")), :day)
+  expect walked.trail[shifts] == home and walked.trail[3 * shifts] == walked.trail[2 * shifts]
+  expect walked.whole_turns().size == 3
+}

@@ -34,6 +34,10 @@ pub fn Stamp.parse(cell: Str) -> Stamp? {
 
 pub fn Stamp.date(self) -> time.Date { time.Date.from_day_number(@day) }
 
+pub fn Stamp.seconds_until(self, later: Stamp) -> Int {
+  (later.day - @day) * seconds_per_day + later.second - @second
+}
+
 // Counts months from January of the year 0.
 pub fn Stamp.month_number(self) -> Int {
   date = @date()
