@@ -70,45 +70,125 @@ pub fn trail(shoves: [Shove]) -> List<Spot> {
 }
 
 // Each shove moves the mixer by its own step, and nothing else moves it.
-spec fn follows(spots: [Spot], shoves: [Shove]) -> Bool {
+pub spec fn follows(spots: [Spot], shoves: [Shove]) -> Bool {
   spots.size == shoves.size + 1 and every i in 0..shoves.size {
     spots[i + 1].x == spots[i].x + shoves[i].step().x
       and spots[i + 1].y == spots[i].y + shoves[i].step().y
   }
 }
 
-// The `count` shoves from `from` on have one amount, and go round one dial a place at a time.
-spec fn is_even(shoves: [Shove], from: Int, count: Int) -> Bool {
-  0 <= from and from + count <= shoves.size and every i in from..from + count {
-    identical(shoves[i].dial, shoves[from].dial)
-      and shoves[i].amount == shoves[from].amount
-      and shoves[i].place == wrapped(shoves[from].place + i - from, shoves[from].dial.places())
+// What the shoves from `from` up to `to` put at one place of their dial.
+pub spec fn total_at(shoves: [Shove], from: Int, to: Int, place: Int) -> Int {
+  require 0 <= from <= to <= shoves.size
+  decreases to - from
+
+  if from == to { return 0 }
+  last = shoves[to - 1]
+  total_at(shoves, from, to - 1, place) + if last.place == place { last.amount } else { 0 }
+}
+
+// Shoves that put the same total at each place of one dial end exactly where they began, however
+// many there are at each, and in whatever order.
+pub proof fn even_turn_returns(spots: [Spot], shoves: [Shove], from: Size, to: Size, total: Int) {
+  require follows(spots, shoves), from < to <= shoves.size
+  require every i in from..to { identical(shoves[i].dial, shoves[from].dial) }
+  require every place in 0..shoves[from].dial.places() {
+    total_at(shoves, from, to, place) == total
+  }
+
+  claim spots[to] == spots[from]
+
+  spec corners = shoves[from].dial.corners
+  spec xs = corners.map(corner => Int(corner.x))
+  spec ys = corners.map(corner => Int(corner.y))
+  even_pulls_cancel(spots.map(spot => spot.x), xs, shoves, from, to, total)
+  even_pulls_cancel(spots.map(spot => spot.y), ys, shoves, from, to, total)
+}
+
+// The rest of the proof is about one axis, on which the mixer is at `path` and the polygon's
+// corners are at `corners`.
+spec fn side(corners: [Int], place: Int) -> Int {
+  require 0 <= place < corners.size
+
+  corners[if place + 1 == corners.size { 0 } else { place + 1 }] - corners[place]
+}
+
+spec fn goes_by_sides(path: [Int], corners: [Int], shoves: [Shove], from: Int, to: Int) -> Bool {
+  0 <= from <= to <= shoves.size and path.size == shoves.size + 1 and every i in from..to {
+    shoves[i].place < corners.size
+      and path[i + 1] == path[i] + shoves[i].amount * side(corners, shoves[i].place)
   }
 }
 
-spec fn wrapped(place: Int, places: Int) -> Int {
-  if place < places { place } else { place - places }
+// How far the totals at the first `places` places move the mixer.
+spec fn pull(corners: [Int], shoves: [Shove], from: Int, to: Int, places: Int) -> Int {
+  require 0 <= from <= to <= shoves.size, 0 <= places <= corners.size
+  decreases places
+
+  if places == 0 { return 0 }
+  pull(corners, shoves, from, to, places - 1)
+    + total_at(shoves, from, to, places - 1) * side(corners, places - 1)
 }
 
-// A perfectly even turn ends exactly where it began, wherever in the walk or the cycle it begins.
-pub proof fn even_turn_returns(shoves: [Shove], from: Size) {
-  require from < shoves.size, is_even(shoves, from, shoves[from].dial.places())
-  claim trail(shoves)[from + shoves[from].dial.places()] == trail(shoves)[from]
+proof fn even_pulls_cancel(
+  path: [Int],
+  corners: [Int],
+  shoves: [Shove],
+  from: Int,
+  to: Int,
+  total: Int,
+) {
+  require goes_by_sides(path, corners, shoves, from, to), corners.size > 0
+  require every place in 0..corners.size { total_at(shoves, from, to, place) == total }
+  claim path[to] == path[from]
 
-  even_shoves_follow_the_polygon(trail(shoves), shoves, from, shoves[from].dial.places())
+  path_follows_the_pull(path, corners, shoves, from, to)
+  even_pulls_follow_the_polygon(corners, shoves, from, to, total, corners.size)
 }
 
-proof fn even_shoves_follow_the_polygon(spots: [Spot], shoves: [Shove], from: Size, count: Size) {
-  require from < shoves.size, count <= shoves[from].dial.places()
-  require follows(spots, shoves), is_even(shoves, from, count)
+proof fn path_follows_the_pull(path: [Int], corners: [Int], shoves: [Shove], from: Int, to: Int) {
+  require goes_by_sides(path, corners, shoves, from, to)
+  claim path[to] - path[from] == pull(corners, shoves, from, to, corners.size)
+  decreases to - from
 
-  spec first = shoves[from]
-  spec start = first.dial.corners[first.place]
-  spec end = first.dial.corners[wrapped(first.place + count, first.dial.places())]
-  claim spots[from + count].x - spots[from].x == first.amount * (end.x - start.x)
-  claim spots[from + count].y - spots[from].y == first.amount * (end.y - start.y)
+  if from < to {
+    path_follows_the_pull(path, corners, shoves, from, to - 1)
+    shove_adds_its_side(corners, shoves, from, to, corners.size)
+  } else {
+    no_shoves_no_pull(corners, shoves, from, corners.size)
+  }
+}
 
-  if count > 0 {
-    even_shoves_follow_the_polygon(spots, shoves, from, count - 1)
+proof fn no_shoves_no_pull(corners: [Int], shoves: [Shove], from: Int, places: Int) {
+  require 0 <= from <= shoves.size, 0 <= places <= corners.size
+  claim pull(corners, shoves, from, from, places) == 0
+}
+
+proof fn shove_adds_its_side(corners: [Int], shoves: [Shove], from: Int, to: Int, places: Int) {
+  require 0 <= from < to <= shoves.size, 0 <= places <= corners.size
+
+  spec last = shoves[to - 1]
+  claim pull(corners, shoves, from, to, places)
+    == pull(corners, shoves, from, to - 1, places)
+      + if last.place < places { last.amount * side(corners, last.place) } else { 0 }
+
+  if places > 0 { shove_adds_its_side(corners, shoves, from, to, places - 1) }
+}
+
+proof fn even_pulls_follow_the_polygon(
+  corners: [Int],
+  shoves: [Shove],
+  from: Int,
+  to: Int,
+  total: Int,
+  places: Int,
+) {
+  require 0 <= from <= to <= shoves.size, 0 <= places <= corners.size, corners.size > 0
+  require every place in 0..corners.size { total_at(shoves, from, to, place) == total }
+  claim pull(corners, shoves, from, to, places)
+    == total * (corners[if places == corners.size { 0 } else { places }] - corners[0])
+
+  if places > 0 {
+    even_pulls_follow_the_polygon(corners, shoves, from, to, total, places - 1)
   }
 }
