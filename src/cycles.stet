@@ -3,7 +3,9 @@ import time
 import ./beats { Beat }
 import ./ledger { Ledger, Row }
 import ./stamps { Second, Stamp, seconds_per_day }
-import ./walk { Dial, PlaceCount, Shove, Spot }
+import ./walk { Dial, PlaceCount, Shove, Spot, follows, total_at }
+
+part even_turns
 
 pub type Cycle = day | week | year
 
@@ -40,6 +42,14 @@ pub data Walk { cycle: Cycle, shoves: List<Shove>, trail: List<Spot>, turns: Lis
 data Placed { turn: Int, shove: Shove }
 
 pub fn Walk.of(ledger: Ledger, cycle: Cycle) -> Walk {
+  claim result.cycle == cycle
+
+  // Each row is one shove, with that row's amount, and nothing else moves the mixer.
+  claim has_amounts(result.shoves, ledger.rows)
+  claim follows(result.trail, result.shoves)
+
+  claim if cycle is :week { is_on_weekdays(result.shoves, ledger.rows) }
+
   placed = match cycle {
     :day => place_in_days(ledger.rows)
     :week => place_in_weeks(ledger.rows)
@@ -56,6 +66,12 @@ pub fn Walk.of(ledger: Ledger, cycle: Cycle) -> Walk {
   Walk { cycle, trail: walk.trail(shoves), shoves, turns }
 }
 
+pub spec fn has_amounts(shoves: [Shove], rows: [Row]) -> Bool {
+  shoves.size == rows.size and every i in 0..rows.size { shoves[i].amount == rows[i].amount }
+}
+
+spec fn shoves_of(placed: [Placed]) -> [Shove] { placed.map(row => row.shove) }
+
 // The turns that are over. Only the last can be cut short by the end of the file.
 pub fn Walk.whole_turns(self) -> [Turn] {
   last = @shoves[@shoves.size - 1]
@@ -67,12 +83,17 @@ pub fn Walk.whole_turns(self) -> [Turn] {
 // so that three even shifts go round a triangle, which closes exactly. The other turns share a dial
 // that's as coarse as the whole file allows.
 fn place_in_days(rows: [Row]) -> List<Placed> {
+  claim has_amounts(shoves_of(result), rows)
+
   first = rows[0].at
   var step = seconds_per_day
   for row in rows { step = step.gcd(row.at.second - first.second) }
   shared = ClockFace(first, min(step, seconds_per_day / 2))
   var placed = List<Placed>()
   while placed.size < rows.size {
+    invariant placed.size <= rows.size
+      and every i in 0..placed.size { placed[i].shove.amount == rows[i].amount }
+
     start = placed.size
     turn = whole_days(first, rows[start].at)
     end = end_of_day(rows, start)
@@ -128,6 +149,8 @@ fn even_spacing(rows: [Row], start: Size, end: Size) -> Int? {
 
 // Monday is straight up, and all of a day's rows shove the same way.
 fn place_in_weeks(rows: [Row]) -> List<Placed> {
+  claim has_amounts(shoves_of(result), rows), is_on_weekdays(shoves_of(result), rows)
+
   dial = Dial(7, 0.0)
   rows.map(row => Placed {
     turn: (row.at.day - rows[0].at.day) / 7,
@@ -138,6 +161,8 @@ fn place_in_weeks(rows: [Row]) -> List<Placed> {
 // New Year is straight up. Each turn has a dial with a place for each of its beats, whether that's
 // 12 months, 52 or 53 weeks, or 365 or 366 days.
 fn place_in_years(rows: [Row], beat: Beat) -> List<Placed> {
+  claim has_amounts(shoves_of(result), rows)
+
   first = rows[0].at
 
   // A dial needs two places, so rows that are rarer than that go by their day or their month.
@@ -149,6 +174,9 @@ fn place_in_years(rows: [Row], beat: Beat) -> List<Placed> {
   step = if beat.step <= half_year { beat.step } else { 1 }
   var placed = List<Placed>(), turn = 0, start_tick = 0
   while placed.size < rows.size {
+    invariant placed.size <= rows.size
+      and every i in 0..placed.size { placed[i].shove.amount == rows[i].amount }
+
     end_tick = start_tick + ticks_in_year(beat, first, turn)
     (start, end) = (nearest_beat(start_tick, step), nearest_beat(end_tick, step))
     dial = Dial(PlaceCount(end - start), year_offset(beat, first))

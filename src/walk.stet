@@ -25,6 +25,8 @@ pub type Dial { corners: Frozen<List<Corner>> }
 
 // The first place is `offset` of a turn clockwise from straight up.
 pub fn Dial.new(places: PlaceCount, offset: F64) -> Dial {
+  claim result.places() == places
+
   side_angle = tau / F64(places)
   radius = F64(stride) / (2.0 * (side_angle / 2.0).sin())
   corners = List.filled_by(places, place => {
