@@ -48,6 +48,10 @@ pub fn Walk.of(ledger: Ledger, cycle: Cycle) -> Walk {
   claim has_amounts(result.shoves, ledger.rows)
   claim follows(result.trail, result.shoves)
 
+  claim if cycle is :day {
+    has_even_days_on_dials(result.shoves, ledger.rows, ledger.rows.size)
+  }
+
   claim if cycle is :week { is_on_weekdays(result.shoves, ledger.rows) }
 
   placed = match cycle {
@@ -84,6 +88,7 @@ pub fn Walk.whole_turns(self) -> [Turn] {
 // that's as coarse as the whole file allows.
 fn place_in_days(rows: [Row]) -> List<Placed> {
   claim has_amounts(shoves_of(result), rows)
+  claim has_even_days_on_dials(shoves_of(result), rows, rows.size)
 
   first = rows[0].at
   var step = seconds_per_day
@@ -91,18 +96,16 @@ fn place_in_days(rows: [Row]) -> List<Placed> {
   shared = ClockFace(first, min(step, seconds_per_day / 2))
   var placed = List<Placed>()
   while placed.size < rows.size {
-    invariant placed.size <= rows.size
-      and every i in 0..placed.size { placed[i].shove.amount == rows[i].amount }
+    invariant placed.size <= rows.size and has_amounts(shoves_of(placed), rows[..placed.size])
+    invariant parts_days(rows, placed.size)
+    invariant has_even_days_on_dials(shoves_of(placed), rows, placed.size)
 
-    start = placed.size
+    (start, end) = (placed.size, end_of_day(rows, placed.size))
     turn = whole_days(first, rows[start].at)
-    end = end_of_day(rows, start)
-    face = match even_spacing(rows, start, end) {
-      some(spacing) if spacing != shared.step => ClockFace(rows[start].at, spacing)
-      else => shared
-    }
-
-    for row in rows[start..end] { placed.push(Placed { turn, shove: face.shove(row) }) }
+    face = shared.for_turn(rows, start, end)
+    spec earlier = shoves_of(placed)
+    placed.append(rows[start..end].map(row => Placed { turn, shove: face.shove(row) }))
+    proof one_more_day(earlier, shoves_of(placed), rows, start, end, face)
   }
 
   placed
@@ -111,9 +114,30 @@ fn place_in_days(rows: [Row]) -> List<Placed> {
 // A dial with a place every `step` seconds, of which the first is at the time of day `zero`.
 data ClockFace { dial: Dial, zero: Second, step: Int }
 
+spec fn ClockFace.is_for(self, first: Stamp, step: Int) -> Bool {
+  step > 0 and @step == step and @zero == first.second and @dial.places() == seconds_per_day / step
+}
+
 fn ClockFace.new(first: Stamp, step: Int) -> ClockFace {
+  require step > 0
+  claim result.is_for(first, step)
+
   dial = Dial(PlaceCount(seconds_per_day / step), F64(first.second) / F64(seconds_per_day))
   ClockFace { dial, zero: first.second, step }
+}
+
+// The dial for the turn from row `start` up to `end`, which is this one unless it needs its own.
+fn ClockFace.for_turn(self, rows: [Row], start: Size, end: Size) -> ClockFace {
+  require start < end <= rows.size
+  proved require @step > 0, @dial.places() == seconds_per_day / @step
+  claim result.step > 0
+  claim if is_evenly_spaced(rows, start, end) {
+    result.is_for(rows[start].at, overnight(rows, start, end))
+  }
+
+  spacing = even_spacing(rows, start, end) else return self
+  first = rows[start].at
+  if spacing == @step and first.second == @zero { self } else { ClockFace(first, spacing) }
 }
 
 fn ClockFace.shove(self, row: Row) -> Shove {
@@ -127,6 +151,10 @@ fn whole_days(from: Stamp, to: Stamp) -> Int {
 
 // The end of the rows that are in the same turn of a day as row `start`.
 fn end_of_day(rows: [Row], start: Size) -> Size {
+  require start < rows.size
+  claim start < result <= rows.size and parts_days(rows, result)
+  claim every i in start + 1..result { not parts_days(rows, i) }
+
   turn = whole_days(rows[0].at, rows[start].at)
   for end in start + 1..rows.size {
     if whole_days(rows[0].at, rows[end].at) != turn { return end }
@@ -137,6 +165,10 @@ fn end_of_day(rows: [Row], start: Size) -> Size {
 
 // The seconds from each of these rows' times to the next, if that's the same all round the clock.
 fn even_spacing(rows: [Row], start: Size, end: Size) -> Int? {
+  require start < end <= rows.size
+  claim (result is not none) == is_evenly_spaced(rows, start, end)
+  claim if result is some(spacing) { spacing == overnight(rows, start, end) }
+
   spacing = seconds_per_day - rows[start].at.seconds_until(rows[end - 1].at)
   if not (0 < spacing < seconds_per_day) { return none }
   for i in start + 1..end {

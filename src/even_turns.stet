@@ -28,6 +28,119 @@ spec fn is_on_weekdays(shoves: [Shove], rows: [Row]) -> Bool {
   shoves.size == rows.size and is_on_one_dial(shoves, rows, 0, rows.size, 7, weekday)
 }
 
+// A turn of a day whose times are evenly spaced round the clock, and all take the same total, ends
+// exactly where it began. It doesn't matter what times the rest of the file has.
+pub proof fn even_day_returns(
+  ledger: Ledger,
+  from: Size,
+  to: Size,
+  first: Stamp,
+  spacing: Int,
+  total: Int,
+) {
+  require is_one_day(ledger.rows, from, to), is_evenly_spaced(ledger.rows, from, to)
+  require first == ledger.rows[from].at, spacing == overnight(ledger.rows, from, to)
+
+  require is_even(
+    ledger.rows[from..to],
+    seconds_per_day / spacing,
+    total,
+    at => shift(first, spacing, at),
+  )
+
+  claim if Walk.of(ledger, :day) returns walked { walked.trail[to] == walked.trail[from] }
+
+  if Walk.of(ledger, :day) returns walked {
+    even_rows_return(walked, ledger.rows, from, to, total, at => shift(first, spacing, at))
+  }
+}
+
+spec fn seconds(at: Stamp) -> Int { at.day * seconds_per_day + at.second }
+
+// Whether one turn of a day ends before row `i`, and another begins. They count from the first row.
+spec fn parts_days(rows: [Row], i: Int) -> Bool {
+  i <= 0
+    or i >= rows.size
+    or (seconds(rows[i - 1].at) - seconds(rows[0].at)).floor_div(seconds_per_day)
+      != (seconds(rows[i].at) - seconds(rows[0].at)).floor_div(seconds_per_day)
+}
+
+spec fn is_one_day(rows: [Row], from: Int, to: Int) -> Bool {
+  0 <= from < to <= rows.size
+    and parts_days(rows, from)
+    and parts_days(rows, to)
+    and every i in from + 1..to { not parts_days(rows, i) }
+}
+
+// The seconds from the last of these rows round to the first one's time on the next day.
+spec fn overnight(rows: [Row], from: Int, to: Int) -> Int {
+  require 0 <= from < to <= rows.size
+
+  seconds(rows[from].at) + seconds_per_day - seconds(rows[to - 1].at)
+}
+
+// There are two times or more, and each is as far from the next. Several rows may share a time.
+spec fn is_evenly_spaced(rows: [Row], from: Int, to: Int) -> Bool {
+  require 0 <= from < to <= rows.size
+
+  0 < overnight(rows, from, to) < seconds_per_day and every i in from + 1..to {
+    rows[i].at == rows[i - 1].at
+      or seconds(rows[i].at) - seconds(rows[i - 1].at) == overnight(rows, from, to)
+  }
+}
+
+// Which of a day's evenly spaced times this is, from 0 for that of `first`.
+spec fn shift(first: Stamp, spacing: Int, at: Stamp) -> Int {
+  if spacing <= 0 { return 0 }
+  (at.second - first.second).floor_mod(seconds_per_day) / spacing
+}
+
+spec fn is_day_on_a_dial(shoves: [Shove], rows: [Row], from: Int, to: Int) -> Bool {
+  if not (is_one_day(rows, from, to) and is_evenly_spaced(rows, from, to)) { return true }
+  (first, spacing) = (rows[from].at, overnight(rows, from, to))
+  is_on_one_dial(shoves, rows, from, to, seconds_per_day / spacing, at => shift(first, spacing, at))
+}
+
+// Each evenly spaced day in the first `count` rows has a dial with just its own places.
+spec fn has_even_days_on_dials(shoves: [Shove], rows: [Row], count: Int) -> Bool {
+  every to in 1..count + 1 {
+    every from in 0..to { is_day_on_a_dial(shoves, rows, from, to) }
+  }
+}
+
+proof fn one_more_day(
+  earlier: [Shove],
+  shoves: [Shove],
+  rows: [Row],
+  start: Size,
+  end: Size,
+  face: ClockFace,
+) {
+  require is_one_day(rows, start, end), earlier.size == start, shoves.size == end, face.step > 0
+  require has_even_days_on_dials(earlier, rows, start)
+  require every i in 0..start { identical(shoves[i], earlier[i]) }
+  require if is_evenly_spaced(rows, start, end) {
+    face.is_for(rows[start].at, overnight(rows, start, end))
+  }
+
+  require every i in start..end {
+    identical(shoves[i].dial, face.dial)
+      and shoves[i].place == (rows[i].at.second - face.zero).floor_mod(seconds_per_day) / face.step
+  }
+
+  claim has_even_days_on_dials(shoves, rows, end)
+
+  prove every to in 1..end + 1 {
+    every from in 0..to { is_day_on_a_dial(shoves, rows, from, to) }
+  } by {
+    if to <= start {
+      prove is_day_on_a_dial(earlier, rows, from, to)
+    } else if is_one_day(rows, from, to) {
+      prove from == start and to == end
+    }
+  }
+}
+
 // The rows from `from` up to `to` share a dial, and each shoves toward the place that `place_of`
 // gives it.
 spec fn is_on_one_dial(
