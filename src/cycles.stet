@@ -5,7 +5,7 @@ import ./ledger { Ledger, Row }
 import ./stamps { Second, Stamp, seconds_per_day }
 import ./walk { Dial, PlaceCount, Shove, Spot, follows, total_at }
 
-part even_turns
+part even_turns, even_years
 
 pub type Cycle = day | week | year
 
@@ -53,6 +53,9 @@ pub fn Walk.of(ledger: Ledger, cycle: Cycle) -> Walk {
   }
 
   claim if cycle is :week { is_on_weekdays(result.shoves, ledger.rows) }
+  claim if cycle is :year {
+    has_years_on_dials(result.shoves, ledger.rows, years_of(ledger.rows[0].at, Beat.of(ledger)))
+  }
 
   placed = match cycle {
     :day => place_in_days(ledger.rows)
@@ -193,7 +196,10 @@ fn place_in_weeks(rows: [Row]) -> List<Placed> {
 // New Year is straight up. Each turn has a dial with a place for each of its beats, whether that's
 // 12 months, 52 or 53 weeks, or 365 or 366 days.
 fn place_in_years(rows: [Row], beat: Beat) -> List<Placed> {
-  claim has_amounts(shoves_of(result), rows)
+  require rows.size > 0
+
+  spec years = years_of(rows[0].at, beat)
+  claim has_amounts(shoves_of(result), rows), has_years_on_dials(shoves_of(result), rows, years)
 
   first = rows[0].at
 
@@ -206,18 +212,30 @@ fn place_in_years(rows: [Row], beat: Beat) -> List<Placed> {
   step = if beat.step <= half_year { beat.step } else { 1 }
   var placed = List<Placed>(), turn = 0, start_tick = 0
   while placed.size < rows.size {
-    invariant placed.size <= rows.size
-      and every i in 0..placed.size { placed[i].shove.amount == rows[i].amount }
+    invariant placed.size <= rows.size and has_amounts(shoves_of(placed), rows[..placed.size])
+    invariant turn >= 0 and start_tick == years.ticks_until(turn) and start_tick >= 0
+    invariant every i in 0..placed.size { years.beat_of(rows[i].at) < years.first_beat(turn) }
+    invariant has_years_on_dials(shoves_of(placed), rows, years)
 
     end_tick = start_tick + ticks_in_year(beat, first, turn)
     (start, end) = (nearest_beat(start_tick, step), nearest_beat(end_tick, step))
     dial = Dial(PlaceCount(end - start), year_offset(beat, first))
-    for row in rows[placed.size..] {
+    spec earlier = shoves_of(placed)
+    for at, row in rows[placed.size..] {
+      invariant placed.size == earlier.size + at
+      invariant every i in 0..earlier.size { identical(placed[i].shove, earlier[i]) }
+      invariant every i in earlier.size..placed.size {
+        placed[i].shove.amount == rows[i].amount
+          and identical(placed[i].shove.dial, dial)
+          and placed[i].shove.place == years.beat_of(rows[i].at) - start
+      }
+
       number = beat.tick.between(first, row.at) / step
       if number >= end { break }
       placed.push(Placed { turn, shove: Shove { dial, place: number - start, amount: row.amount } })
     }
 
+    proof one_more_year(earlier, shoves_of(placed), rows, years, turn, dial)
     turn += 1
     start_tick = end_tick
   }
@@ -229,6 +247,11 @@ fn nearest_beat(ticks: Int, step: Int) -> Int { (2 * ticks + step) / (2 * step) 
 
 // The length of the year that begins `turn` years after `first`.
 fn ticks_in_year(beat: Beat, first: Stamp, turn: Int) -> Int {
+  require turn >= 0
+
+  spec years = years_of(first, beat)
+  claim result == years.ticks_until(turn + 1) - years.ticks_until(turn) and result > 0
+
   if beat.tick is :month { return 12 }
   date = first.date()
   year_of_next_february = date.year + turn + if date.month > 2 { 1 } else { 0 }

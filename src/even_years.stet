@@ -1,0 +1,146 @@
+// Proves that an even year brings the mixer home, leap years included.
+part of cycles
+
+// A year whose beats all take the same total ends exactly where it began. The beats are the file's
+// own days, weeks or months, and `year` counts from 0 at the first row.
+pub proof fn even_year_returns(
+  ledger: Ledger,
+  years: Years,
+  year: Size,
+  from: Size,
+  to: Size,
+  total: Int,
+) {
+  require from < to <= ledger.rows.size
+  require every i in from..to { years.has(year, ledger.rows[i].at) }
+  require is_even(
+    ledger.rows[from..to],
+    years.beats_in(year),
+    total,
+    at => years.place_in(year, at),
+  )
+  claim if Walk.of(ledger, :year) returns walked
+      and Beat.of(ledger) returns beat
+      and years == years_of(ledger.rows[0].at, beat) {
+    walked.trail[to] == walked.trail[from]
+  }
+
+  if Walk.of(ledger, :year) returns walked
+      and Beat.of(ledger) returns beat
+      and years == years_of(ledger.rows[0].at, beat) {
+    even_rows_return(walked, ledger.rows, from, to, total, at => years.place_in(year, at))
+  }
+}
+
+// Counted in days, each year begins on the first row's own date.
+pub proof fn years_begin_on_anniversaries(first: Stamp, year: Size, date: time.Date) {
+  spec start = time.date_of_epoch_day(first.day)
+
+  require date.year == start.year + year, date.month == start.month, date.day == start.day
+
+  claim years_of(first, Beat { tick: :day, step: 1 }).first_beat(year)
+    == date.day_number() - first.day
+
+  time.date_round_trip_from_day(first.day)
+}
+
+// The years that run from a file's first row, and its beats, which are numbered from 0 at that row.
+pub data Years { first: Stamp, beat: Beat }
+
+spec fn years_of(first: Stamp, beat: Beat) -> Years {
+  is_twice_a_year = beat.step <= if beat.tick is :day { 182 } else { 6 }
+  Years { first, beat: if is_twice_a_year { beat } else { Beat { ..beat, step: 1 } } }
+}
+
+spec fn month_count(at: Stamp) -> Int {
+  date = time.date_of_epoch_day(at.day)
+  12 * date.year + date.month
+}
+
+spec fn Years.beat_of(self, at: Stamp) -> Int {
+  match @beat.tick {
+    :day => (at.day - @first.day) / @beat.step
+    :month => (month_count(at) - month_count(@first)) / @beat.step
+  }
+}
+
+spec fn leap_years_before(year: Int) -> Int {
+  (year + 3) / 4 - (year + 99) / 100 + (year + 399) / 400
+}
+
+// The days or months from the first row to the start of this year.
+spec fn Years.ticks_until(self, year: Int) -> Int {
+  if @beat.tick is :month { return 12 * year }
+  date = time.date_of_epoch_day(@first.day)
+  february = if date.month > 2 { date.year + 1 } else { date.year }
+  365 * year + leap_years_before(february + year) - leap_years_before(february)
+}
+
+// A year begins at the beat that's nearest to its first day or month.
+spec fn Years.first_beat(self, year: Int) -> Int {
+  (2 * @ticks_until(year) + @beat.step) / (2 * @beat.step)
+}
+
+spec fn Years.beats_in(self, year: Int) -> Int { @first_beat(year + 1) - @first_beat(year) }
+
+spec fn Years.place_in(self, year: Int, at: Stamp) -> Int { @beat_of(at) - @first_beat(year) }
+
+spec fn Years.has(self, year: Int, at: Stamp) -> Bool { 0 <= @place_in(year, at) < @beats_in(year) }
+
+// The rows of each year share a dial, which has a place for each of that year's beats.
+spec fn has_years_on_dials(shoves: [Shove], rows: [Row], years: Years) -> Bool {
+  shoves.size <= rows.size and every year: Size {
+    every i in 0..shoves.size { is_on_years_dial(shoves, rows, years, year, i) }
+  }
+}
+
+spec fn is_on_years_dial(shoves: [Shove], rows: [Row], years: Years, year: Int, i: Int) -> Bool {
+  require 0 <= i < shoves.size <= rows.size
+
+  if not years.has(year, rows[i].at) { return true }
+  shoves[i].place == years.place_in(year, rows[i].at)
+    and shoves[i].dial.places() == years.beats_in(year)
+    and every j in 0..shoves.size {
+      if years.has(year, rows[j].at) { identical(shoves[j].dial, shoves[i].dial) }
+    }
+}
+
+proof fn years_are_in_order(years: Years, year: Int, later: Int) {
+  require 0 <= year <= later
+  claim years.first_beat(year) <= years.first_beat(later)
+
+  prove 0 <= years.ticks_until(year) <= years.ticks_until(later)
+}
+
+proof fn one_more_year(
+  earlier: [Shove],
+  shoves: [Shove],
+  rows: [Row],
+  years: Years,
+  turn: Int,
+  dial: Dial,
+) {
+  require turn >= 0, earlier.size <= shoves.size <= rows.size, dial.places() == years.beats_in(turn)
+  require has_years_on_dials(earlier, rows, years)
+  require every i in 0..earlier.size {
+    identical(shoves[i], earlier[i]) and years.beat_of(rows[i].at) < years.first_beat(turn)
+  }
+
+  require every i in earlier.size..shoves.size {
+    identical(shoves[i].dial, dial) and shoves[i].place == years.place_in(turn, rows[i].at)
+  }
+
+  claim has_years_on_dials(shoves, rows, years)
+
+  prove every year: Size {
+    every i in 0..shoves.size { is_on_years_dial(shoves, rows, years, year, i) }
+  } by {
+    if year < turn { years_are_in_order(years, year + 1, turn) }
+    if year > turn {
+      years_are_in_order(years, turn + 1, year)
+      years_are_in_order(years, turn, year)
+    }
+
+    if i < earlier.size { prove is_on_years_dial(earlier, rows, years, year, i) }
+  }
+}
