@@ -1,5 +1,5 @@
 // How often a file has rows: every so many days, or every so many months.
-import ./ledger { Ledger }
+import ./ledger { Ledger, Row }
 import ./stamps { Stamp }
 
 pub type Tick = day | month
@@ -12,12 +12,23 @@ const shortest_month = 25
 
 // The longest beat that every row keeps to.
 pub fn Beat.of(ledger: Ledger) -> Beat {
-  var dates = ledger.stamps()
-  dates.dedup_by(at => at.day)
+  claim if has_days_running(ledger.rows) { result == Beat { tick: :day, step: 1 } }
+
+  var dates = ledger.rows.map(row => Int(row.at.day)) + ledger.blanks.map(at => Int(at.day))
+  prove every i in 0..ledger.rows.size { dates[i] == ledger.rows[i].at.day }
+  dates.sort()
+  dates.dedup()
+  prove every row in ledger.rows { dates.has(row.at.day) }
+  proof running_days_are_neighbors(ledger.rows, dates)
   var days = 0, months = 0, is_monthly = dates.size > 1
   for i in 1..dates.size {
-    day_gap = dates[i].day - dates[i - 1].day
-    month_gap = dates[i].month_number() - dates[i - 1].month_number()
+    invariant days >= 0
+    invariant every k in 1..i {
+      if dates[k] == dates[k - 1] + 1 { days == 1 and not is_monthly }
+    }
+
+    day_gap = dates[i] - dates[i - 1]
+    month_gap = month_of(dates[i]) - month_of(dates[i - 1])
     days = days.gcd(day_gap)
     months = months.gcd(month_gap)
     if month_gap == 0 or day_gap < shortest_month { is_monthly = false }
@@ -27,6 +38,27 @@ pub fn Beat.of(ledger: Ledger) -> Beat {
     Beat { tick: :month, step: months }
   } else {
     Beat { tick: :day, step: max(days, 1) }
+  }
+}
+
+fn month_of(day: Int) -> Int { Stamp { day, second: 0 }.month_number() }
+
+// Some row is on the day after the one before it.
+pub spec fn has_days_running(rows: [Row]) -> Bool {
+  any i in 1..rows.size { rows[i].at.day == rows[i - 1].at.day + 1 }
+}
+
+proof fn running_days_are_neighbors(rows: [Row], dates: [Int]) {
+  require dates.strictly_sorted((a, b) => a < b), every row in rows { dates.has(row.at.day) }
+  claim if has_days_running(rows) {
+    any k in 1..dates.size { dates[k] == dates[k - 1] + 1 }
+  }
+
+  if range_list(1, rows.size).first_where(i => rows[i].at.day == rows[i - 1].at.day + 1)
+      is some(i) {
+    spec before = dates.find(rows[i - 1].at.day) else 0
+    spec after = dates.find(rows[i].at.day) else 0
+    prove before < after and dates[before + 1] == dates[before] + 1
   }
 }
 

@@ -32,16 +32,52 @@ pub proof fn even_year_returns(
   }
 }
 
-// Counted in days, each year begins on the first row's own date.
-pub proof fn years_begin_on_anniversaries(first: Stamp, year: Size, date: time.Date) {
-  spec start = time.date_of_epoch_day(first.day)
+// The same for daily rows, by the calendar alone. If each day from one anniversary of the first row
+// up to the next takes the same total, the mixer ends those days exactly where it began them.
+pub proof fn even_year_of_days_returns(
+  ledger: Ledger,
+  year: Size,
+  start: time.DayNumber,
+  end: time.DayNumber,
+  from: Size,
+  to: Size,
+  total: Int,
+) {
+  require from < to <= ledger.rows.size, beats.has_days_running(ledger.rows)
+  require is_anniversary(ledger.rows[0].at, year, start),
+    is_anniversary(ledger.rows[0].at, year + 1, end)
+  require every i in from..to { start <= ledger.rows[i].at.day < end }
+  require is_even(ledger.rows[from..to], end - start, total, at => at.day - start)
+  claim if Walk.of(ledger, :year) returns walked and Beat.of(ledger) returns _ {
+    walked.trail[to] == walked.trail[from]
+  }
 
-  require date.year == start.year + year, date.month == start.month, date.day == start.day
+  if Walk.of(ledger, :year) returns walked and Beat.of(ledger) returns _ {
+    spec years = Years { first: ledger.rows[0].at, beat: Beat { tick: :day, step: 1 } }
+    years_begin_on_anniversaries(years, year, start)
+    years_begin_on_anniversaries(years, year + 1, end)
+    prove every i in from..to {
+      years.has(year, ledger.rows[i].at)
+        and is_on_years_dial(walked.shoves, ledger.rows, years, year, i)
+    }
 
-  claim years_of(first, Beat { tick: :day, step: 1 }).first_beat(year)
-    == date.day_number() - first.day
+    even_rows_return(walked, ledger.rows, from, to, total, at => at.day - start)
+  }
+}
 
-  time.date_round_trip_from_day(first.day)
+spec fn is_anniversary(first: Stamp, year: Int, day: Int) -> Bool {
+  (start, date) = (time.date_of_epoch_day(first.day), time.date_of_epoch_day(day))
+  date.year == start.year + year and date.month == start.month and date.day == start.day
+}
+
+proof fn years_begin_on_anniversaries(years: Years, year: Int, day: time.DayNumber) {
+  require years.beat == Beat { tick: :day, step: 1 },
+    year >= 0,
+    is_anniversary(years.first, year, day)
+  claim years.first_beat(year) == day - years.first.day
+
+  time.date_round_trip_from_day(years.first.day)
+  time.date_round_trip_from_day(day)
 }
 
 // The years that run from a file's first row, and its beats, which are numbered from 0 at that row.
