@@ -8,6 +8,7 @@ import vectors { Vec2, vec2 }
 import ./changes { Change, Rise }
 import ./cycles { Cycle, Turn, Walk }
 import ./geometry { rounded }
+import ./habits { Habit, is_busier }
 import ./ledger { Ledger }
 import ./legs { Switch, shortest_leg }
 import ./noise { median }
@@ -20,6 +21,13 @@ const max_bends = 4
 
 // The sharpest bends, in order of time.
 pub fn find(ledger: Ledger, walked: Walk) -> List<Bend> {
+  claim if Takings.of(ledger, walked) returns taken and legs.find_switches(taken) returns switches {
+    every bend in result {
+      bend.change is :tightest
+        or any switch in switches { is_true_of(bend, switch, walked, taken.places) }
+    }
+  }
+
   takings = Takings.of(ledger, walked)
   var found = legs.find_switches(takings).map(switch => bend_at(switch, walked, takings.places))
   if found.is_empty() and walked.cycle is :year and walked.whole_turns().size < 2 * shortest_leg {
@@ -29,10 +37,35 @@ pub fn find(ledger: Ledger, walked: Walk) -> List<Bend> {
   found.sorted_by(bend => -bend.degrees).first_items(max_bends).sorted_by(bend => bend.row)
 }
 
+// The bend is where the new habit's first turn starts. Trade is never said to go to a place whose
+// share of it fell between the two habits, or to leave one whose share rose.
+spec fn is_true_of(bend: Bend, switch: Switch, walked: Walk, places: [Size]) -> Bool {
+  switch.turn < walked.turns.size
+    and bend.row == walked.turns[switch.turn].start
+    and match bend.change {
+      :sets_off(place) | :veers(place) => is_busier_at(switch.after, switch.before, places, place)
+      :leaves(place) => is_busier_at(switch.before, switch.after, places, place)
+      :evens_out => true
+      :tightest => false
+    }
+}
+
+// A habit's shares are numbered by their position in `places`.
+spec fn is_busier_at(more: Habit, less: Habit, places: [Size], place: Int) -> Bool {
+  any i in 0..places.size { places[i] == place and is_busier(more, less, i) }
+}
+
 fn bend_at(switch: Switch, walked: Walk, places: [Size]) -> Bend {
+  claim is_true_of(result, switch, walked, places)
+
   rises = switch.before.rises_to(switch.after)
   var by_place = List.filled(walked.cycle.place_count(), Rise(0))
   for i, rise in rises {
+    invariant every place, risen in by_place {
+      (if risen > 0 { is_busier_at(switch.after, switch.before, places, place) })
+        and (if risen < 0 { is_busier_at(switch.before, switch.after, places, place) })
+    }
+
     by_place[places[i]] = rounded(rise * F64(changes.whole_trade))
   }
 
@@ -69,6 +102,8 @@ data Month { middle_row: Size, pace: F64 }
 // A few years are too few to compare. But the beater turns steadily, so a year's ring curves most
 // sharply where the amounts are least.
 fn tightest_month(ledger: Ledger, walked: Walk, turn: Turn) -> Bend? {
+  claim if result is some(bend) { bend.change is :tightest }
+
   var months = List<Month>(), start = turn.start
   for rows in ledger.rows[turn.start..turn.end].chunks_by(row => row.at.month_number()) {
     end = start + rows.size

@@ -17,7 +17,11 @@ pub fn Point.heading_to(self, other: Point) -> F64 {
   F64(other.x - @x).atan2(F64(@y - other.y)) / tau
 }
 
-pub fn rounded(number: F64) -> Int { number.round().to_int() else panic("it is finite") }
+pub fn rounded(number: F64) -> Int {
+  claim (if result > 0 { number > 0.0 }) and (if result < 0 { number < 0.0 })
+
+  number.round().to_int() else panic("it is finite")
+}
 
 pub fn Rect.around(center: Point, width: Int, height: Int) -> Rect {
   (left, top) = (center.x - width / 2, center.y - height / 2)

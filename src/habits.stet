@@ -55,8 +55,16 @@ data Overlap { places: Int, own: F64, other: F64 }
 
 // This is none if they have too little in common to compare.
 fn Habit.overlap(self, other: Habit) -> Overlap? {
+  claim if result is some(found) {
+    identical(found.own, @common_trade(other, @shares.size))
+      and identical(found.other, other.common_trade(self, @shares.size))
+  }
+
   var both = Overlap { places: 0, own: 0.0, other: 0.0 }
   for i, share in @shares {
+    invariant identical(both.own, @common_trade(other, i))
+    invariant identical(both.other, other.common_trade(self, i))
+
     (some(own), some(theirs)) = (share, other.shares[i]) else continue
     both.places += 1
     both.own += own.part.abs()
@@ -64,6 +72,38 @@ fn Habit.overlap(self, other: Habit) -> Overlap? {
   }
 
   if both.places < 2 or both.own == 0.0 or both.other == 0.0 { none } else { both }
+}
+
+// How much of this habit's trade is at places that the other has too, among the first `places`.
+spec fn Habit.common_trade(self, other: Habit, places: Int) -> F64 {
+  decreases places
+  claim not (result < 0.0)
+
+  if places <= 0 { return 0.0 }
+  earlier = @common_trade(other, places - 1)
+  if @has(places - 1) and other.has(places - 1) {
+    earlier + @part(places - 1).abs()
+  } else {
+    earlier
+  }
+}
+
+spec fn Habit.has(self, place: Int) -> Bool {
+  0 <= place < @shares.size and @shares[place] is not none
+}
+
+spec fn Habit.part(self, place: Int) -> F64 {
+  if 0 <= place < @shares.size and @shares[place] is some(share) { share.part } else { 0.0 }
+}
+
+// Both habits have rows for this place, and it has more of their common trade in `more` than in
+// `less`.
+pub spec fn is_busier(more: Habit, less: Habit, place: Int) -> Bool {
+  places = min(more.shares.size, less.shares.size)
+  more.has(place)
+    and less.has(place)
+    and more.part(place) / more.common_trade(less, places)
+      > less.part(place) / less.common_trade(more, places)
 }
 
 // The habit of the turns of both.
@@ -82,6 +122,11 @@ pub fn Habit.joined(self, other: Habit) -> Habit? {
 // How far each place's share rises, from this habit to the other. That's still a share of a whole
 // turn's trade, so that a move doesn't look larger because a busy place is missing.
 pub fn Habit.rises_to(self, other: Habit) -> List<F64> {
+  claim every place, rise in result {
+    (if rise > 0.0 { is_busier(other, self, place) })
+      and (if rise < 0.0 { is_busier(self, other, place) })
+  }
+
   both = @overlap(other) else return List.filled(@shares.size, 0.0)
   List.filled_by(@shares.size, i => {
     (some(own), some(theirs)) = (@shares[i], other.shares[i]) else return 0.0
