@@ -11,6 +11,12 @@ pub type Cycle = day | week | year
 
 // The hour, the weekday or the month, counted from 0 at midnight, Monday or January.
 pub fn Cycle.place_of(self, at: Stamp) -> Size {
+  claim match self {
+    :day => 3600 * result <= at.second < 3600 * (result + 1)
+    :week => result == weekday(at)
+    :year => result + 1 == time.date_of_epoch_day(at.day).month
+  }
+
   match self {
     :day => at.second / 3600
     :week => at.date().weekday() - 1
@@ -25,10 +31,40 @@ pub table Cycle.place_count(self) -> Size {
 }
 
 pub fn Cycle.place_name(self, place: Size) -> Text {
+  require place < @place_count()
+  claim result == english_name(self, place)
+
   match self {
     :day => "{place.zero_pad(2)}:00"
     :week => stamps.weekday_names[place]
     :year => time.month_names[place]
+  }
+}
+
+// The names again, so that a slip in the lists that are lettered can't go unnoticed.
+pub spec fn english_name(cycle: Cycle, place: Int) -> [u8] {
+  match (cycle, place) {
+    (:day, 0..=9) => "0" + signed_decimal(place) + ":00"
+    (:day, _) => signed_decimal(place) + ":00"
+    (:week, 0) => "Monday"
+    (:week, 1) => "Tuesday"
+    (:week, 2) => "Wednesday"
+    (:week, 3) => "Thursday"
+    (:week, 4) => "Friday"
+    (:week, 5) => "Saturday"
+    (:week, _) => "Sunday"
+    (:year, 0) => "January"
+    (:year, 1) => "February"
+    (:year, 2) => "March"
+    (:year, 3) => "April"
+    (:year, 4) => "May"
+    (:year, 5) => "June"
+    (:year, 6) => "July"
+    (:year, 7) => "August"
+    (:year, 8) => "September"
+    (:year, 9) => "October"
+    (:year, 10) => "November"
+    (:year, _) => "December"
   }
 }
 

@@ -22,3 +22,28 @@ test "other scripts are left to a font, and can't become markup" {
   drawn = Words { text: "<b>パン", size: 140, color: "white" }.draw(Point { x: 0, y: 0 })
   expect drawn.text().contains(">&lt;b&gt;パン</text>")
 }
+
+// The other tests read a picture's words from its aria-labels, and a person reads the strokes.
+test "the strokes spell the label, from left to right" (picks: List<u8>) {
+  letters = glyphs.keys().filter(letter => not `&<>"'`.chars.has(letter))
+  text = picks.map(pick => "{letters[Int(pick) % letters.size]}").join("")
+  drawn = Words { text, size: 1400, color: "white" }.draw(Point { x: 0, y: 0 }).text()
+  [_, label, _, path, ..] = drawn.split('"').list() else panic("it has a label and a path")
+  expect label == text
+
+  // At this size a unit of the alphabet is 100 dots, and a letter leans or bobs by about one.
+  numbers = path.split_in(separators).filter_map(word => word.to_float())
+  var read = 0, left = 250.0
+  for letter in text.chars {
+    glyph = glyphs.get(letter) else panic("it's from the alphabet")
+    for node in glyph.nodes {
+      expect numbers[read].is_near(left + 100.0 * node.at.x, 125.0)
+      expect numbers[read + 1].is_near(250.0 + 100.0 * node.at.y, 50.0)
+      read += 2
+    }
+
+    left += 100.0 * glyph.width + 300.0
+  }
+
+  expect read == numbers.size
+}

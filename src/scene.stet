@@ -4,8 +4,9 @@ import ./beats { Beat }
 import ./bends { Bend }
 import ./bunting { Bunting }
 import ./chalk { Stick }
+import ./changes { Change }
 import ./colors
-import ./cycles { Cycle }
+import ./cycles { Cycle, english_name }
 import ./floor_plan { FloorPlan, Request }
 import ./flour
 import ./gaps { Gap }
@@ -71,6 +72,8 @@ pub fn draw(ledger: Ledger, story: Story) -> Html {
 }
 
 fn bunting_for(ledger: Ledger, cycle: Cycle, bend: Bend) -> Bunting {
+  claim tells_of(result.caption.text, cycle, bend.change)
+
   at = ledger.rows[bend.row].at
   caption = match bend.change {
     :sets_off(place) => "sets off for {cycle.place_name(place)}"
@@ -84,6 +87,17 @@ fn bunting_for(ledger: Ledger, cycle: Cycle, bend: Bend) -> Bunting {
     at.day_text(with_year: false),
     if ledger.spans_years() { "{at.date().year}: {caption}" } else { caption },
   )
+}
+
+// The caption ends by saying what changed, with the name of that change's own place.
+spec fn tells_of(caption: [u8], cycle: Cycle, change: Change) -> Bool {
+  match change {
+    :sets_off(place) => caption.ends_with("sets off for " + english_name(cycle, place))
+    :veers(place) => caption.ends_with("veers to " + english_name(cycle, place))
+    :leaves(place) => caption.ends_with("leaves " + english_name(cycle, place))
+    :evens_out => caption.ends_with("evens out")
+    :tightest => caption.ends_with("tightest turn")
+  }
 }
 
 // A walk of many turns has small loops, which a thick line or a large mark would fill in.
