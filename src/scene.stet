@@ -5,13 +5,15 @@ import ./bends { Bend }
 import ./bunting { Bunting }
 import ./chalk { Stick }
 import ./changes { Change }
+import ./clearance { stays_out }
 import ./colors
 import ./cycles { Cycle, english_name }
-import ./floor_plan { FloorPlan, Request }
+import ./floor_plan { FloorPlan, Request, elbow_room }
 import ./flour
 import ./gaps { Gap }
 import ./geometry { Point, Rect }
 import ./ledger { Ledger }
+import ./lettering { Words }
 import ./marks { Tag }
 import ./mixer { Mixer }
 import ./records { Record }
@@ -36,6 +38,19 @@ type Scene { plan: FloorPlan, under: List<Html> = [], over: List<Html> = [] }
 
 // What's placed first gets the best room.
 pub fn draw(ledger: Ledger, story: Story) -> Html {
+  // The labels and the mixer are drawn in boxes of their own size, off the trail that's drawn.
+  claim before chalk.draw_trail(drawn, _, width) { drawn == story.points and width < elbow_room }
+  claim before Tag.draw(tag, rect) { is_room_for(tag.width(), tag.height(), rect, story.points) }
+  claim before Bunting.draw(flags, rect) {
+    is_room_for(flags.width(), flags.height(), rect, story.points)
+  }
+
+  claim before Mixer.draw(runaway) {
+    is_room_for(mixer.width(runaway.zoom), mixer.height(runaway.zoom), runaway.rect, story.points)
+  }
+
+  claim never uses Words.draw except [Tag.draw, Bunting.draw]
+
   points = story.points
   var scene = Scene { plan: FloorPlan(room.floor, points) }
   scene.add_mixer(points)
@@ -69,6 +84,12 @@ pub fn draw(ledger: Ledger, story: Story) -> Html {
   trail = chalk.draw_trail(points, story.sticks, chalk_width(story.turns))
   gap_marks = marks.draw_gaps(story.gaps.map(gap => points[gap.after]), gap_radius(story.gaps.size))
   "{scene.under}{trail}{marks.draw_start(points[0], 65)}{scene.over}{gap_marks}"
+}
+
+spec fn is_room_for(width: Int, height: Int, rect: Rect, trail: [Point]) -> Bool {
+  rect.right - rect.left == width
+    and rect.bottom - rect.top == height
+    and stays_out(trail, rect.grown(elbow_room))
 }
 
 fn bunting_for(ledger: Ledger, cycle: Cycle, bend: Bend) -> Bunting {
