@@ -26,6 +26,16 @@ const textures: Html = embed "textures.svg"
 
 // With no cycle, this tries them all, and adds a margin for those that lose.
 pub fn draw(ledger: Ledger, cycle: Cycle?, title: Str) -> Text {
+  // The floor's trail is the walk of these rows, in the cycle that was asked for, at one scale.
+  claim before scene.draw(_, story) {
+    if Walk.of(ledger, story.cycle) returns walked
+        and Plot.of(walked.trail, room.trail_frame, stride) returns plot {
+      story.points == plot.points
+    }
+  }
+
+  claim before scene.draw(_, story) { cycle is none or cycle == story.cycle }
+
   outcome = match cycle {
     some(chosen) => Outcome { winner: Walk.of(ledger, chosen), runners_up: [] }
     none => contest.hold(ledger)

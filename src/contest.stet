@@ -13,6 +13,8 @@ pub data Outcome { winner: Walk, runners_up: List<RunnerUp> }
 // The winner is the cycle in which the mixer drifts farthest. If none drifts farther than chance
 // would take it, the trade is even, and the shortest cycle wins, since it draws the best rosette.
 pub fn hold(ledger: Ledger) -> Outcome {
+  claim is_walk_of(result.winner, ledger)
+
   var walks = List<Walk>(), untried = List<RunnerUp>()
   beat = Beat.of(ledger)
   for cycle in Cycle.all {
@@ -39,6 +41,10 @@ pub fn hold(ledger: Ledger) -> Outcome {
   best = drift(winner)
   beaten = walks.map(walked => RunnerUp.walked(walked, verdict(drift(walked), best, chance)))
   Outcome { winner, runners_up: beaten + untried }
+}
+
+spec fn is_walk_of(walked: Walk, ledger: Ledger) -> Bool {
+  if Walk.of(ledger, walked.cycle) returns own { own.trail == walked.trail }
 }
 
 // Why a walk in this cycle would say nothing about the amounts, if it wouldn't.
