@@ -28,6 +28,13 @@ pub fn find(ledger: Ledger, walked: Walk) -> List<Bend> {
     }
   }
 
+  // Up to four changes of habit are all kept, and none gives way to a tightest turn.
+  claim if Takings.of(ledger, walked) returns taken
+      and legs.find_switches(taken) returns switches
+      and not switches.is_empty() {
+    result.size == min(switches.size, 4) and every bend in result { bend.change is not :tightest }
+  }
+
   takings = Takings.of(ledger, walked)
   var found = legs.find_switches(takings).map(switch => bend_at(switch, walked, takings.places))
   if found.is_empty() and walked.cycle is :year and walked.whole_turns().size < 2 * shortest_leg {
