@@ -7,7 +7,9 @@ import itertools
 import math
 import random
 
-from reading import Picture, box_around, corners, holds, ink, kind, outline, overlap, run, transformed, words_in
+from reading import (
+    Picture, box_around, corners, distance_to, holds, ink, kind, numbers, outline, overlap, run, transformed, words_in,
+)
 
 MONDAY = datetime.datetime(2024, 1, 1)
 
@@ -37,6 +39,40 @@ def check_labels(picture):
     words = [word for label in labels for word in words_in(label)]
     assert words.count("start") == 1
     assert sum(word.startswith("record") for word in words) == len(picture.of_class("flour"))
+
+
+def check_page(picture):
+    """A pixel is ten dots both ways, and nothing is cut off."""
+    page = picture.page
+    width, height = 10 * int(page.get("width")), 10 * int(page.get("height"))
+    assert numbers(page.get("viewBox")) == [0, 0, width, height]
+    assert all(holds([(0, width), (0, height)], ink(each)) for each in page if kind(each) not in ("title", "defs"))
+
+
+def stands_out(color):
+    """Whether it's far from the slate's dark gray."""
+    return max(bytes.fromhex(color.removeprefix("#"))) >= 0xC0
+
+
+def check_paint(slate):
+    """The chalk and its crosses can be seen, and only small marks are painted over them."""
+    assert slate.chalk_width >= 20 and all(stands_out(stroke.get("stroke")) for stroke in slate.trail)
+    assert all(20 <= radius <= 100 for radius in slate.cross_radii)
+    for each in slate.painted_over:
+        box = box_around(ink(each))
+        if not overlap(box, slate.box):
+            continue
+        if each.get("class") == "gaps":
+            assert stands_out(each.get("fill")) and stands_out(each.get("stroke"))
+        elif kind(each) == "circle":
+            assert float(each.get("r")) <= 100
+        else:
+            assert not slate.is_under(box, margin=0), "the trail is painted over"
+            assert all(distance_to(box, cross) > max(slate.cross_radii) for cross in slate.crosses)
+
+    # A pin or the start may be at the same point as a cross, so the crosses come last.
+    on_slate = [each.get("class") for each in slate.painted_over if overlap(box_around(ink(each)), slate.box)]
+    assert not slate.crosses or on_slate[-1] == "gaps"
 
 
 def headings_in(cycle, rows):
@@ -111,11 +147,13 @@ def heading_to(start, end):
 
 
 def check(picture, rows):
+    check_page(picture)
     check_labels(picture)
     check_tiles(picture)
     check_signs(picture)
     for slate in picture.slates:
         check_steps(slate, rows)
+        check_paint(slate)
 
 
 def made_up_rows(seed):
@@ -154,6 +192,14 @@ for seed in range(40):
 
 for seed in range(10):
     check(draw(rare_rows(seed), "year"), rare_rows(seed))
+
+# Many turns get thinner chalk, and many gaps get smaller crosses.
+for gaps in (20, 21, 60, 61, 300):
+    days = [day for day in range(1000) if day % 3 != 2 or day >= 3 * gaps]
+    rows = [(MONDAY + datetime.timedelta(days=day), 300 if day % 7 == 5 else 100) for day in days]
+    picture = draw(rows)
+    assert f"{gaps} gaps in the rows" in words_in(picture.page) and all(slate.crosses for slate in picture.slates)
+    check(picture, rows)
 
 sample = run("--sample").decode()
 sample_rows = [(datetime.datetime.fromisoformat(at), float(amount)) for at, amount in csv.reader(sample.splitlines()[1:])]

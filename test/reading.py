@@ -136,6 +136,7 @@ class Slate:
     """The floor, or one of the margin's sketches, and what's drawn on it."""
 
     def __init__(self, page, trail):
+        assert not any(each.get("transform") for each in trail.iter()), "the chalk isn't where its points say"
         strokes = [path_points(path.get("d")) for path in trail]
         assert all(a[-1] == b[0] for a, b in zip(strokes, strokes[1:])), "the chalk is broken"
         self.points = [point for point, _repeats in itertools.groupby(itertools.chain(*strokes))]
@@ -147,6 +148,7 @@ class Slate:
 
         # Its cycle is named before it's drawn, and its bar and the bar's amount come after.
         before, after = page[: list(page).index(trail)], page[list(page).index(trail) :]
+        self.trail, self.painted_over = trail, after[1:]
         names = [re.search(r"(?:By the|beater is a) (\w+)", word) for each in before for word in words_in(each)]
         self.cycle = [name for name in names if name][-1].group(1)
         bar = next(i for i, each in enumerate(after) if each.get("class") == "ruler")
@@ -159,6 +161,7 @@ class Slate:
         self.crosses = [halfway(*points[i : i + 2]) for points in gaps for i in range(0, len(points), 7)]
         strokes = [halfway(*points[i : i + 2]) for first in (3, 5) for points in gaps for i in range(first, len(points), 7)]
         assert strokes == 2 * self.crosses, "a cross is off its ring"
+        self.cross_radii = {math.dist(*points[i : i + 2]) / 2 for points in gaps for i in range(0, len(points), 7)}
         self.start = next(center(each) for each in after if each.get("class") == "start")
 
     def is_under(self, box, margin):
