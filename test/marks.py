@@ -100,6 +100,21 @@ def check_ends(picture, shop):
     assert center(end) == first == points[-1] and distance_to(box_around(ink(mixer)), last) == 0
 
 
+def check_tray(picture, shop):
+    """Each stretch of chalk has its own color, and the stick of that color is named for its first row."""
+    tray = [(stick, name) for stick, name in itertools.pairwise(picture.page) if stick.get("stroke-linecap") == "butt"]
+    colors = [stick.get("stroke") for stick, _ in tray]
+    assert len(set(colors)) == len(colors) > 1 and colors == [name.get("stroke") for _, name in tray]
+    assert all([stroke.get("stroke") for stroke in slate.trail] == colors for slate in picture.slates)
+
+    name_format = {"day": "{at.day} {at:%b}", "week": "{at:%b %Y}", "year": "{at:%Y}"}[shop.cycle]
+    row = 0
+    for stroke, (_, name) in zip(picture.floor.trail, tray):
+        assert words_in(name) == [name_format.format(at=shop.rows[row][0])]
+        row += len(path_points(stroke.get("d"))) - 1
+    assert row == len(shop.rows)
+
+
 def check_crosses(picture, shop):
     gaps = shop.gaps()
     for slate in picture.slates:
@@ -146,7 +161,7 @@ for seed, cycle in itertools.product(range(30), ["day", "week", "year"]):
     shop = Shop(seed, cycle)
     picture = Picture(run("--cycle", cycle, text=shop.csv))
     assert len(picture.leaders) == len(picture.labels)
-    for check in [check_ends, check_crosses, check_flour, check_bunting]:
+    for check in [check_ends, check_tray, check_crosses, check_flour, check_bunting]:
         check(picture, shop)
 
     # With no cycle, the sketches in the margin have crosses too.

@@ -171,12 +171,14 @@ class Slate:
 
 
 class Label:
-    """`words` has its lines, with a date that's spelled in flags as one. It's tied to the trail at `anchors`."""
+    """`words` has its lines, with its flags read from left to right as one. It's tied to the trail at `anchors`."""
 
     def __init__(self, group, leaders):
         words = words_in(group)
         self.is_bunting = len(words[0]) == 1
-        self.words = ["".join(words[:-1]), words[-1]] if self.is_bunting else words
+        flags = sorted((each for each in group if kind(each) == "g"), key=lambda flag: min(ink(flag)))
+        date = "".join(letter for flag in flags for letter in words_in(flag))
+        self.words = [date, words[-1]] if self.is_bunting else words
         box = box_around(ink(group))
         self.anchors = [anchor for anchor, end in leaders if distance_to(box, end) < 100]
 
