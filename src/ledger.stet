@@ -56,6 +56,18 @@ fn Line.cell(self, column: Int) -> Str {
 data Columns { date: Int, time: Int?, amount: Int }
 
 pub fn parse(text: Str, wanted: ColumnNames = ColumnNames {}) -> Ledger {
+  // No line is skipped: each one after the header is a row or a blank, or the file is refused.
+  claim if succeeds {
+    any read_lines(_, _) returned read {
+      result.rows.size + result.blanks.size == read.size - if is_header(read[0]) { 1 } else { 0 }
+    }
+  }
+
+  claim if succeeds {
+    (every i in 1..result.rows.size { result.rows[i - 1].at <= result.rows[i].at })
+      and (every i in 1..result.blanks.size { result.blanks[i - 1] <= result.blanks[i] })
+  }
+
   separator = csv.guess_separator(text)
   var lines = read_lines(text, separator)
   width = (lines.first() else fail Problem.no_rows).cells.size
@@ -66,7 +78,9 @@ pub fn parse(text: Str, wanted: ColumnNames = ColumnNames {}) -> Ledger {
   mark: DecimalMark = if has_decimal_commas { :comma } else { :point }
 
   var stamps = List<Stamp>(), values = List<F64>(), blanks = List<Stamp>()
-  for line in lines {
+  for done, line in lines {
+    invariant values.size + blanks.size == done
+
     if line.cells.size > width { fail Problem.extra_cells(line.number) }
     at = read_stamp(line, columns)
     cell = line.cell(columns.amount)

@@ -24,6 +24,7 @@ test "columns can be named" {
   expect summary(text) == "2026-01-01 0 1"
   expect summary(text, ColumnNames { date: "Baked", amount: "pies" }) == "2026-01-05 0 2"
   expect parse(text, ColumnNames { amount: "tarts" }) fails :no_column("tarts")
+  expect parse(text, ColumnNames { date: "sold" }) fails :no_column("sold")
 }
 
 test "a row without an amount is a blank, and not a zero" {
@@ -31,6 +32,8 @@ test "a row without an amount is a blank, and not a zero" {
   expect ledger.rows.size == 1
   expect ledger.blanks.map(at => at.date().day) == [1, 3, 4]
 }
+
+expect parse("2026-01-03,\n2026-01-02,0\n2026-01-01,").blanks.map(at => at.date().day) == [1, 3]
 
 test "what can't be read is refused, with its line" {
   expect parse(each("", "date,amount\n", "date,amount\n2026-01-01,\n")) fails :no_rows
