@@ -76,3 +76,20 @@ test "six seasons show a change, though the last year isn't over" {
 
   expect listed(seasons, :year) == ["2003-04-01 veers 8"]
 }
+
+// A move to the next weekday bends the drift by 51 degrees, and to the one after by 103.
+test "setting off is sharper than a move of one day, and less sharp than a move of two" {
+  (busy, kept): (List<Int>, Str) = each(
+    ([0, 0, 1, 1, 2, 2, 4, 4, 6, 6, 1, 1], "1 4 6 1"),
+    ([0, 0, 1, 1, 3, 3, 5, 5, 7, 7, 2, 2], "3 5 7 2"),
+  )
+
+  ledger = year_of(busy, seed: 0, noise: 0)
+  expect listed(ledger).map(bend => bend.last_bytes(1)).join(" ") == kept
+}
+
+test "a quiet month has to be under 80% of the usual one" {
+  (august, bends) = each((79, 1), (81, 0))
+  ledger = daily("2026-01-01", 365, day => if day.month == 8 { august } else { 100 })
+  expect listed(ledger, :year).size == bends
+}

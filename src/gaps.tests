@@ -74,3 +74,21 @@ test "blanks at the ends of a file count toward a gap's length, and one beside a
   read = ledger.parse(days.map(day => "2026-03-0{day}").join("\n"))
   expect longest_first(read, find(read)).map(gap => gap.first.date().day) == [7, 1, 5, 3]
 }
+
+test "a row that's left out of a longer beat is a gap" (kept: List<Bool>) {
+  (days, months) = each((2, 0), (7, 0), (14, 0), (0, 1), (0, 3), (0, 12))
+
+  // The first two rows show the beat.
+  is_kept = [true, true] + kept + [true]
+  dates = List.filled_by(is_kept.size, i => {
+    days_after(date("2024-01-01").plus_months(months * i) else panic("it's in range"), days * i)
+  })
+
+  written = List.filled_by(dates.size, i => if is_kept[i] { "{dates[i]}" } else { "" })
+  gaps = find(rows_at(written.join(" ")))
+  for i, has_row in is_kept {
+    day = dates[i].day_number()
+    holding = gaps.filter(gap => gap.first.day <= day <= gap.last.day).map(gap => gap.after)
+    expect holding == if has_row { [] } else { [is_kept[..i].count(each => each)] }
+  }
+}
