@@ -15,10 +15,8 @@ pub fn Beat.of(ledger: Ledger) -> Beat {
   claim if has_days_running(ledger.rows) { result == Beat { tick: :day, step: 1 } }
 
   var dates = ledger.rows.map(row => Int(row.at.day)) + ledger.blanks.map(at => Int(at.day))
-  prove every i in 0..ledger.rows.size { dates[i] == ledger.rows[i].at.day }
   dates.sort()
   dates.dedup()
-  prove every row in ledger.rows { dates.has(row.at.day) }
   proof running_days_are_neighbors(ledger.rows, dates)
   var days = 0, months = 0, is_monthly = dates.size > 1
   for i in 1..dates.size {
@@ -52,13 +50,6 @@ proof fn running_days_are_neighbors(rows: [Row], dates: [Int]) {
   require dates.strictly_sorted((a, b) => a < b), every row in rows { dates.has(row.at.day) }
   claim if has_days_running(rows) {
     any k in 1..dates.size { dates[k] == dates[k - 1] + 1 }
-  }
-
-  if range_list(1, rows.size).first_where(i => rows[i].at.day == rows[i - 1].at.day + 1)
-      is some(i) {
-    spec before = dates.find(rows[i - 1].at.day) else 0
-    spec after = dates.find(rows[i].at.day) else 0
-    prove before < after and dates[before + 1] == dates[before] + 1
   }
 }
 

@@ -59,8 +59,10 @@ proof fn point_on_line_is_outside(
     // The point is on the line, so the corners around it can't all be on one side.
     prove (b.x - a.x) * (y - a.y * whole) == (b.y - a.y) * (x - a.x * whole)
 
-    // Each side of that equation lies between its values at two opposite edges of the box.
+    // The left side of that equation lies between its values at the box's top and bottom.
     product_is_between(b.x - a.x, y - a.y * whole, rect.top - a.y, rect.bottom - a.y, whole)
+
+    // The right side lies between its values at the box's left and right.
     product_is_between(b.y - a.y, x - a.x * whole, rect.left - a.x, rect.right - a.x, whole)
     corners_straddle(
       (b.x - a.x) * (y - a.y * whole),

@@ -137,6 +137,8 @@ fn place_in_days(rows: [Row]) -> List<Placed> {
   while placed.size < rows.size {
     invariant placed.size <= rows.size and has_amounts(shoves_of(placed), rows[..placed.size])
     invariant parts_days(rows, placed.size)
+
+    // The claim holds of the days that are done.
     invariant has_even_days_on_dials(shoves_of(placed), rows, placed.size)
 
     (start, end) = (placed.size, end_of_day(rows, placed.size))
@@ -250,7 +252,11 @@ fn place_in_years(rows: [Row], beat: Beat) -> List<Placed> {
   while placed.size < rows.size {
     invariant placed.size <= rows.size and has_amounts(shoves_of(placed), rows[..placed.size])
     invariant turn >= 0 and start_tick == years.ticks_until(turn) and start_tick >= 0
+
+    // The rows that are done are in earlier years, so this year's dial is none of theirs.
     invariant every i in 0..placed.size { years.beat_of(rows[i].at) < years.first_beat(turn) }
+
+    // The claim holds of the years that are done.
     invariant has_years_on_dials(shoves_of(placed), rows, years)
 
     end_tick = start_tick + ticks_in_year(beat, first, turn)

@@ -129,16 +129,6 @@ proof fn one_more_day(
   }
 
   claim has_even_days_on_dials(shoves, rows, end)
-
-  prove every to in 1..end + 1 {
-    every from in 0..to { is_day_on_a_dial(shoves, rows, from, to) }
-  } by {
-    if to <= start {
-      prove is_day_on_a_dial(earlier, rows, from, to)
-    } else if is_one_day(rows, from, to) {
-      prove from == start and to == end
-    }
-  }
 }
 
 // The rows from `from` up to `to` share a dial, and each shoves toward the place that `place_of`

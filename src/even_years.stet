@@ -144,8 +144,6 @@ spec fn is_on_years_dial(shoves: [Shove], rows: [Row], years: Years, year: Int, 
 proof fn years_are_in_order(years: Years, year: Int, later: Int) {
   require 0 <= year <= later
   claim years.first_beat(year) <= years.first_beat(later)
-
-  prove 0 <= years.ticks_until(year) <= years.ticks_until(later)
 }
 
 proof fn one_more_year(
@@ -172,11 +170,6 @@ proof fn one_more_year(
     every i in 0..shoves.size { is_on_years_dial(shoves, rows, years, year, i) }
   } by {
     if year < turn { years_are_in_order(years, year + 1, turn) }
-    if year > turn {
-      years_are_in_order(years, turn + 1, year)
-      years_are_in_order(years, turn, year)
-    }
-
-    if i < earlier.size { prove is_on_years_dial(earlier, rows, years, year, i) }
+    if year > turn { years_are_in_order(years, turn + 1, year) }
   }
 }

@@ -63,6 +63,8 @@ fn Habit.overlap(self, other: Habit) -> Overlap? {
   var both = Overlap { places: 0, own: 0.0, other: 0.0 }
   for i, share in @shares {
     invariant identical(both.own, @common_trade(other, i))
+
+    // The other habit's trade is added up in the same way.
     invariant identical(both.other, other.common_trade(self, i))
 
     (some(own), some(theirs)) = (share, other.shares[i]) else continue
