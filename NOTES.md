@@ -40,7 +40,7 @@
   why. `--cycle` draws it anyway, except that a day is refused if there are no times.
 - Rows are due at the longest beat that they all keep to, such as each day, week or month. If most
   days share a timetable, a row is also due at each of its times. Nothing is due before the first row
-  or after the last. Every gap is marked, and the three longest are labeled.
+  or after the last. Every gap is marked, and the three in which the most rows were due are labeled.
 - A place is a weekday, an hour or a month, and its share is its part of a turn's trade. A habit has
   changed when 5% or more of that trade shifts between places, for three turns or longer, and the
   file's ordinary ups and downs wouldn't explain it. The shift is the one in the file's own figures, so
@@ -50,7 +50,8 @@
 - Steps of under 5% are one change once they add up to 5%, and so is a steady slide, which is dated
   near its middle. In trade that varies, a long slide may get two flags.
 - The four changes that bend the drift most get bunting, dated by the first turn that shows the new
-  habit. Setting off and evening out count as right angles.
+  habit. A turn with no rows for the places that changed doesn't show it. Setting off and evening out
+  count as right angles.
 - A flag names the place whose share rose most, and a tie goes to the earliest from Monday, midnight or
   January. If another's share fell more than twice as far, the flag "leaves" that one. Lopsided trade
   that becomes even "evens out", and even trade "sets off for" its place.

@@ -31,21 +31,43 @@ semicolons, tabs or bars. If it picks the wrong columns, name them with `--date-
 - **A red cross** marks each place where rows are missing.
 
 ## What's proved, and what's tested
-Proved:
-- A turn that has the same amount at each of its places ends exactly where it began, and each shove
-  moves the mixer once, by its own step. That rows get the right places, and that a step has the right
-  direction and length, is only tested, with leap years and with weekly, monthly and hourly rows.
-- The trail's points keep one scale, across and down, to a tenth of a pixel, and all are inside their
-  frame. That the bar under the room shows that scale is only tested.
-- The box that's found for a label or the mixer touches no part of the trail, and no other such box.
-  That a box is found, and that the lettering and the flags stay in it, is only tested.
-- Given how far each share rose, a flag never says that trade went to a place whose share fell. It names
-  the one that rose most, or one that fell over twice as far, or says that trade evened out. Working out
-  the shares, and whether they're even, is only tested, and so is turning a place into its name.
+The proofs are about runs that finish, and don't rule out a crash.
 
-The rest is only tested: reading the CSV, choosing the cycle, and finding gaps, changes of habit and
-records. src/scene.tests checks the bunting of made-up shops against an exact model, and again with rows
-missing and with trade that varies by a tenth. Such trade can now and then hide a change or fake one.
-test/picture.py measures finished SVGs for scale and for labels on the trail, and test/large.sh draws a
-million rows, which takes about 5 seconds and 320 MB. A million single sales over a thousand years, drawn
-by the day, take twice that.
+- **Each row shoves once.** A file is refused, or gives as many rows and missing rows as it has lines
+  after its header. Each row is one shove with that row's amount, and nothing else moves the mixer.
+  Splitting the CSV into lines, spotting the header, and giving each row its line's date and amount are
+  only tested. So is that a shove has the right direction and length.
+- **Even trade comes home.** The mixer ends these exactly where it began them, however many rows share a
+  place, and whatever else is in the file:
+  - any stretch of rows in which the seven weekdays take the same total
+  - a day, counted from the first row's time, whose times are evenly spaced round the clock and each
+    take the same total
+  - a year of days that each take the same total, from one anniversary of the first row to the next
+
+  So does a year whose weeks or months each take the same. Seeing that a file is weekly or monthly is
+  only tested.
+- **One scale.** The floor's trail is the walk of those rows, in the cycle that you asked for, if you
+  did. Its points keep one scale, across and down, to a tenth of a pixel, and all are inside their frame.
+  Writing them as SVG is only tested, and so is that the bar, the tiles and the sketches are to scale.
+- **No label covers the trail.** Each label on the floor, and the mixer, is drawn in a box of the size
+  that it asks for, which touches no part of the floor's trail. One search never finds two boxes that
+  overlap. It's only tested that a box is found, that the ink stays in it and off the other labels, and
+  that the rest of the page's lettering keeps off every trail.
+- **A flag names the right place.** Given the two habits on each side of a change, it never says that
+  trade went to a place whose share fell, or left one whose share rose, and its caption has that place's
+  name. Given how far each share rose, it names the one that rose most, or one that fell over twice as
+  far, or says that trade evened out. As many changes are kept as were found, up to four. Finding them,
+  working out the habits from the rows, and getting each caption into the picture are only tested.
+
+Choosing the cycle, and finding gaps and records, are only tested too.
+
+- src/scene.tests checks the bunting of made-up shops against an exact model, and again with rows missing
+  and with trade that varies by a tenth. Such trade can now and then hide a change or fake one.
+- test/picture.py measures finished SVGs: each step of the floor's trail and the sketches', the tiles and
+  the signs, and that no lettering, mixer or other paint hides a trail or a cross.
+- test/marks.py checks that each cross, pin, burst and label is at its own point of the trail, and says
+  the right thing. test/cases.py checks the bunting and the crosses of the owner's eight shops.
+- test/large.sh draws a million rows, which takes about 5 seconds and 320 MB. A million single sales over
+  a thousand years, drawn by the day, take twice that.
+
+No test runs an SVG viewer, or checks that the strokes in src/alphabet.txt look like their letters.
