@@ -37,3 +37,5 @@ expect written(-0.005) == "-0.005"
 expect written(0.0) == "0"
 expect written(1.5e300) == "1.5e300"
 expect written(2e-9) == "2e-9"
+
+expect parse("-9223372036854775808,000", :point) is none
