@@ -12,6 +12,8 @@ pub fn is_blank(cell: Str) -> Bool {
 
 // Reads an amount such as 12, -3.5, 1e6 or $1,234.50.
 pub fn parse(cell: Str, mark: DecimalMark) -> F64? {
+  claim never panics
+
   text = without_currency(cell.trim())
   (point, grouper) = match mark {
     :point => (".", ",")
