@@ -43,7 +43,7 @@ fn without_currency(text: Str) -> Text {
 
 fn is_later_group(group: Str) -> Bool { group.size == 3 and group.to_u64() is not none }
 
-fn is_first_group(group: Str) -> Bool { group.to_int() is some(n) and 1 <= n.abs() <= 999 }
+fn is_first_group(group: Str) -> Bool { group.to_int() is some(n) and n != 0 and -999 <= n <= 999 }
 
 // The power of ten that a file's amounts are counted in. Counting keeps decimals exact, so that a
 // day of 0.1 and 0.2 is even with a day of 0.3.
