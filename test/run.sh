@@ -24,6 +24,10 @@ expect_exit 0 "$PROGRAM" --cycle week < sales.csv
 cmp out walk.svg
 expect_text walk.svg '</svg>'
 
+cp sales.csv kept.csv
+expect_exit 2 "$PROGRAM" -o sales.csv < sales.csv
+cmp sales.csv kept.csv
+
 expect_exit 2 "$PROGRAM" missing
 expect_text err 'no such file or folder'
 
