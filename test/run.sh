@@ -24,9 +24,22 @@ expect_exit 0 "$PROGRAM" --cycle week < sales.csv
 cmp out walk.svg
 expect_text walk.svg '</svg>'
 
+# However the input is given, and whatever --out calls it, it's never overwritten.
 cp sales.csv kept.csv
-expect_exit 2 "$PROGRAM" -o sales.csv < sales.csv
-cmp sales.csv kept.csv
+ln -s sales.csv soft.csv
+ln sales.csv hard.csv
+for name in sales.csv ./sales.csv soft.csv hard.csv; do
+  for operand in sales.csv soft.csv - ''; do
+    expect_exit 2 "$PROGRAM" $operand -o "$name" < sales.csv
+    expect_text err 'would overwrite the input'
+    cmp "$name" kept.csv
+  done
+done
+
+# Any other file may be, whether the input is a file or a pipe.
+expect_exit 0 "$PROGRAM" --cycle week -o kept.csv < sales.csv
+cat sales.csv | expect_exit 0 "$PROGRAM" --cycle week -o walk.svg
+cmp kept.csv walk.svg
 
 expect_exit 2 "$PROGRAM" missing
 expect_text err 'no such file or folder'
