@@ -31,10 +31,25 @@ Options is cli.Cli {
 // Each case holds the message for the user.
 type Failure = bad_data(Text) | bad_request(Text) | write_failed(Text)
 
-fn read_ledger(options: Options) -> Ledger {
-  input = io.reader_or_stdin(options.file?.path()).read_all() catch e {
-    fail Failure.bad_request("{e}")
+// The input is refused if it's the file that --out names, even by way of standard input.
+fn read_input(options: Options) -> List<u8> {
+  input = if options.file?.path() is some(path) {
+    io.open(path)
+  } else {
+    io.open_stdin() else return io.read_stdin()
   }
+
+  if options.out is some(out)
+      and io.stat(out.path()) is some(existing)
+      and existing.is_same_file(input.stat()) {
+    fail Failure.bad_request("--out would overwrite the input")
+  }
+
+  input.read_all()
+}
+
+fn read_ledger(options: Options) -> Ledger {
+  input = read_input(options) catch io.Error(e) { fail Failure.bad_request("{e}") }
 
   // Dates and amounts are ASCII, so a column of names in another encoding does no harm.
   columns = ColumnNames { date: options.date_column, amount: options.amount_column }
@@ -46,15 +61,7 @@ fn read_ledger(options: Options) -> Ledger {
   }
 }
 
-fn refuse_to_overwrite_input(options: Options) {
-  input = options.file?.path() else return
-  out = options.out else return
-  is_same = io.is_same_file(input, out.path()) catch e { fail Failure.bad_request("{e}") }
-  if is_same { fail Failure.bad_request("--out would overwrite the input") }
-}
-
 fn draw_chart(options: Options) -> Text {
-  refuse_to_overwrite_input(options)
   rows = read_ledger(options)
   if options.cycle == :day and not rows.has_times() {
     fail Failure.bad_data("--cycle day needs times of day, as in 2026-03-14 09:30")
