@@ -56,3 +56,9 @@ test "every row is read, whatever their order" (written: List<(Stamp, i16)>) {
     .sorted_by(((at, _)) => at)
     .map(((at, amount)) => Row { at, amount: ledger.unit.count(F64(amount)) })
 }
+
+// A first row is like any other, though the columns and the header are told by the top of the file.
+expect parse("ordered,baked,buns\n,2026-02-01,4\n2026-01-02,2026-02-02,4") fails :bad_date(2, "")
+expect parse("north,2026-02-30,\nnorth,2026-03-01,4") fails :bad_date(1, "2026-02-30")
+expect parse("2026-03-01,1,200\n2026-03-02,950") fails :extra_cells(1)
+expect summary("2026-03-01\n2026-03-02,4") == "2026-03-02 0 4"
