@@ -62,3 +62,26 @@ expect parse("ordered,baked,buns\n,2026-02-01,4\n2026-01-02,2026-02-02,4") fails
 expect parse("north,2026-02-30,\nnorth,2026-03-01,4") fails :bad_date(1, "2026-02-30")
 expect parse("2026-03-01,1,200\n2026-03-02,950") fails :extra_cells(1)
 expect summary("2026-03-01\n2026-03-02,4") == "2026-03-02 0 4"
+
+// The rows and the blanks, or none if the file is refused.
+fn reading_of(lines: [Text]) -> Ledger? {
+  some(parse(lines.join("\n"))) catch _ { none }
+}
+
+test "an odd row is read the same way, wherever it is in the file" {
+  (header, before, after) = each(
+    ("", "", ""),
+    ("", "north,", ""),
+    ("", "", ",2026-06-01"),
+    ("shop,sold,takings", "north,", ""),
+    ("sold,takings,paid", "", ",2026-06-01"),
+  )
+
+  date = each("2026-03-09", "2026-02-30", "09/03/2026")
+  amount = each(",7", ",", "", ",n/a", ",7 kr", ",1,200")
+  good = List.filled_by(3, i => "{before}2026-03-0{i + 1},5{after}")
+  odd: List<Text> = ["{before}{date}{amount}{after}"]
+  top: List<Text> = [header]
+  at = each(0..3)
+  expect reading_of(top + good[..at] + odd + good[at..]) == reading_of(top + good + odd)
+}
