@@ -32,8 +32,9 @@
   a zone's offset is ignored.
 - An amount that's empty, `-`, `NA`, `N/A`, `NaN` or `null` is a missing row. If a file has semicolons
   and any amount has a comma, commas are its decimal marks.
-- The columns named `date` and `amount` are used. Without those, it's the first column with a date,
-  and the next one with numbers.
+- The columns named `date` and `amount` are used. Without those, it's the first column in which half
+  the rows or more have a date, and the next one with numbers.
+- A row may not have more cells than the header, or with no header, than any row that has an amount.
 - The winning cycle is the one whose whole turns end farthest from the start. Drift that chance would
   explain counts as none, a tie goes to the shorter cycle, and a cycle with no whole turn comes last.
 - A cycle that the rows can't show, such as a week for monthly rows, isn't tried, and the margin says

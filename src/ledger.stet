@@ -41,8 +41,7 @@ pub fn Problem.message(self) -> Text {
     :bad_date(line, cell) =>
       "line {line}: \"{cell}\" isn't a date such as 2026-03-14 or 2026-03-14 09:30"
     :bad_amount(line, cell) => "line {line}: \"{cell}\" isn't an amount"
-    :extra_cells(line) =>
-      "line {line} has more cells than the first row, so an amount may need quotes"
+    :extra_cells(line) => "line {line} has more cells than it should, so an amount may need quotes"
   }
 }
 
@@ -59,7 +58,7 @@ pub fn parse(text: Str, wanted: ColumnNames = ColumnNames {}) -> Ledger {
   // No line is skipped: each one after the header is a row or a blank, or the file is refused.
   claim if succeeds {
     any read_lines(_, _) returned read {
-      result.rows.size + result.blanks.size == read.size - if is_header(read[0]) { 1 } else { 0 }
+      result.rows.size + result.blanks.size == read.size - if has_header(read) { 1 } else { 0 }
     }
   }
 
@@ -70,10 +69,10 @@ pub fn parse(text: Str, wanted: ColumnNames = ColumnNames {}) -> Ledger {
 
   separator = csv.guess_separator(text)
   var lines = read_lines(text, separator)
-  width = (lines.first() else fail Problem.no_rows).cells.size
-  header = if is_header(lines[0]) { lines.remove(0).cells } else { List<Text>() }
+  header = if has_header(lines) { lines.remove(0).cells } else { List<Text>() }
   if lines.is_empty() { fail Problem.no_rows }
-  columns = find_columns(header, lines, width, wanted)
+  columns = find_columns(header, lines, wanted)
+  most_cells = if header.is_empty() { fewest_cells(lines, columns) } else { header.size }
   has_decimal_commas = separator == ';' and lines.any(line => line.cell(columns.amount).has(','))
   mark: DecimalMark = if has_decimal_commas { :comma } else { :point }
 
@@ -81,7 +80,7 @@ pub fn parse(text: Str, wanted: ColumnNames = ColumnNames {}) -> Ledger {
   for done, line in lines {
     invariant values.size + blanks.size == done
 
-    if line.cells.size > width { fail Problem.extra_cells(line.number) }
+    if line.cells.size > most_cells { fail Problem.extra_cells(line.number) }
     at = read_stamp(line, columns)
     cell = line.cell(columns.amount)
     if amounts.is_blank(cell) {
@@ -112,24 +111,44 @@ fn read_lines(text: Str, separator: csv.Separator) -> List<Line> {
   lines
 }
 
-// A first row whose date is mistyped still has digits at its start, so it isn't dropped as a
-// header.
-fn is_header(line: Line) -> Bool {
-  not line.cells.any(cell => is_amount(cell) or Stamp.parse(cell) is not none)
-    and not (line.cell(0).get(0) is some(first) and first.is_digit())
+// A first row whose date is mistyped still has a digit at its start, or above the next row's date,
+// so it isn't dropped as a header.
+fn has_header(lines: [Line]) -> Bool {
+  top = lines.first() else return false
+  date = lines.get(1)?.cells.find_where(is_date) else 0
+  not top.cells.any(cell => is_amount(cell) or is_date(cell))
+    and not [0, date].any(column => top.cell(column).get(0) is some(first) and first.is_digit())
 }
+
+// With no header, the shortest row that has an amount shows how many cells a row has.
+fn fewest_cells(lines: [Line], columns: Columns) -> Int {
+  sizes = lines.filter_map(line => {
+    if amounts.is_blank(line.cell(columns.amount)) { none } else { some(line.cells.size) }
+  })
+
+  sizes.min() else fail Problem.no_rows
+}
+
+fn is_date(cell: Str) -> Bool { Stamp.parse(cell) is not none }
 
 fn is_amount(cell: Str) -> Bool {
   amounts.parse(cell, :point) is not none or amounts.parse(cell, :comma) is not none
 }
 
-fn find_columns(header: [Text], lines: [Line], width: Int, wanted: ColumnNames) -> Columns {
+fn find_columns(header: [Text], lines: [Line], wanted: ColumnNames) -> Columns {
+  width = if header.is_empty() {
+    lines.map(line => line.cells.size).max() else panic("there are rows")
+  } else {
+    header.size
+  }
+
   date = if wanted.date is some(name) {
     column_named(header, name) else fail Problem.no_column(name)
   } else {
     column_named(header, "date")
-      else lines[0].cells.find_where(cell => Stamp.parse(cell) is not none)
-      else 0  // No cell is a date, which reading the first row will report.
+      else List.filled_by(width, i => i).first_where(column => is_mostly_dates(lines, column))
+      else lines[0].cells.find_where(is_date)
+      else 0  // The first row has no date, which reading it will report.
   }
 
   time: Int? = if column_named(header, "time") is some(column)
@@ -151,6 +170,10 @@ fn find_columns(header: [Text], lines: [Line], width: Int, wanted: ColumnNames) 
   }
 
   Columns { date, time, amount }
+}
+
+fn is_mostly_dates(lines: [Line], column: Int) -> Bool {
+  2 * lines.count(line => is_date(line.cell(column))) >= lines.size
 }
 
 fn column_named(header: [Text], name: Str) -> Int? {
