@@ -85,3 +85,5 @@ test "an odd row is read the same way, wherever it is in the file" {
   at = each(0..3)
   expect reading_of(top + good[..at] + odd + good[at..]) == reading_of(top + good + odd)
 }
+
+expect summary("date,time,amount\n2026-01-01 00:00:00,9:30,4") == "2026-01-01 34200 4"
