@@ -87,3 +87,20 @@ test "an odd row is read the same way, wherever it is in the file" {
 }
 
 expect summary("date,time,amount\n2026-01-01 00:00:00,9:30,4") == "2026-01-01 34200 4"
+
+test "a row's time is the same, however it's split between the columns" (at: Stamp) {
+  clock = "{at.clock_text()}:{(at.second % 60).zero_pad(2)}"
+  (with_date, alone): (Text, Text) = each(
+    ("", clock),
+    (" 00:00", clock),
+    ("T00:00:00Z", clock),
+    (" {clock}", clock),
+    (" {clock}", ""),
+  )
+
+  expect parse("date,time,amount\n{at.date()}{with_date},{alone},4").first() == at
+}
+
+// Where the dates have times of their own, that column may be something else, such as a duration.
+expect summary("date,time,amount\n2026-01-01 00:00,0:45,4\n2026-01-01 01:00,0:45,4")
+  == "2026-01-01 0 4; 2026-01-01 3600 4"
