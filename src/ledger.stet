@@ -52,7 +52,8 @@ fn Line.cell(self, column: Int) -> Str {
   if column < @cells.size { @cells[column].trim() } else { "" }
 }
 
-data Columns { date: Int, time: Int?, amount: Int }
+// A database may write each date as a midnight, though the times are in another column.
+data Columns { date: Int, time: Int?, amount: Int, are_dates_midnights: Bool }
 
 pub fn parse(text: Str, wanted: ColumnNames = ColumnNames {}) -> Ledger {
   // No line is skipped: each one after the header is a row or a blank, or the file is refused.
@@ -169,7 +170,9 @@ fn find_columns(header: [Text], lines: [Line], wanted: ColumnNames) -> Columns {
       else fail Problem.no_amount_column
   }
 
-  Columns { date, time, amount }
+  are_dates_midnights =
+    time is not none and lines.all(line => Stamp.parse(line.cell(date))?.second == 0)
+  Columns { date, time, amount, are_dates_midnights }
 }
 
 fn is_mostly_dates(lines: [Line], column: Int) -> Bool {
@@ -182,6 +185,13 @@ fn column_named(header: [Text], name: Str) -> Int? {
 
 fn read_stamp(line: Line, columns: Columns) -> Stamp {
   var text = copy line.cell(columns.date)
-  if columns.time is some(column) and not text.has(':') { text.add(" {line.cell(column)}") }
+  if columns.time is some(column) {
+    if columns.are_dates_midnights {
+      text.truncate(text.find(' ') else text.find('T') else text.size)
+    }
+
+    if not text.has(':') { text.add(" {line.cell(column)}") }
+  }
+
   Stamp.parse(text) else fail Problem.bad_date(line.number, text.trim())
 }
