@@ -92,3 +92,6 @@ test "a row that's left out of a longer beat is a gap" (kept: List<Bool>) {
     expect holding == if has_row { [] } else { [is_kept[..i].count(each => each)] }
   }
 }
+
+expect gaps_in("2026-01-05 2026-02-16 2026-03-30 2026-05-11") == ""
+expect gaps_in("2026-01-02 2026-02-27 2026-03-27 2026-04-24") == "1: 30 Jan"
