@@ -95,3 +95,21 @@ test "a row that's left out of a longer beat is a gap" (kept: List<Bool>) {
 
 expect gaps_in("2026-01-05 2026-02-16 2026-03-30 2026-05-11") == ""
 expect gaps_in("2026-01-02 2026-02-27 2026-03-27 2026-04-24") == "1: 30 Jan"
+
+test "on a beat of any number of days, the gaps are where rows were left out" (kept: List<Bool>) {
+  (first, days) = (date(each("2024-01-02", "2025-06-28")), each(2, 25, 28, 30, 35, 42, 73, 91, 182))
+
+  // The first two rows show the beat.
+  is_kept = [true, true] + kept.first_items(40) + [true]
+  var written = List<Text>(), expected = List<Size>()
+  for i, has_row in is_kept {
+    if has_row {
+      written.push("{days_after(first, days * i)}")
+    } else {
+      expected.push(written.size)
+    }
+  }
+
+  expected.dedup()
+  expect find(rows_at(written.join(" "))).map(gap => gap.after) == expected
+}
