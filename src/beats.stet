@@ -10,6 +10,9 @@ pub data Beat { tick: Tick, step: Int } where step >= 1
 // Rows on each month's last working day can be this close together.
 const shortest_month = 25
 
+// Rows on each month's last Friday fall anywhere from the 22nd to the 31st.
+const widest_spread = 9
+
 // The longest beat that every row keeps to.
 pub fn Beat.of(ledger: Ledger) -> Beat {
   claim if has_days_running(ledger.rows) { result == Beat { tick: :day, step: 1 } }
@@ -32,11 +35,18 @@ pub fn Beat.of(ledger: Ledger) -> Beat {
     if month_gap == 0 or day_gap < shortest_month { is_monthly = false }
   }
 
-  if is_monthly {
+  // Rows every four or six weeks are each in a new month too, but they wander through it.
+  if days >= shortest_month and spread_in_month(dates) > widest_spread { is_monthly = false }
+  if is_monthly and days <= 31 * months {
     Beat { tick: :month, step: months }
   } else {
     Beat { tick: :day, step: max(days, 1) }
   }
+}
+
+fn spread_in_month(dates: [Int]) -> Int {
+  days = dates.map(day => Stamp { day, second: 0 }.date().day).sorted()
+  days[days.size - 1] - days[0]
 }
 
 fn month_of(day: Int) -> Int { Stamp { day, second: 0 }.month_number() }
@@ -69,3 +79,6 @@ expect beat("2026-01-31 2026-02-01 2026-02-05") == Beat { tick: :day, step: 1 }
 expect beat("2026-01-01 2026-01-08 2026-01-22") == Beat { tick: :day, step: 7 }
 expect beat("2026-01-30 2026-02-27 2026-04-30") == Beat { tick: :month, step: 1 }
 expect beat("2026-01 2026-04 2026-10") == Beat { tick: :month, step: 3 }
+expect beat("2026-02-27 2026-03-27 2026-04-24") == Beat { tick: :month, step: 1 }
+expect beat("2026-01-05 2026-02-16 2026-03-30") == Beat { tick: :day, step: 42 }
+expect beat("2024-01-02 2024-07-02 2040-12-11") == Beat { tick: :day, step: 182 }
