@@ -113,3 +113,8 @@ test "on a beat of any number of days, the gaps are where rows were left out" (k
   expected.dedup()
   expect find(rows_at(written.join(" "))).map(gap => gap.after) == expected
 }
+
+// A till that gives the minute of each sale.
+expect gaps_in(
+  ["00", "00", "01", "02", "02", "02", "04", "05"].map(at => "2026-03-01T09:{at}").join(" ")
+) == ""
