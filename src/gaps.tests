@@ -1,3 +1,4 @@
+import random
 import ./fixtures { daily, date, days_after, rows_at }
 
 fn listed(ledger: Ledger) -> Text {
@@ -118,3 +119,32 @@ test "on a beat of any number of days, the gaps are where rows were left out" (k
 expect gaps_in(
   ["00", "00", "01", "02", "02", "02", "04", "05"].map(at => "2026-03-01T09:{at}").join(" ")
 ) == ""
+
+// An hour on each of these days of March, with this many rows at each minute.
+fn by_minute(days: Int, rows: fn(Int, Int) -> Int) -> Text {
+  var stamps = ""
+  for day in 1..=days {
+    for minute in 0..60 {
+      stamps.add("2026-03-{day.zero_pad(2)}T09:{minute.zero_pad(2)} ".repeat(rows(day, minute)))
+    }
+  }
+
+  stamps
+}
+
+test "however busy a log of single sales is, a minute without one isn't missing" {
+  var rng = random.new(each(0..5))
+  (days, sales_an_hour) = (each(1, 2, 3, 20), each(10, 45, 90, 200))
+  log = by_minute(days, (_, _) => {
+    List.filled_by(60, _ => rng.below(3600)).count(draw => draw < sales_an_hour)
+  })
+
+  expect gaps_in(log) == ""
+}
+
+test "meters that are read each minute do miss one" {
+  meters = each(1, 3)
+  readings =
+    by_minute(each(1, 4), (day, minute) => if (day, minute) == (1, 7) { 0 } else { meters })
+  expect gaps_in(readings) == "{7 * meters}: 1 Mar 09:07"
+}
