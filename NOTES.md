@@ -42,6 +42,8 @@
 - Rows are due at the longest beat that they all keep to, such as each day, week or month. If most
   days share a timetable, a row is also due at each of its times. Nothing is due before the first row
   or after the last. Every gap is marked, and the three in which the most rows were due are labeled.
+- Rows a minute apart or less are single sales, and keep no timetable, unless nine in ten of their
+  times have the same number of rows.
 - A place is a weekday, an hour or a month, and its share is its part of a turn's trade. A habit has
   changed when 5% or more of that trade shifts between places, for three turns or longer, and the
   file's ordinary ups and downs wouldn't explain it. The shift is the one in the file's own figures, so

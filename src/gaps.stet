@@ -11,7 +11,7 @@ pub data Gap { after: Size, first: Stamp, last: Stamp }
 pub fn find(ledger: Ledger) -> List<Gap> {
   beat = Beat.of(ledger)
   written = times_written(ledger)
-  timetable = Timetable.kept_by(written)
+  timetable = Timetable.of(ledger)
 
   // A gap may last for centuries, so only the ends of each are listed.
   var ends = copy ledger.blanks
@@ -56,7 +56,7 @@ fn skipped_beats(beat: Beat, before: Stamp, after: Stamp) -> List<Stamp> {
 // The times of day at which a row is due. One that's early or late by up to `leeway` still counts.
 pub data Timetable { times: List<Second>, leeway: Int }
 
-pub fn Timetable.of(ledger: Ledger) -> Timetable { Timetable.kept_by(times_written(ledger)) }
+const no_timetable = Timetable { times: [], leeway: 0 }
 
 // Which of the times a row at this second was due at, if any.
 pub fn Timetable.find(self, second: Second) -> Size? {
@@ -65,13 +65,24 @@ pub fn Timetable.find(self, second: Second) -> Size? {
 }
 
 // A log of single sales has no timetable, and nor has a file with one row a day.
-fn Timetable.kept_by(written: [Stamp]) -> Timetable {
+pub fn Timetable.of(ledger: Ledger) -> Timetable {
+  written = times_written(ledger)
   days = Set.of(written.map(at => at.day)).size
   times = if days >= 3 { usual_times(written, days) } else { regular_times(written) }
-  if times.size < 2 { return Timetable { times: [], leeway: 0 } }
+  if times.size < 2 { return no_timetable }
   spacing =
     List.filled_by(times.size - 1, i => times[i + 1] - times[i]).min() else panic("there are two")
+  if spacing <= 60 and are_counts_uneven(ledger.stamps()) { return no_timetable }
   Timetable { times, leeway: spacing / 2 }
+}
+
+// A busy till has a sale in most minutes. But it has several in some, while a meter's minutes
+// nearly all have the same number of rows.
+fn are_counts_uneven(stamps: [Stamp]) -> Bool {
+  var times_by_count = Map<Int, Int>()
+  for alike in stamps.chunks_by(at => at) { times_by_count.increment(alike.size) }
+  times = times_by_count.values()
+  times.all(each => 10 * each < 9 * times.sum())
 }
 
 // The times that two days in three have, provided that they account for most rows.
