@@ -148,3 +148,13 @@ test "meters that are read each minute do miss one" {
     by_minute(each(1, 4), (day, minute) => if (day, minute) == (1, 7) { 0 } else { meters })
   expect gaps_in(readings) == "{7 * meters}: 1 Mar 09:07"
 }
+
+// Row i is due `i * hours` hours after 1 March began.
+fn every_few_hours(hours: Int, from: Int, to: Int, is_lost: fn(Int) -> Bool) -> Ledger {
+  numbers = List.filled_by(to - from, i => from + i).filter(i => not is_lost(i))
+  start = date("2026-03-01").start_of_day()
+  rows_at(numbers.map(i => time.format(start + 1h * hours * i)).join(" "))
+}
+
+expect listed(every_few_hours(1, 12, 84, i => i == 32)) == "20: 2 Mar 08:00"
+expect listed(every_few_hours(8, 0, 15, i => i == 1 or i == 4)) == "1: 1 Mar 08:00, 3: 2 Mar 08:00"
