@@ -158,3 +158,25 @@ fn every_few_hours(hours: Int, from: Int, to: Int, is_lost: fn(Int) -> Bool) -> 
 
 expect listed(every_few_hours(1, 12, 84, i => i == 32)) == "20: 2 Mar 08:00"
 expect listed(every_few_hours(8, 0, 15, i => i == 1 or i == 4)) == "1: 1 Mar 08:00, 3: 2 Mar 08:00"
+
+test "a lost row is a gap, whatever time of day the file begins" {
+  (hours, days) = each((1, 2), (1, 3), (1, 4), (8, 3), (8, 4))
+  per_day = 24 / hours
+  (from, count) = (each(0..per_day), per_day * days)
+  lost = each(1..count - 1)
+  ledger = every_few_hours(hours, from, from + count, i => i == from + lost)
+  expect find(ledger).map(gap => gap.after) == [lost]
+}
+
+test "a time is due if most days have it" (lacks_it: List<Bool>) {
+  lacks = [false, false, false] + lacks_it.first_items(25)
+  lost_days = lacks.count(each => each)
+  if 2 * lost_days >= lacks.size { return }
+  ledger = every_few_hours(8, 0, 3 * lacks.size, i => i % 3 == 1 and lacks[i / 3])
+  expect find(ledger).size == lost_days
+}
+
+test "a late opening now and then doesn't make the other days miss it" {
+  ledger = every_few_hours(6, 0, 4 * 14, i => i % 4 == 3 and i / 4 % 7 < 4)
+  expect find(ledger).is_empty()
+}
