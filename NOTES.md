@@ -42,6 +42,9 @@
 - Rows are due at the longest beat that they all keep to, such as each day, week or month. If most
   days share a timetable, a row is also due at each of its times. Nothing is due before the first row
   or after the last. Every gap is marked, and the three in which the most rows were due are labeled.
+- A time is in the timetable if most days have it, not counting a first or last day that's cut short
+  before it. Half will do if the rows are evenly spaced, and in a file of one or two dates, all of
+  those even times are due. There's no timetable unless three in four of the times written are in it.
 - Rows a minute apart or less are single sales, and keep no timetable, unless nine in ten of their
   times have the same number of rows.
 - A place is a weekday, an hour or a month, and its share is its part of a turn's trade. A habit has

@@ -85,11 +85,18 @@ fn are_counts_uneven(stamps: [Stamp]) -> Bool {
   times.all(each => 10 * each < 9 * times.sum())
 }
 
-// The times that two days in three have, provided that they account for most rows.
+// The times that most days have, provided that they account for most rows.
 fn usual_times(written: [Stamp], days: Int) -> List<Second> {
   var counts = Map<Second, Int>()
   for at in written { counts.increment(at.second) }
-  counts.retain((_, count) => 3 * count >= 2 * days)
+  regular = Set.of(regular_times(written))
+  (first, last) = (written[0], written[written.size - 1])
+  counts.retain((second, count) => {
+    // The first day may begin after this time, and the last may end before it.
+    chances = days - [second < first.second, second > last.second].count(is_out => is_out)
+    2 * count > chances or (2 * count == chances and regular.has(second))
+  })
+
   if 4 * counts.values().sum() >= 3 * written.size { counts.keys().sorted() } else { [] }
 }
 
