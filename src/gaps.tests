@@ -180,3 +180,15 @@ test "a late opening now and then doesn't make the other days miss it" {
   ledger = every_few_hours(6, 0, 4 * 14, i => i % 4 == 3 and i / 4 % 7 < 4)
   expect find(ledger).is_empty()
 }
+
+// Six days of even shifts from midnight, of which one is written this many minutes late.
+fn with_late_row(shifts: Int, late: Int, minutes: Int) -> Ledger {
+  start = date("2026-03-01").start_of_day()
+  times = List.filled_by(
+    6 * shifts,
+    i => start + 24h * i / shifts + 1m * if i == late { minutes } else { 0 },
+  )
+  rows_at(times.map(at => time.format(at)).join(" "))
+}
+
+expect listed(with_late_row(24, late: 48, minutes: -1)) == ""
