@@ -192,3 +192,15 @@ fn with_late_row(shifts: Int, late: Int, minutes: Int) -> Ledger {
 }
 
 expect listed(with_late_row(24, late: 48, minutes: -1)) == ""
+
+test "a row that's nearer its own time than another isn't missing, at any hour" {
+  shifts = each(2, 3, 24)
+  minutes = each(-1, 1) * each(1, 720 / shifts - 1)
+  expect listed(with_late_row(shifts, late: shifts + each(0..shifts), minutes)) == ""
+}
+
+test "a row on one side of midnight doesn't stand in for a lost one on the other" {
+  (lost, text) = each((47, "3: 2 Mar 23:00"), (49, "4: 3 Mar 01:00"))
+  expect listed(every_few_hours(1, 0, 120, i => i == lost or (i % 24 != 1 and i % 24 != 23)))
+    == text
+}
