@@ -45,6 +45,7 @@
 - A time is in the timetable if most days have it, not counting a first or last day that's cut short
   before it. Half will do if the rows are evenly spaced, and in a file of one or two dates, all of
   those even times are due. There's no timetable unless three in four of the times written are in it.
+- A row may be early or late by half of the timetable's shortest space, even across midnight.
 - Rows a minute apart or less are single sales, and keep no timetable, unless nine in ten of their
   times have the same number of rows.
 - A place is a weekday, an hour or a month, and its share is its part of a turn's trade. A habit has

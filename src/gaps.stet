@@ -70,8 +70,11 @@ pub fn Timetable.of(ledger: Ledger) -> Timetable {
   days = Set.of(written.map(at => at.day)).size
   times = if days >= 3 { usual_times(written, days) } else { regular_times(written) }
   if times.size < 2 { return no_timetable }
-  spacing =
-    List.filled_by(times.size - 1, i => times[i + 1] - times[i]).min() else panic("there are two")
+  overnight = times[0] + seconds_per_day - times[times.size - 1]
+  spacing = List
+      .filled_by(times.size, i => if i == 0 { overnight } else { times[i] - times[i - 1] })
+      .min()
+    else panic("there are two")
   if spacing <= 60 and are_counts_uneven(ledger.stamps()) { return no_timetable }
   Timetable { times, leeway: spacing / 2 }
 }
@@ -117,13 +120,16 @@ fn regular_times(written: [Stamp]) -> List<Second> {
 
 // The first and last times that were skipped between two rows, on each of their days.
 fn Timetable.skipped(self, before: Stamp, after: Stamp) -> List<Stamp> {
-  from = @times.partition_point(due => due <= before.second + @leeway)
-  to = @times.partition_point(due => due < after.second - @leeway)
-  if before.day == after.day { return @ends(before.day, from, to) }
-  @ends(before.day, from, @times.size) + @ends(after.day, 0, to)
+  on_first_day = @skipped_on(before.day, before, after)
+  if before.day == after.day { return on_first_day }
+  on_first_day + @skipped_on(after.day, before, after)
 }
 
-fn Timetable.ends(self, day: time.DayNumber, from: Int, to: Int) -> List<Stamp> {
+// A row that's early or late may be on the other side of midnight from its time.
+fn Timetable.skipped_on(self, day: time.DayNumber, before: Stamp, after: Stamp) -> List<Stamp> {
+  midnight = Stamp { day, second: 0 }
+  from = @times.partition_point(due => due <= midnight.seconds_until(before) + @leeway)
+  to = @times.partition_point(due => due < midnight.seconds_until(after) - @leeway)
   if from >= to { return [] }
   [Stamp { day, second: @times[from] }, Stamp { day, second: @times[to - 1] }]
 }
