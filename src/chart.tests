@@ -163,3 +163,8 @@ test "a shop that starts to write 0 on Mondays leaves Monday" {
   closing = daily("2025-01-06", 168, day => usual_on(day, busy_saturday, [0] + busy_saturday[1..]))
   expect bunting_in(closing) == ["31MAR leaves Monday"]
 }
+
+test "a gap that begins in another year than the rows says so" {
+  picture = draw(ledger.parse("2025-03-01,\n2026-03-01,4\n2026-03-02,4"), :week, "")
+  expect lettered(picture, "1 Mar 2025 to 28 Feb 2026")
+}

@@ -204,3 +204,5 @@ test "a row on one side of midnight doesn't stand in for a lost one on the other
   expect listed(every_few_hours(1, 0, 120, i => i == lost or (i % 24 != 1 and i % 24 != 23)))
     == text
 }
+
+expect listed(every_few_hours(1, 0, 120, i => i == 48)) == "48: 3 Mar 00:00"
