@@ -164,7 +164,12 @@ test "a shop that starts to write 0 on Mondays leaves Monday" {
   expect bunting_in(closing) == ["31MAR leaves Monday"]
 }
 
-test "a gap that begins in another year than the rows says so" {
-  picture = draw(ledger.parse("2025-03-01,\n2026-03-01,4\n2026-03-02,4"), :week, "")
-  expect lettered(picture, "1 Mar 2025 to 28 Feb 2026")
+test "a gap that reaches into another year than the rows says so" {
+  (blank, text) = each(
+    ("2025-03-01", "1 Mar 2025 to 28 Feb 2026"),
+    ("2027-01-01", "3 Mar 2026 to 1 Jan 2027"),
+    ("2026-01-01", "1 Jan to 28 Feb"),
+  )
+
+  expect lettered(draw(ledger.parse("{blank},\n2026-03-01,4\n2026-03-02,4"), :week, ""), text)
 }

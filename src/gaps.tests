@@ -206,3 +206,10 @@ test "a row on one side of midnight doesn't stand in for a lost one on the other
 }
 
 expect listed(every_few_hours(1, 0, 120, i => i == 48)) == "48: 3 Mar 00:00"
+
+test "one lost row is labeled with its hour, and a lost day with just its date" {
+  hour = each(0..24)
+  expect listed(every_few_hours(1, 0, 120, i => i == 48 + hour))
+    == "{48 + hour}: 3 Mar {hour.zero_pad(2)}:00"
+  expect listed(every_few_hours(1, 0, 120, i => i / 24 == 2)) == "48: 3 Mar"
+}
