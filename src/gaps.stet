@@ -175,14 +175,18 @@ fn Schedule.due_at(self, at: Stamp) -> Due {
 }
 
 // As in "11 May to 17 May", "29 Oct 14:00" or "Mar 2026".
-pub fn Gap.text(self, beat: Beat, with_year: Bool) -> Text {
+pub fn Gap.text(self, ledger: Ledger) -> Text {
+  beat = Beat.of(ledger)
+  with_year = [@first, @last, ledger.last()].any(at => at.date().year != ledger.first().date().year)
   names = [@first, @last].map(at => match beat.tick {
     :day => at.day_text(with_year)
     :month => "{month_name(at.date())} {at.date().year}"
   })
 
   if names[0] != names[1] { return "{names[0]} to {names[1]}" }
-  if beat.tick is :month or @last.second == 0 { return names[0] }
+  is_part_of_day =
+    @last.second != 0 or (ledger.has_times() and ledger.rows.any(row => row.at.day == @last.day))
+  if beat.tick is :month or not is_part_of_day { return names[0] }
   (from, to) = (@first.clock_text(), @last.clock_text())
   if from == to { "{names[0]} {from}" } else { "{names[0]} {from} to {to}" }
 }

@@ -2,7 +2,7 @@ import random
 import ./fixtures { daily, date, days_after, rows_at }
 
 fn listed(ledger: Ledger) -> Text {
-  find(ledger).map(gap => "{gap.after}: {gap.text(Beat.of(ledger), false)}").join(", ")
+  find(ledger).map(gap => "{gap.after}: {gap.text(ledger)}").join(", ")
 }
 
 fn gaps_in(stamps: Str) -> Text { listed(rows_at(stamps)) }
@@ -10,7 +10,7 @@ fn gaps_in(stamps: Str) -> Text { listed(rows_at(stamps)) }
 expect gaps_in("2026-03-01 2026-03-02 2026-03-06 2026-03-08") == "2: 3 Mar to 5 Mar, 3: 7 Mar"
 expect gaps_in("2026-03-01 2026-03-08 2026-03-22") == "2: 15 Mar"
 expect gaps_in("2026-01-31 2026-02-28 2026-04-30") == "2: Mar 2026"
-expect gaps_in("0000-01-01 0000-01-02 9999-12-31") == "2: 3 Jan to 30 Dec"
+expect gaps_in("0000-01-01 0000-01-02 9999-12-31") == "2: 3 Jan 0 to 30 Dec 9999"
 
 expect gaps_in("2026-03-01T08:00 2026-03-01T09:00 2026-03-01T10:00 2026-03-01T13:00")
   == "3: 1 Mar 11:00 to 12:00"
@@ -66,7 +66,7 @@ test "the longest gap is the one in which the most rows were due" {
     Set.of(["2T10", "3T22", "4T06", "5T10", "5T14", "5T18", "7T06", "7T10", "7T14", "7T18", "7T22"])
   due = List.filled_by(45, i => "{i / 5 + 1}T{(6 + 4 * (i % 5)).zero_pad(2)}")
   ledger = rows_at(due.filter(at => not is_missing.has(at)).map(at => "2026-03-0{at}:00").join(" "))
-  expect longest_first(ledger, find(ledger)).map(gap => gap.text(Beat.of(ledger), false))
+  expect longest_first(ledger, find(ledger)).map(gap => gap.text(ledger))
     == ["7 Mar", "5 Mar 10:00 to 18:00", "3 Mar to 4 Mar", "2 Mar 10:00"]
 }
 

@@ -1,6 +1,5 @@
 // Everything on the floor: the trail, the marks on it and the labels around it.
 import markup
-import ./beats { Beat }
 import ./bends { Bend }
 import ./bunting { Bunting }
 import ./chalk { Stick }
@@ -73,12 +72,8 @@ pub fn draw(ledger: Ledger, story: Story) -> Html {
     scene.add_tag(points[record.end], tag)
   }
 
-  beat = Beat.of(ledger)
   for gap in gaps.longest_first(ledger, story.gaps).first_items(max_gap_tags) {
-    scene.add_tag(
-      points[gap.after],
-      Tag("missing", gap.text(beat, with_year), colors.missing_chalk),
-    )
+    scene.add_tag(points[gap.after], Tag("missing", gap.text(ledger), colors.missing_chalk))
   }
 
   trail = chalk.draw_trail(points, story.sticks, chalk_width(story.turns))
