@@ -1,5 +1,6 @@
 import random
-import ./fixtures { daily, rows_at }
+import time
+import ./fixtures { daily, date, rows_at }
 import ./sample
 
 fn results(ledger: Ledger) -> Text {
@@ -46,3 +47,12 @@ test "even trade with some noise is drawn as a rosette, and not as one big ring"
   expect results(daily("2026-01-01", 365, _ => rng.between(90, 110)))
     == "week wins; year: drifts no more than chance; day: no times of day"
 }
+
+// Even shifts that are numbered from midnight on Monday 5 January.
+fn even_shifts(hours: Int, from: Int, to: Int) -> Ledger {
+  start = date("2026-01-05").start_of_day()
+  rows_at(List.filled_by(to - from, i => time.format(start + 1h * hours * (from + i))).join(" "))
+}
+
+expect results(even_shifts(1, 12, 12 + 24 * 730))
+  == "day wins; week: comes back to its start; year: comes back to its start"
