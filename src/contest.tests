@@ -56,3 +56,15 @@ fn even_shifts(hours: Int, from: Int, to: Int) -> Ledger {
 
 expect results(even_shifts(1, 12, 12 + 24 * 730))
   == "day wins; week: comes back to its start; year: comes back to its start"
+
+test "even trade never drifts, wherever in a day or a week its file begins and ends" {
+  (from, count) = (each(0..21), each(21..66))
+  expect results(even_shifts(8, from, from + count))
+    == "day wins; week: comes back to its start; year: less than one whole turn"
+}
+
+test "a turn that lacks its last shift isn't whole" {
+  from = each(0..21)
+  expect results(even_shifts(8, from, from + 20))
+    == "day wins; week: less than one whole turn; year: less than one whole turn"
+}
