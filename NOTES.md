@@ -37,6 +37,7 @@
 - A row may not have more cells than the header, or with no header, than any row that has an amount.
 - The winning cycle is the one whose whole turns end farthest from the start. Drift that chance would
   explain counts as none, a tie goes to the shorter cycle, and a cycle with no whole turn comes last.
+  If a file begins partway through its timetable, a week or a year is measured at that time of day.
 - A cycle that the rows can't show, such as a week for monthly rows, isn't tried, and the margin says
   why. `--cycle` draws it anyway, except that a day is refused if there are no times.
 - Rows are due at the longest beat that they all keep to, such as each day, week or month. If most

@@ -1,8 +1,9 @@
 // Tries each cycle, to find the one in which the load is most lopsided.
 import math
 import ./beats { Beat }
-import ./cycles { Cycle, Walk }
-import ./ledger { Ledger }
+import ./cycles { Cycle, Turn, Walk }
+import ./gaps { Timetable }
+import ./ledger { Ledger, Row }
 import ./walk { stride }
 
 // A cycle that lost, or that the file can't show, with the reason.
@@ -30,16 +31,19 @@ pub fn hold(ledger: Ledger) -> Outcome {
   }
 
   // A cycle that never finishes a turn comes after all those that do.
-  chance = chance_drift(ledger)
-  walks.sort_by(walked => match drift(walked) {
+  (chance, timetable) = (chance_drift(ledger), Timetable.of(ledger))
+  walks.sort_by(walked => match drift(walked, ledger.rows, timetable) {
     some(distance) if distance > chance => -distance
     some(_) => 0.0
     none => 1.0
   })
 
   winner = walks.remove(0)
-  best = drift(winner)
-  beaten = walks.map(walked => RunnerUp.walked(walked, verdict(drift(walked), best, chance)))
+  best = drift(winner, ledger.rows, timetable)
+  beaten = walks.map(walked => {
+    RunnerUp.walked(walked, verdict(drift(walked, ledger.rows, timetable), best, chance))
+  })
+
   Outcome { winner, runners_up: beaten + untried }
 }
 
@@ -69,9 +73,29 @@ fn is_daily_reading(ledger: Ledger) -> Bool {
 
 // The farthest from its start that the mixer ends a whole turn. Partway through one it's always
 // away from home, and would be farther in a long cycle than in a short one.
-fn drift(walked: Walk) -> F64? {
-  ends = walked.whole_turns().map(turn => walked.trail[turn.end])
-  ends.map(end => F64(end.x).hypot(F64(end.y))).max_by(distance => distance)
+fn drift(walked: Walk, rows: [Row], timetable: Timetable) -> F64? {
+  ends = walked.whole_turns().filter_map(turn => full_circle(walked, turn, rows, timetable))
+  spots = ends.map(end => walked.trail[end])
+  spots.map(spot => F64(spot.x).hypot(F64(spot.y))).max_by(distance => distance)
+}
+
+// Weeks and years are cut at midnight. But if the file began at noon, the beater only comes full
+// circle at noon, some rows after the turn's end. This is none if the file stops before that.
+fn full_circle(walked: Walk, turn: Turn, rows: [Row], timetable: Timetable) -> Size? {
+  if walked.cycle is :day or timetable.times.is_empty() { return turn.end }
+  before_start = timetable.count_before(rows[0].at.second)
+  var end = turn.end
+  while end < rows.size
+      and walked.shoves[end].place == walked.shoves[0].place
+      and timetable.count_before(rows[end].at.second) < before_start {
+    end += 1
+  }
+
+  if end < rows.size { return end }
+  last_day_needs = if before_start == 0 { timetable.times.size } else { before_start }
+  is_on_last_day = before_start == 0 or end > turn.end
+  has_last_time = timetable.count_through(rows[end - 1].at.second) == last_day_needs
+  if is_on_last_day and has_last_time { end } else { none }
 }
 
 // Amounts that vary with no rhythm at all drift this far about once in fifty files.

@@ -98,3 +98,10 @@ test "an even day comes home, though another day has a late row" {
   expect walked.trail[shifts] == home and walked.trail[3 * shifts] == walked.trail[2 * shifts]
   expect walked.whole_turns().size == 3
 }
+
+test "even years from noon to noon come home, through a leap year" (start: Start) {
+  noon = first_date(start).start_of_day() + 12h
+  stamps = List.filled_by(2 * 1461, i => time.format(noon + 12h * i))
+  walked = Walk.of(rows_at(stamps.join(" ")), :year)
+  for turn in walked.turns[..4] { expect walked.trail[turn.end + 1] == home }
+}

@@ -58,9 +58,19 @@ pub data Timetable { times: List<Second>, leeway: Int }
 
 const no_timetable = Timetable { times: [], leeway: 0 }
 
+// How many times come before a row that's this many seconds after midnight, leaving out its own.
+pub fn Timetable.count_before(self, second: Int) -> Size {
+  @times.partition_point(due => due < second - @leeway)
+}
+
+// The same, with its own.
+pub fn Timetable.count_through(self, second: Int) -> Size {
+  @times.partition_point(due => due <= second + @leeway)
+}
+
 // Which of the times a row at this second was due at, if any.
 pub fn Timetable.find(self, second: Second) -> Size? {
-  next = @times.partition_point(due => due < second - @leeway)
+  next = @count_before(second)
   if next < @times.size and @times[next] <= second + @leeway { next } else { none }
 }
 
@@ -128,8 +138,8 @@ fn Timetable.skipped(self, before: Stamp, after: Stamp) -> List<Stamp> {
 // A row that's early or late may be on the other side of midnight from its time.
 fn Timetable.skipped_on(self, day: time.DayNumber, before: Stamp, after: Stamp) -> List<Stamp> {
   midnight = Stamp { day, second: 0 }
-  from = @times.partition_point(due => due <= midnight.seconds_until(before) + @leeway)
-  to = @times.partition_point(due => due < midnight.seconds_until(after) - @leeway)
+  from = @count_through(midnight.seconds_until(before))
+  to = @count_before(midnight.seconds_until(after))
   if from >= to { return [] }
   [Stamp { day, second: @times[from] }, Stamp { day, second: @times[to - 1] }]
 }
@@ -169,8 +179,8 @@ fn Schedule.due_at(self, at: Stamp) -> Due {
   times = @timetable.times
   if times.is_empty() { return Due { start: beats, end: beats + 1 } }
   Due {
-    start: beats * times.size + times.partition_point(due => due < at.second - @timetable.leeway),
-    end: beats * times.size + times.partition_point(due => due <= at.second + @timetable.leeway),
+    start: beats * times.size + @timetable.count_before(at.second),
+    end: beats * times.size + @timetable.count_through(at.second),
   }
 }
 

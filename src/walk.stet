@@ -27,11 +27,13 @@ pub type Dial { corners: Frozen<List<Corner>> }
 pub fn Dial.new(places: PlaceCount, offset: F64) -> Dial {
   claim result.places() == places
 
-  side_angle = tau / F64(places)
-  radius = F64(stride) / (2.0 * (side_angle / 2.0).sin())
+  // Corners are measured from the first, so that the first side doesn't depend on `places`. A year
+  // from noon to noon has half of that day on its own dial, and half on the next year's.
+  half_angle = tau / F64(2 * places)
   corners = List.filled_by(places, place => {
-    angle = tau * offset + side_angle * (F64(place) - 0.5)
-    Corner { x: to_coordinate(-radius * angle.cos()), y: to_coordinate(-radius * angle.sin()) }
+    chord = F64(stride) * ((half_angle * F64(place)).sin() / half_angle.sin())
+    heading = tau * offset + half_angle * F64(place - 1)
+    Corner { x: to_coordinate(chord * heading.sin()), y: to_coordinate(-chord * heading.cos()) }
   })
 
   Dial { corners: Frozen.of(corners) }
