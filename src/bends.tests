@@ -93,3 +93,11 @@ test "a quiet month has to be under 80% of the usual one" {
   ledger = daily("2026-01-01", 365, day => if day.month == 8 { august } else { 100 })
   expect listed(ledger, :year).size == bends
 }
+
+test "a month that lost its Saturdays' rows isn't a quiet one" {
+  ledger = daily("2026-01-01", 365, day => {
+    if day.weekday() != 6 { 10 } else if day.month == 6 { none } else { 40 }
+  })
+
+  expect listed(ledger, :year).is_empty()
+}
