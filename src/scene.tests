@@ -280,3 +280,23 @@ test "a flag isn't dated by turns that have no rows for the places that changed"
 
   expect flags(ledger, :week) == [Flag { turn: 12, caption: "veers to Sunday" }]
 }
+
+test "whichever rows a month loses, a year's tightest turn is where trade was quiet" {
+  var rng = random.new(each(0..30))
+  (by_shift, by_weekday) =
+    (List.filled_by(3, _ => rng.between(1, 9)), List.filled_by(7, _ => rng.between(1, 9)))
+  (lossy_month, lost_shift, lost_weekday) = (rng.between(2, 11), rng.below(3), rng.between(1, 7))
+  lost: Text? = if rng.chance(0.5) { "" } else { none }
+  quiet_month = each(none, some(rng.between(1, 12)))
+  ledger = by_time(365, ["08:00", "12:00", "16:00"], (day, shift) => {
+    if day.month == lossy_month and (shift == lost_shift or day.weekday() == lost_weekday) {
+      return lost
+    }
+
+    "{by_shift[shift] * by_weekday[day.weekday() - 1] * if day.month == quiet_month { 7 } else { 10 }}"
+  })
+
+  months =
+    bends.find(ledger, Walk.of(ledger, :year)).map(bend => ledger.rows[bend.row].at.date().month)
+  expect months.size <= 1 and months.first() == quiet_month
+}
