@@ -100,34 +100,27 @@ fn drift(cycle: Cycle, places: [Size], shares: [F64]) -> Vec2<F64> {
   total
 }
 
-fn distance_walked(walked: Walk, start: Int, end: Int) -> F64 {
-  math.sum_of(walked.shoves[start..end], shove => F64(shove.amount.abs()))
-}
-
-data Month { middle_row: Size, pace: F64 }
-
 // A few years are too few to compare. But the beater turns steadily, so a year's ring curves most
 // sharply where the amounts are least.
 fn tightest_month(ledger: Ledger, walked: Walk, turn: Turn) -> Bend? {
   claim if result is some(bend) { bend.change is :tightest }
 
-  var months = List<Month>(), start = turn.start
+  var months = List<Turn>(), start = turn.start
   for rows in ledger.rows[turn.start..turn.end].chunks_by(row => row.at.month_number()) {
     end = start + rows.size
     places = Set.of(walked.shoves[start..end].map(shove => shove.place)).size
     has_half_its_rows = 24 * places >= walked.shoves[start].dial.places()
-    if has_half_its_rows {
-      months.push(Month {
-        middle_row: (start + end) / 2,
-        pace: distance_walked(walked, start, end) / F64(places),
-      })
-    }
-
+    if has_half_its_rows { months.push(Turn { start, end }) }
     start = end
   }
 
-  slowest = try months.min_by(month => month.pace)
-  usual = median(months.map(month => month.pace))
-  if slowest.pace >= 0.8 * usual { return none }
-  Bend { row: slowest.middle_row, change: :tightest, degrees: 180.0 * (1.0 - slowest.pace / usual) }
+  paces = takings.paces(ledger, months)
+  slowest = try paces.find_min_by(pace => pace)
+  usual = median(paces)
+  if paces[slowest] >= 0.8 * usual { return none }
+  Bend {
+    row: (months[slowest].start + months[slowest].end) / 2,
+    change: :tightest,
+    degrees: 180.0 * (1.0 - paces[slowest] / usual),
+  }
 }

@@ -4,7 +4,7 @@
 // Monday night, so the rows that are left are scaled up by what the lost ones usually take. That's
 // only for comparing habits, and never reaches the trail.
 import math
-import ./cycles { Cycle, Walk }
+import ./cycles { Cycle, Turn, Walk }
 import ./gaps { Timetable }
 import ./ledger { Ledger }
 import ./stamps { Stamp }
@@ -16,7 +16,7 @@ pub data Takings { places: List<Size>, turns: List<List<F64?>> }
 pub fn Takings.of(ledger: Ledger, walked: Walk) -> Takings {
   slots = Slots { cycle: walked.cycle, timetable: Timetable.of(ledger) }
   places = Set.of(ledger.rows.map(row => walked.cycle.place_of(row.at))).keys().sorted()
-  entries = list_entries(ledger, walked, slots, places)
+  entries = list_entries(ledger, walked.turns, slots, places)
   cells = add_up(entries, walked.turns.size * places.size, slots.count())
   full = List.filled_by(places.size, column => full_weight(cells, column, places.size))
   without_rows: F64? = if slots.are_single_sales(ledger, places) { 0.0 } else { none }
@@ -29,6 +29,17 @@ pub fn Takings.of(ledger: Ledger, walked: Walk) -> Takings {
   }))
 
   Takings { places, turns }
+}
+
+// How busy each of these months was, beside what the rows that it has usually take.
+pub fn paces(ledger: Ledger, months: [Turn]) -> List<F64> {
+  slots = Slots { cycle: :year, timetable: Timetable.of(ledger) }
+  places = List.filled_by(Cycle.year.place_count(), place => Size(place))
+  cells =
+    add_up(list_entries(ledger, months, slots, places), months.size * places.size, slots.count())
+  cells
+    .filter(cell => cell.has_rows)
+    .map(cell => if cell.size == 0.0 { 0.0 } else { cell.size / cell.weight })
 }
 
 // A row's slot is its group, which is its weekday or in the day cycle its hour, and its time in the
@@ -61,15 +72,15 @@ fn Slots.are_single_sales(self, ledger: Ledger, hours: [Size]) -> Bool {
 // What one slot took on one day. A cell is one place in one turn.
 data Entry { cell: Size, slot: Size, amount: F64 }
 
-fn list_entries(ledger: Ledger, walked: Walk, slots: Slots, places: [Size]) -> List<Entry> {
+fn list_entries(ledger: Ledger, turns: [Turn], slots: Slots, places: [Size]) -> List<Entry> {
   var blanks = Map<(Int, Int), Int>(), entries = List<Entry>()
   for at in ledger.blanks { blanks.increment((at.day, slots.slot_of(at))) }
-  for number, turn in walked.turns {
+  for number, turn in turns {
     rows = ledger.rows[turn.start..turn.end]
     for group in rows.chunks_by(row => (row.at.day, slots.group_of(row.at))) {
       at = group[0].at
       cell =
-        number * places.size + (places.find(walked.cycle.place_of(at)) else panic("it has a row"))
+        number * places.size + (places.find(slots.cycle.place_of(at)) else panic("it has a row"))
       var slotted = group.map(row => (slots.slot_of(row.at), F64(row.amount)))
       slotted.sort_by_int(((slot, _)) => slot)
       for alike in slotted.chunks_by(((slot, _)) => slot) {
