@@ -32,3 +32,8 @@ test "a blank is like the other rows of its day" {
 test "outgoings count as trade, and refunds against it" {
   expect listed("01,-3 02,-5 03,1", :week) == "3 5 -1"
 }
+
+test "a sale that's earlier in the hour than the first row counts with its own day" {
+  log = "01T08:30,4 01T09:15,5 02T08:10,4 02T09:20,5 03T08:40,4 03T09:05,5"
+  expect listed(log, :day) == "4 5, 4 5, 4 5"
+}
