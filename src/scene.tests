@@ -300,3 +300,20 @@ test "whichever rows a month loses, a year's tightest turn is where trade was qu
     bends.find(ledger, Walk.of(ledger, :year)).map(bend => ledger.rows[bend.row].at.date().month)
   expect months.size <= 1 and months.first() == quiet_month
 }
+
+test "a log of single sales gets the flags of its hourly totals, whenever in the hour they came" {
+  var rng = random.new(each(0..20)), text = ""
+  new_rush = each(8, 12)
+  for i in 0..40 {
+    day = days_after(date("2026-01-05"), i)
+    rush = if i < 20 { 8 } else { new_rush }
+    for hour in 8..14 {
+      for _ in 0..if hour == rush { 15 } else { 5 } {
+        text.add("{day} {hour}:{rng.below(60).zero_pad(2)}:{rng.below(60).zero_pad(2)},5\n")
+      }
+    }
+  }
+
+  moved: List<Flag> = [Flag { turn: 20, caption: "veers to 12:00" }]
+  expect flags(ledger.parse(text), :day) == if new_rush == 8 { [] } else { moved }
+}
