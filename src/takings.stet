@@ -6,7 +6,7 @@
 import math
 import ./cycles { Cycle, Turn, Walk }
 import ./gaps { Timetable }
-import ./ledger { Ledger }
+import ./ledger { Ledger, Row }
 import ./stamps { Stamp }
 
 // `turns[t][i]` is what `places[i]` took in the walk's turn t, or none if the rows don't say. A
@@ -16,7 +16,7 @@ pub data Takings { places: List<Size>, turns: List<List<F64?>> }
 pub fn Takings.of(ledger: Ledger, walked: Walk) -> Takings {
   slots = Slots { cycle: walked.cycle, timetable: Timetable.of(ledger) }
   places = Set.of(ledger.rows.map(row => walked.cycle.place_of(row.at))).keys().sorted()
-  entries = list_entries(ledger, walked.turns, slots, places)
+  entries = list_entries(ledger, with_whole_places(ledger.rows, walked), slots, places)
   cells = add_up(entries, walked.turns.size * places.size, slots.count())
   full = List.filled_by(places.size, column => full_weight(cells, column, places.size))
   without_rows: F64? = if slots.are_single_sales(ledger, places) { 0.0 } else { none }
@@ -29,6 +29,21 @@ pub fn Takings.of(ledger: Ledger, walked: Walk) -> Takings {
   }))
 
   Takings { places, turns }
+}
+
+// A turn of a day begins at the first row's very second, which splits that hour by chance. So the
+// rows that come earlier in the hour count with the next turn.
+fn with_whole_places(rows: [Row], walked: Walk) -> List<Turn> {
+  if walked.cycle is not :day { return walked.turns }
+  first = rows[0].at.second
+  var turns = List<Turn>()
+  for turn in walked.turns {
+    var end = turn.end
+    while end > turn.start and first - first % 3600 <= rows[end - 1].at.second < first { end -= 1 }
+    turns.push(Turn { start: turns.last()?.end else 0, end })
+  }
+
+  turns
 }
 
 // How busy each of these months was, beside what the rows that it has usually take.
