@@ -1,6 +1,6 @@
 import random
 import time
-import ./fixtures { daily, date, rows_at }
+import ./fixtures { daily, date, days_after, rows_at }
 import ./sample
 
 fn results(ledger: Ledger) -> Text {
@@ -67,4 +67,10 @@ test "a turn that lacks its last shift isn't whole" {
   from = each(0..21)
   expect results(even_shifts(8, from, from + 20))
     == "day wins; week: less than one whole turn; year: less than one whole turn"
+}
+
+test "rows that are over a week apart can't show a week" {
+  days = each(10, 45, 73)
+  dates = List.filled_by(80, i => "{days_after(date("2026-01-05"), days * i)}")
+  expect results(rows_at(dates.join(" "))) == "year wins; day: no times of day; week: no daily rows"
 }
