@@ -59,6 +59,7 @@ fn obstacle(ledger: Ledger, beat: Beat, cycle: Cycle) -> Text? {
     :day if is_daily_reading(ledger) => "one time of day"
     :week if beat.tick is :month => "no daily rows"
     :week if ledger.rows.all(row => (row.at.day - first.day) % 7 == 0) => "just one weekday"
+    :week if beat.step > 7 => "no daily rows"
     :year if ledger.last().day == first.day => "just one date"
     else => none
   }
