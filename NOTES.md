@@ -1,6 +1,25 @@
 # Notes
 
 ## Open questions about the spec
+- **Should closing at night count as lopsided?** It does, so a file with times from a shop that's open
+  9 to 5 is drawn by the day, and its move from Saturdays to Sundays gets no flag without
+  `--cycle week`. The contest could instead ignore the drift that opening hours explain.
+- **Must an even calendar year come home?** Only years counted from the first row do. In a file that
+  begins in July 2023, an even 2024 misses by half a day's step, and 2024's 53 Mondays overshoot by a
+  week's. Years could start on 1 January, but then an even July to June could miss.
+- **Are rows due on a beat that they only roughly keep?** They aren't. Hourly readings whose seconds
+  vary, or that come every five hours, pass for single sales, so only their lost days get crosses. Rows
+  on the 1st and 15th, or monthly rows with one stray, pass for daily, and get a cross after each. An
+  option could name the beat.
+- **Are shorter hours on some days missing rows?** They are if most days have those hours, so an early
+  Saturday gets a cross each week. A timetable for each weekday would spare it.
+- **Should a cell that can be read two ways be refused?** With semicolons, `$1,200` is read as 1.2, and
+  so is `1.200` if no amount has a comma. A row with no time, among rows that have one, is put at
+  midnight. Refusing these would also refuse some sound files.
+- **Is the record in a file of outgoings its largest?** The flour goes to the highest total, which there
+  is the smallest outgoing, though the bunting reads such a file by its sizes.
+- **Do the margin's sketches have to share the floor's scale?** Each has its own, with a bar, since
+  beside a year's ring any other walk would be a speck.
 - **What does even trade that shuts on Mondays set off for?** No one place gains, so the flag says
   "leaves Monday", as it would for lopsided trade.
 - **Can a shop with no Monday rows be even?** Missing rows say nothing, so it is if its other days take
@@ -34,12 +53,14 @@
   and any amount has a comma, commas are its decimal marks.
 - The columns named `date` and `amount` are used. Without those, it's the first column in which half
   the rows or more have a date, and the next one with numbers.
+- A time that's written with the date wins over the column named `time`, unless all are midnight.
+- `--out` is refused if it's the input file, even if that comes by standard input.
 - A row may not have more cells than the header, or with no header, than any row that has an amount.
 - The winning cycle is the one whose whole turns end farthest from the start. Drift that chance would
   explain counts as none, a tie goes to the shorter cycle, and a cycle with no whole turn comes last.
   If a file begins partway through its timetable, a week or a year is measured at that time of day.
-- A cycle that the rows can't show, such as a week for monthly rows, isn't tried, and the margin says
-  why. `--cycle` draws it anyway, except that a day is refused if there are no times.
+- A cycle that the rows can't show, such as a week for rows a week or more apart, isn't tried, and the
+  margin says why. `--cycle` draws it anyway, except that a day is refused if there are no times.
 - Rows are due at the longest beat that they all keep to, such as each day, week or month. If most
   days share a timetable, a row is also due at each of its times. Nothing is due before the first row
   or after the last. Every gap is marked, and the three in which the most rows were due are labeled.
@@ -72,7 +93,8 @@
   place. In a log of single sales with no blanks, an hour without a sale took nothing.
 - Refunds count against a place's share, and a file whose total is negative is read as outgoings.
 - In a walk of under six whole years with no change of habit, the bunting goes to each year's quietest
-  month, where the ring is tightest, if that's under 80% of the usual month.
+  month, where the ring is tightest, if that's under 80% of the usual month. A month is judged
+  against what the rows that it has usually take.
 - A record day's total beats every earlier day's, and the file's median. The best four get flour.
 - The mixer stands just off the trail's end, with dashes leading to it, and shrinks if it's crowded.
   A label with no room anywhere on the floor is left out, and its mark stays.

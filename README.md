@@ -31,7 +31,7 @@ semicolons, tabs or bars. If it picks the wrong columns, name them with `--date-
 - **A red cross** marks each place where rows are missing.
 
 ## What's proved, and what's tested
-The proofs are about runs that finish, and don't rule out a crash.
+The proofs are about runs that finish, and don't rule out a crash, except in reading an amount's cell.
 
 - **Each row shoves once.** A file is refused, or gives as many rows and missing rows as it has lines
   after its header. Each row is one shove with that row's amount, and nothing else moves the mixer.
@@ -44,11 +44,13 @@ The proofs are about runs that finish, and don't rule out a crash.
     take the same total
   - a year of days that each take the same total, from one anniversary of the first row to the next
 
-  So does a year whose weeks or months each take the same. Seeing that a file is weekly or monthly is
-  only tested.
+  So does a year whose weeks or months each take the same, counted from the first row. A year of weeks
+  ends at the one nearest that row's anniversary, so it needn't be a calendar year. Seeing that a file is
+  weekly or monthly is only tested, and so is a year that runs from noon to noon.
 - **One scale.** The floor's trail is the walk of those rows, in the cycle that you asked for, if you
   did. Its points keep one scale, across and down, to a tenth of a pixel, and all are inside their frame.
-  Writing them as SVG is only tested, and so is that the bar, the tiles and the sketches are to scale.
+  It's only tested that the trail fills that frame and is written as SVG, and that the bar, the tiles and
+  the sketches are to scale.
 - **No label covers the trail.** Each label on the floor, and the mixer, is drawn in a box of the size
   that it asks for, which touches no part of the floor's trail. One search never finds two boxes that
   overlap. It's only tested that a box is found, that the ink stays in it and off the other labels, and
@@ -57,7 +59,8 @@ The proofs are about runs that finish, and don't rule out a crash.
   trade went to a place whose share fell, or left one whose share rose, and its caption has that place's
   name. Given how far each share rose, it names the one that rose most, or one that fell over twice as
   far, or says that trade evened out. As many changes are kept as were found, up to four. Finding them,
-  working out the habits from the rows, and getting each caption into the picture are only tested.
+  choosing the four, working out the habits and whether they're even, and getting each caption into the
+  picture are only tested.
 
 Choosing the cycle, and finding gaps and records, are only tested too.
 
