@@ -81,10 +81,8 @@ pub fn Timetable.of(ledger: Ledger) -> Timetable {
   times = if days >= 3 { usual_times(written, days) } else { regular_times(written) }
   if times.size < 2 { return no_timetable }
   overnight = times[0] + seconds_per_day - times[times.size - 1]
-  spacing = List
-      .filled_by(times.size, i => if i == 0 { overnight } else { times[i] - times[i - 1] })
-      .min()
-    else panic("there are two")
+  spaces = List.filled_by(times.size - 1, i => times[i + 1] - times[i]) + [overnight]
+  spacing = spaces.min() else panic("there are two")
   if spacing <= 60 and are_counts_uneven(ledger.stamps()) { return no_timetable }
   Timetable { times, leeway: spacing / 2 }
 }

@@ -112,8 +112,8 @@ fn read_lines(text: Str, separator: csv.Separator) -> List<Line> {
   lines
 }
 
-// A first row whose date is mistyped still has a digit at its start, or above the next row's date,
-// so it isn't dropped as a header.
+// A mistyped date still begins with a digit. So a first row isn't dropped as a header if its first
+// cell does, or its cell in the column of the next row's date.
 fn has_header(lines: [Line]) -> Bool {
   top = lines.first() else return false
   date = lines.get(1)?.cells.find_where(is_date) else 0

@@ -50,9 +50,8 @@ fn with_whole_places(rows: [Row], walked: Walk) -> List<Turn> {
 pub fn paces(ledger: Ledger, months: [Turn]) -> List<F64> {
   slots = Slots { cycle: :year, timetable: Timetable.of(ledger) }
   places = List.filled_by(Cycle.year.place_count(), place => Size(place))
-  cells =
-    add_up(list_entries(ledger, months, slots, places), months.size * places.size, slots.count())
-  cells
+  entries = list_entries(ledger, months, slots, places)
+  add_up(entries, months.size * places.size, slots.count())
     .filter(cell => cell.has_rows)
     .map(cell => if cell.size == 0.0 { 0.0 } else { cell.size / cell.weight })
 }
