@@ -1,0 +1,42 @@
+#!/usr/bin/env python3
+"""The owner's files from the ticket on five kinds of misread file, and what their pictures must hold."""
+import datetime
+import pathlib
+
+from reading import Picture, run, words_in
+
+FIRST_DAY = datetime.datetime(2025, 1, 6)
+
+
+def days(count, step=1):
+    return [FIRST_DAY + datetime.timedelta(days=step * i) for i in range(count)]
+
+
+def save(name, rows, separator=","):
+    lines = [("date", "takings"), *rows]
+    pathlib.Path(f"{name}.csv").write_text("".join(f"{at}{separator}{amount}\n" for at, amount in lines))
+
+
+def draw(name, *options):
+    print("checking", name)
+    assert run(f"{name}.csv", *options, "-o", f"{name}.svg") == b""
+    return Picture(pathlib.Path(f"{name}.svg").read_bytes())
+
+
+def bunting(picture):
+    return [label.words for label in picture.labels if label.is_bunting]
+
+
+def check_shifts():
+    rows = []
+    for i, day in enumerate(days(56)):
+        crowd = 2 if day.weekday() == (5 if i < 28 else 6) else 1
+        rows += [(f"{day.date()} 09:00", 200 * crowd), (f"{day.date()} 14:00", 100 * crowd)]
+    save("shifts", rows)
+    picture = draw("shifts")
+    assert picture.floor.cycle == "week" and bunting(picture) == [["3FEB", "veers to Sunday"]]
+    words = words_in(picture.page)
+    assert words[words.index("By the day") + 1] == "no change of habit"
+
+
+check_shifts()
