@@ -1,5 +1,6 @@
 import random
 import time
+import ./bends
 import ./fixtures { daily, date, days_after, rows_at }
 import ./sample
 
@@ -73,4 +74,45 @@ test "rows that are over a week apart can't show a week" {
   days = each(10, 45, 73)
   dates = List.filled_by(80, i => "{days_after(date("2026-01-05"), days * i)}")
   expect results(rows_at(dates.join(" "))) == "year wins; day: no times of day; week: no daily rows"
+}
+
+// Seven years of a shop that's open at 09:00 and 14:00. In each cycle, one place takes `boost`
+// times as much as the rest. In the cycles that are `moving`, that's the next place from the fourth
+// year.
+fn shop(boost: fn(Cycle) -> Int, moving: [Cycle]) -> Ledger {
+  var text = ""
+  for day in date("2001-01-01").through(date("2007-12-31")) {
+    for shift, clock in ["09:00", "14:00"] {
+      var amount = 1
+      for (cycle, place) in [
+        (Cycle.day, shift),
+        (Cycle.week, day.weekday() - 1),
+        (Cycle.year, day.month - 1),
+      ] {
+        busy = if day.year >= 2004 and moving.has(cycle) { 1 } else { 0 }
+        if place == busy { amount *= boost(cycle) }
+      }
+
+      text.add("{day} {clock},{amount}\n")
+    }
+  }
+
+  ledger.parse(text)
+}
+
+test "a habit that changed in any cycle is on the floor, whichever cycle is the most lopsided" {
+  set_time_limit(120s)
+  most_lopsided = each(Cycle.all)
+  moving = Cycle.all.filter(_ => each(false, true))
+  ledger = shop(cycle => if cycle == most_lopsided { 40 } else { 3 }, moving)
+  outcome = hold(ledger)
+  changes = bends.find(ledger, outcome.winner).filter(bend => bend.change is not :tightest)
+  expect changes.size == min(moving.size, 1)
+  expect moving.is_empty() or moving.has(outcome.winner.cycle)
+
+  // Nor is a cycle in which it changed ever said to have no change.
+  for runner_up in outcome.runners_up {
+    :walked(walked, words) = runner_up else panic("each cycle is tried")
+    expect words != "no change of habit" or not moving.has(walked.cycle)
+  }
 }
