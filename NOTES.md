@@ -1,9 +1,6 @@
 # Notes
 
 ## Open questions about the spec
-- **Should closing at night count as lopsided?** It does, so a file with times from a shop that's open
-  9 to 5 is drawn by the day, and its move from Saturdays to Sundays gets no flag without
-  `--cycle week`. The contest could instead ignore the drift that opening hours explain.
 - **Must an even calendar year come home?** Only years counted from the first row do. In a file that
   begins in July 2023, an even 2024 misses by half a day's step, and 2024's 53 Mondays overshoot by a
   week's. Years could start on 1 January, but then an even July to June could miss.
@@ -38,6 +35,7 @@
 6. Bunting hangs where my habits changed, however lopsided my trade already was, and not where they
    didn't.
 7. A flag never says that trade went to a place whose share fell.
+8. If my habits changed in any cycle that was tried, the floor shows a change.
 
 ## Other rules
 - Midnight, Monday and New Year are straight up, and the beater turns clockwise. In a week or a year,
@@ -56,9 +54,12 @@
 - A time that's written with the date wins over the column named `time`, unless all are midnight.
 - `--out` is refused if it's the input file, even if that comes by standard input.
 - A row may not have more cells than the header, or with no header, than any row that has an amount.
-- The winning cycle is the one whose whole turns end farthest from the start. Drift that chance would
-  explain counts as none, a tie goes to the shorter cycle, and a cycle with no whole turn comes last.
-  If a file begins partway through its timetable, a week or a year is measured at that time of day.
+- A cycle with a change of habit beats one with none, and a tightest turn isn't a change. Between
+  cycles that are alike in this, the winner is the one whose whole turns end farthest from the start.
+  Drift that chance would explain counts as none, a tie goes to the shorter cycle, and a cycle with no
+  whole turn comes last. If a file begins partway through its timetable, a week or a year is measured
+  at that time of day.
+- A runner-up that drifts farther than the winner, and than chance, says "no change of habit".
 - A cycle that the rows can't show, such as a week for rows a week or more apart, isn't tried, and the
   margin says why. `--cycle` draws it anyway, except that a day is refused if there are no times.
 - Rows are due at the longest beat that they all keep to, such as each day, week or month. If most

@@ -10,6 +10,9 @@ Saturday's wall, and a change of habit is a bend. It writes one SVG, which needs
     tmp/main tmp/year.csv -o tmp/walk.svg           # tries each cycle, and sketches the runners-up
     tmp/main --cycle year --title "Our buns" < tmp/year.csv > tmp/buns.svg
 
+With no `--cycle`, the floor gets a cycle in which a habit changed, if there is one. Otherwise, or among
+several, it gets the one in which the mixer drifts farthest.
+
 It exits with 1 for data that it can't read, 2 for a wrong option or file, and 3 if it can't write.
 
 ## The CSV
@@ -61,15 +64,19 @@ The proofs are about runs that finish, and don't rule out a crash, except in rea
   far, or says that trade evened out. As many changes are kept as were found, up to four. Finding them,
   choosing the four, working out the habits and whether they're even, and getting each caption into the
   picture are only tested.
+- **A change of habit wins.** Given the bunting of each cycle that was tried, if any has a change of
+  habit, so has the one that's ranked first. Which cycles are tried, how drift ranks them, and that the
+  first one's bunting reaches the floor are only tested.
 
-Choosing the cycle, and finding gaps and records, are only tested too.
+Finding gaps and records is only tested too.
 
 - src/scene.tests checks the bunting of made-up shops against an exact model, and again with rows missing
   and with trade that varies by a tenth. Such trade can now and then hide a change or fake one.
 - test/picture.py measures finished SVGs: each step of the floor's trail and the sketches', the tiles and
   the signs, and that no lettering, mixer or other paint hides a trail or a cross.
 - test/marks.py checks that each cross, pin, burst and label is at its own point of the trail, and says
-  the right thing. test/cases.py checks the bunting and the crosses of the owner's eight shops.
+  the right thing. test/cases.py checks the bunting and the crosses of the owner's eight shops,
+  and test/misread.py the pictures of the owner's awkward files.
 - test/large.sh draws a million rows, which takes about 5 seconds and 320 MB. A million single sales over
   a thousand years, drawn by the day, take twice that.
 

@@ -1,6 +1,5 @@
 // Puts the whole picture together.
 import markup
-import ./bends
 import ./chalk
 import ./colors
 import ./contest { Outcome }
@@ -37,7 +36,7 @@ pub fn draw(ledger: Ledger, cycle: Cycle?, title: Str) -> Text {
   claim before scene.draw(_, story) { cycle is none or cycle == story.cycle }
 
   outcome = match cycle {
-    some(chosen) => Outcome { winner: Walk.of(ledger, chosen), runners_up: [] }
+    some(chosen) => Outcome.uncontested(ledger, chosen)
     none => contest.hold(ledger)
   }
 
@@ -54,7 +53,7 @@ pub fn draw(ledger: Ledger, cycle: Cycle?, title: Str) -> Text {
     points: plot.points,
     sticks: chalk.sticks(ledger),
     gaps: gaps.find(ledger),
-    bends: bends.find(ledger, walked),
+    bends: outcome.bends,
     records: records.find(ledger),
   }
 

@@ -1,6 +1,7 @@
-// Tries each cycle, to find the one in which the load is most lopsided.
+// Tries each cycle, to find the one that has the most to show.
 import math
 import ./beats { Beat }
+import ./bends { Bend }
 import ./cycles { Cycle, Turn, Walk }
 import ./gaps { Timetable }
 import ./ledger { Ledger, Row }
@@ -9,42 +10,74 @@ import ./walk { stride }
 // A cycle that lost, or that the file can't show, with the reason.
 pub type RunnerUp = walked(walk: Walk, verdict: Text) | untried(cycle: Cycle, reason: Text)
 
-pub data Outcome { winner: Walk, runners_up: List<RunnerUp> }
+// `bends` are the winner's.
+pub data Outcome { winner: Walk, bends: List<Bend>, runners_up: List<RunnerUp> }
 
-// The winner is the cycle in which the mixer drifts farthest. If none drifts farther than chance
-// would take it, the trade is even, and the shortest cycle wins, since it draws the best rosette.
+pub fn Outcome.uncontested(ledger: Ledger, cycle: Cycle) -> Outcome {
+  winner = Walk.of(ledger, cycle)
+  Outcome { bends: bends.find(ledger, winner), winner, runners_up: [] }
+}
+
+data Entrant { walked: Walk, bends: List<Bend>, drift: F64? }
+
+fn Entrant.has_change(self) -> Bool { @bends.any(bend => bend.change is not :tightest) }
+
 pub fn hold(ledger: Ledger) -> Outcome {
   claim is_walk_of(result.winner, ledger)
 
-  var walks = List<Walk>(), untried = List<RunnerUp>()
-  beat = Beat.of(ledger)
+  var entrants = List<Entrant>(), untried = List<RunnerUp>()
+  (beat, timetable) = (Beat.of(ledger), Timetable.of(ledger))
   for cycle in Cycle.all {
     if obstacle(ledger, beat, cycle) is some(reason) {
       untried.push(:untried(cycle, reason))
     } else {
-      walks.push(Walk.of(ledger, cycle))
+      walked = Walk.of(ledger, cycle)
+      entrants.push(Entrant {
+        bends: bends.find(ledger, walked),
+        drift: drift(walked, ledger.rows, timetable),
+        walked,
+      })
     }
   }
 
-  if walks.is_empty() {
-    return Outcome { winner: Walk.of(ledger, :year), runners_up: untried.first_items(2) }
+  if entrants.is_empty() {
+    return Outcome { ..Outcome.uncontested(ledger, :year), runners_up: untried.first_items(2) }
+  }
+
+  chance = chance_drift(ledger)
+  rank(edit entrants, chance)
+  Entrant { walked: winner, bends: found, drift: best } = entrants.remove(0)
+  beaten = entrants.map(entrant => {
+    RunnerUp.walked(entrant.walked, verdict(entrant.drift, best, chance))
+  })
+
+  Outcome { winner, bends: found, runners_up: beaten + untried }
+}
+
+// A cycle with a change of habit beats one with none. After that, the winner is the one in which
+// the mixer drifts farthest. If none drifts farther than chance would take it, the trade is even,
+// and the shortest cycle wins, since it draws the best rosette.
+fn rank(edit entrants: [Entrant], chance: F64) {
+  // If a habit changed in any cycle that was tried, the winner has a change to show.
+  claim every entrant in old entrants {
+    if shows_change(entrant.bends) { shows_change(entrants[0].bends) }
   }
 
   // A cycle that never finishes a turn comes after all those that do.
-  (chance, timetable) = (chance_drift(ledger), Timetable.of(ledger))
-  walks.sort_by(walked => match drift(walked, ledger.rows, timetable) {
+  entrants.sort_by(entrant => match entrant.drift {
     some(distance) if distance > chance => -distance
     some(_) => 0.0
     none => 1.0
   })
 
-  winner = walks.remove(0)
-  best = drift(winner, ledger.rows, timetable)
-  beaten = walks.map(walked => {
-    RunnerUp.walked(walked, verdict(drift(walked, ledger.rows, timetable), best, chance))
-  })
+  // The sort is stable, so drift still decides between cycles that are alike in this.
+  entrants.sort_by(entrant => if entrant.has_change() { 0 } else { 1 })
+}
 
-  Outcome { winner, runners_up: beaten + untried }
+spec fn shows_change(found: [Bend]) -> Bool {
+  any bend in found {
+    bend.change is :sets_off(_) | :veers(_) | :leaves(_) | :evens_out
+  }
 }
 
 spec fn is_walk_of(walked: Walk, ledger: Ledger) -> Bool {
@@ -108,6 +141,9 @@ fn chance_drift(ledger: Ledger) -> F64 {
 fn verdict(own: F64?, best: F64?, chance: F64) -> Text {
   (some(distance), some(farthest)) = (own, best) else return "less than one whole turn"
   if distance == 0.0 { return "comes back to its start" }
+
+  // A cycle that drifts farther than the winner can only have lost for want of a change.
+  if distance > max(farthest, chance) { return "no change of habit" }
   if farthest <= chance { return "drifts no more than chance" }
   percent = 100.0 * distance / farthest
   if percent < 1.0 { "drifts under 1% as far" } else { "drifts {percent.floor()}% as far" }

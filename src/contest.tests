@@ -1,6 +1,5 @@
 import random
 import time
-import ./bends
 import ./fixtures { daily, date, days_after, rows_at }
 import ./sample
 
@@ -106,7 +105,7 @@ test "a habit that changed in any cycle is on the floor, whichever cycle is the 
   moving = Cycle.all.filter(_ => each(false, true))
   ledger = shop(cycle => if cycle == most_lopsided { 40 } else { 3 }, moving)
   outcome = hold(ledger)
-  changes = bends.find(ledger, outcome.winner).filter(bend => bend.change is not :tightest)
+  changes = outcome.bends.filter(bend => bend.change is not :tightest)
   expect changes.size == min(moving.size, 1)
   expect moving.is_empty() or moving.has(outcome.winner.cycle)
 
@@ -115,4 +114,32 @@ test "a habit that changed in any cycle is on the floor, whichever cycle is the 
     :walked(walked, words) = runner_up else panic("each cycle is tried")
     expect words != "no change of habit" or not moving.has(walked.cycle)
   }
+}
+
+test "drift decides between cycles that both have a change, or that both have none" {
+  (moving, expected): (List<Cycle>, Str) = each(
+    ([], "day wins; week: drifts"),
+    ([:day, :week], "day wins; week: drifts"),
+    ([:week, :year], "week wins; year: drifts"),
+    ([:year], "year wins; day: no change of habit; week: no change of habit"),
+  )
+
+  ledger = shop(
+    cycle => match cycle {
+      :day => 40
+      :week => 9
+      :year => 3
+    },
+    moving,
+  )
+  expect results(ledger).first_bytes(expected.size) == expected
+}
+
+test "a tightest turn isn't a change of habit" {
+  ledger = daily("2026-01-01", 365, day => {
+    (if day.month == 8 { 3 } else { 10 }) * if day.weekday() == 6 { 5 } else { 1 }
+  })
+
+  expect Outcome.uncontested(ledger, :year).bends.map(bend => bend.change) == [:tightest]
+  expect winner(ledger) == :week
 }
