@@ -1,7 +1,9 @@
 #!/usr/bin/env python3
 """The owner's files from the ticket on five kinds of misread file, and what their pictures must hold."""
 import datetime
+import os
 import pathlib
+import subprocess
 
 from reading import Picture, run, words_in
 
@@ -27,6 +29,12 @@ def bunting(picture):
     return [label.words for label in picture.labels if label.is_bunting]
 
 
+def records(picture):
+    found = [label.words for label in picture.labels if label.words[0].startswith("record")]
+    assert len(found) == len(picture.of_class("flour"))
+    return found
+
+
 def check_shifts():
     rows = []
     for i, day in enumerate(days(56)):
@@ -39,4 +47,19 @@ def check_shifts():
     assert words[words.index("By the day") + 1] == "no change of habit"
 
 
+def check_euros():
+    save("euros", [(day.date(), amount) for day, amount in zip(days(5), ["950", "870", "1.200", "990", "1.450"])], ";")
+    refused = subprocess.run([os.environ["PROGRAM"], "euros.csv", "-o", "euros.svg"], capture_output=True, text=True)
+    assert (refused.returncode, refused.stdout) == (1, "") and not pathlib.Path("euros.svg").exists()
+    assert "line 4" in refused.stderr and "--decimal" in refused.stderr
+    assert records(draw("euros", "--decimal", "comma")) == [["record 1,450", "10 Jan"], ["record 1,200", "8 Jan"]]
+
+
+def check_dollars():
+    save("dollars", [(day.date(), amount) for day, amount in zip(days(3), ["$950.50", "$870", "$1,200"])], ";")
+    assert records(draw("dollars")) == [["record 1,200", "8 Jan"]]
+
+
 check_shifts()
+check_euros()
+check_dollars()
