@@ -104,3 +104,29 @@ test "a row's time is the same, however it's split between the columns" (at: Sta
 // Where the dates have times of their own, that column may be something else, such as a duration.
 expect summary("date,time,amount\n2026-01-01 00:00,0:45,4\n2026-01-01 01:00,0:45,4")
   == "2026-01-01 0 4; 2026-01-01 3600 4"
+
+// A number of cents, as one country or the other writes it. Whole amounts have no decimals.
+fn written(cents: Int, mark: DecimalMark, is_grouped: Bool) -> Text {
+  (point, grouper) = if mark is :point { (".", ",") } else { (",", ".") }
+  whole = (cents / 100).with_commas().replace(",", if is_grouped { grouper } else { "" })
+  if cents % 100 == 0 { whole } else { "{whole}{point}{(cents % 100).zero_pad(2)}" }
+}
+
+fn among_semicolons(cells: [Text]) -> Text {
+  "date;amount\n" + cells.map(cell => "2026-01-01;{cell}\n").join("")
+}
+
+test "among semicolons, amounts are read as they were meant, or else the file is refused" {
+  (mark, is_grouped, sign) = (each(DecimalMark.all), each(false, true), each("", "-", "$"))
+  meant = List.filled_by(3, _ => each(95_000, 95_050, 120_000, 120_050, 120_000_000))
+  text = among_semicolons(meant.map(cents => sign + written(cents, mark, is_grouped)))
+
+  // Only 1,200 doesn't show whose number it is, and only 950 doesn't show it for the others.
+  is_in_doubt = is_grouped and meant.has(120_000) and meant.all(cents => cents is 95_000 | 120_000)
+  read = reading_of([text])
+  expect (read is none) == is_in_doubt
+  some(ledger) = read else return
+  expect ledger.rows.map(row => row.amount) == meant.map(
+    cents => ledger.unit.count(F64.from_decimal(if sign == "-" { -cents } else { cents }, -2))
+  )
+}
