@@ -10,9 +10,6 @@
   option could name the beat.
 - **Are shorter hours on some days missing rows?** They are if most days have those hours, so an early
   Saturday gets a cross each week. A timetable for each weekday would spare it.
-- **Should a cell that can be read two ways be refused?** With semicolons, `$1,200` is read as 1.2, and
-  so is `1.200` if no amount has a comma. A row with no time, among rows that have one, is put at
-  midnight. Refusing these would also refuse some sound files.
 - **Is the record in a file of outgoings its largest?** The flour goes to the highest total, which there
   is the smallest outgoing, though the bunting reads such a file by its sizes.
 - **Do the margin's sketches have to share the floor's scale?** Each has its own, with a bar, since
@@ -36,6 +33,7 @@
    didn't.
 7. A flag never says that trade went to a place whose share fell.
 8. If my habits changed in any cycle that was tried, the floor shows a change.
+9. An amount that could mean two things is never guessed at.
 
 ## Other rules
 - Midnight, Monday and New Year are straight up, and the beater turns clockwise. In a week or a year,
@@ -47,8 +45,10 @@
 - A negative amount shoves backward. Rows with the same time each shove, in the file's order.
 - Amounts are kept to 15 digits of the file's largest. Times are taken as written, to the second, and
   a zone's offset is ignored.
-- An amount that's empty, `-`, `NA`, `N/A`, `NaN` or `null` is a missing row. If a file has semicolons
-  and any amount has a comma, commas are its decimal marks.
+- An amount that's empty, `-`, `NA`, `N/A`, `NaN` or `null` is a missing row.
+- With semicolons, the first amount that can be read only one way settles the decimal mark. Other
+  columns settle nothing.
+- A date with no time is midnight, even among rows that have one.
 - The columns named `date` and `amount` are used. Without those, it's the first column in which half
   the rows or more have a date, and the next one with numbers.
 - A time that's written with the date wins over the column named `time`, unless all are midnight.

@@ -25,6 +25,11 @@ column named `time`. The header is optional, rows can be in any order, and cells
 semicolons, tabs or bars. If it picks the wrong columns, name them with `--date-column` and
 `--amount-column`. A day with no row or no amount counts as missing, so write 0 for a day you were shut.
 
+The decimal mark is a point, unless the file has semicolons. There, an amount that can be read only one
+way, such as `950,50` or `950.50`, settles it. If none does, and one such as `1.200` can be read two ways,
+the file is refused. `--decimal point` or `--decimal comma` settles it, with any separator. An amount that
+doesn't fit the mark is refused.
+
 ## The picture
 - **Chalk** is the trail. Its colors tell the time, and the tray below is their key.
 - **Tiles** are the scale: each is a round amount across.
@@ -68,7 +73,7 @@ The proofs are about runs that finish, and don't rule out a crash, except in rea
   habit, so has the one that's ranked first. Which cycles are tried, how drift ranks them, and that the
   first one's bunting reaches the floor are only tested.
 
-Finding gaps and records is only tested too.
+Settling the decimal mark, and finding gaps and records, are only tested too.
 
 - src/scene.tests checks the bunting of made-up shops against an exact model, and again with rows missing
   and with trade that varies by a tenth. Such trade can now and then hide a change or fake one.

@@ -32,6 +32,20 @@ pub fn parse(cell: Str, mark: DecimalMark) -> F64? {
   if fraction is some(rest) { "{digits}.{rest}".to_float() } else { digits.to_float() }
 }
 
+// What a cell shows about its file's decimal mark. 950,50 settles it, 1.200 depends on it, and 950
+// is the same with either.
+pub type Evidence = settles(DecimalMark) | two_ways | nothing
+
+pub fn evidence(cell: Str) -> Evidence {
+  if not cell.has('.') and not cell.has(',') { return :nothing }
+  match (parse(cell, :point), parse(cell, :comma)) {
+    (some(_), some(_)) => :two_ways
+    (some(_), none) => :settles(:point)
+    (none, some(_)) => :settles(:comma)
+    (none, none) => :nothing
+  }
+}
+
 fn without_currency(text: Str) -> Text {
   for sign in currency_signs {
     if text.strip_prefix("-{sign}") is some(rest) { return "-{rest.trim()}" }

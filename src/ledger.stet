@@ -31,6 +31,8 @@ pub type Problem =
   | no_amount_column
   | bad_date(line: Int, cell: Text)
   | bad_amount(line: Int, cell: Text)
+  | two_ways(line: Int, cell: Text)
+  | other_mark(line: Int, cell: Text, settled: DecimalMark)
   | extra_cells(line: Int)
 
 pub fn Problem.message(self) -> Text {
@@ -41,6 +43,10 @@ pub fn Problem.message(self) -> Text {
     :bad_date(line, cell) =>
       "line {line}: \"{cell}\" isn't a date such as 2026-03-14 or 2026-03-14 09:30"
     :bad_amount(line, cell) => "line {line}: \"{cell}\" isn't an amount"
+    :two_ways(line, cell) =>
+      "line {line}: \"{cell}\" can be read two ways, so give --decimal point or --decimal comma"
+    :other_mark(line, cell, settled) =>
+      "line {line}: \"{cell}\" isn't an amount in a file with a decimal {settled.name}"
     :extra_cells(line) => "line {line} has more cells than it should, so an amount may need quotes"
   }
 }
@@ -55,7 +61,12 @@ fn Line.cell(self, column: Int) -> Str {
 // A database may write each date as a midnight, though the times are in another column.
 data Columns { date: Int, time: Int?, amount: Int, are_dates_midnights: Bool }
 
-pub fn parse(text: Str, wanted: ColumnNames = ColumnNames {}) -> Ledger {
+// `decimal` is the mark that the user asked for, if any.
+pub fn parse(
+  text: Str,
+  wanted: ColumnNames = ColumnNames {},
+  decimal: DecimalMark? = none,
+) -> Ledger {
   // No line is skipped: each one after the header is a row or a blank, or the file is refused.
   claim if succeeds {
     any read_lines(_, _) returned read {
@@ -74,8 +85,7 @@ pub fn parse(text: Str, wanted: ColumnNames = ColumnNames {}) -> Ledger {
   if lines.is_empty() { fail Problem.no_rows }
   columns = find_columns(header, lines, wanted)
   most_cells = if header.is_empty() { fewest_cells(lines, columns) } else { header.size }
-  has_decimal_commas = separator == ';' and lines.any(line => line.cell(columns.amount).has(','))
-  mark: DecimalMark = if has_decimal_commas { :comma } else { :point }
+  settled = if decimal is none and separator == ';' { find_mark(lines, columns) } else { decimal }
 
   var stamps = List<Stamp>(), values = List<F64>(), blanks = List<Stamp>()
   for done, line in lines {
@@ -87,7 +97,7 @@ pub fn parse(text: Str, wanted: ColumnNames = ColumnNames {}) -> Ledger {
     if amounts.is_blank(cell) {
       blanks.push(at)
     } else {
-      values.push(amounts.parse(cell, mark) else fail Problem.bad_amount(line.number, cell))
+      values.push(read_amount(line.number, cell, settled))
       stamps.push(at)
     }
   }
@@ -128,6 +138,22 @@ fn fewest_cells(lines: [Line], columns: Columns) -> Int {
   })
 
   sizes.min() else fail Problem.no_rows
+}
+
+// The mark of the first amount that can be read only one way. It's none if the mark doesn't matter.
+fn find_mark(lines: [Line], columns: Columns) -> DecimalMark? {
+  var doubt: Problem? = none
+  for line in lines {
+    cell = line.cell(columns.amount)
+    match amounts.evidence(cell) {
+      :settles(mark) => return mark
+      :two_ways if doubt is none => doubt = Problem.two_ways(line.number, cell)
+      else => {}
+    }
+  }
+
+  if doubt is some(problem) { fail problem }
+  none
 }
 
 fn is_date(cell: Str) -> Bool { Stamp.parse(cell) is not none }
@@ -194,4 +220,10 @@ fn read_stamp(line: Line, columns: Columns) -> Stamp {
   }
 
   Stamp.parse(text) else fail Problem.bad_date(line.number, text.trim())
+}
+
+fn read_amount(line: Int, cell: Str, settled: DecimalMark?) -> F64 {
+  if amounts.parse(cell, settled else :point) is some(value) { return value }
+  if settled is some(mark) and is_amount(cell) { fail Problem.other_mark(line, cell, mark) }
+  fail Problem.bad_amount(line, cell)
 }

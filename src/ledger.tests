@@ -130,3 +130,28 @@ test "among semicolons, amounts are read as they were meant, or else the file is
     cents => ledger.unit.count(F64.from_decimal(if sign == "-" { -cents } else { cents }, -2))
   )
 }
+
+test "the first amount that can be read two ways is named, and other columns settle nothing" {
+  text = "date;amount;tax\n2026-01-01;950;0,5\n2026-01-02;\n2026-01-03;1.200\n2026-01-04;1,450"
+  expect parse(text) fails :two_ways(4, "1.200")
+}
+
+test "an amount that doesn't fit the settled mark is refused" {
+  expect parse(among_semicolons(["1.200", "950,50", "950.50"])) fails :other_mark(
+    4,
+    "950.50",
+    :comma,
+  )
+  expect parse(among_semicolons(["0.500", "1.200,50"])) fails :other_mark(3, "1.200,50", :point)
+  expect parse(among_semicolons(["950,50"]), decimal: :point) fails :other_mark(2, "950,50", :point)
+  expect parse(among_semicolons(["950,50", "1,2,3"])) fails :bad_amount(3, "1,2,3")
+}
+
+test "the user's mark holds with any separator, and without semicolons it's otherwise a point" {
+  (separator, mark) = (each(",", ";", "\t", "|"), each(DecimalMark.all))
+  text = "date{separator}amount\n2026-01-01{separator}\"{written(120_000, mark, true)}\""
+  read = parse(text, decimal: mark)
+  expect read.unit.text(read.rows[0].amount) == "1,200"
+  if separator == ";" { return }
+  expect summary(text) == if mark is :point { "2026-01-01 0 1,200" } else { "2026-01-01 0 1.2" }
+}

@@ -3,6 +3,7 @@ import cli
 import csv
 import io
 import system
+import ./amounts { DecimalMark }
 import ./chart
 import ./cycles { Cycle }
 import ./ledger { ColumnNames, Ledger }
@@ -17,6 +18,7 @@ data Options {
   title: Text = "Where the Mixer Walked",  // the chart's heading
   date_column: Text?,  // the header of the column of dates
   amount_column: Text?,  // the header of the column of amounts
+  decimal: DecimalMark?,  // the amounts' decimal mark; with comma, 1.200 is twelve hundred
   sample: Bool,  // write a made-up year of takings as CSV, to try this on
 }
 
@@ -25,7 +27,8 @@ Options is cli.Cli {
   out as "-o --out",
   cycle as "--cycle",
   date_column as "--date-column NAME",
-  amount_column as "--amount-column NAME"
+  amount_column as "--amount-column NAME",
+  decimal as "--decimal"
 }
 
 // Each case holds the message for the user.
@@ -53,7 +56,7 @@ fn read_ledger(options: Options) -> Ledger {
 
   // Dates and amounts are ASCII, so a column of names in another encoding does no harm.
   columns = ColumnNames { date: options.date_column, amount: options.amount_column }
-  ledger.parse(input.utf8_lossy(), columns) catch e {
+  ledger.parse(input.utf8_lossy(), columns, options.decimal) catch e {
     fail Failure.bad_data(match e {
       ledger.Problem(problem) => problem.message()
       csv.ParseError(error) => "{error}"

@@ -36,6 +36,13 @@ test "each refusal says why, and draws nothing" with scenarios {
   with_tool(() => {
     expect run_command("", input: "2026-03-02,1\n2026-03-03,lots")
       == refusal(1, `line 2: "lots" isn't an amount`)
+    expect run_command("", input: "2026-03-02;1.200") == refusal(
+      1,
+      `line 1: "1.200" can be read two ways, so give --decimal point or --decimal comma`,
+    )
+    expect run_command("--decimal comma", input: "2026-03-02,1.5")
+      == refusal(1, `line 1: "1.5" isn't an amount in a file with a decimal comma`)
+    expect run_command("sales.csv --decimal dot").exit_code == 2
     expect run_command("sales.csv --amount-column pies") == refusal(1, `no column is named "pies"`)
     expect run_command("sales.csv --cycle day")
       == refusal(1, "--cycle day needs times of day, as in 2026-03-14 09:30")
