@@ -35,6 +35,12 @@ def records(picture):
     return found
 
 
+def crosses(picture):
+    found = [label.words[1] for label in picture.labels if label.words[0] == "missing"]
+    assert len(found) == len(picture.floor.crosses)
+    return found
+
+
 def check_shifts():
     rows = []
     for i, day in enumerate(days(56)):
@@ -60,6 +66,27 @@ def check_dollars():
     assert records(draw("dollars")) == [["record 1,200", "8 Jan"]]
 
 
+def check_rough_beat(name, dates, lost):
+    save(name, [(date, 500) for date in dates])
+    picture = draw(name)
+    assert picture.floor.cycle == "year" and bunting(picture) == [] and crosses(picture) == [lost]
+
+
+def check_late():
+    dates = [day.date() for day in days(52, step=7)]
+    dates[dates.index(datetime.date(2025, 4, 21))] = datetime.date(2025, 4, 22)
+    dates.remove(datetime.date(2025, 8, 4))
+    check_rough_beat("late", dates, "29 Jul to 10 Aug")
+
+
+def check_twice():
+    dates = [datetime.date(2025, month, day) for month in range(1, 13) for day in (1, 15)]
+    dates.remove(datetime.date(2025, 6, 15))
+    check_rough_beat("twice", dates, "2 Jun to 30 Jun")
+
+
 check_shifts()
 check_euros()
 check_dollars()
+check_late()
+check_twice()
