@@ -143,3 +143,11 @@ test "a tightest turn isn't a change of habit" {
   expect Outcome.uncontested(ledger, :year).bends.map(bend => bend.change) == [:tightest]
   expect winner(ledger) == :week
 }
+
+test "a few early or late rows don't make a long beat show a week" {
+  var rng = random.new(each(0..10))
+  dates = fixtures.roughly_every(each(7, 10, 14, 30, 91), edit rng)
+  outcome = hold(rows_at(dates.map(day => "{day}").join(" ")))
+  expect outcome.winner.cycle == :year and outcome.bends.is_empty()
+  expect outcome.runners_up.all(runner_up => runner_up is :untried(_, _))
+}

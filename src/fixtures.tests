@@ -1,4 +1,5 @@
 // Ledgers for the other tests.
+import random
 import time
 import ./cycles { Cycle }
 import ./ledger { Ledger }
@@ -41,4 +42,13 @@ pub fn by_place(cycle: Cycle, turns: Size, amount: fn(Int, Int) -> Int?) -> Ledg
   }
 
   ledger.parse(text)
+}
+
+// Sixty dates that are due every `days` days from a Monday. The second is a day late, and one in
+// twenty of the rest may be early or late by a day.
+pub fn roughly_every(days: Int, edit rng: random.Rng) -> List<time.Date> {
+  List.filled_by(60, i => {
+    lateness = if i == 1 { 1 } else if i % 20 == 10 { rng.between(-1, 1) } else { 0 }
+    days_after(date("2025-01-06"), days * i + lateness)
+  })
 }

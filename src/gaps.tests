@@ -213,3 +213,24 @@ test "one lost row is labeled with its hour, and a lost day with just its date" 
     == "{48 + hour}: 3 Mar {hour.zero_pad(2)}:00"
   expect listed(every_few_hours(1, 0, 120, i => i / 24 == 2)) == "48: 3 Mar"
 }
+
+test "on a long beat with some rows early or late, the gaps are where rows were left out" {
+  var rng = random.new(each(0..20))
+  due = fixtures.roughly_every(each(7, 10, 14, 30, 91), edit rng)
+  var kept = List<time.Date>(), expected = List<Gap>()
+  for i, day in due {
+    if i > 2 and rng.chance(0.15) { continue }
+    if kept.last() is some(before) and before != due[i - 1] {
+      (first, last) = (before.day_number() + 1, day.day_number() - 1)
+      expected.push(Gap {
+        after: kept.size,
+        first: Stamp { day: first, second: 0 },
+        last: Stamp { day: last, second: 0 },
+      })
+    }
+
+    kept.push(day)
+  }
+
+  expect find(rows_at(kept.map(day => "{day}").join(" "))) == expected
+}
