@@ -27,7 +27,8 @@
    A row that can't be read is refused, and never skipped or guessed at.
 3. The same amount is the same distance anywhere on the floor and in any direction, and the whole
    walk is on the floor.
-4. Where rows are missing I can see a mark, and no amount is made up for them.
+4. Where rows are missing I can see a mark, and no amount is made up for them. The limits are those in
+   README.md.
 5. No label covers the trail.
 6. Bunting hangs where my habits changed, however lopsided my trade already was, and not where they
    didn't.
@@ -65,6 +66,10 @@
 - Rows are due at the longest beat that they all keep to, such as each day, week or month. If most
   days share a timetable, a row is also due at each of its times. Nothing is due before the first row
   or after the last. Every gap is marked, and the three in which the most rows were due are labeled.
+- Monthly rows keep an exact beat if their days of the month are at most nine apart.
+- A blank's date counts toward a rough beat. There, the gaps that are labeled are the longest in days.
+  The year still has a place for each day, or each exact beat, so even rows on a rough beat needn't come
+  home, and their months have too few rows for a tightest turn.
 - A time is in the timetable if most days have it, not counting a first or last day that's cut short
   before it. Half will do if the rows are evenly spaced, and in a file of one or two dates, all of
   those even times are due. There's no timetable unless three in four of the times written are in it.

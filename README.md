@@ -24,6 +24,7 @@ Dates have the year first, and `2026-03` is a month. The day cycle needs times, 
 column named `time`. The header is optional, rows can be in any order, and cells can be split by commas,
 semicolons, tabs or bars. If it picks the wrong columns, name them with `--date-column` and
 `--amount-column`. A day with no row or no amount counts as missing, so write 0 for a day you were shut.
+Rows can also come weekly, monthly or on another beat.
 
 The decimal mark is a point, unless the file has semicolons. There, an amount that can be read only one
 way, such as `950,50` or `950.50`, settles it. If none does, and one such as `1.200` can be read two ways,
@@ -37,6 +38,13 @@ doesn't fit the mark is refused.
   of it moves between weekdays, hours or months for three turns, however slightly the trail bends.
 - **Flour** marks the days that broke the record.
 - **A red cross** marks each place where rows are missing.
+
+Rows that are about a week apart or more may be early or late, which limits what counts as missing. They
+keep a **rough beat** if three in four of the spaces between their dates are six days or more, and they
+keep no exact beat that long. Their usual space is the median, or the larger of two middle ones. A space
+gets a cross only if it's over one and a half times the usual, and its label names the days between. A
+blank amount is still marked. The week isn't tried if the usual space is over eight days, or nine in ten
+of the dates share a weekday.
 
 ## What's proved, and what's tested
 The proofs are about runs that finish, and don't rule out a crash, except in reading an amount's cell.

@@ -17,9 +17,7 @@ const widest_spread = 9
 pub fn Beat.of(ledger: Ledger) -> Beat {
   claim if has_days_running(ledger.rows) { result == Beat { tick: :day, step: 1 } }
 
-  var dates = ledger.rows.map(row => Int(row.at.day)) + ledger.blanks.map(at => Int(at.day))
-  dates.sort()
-  dates.dedup()
+  dates = dates_of(ledger)
   proof running_days_are_neighbors(ledger.rows, dates)
   var days = 0, months = 0, is_monthly = dates.size > 1
   for i in 1..dates.size {
@@ -42,6 +40,16 @@ pub fn Beat.of(ledger: Ledger) -> Beat {
   } else {
     Beat { tick: :day, step: max(days, 1) }
   }
+}
+
+// Each day that has a row or a blank, in order.
+fn dates_of(ledger: Ledger) -> List<Int> {
+  claim result.strictly_sorted((a, b) => a < b), every row in ledger.rows { result.has(row.at.day) }
+
+  var dates = ledger.rows.map(row => Int(row.at.day)) + ledger.blanks.map(at => Int(at.day))
+  dates.sort()
+  dates.dedup()
+  dates
 }
 
 fn spread_in_month(dates: [Int]) -> Int {
@@ -69,6 +77,37 @@ pub fn Tick.between(self, from: Stamp, to: Stamp) -> Int {
     :month => to.month_number() - from.month_number()
   }
 }
+
+// Rows that mostly come about a week apart or more, but on no exact beat. A space is the number of
+// days from one date to the next.
+pub data RoughBeat { usual_space: Int, is_mostly_one_weekday: Bool }
+
+const long_space = 6
+
+pub fn RoughBeat.of(ledger: Ledger) -> RoughBeat? {
+  dates = dates_of(ledger)
+  spaces = List.filled_by(dates.size - 1, i => dates[i + 1] - dates[i])
+  if spaces.is_empty() or 4 * spaces.count(space => space >= long_space) < 3 * spaces.size {
+    return none
+  }
+
+  // Rows that wander through the month may each have a month of their own, but that isn't exact.
+  Beat { tick, step } = Beat.of(ledger)
+  is_exact = match tick {
+    :day => step >= long_space
+    :month => spread_in_month(dates) <= widest_spread
+  }
+
+  if is_exact { return none }
+  by_weekday = List.filled_by(7, weekday => dates.count(day => day.floor_mod(7) == weekday))
+  RoughBeat {
+    usual_space: spaces.sorted()[spaces.size / 2],
+    is_mostly_one_weekday: by_weekday.any(count => 10 * count >= 9 * dates.size),
+  }
+}
+
+// Whether a space is too long to put down to a row that was early or late.
+pub fn RoughBeat.is_gap(self, space: Int) -> Bool { 2 * space > 3 * @usual_space }
 
 fn beat(dates: Str) -> Beat {
   Beat.of(ledger.parse(dates.words().map(date => "{date},1").join("\n")))

@@ -1,6 +1,6 @@
 // Tries each cycle, to find the one that has the most to show.
 import math
-import ./beats { Beat }
+import ./beats { Beat, RoughBeat }
 import ./bends { Bend }
 import ./cycles { Cycle, Turn, Walk }
 import ./gaps { Timetable }
@@ -26,9 +26,9 @@ pub fn hold(ledger: Ledger) -> Outcome {
   claim is_walk_of(result.winner, ledger)
 
   var entrants = List<Entrant>(), untried = List<RunnerUp>()
-  (beat, timetable) = (Beat.of(ledger), Timetable.of(ledger))
+  (beat, rough_beat, timetable) = (Beat.of(ledger), RoughBeat.of(ledger), Timetable.of(ledger))
   for cycle in Cycle.all {
-    if obstacle(ledger, beat, cycle) is some(reason) {
+    if obstacle(ledger, beat, rough_beat, cycle) is some(reason) {
       untried.push(:untried(cycle, reason))
     } else {
       walked = Walk.of(ledger, cycle)
@@ -85,7 +85,7 @@ spec fn is_walk_of(walked: Walk, ledger: Ledger) -> Bool {
 }
 
 // Why a walk in this cycle would say nothing about the amounts, if it wouldn't.
-fn obstacle(ledger: Ledger, beat: Beat, cycle: Cycle) -> Text? {
+fn obstacle(ledger: Ledger, beat: Beat, rough_beat: RoughBeat?, cycle: Cycle) -> Text? {
   first = ledger.first()
   match cycle {
     :day if not ledger.has_times() => "no times of day"
@@ -93,6 +93,8 @@ fn obstacle(ledger: Ledger, beat: Beat, cycle: Cycle) -> Text? {
     :week if beat.tick is :month => "no daily rows"
     :week if ledger.rows.all(row => (row.at.day - first.day) % 7 == 0) => "just one weekday"
     :week if beat.step > 7 => "no daily rows"
+    :week if rough_beat is some(rough) and rough.usual_space > 8 => "no daily rows"
+    :week if rough_beat is some(rough) and rough.is_mostly_one_weekday => "mostly one weekday"
     :year if ledger.last().day == first.day => "just one date"
     else => none
   }

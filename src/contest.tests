@@ -1,6 +1,6 @@
 import random
 import time
-import ./fixtures { daily, date, days_after, rows_at }
+import ./fixtures { daily, date, days_after, rows_at, spaced }
 import ./sample
 
 fn results(ledger: Ledger) -> Text {
@@ -150,4 +150,15 @@ test "a few early or late rows don't make a long beat show a week" {
   outcome = hold(rows_at(dates.map(day => "{day}").join(" ")))
   expect outcome.winner.cycle == :year and outcome.bends.is_empty()
   expect outcome.runners_up.all(runner_up => runner_up is :untried(_, _))
+}
+
+test "a rough beat's week is tried unless its rows are over eight days apart, or share a weekday" {
+  (spaces, expected): (List<Int>, Str) = each(
+    ([8, 8, 9], "week wins; year: less than one whole turn; day: no times of day"),
+    ([8, 9, 9], "year wins; day: no times of day; week: no daily rows"),
+    ([8, 6, 7, 7, 7, 7, 7, 7], "week wins; year: less than one whole turn; day: no times of day"),
+    ([8, 6, 7, 7, 7, 7, 7, 7, 7], "year wins; day: no times of day; week: mostly one weekday"),
+  )
+
+  expect results(spaced(spaces)) == expected
 }

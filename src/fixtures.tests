@@ -52,3 +52,9 @@ pub fn roughly_every(days: Int, edit rng: random.Rng) -> List<time.Date> {
     days_after(date("2025-01-06"), days * i + lateness)
   })
 }
+
+// Rows from a Monday, with these numbers of days between them.
+pub fn spaced(spaces: [Int]) -> Ledger {
+  dates = List.filled_by(spaces.size + 1, i => days_after(date("2025-01-06"), spaces[..i].sum()))
+  rows_at(dates.map(day => "{day}").join(" "))
+}

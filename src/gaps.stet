@@ -1,6 +1,6 @@
 // Finds where rows are missing.
 import time
-import ./beats { Beat }
+import ./beats { Beat, RoughBeat }
 import ./ledger { Ledger, Row }
 import ./stamps { Second, Stamp, month_name, seconds_per_day }
 
@@ -9,15 +9,17 @@ import ./stamps { Second, Stamp, month_name, seconds_per_day }
 pub data Gap { after: Size, first: Stamp, last: Stamp }
 
 pub fn find(ledger: Ledger) -> List<Gap> {
-  beat = Beat.of(ledger)
+  (beat, rough_beat) = (beat_for_gaps(ledger), RoughBeat.of(ledger))
   written = times_written(ledger)
   timetable = Timetable.of(ledger)
 
   // A gap may last for centuries, so only the ends of each are listed.
   var ends = copy ledger.blanks
   for i in 1..written.size {
-    ends.append(skipped_beats(beat, written[i - 1], written[i]))
-    ends.append(timetable.skipped(written[i - 1], written[i]))
+    (before, after) = (written[i - 1], written[i])
+    is_usual_space = rough_beat is some(rough) and not rough.is_gap(after.day - before.day)
+    if not is_usual_space { ends.append(skipped_beats(beat, before, after)) }
+    ends.append(timetable.skipped(before, after))
   }
 
   ends.sort()
@@ -32,6 +34,11 @@ pub fn find(ledger: Ledger) -> List<Gap> {
   }
 
   gaps
+}
+
+// A rough beat doesn't say when the lost rows were due, so its gaps are all of the days between.
+fn beat_for_gaps(ledger: Ledger) -> Beat {
+  if RoughBeat.of(ledger) is none { Beat.of(ledger) } else { Beat { tick: :day, step: 1 } }
 }
 
 fn times_written(ledger: Ledger) -> List<Stamp> {
@@ -146,7 +153,7 @@ fn Timetable.skipped_on(self, day: time.DayNumber, before: Stamp, after: Stamp) 
 pub fn longest_first(ledger: Ledger, gaps: [Gap]) -> List<Gap> {
   schedule = Schedule {
     start: ledger.first(),
-    beat: Beat.of(ledger),
+    beat: beat_for_gaps(ledger),
     timetable: Timetable.of(ledger),
   }
 
@@ -184,7 +191,7 @@ fn Schedule.due_at(self, at: Stamp) -> Due {
 
 // As in "11 May to 17 May", "29 Oct 14:00" or "Mar 2026".
 pub fn Gap.text(self, ledger: Ledger) -> Text {
-  beat = Beat.of(ledger)
+  beat = beat_for_gaps(ledger)
   with_year = [@first, @last, ledger.last()].any(at => at.date().year != ledger.first().date().year)
   names = [@first, @last].map(at => match beat.tick {
     :day => at.day_text(with_year)

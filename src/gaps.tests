@@ -1,5 +1,5 @@
 import random
-import ./fixtures { daily, date, days_after, rows_at }
+import ./fixtures { daily, date, days_after, rows_at, spaced }
 
 fn listed(ledger: Ledger) -> Text {
   find(ledger).map(gap => "{gap.after}: {gap.text(ledger)}").join(", ")
@@ -36,6 +36,16 @@ test "a log of single sales only misses whole days" {
     == "3: 3 Mar"
 }
 
+// The owner's limit: whether row i, of those due every `days` days, was lost in a space that passes
+// for a usual one, because so many were lost that the rest keep a rough beat.
+fn is_lost_in_rough_beat(is_kept: [Bool], days: Int, i: Int) -> Bool {
+  kept = List.filled_by(is_kept.size, row => row).filter(row => is_kept[row])
+  spaces = List.filled_by(kept.size - 1, k => days * (kept[k + 1] - kept[k]))
+  is_rough = days < 6 and 4 * spaces.count(space => space >= 6) >= 3 * spaces.size
+  usual = spaces.sorted()[spaces.size / 2]
+  is_rough and 2 * spaces[kept.count(row => row < i) - 1] <= 3 * usual
+}
+
 test "exactly the days that were left out are in gaps" (kept: List<Bool>) {
   is_kept = [true, true] + kept + [true]
   first = date("2024-02-20")
@@ -49,7 +59,8 @@ test "exactly the days that were left out are in gaps" (kept: List<Bool>) {
   for i, has_row in is_kept {
     day = days_after(first, i).day_number()
     holding = gaps.filter(gap => gap.first.day <= day <= gap.last.day).map(gap => gap.after)
-    expect holding == if has_row { [] } else { [is_kept[..i].count(each => each)] }
+    is_unmarked = has_row or is_lost_in_rough_beat(is_kept, 1, i)
+    expect holding == if is_unmarked { [] } else { [is_kept[..i].count(each => each)] }
   }
 }
 
@@ -90,7 +101,8 @@ test "a row that's left out of a longer beat is a gap" (kept: List<Bool>) {
   for i, has_row in is_kept {
     day = dates[i].day_number()
     holding = gaps.filter(gap => gap.first.day <= day <= gap.last.day).map(gap => gap.after)
-    expect holding == if has_row { [] } else { [is_kept[..i].count(each => each)] }
+    is_unmarked = has_row or is_lost_in_rough_beat(is_kept, days, i)
+    expect holding == if is_unmarked { [] } else { [is_kept[..i].count(each => each)] }
   }
 }
 
@@ -106,7 +118,7 @@ test "on a beat of any number of days, the gaps are where rows were left out" (k
   for i, has_row in is_kept {
     if has_row {
       written.push("{days_after(first, days * i)}")
-    } else {
+    } else if not is_lost_in_rough_beat(is_kept, days, i) {
       expected.push(written.size)
     }
   }
@@ -233,4 +245,43 @@ test "on a long beat with some rows early or late, the gaps are where rows were 
   }
 
   expect find(rows_at(kept.map(day => "{day}").join(" "))) == expected
+}
+
+test "a rough beat needs three spaces in four of six days, and no exact beat that long" {
+  (spaces, crosses): (List<Int>, List<Size>) = each(
+    ([6, 5, 6, 6], []),
+    ([6, 5, 5, 6], [1, 2, 3, 4]),
+    ([6, 5, 6, 6, 6, 5, 6], [1, 2, 3, 4, 5, 6, 7]),
+    ([10, 15, 15], []),
+    ([12, 18, 18], [1, 2, 3]),
+  )
+
+  expect find(spaced(spaces)).map(gap => gap.after) == crosses
+}
+
+test "a space gets a cross if it's over one and a half times the larger of the middle two" {
+  expect listed(spaced([7, 8, 10, 15])) == ""
+  expect listed(spaced([7, 8, 10, 16])) == "4: 1 Feb to 15 Feb"
+
+  // These all keep a beat of two days, but the label still names every day between.
+  expect listed(spaced([8, 8, 10, 16])) == "4: 2 Feb to 16 Feb"
+}
+
+test "on a rough beat, a blank and a lost shift are still marked" {
+  expect listed(ledger.parse("2026-03-02,4\n2026-03-10,4\n2026-03-16,\n2026-03-23,4"))
+    == "2: 16 Mar"
+  shifts = ["02T09", "02T14", "10T09", "10T14", "16T14", "23T09", "23T14"]
+  expect gaps_in(shifts.map(at => "2026-03-{at}:00").join(" ")) == "4: 16 Mar 09:00"
+}
+
+test "rows that wander through the month keep no exact beat, though each has a month of its own" {
+  expect listed(spaced([42, 43, 41, 84, 42])) == "4: 13 May to 3 Aug"
+  expect gaps_in("2025-03-31 2025-07-01 2025-09-30 2025-12-31") == ""
+  expect gaps_in("2026-01-01 2026-02-05 2026-03-10 2026-05-02") == "3: Apr 2026"
+}
+
+test "daily rows so sparse that they keep a rough beat are marked by its rule" {
+  is_kept = List.filled_by(41, i => i is 0 | 1 | 8 | 16 | 23 | 40)
+  expect is_lost_in_rough_beat(is_kept, 1, 20) and not is_lost_in_rough_beat(is_kept, 1, 30)
+  expect listed(spaced([1, 7, 8, 7, 17])) == "5: 30 Jan to 14 Feb"
 }
