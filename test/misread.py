@@ -85,8 +85,29 @@ def check_twice():
     check_rough_beat("twice", dates, "2 Jun to 30 Jun")
 
 
+def check_meter():
+    seconds_late = [
+        [-5, 9, -7, -1, -6, 6, 5, 6, 3, -3],
+        [-6, 6, -9, 3, 4, -9, 5, -1, -2, 9],
+        [-6, 1, -9, -9, -9, 8, -9, 3, -3, 4],
+        [-9, 7, -2, 5, None, 6, 8, -2, 2, -2],
+        [-2, 5, 0, -9, 4, 8, -6, -4, 0, -6],
+        [1, 7, 4, 7, -3, 0, 0, 9, 6, 7],
+        [3, 9, -8, 6, -2, 3, 4, -4, 2, 8],
+    ]
+    save("meter", [
+        (day + datetime.timedelta(hours=hour, seconds=late), 50)
+        for day, by_hour in zip(days(7), seconds_late)
+        for hour, late in enumerate(by_hour, start=8)
+        if late is not None
+    ])
+    picture = draw("meter")
+    assert crosses(picture) == ["9 Jan 12:00"] and picture.floor.crosses == [picture.floor.points[34]]
+
+
 check_shifts()
 check_euros()
 check_dollars()
 check_late()
 check_twice()
+check_meter()
