@@ -173,3 +173,19 @@ test "a gap that reaches into another year than the rows says so" {
 
   expect lettered(draw(ledger.parse("{blank},\n2026-03-01,4\n2026-03-02,4"), :week, ""), text)
 }
+
+test "the page only says that no rows are missing if it could have told" {
+  (clocks, words): (List<Text>, Str) = each(
+    (["09:1#"], "No rows are missing."),
+    (["09:00", "14:00"], "No rows are missing."),
+    (["09:00:0#", "13:59:5#"], "No rows are missing."),
+    (["09:1#", "14:2#"], "No days are missing."),
+    (["00:00", "00:00"], "No days are missing."),
+  )
+
+  stamps = List.filled_by(6, i => {
+    clocks.map(clock => "2026-03-1{i}T{clock.replace("#", "{i}")}").join(" ")
+  })
+
+  expect lettered(draw(fixtures.rows_at(stamps.join(" ")), none, ""), words)
+}

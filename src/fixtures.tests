@@ -2,7 +2,7 @@
 import random
 import time
 import ./cycles { Cycle }
-import ./ledger { Ledger }
+import ./ledger { Ledger, parse }
 
 pub fn date(text: Str) -> time.Date { time.Date.parse(text) else panic("that's a date") }
 
@@ -57,4 +57,15 @@ pub fn roughly_every(days: Int, edit rng: random.Rng) -> List<time.Date> {
 pub fn spaced(spaces: [Int]) -> Ledger {
   dates = List.filled_by(spaces.size + 1, i => days_after(date("2025-01-06"), spaces[..i].sum()))
   rows_at(dates.map(day => "{day}").join(" "))
+}
+
+// The same rows, each moved by `seconds_late` of its number.
+pub fn shifted(ledger: Ledger, seconds_late: fn(Int) -> Int) -> Ledger {
+  var text = ""
+  for i, row in ledger.rows {
+    at = row.at.date().start_of_day() + 1s * (row.at.second + seconds_late(i))
+    text.add("{time.format(at)},{row.amount}\n")
+  }
+
+  parse(text)
 }

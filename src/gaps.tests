@@ -285,3 +285,13 @@ test "daily rows so sparse that they keep a rough beat are marked by its rule" {
   expect is_lost_in_rough_beat(is_kept, 1, 20) and not is_lost_in_rough_beat(is_kept, 1, 30)
   expect listed(spaced([1, 7, 8, 7, 17])) == "5: 30 Jan to 14 Feb"
 }
+
+test "rows that are off by under half a minute have the gaps that they'd have on the dot" {
+  var rng = random.new(each(0..10))
+  (hours, days) = (each(1, 8, 12), each(5, 12))
+  per_day = 24 / hours
+  (from, lost) = (rng.below(per_day), rng.between(2 * per_day, 3 * per_day))
+  count = each(0, 1, per_day)
+  exact = every_few_hours(hours, from, days * per_day, i => lost <= i < lost + count)
+  expect listed(fixtures.shifted(exact, _ => rng.between(-30, 29))) == listed(exact)
+}

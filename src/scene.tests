@@ -317,3 +317,18 @@ test "a log of single sales gets the flags of its hourly totals, whenever in the
   moved: List<Flag> = [Flag { turn: 20, caption: "veers to 12:00" }]
   expect flags(ledger.parse(text), :day) == if new_rush == 8 { [] } else { moved }
 }
+
+test "rows that are off by under half a minute have the flags that they'd have on the dot" {
+  var rng = random.new(each(0..40))
+  before = any_habit(edit rng, :day)
+  after = each(before, changed(edit rng, before))
+  exact = by_place(:day, 16, (day, hour) => if day < 8 { before[hour] } else { after[hour] })
+
+  // The clock may also gain a few seconds halfway, which carries rows over the hour.
+  gain = each(0, 20)
+  off = fixtures.shifted(exact, i => {
+    rng.between(-15, 9) + if 2 * i >= exact.rows.size { gain } else { 0 }
+  })
+
+  expect flags(off, :day) == flags(exact, :day)
+}
