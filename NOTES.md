@@ -4,10 +4,6 @@
 - **Must an even calendar year come home?** Only years counted from the first row do. In a file that
   begins in July 2023, an even 2024 misses by half a day's step, and 2024's 53 Mondays overshoot by a
   week's. Years could start on 1 January, but then an even July to June could miss.
-- **Are rows due on a beat that they only roughly keep?** They aren't. Hourly readings whose seconds
-  vary, or that come every five hours, pass for single sales, so only their lost days get crosses. Rows
-  on the 1st and 15th, or monthly rows with one stray, pass for daily, and get a cross after each. An
-  option could name the beat.
 - **Are shorter hours on some days missing rows?** They are if most days have those hours, so an early
   Saturday gets a cross each week. A timetable for each weekday would spare it.
 - **Is the record in a file of outgoings its largest?** The flour goes to the highest total, which there
@@ -73,6 +69,9 @@
 - A time is in the timetable if most days have it, not counting a first or last day that's cut short
   before it. Half will do if the rows are evenly spaced, and in a file of one or two dates, all of
   those even times are due. There's no timetable unless three in four of the times written are in it.
+- If the times as written keep no timetable, each is tried at its nearest minute, and half a minute
+  rounds up. If those keep one, gaps and habits go by them. Rows still shove at their own times.
+- Rows whose times differ from day to day, as when they come every five hours, keep no timetable.
 - A row may be early or late by half of the timetable's shortest space, even across midnight.
 - Rows a minute apart or less are single sales, and keep no timetable, unless nine in ten of their
   times have the same number of rows.

@@ -37,7 +37,9 @@ doesn't fit the mark is refused.
 - **Bunting** dates up to four changes of habit, and says where the trade went. That's when 5% or more
   of it moves between weekdays, hours or months for three turns, however slightly the trail bends.
 - **Flour** marks the days that broke the record.
-- **A red cross** marks each place where rows are missing.
+- **A red cross** marks each place where rows are missing. Within a day, that takes a timetable: times
+  that most days share, as written or at their nearest minutes. If any day has several rows and there's
+  no timetable, a page with no gaps only says "No days are missing."
 
 Rows that are about a week apart or more may be early or late, which limits what counts as missing. They
 keep a **rough beat** if three in four of the spaces between their dates are six days or more, and they

@@ -63,7 +63,7 @@ pub fn draw(ledger: Ledger, cycle: Cycle?, title: Str) -> Text {
     {textures}{svg.filled(page, colors.paper)}{draw_heading(title, caption(ledger, walked.cycle))}
     {room.draw_walls(walked.cycle)}{room.draw_floor(tile, plot.points[0])}
     {scene.draw(ledger, story)}{chalk.draw_tray(story.sticks, tray)}
-    {key.draw(key_strip, tile, ledger.unit, story.gaps.size)}
+    {key.draw(key_strip, tile, ledger, story.gaps.size)}
     {margin.draw(outcome.runners_up, story.sticks, story.gaps, ledger.unit)}
     </svg>
 

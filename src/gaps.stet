@@ -8,10 +8,11 @@ import ./stamps { Second, Stamp, month_name, seconds_per_day }
 // point of the trail where the mixer stood meanwhile.
 pub data Gap { after: Size, first: Stamp, last: Stamp }
 
-pub fn find(ledger: Ledger) -> List<Gap> {
+pub fn find(as_written: Ledger) -> List<Gap> {
+  timetable = Timetable.of(as_written)
+  ledger = timetable.align(as_written)
   (beat, rough_beat) = (beat_for_gaps(ledger), RoughBeat.of(ledger))
-  written = times_written(ledger)
-  timetable = Timetable.of(ledger)
+  written = distinct(ledger.stamps())
 
   // A gap may last for centuries, so only the ends of each are listed.
   var ends = copy ledger.blanks
@@ -41,10 +42,15 @@ fn beat_for_gaps(ledger: Ledger) -> Beat {
   if RoughBeat.of(ledger) is none { Beat.of(ledger) } else { Beat { tick: :day, step: 1 } }
 }
 
-fn times_written(ledger: Ledger) -> List<Stamp> {
-  var written = ledger.stamps()
-  written.dedup()
-  written
+fn distinct(take stamps: List<Stamp>) -> List<Stamp> {
+  stamps.dedup()
+  stamps
+}
+
+// Whether a day could lose some of its rows without leaving a gap.
+pub fn only_finds_days(ledger: Ledger) -> Bool {
+  ledger.rows.chunks_by(row => row.at.day).any(rows => rows.size > 1)
+    and Timetable.of(ledger).times.is_empty()
 }
 
 // The first and the last beat between two rows, if there are any.
@@ -61,7 +67,8 @@ fn skipped_beats(beat: Beat, before: Stamp, after: Stamp) -> List<Stamp> {
 }
 
 // The times of day at which a row is due. One that's early or late by up to `leeway` still counts.
-pub data Timetable { times: List<Second>, leeway: Int }
+// It `is_rounded` if the rows only keep it at their nearest minutes.
+pub data Timetable { times: List<Second>, leeway: Int, is_rounded: Bool = false }
 
 const no_timetable = Timetable { times: [], leeway: 0 }
 
@@ -83,14 +90,33 @@ pub fn Timetable.find(self, second: Second) -> Size? {
 
 // A log of single sales has no timetable, and nor has a file with one row a day.
 pub fn Timetable.of(ledger: Ledger) -> Timetable {
-  written = times_written(ledger)
+  stamps = ledger.stamps()
+  if Timetable.kept_by(stamps) is some(exact) { return exact }
+  if stamps.all(at => at.second % 60 == 0) { return no_timetable }
+  rounded = Timetable.kept_by(stamps.map(at => at.nearest_minute())) else return no_timetable
+  Timetable { ..rounded, is_rounded: true }
+}
+
+// The same rows in the same order, at the times by which they keep this timetable. That's for
+// finding gaps and habits, and never reaches the trail.
+pub fn Timetable.align(self, ledger: Ledger) -> Ledger {
+  if not @is_rounded { return ledger }
+  Ledger {
+    ..ledger,
+    rows: ledger.rows.map(row => Row { ..row, at: row.at.nearest_minute() }),
+    blanks: ledger.blanks.map(at => at.nearest_minute()),
+  }
+}
+
+fn Timetable.kept_by(stamps: [Stamp]) -> Timetable? {
+  written = distinct(stamps)
   days = Set.of(written.map(at => at.day)).size
   times = if days >= 3 { usual_times(written, days) } else { regular_times(written) }
-  if times.size < 2 { return no_timetable }
+  if times.size < 2 { return none }
   overnight = times[0] + seconds_per_day - times[times.size - 1]
   spaces = List.filled_by(times.size - 1, i => times[i + 1] - times[i]) + [overnight]
   spacing = spaces.min() else panic("there are two")
-  if spacing <= 60 and are_counts_uneven(ledger.stamps()) { return no_timetable }
+  if spacing <= 60 and are_counts_uneven(stamps) { return none }
   Timetable { times, leeway: spacing / 2 }
 }
 
@@ -150,13 +176,10 @@ fn Timetable.skipped_on(self, day: time.DayNumber, before: Stamp, after: Stamp) 
 }
 
 // The gaps in which the most rows were due come first.
-pub fn longest_first(ledger: Ledger, gaps: [Gap]) -> List<Gap> {
-  schedule = Schedule {
-    start: ledger.first(),
-    beat: beat_for_gaps(ledger),
-    timetable: Timetable.of(ledger),
-  }
-
+pub fn longest_first(as_written: Ledger, gaps: [Gap]) -> List<Gap> {
+  timetable = Timetable.of(as_written)
+  ledger = timetable.align(as_written)
+  schedule = Schedule { start: ledger.first(), beat: beat_for_gaps(ledger), timetable }
   gaps.sorted_by(gap => -schedule.rows_due_in(gap, ledger.rows))
 }
 
@@ -190,7 +213,8 @@ fn Schedule.due_at(self, at: Stamp) -> Due {
 }
 
 // As in "11 May to 17 May", "29 Oct 14:00" or "Mar 2026".
-pub fn Gap.text(self, ledger: Ledger) -> Text {
+pub fn Gap.text(self, as_written: Ledger) -> Text {
+  ledger = Timetable.of(as_written).align(as_written)
   beat = beat_for_gaps(ledger)
   with_year = [@first, @last, ledger.last()].any(at => at.date().year != ledger.first().date().year)
   names = [@first, @last].map(at => match beat.tick {

@@ -295,3 +295,19 @@ test "rows that are off by under half a minute have the gaps that they'd have on
   exact = every_few_hours(hours, from, days * per_day, i => lost <= i < lost + count)
   expect listed(fixtures.shifted(exact, _ => rng.between(-30, 29))) == listed(exact)
 }
+
+test "half a minute rounds up, so that row doesn't stand in for the minute before" {
+  exact = rows_at(by_minute(4, (day, minute) => if (day, minute) == (1, 7) { 0 } else { 1 }))
+  off = fixtures.shifted(exact, i => if i == 7 { -30 } else { i % 13 })
+  expect listed(off) == "7: 1 Mar 09:07"
+}
+
+test "a log of single sales keeps no timetable at its nearest minutes either" {
+  var rng = random.new(each(0..5))
+  (days, sales_an_hour) = (each(1, 3, 20), each(10, 90, 200))
+  log = rows_at(by_minute(days, (_, _) => {
+    List.filled_by(60, _ => rng.below(3600)).count(draw => draw < sales_an_hour)
+  }))
+
+  expect listed(fixtures.shifted(log, _ => rng.below(60))) == ""
+}

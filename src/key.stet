@@ -1,27 +1,22 @@
 // The line under the room that says how to read it.
 import markup
-import ./amounts { Unit }
 import ./colors
+import ./gaps
 import ./geometry { Point, Rect }
+import ./ledger { Ledger }
 import ./lettering { Words }
 import ./marks
 import ./rulers { Ruler }
 
 fn note(text: Str) -> Words { Words { text, size: 130, color: colors.faded_ink } }
 
-pub fn draw(strip: Rect, tile: Ruler, unit: Unit, gap_count: Size) -> Html {
+pub fn draw(strip: Rect, tile: Ruler, ledger: Ledger, gap_count: Size) -> Html {
   middle = strip.center().y
   how = note("Each row shoves the mixer toward its wall, as far as its amount.")
   ruler_left = Point { x: strip.left + how.width() + 900, y: middle }
   tile_name = note("A tile:")
-  gaps = note(
-    if gap_count == 0 {
-      "No rows are missing."
-    } else {
-      "{gap_count.with_noun("gap", "gaps")} in the rows"
-    }
-  )
-  gaps_left = strip.right - gaps.width()
+  missing = note(what_is_missing(ledger, gap_count))
+  gaps_left = strip.right - missing.width()
   gap_points: List<Point> = if gap_count == 0 {
     []
   } else {
@@ -30,6 +25,11 @@ pub fn draw(strip: Rect, tile: Ruler, unit: Unit, gap_count: Size) -> Html {
 
   """
     {how.draw(Point { x: strip.left, y: middle - 100 })}{tile_name.draw(ruler_left.moved(-tile_name.width() - 60, -100))}
-    {tile.draw(ruler_left, unit)}{marks.draw_gaps(gap_points, 85)}{gaps.draw(Point { x: gaps_left, y: middle - 100 })}
+    {tile.draw(ruler_left, ledger.unit)}{marks.draw_gaps(gap_points, 85)}{missing.draw(Point { x: gaps_left, y: middle - 100 })}
     """
+}
+
+fn what_is_missing(ledger: Ledger, gap_count: Size) -> Text {
+  if gap_count > 0 { return "{gap_count.with_noun("gap", "gaps")} in the rows" }
+  if gaps.only_finds_days(ledger) { "No days are missing." } else { "No rows are missing." }
 }

@@ -38,6 +38,13 @@ pub fn Stamp.seconds_until(self, later: Stamp) -> Int {
   (later.day - @day) * seconds_per_day + later.second - @second
 }
 
+// Half a minute rounds up, unless that would leave the calendar.
+pub fn Stamp.nearest_minute(self) -> Stamp {
+  second = (@second + 30) / 60 * 60
+  if second < seconds_per_day { return Stamp { day: @day, second } }
+  Stamp { day: time.DayNumber.of(@day + 1) else return self, second: 0 }
+}
+
 // Counts months from January of the year 0.
 pub fn Stamp.month_number(self) -> Int {
   date = @date()
@@ -68,3 +75,6 @@ expect Stamp.parse("1970-02") == Stamp { day: 31, second: 0 }
 expect Stamp.parse(each("2026-02-30", "03/04/2026", "20260304", "2026", "")) is none
 expect Stamp.parse("1970-01-01 23:59:60") == Stamp { day: 1, second: 0 }
 expect Stamp.parse("9999-12-31T24:00") == Stamp { day: 2_932_896, second: 86_399 }
+expect Stamp { day: 0, second: each(30, 89) }.nearest_minute() == Stamp { day: 0, second: 60 }
+expect Stamp { day: 0, second: 86_370 }.nearest_minute() == Stamp { day: 1, second: 0 }
+expect Stamp { day: 2_932_896, second: 86_399 }.nearest_minute().day == 2_932_896

@@ -13,8 +13,9 @@ import ./stamps { Stamp }
 // place that never has a row isn't listed.
 pub data Takings { places: List<Size>, turns: List<List<F64?>> }
 
-pub fn Takings.of(ledger: Ledger, walked: Walk) -> Takings {
-  slots = Slots { cycle: walked.cycle, timetable: Timetable.of(ledger) }
+pub fn Takings.of(as_written: Ledger, walked: Walk) -> Takings {
+  slots = Slots { cycle: walked.cycle, timetable: Timetable.of(as_written) }
+  ledger = slots.timetable.align(as_written)
   places = Set.of(ledger.rows.map(row => walked.cycle.place_of(row.at))).keys().sorted()
   entries = list_entries(ledger, with_whole_places(ledger.rows, walked), slots, places)
   cells = add_up(entries, walked.turns.size * places.size, slots.count())
@@ -32,14 +33,21 @@ pub fn Takings.of(ledger: Ledger, walked: Walk) -> Takings {
 }
 
 // A turn of a day begins at the first row's very second, which splits that hour by chance. So the
-// rows that come earlier in the hour count with the next turn.
+// rows that come earlier in the hour count with the next turn, as do those that were rounded up
+// to the first row's time.
 fn with_whole_places(rows: [Row], walked: Walk) -> List<Turn> {
   if walked.cycle is not :day { return walked.turns }
   first = rows[0].at.second
   var turns = List<Turn>()
   for turn in walked.turns {
     var end = turn.end
-    while end > turn.start and first - first % 3600 <= rows[end - 1].at.second < first { end -= 1 }
+    while end > turn.start {
+      at = rows[end - 1].at
+      is_rounded_up = at.second == first and at != rows[turn.start].at
+      if not (is_rounded_up or first - first % 3600 <= at.second < first) { break }
+      end -= 1
+    }
+
     turns.push(Turn { start: turns.last()?.end else 0, end })
   }
 
