@@ -105,9 +105,15 @@ def check_meter():
     assert crosses(picture) == ["9 Jan 12:00"] and picture.floor.crosses == [picture.floor.points[34]]
 
 
+def check_bills():
+    save("bills", [(day.date(), amount) for day, amount in zip(days(7), [-300, -200, -250, -900, -100, -280, -260])])
+    assert records(draw("bills")) == [["record -900", "9 Jan"], ["record -300", "6 Jan"]]
+
+
 check_shifts()
 check_euros()
 check_dollars()
 check_late()
 check_twice()
 check_meter()
+check_bills()
