@@ -15,3 +15,19 @@ test "a day's rows count together" {
   read = ledger.parse("2026-03-01,5\n2026-03-02 06:00,4\n2026-03-02 14:00,4\n2026-03-03,6")
   expect find(read).map(record => (record.end, read.unit.text(record.total))) == [(3, "8")]
 }
+
+test "outgoings get the flour that they would with every sign reversed" (amounts: List<i8>) {
+  if amounts.sum(amount => Int(amount)) == 0 { return }
+
+  // Each day has two rows, so that refunds count against their day.
+  (plain, reversed) = (by_halves(amounts, 1), by_halves(amounts, -1))
+  expect find(reversed) == find(plain).map(record => Record { ..record, total: -record.total })
+}
+
+fn by_halves(amounts: [i8], sign: Int) -> Ledger {
+  lines = List.filled_by(amounts.size, i => {
+    "{fixtures.days_after(fixtures.date("2026-03-01"), i / 2)},{sign * amounts[i]}"
+  })
+
+  ledger.parse(lines.join("\n"))
+}
