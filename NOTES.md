@@ -6,8 +6,6 @@
   week's. Years could start on 1 January, but then an even July to June could miss.
 - **Are shorter hours on some days missing rows?** They are if most days have those hours, so an early
   Saturday gets a cross each week. A timetable for each weekday would spare it.
-- **Is the record in a file of outgoings its largest?** The flour goes to the highest total, which there
-  is the smallest outgoing, though the bunting reads such a file by its sizes.
 - **Do the margin's sketches have to share the floor's scale?** Each has its own, with a bar, since
   beside a year's ring any other walk would be a speck.
 - **What does even trade that shuts on Mondays set off for?** No one place gains, so the flag says
@@ -101,6 +99,8 @@
   month, where the ring is tightest, if that's under 80% of the usual month. A month is judged
   against what the rows that it has usually take.
 - A record day's total beats every earlier day's, and the file's median. The best four get flour.
+  A file of outgoings gets the flour that it would with every sign reversed, and its labels keep their
+  signs.
 - The mixer stands just off the trail's end, with dashes leading to it, and shrinks if it's crowded.
   A label with no room anywhere on the floor is left out, and its mark stays.
 - A title or a column's name with a character that we don't letter is set in the viewer's font.

@@ -36,7 +36,7 @@ doesn't fit the mark is refused.
 - **Tiles** are the scale: each is a round amount across.
 - **Bunting** dates up to four changes of habit, and says where the trade went. That's when 5% or more
   of it moves between weekdays, hours or months for three turns, however slightly the trail bends.
-- **Flour** marks the days that broke the record.
+- **Flour** marks the days that broke the record. In a file of outgoings, those are the largest bills.
 - **A red cross** marks each place where rows are missing. Within a day, that takes a timetable: times
   that most days share, as written or at their nearest minutes. If any day has several rows and there's
   no timetable, a page with no gaps only says "No days are missing."

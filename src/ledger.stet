@@ -22,6 +22,11 @@ pub fn Ledger.stamps(self) -> List<Stamp> { (@rows.map(row => row.at) + @blanks)
 // Whether the file gives times of day, and not just dates.
 pub fn Ledger.has_times(self) -> Bool { @rows.any(row => row.at.second != 0) }
 
+// A file whose total is negative is one of outgoings, and is judged with every sign reversed.
+pub fn Ledger.sign(self) -> Int {
+  if @rows.sum(row => i128(row.amount)) < 0 { -1 } else { 1 }
+}
+
 // The columns that the user asked for, by their names in the header.
 pub data ColumnNames { date: Text? = none, amount: Text? = none }
 

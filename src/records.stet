@@ -16,12 +16,13 @@ pub fn find(ledger: Ledger) -> List<Record> {
     days.push(Record { at: rows[0].at, end, total: rows.sum(row => i128(row.amount)) })
   }
 
-  var to_beat = days.map(day => day.total).sorted()[(days.size - 1) / 2]
+  sign = ledger.sign()
+  var to_beat = days.map(day => sign * day.total).sorted()[(days.size - 1) / 2]
   var found = List<Record>()
   for day in days {
-    if day.total > to_beat {
+    if sign * day.total > to_beat {
       found.push(day)
-      to_beat = day.total
+      to_beat = sign * day.total
     }
   }
 

@@ -8,7 +8,8 @@ fn record_days(amounts: [Int]) -> List<Int> {
 expect record_days([1, 5, 9, 5, 9, 12, 5]) == [6, 3]
 expect record_days([9, 1, 2, 3]) == [1]
 expect record_days([5, 5, 5]).is_empty()
-expect record_days([-5, -5, -1]) == [3]
+expect record_days([-5, -5, -1]).is_empty()
+expect record_days([-1, -1, -5]) == [3]
 expect record_days(List.filled_by(20, i => i)) == [20, 19, 18, 17]
 
 test "a day's rows count together" {

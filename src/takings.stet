@@ -23,7 +23,7 @@ pub fn Takings.of(as_written: Ledger, walked: Walk) -> Takings {
   without_rows: F64? = if slots.are_single_sales(ledger, places) { 0.0 } else { none }
 
   // A file of outgoings has shares too.
-  sign = if ledger.rows.sum(row => i128(row.amount)) < 0 { -1.0 } else { 1.0 }
+  sign = F64(ledger.sign())
   turns = cells.chunks(places.size).map(turn => List.filled_by(places.size, column => {
     if not turn[column].has_rows { return without_rows }
     sign * try turn[column].scaled_to(full[column])
