@@ -311,3 +311,6 @@ test "a log of single sales keeps no timetable at its nearest minutes either" {
 
   expect listed(fixtures.shifted(log, _ => rng.below(60))) == ""
 }
+
+// A daily reading that moves an hour earlier.
+expect gaps_in("2026-03-01T10:00 2026-03-02T10:00 2026-03-03T09:00 2026-03-04T09:00") == ""
