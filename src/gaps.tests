@@ -314,3 +314,11 @@ test "a log of single sales keeps no timetable at its nearest minutes either" {
 
 // A daily reading that moves an hour earlier.
 expect gaps_in("2026-03-01T10:00 2026-03-02T10:00 2026-03-03T09:00 2026-03-04T09:00") == ""
+
+test "a file with a row on each day, and just one, has no gap at whatever times they come" {
+  (early, late) = each(("09:00:00", "10:00:00"), ("09:00:2#", "09:00:4#"))
+  stamps =
+    List.filled_by(each(2..=7), i => { "2026-03-1{i}T{each(early, late).replace("#", "{i}")}" })
+
+  expect gaps_in(stamps.join(" ")) == ""
+}
