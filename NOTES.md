@@ -70,6 +70,7 @@
 - If the times as written keep no timetable, each is tried at its nearest minute, and half a minute
   rounds up. If those keep one, gaps and habits go by them. Rows still shove at their own times.
 - Rows whose times differ from day to day, as when they come every five hours, keep no timetable.
+  Nor does a file with one row a day.
 - A row may be early or late by half of the timetable's shortest space, even across midnight.
 - Rows a minute apart or less are single sales, and keep no timetable, unless nine in ten of their
   times have the same number of rows.

@@ -111,6 +111,7 @@ pub fn Timetable.align(self, ledger: Ledger) -> Ledger {
 fn Timetable.kept_by(stamps: [Stamp]) -> Timetable? {
   written = distinct(stamps)
   days = Set.of(written.map(at => at.day)).size
+  if written.size == days { return none }
   times = if days >= 3 { usual_times(written, days) } else { regular_times(written) }
   if times.size < 2 { return none }
   overnight = times[0] + seconds_per_day - times[times.size - 1]
