@@ -1,19 +1,7 @@
 # Notes
 
 ## Open questions about the spec
-- **Must an even calendar year come home?** Only years counted from the first row do. In a file that
-  begins in July 2023, an even 2024 misses by half a day's step, and 2024's 53 Mondays overshoot by a
-  week's. Years could start on 1 January, but then an even July to June could miss.
-- **Are shorter hours on some days missing rows?** They are if most days have those hours, so an early
-  Saturday gets a cross each week. A timetable for each weekday would spare it.
-- **Do the margin's sketches have to share the floor's scale?** Each has its own, with a bar, since
-  beside a year's ring any other walk would be a speck.
-- **What does even trade that shuts on Mondays set off for?** No one place gains, so the flag says
-  "leaves Monday", as it would for lopsided trade.
-- **Can a shop with no Monday rows be even?** Missing rows say nothing, so it is if its other days take
-  the same, though the mixer still drifts. With a 0 on Mondays it isn't.
-- **Which four changes get the flags?** They're the sharpest bends, as SPEC.md says, and not the largest
-  shifts. So a Saturday that only gets busier is the first to lose its flag.
+None.
 
 ## Rules that must always hold
 1. If my trade is perfectly even, the mixer ends each turn exactly where it began.
@@ -21,14 +9,15 @@
    A row that can't be read is refused, and never skipped or guessed at.
 3. The same amount is the same distance anywhere on the floor and in any direction, and the whole
    walk is on the floor.
-4. Where rows are missing I can see a mark, and no amount is made up for them. The limits are those in
-   README.md.
+4. Where rows are missing I can see a mark, and no amount is made up for them. On a rough beat, README.md
+   gives the limit.
 5. No label covers the trail.
 6. Bunting hangs where my habits changed, however lopsided my trade already was, and not where they
    didn't.
 7. A flag never says that trade went to a place whose share fell.
 8. If my habits changed in any cycle that was tried, the floor shows a change.
-9. An amount that could mean two things is never guessed at.
+9. An amount that could mean two things is never guessed at. Without semicolons or `--decimal`, the
+   mark is a point, so there an amount means just one thing.
 
 ## Other rules
 - Midnight, Monday and New Year are straight up, and the beater turns clockwise. In a week or a year,
@@ -36,7 +25,8 @@
 - The floor has one scale, and each sketch in the margin has its own, with a bar to say what it is.
 - A day with no row is missing, even if the shop was shut.
 - Turns are counted from the first row. Each year is divided evenly among its own days, weeks or
-  months, so a row can point up to one of those away from its date.
+  months, so a row can point up to one of those away from its date. An even calendar year needn't come
+  home: in a file that begins in July 2023, 2024's 53 Mondays overshoot by a week's step.
 - A negative amount shoves backward. Rows with the same time each shove, in the file's order.
 - Amounts are kept to 15 digits of the file's largest. Times are taken as written, to the second, and
   a zone's offset is ignored.
@@ -60,10 +50,11 @@
 - Rows are due at the longest beat that they all keep to, such as each day, week or month. If most
   days share a timetable, a row is also due at each of its times. Nothing is due before the first row
   or after the last. Every gap is marked, and the three in which the most rows were due are labeled.
+- Every weekday has the same timetable, so a Saturday that closes early gets a cross each week.
 - Monthly rows keep an exact beat if their days of the month are at most nine apart.
 - A blank's date counts toward a rough beat. There, the gaps that are labeled are the longest in days.
-  The year still has a place for each day, or each exact beat, so even rows on a rough beat needn't come
-  home, and their months have too few rows for a tightest turn.
+  Rows on a rough beat still point to their own dates, so equal amounts needn't come home exactly. A
+  month with a row only each week or two then has too few to be the tightest turn.
 - A time is in the timetable if most days have it, not counting a first or last day that's cut short
   before it. Half will do if the rows are evenly spaced, and in a file of one or two dates, all of
   those even times are due. There's no timetable unless three in four of the times written are in it.
@@ -84,11 +75,13 @@
   near its middle. In trade that varies, a long slide may get two flags.
 - The four changes that bend the drift most get bunting, dated by the first turn that shows the new
   habit. A turn with no rows for the places that changed doesn't show it. Setting off and evening out
-  count as right angles.
+  count as right angles. So a Saturday that only gets busier is the first to lose its flag.
 - A flag names the place whose share rose most, and a tie goes to the earliest from Monday, midnight or
   January. If another's share fell more than twice as far, the flag "leaves" that one. Lopsided trade
-  that becomes even "evens out", and even trade "sets off for" its place.
-- Trade is even if under 2.5% of it would have to move to level it, or if chance explains the rest.
+  that becomes even "evens out", and even trade "sets off for" its place. Even trade that starts to
+  take 0 on Mondays "leaves Monday".
+- Trade is even if under 2.5% of it would have to move to level it, or if chance explains the rest. A
+  shop with no Monday rows is even if its other days are, though the mixer drifts. With a 0 it isn't.
 - A missing row says nothing about a habit, and nor does a turn whose amounts are all 0. So a stall
   with rows only on Saturdays, and then only on Sundays, gets no flag. A single 0 is real trade. Trade
   that grows or shrinks with the same shares is no change.

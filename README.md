@@ -64,7 +64,8 @@ The proofs are about runs that finish, and don't rule out a crash, except in rea
 
   So does a year whose weeks or months each take the same, counted from the first row. A year of weeks
   ends at the one nearest that row's anniversary, so it needn't be a calendar year. Seeing that a file is
-  weekly or monthly is only tested, and so is a year that runs from noon to noon.
+  weekly or monthly is only tested, and so is a year that runs from noon to noon. Rows on a rough beat,
+  or a few seconds off their times, aren't evenly spaced, and needn't come home exactly.
 - **One scale.** The floor's trail is the walk of those rows, in the cycle that you asked for, if you
   did. Its points keep one scale, across and down, to a tenth of a pixel, and all are inside their frame.
   It's only tested that the trail fills that frame and is written as SVG, and that the bar, the tiles and
@@ -92,7 +93,7 @@ Settling the decimal mark, and finding gaps and records, are only tested too.
 - test/marks.py checks that each cross, pin, burst and label is at its own point of the trail, and says
   the right thing. test/cases.py checks the bunting and the crosses of the owner's eight shops,
   and test/misread.py the pictures of the owner's awkward files.
-- test/large.sh draws a million rows, which takes about 5 seconds and 320 MB. A million single sales over
+- test/large.sh draws a million rows, which takes 5 to 15 seconds, by the machine, and 320 MB. A million single sales over
   a thousand years, drawn by the day, take twice that.
 
 No test runs an SVG viewer, or checks that the strokes in src/alphabet.txt look like their letters.
