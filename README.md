@@ -93,7 +93,7 @@ Settling the decimal mark, and finding gaps and records, are only tested too.
 - test/marks.py checks that each cross, pin, burst and label is at its own point of the trail, and says
   the right thing. test/cases.py checks the bunting and the crosses of the owner's eight shops,
   and test/misread.py the pictures of the owner's awkward files.
-- test/large.sh draws a million rows, which takes 5 to 15 seconds, by the machine, and 320 MB. A million single sales over
-  a thousand years, drawn by the day, take twice that.
+- test/large.sh draws a million rows, which takes 5 to 15 seconds, by the machine, and 320 MB. A million
+  single sales over a thousand years, drawn by the day, take twice that.
 
 No test runs an SVG viewer, or checks that the strokes in src/alphabet.txt look like their letters.

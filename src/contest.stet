@@ -28,6 +28,8 @@ pub fn hold(ledger: Ledger) -> Outcome {
   var entrants = List<Entrant>(), untried = List<RunnerUp>()
   (beat, rough_beat, timetable) = (Beat.of(ledger), RoughBeat.of(ledger), Timetable.of(ledger))
   for cycle in Cycle.all {
+    invariant every entrant in entrants { is_walk_of(entrant.walked, ledger) }
+
     if obstacle(ledger, beat, rough_beat, cycle) is some(reason) {
       untried.push(:untried(cycle, reason))
     } else {
@@ -61,6 +63,10 @@ fn rank(edit entrants: [Entrant], chance: F64) {
   // If a habit changed in any cycle that was tried, the winner has a change to show.
   claim every entrant in old entrants {
     if shows_change(entrant.bends) { shows_change(entrants[0].bends) }
+  }
+
+  claim every entrant in entrants {
+    any given in old entrants { identical(entrant, given) }
   }
 
   // A cycle that never finishes a turn comes after all those that do.
