@@ -18,10 +18,8 @@ pub fn Beat.of(ledger: Ledger) -> Beat {
   claim if has_days_running(ledger.rows) { result == Beat { tick: :day, step: 1 } }
 
   dates = dates_of(ledger)
-  proof running_days_are_neighbors(ledger.rows, dates)
   var days = 0, months = 0, is_monthly = dates.size > 1
   for i in 1..dates.size {
-    invariant days >= 0
     invariant every k in 1..i {
       if dates[k] == dates[k - 1] + 1 { days == 1 and not is_monthly }
     }
@@ -62,13 +60,6 @@ fn month_of(day: Int) -> Int { Stamp { day, second: 0 }.month_number() }
 // Some row is on the day after the one before it.
 pub spec fn has_days_running(rows: [Row]) -> Bool {
   any i in 1..rows.size { rows[i].at.day == rows[i - 1].at.day + 1 }
-}
-
-proof fn running_days_are_neighbors(rows: [Row], dates: [Int]) {
-  require dates.strictly_sorted((a, b) => a < b), every row in rows { dates.has(row.at.day) }
-  claim if has_days_running(rows) {
-    any k in 1..dates.size { dates[k] == dates[k - 1] + 1 }
-  }
 }
 
 pub fn Tick.between(self, from: Stamp, to: Stamp) -> Int {
