@@ -4,9 +4,9 @@
 None.
 
 ## Rules that must always hold
-1. If my trade is perfectly even, the mixer ends each turn exactly where it began.
+1. A day, week or year whose trade is even all round its circle comes home exactly.
 2. Every row of mine shoves the mixer once, toward its place in the cycle, as far as its amount.
-   A row that can't be read is refused, and never skipped or guessed at.
+   A row that can't be read is refused, and never skipped or guessed at. A 0 in shut time isn't a row.
 3. The same amount is the same distance anywhere on the floor and in any direction, and the whole
    walk is on the floor.
 4. Where rows are missing I can see a mark, and no amount is made up for them. On a rough beat, README.md
@@ -18,8 +18,12 @@ None.
 8. If my habits changed in any cycle that was tried, the floor shows a change.
 9. An amount that could mean two things is never guessed at. Without semicolons or `--decimal`, the
    mark is a point, so there an amount means just one thing.
+10. Shut time never earns a cross, and an open day with no amount, between my first row and my last,
+    always does.
+11. Writing 0, a blank or no row for shut time gives the same picture.
 
 ## Other rules
+`--open` and `--shut` change some of these, as the next section says.
 - Midnight, Monday and New Year are straight up, and the beater turns clockwise. In a week or a year,
   all of a day's rows shove the same way.
 - The floor has one scale, and each sketch in the margin has its own, with a bar to say what it is.
@@ -45,8 +49,9 @@ None.
   whole turn comes last. If a file begins partway through its timetable, a week or a year is measured
   at that time of day.
 - A runner-up that drifts farther than the winner, and than chance, says "no change of habit".
-- A cycle that the rows can't show, such as a week for rows a week or more apart, isn't tried, and the
-  margin says why. `--cycle` draws it anyway, except that a day is refused if there are no times.
+- A cycle that the rows can't show, such as a week for rows a week or more apart, isn't tried, and one
+  line says why. `--cycle` draws it anyway, except that a day is refused if there are no times. A lone
+  sketch gets a larger slate, and with no sketch the page has no margin.
 - Rows are due at the longest beat that they all keep to, such as each day, week or month. If most
   days share a timetable, a row is also due at each of its times. Nothing is due before the first row
   or after the last. Every gap is marked, and the three in which the most rows were due are labeled.
@@ -95,6 +100,40 @@ None.
 - A record day's total beats every earlier day's, and the file's median. The best four get flour.
   A file of outgoings gets the flour that it would with every sign reversed, and its labels keep their
   signs.
+- If a file spans over 28 days, counting those of its first and last rows, its first seven days by the
+  calendar get no flour, except for the file's best day. They still set the total to beat.
+- On an exact beat of months, the start and the records say "Dec 2024", even within one year. The heading
+  and the bunting still give the day.
+- Where chalk of several colors runs along one line, the colors take turns in short stripes. No point
+  moves, and where lines only cross, the later one is on top.
 - The mixer stands just off the trail's end, with dashes leading to it, and shrinks if it's crowded.
   A label with no room anywhere on the floor is left out, and its mark stays.
 - A title or a column's name with a character that we don't letter is set in the viewer's font.
+
+## Other rules, with `--open` or `--shut`
+- Hours belong to their own part, so `Mon, Tue 09:00-17:00` is open all Monday. An hour may have one
+  digit. `Mon-Mon` names Monday twice. Holidays may overlap, and be in any order.
+- The page states the days from Monday, with their hours even if the file has no times. It says "except
+  holidays", and doesn't list them.
+- A 0 or a blank in shut time settles no decimal mark, and doesn't make the file one with times. It's
+  dropped even if it's just early or late. Its line is still refused for a bad date or too many cells.
+- The open weekdays share the week evenly, and the first from Monday is straight up. The day runs from
+  the week's earliest opening to its latest closing. Each year from the first row is divided evenly among
+  its open days. Holidays keep their places, so a week with one isn't even.
+- Turns skip the shut weekdays, so a day that begins at noon on Saturday may end at noon on Monday.
+- By the week or year, a row on a shut weekday points halfway between the open days on either side. By
+  the day, a time outside the circle points straight up. Both go for rows that are just early or late too.
+- The day's walls name the earliest opening, and round times at which some weekday is open.
+- A row is due on every open day, whatever beat the dates keep, and nothing is due in shut time. A time
+  is in the timetable if most of the days that are open then have it. Rows in shut time, and days with no
+  others, have no say in that.
+- A row in shut time is out of hours, unless it's early or late, by the usual leeway, for a time that's
+  due, whether or not that time has another row. It shoves, and counts toward flour.
+- A row out of hours stands in for no time in the timetable. But on an open day with no such times, it's
+  that day's row, so totals that are written after closing get no cross.
+- Lost rows with only shut time between them are one gap, even if a row came out of hours meanwhile. The
+  cross is where the first was lost.
+- The bunting is what it would be without the rows that are out of hours. A row that's just early or late
+  counts at the time that was due.
+- A shut hour says nothing about a habit, even in a log of single sales. If weekdays are open for
+  different parts of an hour, it only counts on those with the commonest part, or in a tie the longest.
