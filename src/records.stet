@@ -26,5 +26,13 @@ pub fn find(ledger: Ledger) -> List<Record> {
     }
   }
 
+  best = found.last()?.end
+  found.retain(day => day.end == best or not is_too_early(ledger, day.at))
   found.last_items(max_records).reversed()
+}
+
+// In a file of over four weeks, a record in the first is merely the first Friday or Saturday.
+fn is_too_early(ledger: Ledger, at: Stamp) -> Bool {
+  first = ledger.first().day
+  ledger.last().day - first + 1 > 28 and at.day - first < 7
 }

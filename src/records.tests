@@ -12,6 +12,24 @@ expect record_days([-5, -5, -1]).is_empty()
 expect record_days([-1, -1, -5]) == [3]
 expect record_days(List.filled_by(20, i => i)) == [20, 19, 18, 17]
 
+test "a file of over 28 days has no flour in its first seven, except on its best day" {
+  (early, days, expected): (List<Int>, Int, List<Int>) = each(
+    ([1, 1, 1, 1, 5, 1, 7, 8], 28, [8, 7, 5]),
+    ([1, 1, 1, 1, 5, 1, 7, 8], 29, [8]),
+    ([1, 1, 1, 1, 5, 9, 1, 9], 29, [6]),
+    ([1, 1, 1, 1, 1, 7, 1, 6, 7, 8], 29, [10]),
+  )
+
+  expect record_days(early + List.filled(days - early.size, 1)) == expected
+}
+
+test "the first seven days go by the calendar, and not by the rows" {
+  read = ledger.parse(
+    ["01,1", "02,1", "07,5", "08,6", "20,7", "29,1"].map(row => "2026-03-{row}").join("\n")
+  )
+  expect find(read).map(record => record.at.date().day) == [20, 8]
+}
+
 test "a day's rows count together" {
   read = ledger.parse("2026-03-01,5\n2026-03-02 06:00,4\n2026-03-02 14:00,4\n2026-03-03,6")
   expect find(read).map(record => (record.end, read.unit.text(record.total))) == [(3, "8")]

@@ -133,6 +133,8 @@ def check_flour(picture, shop):
     days = [(date, sum(amount for _, amount in rows)) for date, rows in itertools.groupby(shop.rows, lambda row: row[0].date())]
     median = statistics.median_low(total for _, total in days)
     records = [(date, total) for i, (date, total) in enumerate(days) if total > max([median] + [each for _, each in days[:i]])]
+    if (days[-1][0] - days[0][0]).days >= 28:
+        records = [(date, total) for date, total in records if (date - days[0][0]).days >= 7 or total == records[-1][1]]
     expected = {
         (f"record {total:,}", shop.day_text(date)): picture.floor.points[sum(at.date() <= date for at, _ in shop.rows)]
         for date, total in records[-4:]
