@@ -100,6 +100,11 @@ pub fn RoughBeat.of(ledger: Ledger) -> RoughBeat? {
 // Whether a space is too long to put down to a row that was early or late.
 pub fn RoughBeat.is_gap(self, space: Int) -> Bool { 2 * space > 3 * @usual_space }
 
+// Whether the rows keep an exact beat of months, so that their days don't matter.
+pub fn are_monthly(ledger: Ledger) -> Bool {
+  Beat.of(ledger).tick is :month and RoughBeat.of(ledger) is none
+}
+
 fn beat(dates: Str) -> Beat {
   Beat.of(ledger.parse(dates.words().map(date => "{date},1").join("\n")))
 }

@@ -51,6 +51,17 @@ test "a record day bursts flour, and says how much" {
   expect lettered(picture, "record 1,250") and lettered(picture, "14 Mar")
 }
 
+test "monthly rows name their start and their records by the month" {
+  (rows, start, record) = each(
+    ("2024-10,1 2024-11,1 2024-12,5", "Oct 2024", "Dec 2024"),
+    ("2024-11-30,1 2024-12-31,5 2025-01-31,1", "Nov 2024", "Dec 2024"),
+    ("2024-01-01,1 2024-02-12,5 2024-03-26,1", "1 Jan", "12 Feb"),
+  )
+
+  picture = draw(ledger.parse(rows.replace(" ", "\n")), none, "")
+  expect lettered(picture, start) and lettered(picture, record)
+}
+
 test "the mixer and its cord are there, even if the trail covers the floor" {
   var rng = random.new(1)
   picture = draw(daily("2026-03-02", each(1, 7, 400), _ => rng.between(-100, 100)), :week, "")

@@ -2,7 +2,7 @@
 import time
 import ./beats { Beat, RoughBeat }
 import ./ledger { Ledger, Row }
-import ./stamps { Second, Stamp, month_name, seconds_per_day }
+import ./stamps { Second, Stamp, seconds_per_day }
 
 // The rows due from `first` to `last` are missing. `after` rows come before them, so that's the
 // point of the trail where the mixer stood meanwhile.
@@ -220,7 +220,7 @@ pub fn Gap.text(self, as_written: Ledger) -> Text {
   with_year = [@first, @last, ledger.last()].any(at => at.date().year != ledger.first().date().year)
   names = [@first, @last].map(at => match beat.tick {
     :day => at.day_text(with_year)
-    :month => "{month_name(at.date())} {at.date().year}"
+    :month => at.month_text()
   })
 
   if names[0] != names[1] { return "{names[0]} to {names[1]}" }

@@ -1,5 +1,6 @@
 // Everything on the floor: the trail, the marks on it and the labels around it.
 import markup
+import ./beats
 import ./bends { Bend }
 import ./bunting { Bunting }
 import ./chalk { Stick }
@@ -17,6 +18,7 @@ import ./marks { Tag }
 import ./mixer { Mixer }
 import ./records { Record }
 import ./room
+import ./stamps { Stamp }
 
 // Every gap is marked, but only the longest few are spelled out.
 const max_gap_tags = 3
@@ -61,12 +63,11 @@ pub fn draw(ledger: Ledger, story: Story) -> Html {
     scene.add_bunting(points[bend.row], bunting_for(ledger, story.cycle, bend))
   }
 
-  with_year = ledger.spans_years()
-  scene.add_tag(points[0], Tag("start", ledger.first().day_text(with_year), colors.white_chalk))
+  scene.add_tag(points[0], Tag("start", date_text(ledger, ledger.first()), colors.white_chalk))
   for record in story.records {
     tag = Tag(
       "record {ledger.unit.text(record.total)}",
-      record.at.day_text(with_year),
+      date_text(ledger, record.at),
       colors.white_chalk,
     )
     scene.add_tag(points[record.end], tag)
@@ -85,6 +86,10 @@ spec fn is_room_for(width: Int, height: Int, rect: Rect, trail: [Point]) -> Bool
   rect.right - rect.left == width
     and rect.bottom - rect.top == height
     and stays_out(trail, rect.grown(elbow_room))
+}
+
+fn date_text(ledger: Ledger, at: Stamp) -> Text {
+  if beats.are_monthly(ledger) { at.month_text() } else { at.day_text(ledger.spans_years()) }
 }
 
 fn bunting_for(ledger: Ledger, cycle: Cycle, bend: Bend) -> Bunting {

@@ -63,6 +63,9 @@ pub fn Stamp.day_text(self, with_year: Bool) -> Text {
   }
 }
 
+// As in Apr 2026.
+pub fn Stamp.month_text(self) -> Text { "{month_name(@date())} {@date().year}" }
+
 pub fn Stamp.clock_text(self) -> Text {
   "{(@second / 3600).zero_pad(2)}:{(@second / 60 % 60).zero_pad(2)}"
 }

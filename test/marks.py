@@ -68,7 +68,9 @@ class Shop:
     def spans_years(self):
         return self.rows[0][0].year != self.rows[-1][0].year
 
-    def day_text(self, at):
+    def date_text(self, at):
+        if self.cycle == "year":
+            return f"{at:%b %Y}"
         return f"{at.day} {at:%b %Y}" if self.spans_years() else f"{at.day} {at:%b}"
 
     def gaps(self):
@@ -77,7 +79,7 @@ class Shop:
         return [[at for at, _ in run] for is_missing, run in runs if is_missing]
 
     def gap_text(self, gap):
-        first, last = (f"{at:%b %Y}" if self.cycle == "year" else self.day_text(at) for at in (gap[0], gap[-1]))
+        first, last = self.date_text(gap[0]), self.date_text(gap[-1])
         if first != last:
             return f"{first} to {last}"
         clocks = sorted({f"{at:%H:%M}" for at in (gap[0], gap[-1])}) if self.cycle == "day" else []
@@ -92,7 +94,7 @@ def check_ends(picture, shop):
     points = picture.floor.points
     assert all(slate.start == slate.points[0] for slate in picture.slates)
     (start,) = labeled(picture, "start")
-    assert start.words == ["start", shop.day_text(shop.rows[0][0])] and points[0] in start.anchors
+    assert start.words == ["start", shop.date_text(shop.rows[0][0])] and points[0] in start.anchors
 
     # Dashes lead from the trail's end to the mixer.
     (end,), (mixer,) = picture.of_class("end"), picture.of_class("mixer")
@@ -136,7 +138,7 @@ def check_flour(picture, shop):
     if (days[-1][0] - days[0][0]).days >= 28:
         records = [(date, total) for date, total in records if (date - days[0][0]).days >= 7 or total == records[-1][1]]
     expected = {
-        (f"record {total:,}", shop.day_text(date)): picture.floor.points[sum(at.date() <= date for at, _ in shop.rows)]
+        (f"record {total:,}", shop.date_text(date)): picture.floor.points[sum(at.date() <= date for at, _ in shop.rows)]
         for date, total in records[-4:]
     }
     assert sorted(center(burst[0]) for burst in picture.of_class("flour")) == sorted(expected.values())
