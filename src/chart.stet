@@ -2,7 +2,7 @@
 import markup
 import ./chalk
 import ./colors
-import ./contest { Outcome }
+import ./contest { Outcome, RunnerUp }
 import ./cycles { Cycle, Walk }
 import ./gaps
 import ./geometry { Point, Rect }
@@ -18,9 +18,9 @@ import ./scene { Story }
 import ./svg
 import ./walk { stride }
 
-const page_height = 11_850
 const tray = Rect { ..room.walls, top: 10_870, bottom: 11_300 }
 const key_strip = Rect { ..room.walls, top: 11_400, bottom: 11_700 }
+const footnote_height = 300
 const textures: Html = embed "textures.svg"
 
 // With no cycle, this tries them all, and adds a margin for those that lose.
@@ -41,7 +41,9 @@ pub fn draw(ledger: Ledger, cycle: Cycle?, title: Str) -> Text {
   }
 
   walked = outcome.winner
-  page_width = room.walls.right + room.walls.left + if cycle is none { margin.width } else { 0 }
+  footnotes = draw_footnotes(outcome.runners_up)
+  page_width = room.walls.right + room.walls.left + margin.width(outcome.runners_up)
+  page_height = key_strip.bottom + footnotes.size * footnote_height + 150
   page = Rect { left: 0, top: 0, right: page_width, bottom: page_height }
 
   // The least scale only matters if every amount is 0, when it keeps the tiles a sensible size.
@@ -64,11 +66,25 @@ pub fn draw(ledger: Ledger, cycle: Cycle?, title: Str) -> Text {
     {room.draw_walls(walked.cycle)}{room.draw_floor(tile, plot.points[0])}
     {scene.draw(ledger, story)}{chalk.draw_tray(story.sticks, tray)}
     {key.draw(key_strip, tile, ledger, story.gaps.size)}
-    {margin.draw(outcome.runners_up, story.sticks, story.gaps, ledger.unit)}
+    {margin.draw(outcome.runners_up, story.sticks, story.gaps, ledger.unit)}{footnotes}
     </svg>
 
     """
   picture.xml()
+}
+
+// The lines under the key, which only some pages have.
+fn draw_footnotes(runners_up: [RunnerUp]) -> List<Html> {
+  var lines = List<Html>()
+  if runners_up.any(runner_up => runner_up is :untried(_, _)) {
+    lines.push(margin.draw_untried(runners_up, footnote_corner(lines.size)))
+  }
+
+  lines
+}
+
+fn footnote_corner(line: Int) -> Point {
+  Point { x: key_strip.left, y: key_strip.bottom + 50 + line * footnote_height }
 }
 
 fn caption(ledger: Ledger, cycle: Cycle) -> Text {

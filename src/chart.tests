@@ -80,8 +80,15 @@ test "runners-up are sketched only when no cycle was chosen" {
   expect draw(year, :week, "").count(`class="trail"`) == 1
 }
 
-test "the margin says why a cycle wasn't tried" {
-  expect lettered(draw(daily("2026-03-02", 21, _ => 10), none, ""), "no times of day")
+test "a cycle that wasn't tried gets a line with its reason, and no slate" {
+  slate_frame = `rx="120"`
+  by_day = draw(daily("2026-03-02", 21, _ => 10), none, "")
+  expect lettered(by_day, "Not tried by the day:") and lettered(by_day, "no times of day")
+  expect by_day.count(slate_frame) == 1 and by_day.contains(`width="4300" height="9100"`)
+
+  by_month = draw(fixtures.rows_at("2026-01 2026-02 2026-03"), none, "")
+  expect lettered(by_month, "no times of day") and lettered(by_month, "no daily rows")
+  expect by_month.count(slate_frame) == 0 and by_month.contains(`viewBox="0 0 12700 `)
 }
 
 test "any rows can be drawn, in any cycle" (rows: List<(u16, u16, i32?)>, cycle: Cycle?) {

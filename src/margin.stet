@@ -1,4 +1,4 @@
-// Sketches of the runners-up, each on a slate of its own.
+// Sketches of the runners-up, each on a slate of its own, and a line for those that weren't tried.
 import markup
 import ./amounts { Unit }
 import ./chalk { Stick }
@@ -14,26 +14,27 @@ import ./rulers { Ruler }
 import ./svg
 import ./walk { Spot, stride }
 
-pub const width = 3400
-
 const left: Int = room.walls.right + 300
 const slot_height = 5250
 
-fn slate(slot: Int) -> Rect {
-  top = room.walls.top + 480 + slot * slot_height
-  Rect { left, top, right: left + width - 300, bottom: top + 3850 }
+// A lone sketch has the margin's whole height. It's wider too, or a round walk would gain nothing.
+pub fn width(runners_up: [RunnerUp]) -> Int {
+  match runners_up.count(runner_up => runner_up is :walked(_, _)) {
+    0 => 0
+    1 => 4600
+    else => 3400
+  }
 }
 
 pub fn draw(runners_up: [RunnerUp], sticks: [Stick], gaps: [Gap], unit: Unit) -> Html {
+  spare = slot_height * runners_up.count(runner_up => runner_up is :untried(_, _))
   var parts = List<Html>()
-  for slot, runner_up in runners_up {
-    parts.push(match runner_up {
-      :untried(cycle, reason) => draw_untried(slot, "By the {cycle.name}", reason)
-      :walked(walked, verdict) => {
-        board = draw_slate(slot, "By the {walked.cycle.name}", verdict)
-        "{board}{draw_sketch(slate(slot), walked.trail, sticks, gaps, unit)}"
-      }
-    })
+  for runner_up in runners_up {
+    :walked(walked, verdict) = runner_up else continue
+    top = room.walls.top + 480 + parts.size * slot_height
+    board = Rect { left, top, right: left + width(runners_up) - 300, bottom: top + 3850 + spare }
+    slate = draw_slate(board, "By the {walked.cycle.name}", verdict)
+    parts.push("{slate}{draw_sketch(board, walked.trail, sticks, gaps, unit)}")
   }
 
   "{parts}"
@@ -49,8 +50,7 @@ fn draw_sketch(board: Rect, trail: [Spot], sticks: [Stick], gaps: [Gap], unit: U
   "{chalk.draw_trail(plot.points, sticks, 28)}{start}{gap_marks}{ruler}"
 }
 
-fn draw_slate(slot: Int, name: Str, verdict: Str) -> Html {
-  board = slate(slot)
+fn draw_slate(board: Rect, name: Str, verdict: Str) -> Html {
   heading = Words { text: name, size: 240, color: colors.ink }.draw(board.corner().moved(0, -480))
   note = Words { text: verdict, size: 160, color: colors.faded_ink }.draw(Point {
     x: left,
@@ -63,7 +63,16 @@ fn draw_slate(slot: Int, name: Str, verdict: Str) -> Html {
     """
 }
 
-fn draw_untried(slot: Int, name: Str, reason: Str) -> Html {
-  words = Words { text: reason, size: 180, color: "#9aa7b0" }
-  "{draw_slate(slot, name, "not tried")}{words.draw_centered(slate(slot).center())}"
+// The reasons go side by side.
+pub fn draw_untried(runners_up: [RunnerUp], corner: Point) -> Html {
+  var parts = List<Html>(), at = corner
+  for runner_up in runners_up {
+    :untried(cycle, reason) = runner_up else continue
+    name = Words { text: "Not tried by the {cycle.name}:", size: 130, color: colors.ink }
+    why = Words { text: reason, size: 130, color: colors.faded_ink }
+    parts.push("{name.draw(at)}{why.draw(at.moved(name.width() + 50, 0))}")
+    at = at.moved(name.width() + why.width() + 500, 0)
+  }
+
+  "{parts}"
 }
