@@ -5,6 +5,7 @@ import ./colors
 import ./geometry { Point, Rect }
 import ./ledger { Ledger }
 import ./lettering { Words }
+import ./rosette
 import ./stamps { Stamp, month_name }
 import ./svg
 
@@ -56,17 +57,18 @@ fn period_name(period: Beat, at: Stamp, with_year: Bool) -> Text {
 
 // `points` has the start, and then a point for each row.
 pub fn draw_trail(points: [Point], sticks: [Stick], width: Int) -> Html {
-  strokes = sticks.map(stick => draw_stroke(points[stick.start..stick.end + 1], stick.color))
+  strokes = sticks.map(stick => {
+    draw_stroke(svg.line_through(points[stick.start..stick.end + 1]), stick.color)
+  })
+
   """
     <g class="trail" fill="none" stroke-width="{width}" filter="url(#chalk)">
     {strokes}</g>
-
+    {rosette.draw(points, sticks, width)}
     """
 }
 
-fn draw_stroke(points: [Point], color: Str) -> Html {
-  "<path d=\"{svg.line_through(points)}\" stroke=\"{color}\"/>\n"
-}
+pub fn draw_stroke(path: Str, color: Str) -> Html { "<path d=\"{path}\" stroke=\"{color}\"/>\n" }
 
 // The sticks in a row, as the key to their colors.
 pub fn draw_tray(sticks: [Stick], tray: Rect) -> Html {

@@ -9,7 +9,7 @@ import itertools
 import random
 import statistics
 
-from reading import Picture, box_around, center, distance_to, ink, path_points, run, words_in
+from reading import Picture, box_around, center, distance_to, ink, kind, path_points, run, words_in
 
 MONDAY = datetime.datetime(2024, 1, 1)
 
@@ -104,7 +104,8 @@ def check_ends(picture, shop):
 
 def check_tray(picture, shop):
     """Each stretch of chalk has its own color, and the stick of that color is named for its first row."""
-    tray = [(stick, name) for stick, name in itertools.pairwise(picture.page) if stick.get("stroke-linecap") == "butt"]
+    paths = [each for each in picture.page if kind(each) == "path"]
+    tray = [(stick, name) for stick, name in itertools.pairwise(paths) if stick.get("stroke-linecap") == "butt"]
     colors = [stick.get("stroke") for stick, _ in tray]
     assert len(set(colors)) == len(colors) > 1 and colors == [name.get("stroke") for _, name in tray]
     assert all([stroke.get("stroke") for stroke in slate.trail] == colors for slate in picture.slates)

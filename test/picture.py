@@ -8,7 +8,8 @@ import math
 import random
 
 from reading import (
-    Picture, box_around, corners, distance_to, holds, ink, kind, numbers, outline, overlap, run, transformed, words_in,
+    Picture, box_around, corners, distance_to, holds, ink, kind, numbers, outline, overlap, path_points, run, touches,
+    transformed, words_in,
 )
 
 MONDAY = datetime.datetime(2024, 1, 1)
@@ -54,8 +55,20 @@ def stands_out(color):
     return max(bytes.fromhex(color.removeprefix("#"))) >= 0xC0
 
 
+def check_stripes(slate, rosette):
+    """Each stripe is as wide as the chalk, and lies where the stick of its color really went."""
+    assert float(rosette.get("stroke-width")) == slate.chalk_width
+    strokes = {stroke.get("stroke"): set(itertools.pairwise(path_points(stroke.get("d")))) for stroke in slate.trail}
+    for stripes in rosette:
+        for stripe in stripes.get("d").split("M")[1:]:
+            points = path_points("M" + stripe)
+            for end in (points[0], points[-1]):
+                near = box_around([end], slate.chalk_width)
+                assert any(touches(a, b, near) for a, b in strokes[stripes.get("stroke")]), "a stripe is off its chalk"
+
+
 def check_paint(slate):
-    """The chalk and its crosses can be seen, and only small marks are painted over them."""
+    """The chalk and its crosses can be seen, and only small marks and the chalk's own stripes are painted over them."""
     assert slate.chalk_width >= 20 and all(stands_out(stroke.get("stroke")) for stroke in slate.trail)
     assert all(20 <= radius <= 100 for radius in slate.cross_radii)
     for each in slate.painted_over:
@@ -64,6 +77,8 @@ def check_paint(slate):
             continue
         if each.get("class") == "gaps":
             assert stands_out(each.get("fill")) and stands_out(each.get("stroke"))
+        elif each.get("class") == "rosette":
+            check_stripes(slate, each)
         elif kind(each) == "circle":
             assert float(each.get("r")) <= 100
         else:
@@ -208,3 +223,9 @@ check(Picture(run(text=sample)), sample_rows)
 for cycle, hours, count in [("day", 1, 24), ("week", 24, 7), ("year", 24, 366)]:
     even = draw([(MONDAY + datetime.timedelta(hours=hours * i), 0.1) for i in range(count)], cycle).floor.points
     assert even[0] == even[-1] and len(even) == count + 1, cycle
+
+# Even trade is striped on the floor and in the margin, and each point is still where its row put it.
+rows = [(MONDAY + datetime.timedelta(hours=4 * i), 10) for i in range(6 * 28)]
+picture = draw(rows)
+assert [len(rosette) for rosette in picture.of_class("rosette")] == [4, 4]
+check(picture, rows)
