@@ -41,7 +41,7 @@ pub fn draw(ledger: Ledger, cycle: Cycle?, title: Str) -> Text {
   }
 
   walked = outcome.winner
-  footnotes = draw_footnotes(outcome.runners_up)
+  footnotes = draw_footnotes(ledger, outcome.runners_up)
   page_width = room.walls.right + room.walls.left + margin.width(outcome.runners_up)
   page_height = key_strip.bottom + footnotes.size * footnote_height + 150
   page = Rect { left: 0, top: 0, right: page_width, bottom: page_height }
@@ -74,8 +74,12 @@ pub fn draw(ledger: Ledger, cycle: Cycle?, title: Str) -> Text {
 }
 
 // The lines under the key, which only some pages have.
-fn draw_footnotes(runners_up: [RunnerUp]) -> List<Html> {
+fn draw_footnotes(ledger: Ledger, runners_up: [RunnerUp]) -> List<Html> {
   var lines = List<Html>()
+  if ledger.opening.notice is some(notice) {
+    lines.push(key.draw_opening(footnote_corner(0), key_strip.width(), notice))
+  }
+
   if runners_up.any(runner_up => runner_up is :untried(_, _)) {
     lines.push(margin.draw_untried(runners_up, footnote_corner(lines.size)))
   }

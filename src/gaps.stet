@@ -2,7 +2,7 @@
 import time
 import ./beats { Beat, RoughBeat }
 import ./ledger { Ledger, Row }
-import ./stamps { Second, Stamp, seconds_per_day }
+import ./stamps { Second, Stamp, clock_text, seconds_per_day }
 
 // The rows due from `first` to `last` are missing. `after` rows come before them, so that's the
 // point of the trail where the mixer stood meanwhile.
@@ -227,6 +227,6 @@ pub fn Gap.text(self, as_written: Ledger) -> Text {
   is_part_of_day =
     @last.second != 0 or (ledger.has_times() and ledger.rows.any(row => row.at.day == @last.day))
   if beat.tick is :month or not is_part_of_day { return names[0] }
-  (from, to) = (@first.clock_text(), @last.clock_text())
+  (from, to) = (clock_text(@first.second), clock_text(@last.second))
   if from == to { "{names[0]} {from}" } else { "{names[0]} {from} to {to}" }
 }

@@ -33,3 +33,8 @@ fn what_is_missing(ledger: Ledger, gap_count: Size) -> Text {
   if gap_count > 0 { return "{gap_count.with_noun("gap", "gaps")} in the rows" }
   if gaps.only_finds_days(ledger) { "No days are missing." } else { "No rows are missing." }
 }
+
+// The key's second line, for a shop that says when it's open.
+pub fn draw_opening(corner: Point, width: Int, notice: Str) -> Html {
+  Words { ..note(notice), color: colors.ink }.within(width).draw(corner)
+}

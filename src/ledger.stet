@@ -1,14 +1,20 @@
 // Reads a CSV of dates and amounts.
 import csv
 import ./amounts { DecimalMark, Unit }
+import ./openings { Opening }
 import ./stamps { Stamp }
 import ./walk { Amount }
 
 pub data Row { at: Stamp, amount: Amount }
 
 // `rows` and `blanks` are in order of time. A blank is a row that has a date and no amount.
-pub data Ledger { rows: List<Row>, blanks: List<Stamp>, unit: Unit, amount_name: Text? }
-  where rows.size > 0
+pub data Ledger {
+  rows: List<Row>,
+  blanks: List<Stamp>,
+  unit: Unit,
+  amount_name: Text?,
+  opening: Opening,
+} where rows.size > 0
 
 pub fn Ledger.first(self) -> Stamp { @rows[0].at }
 
@@ -71,6 +77,7 @@ pub fn parse(
   text: Str,
   wanted: ColumnNames = ColumnNames {},
   decimal: DecimalMark? = none,
+  opening: Opening = Opening.unstated(),
 ) -> Ledger {
   // No line is skipped: each one after the header is a row or a blank, or the file is refused.
   claim if succeeds {
@@ -112,7 +119,7 @@ pub fn parse(
   var rows = List.filled_by(values.size, i => Row { at: stamps[i], amount: unit.count(values[i]) })
   rows.sort_by(row => row.at)
   amount_name: Text? = header.get(columns.amount).map(name => copy name.trim())
-  Ledger { rows, blanks: blanks.sorted(), unit, amount_name }
+  Ledger { rows, blanks: blanks.sorted(), unit, amount_name, opening }
 }
 
 fn read_lines(text: Str, separator: csv.Separator) -> List<Line> {

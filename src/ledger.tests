@@ -89,7 +89,7 @@ test "an odd row is read the same way, wherever it is in the file" {
 expect summary("date,time,amount\n2026-01-01 00:00:00,9:30,4") == "2026-01-01 34200 4"
 
 test "a row's time is the same, however it's split between the columns" (at: Stamp) {
-  clock = "{at.clock_text()}:{(at.second % 60).zero_pad(2)}"
+  clock = "{stamps.clock_text(at.second)}:{(at.second % 60).zero_pad(2)}"
   (with_date, alone): (Text, Text) = each(
     ("", clock),
     (" 00:00", clock),

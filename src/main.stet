@@ -7,6 +7,7 @@ import ./amounts { DecimalMark }
 import ./chart
 import ./cycles { Cycle }
 import ./ledger { ColumnNames, Ledger }
+import ./openings { Opening }
 import ./sample
 
 // Loads a CSV of dates and amounts into a bakery mixer, and draws its walk across the floor as SVG.
@@ -19,6 +20,8 @@ data Options {
   date_column: Text?,  // the header of the column of dates
   amount_column: Text?,  // the header of the column of amounts
   decimal: DecimalMark?,  // the amounts' decimal mark; with comma, 1.200 is twelve hundred
+  open: Text?,  // when the shop is open, as in "Tue-Fri 07:00-17:00, Sat 08:00-13:00"
+  shut: Text?,  // its holidays, as in 2025-12-25,2025-08-04..2025-08-17
   sample: Bool,  // write a made-up year of takings as CSV, to try this on
 }
 
@@ -28,7 +31,9 @@ Options is cli.Cli {
   cycle as "--cycle",
   date_column as "--date-column NAME",
   amount_column as "--amount-column NAME",
-  decimal as "--decimal"
+  decimal as "--decimal",
+  open as "--open DAYS",
+  shut as "--shut DATES"
 }
 
 // Each case holds the message for the user.
@@ -51,12 +56,12 @@ fn read_input(options: Options) -> List<u8> {
   input.read_all()
 }
 
-fn read_ledger(options: Options) -> Ledger {
+fn read_ledger(options: Options, opening: Opening) -> Ledger {
   input = read_input(options) catch io.Error(e) { fail Failure.bad_request("{e}") }
 
   // Dates and amounts are ASCII, so a column of names in another encoding does no harm.
   columns = ColumnNames { date: options.date_column, amount: options.amount_column }
-  ledger.parse(input.utf8_lossy(), columns, options.decimal) catch e {
+  ledger.parse(input.utf8_lossy(), columns, options.decimal, opening) catch e {
     fail Failure.bad_data(match e {
       ledger.Problem(problem) => problem.message()
       csv.ParseError(error) => "{error}"
@@ -64,8 +69,8 @@ fn read_ledger(options: Options) -> Ledger {
   }
 }
 
-fn draw_chart(options: Options) -> Text {
-  rows = read_ledger(options)
+fn draw_chart(options: Options, opening: Opening) -> Text {
+  rows = read_ledger(options, opening)
   if options.cycle == :day and not rows.has_times() {
     fail Failure.bad_data("--cycle day needs times of day, as in 2026-03-14 09:30")
   }
@@ -78,7 +83,11 @@ fn run(options: Options) {
     fail Failure.bad_request("--sample reads no FILE")
   }
 
-  output = if options.sample { sample.year() } else { draw_chart(options) }
+  opening = Opening.parse(options.open, options.shut) catch problem {
+    fail Failure.bad_request(problem.message())
+  }
+
+  output = if options.sample { sample.year() } else { draw_chart(options, opening) }
   io.save_or_print(options.out?.path(), add => add(output)) catch e {
     fail Failure.write_failed("{e}")
   }

@@ -55,6 +55,18 @@ test "each refusal says why, and draws nothing" with scenarios {
   })
 }
 
+test "the page says when the shop is open, and a wrong part of that is refused" with scenarios {
+  with_tool(() => {
+    expect run_command("sales.csv --open mon-thu --shut 2026-03-04").stdout
+      .contains(`aria-label="Open Mon-Thu, except holidays"`)
+    expect not run_command("sales.csv").stdout.contains(`aria-label="Open`)
+    expect run_command(`sales.csv --open "Sat-Tue, Mon 09:00-12:00"`)
+      == refusal(2, `--open: "Mon 09:00-12:00" names Monday a second time`)
+    expect run_command("sales.csv --shut 2026-03-04..2026-03-03")
+      == refusal(2, `--shut: "2026-03-04..2026-03-03" ends before it begins`)
+  })
+}
+
 test "whatever fails, no half of a chart is saved" with scenarios {
   with_tool(() => check_all_or_nothing("sales.csv -o walk.svg"))
 }

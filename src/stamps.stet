@@ -66,8 +66,8 @@ pub fn Stamp.day_text(self, with_year: Bool) -> Text {
 // As in Apr 2026.
 pub fn Stamp.month_text(self) -> Text { "{month_name(@date())} {@date().year}" }
 
-pub fn Stamp.clock_text(self) -> Text {
-  "{(@second / 3600).zero_pad(2)}:{(@second / 60 % 60).zero_pad(2)}"
+pub fn clock_text(second: Int) -> Text {
+  "{(second / 3600).zero_pad(2)}:{(second / 60 % 60).zero_pad(2)}"
 }
 
 expect Stamp { day: 31, second: 0 }.day_text(with_year: true) == "1 Feb 1970"
