@@ -79,10 +79,14 @@ pub fn parse(
   decimal: DecimalMark? = none,
   opening: Opening = Opening.unstated(),
 ) -> Ledger {
-  // No line is skipped: each one after the header is a row or a blank, or the file is refused.
+  // Each line after the header is a row, a blank or a nothing in shut time, or the file is refused.
   claim if succeeds {
     any read_lines(_, _) returned read {
-      result.rows.size + result.blanks.size == read.size - if has_header(read) { 1 } else { 0 }
+      any remove_shut_nothings(_, _, _) returned removed {
+        result.rows.size + result.blanks.size + removed.size
+            == read.size - if has_header(read) { 1 } else { 0 }
+          and (opening.is_stated() or removed.is_empty())
+      }
     }
   }
 
@@ -96,7 +100,14 @@ pub fn parse(
   header = if has_header(lines) { lines.remove(0).cells } else { List<Text>() }
   if lines.is_empty() { fail Problem.no_rows }
   columns = find_columns(header, lines, wanted)
+  removed = remove_shut_nothings(edit lines, columns, opening)
   most_cells = if header.is_empty() { fewest_cells(lines, columns) } else { header.size }
+
+  // With a cell too many, that 0 may be just the start of an amount.
+  if removed.first_where(line => line.cells.size > most_cells) is some(line) {
+    fail Problem.extra_cells(line.number)
+  }
+
   settled = if decimal is none and separator == ';' { find_mark(lines, columns) } else { decimal }
 
   var stamps = List<Stamp>(), values = List<F64>(), blanks = List<Stamp>()
@@ -119,7 +130,47 @@ pub fn parse(
   var rows = List.filled_by(values.size, i => Row { at: stamps[i], amount: unit.count(values[i]) })
   rows.sort_by(row => row.at)
   amount_name: Text? = header.get(columns.amount).map(name => copy name.trim())
-  Ledger { rows, blanks: blanks.sorted(), unit, amount_name, opening }
+  var ledger = Ledger { rows, blanks: blanks.sorted(), unit, amount_name, opening }
+  if not ledger.has_times() { ledger.opening.ignore_hours() }
+  ledger
+}
+
+// Removes and returns the lines that have a 0 or a blank in shut time.
+fn remove_shut_nothings(edit lines: List<Line>, columns: Columns, opening: Opening) -> List<Line> {
+  claim if succeeds { lines.size + result.size == (old lines).size }
+  claim if succeeds {
+    every line in result { opening.is_stated() and has_nothing(line, columns) }
+  }
+
+  if not opening.is_stated() { return [] }
+
+  // In a file with no times only the days count, and a line that's removed doesn't give it times.
+  has_times = lines.any(line => {
+    at = read_stamp(line, columns)
+    is_blank = amounts.is_blank(line.cell(columns.amount))
+    at.second != 0 and not is_blank and (opening.is_open(at) or not has_nothing(line, columns))
+  })
+
+  var removed = List<Line>()
+  for line in take replace(edit lines, []) {
+    if has_nothing(line, columns) and is_shut(opening, read_stamp(line, columns), has_times) {
+      removed.push(line)
+    } else {
+      lines.push(line)
+    }
+  }
+
+  removed
+}
+
+fn is_shut(opening: Opening, at: Stamp, has_times: Bool) -> Bool {
+  if has_times or at.second != 0 { not opening.is_open(at) } else { not opening.is_open_on(at.day) }
+}
+
+// The decimal mark isn't settled yet, so a 0 may have either.
+fn has_nothing(line: Line, columns: Columns) -> Bool {
+  cell = line.cell(columns.amount)
+  amounts.is_blank(cell) or (amounts.parse(cell, :point) else amounts.parse(cell, :comma)) == 0.0
 }
 
 fn read_lines(text: Str, separator: csv.Separator) -> List<Line> {

@@ -155,3 +155,42 @@ test "the user's mark holds with any separator, and without semicolons it's othe
   if separator == ";" { return }
   expect summary(text) == if mark is :point { "2026-01-01 0 1,200" } else { "2026-01-01 0 1.2" }
 }
+
+// The 6th is a Monday, and the 9th a holiday.
+fn in_shop(lines: [Text]) -> Ledger {
+  parse(lines.join("\n"), opening: Opening.parse("Tue-Sat 09:00-17:00", "2025-01-09"))
+}
+
+test "a 0 or a blank in shut time is read as if its line weren't there" {
+  (clock, shut): (Str, Str) = each(
+    ("", each("06", "09", "06 12:00", "07 08:00")),
+    (" 09:00", each("06 12:00", "09 12:00", "07", "07 08:59:59", "07 17:00", "12 10:00")),
+  )
+
+  nothing: List<Text> = ["2025-01-{shut}{each(";0", ";0,00", ";-0.0", ";$0", ";", ";n/a", "")}"]
+  top: List<Text> = [each("", "date;amount")]
+  rows: List<Text> = ["2025-01-07{clock};1.5", "2025-01-08{clock};0", "2025-01-10{clock};"]
+  at = each(0..=3)
+  read = in_shop(top + rows[..at] + nothing + rows[at..])
+  expect read == in_shop(top + rows)
+  expect (read.rows.size, read.blanks.size) == (2, 1)
+}
+
+test "any other amount in shut time is a row, and a line that can't be read is still refused" {
+  expect in_shop(["2025-01-06,0.01", "2025-01-07 20:00,-3"]).rows.size == 2
+  expect in_shop(["2025-01-06,0", "2025-01-09,"]) fails :no_rows
+  expect in_shop(["2025-01-07,5", "2025-01-06,0,75"]) fails :extra_cells(2)
+  expect in_shop(["2025-01-07,5", "2025-01-32,0"]) fails :bad_date(2, "2025-01-32")
+  expect in_shop(["2025-01-07,5", "2025-01-06,shut"]) fails :bad_amount(2, "shut")
+}
+
+test "a 0 in shut time settles neither the decimal mark nor the number of cells" {
+  expect in_shop(["2025-01-06;0,00", "2025-01-07;1.200"]) fails :two_ways(2, "1.200")
+  expect in_shop(["2025-01-06,0", "2025-01-07,5,sunny"]).rows.size == 1
+}
+
+test "in a file with no times, only the days count" {
+  midnight = Stamp.parse("2025-01-07") else panic("that's a date")
+  expect in_shop(["2025-01-07,5"]).opening.is_open(midnight)
+  expect not in_shop(["2025-01-07,5", "2025-01-08 12:00,0"]).opening.is_open(midnight)
+}

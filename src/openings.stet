@@ -32,6 +32,13 @@ pub fn Opening.unstated() -> Opening {
 
 pub fn Opening.is_stated(self) -> Bool { @notice is not none }
 
+// Makes each open day open throughout. The page still states the hours.
+pub fn Opening.ignore_hours(edit self) {
+  for edit hours in @week {
+    if hours is not none { hours = all_day }
+  }
+}
+
 // This is none if the shop is shut all that day.
 pub fn Opening.hours_on(self, day: Int) -> Hours? {
   begun = @holidays.partition_point(holiday => holiday.first <= day)
