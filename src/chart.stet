@@ -63,7 +63,7 @@ pub fn draw(ledger: Ledger, cycle: Cycle?, title: Str) -> Text {
     <svg xmlns="http://www.w3.org/2000/svg" width="{page.right / 10}" height="{page.bottom / 10}" viewBox="0 0 {page.right} {page.bottom}" stroke-linecap="round" stroke-linejoin="round">
     <title>{title}</title>
     {textures}{svg.filled(page, colors.paper)}{draw_heading(title, caption(ledger, walked.cycle))}
-    {room.draw_walls(walked.cycle)}{room.draw_floor(tile, plot.points[0])}
+    {room.draw_walls(walked.cycle, ledger.opening)}{room.draw_floor(tile, plot.points[0])}
     {scene.draw(ledger, story)}{chalk.draw_tray(story.sticks, tray)}
     {key.draw(key_strip, tile, ledger, story.gaps.size)}
     {margin.draw(outcome.runners_up, story.sticks, story.gaps, ledger.unit)}{footnotes}

@@ -14,6 +14,11 @@ test "the heading says what's drawn, and the walls say which way is which" {
   expect lettered(draw(ledger, :year, ""), "December")
 }
 
+test "the walls name only the open weekdays" {
+  picture = draw(fixtures.with_opening(daily("2026-03-03", 3, _ => 10), "Tue-Sun"), :week, "")
+  expect lettered(picture, "Tuesday") and not lettered(picture, "Monday")
+}
+
 test "a mixer that never moves is still drawn" {
   expect lettered(draw(daily("2026-03-02", 3, _ => 0), :week, ""), "= 1,000")
 }

@@ -96,6 +96,7 @@ fn obstacle(ledger: Ledger, beat: Beat, rough_beat: RoughBeat?, cycle: Cycle) ->
   match cycle {
     :day if not ledger.has_times() => "no times of day"
     :day if is_daily_reading(ledger) => "one time of day"
+    :week if ledger.opening.days_a_week() == 1 => "just one open day"
     :week if beat.tick is :month => "no daily rows"
     :week if ledger.rows.all(row => (row.at.day - first.day) % 7 == 0) => "just one weekday"
     :week if beat.step > 7 => "no daily rows"

@@ -2,6 +2,7 @@
 import time
 import ./beats { Beat }
 import ./ledger { Ledger, Row }
+import ./openings { Opening, weekday_of }
 import ./stamps { Second, Stamp, seconds_per_day }
 import ./walk { Dial, PlaceCount, Shove, Spot, follows, total_at }
 
@@ -72,8 +73,15 @@ pub spec fn english_name(cycle: Cycle, place: Int) -> [u8] {
 // first row, so that a file needn't begin on a Monday or in January to hold whole ones.
 pub data Turn { start: Size, end: Size }
 
-// Row i is `shoves[i]`, which takes the mixer from `trail[i]` to `trail[i + 1]`.
-pub data Walk { cycle: Cycle, shoves: List<Shove>, trail: List<Spot>, turns: List<Turn> }
+// Row i is `shoves[i]`, which takes the mixer from `trail[i]` to `trail[i + 1]`. The walk
+// `is_complete` if its last turn isn't cut short by the end of the file.
+pub data Walk {
+  cycle: Cycle,
+  shoves: List<Shove>,
+  trail: List<Spot>,
+  turns: List<Turn>,
+  is_complete: Bool,
+}
 
 data Placed { turn: Int, shove: Shove }
 
@@ -88,14 +96,14 @@ pub fn Walk.of(ledger: Ledger, cycle: Cycle) -> Walk {
     has_even_days_on_dials(result.shoves, ledger.rows, ledger.rows.size)
   }
 
-  claim if cycle is :week { is_on_weekdays(result.shoves, ledger.rows) }
+  claim if cycle is :week { is_on_weekdays(result.shoves, ledger.rows, ledger.opening) }
   claim if cycle is :year {
     has_years_on_dials(result.shoves, ledger.rows, years_of(ledger.rows[0].at, Beat.of(ledger)))
   }
 
   placed = match cycle {
     :day => place_in_days(ledger.rows)
-    :week => place_in_weeks(ledger.rows)
+    :week => place_in_weeks(ledger.rows, ledger.opening)
     :year => place_in_years(ledger.rows, Beat.of(ledger))
   }
 
@@ -106,7 +114,25 @@ pub fn Walk.of(ledger: Ledger, cycle: Cycle) -> Walk {
   }
 
   shoves = placed.map(row => row.shove)
-  Walk { cycle, trail: walk.trail(shoves), shoves, turns }
+  Walk {
+    cycle,
+    trail: walk.trail(shoves),
+    is_complete: comes_round(ledger, cycle, shoves),
+    shoves,
+    turns,
+  }
+}
+
+// Whether the last row's place is just before the first's. Rows with no place don't count.
+fn comes_round(ledger: Ledger, cycle: Cycle, shoves: [Shove]) -> Bool {
+  first =
+    ledger.rows.find_where(row => cycle.has_place_for(ledger.opening, row.at)) else return false
+  last = ledger.rows.find_last_where(row => cycle.has_place_for(ledger.opening, row.at)) else first
+  (shoves[last].place + 1) % shoves[last].dial.places() == shoves[first].place
+}
+
+fn Cycle.has_place_for(self, opening: Opening, at: Stamp) -> Bool {
+  self is not :week or opening.has_weekday_of(at.day)
 }
 
 pub spec fn has_amounts(shoves: [Shove], rows: [Row]) -> Bool {
@@ -115,11 +141,9 @@ pub spec fn has_amounts(shoves: [Shove], rows: [Row]) -> Bool {
 
 spec fn shoves_of(placed: [Placed]) -> [Shove] { placed.map(row => row.shove) }
 
-// The turns that are over. Only the last can be cut short by the end of the file.
+// The turns that are over.
 pub fn Walk.whole_turns(self) -> [Turn] {
-  last = @shoves[@shoves.size - 1]
-  is_over = (last.place + 1) % last.dial.places() == @shoves[0].place
-  if is_over { @turns } else { @turns[..@turns.size - 1] }
+  if @is_complete { @turns } else { @turns[..@turns.size - 1] }
 }
 
 // Midnight is straight up. A turn whose rows are evenly spaced has a dial with just their places,
@@ -220,15 +244,23 @@ fn even_spacing(rows: [Row], start: Size, end: Size) -> Int? {
   spacing
 }
 
-// Monday is straight up, and all of a day's rows shove the same way.
-fn place_in_weeks(rows: [Row]) -> List<Placed> {
-  claim has_amounts(shoves_of(result), rows), is_on_weekdays(shoves_of(result), rows)
+// The first open weekday is straight up, and all of a day's rows shove the same way.
+fn place_in_weeks(rows: [Row], opening: Opening) -> List<Placed> {
+  require opening.days_a_week() >= 2
+  claim has_amounts(shoves_of(result), rows), is_on_weekdays(shoves_of(result), rows, opening)
 
-  dial = Dial(7, 0.0)
+  dial = Dial(PlaceCount(opening.days_a_week()), 0.0)
   rows.map(row => Placed {
     turn: (row.at.day - rows[0].at.day) / 7,
-    shove: Shove { dial, place: row.at.date().weekday() - 1, amount: row.amount },
+    shove: shove_on_day(opening, row, dial, 0.0, opening.place_in_week(weekday_of(row.at.day))),
   })
+}
+
+// `place` counts the open days before the row's, from the one that's `offset` of a turn round. A
+// shut weekday points halfway between the open days on either side.
+fn shove_on_day(opening: Opening, row: Row, dial: Dial, offset: F64, place: Size) -> Shove {
+  if opening.has_weekday_of(row.at.day) { return Shove { dial, place, amount: row.amount } }
+  Shove.toward(offset + (F64(place) - 0.5) / F64(dial.places()), row.amount)
 }
 
 // New Year is straight up. Each turn has a dial with a place for each of its beats, whether that's

@@ -1,5 +1,5 @@
 import math { tau }
-import ./fixtures { daily, date, days_after, rows_at }
+import ./fixtures { Weekdays, daily, date, days_after, is_among, named, rows_at, with_opening }
 
 const home = Spot { x: 0, y: 0 }
 
@@ -104,4 +104,31 @@ test "even years from noon to noon come home, through a leap year" (start: Start
   stamps = List.filled_by(2 * 1461, i => time.format(noon + 12h * i))
   walked = Walk.of(rows_at(stamps.join(" ")), :year)
   for turn in walked.turns[..4] { expect walked.trail[turn.end + 1] == home }
+}
+
+// The same amount on each open day, from the first that's on or after `start`.
+fn even_shop(open: Weekdays, start: Start, days: fn(time.Date) -> Int) -> Ledger {
+  first = first_date(start)
+      .through(first_date(start).plus_days(6) else panic("in range"))
+      .first_where(day => is_among(open, day))
+    else panic("one is open")
+  rows = daily("{first}", days(first), day => if is_among(open, day) { 417 } else { none })
+  with_opening(rows, named(open))
+}
+
+test "even weeks come home, whichever days are open" (start: Start, open: Weekdays) {
+  ledger = even_shop(open, start, _ => 21)
+  if ledger.opening.days_a_week() > 1 { expect_home_after_each_turn(ledger, :week, 3) }
+}
+
+test "open weekdays share the week, a shut one is halfway between, and a holiday keeps its place" {
+  (open, degrees): (Str, List<Int>) = each(
+    ("Tue-Sun", [330, 0, 60, 120, 180, 240, 300]),
+    ("Sat-Mon, Thu", [0, 45, 45, 90, 135, 180, 270]),
+    ("Wed, Fri", [270, 270, 0, 90, 180, 270, 270]),
+  )
+
+  walked = Walk.of(with_opening(daily("2025-01-06", 7, _ => 5), open, "2025-01-08"), :week)
+  for i, angle in degrees { expect miss(walked, i, F64(angle) / 360.0) < 1e-6 }
+  expect walked.whole_turns().size == 1
 }

@@ -13,19 +13,49 @@ spec fn is_even(rows: [Row], places: Int, total: Int, place_of: fn(Stamp) -> Int
 // From 0 for Monday. Day 0 was a Thursday.
 pub spec fn weekday(at: Stamp) -> Int { (at.day + 3).floor_mod(7) }
 
-// Any stretch of rows in which the seven weekdays take the same total ends exactly where it began.
+spec fn is_on_open_weekday(opening: Opening, at: Stamp) -> Bool {
+  opening.week[weekday(at)] is not none
+}
+
+// How many of the first `count` weekdays from Monday are open.
+spec fn open_among(opening: Opening, count: Int) -> Int {
+  require 0 <= count <= 7
+
+  opening.week[..count].count(hours => hours is not none)
+}
+
+// Any stretch of rows in which the open weekdays take the same total, and the shut ones have no
+// rows, ends exactly where it began.
 pub proof fn even_week_returns(ledger: Ledger, from: Size, to: Size, total: Int) {
+  spec opening = ledger.opening
+
   require from < to <= ledger.rows.size
-  require is_even(ledger.rows[from..to], 7, total, weekday)
+  require every i in from..to { is_on_open_weekday(opening, ledger.rows[i].at) }
+  require is_even(
+    ledger.rows[from..to],
+    open_among(opening, 7),
+    total,
+    at => open_among(opening, weekday(at)),
+  )
+
   claim if Walk.of(ledger, :week) returns walked { walked.trail[to] == walked.trail[from] }
 
   if Walk.of(ledger, :week) returns walked {
-    even_rows_return(walked, ledger.rows, from, to, total, weekday)
+    even_rows_return(walked, ledger.rows, from, to, total, at => open_among(opening, weekday(at)))
   }
 }
 
-spec fn is_on_weekdays(shoves: [Shove], rows: [Row]) -> Bool {
-  shoves.size == rows.size and is_on_one_dial(shoves, rows, 0, rows.size, 7, weekday)
+// The rows on open weekdays share a dial, which has a place for each of those.
+spec fn is_on_weekdays(shoves: [Shove], rows: [Row], opening: Opening) -> Bool {
+  shoves.size == rows.size and every i in 0..rows.size {
+    if is_on_open_weekday(opening, rows[i].at) {
+      shoves[i].place == open_among(opening, weekday(rows[i].at))
+        and shoves[i].dial.places() == open_among(opening, 7)
+        and every j in 0..rows.size {
+          if is_on_open_weekday(opening, rows[j].at) { identical(shoves[j].dial, shoves[i].dial) }
+        }
+    }
+  }
 }
 
 // A turn of a day whose times are evenly spaced round the clock, and all take the same total, ends

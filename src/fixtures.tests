@@ -3,6 +3,8 @@ import random
 import time
 import ./cycles { Cycle }
 import ./ledger { Ledger, parse }
+import ./openings { Opening }
+import ./stamps { Stamp }
 
 pub fn date(text: Str) -> time.Date { time.Date.parse(text) else panic("that's a date") }
 
@@ -68,4 +70,26 @@ pub fn shifted(ledger: Ledger, seconds_late: fn(Int) -> Int) -> Ledger {
   }
 
   parse(text)
+}
+
+// The same rows, as they're read with these values of --open and --shut.
+pub fn with_opening(ledger: Ledger, open: Str?, shut: Str? = none) -> Ledger {
+  lines = ledger.rows.map(row => "{stamp_text(row.at)},{row.amount}e{ledger.unit.exponent}")
+    + ledger.blanks.map(at => "{stamp_text(at)},")
+  parse(lines.join("\n"), opening: Opening.parse(open, shut))
+}
+
+fn stamp_text(at: Stamp) -> Text { time.format(at.date().start_of_day() + 1s * at.second) }
+
+// The weekdays whose bits are set, from Monday at the lowest.
+pub type Weekdays = Int where 1 <= it < 128
+
+pub fn is_among(weekdays: Weekdays, day: time.Date) -> Bool {
+  (weekdays >> (day.weekday() - 1)) % 2 == 1
+}
+
+// They're named as --open takes them, each with these hours.
+pub fn named(weekdays: Weekdays, hours: Str = "") -> Text {
+  week = date("2025-01-06").through(date("2025-01-12")).filter(day => is_among(weekdays, day))
+  week.map(day => "{stamps.weekday_names[day.weekday() - 1][..3]} {hours}").join(",")
 }

@@ -70,6 +70,10 @@ fn read_ledger(options: Options, opening: Opening) -> Ledger {
 }
 
 fn draw_chart(options: Options, opening: Opening) -> Text {
+  if options.cycle == :week and opening.days_a_week() == 1 {
+    fail Failure.bad_request("--cycle week needs two open days or more")
+  }
+
   rows = read_ledger(options, opening)
   if options.cycle == :day and not rows.has_times() {
     fail Failure.bad_data("--cycle day needs times of day, as in 2026-03-14 09:30")

@@ -67,6 +67,14 @@ test "the page says when the shop is open, and a wrong part of that is refused" 
   })
 }
 
+test "a shop with one open day has no week" with scenarios {
+  with_tool(() => {
+    expect run_command("sales.csv --open Mon").stdout.contains(`aria-label="just one open day"`)
+    expect run_command("sales.csv --open Mon --cycle week")
+      == refusal(2, "--cycle week needs two open days or more")
+  })
+}
+
 test "whatever fails, no half of a chart is saved" with scenarios {
   with_tool(() => check_all_or_nothing("sales.csv -o walk.svg"))
 }

@@ -51,6 +51,16 @@ pub fn Opening.is_open(self, at: Stamp) -> Bool {
   @hours_on(at.day) is some(hours) and hours.has(at.second)
 }
 
+// The rest of these are for the circles, where holidays keep their places.
+pub fn Opening.has_weekday_of(self, day: Int) -> Bool { @week[weekday_of(day)] is not none }
+
+pub fn Opening.days_a_week(self) -> Size { @week.count(hours => hours is not none) }
+
+// How many of the open weekdays come before this one, from Monday.
+pub fn Opening.place_in_week(self, weekday: Weekday) -> Size {
+  @week[..weekday].count(hours => hours is not none)
+}
+
 // Each case holds the part of the option that's wrong.
 pub type Problem =
   | bad_days(part: Text)

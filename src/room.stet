@@ -7,6 +7,7 @@ import ./colors
 import ./cycles { Cycle }
 import ./geometry { Point, Rect, rounded }
 import ./lettering { Words }
+import ./openings { Opening }
 import ./rulers { Ruler }
 import ./stamps
 import ./svg
@@ -53,8 +54,8 @@ fn joints(tile: Ruler, start: Int, low: Int, high: Int) -> List<Int> {
   found + [high]
 }
 
-pub fn draw_walls(cycle: Cycle) -> Html {
-  signs = wall_signs(cycle).map(((name, turn)) => draw_sign(name, turn))
+pub fn draw_walls(cycle: Cycle, opening: Opening) -> Html {
+  signs = wall_signs(cycle, opening).map(((name, turn)) => draw_sign(name, turn))
   """
     {svg.filled(walls, colors.dark_wood, 140)}{svg.filled(walls.grown(-30), colors.wood, 110)}
     {svg.filled(floor.grown(40), colors.dark_wood, 30)}{signs}
@@ -62,12 +63,17 @@ pub fn draw_walls(cycle: Cycle) -> Html {
 }
 
 // Each sign's words, and how far round the turn it points.
-fn wall_signs(cycle: Cycle) -> List<(Text, F64)> {
+fn wall_signs(cycle: Cycle, opening: Opening) -> List<(Text, F64)> {
   match cycle {
     :day => List.filled_by(8, i => ("{(3 * i).zero_pad(2)}:00", F64(i) / 8.0))
-    :week => List.filled_by(7, i => (copy stamps.weekday_names[i], F64(i) / 7.0))
+    :week => weekday_signs(opening)
     :year => List.filled_by(12, i => (copy time.month_names[i], (F64(i) + 0.5) / 12.0))
   }
+}
+
+fn weekday_signs(opening: Opening) -> List<(Text, F64)> {
+  open = List.filled_by(7, weekday => weekday).filter(weekday => opening.week[weekday] is not none)
+  List.filled_by(open.size, i => (copy stamps.weekday_names[open[i]], F64(i) / F64(open.size)))
 }
 
 // A sign hangs where a line from the middle of the room meets the wall, or as near as the corner

@@ -48,6 +48,11 @@ pub fn Dial.places(self) -> Size { @corners.size }
 // One row's part in the walk.
 pub data Shove { dial: Dial, place: Size, amount: Amount } where place < dial.places()
 
+// A shove that has no place on a turn's dial. It points `turn` of the way round from straight up.
+pub fn Shove.toward(turn: F64, amount: Amount) -> Shove {
+  Shove { dial: Dial(2, turn), place: 0, amount }
+}
+
 // How far this shove moves the mixer.
 pub fn Shove.step(self) -> Spot {
   from = @dial.corners[@place]
