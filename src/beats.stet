@@ -40,6 +40,15 @@ pub fn Beat.of(ledger: Ledger) -> Beat {
   }
 }
 
+// The beat at which rows are due. If the shop says when it's open, that's each open day.
+pub fn Beat.due_in(ledger: Ledger) -> Beat {
+  claim if ledger.opening.is_stated() or has_days_running(ledger.rows) {
+    result == Beat { tick: :day, step: 1 }
+  }
+
+  if ledger.opening.is_stated() { Beat { tick: :day, step: 1 } } else { Beat.of(ledger) }
+}
+
 // Each day that has a row or a blank, in order.
 fn dates_of(ledger: Ledger) -> List<Int> {
   claim result.strictly_sorted((a, b) => a < b), every row in ledger.rows { result.has(row.at.day) }

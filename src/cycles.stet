@@ -1,6 +1,6 @@
 // Gives each row its place in a day, a week or a year, and walks the mixer.
 import time
-import ./beats { Beat }
+import ./beats { Beat, Tick }
 import ./ledger { Ledger, Row }
 import ./openings { Opening, weekday_of }
 import ./stamps { Second, Stamp, seconds_per_day }
@@ -98,13 +98,17 @@ pub fn Walk.of(ledger: Ledger, cycle: Cycle) -> Walk {
 
   claim if cycle is :week { is_on_weekdays(result.shoves, ledger.rows, ledger.opening) }
   claim if cycle is :year {
-    has_years_on_dials(result.shoves, ledger.rows, years_of(ledger.rows[0].at, Beat.of(ledger)))
+    has_years_on_dials(
+      result.shoves,
+      ledger.rows,
+      years_of(ledger.rows[0].at, Beat.due_in(ledger), ledger.opening),
+    )
   }
 
   placed = match cycle {
     :day => place_in_days(ledger.rows)
     :week => place_in_weeks(ledger.rows, ledger.opening)
-    :year => place_in_years(ledger.rows, Beat.of(ledger))
+    :year => place_in_years(ledger.rows, Beat.due_in(ledger), ledger.opening)
   }
 
   var turns = List<Turn>(), start = 0
@@ -132,7 +136,7 @@ fn comes_round(ledger: Ledger, cycle: Cycle, shoves: [Shove]) -> Bool {
 }
 
 fn Cycle.has_place_for(self, opening: Opening, at: Stamp) -> Bool {
-  self is not :week or opening.has_weekday_of(at.day)
+  self is :day or opening.has_weekday_of(at.day)
 }
 
 pub spec fn has_amounts(shoves: [Shove], rows: [Row]) -> Bool {
@@ -264,11 +268,11 @@ fn shove_on_day(opening: Opening, row: Row, dial: Dial, offset: F64, place: Size
 }
 
 // New Year is straight up. Each turn has a dial with a place for each of its beats, whether that's
-// 12 months, 52 or 53 weeks, or 365 or 366 days.
-fn place_in_years(rows: [Row], beat: Beat) -> List<Placed> {
+// 12 months, 52 or 53 weeks, or 365 or 366 days, or just the days that are open.
+fn place_in_years(rows: [Row], beat: Beat, opening: Opening) -> List<Placed> {
   require rows.size > 0
 
-  spec years = years_of(rows[0].at, beat)
+  spec years = years_of(rows[0].at, beat, opening)
   claim has_amounts(shoves_of(result), rows), has_years_on_dials(shoves_of(result), rows, years)
 
   first = rows[0].at
@@ -280,10 +284,11 @@ fn place_in_years(rows: [Row], beat: Beat) -> List<Placed> {
   }
 
   step = if beat.step <= half_year { beat.step } else { 1 }
+  offset = year_offset(beat, first, opening)
   var placed = List<Placed>(), turn = 0, start_tick = 0
   while placed.size < rows.size {
     invariant placed.size <= rows.size and has_amounts(shoves_of(placed), rows[..placed.size])
-    invariant turn >= 0 and start_tick == years.ticks_until(turn) and start_tick >= 0
+    invariant turn >= 0 and start_tick == ticks_until(first, beat.tick, turn) and start_tick >= 0
 
     // The rows that are done are in earlier years, so this year's dial is none of theirs.
     invariant every i in 0..placed.size { years.beat_of(rows[i].at) < years.first_beat(turn) }
@@ -292,21 +297,25 @@ fn place_in_years(rows: [Row], beat: Beat) -> List<Placed> {
     invariant has_years_on_dials(shoves_of(placed), rows, years)
 
     end_tick = start_tick + ticks_in_year(beat, first, turn)
-    (start, end) = (nearest_beat(start_tick, step), nearest_beat(end_tick, step))
-    dial = Dial(PlaceCount(end - start), year_offset(beat, first))
+    start = nearest_beat(open_ticks(beat, first, opening, start_tick), step)
+    end = nearest_beat(open_ticks(beat, first, opening, end_tick), step)
+    dial = Dial(PlaceCount(end - start), offset)
     spec earlier = shoves_of(placed)
     for at, row in rows[placed.size..] {
       invariant placed.size == earlier.size + at
       invariant every i in 0..earlier.size { identical(placed[i].shove, earlier[i]) }
       invariant every i in earlier.size..placed.size {
         placed[i].shove.amount == rows[i].amount
-          and identical(placed[i].shove.dial, dial)
-          and placed[i].shove.place == years.beat_of(rows[i].at) - start
+          and years.beat_of(rows[i].at) < end
+          and if is_on_open_weekday(opening, rows[i].at) {
+            identical(placed[i].shove.dial, dial)
+              and placed[i].shove.place == years.beat_of(rows[i].at) - start
+          }
       }
 
-      number = beat.tick.between(first, row.at) / step
+      number = open_ticks(beat, first, opening, beat.tick.between(first, row.at)) / step
       if number >= end { break }
-      placed.push(Placed { turn, shove: Shove { dial, place: number - start, amount: row.amount } })
+      placed.push(Placed { turn, shove: shove_on_day(opening, row, dial, offset, number - start) })
     }
 
     proof one_more_year(earlier, shoves_of(placed), rows, years, turn, dial)
@@ -317,14 +326,19 @@ fn place_in_years(rows: [Row], beat: Beat) -> List<Placed> {
   placed
 }
 
+// How many of this many days or months from `first` have a place in a year.
+fn open_ticks(beat: Beat, first: Stamp, opening: Opening, ticks: Int) -> Int {
+  if beat.tick is :month { ticks } else { opening.days_between(first.day, first.day + ticks) }
+}
+
 fn nearest_beat(ticks: Int, step: Int) -> Int { (2 * ticks + step) / (2 * step) }
 
 // The length of the year that begins `turn` years after `first`.
 fn ticks_in_year(beat: Beat, first: Stamp, turn: Int) -> Int {
   require turn >= 0
 
-  spec years = years_of(first, beat)
-  claim result == years.ticks_until(turn + 1) - years.ticks_until(turn) and result > 0
+  claim result == ticks_until(first, beat.tick, turn + 1) - ticks_until(first, beat.tick, turn)
+  claim result > 0
 
   if beat.tick is :month { return 12 }
   date = first.date()
@@ -333,9 +347,11 @@ fn ticks_in_year(beat: Beat, first: Stamp, turn: Int) -> Int {
 }
 
 // How far round the year this is. A month's row stands in the middle of its month.
-fn year_offset(beat: Beat, at: Stamp) -> F64 {
+fn year_offset(beat: Beat, at: Stamp, opening: Opening) -> F64 {
+  new_year = at.day - at.date().day_of_year() + 1
   match beat.tick {
-    :day => F64(at.date().day_of_year() - 1) / 365.25
+    :day =>
+      F64(opening.days_between(new_year, at.day)) / (365.25 * F64(opening.days_a_week()) / 7.0)
     :month => (F64(at.date().month) - 0.5) / 12.0
   }
 }

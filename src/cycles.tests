@@ -107,17 +107,17 @@ test "even years from noon to noon come home, through a leap year" (start: Start
 }
 
 // The same amount on each open day, from the first that's on or after `start`.
-fn even_shop(open: Weekdays, start: Start, days: fn(time.Date) -> Int) -> Ledger {
+fn even_shop(open: Weekdays, start: Start, days: Size) -> Ledger {
   first = first_date(start)
       .through(first_date(start).plus_days(6) else panic("in range"))
       .first_where(day => is_among(open, day))
     else panic("one is open")
-  rows = daily("{first}", days(first), day => if is_among(open, day) { 417 } else { none })
+  rows = daily("{first}", days, day => if is_among(open, day) { 417 } else { none })
   with_opening(rows, named(open))
 }
 
 test "even weeks come home, whichever days are open" (start: Start, open: Weekdays) {
-  ledger = even_shop(open, start, _ => 21)
+  ledger = even_shop(open, start, 21)
   if ledger.opening.days_a_week() > 1 { expect_home_after_each_turn(ledger, :week, 3) }
 }
 
@@ -131,4 +131,21 @@ test "open weekdays share the week, a shut one is halfway between, and a holiday
   walked = Walk.of(with_opening(daily("2025-01-06", 7, _ => 5), open, "2025-01-08"), :week)
   for i, angle in degrees { expect miss(walked, i, F64(angle) / 360.0) < 1e-6 }
   expect walked.whole_turns().size == 1
+}
+
+test "even years come home, whichever days are open" (start: Start, open: Weekdays) {
+  expect_home_after_each_turn(even_shop(open, start, 1461), :year, 4)
+}
+
+test "a year is divided among its open days, from the first, and holidays keep their places" {
+  rows = rows_at("2022-01-01 2022-01-03 2022-01-08 2022-01-09 2022-01-10 2022-07-04 2022-12-31")
+  walked = Walk.of(with_opening(rows, "Mon-Fri", "2022-01-04..2022-01-10"), :year)
+  for i, place in [-0.5, 0.0, 4.5, 4.5, 5.0, 130.0, 259.5] {
+    expect miss(walked, i, place / 260.0) < 1e-6
+  }
+}
+
+test "with opening days, weekly rows don't divide the year among themselves" {
+  walked = Walk.of(with_opening(rows_at("2025-01-01 2025-01-08"), "Mon-Fri"), :year)
+  expect miss(walked, 1, 5.0 / 261.0) < 1e-6
 }

@@ -24,6 +24,21 @@ spec fn open_among(opening: Opening, count: Int) -> Int {
   opening.week[..count].count(hours => hours is not none)
 }
 
+// Numbers the days on open weekdays, from the Monday before day 0.
+spec fn open_day_number(opening: Opening, day: Int) -> Int {
+  (day + 3).floor_div(7) * open_among(opening, 7) + open_among(opening, (day + 3).floor_mod(7))
+}
+
+spec fn open_days(opening: Opening, from: Int, to: Int) -> Int {
+  open_day_number(opening, to) - open_day_number(opening, from)
+}
+
+// So a day on an open weekday has one place, and a day on a shut one has none.
+pub proof fn open_days_count_once(opening: Opening, at: Stamp) {
+  claim open_days(opening, at.day, at.day + 1)
+    == if is_on_open_weekday(opening, at) { 1 } else { 0 }
+}
+
 // Any stretch of rows in which the open weekdays take the same total, and the shut ones have no
 // rows, ends exactly where it began.
 pub proof fn even_week_returns(ledger: Ledger, from: Size, to: Size, total: Int) {

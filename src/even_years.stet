@@ -1,8 +1,8 @@
 // Proves that an even year brings the mixer home, leap years included.
 part of cycles
 
-// A year whose beats all take the same total ends exactly where it began. The beats are the file's
-// own days, weeks or months, and `year` counts from 0 at the first row.
+// A year whose beats all take the same total ends exactly where it began. The beats are the open
+// days, or the file's own days, weeks or months, and `year` counts from 0 at the first row.
 pub proof fn even_year_returns(
   ledger: Ledger,
   years: Years,
@@ -20,20 +20,21 @@ pub proof fn even_year_returns(
     at => years.place_in(year, at),
   )
   claim if Walk.of(ledger, :year) returns walked
-      and Beat.of(ledger) returns beat
-      and years == years_of(ledger.rows[0].at, beat) {
+      and Beat.due_in(ledger) returns beat
+      and years == years_of(ledger.rows[0].at, beat, ledger.opening) {
     walked.trail[to] == walked.trail[from]
   }
 
   if Walk.of(ledger, :year) returns walked
-      and Beat.of(ledger) returns beat
-      and years == years_of(ledger.rows[0].at, beat) {
+      and Beat.due_in(ledger) returns beat
+      and years == years_of(ledger.rows[0].at, beat, ledger.opening) {
     even_rows_return(walked, ledger.rows, from, to, total, at => years.place_in(year, at))
   }
 }
 
-// The same for daily rows, by the calendar alone. If each day from one anniversary of the first row
-// up to the next takes the same total, the mixer ends those days exactly where it began them.
+// The same for daily rows, by the calendar alone. If each open day from one anniversary of the
+// first row up to the next takes the same total, and the shut weekdays have no rows, the mixer ends
+// those days exactly where it began them.
 pub proof fn even_year_of_days_returns(
   ledger: Ledger,
   year: Size,
@@ -43,17 +44,28 @@ pub proof fn even_year_of_days_returns(
   to: Size,
   total: Int,
 ) {
-  require from < to <= ledger.rows.size, beats.has_days_running(ledger.rows)
+  spec opening = ledger.opening
+
+  require from < to <= ledger.rows.size, opening.is_stated() or beats.has_days_running(ledger.rows)
   require is_anniversary(ledger.rows[0].at, year, start),
     is_anniversary(ledger.rows[0].at, year + 1, end)
-  require every i in from..to { start <= ledger.rows[i].at.day < end }
-  require is_even(ledger.rows[from..to], end - start, total, at => at.day - start)
-  claim if Walk.of(ledger, :year) returns walked and Beat.of(ledger) returns _ {
+  require every i in from..to {
+    start <= ledger.rows[i].at.day < end and is_on_open_weekday(opening, ledger.rows[i].at)
+  }
+
+  require is_even(
+    ledger.rows[from..to],
+    open_days(opening, start, end),
+    total,
+    at => open_days(opening, start, at.day),
+  )
+
+  claim if Walk.of(ledger, :year) returns walked and Beat.due_in(ledger) returns _ {
     walked.trail[to] == walked.trail[from]
   }
 
-  if Walk.of(ledger, :year) returns walked and Beat.of(ledger) returns _ {
-    spec years = Years { first: ledger.rows[0].at, beat: Beat { tick: :day, step: 1 } }
+  if Walk.of(ledger, :year) returns walked and Beat.due_in(ledger) returns _ {
+    spec years = Years { first: ledger.rows[0].at, beat: Beat { tick: :day, step: 1 }, opening }
     years_begin_on_anniversaries(years, year, start)
     years_begin_on_anniversaries(years, year + 1, end)
     prove every i in from..to {
@@ -61,7 +73,7 @@ pub proof fn even_year_of_days_returns(
         and is_on_years_dial(walked.shoves, ledger.rows, years, year, i)
     }
 
-    even_rows_return(walked, ledger.rows, from, to, total, at => at.day - start)
+    even_rows_return(walked, ledger.rows, from, to, total, at => open_days(opening, start, at.day))
   }
 }
 
@@ -74,18 +86,18 @@ proof fn years_begin_on_anniversaries(years: Years, year: Int, day: time.DayNumb
   require years.beat == Beat { tick: :day, step: 1 },
     year >= 0,
     is_anniversary(years.first, year, day)
-  claim years.first_beat(year) == day - years.first.day
+  claim years.first_beat(year) == open_days(years.opening, years.first.day, day)
 
   time.date_round_trip_from_day(years.first.day)
   time.date_round_trip_from_day(day)
 }
 
 // The years that run from a file's first row, and its beats, which are numbered from 0 at that row.
-pub data Years { first: Stamp, beat: Beat }
+pub data Years { first: Stamp, beat: Beat, opening: Opening }
 
-spec fn years_of(first: Stamp, beat: Beat) -> Years {
+spec fn years_of(first: Stamp, beat: Beat, opening: Opening) -> Years {
   is_twice_a_year = beat.step <= if beat.tick is :day { 182 } else { 6 }
-  Years { first, beat: if is_twice_a_year { beat } else { Beat { ..beat, step: 1 } } }
+  Years { first, beat: if is_twice_a_year { beat } else { Beat { ..beat, step: 1 } }, opening }
 }
 
 spec fn month_count(at: Stamp) -> Int {
@@ -95,7 +107,7 @@ spec fn month_count(at: Stamp) -> Int {
 
 spec fn Years.beat_of(self, at: Stamp) -> Int {
   match @beat.tick {
-    :day => (at.day - @first.day) / @beat.step
+    :day => open_days(@opening, @first.day, at.day) / @beat.step
     :month => (month_count(at) - month_count(@first)) / @beat.step
   }
 }
@@ -105,23 +117,32 @@ spec fn leap_years_before(year: Int) -> Int {
 }
 
 // The days or months from the first row to the start of this year.
-spec fn Years.ticks_until(self, year: Int) -> Int {
-  if @beat.tick is :month { return 12 * year }
-  date = time.date_of_epoch_day(@first.day)
+spec fn ticks_until(first: Stamp, tick: Tick, year: Int) -> Int {
+  if tick is :month { return 12 * year }
+  date = time.date_of_epoch_day(first.day)
   february = if date.month > 2 { date.year + 1 } else { date.year }
   365 * year + leap_years_before(february + year) - leap_years_before(february)
 }
 
 // A year begins at the beat that's nearest to its first day or month.
 spec fn Years.first_beat(self, year: Int) -> Int {
-  (2 * @ticks_until(year) + @beat.step) / (2 * @beat.step)
+  ticks = ticks_until(@first, @beat.tick, year)
+  open = if @beat.tick is :month {
+    ticks
+  } else {
+    open_days(@opening, @first.day, @first.day + ticks)
+  }
+
+  (2 * open + @beat.step) / (2 * @beat.step)
 }
 
 spec fn Years.beats_in(self, year: Int) -> Int { @first_beat(year + 1) - @first_beat(year) }
 
 spec fn Years.place_in(self, year: Int, at: Stamp) -> Int { @beat_of(at) - @first_beat(year) }
 
-spec fn Years.has(self, year: Int, at: Stamp) -> Bool { 0 <= @place_in(year, at) < @beats_in(year) }
+spec fn Years.has(self, year: Int, at: Stamp) -> Bool {
+  is_on_open_weekday(@opening, at) and 0 <= @place_in(year, at) < @beats_in(year)
+}
 
 // The rows of each year share a dial, which has a place for each of that year's beats.
 spec fn has_years_on_dials(shoves: [Shove], rows: [Row], years: Years) -> Bool {
@@ -161,7 +182,9 @@ proof fn one_more_year(
   }
 
   require every i in earlier.size..shoves.size {
-    identical(shoves[i].dial, dial) and shoves[i].place == years.place_in(turn, rows[i].at)
+    if is_on_open_weekday(years.opening, rows[i].at) {
+      identical(shoves[i].dial, dial) and shoves[i].place == years.place_in(turn, rows[i].at)
+    }
   }
 
   claim has_years_on_dials(shoves, rows, years)

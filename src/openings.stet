@@ -61,6 +61,12 @@ pub fn Opening.place_in_week(self, weekday: Weekday) -> Size {
   @week[..weekday].count(hours => hours is not none)
 }
 
+// How many days from `from` up to `to` are on open weekdays.
+pub fn Opening.days_between(self, from: Int, to: Int) -> Int {
+  weeks = (to + 3).floor_div(7) - (from + 3).floor_div(7)
+  weeks * @days_a_week() + @place_in_week(weekday_of(to)) - @place_in_week(weekday_of(from))
+}
+
 // Each case holds the part of the option that's wrong.
 pub type Problem =
   | bad_days(part: Text)
