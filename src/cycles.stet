@@ -3,7 +3,7 @@ import time
 import ./beats { Beat, Tick }
 import ./ledger { Ledger, Row }
 import ./openings { Opening, weekday_of }
-import ./stamps { Second, Stamp, seconds_per_day }
+import ./stamps { Second, Stamp }
 import ./walk { Dial, PlaceCount, Shove, Spot, follows, total_at }
 
 part even_turns, even_years
@@ -93,7 +93,7 @@ pub fn Walk.of(ledger: Ledger, cycle: Cycle) -> Walk {
   claim follows(result.trail, result.shoves)
 
   claim if cycle is :day {
-    has_even_days_on_dials(result.shoves, ledger.rows, ledger.rows.size)
+    has_even_days_on_dials(result.shoves, ledger.rows, ledger.opening, ledger.rows.size)
   }
 
   claim if cycle is :week { is_on_weekdays(result.shoves, ledger.rows, ledger.opening) }
@@ -106,7 +106,7 @@ pub fn Walk.of(ledger: Ledger, cycle: Cycle) -> Walk {
   }
 
   placed = match cycle {
-    :day => place_in_days(ledger.rows)
+    :day => place_in_days(ledger.rows, ledger.opening)
     :week => place_in_weeks(ledger.rows, ledger.opening)
     :year => place_in_years(ledger.rows, Beat.due_in(ledger), ledger.opening)
   }
@@ -136,7 +136,7 @@ fn comes_round(ledger: Ledger, cycle: Cycle, shoves: [Shove]) -> Bool {
 }
 
 fn Cycle.has_place_for(self, opening: Opening, at: Stamp) -> Bool {
-  self is :day or opening.has_weekday_of(at.day)
+  opening.has_weekday_of(at.day) and (self is not :day or opening.span.has(at.second))
 }
 
 pub spec fn has_amounts(shoves: [Shove], rows: [Row]) -> Bool {
@@ -150,98 +150,108 @@ pub fn Walk.whole_turns(self) -> [Turn] {
   if @is_complete { @turns } else { @turns[..@turns.size - 1] }
 }
 
-// Midnight is straight up. A turn whose rows are evenly spaced has a dial with just their places,
-// so that three even shifts go round a triangle, which closes exactly. The other turns share a dial
-// that's as coarse as the whole file allows.
-fn place_in_days(rows: [Row]) -> List<Placed> {
+// The earliest opening, or else midnight, is straight up. A turn whose rows are evenly spaced has a
+// dial with just their places, so that three even shifts go round a triangle, which closes exactly.
+// The other turns share a dial that's as coarse as the whole file allows.
+fn place_in_days(rows: [Row], opening: Opening) -> List<Placed> {
   claim has_amounts(shoves_of(result), rows)
-  claim has_even_days_on_dials(shoves_of(result), rows, rows.size)
+  claim has_even_days_on_dials(shoves_of(result), rows, opening, rows.size)
 
-  first = rows[0].at
-  var step = seconds_per_day
-  for row in rows { step = step.gcd(row.at.second - first.second) }
-  shared = ClockFace(first, min(step, seconds_per_day / 2))
+  (first, length) = (rows[0].at, opening.span.length())
+  zero = opening.place_in_day(first.second)
+  var step = length
+  for row in rows { step = step.gcd(opening.place_in_day(row.at.second) - zero) }
+  shared = ClockFace(opening, first, min(step, length / 2))
   var placed = List<Placed>()
   while placed.size < rows.size {
     invariant placed.size <= rows.size and has_amounts(shoves_of(placed), rows[..placed.size])
-    invariant parts_days(rows, placed.size)
+    invariant parts_days(rows, opening, placed.size)
 
     // The claim holds of the days that are done.
-    invariant has_even_days_on_dials(shoves_of(placed), rows, placed.size)
+    invariant has_even_days_on_dials(shoves_of(placed), rows, opening, placed.size)
 
-    (start, end) = (placed.size, end_of_day(rows, placed.size))
-    turn = whole_days(first, rows[start].at)
-    face = shared.for_turn(rows, start, end)
+    (start, end) = (placed.size, end_of_day(rows, opening, placed.size))
+    turn = whole_days(opening, first, rows[start].at)
+    face = shared.for_turn(rows, opening, start, end)
     spec earlier = shoves_of(placed)
-    placed.append(rows[start..end].map(row => Placed { turn, shove: face.shove(row) }))
-    proof one_more_day(earlier, shoves_of(placed), rows, start, end, face)
+    placed.append(rows[start..end].map(row => Placed { turn, shove: face.shove(opening, row) }))
+    proof one_more_day(earlier, shoves_of(placed), rows, opening, start, end, face)
   }
 
   placed
 }
 
-// A dial with a place every `step` seconds, of which the first is at the time of day `zero`.
+// A dial with a place every `step` seconds, of which the first is `zero` seconds round the circle.
 data ClockFace { dial: Dial, zero: Second, step: Int }
 
-spec fn ClockFace.is_for(self, first: Stamp, step: Int) -> Bool {
-  step > 0 and @step == step and @zero == first.second and @dial.places() == seconds_per_day / step
+spec fn ClockFace.is_for(self, opening: Opening, first: Stamp, step: Int) -> Bool {
+  step > 0
+    and @step == step
+    and @zero == round_the_clock(opening, first)
+    and @dial.places() == day_length(opening) / step
 }
 
-fn ClockFace.new(first: Stamp, step: Int) -> ClockFace {
+fn ClockFace.new(opening: Opening, first: Stamp, step: Int) -> ClockFace {
   require step > 0
-  claim result.is_for(first, step)
+  claim result.is_for(opening, first, step)
 
-  dial = Dial(PlaceCount(seconds_per_day / step), F64(first.second) / F64(seconds_per_day))
-  ClockFace { dial, zero: first.second, step }
+  (zero, length) = (opening.place_in_day(first.second), opening.span.length())
+  ClockFace { dial: Dial(PlaceCount(length / step), F64(zero) / F64(length)), zero, step }
 }
 
 // The dial for the turn from row `start` up to `end`, which is this one unless it needs its own.
-fn ClockFace.for_turn(self, rows: [Row], start: Size, end: Size) -> ClockFace {
+fn ClockFace.for_turn(self, rows: [Row], opening: Opening, start: Size, end: Size) -> ClockFace {
   require start < end <= rows.size
-  proved require @step > 0, @dial.places() == seconds_per_day / @step
+  proved require @step > 0, @dial.places() == day_length(opening) / @step
   claim result.step > 0
-  claim if is_evenly_spaced(rows, start, end) {
-    result.is_for(rows[start].at, overnight(rows, start, end))
+  claim if is_evenly_spaced(rows, opening, start, end) {
+    result.is_for(opening, rows[start].at, overnight(rows, opening, start, end))
   }
 
-  spacing = even_spacing(rows, start, end) else return self
+  spacing = even_spacing(rows, opening, start, end) else return self
   first = rows[start].at
-  if spacing == @step and first.second == @zero { self } else { ClockFace(first, spacing) }
+  is_same = spacing == @step and opening.place_in_day(first.second) == @zero
+  if is_same { self } else { ClockFace(opening, first, spacing) }
 }
 
-fn ClockFace.shove(self, row: Row) -> Shove {
-  place = (row.at.second - @zero).floor_mod(seconds_per_day) / @step
+fn ClockFace.shove(self, opening: Opening, row: Row) -> Shove {
+  place = (opening.place_in_day(row.at.second) - @zero).floor_mod(opening.span.length()) / @step
   Shove { dial: @dial, place, amount: row.amount }
 }
 
-fn whole_days(from: Stamp, to: Stamp) -> Int {
-  to.day - from.day - if to.second < from.second { 1 } else { 0 }
+fn whole_days(opening: Opening, from: Stamp, to: Stamp) -> Int {
+  (opening.seconds_turned(to) - opening.seconds_turned(from)).floor_div(opening.span.length())
 }
 
-// The end of the rows that are in the same turn of a day as row `start`.
-fn end_of_day(rows: [Row], start: Size) -> Size {
+// The end of the rows that are in the same turn of a day as row `start`. Rows with no place on the
+// circle are kept apart, so that one after closing doesn't cost an even day its own dial.
+fn end_of_day(rows: [Row], opening: Opening, start: Size) -> Size {
   require start < rows.size
-  claim start < result <= rows.size and parts_days(rows, result)
-  claim every i in start + 1..result { not parts_days(rows, i) }
+  claim start < result <= rows.size and parts_days(rows, opening, result)
+  claim every i in start + 1..result { not parts_days(rows, opening, i) }
 
-  turn = whole_days(rows[0].at, rows[start].at)
+  turn = whole_days(opening, rows[0].at, rows[start].at)
+  has_place = Cycle.day.has_place_for(opening, rows[start].at)
   for end in start + 1..rows.size {
-    if whole_days(rows[0].at, rows[end].at) != turn { return end }
+    if whole_days(opening, rows[0].at, rows[end].at) != turn { return end }
+    if Cycle.day.has_place_for(opening, rows[end].at) != has_place { return end }
   }
 
   rows.size
 }
 
-// The seconds from each of these rows' times to the next, if that's the same all round the clock.
-fn even_spacing(rows: [Row], start: Size, end: Size) -> Int? {
+// The seconds from each of these rows' times to the next, if that's the same all round the circle.
+fn even_spacing(rows: [Row], opening: Opening, start: Size, end: Size) -> Int? {
   require start < end <= rows.size
-  claim (result is not none) == is_evenly_spaced(rows, start, end)
-  claim if result is some(spacing) { spacing == overnight(rows, start, end) }
+  claim (result is not none) == is_evenly_spaced(rows, opening, start, end)
+  claim if result is some(spacing) { spacing == overnight(rows, opening, start, end) }
 
-  spacing = seconds_per_day - rows[start].at.seconds_until(rows[end - 1].at)
-  if not (0 < spacing < seconds_per_day) { return none }
+  length = opening.span.length()
+  spacing =
+    opening.seconds_turned(rows[start].at) + length - opening.seconds_turned(rows[end - 1].at)
+  if not (0 < spacing < length) { return none }
   for i in start + 1..end {
-    space = rows[i - 1].at.seconds_until(rows[i].at)
+    space = opening.seconds_turned(rows[i].at) - opening.seconds_turned(rows[i - 1].at)
     if space != 0 and space != spacing { return none }
   }
 

@@ -149,3 +149,39 @@ test "with opening days, weekly rows don't divide the year among themselves" {
   walked = Walk.of(with_opening(rows_at("2025-01-01 2025-01-08"), "Mon-Fri"), :year)
   expect miss(walked, 1, 5.0 / 261.0) < 1e-6
 }
+
+// Rows every 100 minutes from 07:00 until 17:00, numbered from Thursday 2 January, on weekdays.
+fn office_shifts(from: Int, to: Int) -> Text {
+  days = date("2025-01-02").through(date("2025-01-31")).filter(day => day.weekday() <= 5)
+  List
+    .filled_by(to - from, i => from + i)
+    .map(i => time.format(days[i / 6].start_of_day() + 7h + 100m * (i % 6)))
+    .join(" ")
+}
+
+fn in_office(stamps: Str) -> Ledger { with_opening(rows_at(stamps), "Mon-Fri 07:00-17:00") }
+
+test "even days come home, from any time of day and across the weekend" {
+  from = each(0..12)
+  expect_home_after_each_turn(in_office(office_shifts(from, from + 24)), :day, 4)
+}
+
+test "even days come home, with a row out of hours between them" {
+  stray = each("03T17:00", "03T21:37", "04T12:01", "06T06:59")
+  trail = Walk.of(in_office("{office_shifts(0, 18)} 2025-01-{stray}"), :day).trail
+  expect trail[12] == home and trail[19] == trail[13]
+}
+
+test "the day runs from the earliest opening to the latest closing" (written: List<Nearby>) {
+  if written.is_empty() { return }
+  times = written.map(at => time.format(first_date(at.day).start_of_day() + 1s * at.second))
+  ledger = with_opening(
+    rows_at("2023-01-01T12:00 {times.join(" ")}"),
+    "Tue 06:30-12:00, Thu-Sat 09:00-20:00",
+  )
+  walked = Walk.of(ledger, :day)
+  for i, row in ledger.rows {
+    hours = F64(row.at.second) / 3600.0
+    expect miss(walked, i, if 6.5 <= hours < 20.0 { (hours - 6.5) / 13.5 } else { 0.0 }) < 1e-6
+  }
+}

@@ -73,7 +73,7 @@ spec fn is_on_weekdays(shoves: [Shove], rows: [Row], opening: Opening) -> Bool {
   }
 }
 
-// A turn of a day whose times are evenly spaced round the clock, and all take the same total, ends
+// A turn of a day whose times are evenly spaced round its circle, and all take the same total, ends
 // exactly where it began. It doesn't matter what times the rest of the file has.
 pub proof fn even_day_returns(
   ledger: Ledger,
@@ -83,73 +83,119 @@ pub proof fn even_day_returns(
   spacing: Int,
   total: Int,
 ) {
-  require is_one_day(ledger.rows, from, to), is_evenly_spaced(ledger.rows, from, to)
-  require first == ledger.rows[from].at, spacing == overnight(ledger.rows, from, to)
+  spec opening = ledger.opening
+
+  require is_one_day(ledger.rows, opening, from, to),
+    is_evenly_spaced(ledger.rows, opening, from, to)
+  require first == ledger.rows[from].at, spacing == overnight(ledger.rows, opening, from, to)
 
   require is_even(
     ledger.rows[from..to],
-    seconds_per_day / spacing,
+    day_length(opening) / spacing,
     total,
-    at => shift(first, spacing, at),
+    at => shift(opening, first, spacing, at),
   )
 
   claim if Walk.of(ledger, :day) returns walked { walked.trail[to] == walked.trail[from] }
 
   if Walk.of(ledger, :day) returns walked {
-    even_rows_return(walked, ledger.rows, from, to, total, at => shift(first, spacing, at))
+    even_rows_return(walked, ledger.rows, from, to, total, at => shift(opening, first, spacing, at))
   }
 }
 
-spec fn seconds(at: Stamp) -> Int { at.day * seconds_per_day + at.second }
+spec fn day_length(opening: Opening) -> Int { opening.span.closes - opening.span.opens }
 
-// Whether one turn of a day ends before row `i`, and another begins. They count from the first row.
-spec fn parts_days(rows: [Row], i: Int) -> Bool {
-  i <= 0
-    or i >= rows.size
-    or (seconds(rows[i - 1].at) - seconds(rows[0].at)).floor_div(seconds_per_day)
-      != (seconds(rows[i].at) - seconds(rows[0].at)).floor_div(seconds_per_day)
+spec fn is_in_span(opening: Opening, at: Stamp) -> Bool {
+  opening.span.opens <= at.second < opening.span.closes
 }
 
-spec fn is_one_day(rows: [Row], from: Int, to: Int) -> Bool {
+spec fn round_the_clock(opening: Opening, at: Stamp) -> Int {
+  if is_in_span(opening, at) { at.second - opening.span.opens } else { 0 }
+}
+
+// The time that has gone by, leaving out the shut weekdays and the nights.
+spec fn seconds(opening: Opening, at: Stamp) -> Int {
+  earlier = open_days(opening, 0, at.day) * day_length(opening)
+  if not is_on_open_weekday(opening, at) { return earlier }
+  earlier
+    + if at.second >= opening.span.closes {
+      day_length(opening)
+    } else {
+      round_the_clock(opening, at)
+    }
+}
+
+// Which turn of a day row `i` is in, from 0 at the first row, and whether it's on the circle.
+spec fn day_of(rows: [Row], opening: Opening, i: Int) -> (Int, Bool) {
+  require 0 <= i < rows.size
+
+  at = rows[i].at
+  turn = (seconds(opening, at) - seconds(opening, rows[0].at)).floor_div(day_length(opening))
+  (turn, is_on_open_weekday(opening, at) and is_in_span(opening, at))
+}
+
+// Whether one turn of a day ends before row `i`, or the rows leave the circle or come back to it.
+spec fn parts_days(rows: [Row], opening: Opening, i: Int) -> Bool {
+  i <= 0 or i >= rows.size or day_of(rows, opening, i - 1) != day_of(rows, opening, i)
+}
+
+spec fn is_one_day(rows: [Row], opening: Opening, from: Int, to: Int) -> Bool {
   0 <= from < to <= rows.size
-    and parts_days(rows, from)
-    and parts_days(rows, to)
-    and every i in from + 1..to { not parts_days(rows, i) }
+    and parts_days(rows, opening, from)
+    and parts_days(rows, opening, to)
+    and every i in from + 1..to { not parts_days(rows, opening, i) }
 }
 
 // The seconds from the last of these rows round to the first one's time on the next day.
-spec fn overnight(rows: [Row], from: Int, to: Int) -> Int {
+spec fn overnight(rows: [Row], opening: Opening, from: Int, to: Int) -> Int {
   require 0 <= from < to <= rows.size
 
-  seconds(rows[from].at) + seconds_per_day - seconds(rows[to - 1].at)
+  seconds(opening, rows[from].at) + day_length(opening) - seconds(opening, rows[to - 1].at)
 }
 
 // There are two times or more, and each is as far from the next. Several rows may share a time.
-spec fn is_evenly_spaced(rows: [Row], from: Int, to: Int) -> Bool {
+spec fn is_evenly_spaced(rows: [Row], opening: Opening, from: Int, to: Int) -> Bool {
   require 0 <= from < to <= rows.size
 
-  0 < overnight(rows, from, to) < seconds_per_day and every i in from + 1..to {
-    rows[i].at == rows[i - 1].at
-      or seconds(rows[i].at) - seconds(rows[i - 1].at) == overnight(rows, from, to)
+  0 < overnight(rows, opening, from, to) < day_length(opening) and every i in from + 1..to {
+    space = seconds(opening, rows[i].at) - seconds(opening, rows[i - 1].at)
+    space == 0 or space == overnight(rows, opening, from, to)
   }
 }
 
 // Which of a day's evenly spaced times this is, from 0 for that of `first`.
-spec fn shift(first: Stamp, spacing: Int, at: Stamp) -> Int {
+spec fn shift(opening: Opening, first: Stamp, spacing: Int, at: Stamp) -> Int {
   if spacing <= 0 { return 0 }
-  (at.second - first.second).floor_mod(seconds_per_day) / spacing
+  (round_the_clock(opening, at) - round_the_clock(opening, first)).floor_mod(day_length(opening))
+    / spacing
 }
 
-spec fn is_day_on_a_dial(shoves: [Shove], rows: [Row], from: Int, to: Int) -> Bool {
-  if not (is_one_day(rows, from, to) and is_evenly_spaced(rows, from, to)) { return true }
-  (first, spacing) = (rows[from].at, overnight(rows, from, to))
-  is_on_one_dial(shoves, rows, from, to, seconds_per_day / spacing, at => shift(first, spacing, at))
+spec fn is_day_on_a_dial(
+  shoves: [Shove],
+  rows: [Row],
+  opening: Opening,
+  from: Int,
+  to: Int,
+) -> Bool {
+  if not (is_one_day(rows, opening, from, to) and is_evenly_spaced(rows, opening, from, to)) {
+    return true
+  }
+
+  (first, spacing) = (rows[from].at, overnight(rows, opening, from, to))
+  is_on_one_dial(
+    shoves,
+    rows,
+    from,
+    to,
+    day_length(opening) / spacing,
+    at => shift(opening, first, spacing, at),
+  )
 }
 
 // Each evenly spaced day in the first `count` rows has a dial with just its own places.
-spec fn has_even_days_on_dials(shoves: [Shove], rows: [Row], count: Int) -> Bool {
+spec fn has_even_days_on_dials(shoves: [Shove], rows: [Row], opening: Opening, count: Int) -> Bool {
   every to in 1..count + 1 {
-    every from in 0..to { is_day_on_a_dial(shoves, rows, from, to) }
+    every from in 0..to { is_day_on_a_dial(shoves, rows, opening, from, to) }
   }
 }
 
@@ -157,23 +203,29 @@ proof fn one_more_day(
   earlier: [Shove],
   shoves: [Shove],
   rows: [Row],
+  opening: Opening,
   start: Size,
   end: Size,
   face: ClockFace,
 ) {
-  require is_one_day(rows, start, end), earlier.size == start, shoves.size == end, face.step > 0
-  require has_even_days_on_dials(earlier, rows, start)
+  require is_one_day(rows, opening, start, end),
+    earlier.size == start,
+    shoves.size == end,
+    face.step > 0
+  require has_even_days_on_dials(earlier, rows, opening, start)
   require every i in 0..start { identical(shoves[i], earlier[i]) }
-  require if is_evenly_spaced(rows, start, end) {
-    face.is_for(rows[start].at, overnight(rows, start, end))
+  require if is_evenly_spaced(rows, opening, start, end) {
+    face.is_for(opening, rows[start].at, overnight(rows, opening, start, end))
   }
 
   require every i in start..end {
     identical(shoves[i].dial, face.dial)
-      and shoves[i].place == (rows[i].at.second - face.zero).floor_mod(seconds_per_day) / face.step
+      and shoves[i].place
+        == (round_the_clock(opening, rows[i].at) - face.zero).floor_mod(day_length(opening))
+          / face.step
   }
 
-  claim has_even_days_on_dials(shoves, rows, end)
+  claim has_even_days_on_dials(shoves, rows, opening, end)
 }
 
 // The rows from `from` up to `to` share a dial, and each shoves toward the place that `place_of`

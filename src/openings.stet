@@ -15,19 +15,23 @@ pub const all_day = Hours { opens: 0, closes: seconds_per_day }
 
 pub fn Hours.has(self, second: Int) -> Bool { @opens <= second < @closes }
 
+pub fn Hours.length(self) -> Int { @closes - @opens }
+
 // Both ends are included.
 data Holiday { first: Int, last: Int }
 
-// `week` has none for a weekday that's shut. `holidays` are in order, and don't overlap. `notice`
-// is what the page says of it, which is none if the user didn't say when the shop is open.
+// `week` has none for a weekday that's shut, and `span` runs from its earliest opening to its
+// latest closing. `holidays` are in order, and don't overlap. `notice` is what the page says, which
+// is none if the user didn't say when the shop is open.
 pub type Opening {
   pub readonly week: [Hours?; 7],
+  pub readonly span: Hours,
   holidays: List<Holiday>,
   pub readonly notice: Text?,
 }
 
 pub fn Opening.unstated() -> Opening {
-  Opening { week: [some(all_day); 7], holidays: [], notice: none }
+  Opening { week: [some(all_day); 7], span: all_day, holidays: [], notice: none }
 }
 
 pub fn Opening.is_stated(self) -> Bool { @notice is not none }
@@ -37,6 +41,8 @@ pub fn Opening.ignore_hours(edit self) {
   for edit hours in @week {
     if hours is not none { hours = all_day }
   }
+
+  @span = all_day
 }
 
 // This is none if the shop is shut all that day.
@@ -67,6 +73,22 @@ pub fn Opening.days_between(self, from: Int, to: Int) -> Int {
   weeks * @days_a_week() + @place_in_week(weekday_of(to)) - @place_in_week(weekday_of(from))
 }
 
+// How many seconds round the day's circle this time is. One that's outside it is straight up.
+pub fn Opening.place_in_day(self, second: Second) -> Second {
+  if @span.has(second) { second - @span.opens } else { 0 }
+}
+
+// How many seconds of the day's circle have gone by since day 0. It stands still on a shut weekday.
+pub fn Opening.seconds_turned(self, at: Stamp) -> Int {
+  today = if @has_weekday_of(at.day) {
+    at.second.clamp(@span.opens, @span.closes) - @span.opens
+  } else {
+    0
+  }
+
+  @days_between(0, at.day) * @span.length() + today
+}
+
 // Each case holds the part of the option that's wrong.
 pub type Problem =
   | bad_days(part: Text)
@@ -91,7 +113,14 @@ pub fn Opening.parse(open: Str?, shut: Str? = none) -> Opening {
   week = read_week(open else "Mon-Sun")
   holidays = if shut is some(dates) { read_holidays(dates) } else { List<Holiday>() }
   exception = if holidays.is_empty() { "" } else { ", except holidays" }
-  Opening { week, holidays, notice: "Open {week_text(week)}{exception}" }
+  Opening { week, span: span_of(week), holidays, notice: "Open {week_text(week)}{exception}" }
+}
+
+fn span_of(week: [Hours?]) -> Hours {
+  Hours {
+    opens: week.filter_map(hours => hours?.opens).min() else panic("a day is open"),
+    closes: week.filter_map(hours => hours?.closes).max() else panic("a day is open"),
+  }
 }
 
 fn read_week(text: Str) -> [Hours?; 7] {

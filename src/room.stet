@@ -65,10 +65,33 @@ pub fn draw_walls(cycle: Cycle, opening: Opening) -> Html {
 // Each sign's words, and how far round the turn it points.
 fn wall_signs(cycle: Cycle, opening: Opening) -> List<(Text, F64)> {
   match cycle {
-    :day => List.filled_by(8, i => ("{(3 * i).zero_pad(2)}:00", F64(i) / 8.0))
+    :day => clock_signs(opening)
     :week => weekday_signs(opening)
     :year => List.filled_by(12, i => (copy time.month_names[i], (F64(i) + 0.5) / 12.0))
   }
+}
+
+// The earliest opening, and the round times that aren't too near it, if some weekday is open then.
+fn clock_signs(opening: Opening) -> List<(Text, F64)> {
+  span = opening.span
+  step = 60 * minutes_between_signs(span.length() / 60)
+  var seconds: List<Int> = [span.opens]
+  for second in (span.opens + step / 2).round_up(step)..=span.closes - step / 2 by step {
+    if opening.week.any(each => each is some(hours) and hours.has(second)) { seconds.push(second) }
+  }
+
+  seconds.map(second => (stamps.clock_text(second), F64(second - span.opens) / F64(span.length())))
+}
+
+// The walls have room for a dozen.
+table minutes_between_signs(minutes_open: Int) -> Int {
+  0..=12     => 1
+  13..=60    => 5
+  61..=180   => 15
+  181..=360  => 30
+  361..=720  => 60
+  721..=1080 => 120
+  else       => 180
 }
 
 fn weekday_signs(opening: Opening) -> List<(Text, F64)> {
@@ -101,4 +124,15 @@ fn draw_sign(name: Str, turn: F64) -> Html {
     <g transform="translate({center.x} {center.y}) rotate({tilt})">{plaque}{words.draw_centered(Point { x: -120, y: 16 })}<path transform="translate({half - 170} 0) rotate({arrow_angle})" d="M0 85V-85M-50 -30L0 -85L50 -30" fill="none" stroke="#c0392b" stroke-width="24"/></g>
 
     """
+}
+
+test "the day's walls name the earliest opening, and round times at which the shop is open" {
+  (open, names): (Str, Str) = each(
+    ("Mon", "00:00 03:00 06:00 09:00 12:00 15:00 18:00 21:00"),
+    ("Mon 07:45-14:10", "07:45 09:00 10:00 11:00 12:00 13:00"),
+    ("Mon 07:00-10:00, Sat 17:30-21:00", "07:00 08:00 18:00 20:00"),
+    ("Mon 23:59-24:00", "23:59"),
+  )
+
+  expect clock_signs(Opening.parse(open)).map(sign => sign.0).join(" ") == names
 }
