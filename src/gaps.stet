@@ -2,6 +2,7 @@
 import time
 import ./beats { Beat, RoughBeat }
 import ./ledger { Ledger, Row }
+import ./openings { Opening, weekday_of }
 import ./stamps { Second, Stamp, clock_text, seconds_per_day }
 
 // The rows due from `first` to `last` are missing. `after` rows come before them, so that's the
@@ -11,7 +12,8 @@ pub data Gap { after: Size, first: Stamp, last: Stamp }
 pub fn find(as_written: Ledger) -> List<Gap> {
   timetable = Timetable.of(as_written)
   ledger = timetable.align(as_written)
-  (beat, rough_beat) = (beat_for_gaps(ledger), RoughBeat.of(ledger))
+  (beat, opening) = (beat_for_gaps(ledger), ledger.opening)
+  rough_beat: RoughBeat? = if opening.is_stated() { none } else { RoughBeat.of(ledger) }
   written = distinct(ledger.stamps())
 
   // A gap may last for centuries, so only the ends of each are listed.
@@ -19,8 +21,8 @@ pub fn find(as_written: Ledger) -> List<Gap> {
   for i in 1..written.size {
     (before, after) = (written[i - 1], written[i])
     is_usual_space = rough_beat is some(rough) and not rough.is_gap(after.day - before.day)
-    if not is_usual_space { ends.append(skipped_beats(beat, before, after)) }
-    ends.append(timetable.skipped(before, after))
+    if not is_usual_space { ends.append(skipped_beats(beat, opening, before, after)) }
+    ends.append(timetable.skipped(opening, before, after))
   }
 
   ends.sort()
@@ -39,7 +41,7 @@ pub fn find(as_written: Ledger) -> List<Gap> {
 
 // A rough beat doesn't say when the lost rows were due, so its gaps are all of the days between.
 fn beat_for_gaps(ledger: Ledger) -> Beat {
-  if RoughBeat.of(ledger) is none { Beat.of(ledger) } else { Beat { tick: :day, step: 1 } }
+  if RoughBeat.of(ledger) is none { Beat.due_in(ledger) } else { Beat { tick: :day, step: 1 } }
 }
 
 fn distinct(take stamps: List<Stamp>) -> List<Stamp> {
@@ -54,8 +56,9 @@ pub fn only_finds_days(ledger: Ledger) -> Bool {
 }
 
 // The first and the last beat between two rows, if there are any.
-fn skipped_beats(beat: Beat, before: Stamp, after: Stamp) -> List<Stamp> {
+fn skipped_beats(beat: Beat, opening: Opening, before: Stamp, after: Stamp) -> List<Stamp> {
   if beat.tick.between(before, after) <= beat.step { return [] }
+  if opening.is_stated() { return skipped_open_days(opening, before, after) }
   [(before, beat.step), (after, -beat.step)].map(((from, ticks)) => {
     date = match beat.tick {
       :day => from.date().plus_days(ticks)
@@ -66,8 +69,16 @@ fn skipped_beats(beat: Beat, before: Stamp, after: Stamp) -> List<Stamp> {
   })
 }
 
-// The times of day at which a row is due. One that's early or late by up to `leeway` still counts.
-// It `is_rounded` if the rows only keep it at their nearest minutes.
+fn skipped_open_days(opening: Opening, before: Stamp, after: Stamp) -> List<Stamp> {
+  var first = before.day + 1, last = after.day - 1
+  while first <= last and not opening.is_open_on(first) { first += 1 }
+  if first > last { return [] }
+  while not opening.is_open_on(last) { last -= 1 }
+  [Stamp { day: first, second: 0 }, Stamp { day: last, second: 0 }]
+}
+
+// The times of day at which a row is due, if the shop is open. One that's early or late by up to
+// `leeway` still counts. It `is_rounded` if the rows only keep it at their nearest minutes.
 pub data Timetable { times: List<Second>, leeway: Int, is_rounded: Bool = false }
 
 const no_timetable = Timetable { times: [], leeway: 0 }
@@ -88,12 +99,22 @@ pub fn Timetable.find(self, second: Second) -> Size? {
   if next < @times.size and @times[next] <= second + @leeway { next } else { none }
 }
 
+// Which of the times are due on this day.
+fn Timetable.due_on(self, opening: Opening, day: Int) -> Due {
+  hours = opening.hours_on(day) else return Due { start: 0, end: 0 }
+  Due {
+    start: @times.partition_point(due => due < hours.opens),
+    end: @times.partition_point(due => due < hours.closes),
+  }
+}
+
 // A log of single sales has no timetable, and nor has a file with one row a day.
 pub fn Timetable.of(ledger: Ledger) -> Timetable {
   stamps = ledger.stamps()
-  if Timetable.kept_by(stamps) is some(exact) { return exact }
+  if Timetable.kept_by(stamps, ledger.opening) is some(exact) { return exact }
   if stamps.all(at => at.second % 60 == 0) { return no_timetable }
-  rounded = Timetable.kept_by(stamps.map(at => at.nearest_minute())) else return no_timetable
+  rounded = Timetable.kept_by(stamps.map(at => at.nearest_minute()), ledger.opening)
+    else return no_timetable
   Timetable { ..rounded, is_rounded: true }
 }
 
@@ -108,11 +129,13 @@ pub fn Timetable.align(self, ledger: Ledger) -> Ledger {
   }
 }
 
-fn Timetable.kept_by(stamps: [Stamp]) -> Timetable? {
+// Rows in shut time have no say.
+fn Timetable.kept_by(all_stamps: [Stamp], opening: Opening) -> Timetable? {
+  stamps = all_stamps.filter(at => opening.is_open(at))
   written = distinct(stamps)
-  days = Set.of(written.map(at => at.day)).size
-  if written.size == days { return none }
-  times = if days >= 3 { usual_times(written, days) } else { regular_times(written) }
+  days = Set.of(written.map(at => at.day)).keys()
+  if written.size == days.size { return none }
+  times = if days.size >= 3 { usual_times(written, days, opening) } else { regular_times(written) }
   if times.size < 2 { return none }
   overnight = times[0] + seconds_per_day - times[times.size - 1]
   spaces = List.filled_by(times.size - 1, i => times[i + 1] - times[i]) + [overnight]
@@ -130,15 +153,23 @@ fn are_counts_uneven(stamps: [Stamp]) -> Bool {
   times.all(each => 10 * each < 9 * times.sum())
 }
 
-// The times that most days have, provided that they account for most rows.
-fn usual_times(written: [Stamp], days: Int) -> List<Second> {
-  var counts = Map<Second, Int>()
+// The times that most of the days that are open then have, provided that they account for most
+// rows.
+fn usual_times(written: [Stamp], days: [time.DayNumber], opening: Opening) -> List<Second> {
+  var counts = Map<Second, Int>(), by_weekday = [0; 7]
   for at in written { counts.increment(at.second) }
+  for day in days { by_weekday[weekday_of(day)] += 1 }
   regular = Set.of(regular_times(written))
   (first, last) = (written[0], written[written.size - 1])
   counts.retain((second, count) => {
+    var chances = 0
+    for weekday, each in opening.week {
+      if each is some(hours) and hours.has(second) { chances += by_weekday[weekday] }
+    }
+
     // The first day may begin after this time, and the last may end before it.
-    chances = days - [second < first.second, second > last.second].count(is_out => is_out)
+    if second < first.second and opening.is_open(Stamp { ..first, second }) { chances -= 1 }
+    if second > last.second and opening.is_open(Stamp { ..last, second }) { chances -= 1 }
     2 * count > chances or (2 * count == chances and regular.has(second))
   })
 
@@ -161,17 +192,23 @@ fn regular_times(written: [Stamp]) -> List<Second> {
 }
 
 // The first and last times that were skipped between two rows, on each of their days.
-fn Timetable.skipped(self, before: Stamp, after: Stamp) -> List<Stamp> {
-  on_first_day = @skipped_on(before.day, before, after)
+fn Timetable.skipped(self, opening: Opening, before: Stamp, after: Stamp) -> List<Stamp> {
+  on_first_day = @skipped_on(opening, before.day, before, after)
   if before.day == after.day { return on_first_day }
-  on_first_day + @skipped_on(after.day, before, after)
+  on_first_day + @skipped_on(opening, after.day, before, after)
 }
 
 // A row that's early or late may be on the other side of midnight from its time.
-fn Timetable.skipped_on(self, day: time.DayNumber, before: Stamp, after: Stamp) -> List<Stamp> {
-  midnight = Stamp { day, second: 0 }
-  from = @count_through(midnight.seconds_until(before))
-  to = @count_before(midnight.seconds_until(after))
+fn Timetable.skipped_on(
+  self,
+  opening: Opening,
+  day: time.DayNumber,
+  before: Stamp,
+  after: Stamp,
+) -> List<Stamp> {
+  (midnight, due) = (Stamp { day, second: 0 }, @due_on(opening, day))
+  from = max(due.start, @count_through(midnight.seconds_until(before)))
+  to = min(due.end, @count_before(midnight.seconds_until(after)))
   if from >= to { return [] }
   [Stamp { day, second: @times[from] }, Stamp { day, second: @times[to - 1] }]
 }
@@ -180,36 +217,57 @@ fn Timetable.skipped_on(self, day: time.DayNumber, before: Stamp, after: Stamp) 
 pub fn longest_first(as_written: Ledger, gaps: [Gap]) -> List<Gap> {
   timetable = Timetable.of(as_written)
   ledger = timetable.align(as_written)
-  schedule = Schedule { start: ledger.first(), beat: beat_for_gaps(ledger), timetable }
-  gaps.sorted_by(gap => -schedule.rows_due_in(gap, ledger.rows))
+  schedule = Schedule {
+    start: ledger.first(),
+    beat: beat_for_gaps(ledger),
+    timetable,
+    opening: ledger.opening,
+  }
+
+  measured = gaps.map(gap => (schedule.rows_due_in(gap, ledger.rows), gap))
+  measured.sorted_by(((due, _)) => -due).map(((_, gap)) => gap)
 }
 
-// Numbers the rows that are due, from the first beat that has one.
-data Schedule { start: Stamp, beat: Beat, timetable: Timetable }
+// When rows are due, from the first beat that has one.
+data Schedule { start: Stamp, beat: Beat, timetable: Timetable, opening: Opening }
 
 // A gap of whole days doesn't say how many times each has, so this counts between its neighbors.
 fn Schedule.rows_due_in(self, gap: Gap, rows: [Row]) -> Int {
-  from = if gap.after == 0 { @due_at(gap.first).start } else { @due_at(rows[gap.after - 1].at).end }
-  to = if gap.after == rows.size {
-    @due_at(gap.last).end
-  } else {
-    @due_at(rows[gap.after].at).start
+  before = rows.get(gap.after - 1)?.at
+  after = rows.get(rows.partition_point(row => row.at <= gap.last))?.at
+  from = if before is some(at) { @due_at(at).end } else { @due_at(gap.first).start }
+  to = if after is some(at) { @due_at(at).start } else { @due_at(gap.last).end }
+  max(@due_on_days(before else gap.first, after else gap.last) + to - from, 0)
+}
+
+// How many rows are due from the start of one's day to the start of the other's.
+fn Schedule.due_on_days(self, from: Stamp, to: Stamp) -> Int {
+  if not @opening.is_stated() {
+    (first, last) = (@beat.tick.between(@start, from), @beat.tick.between(@start, to))
+    return (last / @beat.step - first / @beat.step) * max(@timetable.times.size, 1)
   }
 
-  max(to - from, 0)
+  var count = 0
+  for day in from.day..to.day {
+    due = @timetable.due_on(@opening, day)
+    if @opening.is_open_on(day) { count += max(due.end - due.start, 1) }
+  }
+
+  count
 }
 
 // The numbers from `start` up to `end`.
 data Due { start: Int, end: Int }
 
-// The due rows that a row at this time stands for, which are none if it's off the timetable.
+// Which of its day's due rows a row at this time stands for. It's none of them if it's off the
+// timetable.
 fn Schedule.due_at(self, at: Stamp) -> Due {
-  beats = @beat.tick.between(@start, at) / @beat.step
-  times = @timetable.times
-  if times.is_empty() { return Due { start: beats, end: beats + 1 } }
+  if not @opening.is_open_on(at.day) { return Due { start: 0, end: 0 } }
+  Due { start, end } = @timetable.due_on(@opening, at.day)
+  if start == end { return Due { start: 0, end: 1 } }
   Due {
-    start: beats * times.size + @timetable.count_before(at.second),
-    end: beats * times.size + @timetable.count_through(at.second),
+    start: @timetable.count_before(at.second).clamp(start, end) - start,
+    end: @timetable.count_through(at.second).clamp(start, end) - start,
   }
 }
 

@@ -1,5 +1,7 @@
 import random
-import ./fixtures { daily, date, days_after, rows_at, spaced }
+import ./fixtures {
+  Weekdays, daily, date, days_after, is_among, named, rows_at, spaced, with_opening,
+}
 
 fn listed(ledger: Ledger) -> Text {
   find(ledger).map(gap => "{gap.after}: {gap.text(ledger)}").join(", ")
@@ -321,4 +323,83 @@ test "a file with a row on each day, and just one, has no gap at whatever times 
     List.filled_by(each(2..=7), i => { "2026-03-1{i}T{each(early, late).replace("#", "{i}")}" })
 
   expect gaps_in(stamps.join(" ")) == ""
+}
+
+type Entry = amount | zero | blank | no_row
+
+test "a day is in a gap just if it's open and has no amount, whatever beat the dates keep" (
+  open: Weekdays,
+  days: List<(Entry, Bool)>,
+) {
+  (first, apart) = (date("2025-01-06"), each(1, 7, 9))
+  var text = "2025-01-05,5\n"
+  var holidays: List<time.Date> = [date("2024-12-25")]
+  var written = Set<time.Date>()
+  for i, (entry, is_holiday) in days.first_items(30) + [(Entry.amount, false)] {
+    day = days_after(first, apart * i)
+    if is_holiday { holidays.push(day) }
+    if entry is :amount | :zero { written.add(day) }
+    match entry {
+      :amount => text.add("{day},5\n")
+      :zero => text.add("{day},0\n")
+      :blank => text.add("{day},\n")
+      :no_row => {}
+    }
+  }
+
+  shut = holidays.map(day => "{day}").join(",")
+  read = ledger.parse(text, opening: Opening.parse(named(open), shut))
+  gaps = find(read)
+  for day in first.through(read.last().date()) {
+    is_open = is_among(open, day) and not holidays.has(day)
+    is_end = gaps.any(gap => gap.first.date() == day or gap.last.date() == day)
+    is_within = gaps.any(gap => gap.first.date() <= day <= gap.last.date())
+    expect if is_open { is_within == not written.has(day) } else { not is_end }
+  }
+}
+
+const late_thursdays = "Mon-Wed 08:00-17:00, Thu 08:00-20:00, Fri 08:00-17:00, Sat 08:00-13:00"
+
+// Hourly rows from Monday 6 January to Saturday the 25th. `lost` and `extra` have days and times.
+fn hourly_shop(lost: fn(Int, Int) -> Bool, extra: Str = "", shut: Str? = none) -> Ledger {
+  var stamps = extra.words().map(at => "2025-01-{at}")
+  for day in 6..=25 {
+    for hour in 8..[17, 17, 17, 20, 17, 13, 0][(day - 6) % 7] {
+      if not lost(day, hour) {
+        stamps.push("2025-01-{day.zero_pad(2)}T{hour.zero_pad(2)}:00")
+      }
+    }
+  }
+
+  with_opening(rows_at(stamps.join(" ")), late_thursdays, shut)
+}
+
+test "a time is due if most of the days that are open then have it, and never in shut time" {
+  expect listed(hourly_shop((_, _) => false)) == ""
+  expect listed(hourly_shop((day, hour) => (day, hour) == (16, 18))) == "90: 16 Jan 18:00"
+  expect listed(hourly_shop((day, hour) => day > 9 and hour == 18)) == ""
+  expect listed(hourly_shop((day, _) => day == 16, shut: "2025-01-16")) == ""
+}
+
+test "lost rows with only shut time between them are one gap" {
+  lost = hourly_shop((day, hour) => 1112 <= 100 * day + hour <= 1408, shut: "2025-01-13")
+  expect listed(lost) == "52: 11 Jan to 14 Jan"
+}
+
+test "an open day is due, though it's shut at each of the timetable's times" {
+  stamps = List
+    .filled_by(9, i => i + 6)
+    .filter(day => day != 11 and day != 12)
+    .map(day => "2025-01-{day.zero_pad(2)}T09:00 2025-01-{day.zero_pad(2)}T14:00")
+  expect listed(with_opening(rows_at(stamps.join(" ")), "Mon-Fri, Sat 10:00-12:00")) == "10: 11 Jan"
+}
+
+test "shut time doesn't make a gap longer" {
+  ledger = hourly_shop(
+    (day, hour) => day is 11 | 16 or (day == 21 and hour < 14) or (day == 7 and hour > 12),
+    shut: "2025-01-08",
+  )
+
+  expect longest_first(ledger, find(ledger)).map(gap => gap.text(ledger))
+    == ["16 Jan", "21 Jan 08:00 to 13:00", "11 Jan", "7 Jan 13:00 to 16:00"]
 }
