@@ -77,7 +77,8 @@ pub fn draw(ledger: Ledger, cycle: Cycle?, title: Str) -> Text {
 fn draw_footnotes(ledger: Ledger, runners_up: [RunnerUp]) -> List<Html> {
   var lines = List<Html>()
   if ledger.opening.notice is some(notice) {
-    lines.push(key.draw_opening(footnote_corner(0), key_strip.width(), notice))
+    out_of_hours = gaps.count_out_of_hours(ledger)
+    lines.push(key.draw_opening(footnote_corner(0), key_strip.width(), notice, out_of_hours))
   }
 
   if runners_up.any(runner_up => runner_up is :untried(_, _)) {

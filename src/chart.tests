@@ -212,3 +212,10 @@ test "the page only says that no rows are missing if it could have told" {
 
   expect lettered(draw(fixtures.rows_at(stamps.join(" ")), none, ""), words)
 }
+
+test "the key counts the rows out of hours, which can still be records" {
+  rows = daily("2026-03-03", 14, day => if day.day == 9 { 2000 } else { 10 })
+  picture = draw(fixtures.with_opening(rows, "Tue-Sun"), :week, "")
+  expect lettered(picture, "2 rows out of hours") and lettered(picture, "record 2,000")
+  expect not draw(fixtures.with_opening(rows, "Mon-Sun"), :week, "").contains("out of hours")
+}

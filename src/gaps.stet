@@ -26,14 +26,17 @@ pub fn find(as_written: Ledger) -> List<Gap> {
   }
 
   ends.sort()
-  var gaps = List<Gap>()
+  var gaps = List<Gap>(), passed = 0
   for at in ends {
     after = ledger.rows.partition_point(row => row.at <= at)
-    if gaps.last()?.after == after {
-      gaps[gaps.size - 1].last = at
-    } else {
+    between = as_written.rows[passed..after]
+    if gaps.is_empty() or between.any(row => timetable.parts_gaps(opening, row.at)) {
       gaps.push(Gap { after, first: at, last: at })
+    } else {
+      gaps[gaps.size - 1].last = at
     }
+
+    passed = after
   }
 
   gaps
@@ -53,6 +56,12 @@ fn distinct(take stamps: List<Stamp>) -> List<Stamp> {
 pub fn only_finds_days(ledger: Ledger) -> Bool {
   ledger.rows.chunks_by(row => row.at.day).any(rows => rows.size > 1)
     and Timetable.of(ledger).times.is_empty()
+}
+
+pub fn count_out_of_hours(ledger: Ledger) -> Size {
+  if ledger.rows.all(row => ledger.opening.is_open(row.at)) { return 0 }
+  timetable = Timetable.of(ledger)
+  ledger.rows.count(row => timetable.counts_at(ledger.opening, row.at) is none)
 }
 
 // The first and the last beat between two rows, if there are any.
@@ -106,6 +115,29 @@ fn Timetable.due_on(self, opening: Opening, day: Int) -> Due {
     start: @times.partition_point(due => due < hours.opens),
     end: @times.partition_point(due => due < hours.closes),
   }
+}
+
+// The time at which a row counts, which is none if it's out of hours. One in shut time may be just
+// early or late for a time that's due, even across midnight.
+pub fn Timetable.counts_at(self, opening: Opening, as_written: Stamp) -> Stamp? {
+  if opening.is_open(as_written) { return as_written }
+  at = if @is_rounded { as_written.nearest_minute() } else { as_written }
+  for number in at.day - 1..=at.day + 1 {
+    day = time.DayNumber.of(number) else continue
+    (second, due) = (Stamp { day, second: 0 }.seconds_until(at), @due_on(opening, day))
+    first = max(due.start, @count_before(second))
+    if first < min(due.end, @count_through(second)) { return Stamp { day, second: @times[first] } }
+  }
+
+  none
+}
+
+// A row that's out of hours doesn't, unless its day is open and has no times that are due. Then any
+// row will do for that day.
+fn Timetable.parts_gaps(self, opening: Opening, at: Stamp) -> Bool {
+  if @counts_at(opening, at) is not none { return true }
+  due = @due_on(opening, at.day)
+  opening.is_open_on(at.day) and due.start == due.end
 }
 
 // A log of single sales has no timetable, and nor has a file with one row a day.

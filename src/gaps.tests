@@ -403,3 +403,46 @@ test "shut time doesn't make a gap longer" {
   expect longest_first(ledger, find(ledger)).map(gap => gap.text(ledger))
     == ["16 Jan", "21 Jan 08:00 to 13:00", "11 Jan", "7 Jan 13:00 to 16:00"]
 }
+
+test "a row in shut time is out of hours, unless it's early or late for a time that's due" {
+  (extra, count): (Str, Int) = each(
+    ("08T07:30 08T16:59 09T19:59", 0),
+    ("08T07:29", 1),
+    ("08T17:00 11T13:00", 2),
+    ("12T12:00 15T07:59 15T12:00", 3),
+  )
+
+  ledger = hourly_shop((day, _) => day == 15, extra, shut: "2025-01-15")
+  expect count_out_of_hours(ledger) == count and listed(ledger) == ""
+}
+
+test "a row that's early or late stands in for its time, even across midnight" {
+  var stamps = List<Text>()
+  for day in 13..=17 {
+    for hour in 0..4 { stamps.push("2025-01-{day}T0{hour}:00") }
+  }
+
+  stamps[4] = "2025-01-13T23:58"
+  stamps[11] = "2025-01-15T03:20"
+  ledger = with_opening(rows_at(stamps.join(" ")), "Mon-Fri 00:00-03:15")
+  expect count_out_of_hours(ledger) == 0 and listed(ledger) == ""
+}
+
+test "rows that are a few seconds off are judged at their nearest minutes" {
+  var rng = random.new(each(0..10))
+  exact = hourly_shop((day, hour) => (day, hour) == (16, 18), "08T21:30")
+  off = with_opening(fixtures.shifted(exact, _ => rng.between(-30, 29)), late_thursdays)
+  expect count_out_of_hours(off) == 1 and listed(off) == "91: 16 Jan 18:00"
+}
+
+test "a row out of hours neither fills a gap nor parts it" {
+  lost = hourly_shop((day, hour) => 1112 <= 100 * day + hour <= 1308, "11T13:00 12T12:00 13T03:00")
+  expect listed(lost) == "52: 11 Jan to 13 Jan"
+  expect listed(hourly_shop((day, _) => day == 8, "08T21:30")) == "18: 8 Jan 08:00 to 16:00"
+}
+
+test "a day's total that's written after closing is still that day's row" {
+  totals = rows_at("2025-01-06T17:30 2025-01-08T17:30 2025-01-10T17:30 2025-01-13T17:30")
+  ledger = with_opening(totals, "Mon-Fri 09:00-17:00")
+  expect count_out_of_hours(ledger) == 4 and listed(ledger) == "1: 7 Jan, 2: 9 Jan"
+}

@@ -35,6 +35,10 @@ fn what_is_missing(ledger: Ledger, gap_count: Size) -> Text {
 }
 
 // The key's second line, for a shop that says when it's open.
-pub fn draw_opening(corner: Point, width: Int, notice: Str) -> Html {
-  Words { ..note(notice), color: colors.ink }.within(width).draw(corner)
+pub fn draw_opening(corner: Point, width: Int, notice: Str, out_of_hours: Size) -> Html {
+  hours = Words { ..note(notice), color: colors.ink }
+  if out_of_hours == 0 { return hours.within(width).draw(corner) }
+  count = note("{out_of_hours.with_noun("row", "rows")} out of hours")
+  room = width - count.width()
+  "{hours.within(room - 200).draw(corner)}{count.draw(corner.moved(room, 0))}"
 }
