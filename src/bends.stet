@@ -7,11 +7,13 @@ import math { tau }
 import vectors { Vec2, vec2 }
 import ./changes { Change, Rise }
 import ./cycles { Cycle, Turn, Walk }
+import ./gaps { Timetable }
 import ./geometry { rounded }
 import ./habits { Habit, is_busier }
-import ./ledger { Ledger }
+import ./ledger { Ledger, Row }
 import ./legs { Switch, shortest_leg }
 import ./noise { median }
+import ./openings { Opening }
 import ./takings { Takings }
 
 // `row` is the first row after the bend, so it's at that point of the trail.
@@ -19,8 +21,33 @@ pub data Bend { row: Size, change: Change, degrees: F64 }
 
 const max_bends = 4
 
-// The sharpest bends, in order of time.
+// The bends that the walk would have without the rows that are out of hours. A row that's just
+// early or late counts at the time that was due.
 pub fn find(ledger: Ledger, walked: Walk) -> List<Bend> {
+  claim result.is_empty() or any sharpest(_, _) returned found { has_changes_of(result, found) }
+  claim every sharpest(_, _) returned found { has_changes_of(result, found) }
+
+  if ledger.rows.all(row => ledger.opening.is_open(row.at)) { return sharpest(ledger, walked) }
+  timetable = Timetable.of(ledger)
+  var numbered = List<(Size, Row)>()
+  for number, row in ledger.rows {
+    at = timetable.counts_at(ledger.opening, row.at) else continue
+    numbered.push((number, Row { ..row, at }))
+  }
+
+  if numbered.is_empty() { return [] }
+  numbered.sort_by(((_, row)) => row.at)
+  in_hours = Ledger { ..ledger, rows: numbered.map(((_, row)) => row) }
+  found = sharpest(in_hours, Walk.of(in_hours, walked.cycle))
+  found.map(bend => Bend { ..bend, row: numbered[bend.row].0 })
+}
+
+spec fn has_changes_of(bends: [Bend], found: [Bend]) -> Bool {
+  bends.size == found.size and every i in 0..found.size { bends[i].change == found[i].change }
+}
+
+// The sharpest bends, in order of time.
+fn sharpest(ledger: Ledger, walked: Walk) -> List<Bend> {
   claim if Takings.of(ledger, walked) returns taken and legs.find_switches(taken) returns switches {
     every bend in result {
       bend.change is :tightest
@@ -36,7 +63,8 @@ pub fn find(ledger: Ledger, walked: Walk) -> List<Bend> {
   }
 
   takings = Takings.of(ledger, walked)
-  var found = legs.find_switches(takings).map(switch => bend_at(switch, walked, takings.places))
+  var found = legs.find_switches(takings)
+    .map(switch => bend_at(switch, walked, takings.places, ledger.opening))
   if found.is_empty() and walked.cycle is :year and walked.whole_turns().size < 2 * shortest_leg {
     found = walked.turns.filter_map(turn => tightest_month(ledger, walked, turn))
   }
@@ -62,7 +90,7 @@ spec fn is_busier_at(more: Habit, less: Habit, places: [Size], place: Int) -> Bo
   any i in 0..places.size { places[i] == place and is_busier(more, less, i) }
 }
 
-fn bend_at(switch: Switch, walked: Walk, places: [Size]) -> Bend {
+fn bend_at(switch: Switch, walked: Walk, places: [Size], opening: Opening) -> Bend {
   claim is_true_of(result, switch, walked, places)
 
   rises = switch.before.rises_to(switch.after)
@@ -79,8 +107,8 @@ fn bend_at(switch: Switch, walked: Walk, places: [Size]) -> Bend {
   (was_even, is_even) = (switch.before.is_even(), switch.after.is_even())
 
   // Setting off or stopping counts as a right angle.
-  before = drift(walked.cycle, places, switch.before.parts())
-  after = before + drift(walked.cycle, places, rises)
+  before = drift(walked.cycle, opening, places, switch.before.parts())
+  after = before + drift(walked.cycle, opening, places, rises)
   angle = before.cross(after).atan2(before.dot(after)).abs().to_degrees()
   Bend {
     row: walked.turns[switch.turn].start,
@@ -90,14 +118,24 @@ fn bend_at(switch: Switch, walked: Walk, places: [Size]) -> Bend {
 }
 
 // How far a turn with these shares would leave the mixer from where it was.
-fn drift(cycle: Cycle, places: [Size], shares: [F64]) -> Vec2<F64> {
+fn drift(cycle: Cycle, opening: Opening, places: [Size], shares: [F64]) -> Vec2<F64> {
   var total = vec2(0.0, 0.0)
   for i, share in shares {
-    angle = tau * F64(places[i]) / F64(cycle.place_count())
+    angle = angle_of(cycle, opening, places[i])
     total += vec2(angle.sin(), -angle.cos()) * share
   }
 
   total
+}
+
+// Where a place begins, clockwise from straight up.
+fn angle_of(cycle: Cycle, opening: Opening, place: Size) -> F64 {
+  match cycle {
+    :day => tau * (F64(opening.place_in_day(3600 * place)) / 3600.0)
+      / (F64(opening.span.length()) / 3600.0)
+    :week => tau * F64(opening.place_in_week(place)) / F64(opening.days_a_week())
+    :year => tau * F64(place) / F64(cycle.place_count())
+  }
 }
 
 // A few years are too few to compare. But the beater turns steadily, so a year's ring curves most

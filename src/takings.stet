@@ -7,6 +7,7 @@ import math
 import ./cycles { Cycle, Turn, Walk }
 import ./gaps { Timetable }
 import ./ledger { Ledger, Row }
+import ./openings { Hours, Opening }
 import ./stamps { Stamp }
 
 // `turns[t][i]` is what `places[i]` took in the walk's turn t, or none if the rows don't say. A
@@ -17,7 +18,8 @@ pub fn Takings.of(as_written: Ledger, walked: Walk) -> Takings {
   slots = Slots { cycle: walked.cycle, timetable: Timetable.of(as_written) }
   ledger = slots.timetable.align(as_written)
   places = Set.of(ledger.rows.map(row => walked.cycle.place_of(row.at))).keys().sorted()
-  entries = list_entries(ledger, with_whole_places(ledger.rows, walked), slots, places)
+  whole_turns = with_whole_places(ledger.rows, walked)
+  entries = list_entries(ledger, whole_turns, slots, places)
   cells = add_up(entries, walked.turns.size * places.size, slots.count())
   full = List.filled_by(places.size, column => full_weight(cells, column, places.size))
   without_rows: F64? = if slots.are_single_sales(ledger, places) { 0.0 } else { none }
@@ -29,7 +31,49 @@ pub fn Takings.of(as_written: Ledger, walked: Walk) -> Takings {
     sign * try turn[column].scaled_to(full[column])
   }))
 
-  Takings { places, turns }
+  var takings = Takings { places, turns }
+  if walked.cycle is :day and ledger.opening.is_stated() {
+    takings.forget_shut_hours(ledger, whole_turns)
+  }
+
+  takings
+}
+
+// A shut hour says nothing about a habit, and nor does one that's open for an unusual part.
+fn Takings.forget_shut_hours(edit self, ledger: Ledger, turns: [Turn]) {
+  opening = ledger.opening
+  usual = @places.map(hour => usual_seconds_open(opening, hour))
+  for number, turn in turns {
+    if turn.start == turn.end { continue }
+    for column, hour in @places {
+      day = day_in_turn(ledger, ledger.rows[turn.end - 1].at, hour)
+      if seconds_open(opening.hours_on(day), hour) != usual[column] {
+        @turns[number][column] = none
+      }
+    }
+  }
+}
+
+// The day on which this hour comes, in the same turn as `at`. A turn begins at the first row's
+// hour, and ends on the next open weekday.
+fn day_in_turn(ledger: Ledger, at: Stamp, hour: Size) -> Int {
+  first_hour = Cycle.day.place_of(ledger.first())
+  if (hour < first_hour) == (Cycle.day.place_of(at) < first_hour) { return at.day }
+  step = if hour < first_hour { 1 } else { -1 }
+  var day = at.day + step
+  while not ledger.opening.has_weekday_of(day) { day += step }
+  day
+}
+
+fn seconds_open(opening_hours: Hours?, hour: Size) -> Int {
+  hours = opening_hours else return 0
+  max(min(hours.closes, 3600 * (hour + 1)) - max(hours.opens, 3600 * hour), 0)
+}
+
+// The commonest among the weekdays that are open in this hour, or in a tie the longest.
+fn usual_seconds_open(opening: Opening, hour: Size) -> Int? {
+  parts = opening.week.map(hours => seconds_open(hours, hour)).filter(part => part > 0)
+  parts.max_by(part => (parts.count(other => other == part), part))
 }
 
 // A turn of a day begins at the first row's very second, which splits that hour by chance. So the
