@@ -4,7 +4,7 @@ import ./beats { Beat, RoughBeat }
 import ./bends { Bend }
 import ./cycles { Cycle, Turn, Walk }
 import ./gaps { Timetable }
-import ./ledger { Ledger, Row }
+import ./ledger { Ledger }
 import ./walk { stride }
 
 // A cycle that lost, or that the file can't show, with the reason.
@@ -36,7 +36,7 @@ pub fn hold(ledger: Ledger) -> Outcome {
       walked = Walk.of(ledger, cycle)
       entrants.push(Entrant {
         bends: bends.find(ledger, walked),
-        drift: drift(walked, ledger.rows, timetable),
+        drift: drift(walked, ledger, timetable),
         walked,
       })
     }
@@ -116,17 +116,20 @@ fn is_daily_reading(ledger: Ledger) -> Bool {
 
 // The farthest from its start that the mixer ends a whole turn. Partway through one it's always
 // away from home, and would be farther in a long cycle than in a short one.
-fn drift(walked: Walk, rows: [Row], timetable: Timetable) -> F64? {
-  ends = walked.whole_turns().filter_map(turn => full_circle(walked, turn, rows, timetable))
+fn drift(walked: Walk, ledger: Ledger, timetable: Timetable) -> F64? {
+  ends = walked.whole_turns().filter_map(turn => full_circle(walked, turn, ledger, timetable))
   spots = ends.map(end => walked.trail[end])
   spots.map(spot => F64(spot.x).hypot(F64(spot.y))).max_by(distance => distance)
 }
 
 // Weeks and years are cut at midnight. But if the file began at noon, the beater only comes full
 // circle at noon, some rows after the turn's end. This is none if the file stops before that.
-fn full_circle(walked: Walk, turn: Turn, rows: [Row], timetable: Timetable) -> Size? {
+fn full_circle(walked: Walk, turn: Turn, ledger: Ledger, timetable: Timetable) -> Size? {
   if walked.cycle is :day or timetable.times.is_empty() { return turn.end }
-  before_start = timetable.count_before(rows[0].at.second)
+  rows = ledger.rows
+  first_day = timetable.due_on(ledger.opening, rows[0].at.day)
+  earlier_times = min(timetable.count_before(rows[0].at.second), first_day.end)
+  before_start = if earlier_times > first_day.start { earlier_times } else { 0 }
   var end = turn.end
   while end < rows.size
       and walked.shoves[end].place == walked.shoves[0].place
@@ -135,9 +138,10 @@ fn full_circle(walked: Walk, turn: Turn, rows: [Row], timetable: Timetable) -> S
   }
 
   if end < rows.size { return end }
-  last_day_needs = if before_start == 0 { timetable.times.size } else { before_start }
+  last_day = timetable.due_on(ledger.opening, ledger.last().day)
+  last_day_needs = if before_start == 0 { last_day.end } else { min(before_start, last_day.end) }
   is_on_last_day = before_start == 0 or end > turn.end
-  has_last_time = timetable.count_through(rows[end - 1].at.second) == last_day_needs
+  has_last_time = min(timetable.count_through(ledger.last().second), last_day.end) == last_day_needs
   if is_on_last_day and has_last_time { end } else { none }
 }
 

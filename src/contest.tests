@@ -1,6 +1,7 @@
 import random
 import time
 import ./fixtures { daily, date, days_after, rows_at, spaced }
+import ./openings { Opening }
 import ./sample
 
 fn results(ledger: Ledger) -> Text {
@@ -161,4 +162,38 @@ test "a rough beat's week is tried unless its rows are over eight days apart, or
   )
 
   expect results(spaced(spaces)) == expected
+}
+
+// Rows each hour, numbered from Monday 6 January, in a shop that takes 120 on each open day.
+fn even_days(open: Str, from: Int, count: Int) -> Ledger {
+  opening = Opening.parse(open)
+  var lines = List<Text>()
+  for day in date("2025-01-06").through(date("2025-03-01")) {
+    hours = opening.hours_on(day.day_number()) else continue
+    for hour in hours.opens / 3600..hours.closes / 3600 {
+      lines.push("{day} {hour}:00,{120 * 3600 / hours.length()}")
+    }
+  }
+
+  ledger.parse(lines[from..from + count].join("\n"), opening: opening)
+}
+
+test "even trade never drifts across shut time, wherever its file begins and ends" {
+  expect results(even_days("Tue-Wed 09:00-13:00, Sat 09:00-13:00", each(0..12), each(12..40)))
+    == "day wins; week: comes back to its start; year: less than one whole turn"
+}
+
+test "a week is whole when it has all of its due rows, though its days are of different lengths" {
+  (open, from) = ("Mon 08:00-14:00, Tue 10:00-14:00, Sat 08:00-11:00", each(0..13))
+  expect results(even_days(open, from, 13)).contains("week: comes back to its start")
+  expect results(even_days(open, from, 12)).contains("week: less than one whole turn")
+}
+
+test "a shut day doesn't make the week lopsided, so a busy December wins" {
+  rows = daily("2025-01-01", 730, day => {
+    if day.weekday() == 1 { 0 } else if day.month == 12 { 150 } else { 100 }
+  })
+
+  expect winner(rows) == :week
+  expect winner(fixtures.with_opening(rows, "Tue-Sun")) == :year
 }

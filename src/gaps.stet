@@ -109,7 +109,7 @@ pub fn Timetable.find(self, second: Second) -> Size? {
 }
 
 // Which of the times are due on this day.
-fn Timetable.due_on(self, opening: Opening, day: Int) -> Due {
+pub fn Timetable.due_on(self, opening: Opening, day: Int) -> Due {
   hours = opening.hours_on(day) else return Due { start: 0, end: 0 }
   Due {
     start: @times.partition_point(due => due < hours.opens),
@@ -289,7 +289,7 @@ fn Schedule.due_on_days(self, from: Stamp, to: Stamp) -> Int {
 }
 
 // The numbers from `start` up to `end`.
-data Due { start: Int, end: Int }
+pub data Due { start: Int, end: Int }
 
 // Which of its day's due rows a row at this time stands for. It's none of them if it's off the
 // timetable.
