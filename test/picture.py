@@ -8,8 +8,8 @@ import math
 import random
 
 from reading import (
-    Picture, box_around, corners, distance_to, holds, ink, kind, numbers, outline, overlap, path_points, run, touches,
-    transformed, words_in,
+    Picture, box_around, corners, distance_to, heading_to, holds, ink, kind, numbers, outline, overlap, path_points, run,
+    touches, transformed, words_in,
 )
 
 MONDAY = datetime.datetime(2024, 1, 1)
@@ -155,10 +155,6 @@ def check_signs(picture):
         tail, tip = transformed(outline(sign[-1])[:2], placing)
         assert abs(math.remainder(heading_to(tail, tip) - turn, 1)) < 0.001, name
         assert abs(math.remainder(heading_to(middle, tip) - turn, 1)) < 0.04, name
-
-
-def heading_to(start, end):
-    return math.atan2(end[0] - start[0], start[1] - end[1]) / math.tau
 
 
 def check(picture, rows):

@@ -128,6 +128,11 @@ def halfway(a, b):
     return ((a[0] + b[0]) / 2, (a[1] + b[1]) / 2)
 
 
+def heading_to(start, end):
+    """How far round the turn it is, clockwise from straight up."""
+    return math.atan2(end[0] - start[0], start[1] - end[1]) / math.tau
+
+
 def words_in(element):
     return [each.get("aria-label") for each in element.iter() if each.get("aria-label")]
 
@@ -194,3 +199,17 @@ class Picture:
 
     def of_class(self, name):
         return [element for element in self.page if element.get("class") == name]
+
+
+def signs_on(picture):
+    """The signs on the walls. Each is a plaque, its words and an arrow."""
+    return [each for each in picture.page if kind(each) == "g" and [kind(part) for part in each] == ["rect", "path", "path"]]
+
+
+def signs_in(picture):
+    """Each sign's words, and the heading of its arrow."""
+    arrows = {
+        words_in(sign)[0]: transformed(outline(sign[-1])[:2], sign.get("transform") + sign[-1].get("transform"))
+        for sign in signs_on(picture)
+    }
+    return {name: heading_to(*arrow) for name, arrow in arrows.items()}
