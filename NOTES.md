@@ -118,8 +118,9 @@ None.
 - A 0 or a blank in shut time settles no decimal mark, and doesn't make the file one with times. It's
   dropped even if it's just early or late. Its line is still refused for a bad date or too many cells.
 - The open weekdays share the week evenly, and the first from Monday is straight up. The day runs from
-  the week's earliest opening to its latest closing. Each year from the first row is divided evenly among
-  its open days. Holidays keep their places, so a week with one isn't even.
+  the week's earliest opening to its latest closing. Each year is divided evenly among its open days.
+  Holidays keep their places, so a week with one isn't even.
+- Years run from the first row, or from New Year if only shut weekdays come between the two.
 - Turns skip the shut weekdays, so a day that begins at noon on Saturday may end at noon on Monday.
 - By the week or year, a row on a shut weekday points halfway between the open days on either side. By
   the day, a time outside the circle points straight up. Both go for rows that are just early or late too.

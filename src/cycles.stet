@@ -101,14 +101,15 @@ pub fn Walk.of(ledger: Ledger, cycle: Cycle) -> Walk {
     has_years_on_dials(
       result.shoves,
       ledger.rows,
-      years_of(ledger.rows[0].at, Beat.due_in(ledger), ledger.opening),
+      years_of(start_of_years(ledger), Beat.due_in(ledger), ledger.opening),
     )
   }
 
   placed = match cycle {
     :day => place_in_days(ledger.rows, ledger.opening)
     :week => place_in_weeks(ledger.rows, ledger.opening)
-    :year => place_in_years(ledger.rows, Beat.due_in(ledger), ledger.opening)
+    :year =>
+      place_in_years(ledger.rows, start_of_years(ledger), Beat.due_in(ledger), ledger.opening)
   }
 
   var turns = List<Turn>(), start = 0
@@ -277,15 +278,21 @@ fn shove_on_day(opening: Opening, row: Row, dial: Dial, offset: F64, place: Size
   Shove.toward(offset + (F64(place) - 0.5) / F64(dial.places()), row.amount)
 }
 
+// Years run from the first row. But a calendar year's file may begin a few shut days after New
+// Year.
+pub fn start_of_years(ledger: Ledger) -> Stamp {
+  first = ledger.first()
+  day = new_year_before(first)
+  if ledger.opening.days_between(day, first.day) == 0 { Stamp { ..first, day } } else { first }
+}
+
+fn new_year_before(at: Stamp) -> time.DayNumber { at.day - at.date().day_of_year() + 1 }
+
 // New Year is straight up. Each turn has a dial with a place for each of its beats, whether that's
 // 12 months, 52 or 53 weeks, or 365 or 366 days, or just the days that are open.
-fn place_in_years(rows: [Row], beat: Beat, opening: Opening) -> List<Placed> {
-  require rows.size > 0
-
-  spec years = years_of(rows[0].at, beat, opening)
+fn place_in_years(rows: [Row], first: Stamp, beat: Beat, opening: Opening) -> List<Placed> {
+  spec years = years_of(first, beat, opening)
   claim has_amounts(shoves_of(result), rows), has_years_on_dials(shoves_of(result), rows, years)
-
-  first = rows[0].at
 
   // A dial needs two places, so rows that are rarer than that go by their day or their month.
   half_year = match beat.tick {
@@ -358,10 +365,9 @@ fn ticks_in_year(beat: Beat, first: Stamp, turn: Int) -> Int {
 
 // How far round the year this is. A month's row stands in the middle of its month.
 fn year_offset(beat: Beat, at: Stamp, opening: Opening) -> F64 {
-  new_year = at.day - at.date().day_of_year() + 1
   match beat.tick {
-    :day =>
-      F64(opening.days_between(new_year, at.day)) / (365.25 * F64(opening.days_a_week()) / 7.0)
+    :day => F64(opening.days_between(new_year_before(at), at.day))
+      / (365.25 * F64(opening.days_a_week()) / 7.0)
     :month => (F64(at.date().month) - 0.5) / 12.0
   }
 }

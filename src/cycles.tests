@@ -106,18 +106,16 @@ test "even years from noon to noon come home, through a leap year" (start: Start
   for turn in walked.turns[..4] { expect walked.trail[turn.end + 1] == home }
 }
 
-// The same amount on each open day, from the first that's on or after `start`.
-fn even_shop(open: Weekdays, start: Start, days: Size) -> Ledger {
-  first = first_date(start)
-      .through(first_date(start).plus_days(6) else panic("in range"))
-      .first_where(day => is_among(open, day))
-    else panic("one is open")
-  rows = daily("{first}", days, day => if is_among(open, day) { 417 } else { none })
-  with_opening(rows, named(open))
+// The same amount on each open day, among this many days from `first`.
+fn even_shop(open: Weekdays, first: time.Date, days: Size) -> Ledger {
+  with_opening(
+    daily("{first}", days, day => if is_among(open, day) { 417 } else { 0 }),
+    named(open),
+  )
 }
 
 test "even weeks come home, whichever days are open" (start: Start, open: Weekdays) {
-  ledger = even_shop(open, start, 21)
+  ledger = even_shop(open, first_date(start), 21)
   if ledger.opening.days_a_week() > 1 { expect_home_after_each_turn(ledger, :week, 3) }
 }
 
@@ -134,7 +132,11 @@ test "open weekdays share the week, a shut one is halfway between, and a holiday
 }
 
 test "even years come home, whichever days are open" (start: Start, open: Weekdays) {
-  expect_home_after_each_turn(even_shop(open, start, 1461), :year, 4)
+  first = even_shop(open, first_date(start), 7).first().date()
+  new_year = date("{first.year}-01-01")
+  is_first_of_year = new_year.through(first).count(day => is_among(open, day)) == 1
+  ledger = even_shop(open, if is_first_of_year { new_year } else { first }, 1461)
+  expect_home_after_each_turn(ledger, :year, 4)
 }
 
 test "a year is divided among its open days, from the first, and holidays keep their places" {
@@ -184,4 +186,8 @@ test "the day runs from the earliest opening to the latest closing" (written: Li
     hours = F64(row.at.second) / 3600.0
     expect miss(walked, i, if 6.5 <= hours < 20.0 { (hours - 6.5) / 13.5 } else { 0.0 }) < 1e-6
   }
+}
+
+test "even calendar years come home, though the first begins with shut days" (open: Weekdays) {
+  expect_home_after_each_turn(even_shop(open, date("{each(2021..2028)}-01-01"), 1461), :year, 4)
 }

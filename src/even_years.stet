@@ -2,7 +2,7 @@
 part of cycles
 
 // A year whose beats all take the same total ends exactly where it began. The beats are the open
-// days, or the file's own days, weeks or months, and `year` counts from 0 at the first row.
+// days, or the file's own days, weeks or months, and `year` counts from 0 at the first of them.
 pub proof fn even_year_returns(
   ledger: Ledger,
   years: Years,
@@ -21,20 +21,20 @@ pub proof fn even_year_returns(
   )
   claim if Walk.of(ledger, :year) returns walked
       and Beat.due_in(ledger) returns beat
-      and years == years_of(ledger.rows[0].at, beat, ledger.opening) {
+      and years == years_of(start_of_years(ledger), beat, ledger.opening) {
     walked.trail[to] == walked.trail[from]
   }
 
   if Walk.of(ledger, :year) returns walked
       and Beat.due_in(ledger) returns beat
-      and years == years_of(ledger.rows[0].at, beat, ledger.opening) {
+      and years == years_of(start_of_years(ledger), beat, ledger.opening) {
     even_rows_return(walked, ledger.rows, from, to, total, at => years.place_in(year, at))
   }
 }
 
 // The same for daily rows, by the calendar alone. If each open day from one anniversary of the
-// first row up to the next takes the same total, and the shut weekdays have no rows, the mixer ends
-// those days exactly where it began them.
+// years' start up to the next takes the same total, and the shut weekdays have no rows, the mixer
+// ends those days exactly where it began them.
 pub proof fn even_year_of_days_returns(
   ledger: Ledger,
   year: Size,
@@ -47,8 +47,8 @@ pub proof fn even_year_of_days_returns(
   spec opening = ledger.opening
 
   require from < to <= ledger.rows.size, opening.is_stated() or beats.has_days_running(ledger.rows)
-  require is_anniversary(ledger.rows[0].at, year, start),
-    is_anniversary(ledger.rows[0].at, year + 1, end)
+  require is_anniversary(start_of_years(ledger), year, start),
+    is_anniversary(start_of_years(ledger), year + 1, end)
   require every i in from..to {
     start <= ledger.rows[i].at.day < end and is_on_open_weekday(opening, ledger.rows[i].at)
   }
@@ -65,7 +65,12 @@ pub proof fn even_year_of_days_returns(
   }
 
   if Walk.of(ledger, :year) returns walked and Beat.due_in(ledger) returns _ {
-    spec years = Years { first: ledger.rows[0].at, beat: Beat { tick: :day, step: 1 }, opening }
+    spec years = Years {
+      first: start_of_years(ledger),
+      beat: Beat { tick: :day, step: 1 },
+      opening,
+    }
+
     years_begin_on_anniversaries(years, year, start)
     years_begin_on_anniversaries(years, year + 1, end)
     prove every i in from..to {
@@ -92,7 +97,7 @@ proof fn years_begin_on_anniversaries(years: Years, year: Int, day: time.DayNumb
   time.date_round_trip_from_day(day)
 }
 
-// The years that run from a file's first row, and its beats, which are numbered from 0 at that row.
+// The years that run from `first`, and their beats, which are numbered from 0 there.
 pub data Years { first: Stamp, beat: Beat, opening: Opening }
 
 spec fn years_of(first: Stamp, beat: Beat, opening: Opening) -> Years {
@@ -116,7 +121,7 @@ spec fn leap_years_before(year: Int) -> Int {
   (year + 3) / 4 - (year + 99) / 100 + (year + 399) / 400
 }
 
-// The days or months from the first row to the start of this year.
+// The days or months from `first` to the start of this year.
 spec fn ticks_until(first: Stamp, tick: Tick, year: Int) -> Int {
   if tick is :month { return 12 * year }
   date = time.date_of_epoch_day(first.day)

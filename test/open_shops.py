@@ -64,6 +64,8 @@ class Shop:
         halfway = 0 if at.weekday() in self.hours else 0.5
         if cycle == "week":
             return (self.open_days(day - day.weekday() * DAY, day) - halfway) / len(self.hours)
+        if self.open_days(first.replace(month=1, day=1), first) == 0:
+            first = first.replace(month=1, day=1)
         anniversary = first.replace(year=first.year + 1, day=1) + (first.day - 1) * DAY
         offset = self.open_days(first.replace(month=1, day=1), first) / (365.25 * len(self.hours) / 7)
         return offset + (self.open_days(first, day) - halfway) / self.open_days(first, anniversary)
