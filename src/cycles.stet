@@ -2,6 +2,10 @@
 import time
 import ./beats { Beat, Tick }
 import ./ledger { Ledger, Row }
+import ./open_time {
+  day_length, is_in_span, is_on_open_weekday, open_among, open_days, round_the_clock, seconds,
+  weekday,
+}
 import ./openings { Opening, weekday_of }
 import ./stamps { Second, Stamp }
 import ./walk { Dial, PlaceCount, Shove, Spot, follows, total_at }
@@ -137,6 +141,9 @@ fn comes_round(ledger: Ledger, cycle: Cycle, shoves: [Shove]) -> Bool {
 }
 
 fn Cycle.has_place_for(self, opening: Opening, at: Stamp) -> Bool {
+  claim result
+    == (is_on_open_weekday(opening, at) and (self is not :day or is_in_span(opening, at)))
+
   opening.has_weekday_of(at.day) and (self is not :day or opening.span.has(at.second))
 }
 
@@ -221,6 +228,8 @@ fn ClockFace.shove(self, opening: Opening, row: Row) -> Shove {
 }
 
 fn whole_days(opening: Opening, from: Stamp, to: Stamp) -> Int {
+  claim result == turns_between(opening, from, to)
+
   (opening.seconds_turned(to) - opening.seconds_turned(from)).floor_div(opening.span.length())
 }
 
@@ -281,6 +290,9 @@ fn shove_on_day(opening: Opening, row: Row, dial: Dial, offset: F64, place: Size
 // Years run from the first row. But a calendar year's file may begin a few shut days after New
 // Year.
 pub fn start_of_years(ledger: Ledger) -> Stamp {
+  claim result == ledger.rows[0].at or is_new_year(result.day)
+  claim open_days(ledger.opening, result.day, ledger.rows[0].at.day) == 0
+
   first = ledger.first()
   day = new_year_before(first)
   if ledger.opening.days_between(day, first.day) == 0 { Stamp { ..first, day } } else { first }
@@ -345,6 +357,9 @@ fn place_in_years(rows: [Row], first: Stamp, beat: Beat, opening: Opening) -> Li
 
 // How many of this many days or months from `first` have a place in a year.
 fn open_ticks(beat: Beat, first: Stamp, opening: Opening, ticks: Int) -> Int {
+  claim result
+    == if beat.tick is :month { ticks } else { open_days(opening, first.day, first.day + ticks) }
+
   if beat.tick is :month { ticks } else { opening.days_between(first.day, first.day + ticks) }
 }
 

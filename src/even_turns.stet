@@ -10,35 +10,6 @@ spec fn is_even(rows: [Row], places: Int, total: Int, place_of: fn(Stamp) -> Int
   every place in 0..places { taken_at(rows, place, place_of) == total }
 }
 
-// From 0 for Monday. Day 0 was a Thursday.
-pub spec fn weekday(at: Stamp) -> Int { (at.day + 3).floor_mod(7) }
-
-spec fn is_on_open_weekday(opening: Opening, at: Stamp) -> Bool {
-  opening.week[weekday(at)] is not none
-}
-
-// How many of the first `count` weekdays from Monday are open.
-spec fn open_among(opening: Opening, count: Int) -> Int {
-  require 0 <= count <= 7
-
-  opening.week[..count].count(hours => hours is not none)
-}
-
-// Numbers the days on open weekdays, from the Monday before day 0.
-spec fn open_day_number(opening: Opening, day: Int) -> Int {
-  (day + 3).floor_div(7) * open_among(opening, 7) + open_among(opening, (day + 3).floor_mod(7))
-}
-
-spec fn open_days(opening: Opening, from: Int, to: Int) -> Int {
-  open_day_number(opening, to) - open_day_number(opening, from)
-}
-
-// So a day on an open weekday has one place, and a day on a shut one has none.
-pub proof fn open_days_count_once(opening: Opening, at: Stamp) {
-  claim open_days(opening, at.day, at.day + 1)
-    == if is_on_open_weekday(opening, at) { 1 } else { 0 }
-}
-
 // Any stretch of rows in which the open weekdays take the same total, and the shut ones have no
 // rows, ends exactly where it began.
 pub proof fn even_week_returns(ledger: Ledger, from: Size, to: Size, total: Int) {
@@ -103,35 +74,20 @@ pub proof fn even_day_returns(
   }
 }
 
-spec fn day_length(opening: Opening) -> Int { opening.span.closes - opening.span.opens }
-
-spec fn is_in_span(opening: Opening, at: Stamp) -> Bool {
-  opening.span.opens <= at.second < opening.span.closes
-}
-
-spec fn round_the_clock(opening: Opening, at: Stamp) -> Int {
-  if is_in_span(opening, at) { at.second - opening.span.opens } else { 0 }
-}
-
-// The time that has gone by, leaving out the shut weekdays and the nights.
-spec fn seconds(opening: Opening, at: Stamp) -> Int {
-  earlier = open_days(opening, 0, at.day) * day_length(opening)
-  if not is_on_open_weekday(opening, at) { return earlier }
-  earlier
-    + if at.second >= opening.span.closes {
-      day_length(opening)
-    } else {
-      round_the_clock(opening, at)
-    }
-}
-
 // Which turn of a day row `i` is in, from 0 at the first row, and whether it's on the circle.
 spec fn day_of(rows: [Row], opening: Opening, i: Int) -> (Int, Bool) {
   require 0 <= i < rows.size
 
   at = rows[i].at
-  turn = (seconds(opening, at) - seconds(opening, rows[0].at)).floor_div(day_length(opening))
-  (turn, is_on_open_weekday(opening, at) and is_in_span(opening, at))
+  (
+    turns_between(opening, rows[0].at, at),
+    is_on_open_weekday(opening, at) and is_in_span(opening, at),
+  )
+}
+
+spec fn turns_between(opening: Opening, from: Stamp, to: Stamp) -> Int {
+  opaque
+  (seconds(opening, to) - seconds(opening, from)).floor_div(day_length(opening))
 }
 
 // Whether one turn of a day ends before row `i`, or the rows leave the circle or come back to it.

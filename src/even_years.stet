@@ -76,10 +76,19 @@ pub proof fn even_year_of_days_returns(
     prove every i in from..to {
       years.has(year, ledger.rows[i].at)
         and is_on_years_dial(walked.shoves, ledger.rows, years, year, i)
+        and years.place_in(year, ledger.rows[i].at)
+          == open_days(opening, start, ledger.rows[i].at.day)
+    } by {
+      open_time.open_day_has_a_place(opening, years.first.day, start, end, ledger.rows[i].at)
     }
 
     even_rows_return(walked, ledger.rows, from, to, total, at => open_days(opening, start, at.day))
   }
+}
+
+spec fn is_new_year(day: Int) -> Bool {
+  date = time.date_of_epoch_day(day)
+  date.month == 1 and date.day == 1
 }
 
 spec fn is_anniversary(first: Stamp, year: Int, day: Int) -> Bool {
@@ -93,7 +102,15 @@ proof fn years_begin_on_anniversaries(years: Years, year: Int, day: time.DayNumb
     is_anniversary(years.first, year, day)
   claim years.first_beat(year) == open_days(years.opening, years.first.day, day)
 
-  time.date_round_trip_from_day(years.first.day)
+  days_until_anniversary(years.first, year, day)
+  open_time.later_days_count_more(years.opening, years.first.day, years.first.day, day)
+}
+
+proof fn days_until_anniversary(first: Stamp, year: Int, day: time.DayNumber) {
+  require year >= 0, is_anniversary(first, year, day)
+  claim ticks_until(first, :day, year) == day - first.day and day >= first.day
+
+  time.date_round_trip_from_day(first.day)
   time.date_round_trip_from_day(day)
 }
 
@@ -170,6 +187,15 @@ spec fn is_on_years_dial(shoves: [Shove], rows: [Row], years: Years, year: Int, 
 proof fn years_are_in_order(years: Years, year: Int, later: Int) {
   require 0 <= year <= later
   claim years.first_beat(year) <= years.first_beat(later)
+
+  spec first = years.first
+  spec tick = years.beat.tick
+  open_time.later_days_count_more(
+    years.opening,
+    first.day,
+    first.day + ticks_until(first, tick, year),
+    first.day + ticks_until(first, tick, later),
+  )
 }
 
 proof fn one_more_year(

@@ -79,6 +79,15 @@ fn skipped_beats(beat: Beat, opening: Opening, before: Stamp, after: Stamp) -> L
 }
 
 fn skipped_open_days(opening: Opening, before: Stamp, after: Stamp) -> List<Stamp> {
+  // They begin and end on open days, and take in every open day between the two rows.
+  claim every at in result {
+    before.day < at.day < after.day and opening.is_open_on(at.day)
+  }
+
+  claim every day in before.day + 1..after.day {
+    if opening.is_open_on(day) { result.size == 2 and result[0].day <= day <= result[1].day }
+  }
+
   var first = before.day + 1, last = after.day - 1
   while first <= last and not opening.is_open_on(first) { first += 1 }
   if first > last { return [] }

@@ -1,5 +1,6 @@
 // When the shop is open.
 import time
+import ./open_time
 import ./stamps { Second, Stamp, seconds_per_day, weekday_names }
 
 // From 0 for Monday.
@@ -69,6 +70,8 @@ pub fn Opening.place_in_week(self, weekday: Weekday) -> Size {
 
 // How many days from `from` up to `to` are on open weekdays.
 pub fn Opening.days_between(self, from: Int, to: Int) -> Int {
+  claim result == open_time.open_days(self, from, to)
+
   weeks = (to + 3).floor_div(7) - (from + 3).floor_div(7)
   weeks * @days_a_week() + @place_in_week(weekday_of(to)) - @place_in_week(weekday_of(from))
 }
@@ -80,6 +83,8 @@ pub fn Opening.place_in_day(self, second: Second) -> Second {
 
 // How many seconds of the day's circle have gone by since day 0. It stands still on a shut weekday.
 pub fn Opening.seconds_turned(self, at: Stamp) -> Int {
+  claim result == open_time.seconds(self, at)
+
   today = if @has_weekday_of(at.day) {
     at.second.clamp(@span.opens, @span.closes) - @span.opens
   } else {
