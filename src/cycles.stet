@@ -316,6 +316,7 @@ fn place_in_years(rows: [Row], first: Stamp, beat: Beat, opening: Opening) -> Li
   offset = year_offset(beat, first, opening)
   var placed = List<Placed>(), turn = 0, start_tick = 0
   while placed.size < rows.size {
+    // Each row that's done has its shove.
     invariant placed.size <= rows.size and has_amounts(shoves_of(placed), rows[..placed.size])
     invariant turn >= 0 and start_tick == ticks_until(first, beat.tick, turn) and start_tick >= 0
 

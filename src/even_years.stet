@@ -103,7 +103,6 @@ proof fn years_begin_on_anniversaries(years: Years, year: Int, day: time.DayNumb
   claim years.first_beat(year) == open_days(years.opening, years.first.day, day)
 
   days_until_anniversary(years.first, year, day)
-  open_time.later_days_count_more(years.opening, years.first.day, years.first.day, day)
 }
 
 proof fn days_until_anniversary(first: Stamp, year: Int, day: time.DayNumber) {

@@ -72,6 +72,7 @@ pub proof fn open_day_has_a_place(opening: Opening, from: Int, start: Int, end: 
   claim open_days(opening, from, end) - open_days(opening, from, start)
     == open_days(opening, start, end)
 
+  // The count never falls, and it rises over this day.
   open_days_count_once(opening, at)
   later_days_count_more(opening, from, start, at.day)
   later_days_count_more(opening, from, at.day + 1, end)
