@@ -1,7 +1,9 @@
 # Notes
 
 ## Open questions about the spec
-None.
+- If some weekdays share under two hours with the rest, such as mornings on Tuesday and Wednesday and only
+  afternoons after that, their days can't be compared. A habit still needs three turns running, so by the
+  day, a change among those hours may get no flag. Should such days be judged as a series of their own?
 
 ## Rules that must always hold
 1. A day, week or year whose trade is even all round its circle comes home exactly.
@@ -138,3 +140,5 @@ None.
   counts at the time that was due.
 - A shut hour says nothing about a habit, even in a log of single sales. If weekdays are open for
   different parts of an hour, it only counts on those with the commonest part, or in a tie the longest.
+  Its share isn't scaled up, so a shop that opens at 07:30 and sells steadily "veers to" a new rush, and
+  doesn't "set off for" it.

@@ -9,6 +9,7 @@ Saturday's wall, and a change of habit is a bend. It writes one SVG, which needs
     tmp/main --sample -o tmp/year.csv               # a made-up year at a bakery
     tmp/main tmp/year.csv -o tmp/walk.svg           # tries each cycle, and sketches the runners-up
     tmp/main --cycle year --title "Our buns" < tmp/year.csv > tmp/buns.svg
+    tmp/main shop.csv --open "Tue-Fri 07:00-17:00, Sat 08:00-13:00" --shut 2025-12-25 -o tmp/shop.svg
 
 With no `--cycle`, the floor gets a cycle in which a habit changed, if there is one. Otherwise, or among
 several, it gets the one in which the mixer drifts farthest.
@@ -23,49 +24,80 @@ It exits with 1 for data that it can't read, 2 for a wrong option or file, and 3
 Dates have the year first, and `2026-03` is a month. The day cycle needs times, after the date or in a
 column named `time`. The header is optional, rows can be in any order, and cells can be split by commas,
 semicolons, tabs or bars. If it picks the wrong columns, name them with `--date-column` and
-`--amount-column`. A day with no row or no amount counts as missing, so write 0 for a day you were shut.
-Rows can also come weekly, monthly or on another beat.
+`--amount-column`. A day with no row or no amount counts as missing, so say when you're open, as below,
+or write 0 for a day you were shut. Rows can also come weekly, monthly or on another beat.
 
 The decimal mark is a point, unless the file has semicolons. There, an amount that can be read only one
 way, such as `950,50` or `950.50`, settles it. If none does, and one such as `1.200` can be read two ways,
 the file is refused. `--decimal point` or `--decimal comma` settles it, with any separator. An amount that
 doesn't fit the mark is refused.
 
+## Opening hours
+`--open "Tue-Fri 07:00-17:00, Sat 08:00-13:00"` lists days or ranges, in three letters of any case. A range
+may wrap, as in `Sat-Tue`. Days that aren't named are shut, and a day without hours is open throughout.
+Hours include the opening time but not the closing time, which may be 24:00. In a file with no times, only
+the days count. `--shut 2025-12-25,2025-08-04..2025-08-17` lists holidays, with both ends included. Alone,
+it implies `--open Mon-Sun`.
+
+- **The circles skip shut time.** The open weekdays share the week, the day runs from the earliest opening
+  to the latest closing, and each year is divided among its open days. Holidays keep their places. With
+  only one open weekday, the week isn't tried, and `--cycle week` is refused.
+- **A row is due on every open day,** and nothing is due in shut time. A 0 or a blank there is read as if
+  its line weren't in the file.
+- **Any other row in shut time is out of hours,** unless it's just early or late for a time that's due. It
+  still shoves and counts toward flour, but says nothing about a habit. The key counts these rows.
+
+There are three limits:
+- **No hours past midnight.** `Fri 20:00-02:00` is refused.
+- **No lunch breaks.** A weekday has one opening and one closing, and naming it twice is refused.
+- **No weekly or monthly totals.** The open days between them get crosses, so draw those files without
+  these options.
+
 ## The picture
-- **Chalk** is the trail. Its colors tell the time, and the tray below is their key.
+- **Chalk** is the trail. Its colors tell the time, and the tray below is their key. Where turns
+  retrace each other, their colors take turns in stripes.
 - **Tiles** are the scale: each is a round amount across.
 - **Bunting** dates up to four changes of habit, and says where the trade went. That's when 5% or more
   of it moves between weekdays, hours or months for three turns, however slightly the trail bends.
 - **Flour** marks the days that broke the record. In a file of outgoings, those are the largest bills.
+  If a file spans over 28 days, its first seven get none, except for its best day.
 - **A red cross** marks each place where rows are missing. Within a day, that takes a timetable: times
   that most days share, as written or at their nearest minutes. If any day has several rows and there's
   no timetable, a page with no gaps only says "No days are missing."
 
-Rows that are about a week apart or more may be early or late, which limits what counts as missing. They
-keep a **rough beat** if three in four of the spaces between their dates are six days or more, and they
-keep no exact beat that long. Their usual space is the median, or the larger of two middle ones. A space
-gets a cross only if it's over one and a half times the usual, and its label names the days between. A
-blank amount is still marked. The week isn't tried if the usual space is over eight days, or nine in ten
-of the dates share a weekday.
+Rows that are about a week apart or more may be early or late, which limits what counts as missing if you
+don't say when you're open. They keep a **rough beat** if three in four of the spaces between their dates
+are six days or more, and they keep no exact beat that long. Their usual space is the median, or the
+larger of two middle ones. A space gets a cross only if it's over one and a half times the usual, and its
+label names the days between. A blank amount is still marked. The week isn't tried if the usual space is
+over eight days, or nine in ten of the dates share a weekday.
 
 ## What's proved, and what's tested
 The proofs are about runs that finish, and don't rule out a crash, except in reading an amount's cell.
 
 - **Each row shoves once.** A file is refused, or gives as many rows and missing rows as it has lines
-  after its header. Each row is one shove with that row's amount, and nothing else moves the mixer.
-  Splitting the CSV into lines, spotting the header, and giving each row its line's date and amount are
-  only tested. So is that a shove has the right direction and length.
+  after its header, apart from those that are dropped for being in shut time. A line is only dropped if
+  you said when you're open, and it has a 0 or a blank. Each row is one shove with that row's amount, and
+  nothing else moves the mixer. Splitting the CSV into lines, spotting the header, telling a 0 or a blank
+  and whether it's in shut time, and giving each row its line's date and amount are only tested. So is
+  that a shove has the right direction and length.
 - **Even trade comes home.** The mixer ends these exactly where it began them, however many rows share a
   place, and whatever else is in the file:
-  - any stretch of rows in which the seven weekdays take the same total
-  - a day, counted from the first row's time, whose times are evenly spaced round the clock and each
-    take the same total
-  - a year of days that each take the same total, from one anniversary of the first row to the next
+  - any stretch of rows in which the open weekdays take the same total, and the shut ones have no rows
+  - a day, counted from the first row's time, whose times are evenly spaced round its circle and each
+    take the same total, with no row off the circle among them
+  - a year whose open days each take the same total, with no rows on shut weekdays, from one anniversary
+    of the first row to the next. If only shut weekdays come before that row in its year, it may be from
+    New Year instead, and it's only tested that it is.
 
-  So does a year whose weeks or months each take the same, counted from the first row. A year of weeks
-  ends at the one nearest that row's anniversary, so it needn't be a calendar year. Seeing that a file is
-  weekly or monthly is only tested, and so is a year that runs from noon to noon. Rows on a rough beat,
-  or a few seconds off their times, aren't evenly spaced, and needn't come home exactly.
+  Without `--open`, every weekday is open and the circle is the whole clock. Holidays count as open days
+  here. Reading the options, and finding the earliest opening and the latest closing, are only tested.
+
+  Without the options, a year also comes home if its weeks or months each take the same, counted from the
+  first row. A year of weeks ends at the one nearest that row's anniversary, so it needn't be a calendar
+  year. Seeing that a file is weekly or monthly is only tested, and so is a year that runs from noon to
+  noon. Rows on a rough beat, or a few seconds off their times, aren't evenly spaced, and needn't come
+  home exactly.
 - **One scale.** The floor's trail is the walk of those rows, in the cycle that you asked for, if you
   did. Its points keep one scale, across and down, to a tenth of a pixel, and all are inside their frame.
   It's only tested that the trail fills that frame and is written as SVG, and that the bar, the tiles and
@@ -78,13 +110,14 @@ The proofs are about runs that finish, and don't rule out a crash, except in rea
   trade went to a place whose share fell, or left one whose share rose, and its caption has that place's
   name. Given how far each share rose, it names the one that rose most, or one that fell over twice as
   far, or says that trade evened out. As many changes are kept as were found, up to four. Finding them,
-  choosing the four, working out the habits and whether they're even, and getting each caption into the
-  picture are only tested.
+  leaving out shut time and rows out of hours, choosing the four, working out the habits and whether
+  they're even, and getting each caption into the picture are only tested.
 - **A change of habit wins.** Given the bunting of each cycle that was tried, if any has a change of
   habit, so has the one that's ranked first. Which cycles are tried, how drift ranks them, and that the
   first one's bunting reaches the floor are only tested.
 
-Settling the decimal mark, and finding gaps and records, are only tested too.
+Settling the decimal mark, and finding gaps, records and rows out of hours, are only tested too. So is
+that a 0, a blank or no row for shut time gives the same picture.
 
 - src/scene.tests checks the bunting of made-up shops against an exact model, and again with rows missing
   and with trade that varies by a tenth. Such trade can now and then hide a change or fake one.
@@ -93,7 +126,10 @@ Settling the decimal mark, and finding gaps and records, are only tested too.
 - test/marks.py checks that each cross, pin, burst and label is at its own point of the trail, and says
   the right thing. test/cases.py checks the bunting and the crosses of the owner's eight shops,
   and test/misread.py the pictures of the owner's awkward files.
-- test/large.sh draws a million rows, which takes 5 to 15 seconds, by the machine, and 320 MB. A million
-  single sales over a thousand years, drawn by the day, take twice that.
+- test/hours.py checks the pictures of the owner's shops with opening hours. test/open_shops.py checks
+  the steps, signs, crosses and key of made-up ones against a slow model.
+- test/large.sh draws a million rows, which takes 5 to 15 seconds, by the machine, and 320 MB, or up to
+  400 MB with opening hours. A million single sales over a thousand years, drawn by the day, take twice
+  that.
 
 No test runs an SVG viewer, or checks that the strokes in src/alphabet.txt look like their letters.
