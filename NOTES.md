@@ -1,9 +1,10 @@
 # Notes
 
 ## Open questions about the spec
-- If some weekdays share under two hours with the rest, such as mornings on Tuesday and Wednesday and only
-  afternoons after that, their days can't be compared. A habit still needs three turns running, so by the
-  day, a change among those hours may get no flag. Should such days be judged as a series of their own?
+- A `--tile` can be too small for the walk. The ticket fixes the scale and the page "whatever the file
+  holds", but rule 3 keeps the whole walk on the floor, so such an amount is refused. The walk gets the same
+  944 by 664 pixels as ever, since the rest of the floor is the mixer's and the labels' only sure room.
+  Would you rather have a larger page than a refusal?
 
 ## Rules that must always hold
 1. A day, week or year whose trade is even all round its circle comes home exactly.
@@ -23,12 +24,18 @@
 10. Shut time never earns a cross, and an open day with no amount, between my first row and my last,
     always does.
 11. Writing 0, a blank or no row for shut time gives the same picture.
+12. In any two charts drawn with the same `--tile`, the same amount is the same distance on the floor.
+13. `--tile` changes nothing in a picture that's drawn without it.
 
 ## Other rules
 `--open` and `--shut` change some of these, as the next section says.
 - Midnight, Monday and New Year are straight up, and the beater turns clockwise. In a week or a year,
   all of a day's rows shove the same way.
 - The floor has one scale, and each sketch in the margin has its own, with a bar to say what it is.
+- `--tile` takes `.5` and `5.`, but no sign, exponent or spaces. The key gives all of the amount's digits,
+  with commas, less any zeros that don't count. A very long one is lettered smaller, to fit.
+- A `--tile` that's too small for the winning cycle is refused, even if a runner-up would fit. None is too
+  large, though the walk may shrink to a dot.
 - A day with no row is missing, even if the shop was shut.
 - Turns are counted from the first row. Each year is divided evenly among its own days, weeks or
   months, so a row can point up to one of those away from its date. An even calendar year needn't come

@@ -47,11 +47,14 @@ it implies `--open Mon-Sun`.
 - **Any other row in shut time is out of hours,** unless it's just early or late for a time that's due. It
   still shoves and counts toward flour, but says nothing about a habit. The key counts these rows.
 
-There are three limits:
+There are four limits:
 - **No hours past midnight.** `Fri 20:00-02:00` is refused.
 - **No lunch breaks.** A weekday has one opening and one closing, and naming it twice is refused.
 - **No weekly or monthly totals.** The open days between them get crosses, so draw those files without
   these options.
+- **No separate series for weekdays with other hours.** If some weekdays share under two hours with the
+  rest, such as mornings on Tuesday and Wednesday and only afternoons after that, they aren't judged on
+  their own. So by the day, a change among those hours may get no flag.
 
 ## The picture
 - **Chalk** is the trail. Its colors tell the time, and the tray below is their key. Where turns
