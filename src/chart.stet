@@ -48,7 +48,7 @@ pub fn draw(ledger: Ledger, cycle: Cycle?, title: Str) -> Text {
 
   // The least scale only matters if every amount is 0, when it keeps the tiles a sensible size.
   plot = Plot.of(walked.trail, room.trail_frame, min_scale: stride)
-  tile = Ruler.at_least(600, plot.scale)
+  tile = Ruler.at_least(600, plot.scale, ledger.unit)
   story = Story {
     cycle: walked.cycle,
     turns: walked.turns.size,

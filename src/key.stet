@@ -25,7 +25,7 @@ pub fn draw(strip: Rect, tile: Ruler, ledger: Ledger, gap_count: Size) -> Html {
 
   """
     {how.draw(Point { x: strip.left, y: middle - 100 })}{tile_name.draw(ruler_left.moved(-tile_name.width() - 60, -100))}
-    {tile.draw(ruler_left, ledger.unit)}{marks.draw_gaps(gap_points, 85)}{missing.draw(Point { x: gaps_left, y: middle - 100 })}
+    {tile.draw(ruler_left, gaps_left - 300 - ruler_left.x)}{marks.draw_gaps(gap_points, 85)}{missing.draw(Point { x: gaps_left, y: middle - 100 })}
     """
 }
 

@@ -46,7 +46,8 @@ fn draw_sketch(board: Rect, trail: [Spot], sticks: [Stick], gaps: [Gap], unit: U
   start = marks.draw_start(plot.points[0], 45)
   gap_marks =
     marks.draw_gaps(gaps.map(gap => plot.points[gap.after]), if gaps.size > 20 { 20 } else { 50 })
-  ruler = Ruler.at_least(400, plot.scale).draw(Point { x: left + 40, y: board.bottom + 510 }, unit)
+  ruler = Ruler.at_least(400, plot.scale, unit)
+    .draw(Point { x: left + 40, y: board.bottom + 510 }, board.width())
   "{chalk.draw_trail(plot.points, sticks, 28)}{start}{gap_marks}{ruler}"
 }
 
