@@ -98,3 +98,11 @@ pub fn Unit.text(self, count: i128) -> Text {
   trimmed = fixed.without_trailing_zeros()
   "{sign}{if places == 2 and trimmed.has('.') { fixed } else { trimmed }}"
 }
+
+// Writes `digits` times ten to this power in full, such as 1250.5.
+pub fn plain_text(digits: Str, exponent: Int) -> Text {
+  if exponent >= 0 { return digits + "0".repeat(exponent) }
+  padded = digits.pad_start(1 - exponent, '0')
+  point = padded.size + exponent
+  "{padded[..point]}.{padded[point..]}".without_trailing_zeros()
+}
