@@ -1,5 +1,6 @@
 // Puts the whole picture together.
 import markup
+import ./amounts { Unit }
 import ./chalk
 import ./colors
 import ./contest { Outcome, RunnerUp }
@@ -16,7 +17,8 @@ import ./room
 import ./rulers { Ruler }
 import ./scene { Story }
 import ./svg
-import ./walk { stride }
+import ./tiles { Tile, tile_length }
+import ./walk { Spot, stride }
 
 const tray = Rect { ..room.walls, top: 10_870, bottom: 11_300 }
 const key_strip = Rect { ..room.walls, top: 11_400, bottom: 11_700 }
@@ -24,11 +26,11 @@ const footnote_height = 300
 const textures: Html = embed "textures.svg"
 
 // With no cycle, this tries them all, and adds a margin for those that lose.
-pub fn draw(ledger: Ledger, cycle: Cycle?, title: Str) -> Text {
+pub fn draw(ledger: Ledger, cycle: Cycle?, title: Str, tile: Tile? = none) -> Text {
   // The floor's trail is the walk of these rows, in the cycle that was asked for, at one scale.
   claim before scene.draw(_, story) {
     if Walk.of(ledger, story.cycle) returns walked
-        and Plot.of(walked.trail, room.trail_frame, stride) returns plot {
+        and plot_floor(walked.trail, ledger.unit, tile) returns plot {
       story.points == plot.points
     }
   }
@@ -46,9 +48,8 @@ pub fn draw(ledger: Ledger, cycle: Cycle?, title: Str) -> Text {
   page_height = key_strip.bottom + footnotes.size * footnote_height + 150
   page = Rect { left: 0, top: 0, right: page_width, bottom: page_height }
 
-  // The least scale only matters if every amount is 0, when it keeps the tiles a sensible size.
-  plot = Plot.of(walked.trail, room.trail_frame, min_scale: stride)
-  tile = Ruler.at_least(600, plot.scale, ledger.unit)
+  plot = plot_floor(walked.trail, ledger.unit, tile)
+  ruler = tile?.ruler() else Ruler.at_least(tile_length, plot.scale, ledger.unit)
   story = Story {
     cycle: walked.cycle,
     turns: walked.turns.size,
@@ -63,14 +64,29 @@ pub fn draw(ledger: Ledger, cycle: Cycle?, title: Str) -> Text {
     <svg xmlns="http://www.w3.org/2000/svg" width="{page.right / 10}" height="{page.bottom / 10}" viewBox="0 0 {page.right} {page.bottom}" stroke-linecap="round" stroke-linejoin="round">
     <title>{title}</title>
     {textures}{svg.filled(page, colors.paper)}{draw_heading(title, caption(ledger, walked.cycle))}
-    {room.draw_walls(walked.cycle, ledger.opening)}{room.draw_floor(tile, plot.points[0])}
+    {room.draw_walls(walked.cycle, ledger.opening)}{room.draw_floor(ruler, plot.points[0])}
     {scene.draw(ledger, story)}{chalk.draw_tray(story.sticks, tray)}
-    {key.draw(key_strip, tile, ledger, story.gaps.size)}
+    {key.draw(key_strip, ruler, ledger, story.gaps.size)}
     {margin.draw(outcome.runners_up, story.sticks, story.gaps, ledger.unit)}{footnotes}
     </svg>
 
     """
   picture.xml()
+}
+
+// A walk that doesn't fit at the tile's scale is refused, since it may not be shrunk or cut off.
+fn plot_floor(trail: [Spot], unit: Unit, tile: Tile?) -> Plot {
+  // The least scale only matters if every amount is 0, when it keeps the tiles a sensible size.
+  chosen = tile else return Plot.of(trail, room.trail_frame, min_scale: stride)
+
+  scale = chosen.scale(unit)
+  plot = Plot.of(trail, room.trail_frame, min_scale: scale)
+  if plot.scale > scale {
+    enough = rulers.round_count(tile_length, plot.scale)
+    fail tiles.Problem.too_small(chosen.written, amounts.plain_text("{enough}", unit.exponent))
+  }
+
+  plot
 }
 
 // The lines under the key, which only some pages have.

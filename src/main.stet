@@ -9,6 +9,7 @@ import ./cycles { Cycle }
 import ./ledger { ColumnNames, Ledger }
 import ./openings { Opening }
 import ./sample
+import ./tiles { Tile }
 
 // Loads a CSV of dates and amounts into a bakery mixer, and draws its walk across the floor as SVG.
 // With no FILE, it reads standard input.
@@ -22,6 +23,7 @@ data Options {
   decimal: DecimalMark?,  // the amounts' decimal mark; with comma, 1.200 is twelve hundred
   open: Text?,  // when the shop is open, as in "Tue-Fri 07:00-17:00, Sat 08:00-13:00"
   shut: Text?,  // its holidays, as in 2025-12-25,2025-08-04..2025-08-17
+  tile: Text?,  // what a tile of the floor stands for, as in 2500 or 2.5, to compare two charts
   sample: Bool,  // write a made-up year of takings as CSV, to try this on
 }
 
@@ -33,7 +35,8 @@ Options is cli.Cli {
   amount_column as "--amount-column NAME",
   decimal as "--decimal",
   open as "--open DAYS",
-  shut as "--shut DATES"
+  shut as "--shut DATES",
+  tile as "--tile AMOUNT"
 }
 
 // Each case holds the message for the user.
@@ -69,7 +72,7 @@ fn read_ledger(options: Options, opening: Opening) -> Ledger {
   }
 }
 
-fn draw_chart(options: Options, opening: Opening) -> Text {
+fn draw_chart(options: Options, opening: Opening, tile: Tile?) -> Text {
   if options.cycle == :week and opening.days_a_week() == 1 {
     fail Failure.bad_request("--cycle week needs two open days or more")
   }
@@ -79,7 +82,9 @@ fn draw_chart(options: Options, opening: Opening) -> Text {
     fail Failure.bad_data("--cycle day needs times of day, as in 2026-03-14 09:30")
   }
 
-  chart.draw(rows, options.cycle, options.title)
+  chart.draw(rows, options.cycle, options.title, tile) catch problem {
+    fail Failure.bad_request(problem.message())
+  }
 }
 
 fn run(options: Options) {
@@ -91,7 +96,11 @@ fn run(options: Options) {
     fail Failure.bad_request(problem.message())
   }
 
-  output = if options.sample { sample.year() } else { draw_chart(options, opening) }
+  tile = options.tile.map(written => Tile.parse(written)) catch problem {
+    fail Failure.bad_request(problem.message())
+  }
+
+  output = if options.sample { sample.year() } else { draw_chart(options, opening, tile) }
   io.save_or_print(options.out?.path(), add => add(output)) catch e {
     fail Failure.write_failed("{e}")
   }

@@ -75,6 +75,24 @@ test "a shop with one open day has no week" with scenarios {
   })
 }
 
+test "a tile that can't be used is quoted, and nothing is saved" with scenarios {
+  amount = each("0", "1,000", "-5", "1e3", "")
+  with_tool(() => {
+    expect run_command("sales.csv --tile \"{amount}\" -o walk.svg")
+      == refusal(2, "--tile: \"{amount}\" isn't an amount above 0, such as 2500 or 2.5")
+    expect read_file("walk.svg") is none
+  })
+}
+
+test "a tile that's too small for the walk is refused, with one that isn't" with scenarios {
+  with_tool(() => {
+    expect run_command("sales.csv --tile 0.50 -o walk.svg")
+      == refusal(2, `--tile: "0.50" is too small for the whole walk to fit on the floor, so try 5`)
+    expect read_file("walk.svg") is none
+    expect run_command("sales.csv --tile 5").stdout.contains(`aria-label="= 5"`)
+  })
+}
+
 test "whatever fails, no half of a chart is saved" with scenarios {
   with_tool(() => check_all_or_nothing("sales.csv -o walk.svg"))
 }

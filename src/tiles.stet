@@ -10,12 +10,24 @@ pub const tile_length = 600
 // The amount is `digits` with its point `places` from the right, and the user gave it as `written`.
 pub type Tile { digits: Integer, places: Size, pub readonly written: Text }
 
+// `enough` is an amount at which the walk would fit.
+pub type Problem = bad_amount(written: Text) | too_small(written: Text, enough: Text)
+
+pub fn Problem.message(self) -> Text {
+  match self {
+    :bad_amount(written) => "--tile: \"{written}\" isn't an amount above 0, such as 2500 or 2.5"
+    :too_small(written, enough) =>
+      "--tile: \"{written}\" is too small for the whole walk to fit on the floor, so try {enough}"
+  }
+}
+
 // Reads a number above 0, in digits, with an optional decimal point.
-pub fn Tile.parse(written: Str) -> Tile? {
+pub fn Tile.parse(written: Str) -> Tile {
   (whole, rest) = written.cut('.')
   fraction = rest else ""
-  digits = try Nat.parse_decimal(whole + fraction, max_digits: written.size)
-  if digits.is_zero() { return none }
+  digits = Nat.parse_decimal(whole + fraction, max_digits: written.size)
+    else fail Problem.bad_amount(written)
+  if digits.is_zero() { fail Problem.bad_amount(written) }
   Tile { digits: digits.to_integer(), places: fraction.size, written }
 }
 

@@ -1,0 +1,101 @@
+#!/usr/bin/env python3
+"""The owner's files from the ticket on --tile, and what their pictures must hold."""
+import datetime
+import itertools
+import math
+import os
+import pathlib
+import subprocess
+
+from reading import Picture, box_around, heading_to, holds, ink, kind, run, words_in
+
+
+def days(count):
+    return [datetime.date(2025, 1, 6) + datetime.timedelta(days=i) for i in range(count)]
+
+
+def draw(name, lines, tile, *options):
+    print("checking", name)
+    pathlib.Path(f"{name}.csv").write_text("".join(f"{line}\n" for line in lines))
+    assert run(f"{name}.csv", "--tile", tile, *options, "-o", f"{name}.svg") == b""
+    picture = Picture(pathlib.Path(f"{name}.svg").read_bytes())
+    assert picture.floor.cycle == "week" and picture.floor.bar_length == 600
+    assert picture.floor.bar_amount == float(tile)
+    check_tiles(picture)
+    return picture
+
+
+def check_tiles(picture):
+    """The joints are 60 pixels apart, and two of them cross at the start. Each tile is 9 dots in from its joints."""
+    floor = picture.floor
+    corners = [(int(each.get("x")), int(each.get("y"))) for each in picture.page if kind(each) == "rect" and each.get("rx") == "30"]
+    tiles = [corner for corner in corners if holds(floor.box, [corner])]
+    for axis, (low, high) in enumerate(floor.box):
+        joints = sorted({tile[axis] - 9 for tile in tiles})[1:]
+        assert floor.start[axis] in joints and joints[0] - low <= 600 and high - joints[-1] <= 618
+        assert {b - a for a, b in itertools.pairwise(joints)} == {600}
+
+
+def check_steps(picture, pixels):
+    """Each end of a step is at a whole dot."""
+    steps = [math.dist(a, b) for a, b in itertools.pairwise(picture.floor.points)]
+    assert all(abs(step - 10 * wanted) < 1.5 for step, wanted in zip(steps, pixels, strict=True))
+
+
+def check_end(picture, pixels, degrees):
+    start, end = picture.floor.points[0], picture.floor.points[-1]
+    assert abs(math.dist(start, end) - 10 * pixels) < 1.5
+    assert abs(math.remainder(360 * heading_to(start, end) - degrees, 360)) < 0.5
+
+
+def margin_of(picture):
+    return [each.attrib for each in picture.page if kind(each) not in ("title", "defs") and box_around(ink(each))[0][0] > 12_400]
+
+
+def check_refused(name, tile):
+    command = [os.environ["PROGRAM"], f"{name}.csv", "--tile", tile, "-o", "refused.svg"]
+    refused = subprocess.run(command, capture_output=True, text=True)
+    assert (refused.returncode, refused.stdout) == (2, "") and f'--tile: "{tile}"' in refused.stderr
+    assert not pathlib.Path("refused.svg").exists()
+
+
+def check_even():
+    picture = draw("even", ["date,takings"] + [f"{day},500" for day in days(56)], "1000")
+    check_steps(picture, 56 * [30])
+    assert picture.floor.points[-1] == picture.floor.points[0] and "= 1,000" in words_in(picture.page)
+    usual = Picture(run("even.csv"))
+    assert margin_of(picture) == margin_of(usual) != [] and picture.slates[1].points == usual.slates[1].points
+    assert picture.page.attrib == usual.page.attrib
+    check_refused("even", "0")
+    check_refused("even", "1,000")
+
+
+def check_busy():
+    picture = draw("busy", ["date,takings"] + [f"{day},{1500 if day.weekday() == 5 else 500}" for day in days(56)], "1000")
+    check_steps(picture, 8 * [30, 30, 30, 30, 30, 90, 30])
+    check_end(picture, 480, 257)
+    assert "= 1,000" in words_in(picture.page)
+    check_refused("busy", "100")
+
+
+def check_six():
+    lines = [f"{day},600" for day in days(28) if day.weekday() != 0 and (day.month, day.day) != (1, 21)]
+    picture = draw("six", ["date,takings"] + lines, "300", "--open", "Tue-Sun", "--cycle", "week")
+    check_steps(picture, 23 * [120])
+    check_end(picture, 120, 180)
+    assert len(picture.floor.crosses) == 1 and ["missing", "21 Jan"] in [label.words for label in picture.labels]
+    assert "= 300" in words_in(picture.page)
+
+
+def check_kilos():
+    lines = [f"{day};{'7,50' if day.day == 16 else '5,00'}" for day in days(14)]
+    picture = draw("kilos", ["date;kilos"] + lines, "2.5", "--cycle", "week")
+    check_steps(picture, 10 * [120] + [180] + 3 * [120])
+    check_end(picture, 60, 154)
+    assert ["record 7.5", "16 Jan"] in [label.words for label in picture.labels]
+
+
+check_even()
+check_busy()
+check_six()
+check_kilos()
