@@ -1,6 +1,6 @@
 #!/bin/sh
 # Draws a million rows in every cycle, and then three rows that span the whole calendar. Each is
-# drawn with opening hours too.
+# drawn with opening hours too, and with a tile of its own.
 set -eu
 
 awk 'BEGIN {
@@ -17,8 +17,13 @@ grep -q 'class="mixer"' large.svg
 "$PROGRAM" large.csv --open 'Tue-Fri 07:00-17:00, Sat 08:30-13:00' --shut 1950-01-01..1959-12-31 -o open.svg
 grep -q 'rows out of hours' open.svg
 
+"$PROGRAM" large.csv --tile 123456.789 -o tile.svg
+grep -q 'aria-label="= 123,456.789"' tile.svg
+
 printf '0000-01-01 00:00:01,1e300\n0000-01-02,-1e-300\n9999-12-31 23:59:59,1e300\n' > long.csv
 "$PROGRAM" long.csv -o long.svg
 grep -q 'class="gaps"' long.svg
 "$PROGRAM" long.csv --open 'Wed 09:00-09:01, Sat' --shut 0000-01-03..9000-01-01 -o long.svg
+grep -q 'class="gaps"' long.svg
+"$PROGRAM" long.csv --tile "$(printf '1%0300d' 0)" -o long.svg
 grep -q 'class="gaps"' long.svg

@@ -5,7 +5,10 @@ import csv
 import datetime
 import itertools
 import math
+import os
 import random
+import re
+import subprocess
 
 from reading import (
     Picture, box_around, corners, distance_to, heading_to, holds, ink, kind, numbers, outline, overlap, path_points, run,
@@ -15,10 +18,13 @@ from reading import (
 MONDAY = datetime.datetime(2024, 1, 1)
 
 
-def draw(rows, cycle=None):
-    text = "".join(f"{at.isoformat()},{amount}\n" for at, amount in rows)
-    options = ["--cycle", cycle] if cycle else []
-    return Picture(run(*options, "--title", "<Buns> & \x01パン", text=text))
+def csv_of(rows):
+    return "".join(f"{at.isoformat()},{amount}\n" for at, amount in rows)
+
+
+def draw(rows, cycle=None, tile=None):
+    options = (["--cycle", cycle] if cycle else []) + (["--tile", tile] if tile else [])
+    return Picture(run(*options, "--title", "<Buns> & \x01パン", text=csv_of(rows)))
 
 
 def check_labels(picture):
@@ -167,6 +173,32 @@ def check(picture, rows):
         check_paint(slate)
 
 
+def check_at_tile(rows, tile, usual):
+    """Only the floor's scale differs from the usual picture's, and the walk is still centered."""
+    picture = draw(rows, tile=tile)
+    check(picture, rows)
+    floor = picture.floor
+    assert (floor.bar_length, floor.bar_amount, floor.cycle) == (600, float(tile), usual.floor.cycle)
+    assert all(abs(sum(walk) - sum(room)) <= 1 for walk, room in zip(box_around(floor.points), floor.box))
+    assert sorted(label.words for label in picture.labels) == sorted(label.words for label in usual.labels)
+    assert (len(floor.crosses), len(picture.pins)) == (len(usual.floor.crosses), len(usual.pins))
+    assert [slate.points for slate in picture.slates[1:]] == [slate.points for slate in usual.slates[1:]]
+    assert picture.page.attrib == usual.page.attrib
+
+
+def check_other_tiles(rows, usual):
+    """A tile is refused just when the walk would be over 944 by 664 pixels, and the one that's offered will do."""
+    (left, right), (top, bottom) = box_around(usual.floor.points)
+    least = max((right - left) / 9440, (bottom - top) / 6640) * 600 * usual.floor.bar_amount / usual.floor.bar_length
+    command = [os.environ["PROGRAM"], "--tile", f"{0.997 * least:.3f}"]
+    refused = subprocess.run(command, input=csv_of(rows), capture_output=True, text=True)
+    assert (refused.returncode, refused.stdout) == (2, "")
+    offered = re.search(r"so try (.*)", refused.stderr).group(1)
+    assert float(offered) == usual.floor.bar_amount
+    for tile in (f"{1.001 * least:.3f}", offered, f"{7 * least:.3f}"):
+        check_at_tile(rows, tile, usual)
+
+
 def made_up_rows(seed):
     rng = random.Random(seed)
     hours, count = rng.choice([(24, 10), (24, 120), (24, 700), (3, 600)])
@@ -200,6 +232,8 @@ for seed in range(40):
     picture = draw(rows)
     assert len({slate.cycle for slate in picture.slates}) == (3 if has_times else 2)
     check(picture, rows)
+    if seed < 12:
+        check_other_tiles(rows, picture)
 
 for seed in range(10):
     check(draw(rare_rows(seed), "year"), rare_rows(seed))

@@ -7,7 +7,7 @@ import os
 import pathlib
 import subprocess
 
-from reading import Picture, box_around, heading_to, holds, ink, kind, run, words_in
+from reading import Picture, box_around, heading_to, holds, ink, kind, overlap, run, words_in
 
 
 def days(count):
@@ -95,7 +95,18 @@ def check_kilos():
     assert ["record 7.5", "16 Jan"] in [label.words for label in picture.labels]
 
 
+def check_dots():
+    """A walk may be a single dot, and a long amount keeps clear of the rest of the key."""
+    for amount, tile in [(0, "0.00000001"), (500, "1" + 60 * "0")]:
+        picture = draw("dot", [f"{day},{amount}" for day in days(21) if day.day != 15], tile, "--cycle", "week")
+        assert picture.floor.points == picture.floor.crosses == [picture.floor.start]
+        assert {"start", "missing"} <= set(words_in(picture.page))
+        boxes = [box_around(ink(each)) for each in picture.page if each.get("aria-label") or each.get("class") == "gaps"]
+        assert not any(overlap(one, other) for one, other in itertools.combinations(boxes, 2))
+
+
 check_even()
 check_busy()
 check_six()
 check_kilos()
+check_dots()
