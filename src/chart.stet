@@ -11,7 +11,7 @@ import ./key
 import ./ledger { Ledger }
 import ./lettering { Words }
 import ./margin
-import ./plots { Plot }
+import ./plots { Plot, fits, keeps_scale }
 import ./records
 import ./room
 import ./rulers { Ruler }
@@ -29,9 +29,13 @@ const textures: Html = embed "textures.svg"
 pub fn draw(ledger: Ledger, cycle: Cycle?, title: Str, tile: Tile? = none) -> Text {
   // The floor's trail is the walk of these rows, in the cycle that was asked for, at one scale.
   claim before scene.draw(_, story) {
-    if Walk.of(ledger, story.cycle) returns walked
-        and plot_floor(walked.trail, ledger.unit, tile) returns plot {
-      story.points == plot.points
+    if Walk.of(ledger, story.cycle) returns walked {
+      any plot_floor(trail, unit, chosen) returned plot {
+        trail == walked.trail
+          and unit == ledger.unit
+          and chosen == tile
+          and story.points == plot.points
+      }
     }
   }
 
@@ -76,6 +80,20 @@ pub fn draw(ledger: Ledger, cycle: Cycle?, title: Str, tile: Tile? = none) -> Te
 
 // A walk that doesn't fit at the tile's scale is refused, since it may not be shrunk or cut off.
 fn plot_floor(trail: [Spot], unit: Unit, tile: Tile?) -> Plot {
+  claim if succeeds {
+    keeps_scale(result.points, trail, result.scale)
+      and every point in result.points { room.trail_frame.has(point) }
+  }
+
+  // The tile alone sets the scale, and it's only refused if the walk doesn't fit.
+  claim if tile is some(chosen) {
+    if chosen.scale(unit) returns scale {
+      succeeds == fits(trail, room.trail_frame, scale) and if succeeds { result.scale == scale }
+    }
+  }
+
+  claim if tile is none { succeeds }
+
   // The least scale only matters if every amount is 0, when it keeps the tiles a sensible size.
   chosen = tile else return Plot.of(trail, room.trail_frame, min_scale: stride)
 

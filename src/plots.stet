@@ -12,21 +12,15 @@ pub fn Plot.of(spots: [Spot], frame: Rect, min_scale: i128 = 1) -> Plot {
   claim result.points.size == spots.size and result.scale >= min_scale
   claim every point in result.points { frame.has(point) }
 
-  // Any two points are as far apart as their spots, to within a dot.
-  claim every i in 0..spots.size {
-    every j in 0..spots.size {
-      is_to_scale(result.points[j].x - result.points[i].x, spots[j].x - spots[i].x, result.scale)
-        and is_to_scale(
-          result.points[j].y - result.points[i].y,
-          spots[j].y - spots[i].y,
-          result.scale,
-        )
-    }
-  }
+  claim keeps_scale(result.points, spots, result.scale)
+  claim (result.scale == min_scale) == fits(spots, frame, min_scale)
 
   (low, high) = extent(spots)
   across = (high.x - low.x) / frame.width() + 1
   down = (high.y - low.y) / frame.height() + 1
+  prove (across <= min_scale) == (high.x - low.x < (frame.right - frame.left) * min_scale)
+  prove (down <= min_scale) == (high.y - low.y < (frame.bottom - frame.top) * min_scale)
+  prove fits(spots, frame, min_scale) == (across <= min_scale and down <= min_scale)
   scale = max(min_scale, max(across, down))
   left = frame.left + (frame.width() - dots(high.x - low.x, scale)) / 2
   top = frame.top + (frame.height() - dots(high.y - low.y, scale)) / 2
@@ -36,6 +30,26 @@ pub fn Plot.of(spots: [Spot], frame: Rect, min_scale: i128 = 1) -> Plot {
   })
 
   Plot { scale, points }
+}
+
+// Any two points are as far apart as their spots, to within a dot.
+pub spec fn keeps_scale(points: [Point], spots: [Spot], scale: Int) -> Bool {
+  points.size == spots.size and every i in 0..spots.size {
+    every j in 0..spots.size {
+      is_to_scale(points[j].x - points[i].x, spots[j].x - spots[i].x, scale)
+        and is_to_scale(points[j].y - points[i].y, spots[j].y - spots[i].y, scale)
+    }
+  }
+}
+
+// At this scale, the walk is narrower and shorter than the frame.
+pub spec fn fits(spots: [Spot], frame: Rect, scale: Int) -> Bool {
+  every a in spots {
+    every b in spots {
+      b.x - a.x < (frame.right - frame.left) * scale
+        and b.y - a.y < (frame.bottom - frame.top) * scale
+    }
+  }
 }
 
 spec fn is_to_scale(drawn: Int, walked: Int, scale: Int) -> Bool {
@@ -49,6 +63,9 @@ fn extent(spots: [Spot]) -> (Spot, Spot) {
   claim every spot in spots {
     result.0.x <= spot.x <= result.1.x and result.0.y <= spot.y <= result.1.y
   }
+
+  claim (any spot in spots { spot.x == result.0.x }) and any spot in spots { spot.x == result.1.x }
+  claim (any spot in spots { spot.y == result.0.y }) and any spot in spots { spot.y == result.1.y }
 
   var low = spots[0], high = spots[0]
   for spot in spots {
