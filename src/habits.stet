@@ -62,6 +62,7 @@ fn Habit.overlap(self, other: Habit) -> Overlap? {
 
   var both = Overlap { places: 0, own: 0.0, other: 0.0 }
   for i, share in @shares {
+    // So far, `own` has this habit's trade at the places that both have.
     invariant identical(both.own, @common_trade(other, i))
 
     // The other habit's trade is added up in the same way.

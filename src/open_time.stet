@@ -75,5 +75,7 @@ pub proof fn open_day_has_a_place(opening: Opening, from: Int, start: Int, end: 
   // The count never falls, and it rises over this day.
   open_days_count_once(opening, at)
   later_days_count_more(opening, from, start, at.day)
+
+  // Nor does it fall from the next day on.
   later_days_count_more(opening, from, at.day + 1, end)
 }
