@@ -56,10 +56,25 @@ There are four limits:
   rest, such as mornings on Tuesday and Wednesday and only afternoons after that, they aren't judged on
   their own. So by the day, a change among those hours may get no flag.
 
+## Comparing two shops
+Each walk is enlarged to fill the floor, so give both charts the same `--tile` to compare them:
+
+    tmp/main high-street.csv --tile 1000 --cycle week -o tmp/high-street.svg
+    tmp/main station.csv --tile 1000 --cycle week -o tmp/station.svg
+
+Each tile then stands for exactly that amount and is 60 pixels across, so here a row of 500 is a step of
+30 pixels in both. The amount is a number above 0, such as `2500` or `2.5`, with a point whatever the
+file's decimal mark is. The same `--cycle` gives both charts the same kind of turn. The sketches keep their
+own scales. Pages with different margins differ in width, so view them at the same zoom.
+
+The whole walk has to be on the floor, with room round it for the mixer and the labels, so it must be under
+944 pixels across and 664 down. A tile that's too small for that is refused, and the message gives one that
+fits. To choose one for two shops, draw each without `--tile`, and take the larger of the keys' amounts.
+
 ## The picture
 - **Chalk** is the trail. Its colors tell the time, and the tray below is their key. Where turns
   retrace each other, their colors take turns in stripes.
-- **Tiles** are the scale: each is a round amount across.
+- **Tiles** are the scale: each is a round amount across, or the amount that you gave `--tile`.
 - **Bunting** dates up to four changes of habit, and says where the trade went. That's when 5% or more
   of it moves between weekdays, hours or months for three turns, however slightly the trail bends.
 - **Flour** marks the days that broke the record. In a file of outgoings, those are the largest bills.
@@ -103,8 +118,11 @@ The proofs are about runs that finish, and don't rule out a crash, except in rea
   home exactly.
 - **One scale.** The floor's trail is the walk of those rows, in the cycle that you asked for, if you
   did. Its points keep one scale, across and down, to a tenth of a pixel, and all are inside their frame.
-  It's only tested that the trail fills that frame and is written as SVG, and that the bar, the tiles and
-  the sketches are to scale.
+  With `--tile`, the scale is the one that's worked out from that amount, whatever the walk's size, and a
+  walk is refused just when it wouldn't fit the frame at that scale. Reading the amount and working out
+  that scale are only tested, so it's tested, and not proved, that two charts agree. It's also only tested
+  that the trail otherwise fills its frame, that it's written as SVG, and that the bar, the tiles and the
+  sketches are to scale.
 - **No label covers the trail.** Each label on the floor, and the mixer, is drawn in a box of the size
   that it asks for, which touches no part of the floor's trail. One search never finds two boxes that
   overlap. It's only tested that a box is found, that the ink stays in it and off the other labels, and
@@ -125,7 +143,8 @@ that a 0, a blank or no row for shut time gives the same picture.
 - src/scene.tests checks the bunting of made-up shops against an exact model, and again with rows missing
   and with trade that varies by a tenth. Such trade can now and then hide a change or fake one.
 - test/picture.py measures finished SVGs: each step of the floor's trail and the sketches', the tiles and
-  the signs, and that no lettering, mixer or other paint hides a trail or a cross.
+  the signs, and that no lettering, mixer or other paint hides a trail or a cross. It does so with
+  `--tile` too, up to the frame's edge, and test/tiles.py checks the owner's shops with that option.
 - test/marks.py checks that each cross, pin, burst and label is at its own point of the trail, and says
   the right thing. test/cases.py checks the bunting and the crosses of the owner's eight shops,
   and test/misread.py the pictures of the owner's awkward files.
