@@ -92,53 +92,61 @@ over eight days, or nine in ten of the dates share a weekday.
 
 ## What's proved, and what's tested
 The proofs are about runs that finish, and don't rule out a crash, except in reading an amount's cell.
+They take the options as given, so reading `--cycle`, `--open`, `--shut` and `--tile` is only tested. So is
+writing the picture as SVG.
 
-- **Each row shoves once.** A file is refused, or gives as many rows and missing rows as it has lines
-  after its header, apart from those that are dropped for being in shut time. A line is only dropped if
-  you said when you're open, and it has a 0 or a blank. Each row is one shove with that row's amount, and
-  nothing else moves the mixer. Splitting the CSV into lines, spotting the header, telling a 0 or a blank
-  and whether it's in shut time, and giving each row its line's date and amount are only tested. So is
-  that a shove has the right direction and length.
-- **Even trade comes home.** The mixer ends these exactly where it began them, however many rows share a
-  place, and whatever else is in the file:
-  - any stretch of rows in which the open weekdays take the same total, and the shut ones have no rows
-  - a day, counted from the first row's time, whose times are evenly spaced round its circle and each
-    take the same total, with no row off the circle among them
-  - a year whose open days each take the same total, with no rows on shut weekdays, from one anniversary
-    of the first row to the next. If only shut weekdays come before that row in its year, it may be from
-    New Year instead, and it's only tested that it is.
+- **Each row shoves once.** Unless the file is refused, each line after its header becomes a row or a
+  missing row. A line can only be dropped if you said when you're open, and it has a 0 or a blank. Each row
+  is one shove with that row's amount, and nothing else moves the mixer.
 
-  Without `--open`, every weekday is open and the circle is the whole clock. Holidays count as open days
-  here. Reading the options, and finding the earliest opening and the latest closing, are only tested.
+  Only tested: splitting the CSV into lines, finding the header and the columns, giving each row its line's
+  date and amount, telling a 0 or a blank in shut time, and each shove's direction and length. A quoted
+  cell can span several lines, so two stray quotes can hide the rows between them.
+- **Even trade comes home.** The mixer ends each of these exactly where it began, whatever else is in the
+  file:
+  - By the week: any stretch of rows in which each open weekday takes the same total.
+  - By the day: a day whose times are evenly spaced round its circle, and each take the same total. Days
+    run from the first row's time. The circle is the whole clock, unless `--open` gives hours.
+  - By the year: a year whose open days each take the same total. Years run from one anniversary of the
+    first row to the next, or from New Year if only shut weekdays lie between that and the first row.
 
-  Without the options, a year also comes home if its weeks or months each take the same, counted from the
-  first row. A year of weeks ends at the one nearest that row's anniversary, so it needn't be a calendar
-  year. Seeing that a file is weekly or monthly is only tested, and so is a year that runs from noon to
-  noon. Rows on a rough beat, or a few seconds off their times, aren't evenly spaced, and needn't come
-  home exactly.
-- **One scale.** The floor's trail is the walk of those rows, in the cycle that you asked for, if you
-  did. Its points keep one scale, across and down, to a tenth of a pixel, and all are inside their frame.
-  With `--tile`, the scale is the one that's worked out from that amount, whatever the walk's size, and a
-  walk is refused just when it wouldn't fit the frame at that scale. Reading the amount and working out
-  that scale are only tested, so it's tested, and not proved, that two charts agree. It's also only tested
-  that the trail otherwise fills its frame, that it's written as SVG, and that the bar, the tiles and the
-  sketches are to scale.
-- **No label covers the trail.** Each label on the floor, and the mixer, is drawn in a box of the size
-  that it asks for, which touches no part of the floor's trail. One search never finds two boxes that
-  overlap. It's only tested that a box is found, that the ink stays in it and off the other labels, and
-  that the rest of the page's lettering keeps off every trail.
-- **A flag names the right place.** Given the two habits on each side of a change, it never says that
-  trade went to a place whose share fell, or left one whose share rose, and its caption has that place's
-  name. Given how far each share rose, it names the one that rose most, or one that fell over twice as
-  far, or says that trade evened out. As many changes are kept as were found, up to four. Finding them,
-  leaving out shut time and rows out of hours, choosing the four, working out the habits and whether
-  they're even, and getting each caption into the picture are only tested.
-- **A change of habit wins.** Given the bunting of each cycle that was tried, if any has a change of
-  habit, so has the one that's ranked first. Which cycles are tried, how drift ranks them, and that the
-  first one's bunting reaches the floor are only tested.
+  That stretch may have no row on a shut weekday, nor, by the day, one outside the circle. Holidays count
+  as open days, so a week or a year that has one isn't even.
 
-Settling the decimal mark, and finding gaps, records and rows out of hours, are only tested too. So is
-that a 0, a blank or no row for shut time gives the same picture.
+  Without `--open` or `--shut`, a year of weekly or monthly rows also comes home if each takes the same.
+  A year of weeks ends at the one nearest the first row's anniversary, so it needn't be a calendar year.
+  Rows on a rough beat, or a few seconds off their times, needn't come home exactly.
+
+  Only tested: where the day's circle begins and ends, when years run from New Year, seeing that a file is
+  weekly or monthly, and a year that runs from noon to noon.
+- **One scale.** The floor's trail is the walk of your rows, in the cycle that you asked for, if you did.
+  It keeps one scale, across and down, to a tenth of a pixel, and stays inside its frame on the floor.
+  With `--tile`, the walk's size never changes that scale, and a walk is refused just when it wouldn't fit.
+
+  Only tested: turning `--tile`'s amount into a scale, and so that two charts agree. Also that the trail
+  otherwise fills its frame, and that the bar, the tiles and the sketches are to scale.
+- **No label covers the trail.** The mixer and each label on the floor get a box of their own size, which
+  touches no part of the floor's trail.
+
+  Only tested: that there's room for each label, that its ink stays in its box and off the other labels,
+  and that the rest of the page's lettering keeps off every trail.
+- **A flag names the right place,** given the habits that were found before and after it. It never says
+  that trade went to a place whose share fell, or left one whose share rose. It names the place that rose
+  most, or one that fell over twice as far, or says that trade evened out. As many changes are kept as
+  were found, up to four.
+
+  Only tested: working out the habits, how far each share moved and whether trade is even, leaving out
+  shut time and rows out of hours, choosing the four, and getting each flag into the picture.
+- **A change of habit wins.** If a change was found in any cycle that was tried, the cycle that's ranked
+  first has one too. It needn't be the biggest change.
+
+  Only tested: which cycles are tried, how drift ranks them, and that the winner's bunting reaches the
+  floor.
+
+**It isn't proved that a flag marks a real change, has the right date, or appears for every change.**
+Finding changes is only tested, and REVIEWS.md has files on which it goes wrong. Settling the decimal mark,
+and finding gaps, records and rows out of hours, are only tested too. So is that a 0, a blank or no row for
+shut time gives the same picture.
 
 - src/scene.tests checks the bunting of made-up shops against an exact model, and again with rows missing
   and with trade that varies by a tenth. Such trade can now and then hide a change or fake one.
@@ -152,6 +160,6 @@ that a 0, a blank or no row for shut time gives the same picture.
   the steps, signs, crosses and key of made-up ones against a slow model.
 - test/large.sh draws a million rows, which takes 5 to 15 seconds, by the machine, and 320 MB, or up to
   400 MB with opening hours. A million single sales over a thousand years, drawn by the day, take twice
-  that.
+  that, and a million rows that grow steeply can take 45 seconds.
 
 No test runs an SVG viewer, or checks that the strokes in src/alphabet.txt look like their letters.
