@@ -61,3 +61,84 @@ These follow README.md or NOTES.md, but could mislead a user. I saw each one.
   "veers to 13:00". With one blank amount six months earlier, it gets no flag.
 - **Is 45 seconds too long for a million rows?** A meter with a row each minute that reads 0 for 18 months,
   and then climbs, took that by the day. So did one that grows 150-fold. Most others took 5 to 15.
+
+## 7 Jan 2027, a second review, of dba3404
+I looked where the first didn't: cells that resemble dates, rows a little off their times, amounts of both
+signs, quiet shops, repeated options, and pictures in a browser. I drew about 75 kinds of made-up shop, 20
+times or more each, and counted their false and lost flags. Busy sales logs, night shifts, ten-year files,
+the year's directions on exact beats and the walls' signs were right. Eleven more large files, most of a
+million rows, took 12 seconds at most. The program hasn't changed since the first review, whose findings
+aren't repeated here. This writes the files for the five new bugs:
+
+    import datetime as dt, random
+    days = [dt.date(2025, 1, 6) + dt.timedelta(i) for i in range(357)]
+    busy = lambda d: 3 if d.weekday() == (5 if d < dt.date(2025, 7, 7) else 6) else 1
+    at = lambda d, s: dt.datetime.combine(d, dt.time()) + dt.timedelta(seconds=int(s))
+    invoices = ["invoice,issued,total"] + [
+        f"2025-{n:03},{d},{500 * busy(d)}" for n, d in enumerate((d for d in days if d.weekday() > 2), 1)]
+    early = [f"{at(d, 3600 * h - (100 <= i < 103))},{busy(d) * a}" for i, d in enumerate(days)
+             for h, a in enumerate([90, 200, 120, 60, 80, 150, 90, 50, 40, 30], 7)]
+    r = random.Random(1)
+    net = [f"{d},{r.randint(-100, 100)}" for d in days]
+    r = random.Random(0)
+    quiet = [f"{at(d, 3600 * r.triangular(7, 17, 9))},20" for d in days for _ in range(3 * busy(d))]
+    bills = [f"2025-{d},100" for d in ("01-02", "04-29", "07-03", "10-28")]
+    for name in "invoices", "early", "net", "quiet", "bills":
+        open(name + ".csv", "w").write("\n".join(globals()[name]) + "\n")
+
+### Bugs, worst first
+1. **Invoice numbers such as `2025-001` are taken for the dates, so every row is drawn on the wrong day.**
+   - Input: `tmp/main invoices.csv`, whose lines are like `2025-001,2025-01-09,500`. The busy day moves from
+     Saturday to Sunday in July.
+   - Right answer: 9 Jan to 28 Dec, with 50 gaps and 10 Jul "veers to Sunday", as `--date-column issued`
+     gives. Or else a refusal, by rule 2 in NOTES.md. Neither README.md nor NOTES.md makes `2025-001` a date.
+   - It exited with 0, and drew "1 Jan 2025 to 23 Jul 2025" with no bunting, a record on 3 Jan, and "No rows
+     are missing." The page doesn't name the column of dates. `2026/001` is misread too, even beside a
+     column named `Invoice date`.
+2. **Rows that are one second early for three days get two false flags, which hide the real one.**
+   - Input: `tmp/main early.csv`. It has hourly rows, and from 16 to 18 Apr they're stamped 06:59:59,
+     07:59:59 and so on. No hour's share ever changes, and the busy day moves to Sunday on 7 Jul.
+   - Right answer: the week, with 7 Jul "veers to Sunday", by rule 6. NOTES.md lets a row be early by half
+     of the timetable's shortest space. It gives that answer if those rows are a second late, or if half of
+     the year is a second early.
+   - It gave the floor to the day, with 16 Apr "veers to 07:00" and 19 Apr "veers to 08:00", and nothing
+     names Sunday. It's the same a minute early, and with `--open "Mon-Sun 06:30-17:00"`.
+3. **Amounts of both signs, such as a day's profit or loss, nearly always get flags for pure chance.**
+   - Input: `tmp/main net.csv`. Each day's amount is drawn afresh from -100 to 100, so there's no habit.
+   - Right answer: no bunting, by rule 6, since "the file's ordinary ups and downs" explain it all.
+   - It gave four flags: 3 Mar "veers to Thursday", 2 Jun to Monday, 25 Aug to Friday and 20 Oct to Monday.
+   - Of 100 seeds, 99 got a flag. From -70 to 130 it was 48, and from 0 to 200 it was none. Of 20 made-up
+     bank statements, with random spending and a monthly rent and wage, 19 got a flag.
+4. **A log of a few sales a day often gets a false flag for an hour, which hides a real change.**
+   - Input: `tmp/main quiet.csv`. It has three sales a day, or nine on the busy day, which moves to Sunday
+     on 7 Jul. Their times are drawn in the same way all year, and are likeliest at 09:00.
+   - Right answer: the week, with 7 Jul "veers to Sunday", and no flag for any hour, by rule 6.
+   - It gave the floor to the day, with 11 Dec "veers to 09:00", and nothing names Sunday.
+   - Of 100 seeds, 38 went that way, with `--open` or without. With no busy day, and so no change at all,
+     58 got a flag. At five sales a day it was 20, at ten 6, and at thirty 3. README.md only allows for
+     "now and then".
+5. **Rows on a rough beat point to the middles of their months, if each has a month of its own.** It's small.
+   - Input: `tmp/main bills.csv --cycle year`, with equal bills on 2 Jan, 29 Apr, 3 Jul and 28 Oct.
+   - Right answer: steps at about 1°, 116°, 180° and 296°. NOTES.md says that "rows on a rough beat still
+     point to their own dates".
+   - It drew a square, at 15°, 105°, 195° and 285°, which is up to 15 days off.
+
+### For the owner to decide
+These follow README.md or NOTES.md, or they don't say, but could mislead a user. I saw each one.
+- **Is a shop that makes a loss a file of outgoings?** A stall clears 500 on its busy day and loses 100 on
+  each other, and that day moves from Saturday to Sunday. The flag says "veers to Saturday", which looks
+  like a breach of rule 7. If it loses 70, it says Sunday. One row of -250,000 among a year's takings does
+  the same, with "sets off for Saturday" and "record -249,500".
+- **Should an unquoted `1,200` be refused if it spills into a spare column?** Under `date,takings,note`, the
+  line `2025-01-02,1,200` is drawn as 1, with exit 0. So is every such line in a file with no header, if
+  they all have the comma.
+- **Should a second `--shut` add to the first?** `--shut 2025-04-18 --shut 2025-12-25` drops the first without
+  a word, so 18 Apr gets a cross. The page says "except holidays" either way.
+- **Should a second till's lost rows be marked?** With two rows each hour, one till's afternoons are lost for
+  40 days. The page says "No rows are missing.", and two false flags take the floor from a real change.
+- **Should times in UTC get a warning?** A shop's hourly rows, written with a `Z`, move by an hour in summer.
+  That gives 146 crosses and a flag at each change of the clocks, which hide its real move to Sundays.
+- **Should a rough beat end when the rows turn daily?** Three years of weekly rows and then eight weeks of
+  daily ones, with eight days running lost, get no cross. The page says "No rows are missing."
+- **May crosses hide the chalk?** A year of quarter hours with one row in 20 lost has 1,692 crosses. They
+  run together into a band that's mostly white, and the chalk's colors can't be seen on the floor.
