@@ -81,3 +81,13 @@ expect Stamp.parse("9999-12-31T24:00") == Stamp { day: 2_932_896, second: 86_399
 expect Stamp { day: 0, second: each(30, 89) }.nearest_minute() == Stamp { day: 0, second: 60 }
 expect Stamp { day: 0, second: 86_370 }.nearest_minute() == Stamp { day: 1, second: 0 }
 expect Stamp { day: 2_932_896, second: 86_399 }.nearest_minute().day == 2_932_896
+
+test "a year with a running number is no date, unless that's a month's two digits" {
+  (separator, width, time) = (each("-", "/"), each(1..=5), each("", " 09:30", "T09:30Z"))
+  for number in 0..1300 {
+    digits = number.zero_pad(width)
+    is_month = digits.size == 2 and 1 <= number <= 12 and time == ""
+    month: Int? = if is_month { number } else { none }
+    expect Stamp.parse("2025{separator}{digits}{time}")?.date().month == month
+  }
+}
