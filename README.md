@@ -21,8 +21,8 @@ It exits with 1 for data that it can't read, 2 for a wrong option or file, and 3
     2026-03-14,612.40
     2026-03-15 09:30,"$1,204.10"
 
-Dates have the year first, and `2026-03` is a month. The day cycle needs times, after the date or in a
-column named `time`. The header is optional, rows can be in any order, and cells can be split by commas,
+Dates have the year first. `2026-03` is a month, but a running number such as `2026-003` is never a date.
+The day cycle needs times, after the date or in a column named `time`. The header is optional, rows can be in any order, and cells can be split by commas,
 semicolons, tabs or bars. If it picks the wrong columns, name them with `--date-column` and
 `--amount-column`. A day with no row or no amount counts as missing, so say when you're open, as below,
 or write 0 for a day you were shut. Rows can also come weekly, monthly or on another beat.

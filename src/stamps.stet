@@ -28,6 +28,9 @@ pub fn Stamp.parse(cell: Str) -> Stamp? {
     return Stamp { day: month.first_day().day_number(), second: 0 }
   }
 
+  // It has days of the year too, but here 2025-001 is an invoice's number.
+  if text.bytes[5..].first_items(3).all(byte => byte.is_digit()) { return none }
+
   local = (try zone.parse_iso8601(text)).local_time()
   Stamp { day: local.date.day_number(), second: local.time.ms_since_midnight() / 1000 }
 }
