@@ -1,7 +1,9 @@
 #!/usr/bin/env python3
 """The owner's files from the ticket on wrong columns and false flags, and what their pictures must hold."""
 import datetime
+import os
 import pathlib
+import subprocess
 
 from reading import Picture, run, words_in
 
@@ -36,4 +38,20 @@ def check_invoices():
     assert len(picture.floor.crosses) == 50 and bunting(picture) == [["10JUL", "veers to Sunday"]]
 
 
+def check_receipts():
+    save("receipts", ["Date,Receipt,Total"] + [f"{day},{n},{500 * crowd(day)}" for n, day in enumerate(DAYS, 1001)])
+    picture = draw("receipts")
+    assert "357 rows of Total, 6 Jan 2025 to 28 Dec 2025. One turn of the beater is a week." in words_in(picture.page)
+    assert ["record 1,500", "11 Jan"] in [label.words for label in picture.labels] and bunting(picture) == TO_SUNDAY
+
+
+def check_kronor():
+    save("kronor", ["id,date,takings"] + [f"{n},{day},500 kr" for n, day in enumerate(DAYS[:14], 1)])
+    refused = subprocess.run([os.environ["PROGRAM"], "kronor.csv", "-o", "kronor.svg"], capture_output=True, text=True)
+    assert (refused.returncode, refused.stdout) == (1, "") and not pathlib.Path("kronor.svg").exists()
+    assert "500 kr" in refused.stderr
+
+
 check_invoices()
+check_receipts()
+check_kronor()
