@@ -226,6 +226,15 @@ fn is_amount(cell: Str) -> Bool {
 }
 
 fn find_columns(header: [Text], lines: [Line], wanted: ColumnNames) -> Columns {
+  // A column that's named as the amounts is never passed over, whatever its cells hold.
+  claim if succeeds {
+    every title in header {
+      if names_amounts(title, wanted) {
+        0 <= result.amount < header.size and names_amounts(header[result.amount], wanted)
+      }
+    }
+  }
+
   width = if header.is_empty() {
     lines.map(line => line.cells.size).max() else panic("there are rows")
   } else {
@@ -262,6 +271,14 @@ fn find_columns(header: [Text], lines: [Line], wanted: ColumnNames) -> Columns {
   are_dates_midnights =
     time is not none and lines.all(line => Stamp.parse(line.cell(date))?.second == 0)
   Columns { date, time, amount, are_dates_midnights }
+}
+
+spec fn names_amounts(title: Str, wanted: ColumnNames) -> Bool {
+  name = title.trim()
+  if wanted.amount is some(own) { return name.equals_no_case_ascii(own) }
+  name.equals_no_case_ascii("amount")
+    or name.equals_no_case_ascii("takings")
+    or name.equals_no_case_ascii("total")
 }
 
 fn is_mostly_dates(lines: [Line], column: Int) -> Bool {

@@ -27,6 +27,27 @@ test "columns can be named" {
   expect parse(text, ColumnNames { date: "sold" }) fails :no_column("sold")
 }
 
+test "the amounts are in amount, takings or total, in that order, or else the file is refused" {
+  var titles: List<Text> = ["id", "date", "till"]
+  names = ["Total", " TAKINGS", "amount"].filter(_ => each(false, true))
+  for name in names { titles.insert(each(0..=titles.size), name) }
+  best = names.last() else "till"
+  (cell, is_readable) = each(("500", true), ("500 kr", names.is_empty()))
+  cells = titles.map(title => if title == "date" {
+    "2026-01-01"
+  } else if title == best {
+    cell
+  } else {
+    "7"
+  })
+
+  read = reading_of([titles.join(","), cells.join(",")])
+  expect (read is not none) == is_readable
+
+  // With none of those names, it's the next column with numbers.
+  expect read is none or read?.amount_name == if cell == "500" { best.trim() } else { "id" }
+}
+
 test "a row without an amount is a blank, and not a zero" {
   ledger = parse("date,sold\n2026-01-01,\n2026-01-02,0\n2026-01-03,N/A\n2026-01-04")
   expect ledger.rows.size == 1
