@@ -26,6 +26,7 @@
 11. Writing 0, a blank or no row for shut time gives the same picture.
 12. In any two charts drawn with the same `--tile`, the same amount is the same distance on the floor.
 13. `--tile` changes nothing in a picture that's drawn without it.
+14. A column that I've named as my amounts is drawn or refused, and never passed over.
 
 ## Other rules
 `--open` and `--shut` change some of these, as the next section says.
@@ -47,8 +48,8 @@
 - With semicolons, the first amount that can be read only one way settles the decimal mark. Other
   columns settle nothing.
 - A date with no time is midnight, even among rows that have one.
-- The columns named `date` and `amount` are used. Without those, it's the first column in which half
-  the rows or more have a date, and the next one with numbers.
+- The dates are in the column named `date`, or else the first in which half the rows or more have one.
+  If no column is named as the amounts, they're in the next one with numbers.
 - A time that's written with the date wins over the column named `time`, unless all are midnight.
 - `--out` is refused if it's the input file, even if that comes by standard input.
 - A row may not have more cells than the header, or with no header, than any row that has an amount.

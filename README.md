@@ -22,10 +22,14 @@ It exits with 1 for data that it can't read, 2 for a wrong option or file, and 3
     2026-03-15 09:30,"$1,204.10"
 
 Dates have the year first. `2026-03` is a month, but a running number such as `2026-003` is never a date.
-The day cycle needs times, after the date or in a column named `time`. The header is optional, rows can be in any order, and cells can be split by commas,
-semicolons, tabs or bars. If it picks the wrong columns, name them with `--date-column` and
-`--amount-column`. A day with no row or no amount counts as missing, so say when you're open, as below,
-or write 0 for a day you were shut. Rows can also come weekly, monthly or on another beat.
+The day cycle needs times, after the date or in a column named `time`. The header is optional, rows can be
+in any order, and cells can be split by commas, semicolons, tabs or bars. A day with no row or no amount
+counts as missing, so say when you're open, as below, or write 0 for a day you were shut. Rows can also come
+weekly, monthly or on another beat.
+
+The amounts are in the column named `amount`, or else `takings`, or else `total`, in any case. If that one
+can't be read, the file is refused. With none of those names, it guesses, and the heading says what it drew.
+If it picks the wrong columns, name them with `--date-column` and `--amount-column`.
 
 The decimal mark is a point, unless the file has semicolons. There, an amount that can be read only one
 way, such as `950,50` or `950.50`, settles it. If none does, and one such as `1.200` can be read two ways,

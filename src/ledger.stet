@@ -263,6 +263,8 @@ fn find_columns(header: [Text], lines: [Line], wanted: ColumnNames) -> Columns {
   } else {
     others = List.filled_by(width, i => (date + i) % width).filter(i => i != date and time != i)
     column_named(header, "amount")
+      else column_named(header, "takings")
+      else column_named(header, "total")
       else others.first_where(column => lines.any(line => is_amount(line.cell(column))))
       else others.first()
       else fail Problem.no_amount_column
