@@ -52,6 +52,23 @@ def check_kronor():
     assert "500 kr" in refused.stderr
 
 
+def check_sunday_by_the_week(name):
+    picture = draw(name)
+    assert picture.floor.cycle == "week" and bunting(picture) == TO_SUNDAY
+    assert bunting(draw(name, "--cycle", "day")) == []
+
+
+def check_routine():
+    early, late = [90, 200, 120, 60, 80, 150, 90, 50, 40, 30], [30, 60, 120, 200, 170, 120, 80, 60, 40, 30]
+    save("routine", [
+        f"{day} {hour:02}:00,{amount * crowd(day)}"
+        for day in DAYS
+        for hour, amount in enumerate(early if day.weekday() < 4 else late, 7)
+    ])
+    check_sunday_by_the_week("routine")
+
+
 check_invoices()
 check_receipts()
 check_kronor()
+check_routine()
