@@ -84,6 +84,8 @@
   changed when 5% or more of that trade shifts between places, for three turns or longer, and the
   file's ordinary ups and downs wouldn't explain it. The shift is the one in the file's own figures, so
   in trade that varies, a move of 4% or 5% can fall on either side.
+- For habits, a day is the calendar's, wherever the file begins. But if a lull in the hours is over twice
+  as long as the one round midnight, as in a bar, it begins after that.
 - Each habit needs three turns running that are all its own, though a holiday may come between them.
   A place only counts in a habit if it has rows in three of those turns.
 - Steps of under 5% are one change once they add up to 5%, and so is a steady slide, which is dated

@@ -21,9 +21,9 @@ fn Leg.middle(self) -> Size { (@start + @end) / 2 }
 
 pub fn find_switches(takings: Takings) -> List<Switch> {
   var turns = List<Habit>(), numbers = List<Size>()
-  for number, amounts in takings.turns {
-    turns.push(Habit.of(amounts) else continue)
-    numbers.push(number)
+  for taken in takings.turns {
+    turns.push(Habit.of(taken.amounts) else continue)
+    numbers.push(taken.turn)
   }
 
   if turns.size < 2 * shortest_leg { return [] }

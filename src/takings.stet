@@ -10,59 +10,59 @@ import ./ledger { Ledger, Row }
 import ./openings { Hours, Opening }
 import ./stamps { Stamp }
 
-// `turns[t][i]` is what `places[i]` took in the walk's turn t, or none if the rows don't say. A
-// place that never has a row isn't listed.
-pub data Takings { places: List<Size>, turns: List<List<F64?>> }
+// What each place took in the turn that began on `day`, or none where the rows don't say. Its last
+// row is in the walk's turn `turn`.
+pub data Taken { turn: Size, day: Int, amounts: List<F64?> }
+
+// A turn's amounts are in the order of `places`. A place that never has a row isn't listed.
+pub data Takings { places: List<Size>, turns: List<Taken> }
 
 pub fn Takings.of(as_written: Ledger, walked: Walk) -> Takings {
   slots = Slots { cycle: walked.cycle, timetable: Timetable.of(as_written) }
   ledger = slots.timetable.align(as_written)
   places = Set.of(ledger.rows.map(row => walked.cycle.place_of(row.at))).keys().sorted()
-  whole_turns = with_whole_places(ledger.rows, walked)
-  entries = list_entries(ledger, whole_turns, slots, places)
-  cells = add_up(entries, walked.turns.size * places.size, slots.count())
+
+  // The walk's day may begin at noon, but then a busy Sunday would look like a busy morning.
+  first_hour = if walked.cycle is :day { first_trading_hour(places) } else { 0 }
+  spans = if walked.cycle is :day { trading_days(ledger.rows, first_hour) } else { walked.turns }
+
+  entries = list_entries(ledger, spans, slots, places)
+  cells = add_up(entries, spans.size * places.size, slots.count())
   full = List.filled_by(places.size, column => full_weight(cells, column, places.size))
   without_rows: F64? = if slots.are_single_sales(ledger, places) { 0.0 } else { none }
 
   // A file of outgoings has shares too.
   sign = F64(ledger.sign())
-  turns = cells.chunks(places.size).map(turn => List.filled_by(places.size, column => {
-    if not turn[column].has_rows { return without_rows }
-    sign * try turn[column].scaled_to(full[column])
-  }))
+  turns = List.filled_by(spans.size, number => {
+    Turn { start, end } = spans[number]
+    Taken {
+      turn: walked.turns.partition_point(turn => turn.end < end),
+      day: trading_day(ledger.rows[start].at, first_hour),
+      amounts: List.filled_by(places.size, column => {
+        cell = cells[number * places.size + column]
+        if not cell.has_rows { return without_rows }
+        sign * try cell.scaled_to(full[column])
+      }),
+    }
+  })
 
   var takings = Takings { places, turns }
   if walked.cycle is :day and ledger.opening.is_stated() {
-    takings.forget_shut_hours(ledger, whole_turns)
+    takings.forget_shut_hours(ledger.opening, first_hour)
   }
 
   takings
 }
 
 // A shut hour says nothing about a habit, and nor does one that's open for an unusual part.
-fn Takings.forget_shut_hours(edit self, ledger: Ledger, turns: [Turn]) {
-  opening = ledger.opening
+fn Takings.forget_shut_hours(edit self, opening: Opening, first_hour: Size) {
   usual = @places.map(hour => usual_seconds_open(opening, hour))
-  for number, turn in turns {
-    if turn.start == turn.end { continue }
+  for edit turn in @turns {
     for column, hour in @places {
-      day = day_in_turn(ledger, ledger.rows[turn.end - 1].at, hour)
-      if seconds_open(opening.hours_on(day), hour) != usual[column] {
-        @turns[number][column] = none
-      }
+      day = if hour < first_hour { turn.day + 1 } else { turn.day }
+      if seconds_open(opening.hours_on(day), hour) != usual[column] { turn.amounts[column] = none }
     }
   }
-}
-
-// The day on which this hour comes, in the same turn as `at`. A turn begins at the first row's
-// hour, and ends on the next open weekday.
-fn day_in_turn(ledger: Ledger, at: Stamp, hour: Size) -> Int {
-  first_hour = Cycle.day.place_of(ledger.first())
-  if (hour < first_hour) == (Cycle.day.place_of(at) < first_hour) { return at.day }
-  step = if hour < first_hour { 1 } else { -1 }
-  var day = at.day + step
-  while not ledger.opening.has_weekday_of(day) { day += step }
-  day
 }
 
 fn seconds_open(opening_hours: Hours?, hour: Size) -> Int {
@@ -76,26 +76,27 @@ fn usual_seconds_open(opening: Opening, hour: Size) -> Int? {
   parts.max_by(part => (parts.count(other => other == part), part))
 }
 
-// A turn of a day begins at the first row's very second, which splits that hour by chance. So the
-// rows that come earlier in the hour count with the next turn, as do those that were rounded up
-// to the first row's time.
-fn with_whole_places(rows: [Row], walked: Walk) -> List<Turn> {
-  if walked.cycle is not :day { return walked.turns }
-  first = rows[0].at.second
-  var turns = List<Turn>()
-  for turn in walked.turns {
-    var end = turn.end
-    while end > turn.start {
-      at = rows[end - 1].at
-      is_rounded_up = at.second == first and at != rows[turn.start].at
-      if not (is_rounded_up or first - first % 3600 <= at.second < first) { break }
-      end -= 1
-    }
+// The hour after the longest lull. The lull that takes in midnight counts double, so that only a
+// shop that trades through the night has days that aren't the calendar's.
+fn first_trading_hour(hours: [Size]) -> Size {
+  overnight = hours[0] + 24 - hours[hours.size - 1]
+  lulls =
+    List.filled_by(hours.size, i => if i == 0 { 2 * overnight } else { hours[i] - hours[i - 1] })
+  hours[lulls.find_max_by(lull => lull) else panic("there's a row")]
+}
 
-    turns.push(Turn { start: turns.last()?.end else 0, end })
+fn trading_day(at: Stamp, first_hour: Size) -> Int {
+  if at.second < 3600 * first_hour { at.day - 1 } else { at.day }
+}
+
+fn trading_days(rows: [Row], first_hour: Size) -> List<Turn> {
+  var days = List<Turn>(), start = 0
+  for alike in rows.chunks_by(row => trading_day(row.at, first_hour)) {
+    days.push(Turn { start, end: start + alike.size })
+    start += alike.size
   }
 
-  turns
+  days
 }
 
 // How busy each of these months was, beside what the rows that it has usually take.

@@ -1,7 +1,7 @@
 // Each turn's takings, in the file's own unit, with a dash where the rows don't say.
 fn listed(rows: Str, cycle: Cycle) -> Text {
   parsed = ledger.parse(rows.words().map(row => "2026-06-{row}").join("\n"))
-  turns = Takings.of(parsed, Walk.of(parsed, cycle)).turns.map(turn => turn.map(each => {
+  turns = Takings.of(parsed, Walk.of(parsed, cycle)).turns.map(turn => turn.amounts.map(each => {
     amount = each else return "-"
     (amount * 10.0.powi(parsed.unit.exponent)).to_fixed(0)
   }))
@@ -36,4 +36,13 @@ test "outgoings count as trade, and refunds against it" {
 test "a sale that's earlier in the hour than the first row counts with its own day" {
   log = "01T08:30,4 01T09:15,5 02T08:10,4 02T09:20,5 03T08:40,4 03T09:05,5"
   expect listed(log, :day) == "4 5, 4 5, 4 5"
+}
+
+test "a day's takings are its own, though the file begins partway through one" {
+  expect listed("01T14:00,2 02T09:00,3 02T14:00,4 03T09:00,5", :day) == "- 2, 3 4, 5 -"
+  expect listed("01T20:00,2 02T06:00,3 02T20:00,4 03T06:00,5", :day) == "- 2, 3 4, 5 -"
+}
+
+test "a night's takings are kept together" {
+  expect listed("02T01:00,2 02T22:00,3 03T01:00,4 03T22:00,5", :day) == "2 -, 4 3, - 5"
 }
