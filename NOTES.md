@@ -16,7 +16,7 @@
    gives the limit.
 5. No label covers the trail.
 6. Bunting hangs where my habits changed, however lopsided my trade already was, and not where they
-   didn't.
+   didn't: not for what happens every week, and not for chance. README.md gives the limits.
 7. A flag never says that trade went to a place whose share fell.
 8. If my habits changed in any cycle that was tried, the floor shows a change.
 9. An amount that could mean two things is never guessed at. Without semicolons or `--decimal`, the
@@ -87,7 +87,12 @@
 - For habits, a day is the calendar's, wherever the file begins. But if a lull in the hours is over twice
   as long as the one round midnight, as in a bar, it begins after that.
 - Each habit needs three turns running that are all its own, though a holiday may come between them.
-  A place only counts in a habit if it has rows in three of those turns.
+  A place only counts in a habit if it has rows in three of those turns. By the day, a habit also needs
+  as many days as the shop trades in a week.
+- By the day, weekdays whose hours differ week after week are judged apart. Their changes get one flag if
+  they come within four weeks of each other. It speaks of the average day of the weekdays that changed, and
+  there's none if their moves all but cancel out. If just one or two weekdays changed, that has to move 5%
+  of the average of all the days.
 - Steps of under 5% are one change once they add up to 5%, and so is a steady slide, which is dated
   near its middle. In trade that varies, a long slide may get two flags.
 - The four changes that bend the drift most get bunting, dated by the first turn that shows the new

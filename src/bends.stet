@@ -14,6 +14,7 @@ import ./ledger { Ledger, Row }
 import ./legs { Switch, shortest_leg }
 import ./noise { median }
 import ./openings { Opening }
+import ./routines
 import ./takings { Takings }
 
 // `row` is the first row after the bend, so it's at that point of the trail.
@@ -48,7 +49,8 @@ spec fn has_changes_of(bends: [Bend], found: [Bend]) -> Bool {
 
 // The sharpest bends, in order of time.
 fn sharpest(ledger: Ledger, walked: Walk) -> List<Bend> {
-  claim if Takings.of(ledger, walked) returns taken and legs.find_switches(taken) returns switches {
+  claim if Takings.of(ledger, walked) returns taken
+      and routines.find_switches(taken) returns switches {
     every bend in result {
       bend.change is :tightest
         or any switch in switches { is_true_of(bend, switch, walked, taken.places) }
@@ -57,13 +59,13 @@ fn sharpest(ledger: Ledger, walked: Walk) -> List<Bend> {
 
   // Up to four changes of habit are all kept, and none gives way to a tightest turn.
   claim if Takings.of(ledger, walked) returns taken
-      and legs.find_switches(taken) returns switches
+      and routines.find_switches(taken) returns switches
       and not switches.is_empty() {
     result.size == min(switches.size, 4) and every bend in result { bend.change is not :tightest }
   }
 
   takings = Takings.of(ledger, walked)
-  var found = legs.find_switches(takings)
+  var found = routines.find_switches(takings)
     .map(switch => bend_at(switch, walked, takings.places, ledger.opening))
   if found.is_empty() and walked.cycle is :year and walked.whole_turns().size < 2 * shortest_leg {
     found = walked.turns.filter_map(turn => tightest_month(ledger, walked, turn))

@@ -109,15 +109,23 @@ pub spec fn is_busier(more: Habit, less: Habit, place: Int) -> Bool {
       > less.part(place) / less.common_trade(more, places)
 }
 
-// The habit of the turns of both.
+// The habit of the turns of both, in which the surer one counts for more.
 pub fn Habit.joined(self, other: Habit) -> Habit? {
+  @blended(other, (own, theirs) => own.variance / (own.variance + theirs.variance))
+}
+
+// The habit of an average turn, if `way` of the turns have the other habit.
+pub fn Habit.mixed(self, other: Habit, way: F64) -> Habit? { @blended(other, (_, _) => way) }
+
+fn Habit.blended(self, other: Habit, way_of: fn(Share, Share) -> F64) -> Habit? {
   both = try @overlap(other)
   scaled(List.filled_by(@shares.size, i => {
     share = other.shares[i] else return @shares[i]
     theirs = Share { ..share, part: share.part * both.own / both.other }
     own = @shares[i] else return theirs
-    variance = 1.0 / (1.0 / own.variance + 1.0 / theirs.variance)
-    part = variance * (own.part / own.variance + theirs.part / theirs.variance)
+    way = way_of(own, theirs)
+    variance = (1.0 - way).powi(2) * own.variance + way.powi(2) * theirs.variance
+    part = own.part + way * (theirs.part - own.part)
     Share { part, turns: own.turns + theirs.turns, variance }
   }))
 }

@@ -6,11 +6,11 @@ import ./habits { Habit, least_shift, most_by_chance }
 import ./noise
 import ./takings { Takings }
 
-// A habit has to last this many turns.
+// A habit has to last at least this many turns.
 pub const shortest_leg = 3
 
-// `turn` is the walk's first turn with the new habit.
-pub data Switch { turn: Size, before: Habit, after: Habit }
+// `turn` is the walk's first turn with the new habit, and `day` is when that habit began.
+pub data Switch { turn: Size, day: Int, before: Habit, after: Habit }
 
 // The turns from `start` up to `end`. Here, only turns that show a habit are counted.
 data Leg { start: Size, end: Size, habit: Habit }
@@ -19,24 +19,27 @@ fn Leg.is_short(self) -> Bool { @end - @start < shortest_leg }
 
 fn Leg.middle(self) -> Size { (@start + @end) / 2 }
 
-pub fn find_switches(takings: Takings) -> List<Switch> {
+// Only the turns whose first days are wanted count, and a habit needs `shortest` of those.
+pub fn find_switches(takings: Takings, shortest: Int, is_wanted: fn(Int) -> Bool) -> List<Switch> {
+  require shortest >= shortest_leg
+
   var turns = List<Habit>(), numbers = List<Size>()
-  for taken in takings.turns {
+  for number, taken in takings.turns {
+    if not is_wanted(taken.day) { continue }
     turns.push(Habit.of(taken.amounts) else continue)
-    numbers.push(taken.turn)
+    numbers.push(number)
   }
 
-  if turns.size < 2 * shortest_leg { return [] }
+  if turns.size < 2 * shortest { return [] }
   noise.measure(edit turns, takings.places.size)
-  legs = cut_into_legs(turns)
-  changes_among(legs).map(((from, to)) => Switch {
-    turn: numbers[first_turn_after(turns, legs[from], legs[to])],
-    before: legs[from].habit,
-    after: legs[to].habit,
+  legs = cut_into_legs(turns, shortest)
+  changes_among(legs).map(((from, to)) => {
+    first = takings.turns[numbers[first_turn_after(turns, legs[from], legs[to])]]
+    Switch { turn: first.turn, day: first.day, before: legs[from].habit, after: legs[to].habit }
   })
 }
 
-fn cut_into_legs(turns: [Habit]) -> List<Leg> {
+fn cut_into_legs(turns: [Habit], shortest: Int) -> List<Leg> {
   singles = List.filled_by(turns.size, i => Leg { start: i, end: i + 1, habit: turns[i] })
 
   // Lone turns are dropped first, so that a holiday can't cut a habit into two that are too short.
@@ -46,7 +49,8 @@ fn cut_into_legs(turns: [Habit]) -> List<Leg> {
 
   // A long file gives chance more tries.
   limit = (most_by_chance.powi(2) + 2.0 * F64(turns.size).ln()).sqrt()
-  legs = join(lasting, limit)
+  long = join(lasting, limit).filter(leg => leg.end - leg.start >= shortest)
+  legs = join(long, limit)
   var kept = List<Leg>()
   for i, leg in legs {
     if 0 < i < legs.size - 1 and is_on_the_way(turns, legs[i - 1], leg, legs[i + 1]) { continue }

@@ -82,9 +82,10 @@ test "a habit that changes gets one flag, in that turn, which says where the tra
   before = any_habit(edit rng, cycle)
   after = changed(edit rng, before)
 
-  // A shorter walk in years would get its tightest turns.
-  switch = rng.between(3, 9)
-  turns = max(switch + rng.between(3, 9), if cycle is :year { 7 } else { 6 })
+  // By the day, a habit needs a week. A shorter walk in years would get its tightest turns.
+  shortest = if cycle is :day { 7 } else { 3 }
+  switch = rng.between(shortest, shortest + 6)
+  turns = max(switch + rng.between(shortest, shortest + 6), if cycle is :year { 7 } else { 6 })
   ledger = by_place(cycle, turns, (turn, place) => if turn < switch {
     before[place]
   } else {

@@ -15,7 +15,7 @@ import ./stamps { Stamp }
 pub data Taken { turn: Size, day: Int, amounts: List<F64?> }
 
 // A turn's amounts are in the order of `places`. A place that never has a row isn't listed.
-pub data Takings { places: List<Size>, turns: List<Taken> }
+pub data Takings { cycle: Cycle, places: List<Size>, turns: List<Taken> }
 
 pub fn Takings.of(as_written: Ledger, walked: Walk) -> Takings {
   slots = Slots { cycle: walked.cycle, timetable: Timetable.of(as_written) }
@@ -46,7 +46,7 @@ pub fn Takings.of(as_written: Ledger, walked: Walk) -> Takings {
     }
   })
 
-  var takings = Takings { places, turns }
+  var takings = Takings { cycle: walked.cycle, places, turns }
   if walked.cycle is :day and ledger.opening.is_stated() {
     takings.forget_shut_hours(ledger.opening, first_hour)
   }

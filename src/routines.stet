@@ -1,0 +1,114 @@
+// Tells a change of habit from a weekly routine.
+//
+// By the day, a Friday can be unlike a Thursday every week, and that's no change. So the weekdays
+// are put in groups that are alike, and a day is compared with the other days of its group.
+import math
+import ./habits { Habit, least_shift, most_by_chance }
+import ./legs { Switch, shortest_leg }
+import ./openings { Weekday, weekday_of }
+import ./takings { Takings }
+
+// The habit of each day that shows one.
+type Diary = Map<Int, Habit>
+
+data GroupSwitch { group: List<Weekday>, switch: Switch }
+
+// A group of one weekday may date a change this far from where the others do.
+const most_days_apart = 28
+
+pub fn find_switches(takings: Takings) -> List<Switch> {
+  if takings.cycle is not :day { return legs.find_switches(takings, shortest_leg, _ => true) }
+  groups = alike_weekdays(diary_of(takings), takings.places.size)
+  weekdays = groups.flat_map(group => group)
+  by_group = groups.flat_map(group => {
+    switches_on(takings, group).map(switch => GroupSwitch { group, switch })
+  })
+
+  if groups.size <= 1 { return by_group.map(each => each.switch) }
+  gather(by_group).filter_map(together => as_one(together, weekdays.size))
+}
+
+// Only a habit that lasts a week can be told from a routine.
+fn switches_on(takings: Takings, weekdays: [Weekday]) -> List<Switch> {
+  shortest = max(weekdays.size, shortest_leg)
+  legs.find_switches(takings, shortest, day => weekdays.has(weekday_of(day)))
+}
+
+fn diary_of(takings: Takings) -> Diary {
+  Map.of_pairs(takings.turns.filter_map(taken => some((taken.day, try Habit.of(taken.amounts)))))
+}
+
+// A weekday that never shows a habit is in no group.
+fn alike_weekdays(diary: Diary, places: Size) -> List<List<Weekday>> {
+  var groups = List<List<Weekday>>()
+  for weekday in 0..7 {
+    days = diary.keys().filter(day => weekday_of(day) == weekday)
+    if days.is_empty() { continue }
+    alike = groups.find_where(group => {
+      not group.any(other => are_unlike(diary, days, other - weekday, places))
+    })
+
+    if alike is some(i) { groups[i].push(weekday) } else { groups.push([weekday]) }
+  }
+
+  groups
+}
+
+// Whether these days, and those that are `offset` days from them, are each more like their own
+// weekday a week later than like the other. Each week has a vote from -1 to 1, so that no holiday
+// or change of habit can decide it.
+fn are_unlike(diary: Diary, days: [Int], offset: Int, places: Size) -> Bool {
+  votes = days.filter_map(day => {
+    (first, next_first) = (try diary.get(day), try diary.get(day + 7))
+    (second, next_second) = (try diary.get(day + offset), try diary.get(day + offset + 7))
+    own = distance(first, next_first) + distance(second, next_second)
+    crossed = distance(first, next_second) + distance(second, next_first)
+    some((crossed - own) / (crossed + own))
+  })
+
+  // By chance, a vote's standard deviation is about 0.8 over the root of the number of places.
+  math.sum(votes) > most_by_chance * 0.8 * (F64(votes.size) / F64(places)).sqrt()
+}
+
+// Days that are under half of a change apart are as good as the same.
+fn distance(from: Habit, to: Habit) -> F64 { max(from.shift_to(to), least_shift / 2.0).powi(2) }
+
+// Puts together the switches of different groups that are the same change, in order of time.
+fn gather(found: [GroupSwitch]) -> List<List<GroupSwitch>> {
+  var changes = List<List<GroupSwitch>>()
+  for next in found.sorted_by(each => each.switch.day) {
+    if edit changes.last() is some(together)
+        and together.any(each => next.switch.day - each.switch.day <= most_days_apart)
+        and together.all(each => each.group != next.group) {
+      together.push(next)
+    } else {
+      changes.push([next])
+    }
+  }
+
+  changes
+}
+
+// The switch in the average day of the weekdays that changed, which is none if it's too slight.
+fn as_one(together: [GroupSwitch], weekdays: Int) -> Switch? {
+  var before = together[0].switch.before, after = together[0].switch.after, changed = 0
+  for GroupSwitch { group, switch } in together {
+    way = F64(group.size) / F64(changed + group.size)
+    (some(from), some(to)) =
+      (before.mixed(switch.before, way), after.mixed(switch.after, way)) else continue
+    before = from
+    after = to
+    changed += group.size
+  }
+
+  // Each group's own habit changed, but one's rush may have moved to the hour that another's left.
+  // Under three weekdays aren't three turns running, so they have to move the whole week's shares.
+  part_needed = if changed >= shortest_leg { 0.5 } else { F64(weekdays) / F64(changed) }
+  if before.shift_to(after) < part_needed * least_shift { return none }
+
+  // The weekdays all show it within a week of the first, unless chance has misled a few.
+  days = together.flat_map(each => each.group.map(_ => each.switch.day))
+  first = together.first_where(each => each.switch.day > days[days.size / 2] - 7)
+    else panic("the middle one is")
+  Switch { ..first.switch, before, after }
+}
