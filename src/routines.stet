@@ -18,14 +18,26 @@ const most_days_apart = 28
 
 pub fn find_switches(takings: Takings) -> List<Switch> {
   if takings.cycle is not :day { return legs.find_switches(takings, shortest_leg, _ => true) }
+
+  // A long file's diary is large, so it isn't kept while the legs are cut.
   groups = alike_weekdays(diary_of(takings), takings.places.size)
   weekdays = groups.flat_map(group => group)
+  of_all_days = switches_on(takings, weekdays)
+  if groups.size <= 1 { return of_all_days }
+
   by_group = groups.flat_map(group => {
     switches_on(takings, group).map(switch => GroupSwitch { group, switch })
   })
 
-  if groups.size <= 1 { return by_group.map(each => each.switch) }
-  gather(by_group).filter_map(together => as_one(together, weekdays.size))
+  found = gather(by_group).filter_map(together => as_one(together, weekdays.size))
+
+  // A habit of a week or two gives a small group too few turns, but may stand out from the routine.
+  diary = diary_of(takings)
+  missed = of_all_days.filter(switch => {
+    found.all(other => (other.day - switch.day).abs() > most_days_apart) and is_news(diary, switch)
+  })
+
+  (found + missed).sorted_by(switch => switch.day)
 }
 
 // Only a habit that lasts a week can be told from a routine.
@@ -111,4 +123,17 @@ fn as_one(together: [GroupSwitch], weekdays: Int) -> Switch? {
   first = together.first_where(each => each.switch.day > days[days.size / 2] - 7)
     else panic("the middle one is")
   Switch { ..first.switch, before, after }
+}
+
+// Whether each day of the switch's first week, or all but one, has moved over halfway to the new
+// habit since the week before.
+fn is_news(diary: Diary, switch: Switch) -> Bool {
+  rises = switch.before.rises_to(switch.after)
+  moves = List.filled_by(7, i => switch.day + i).filter_map(day => {
+    own = (try diary.get(day - 7)).rises_to(try diary.get(day))
+    some(math.sum(List.filled_by(rises.size, place => own[place] * rises[place])))
+  })
+
+  halfway = math.sum_of(rises, rise => rise * rise) / 2.0
+  moves.count(move => move > halfway) >= max(moves.size - 1, shortest_leg)
 }
