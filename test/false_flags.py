@@ -68,7 +68,16 @@ def check_routine():
     check_sunday_by_the_week("routine")
 
 
+def check_closing():
+    save("closing", [f"{day} {[17, 17, 17, 20, 17, 13, 12][day.weekday()]}:00,{500 * crowd(day)}" for day in DAYS])
+    check_sunday_by_the_week("closing")
+    picture = draw("closing", "--open", "Mon-Wed 07:00-17:00, Thu 07:00-20:00, Fri 07:00-17:00, Sat 08:00-13:00, Sun 08:00-12:00")
+    assert picture.floor.cycle == "week" and bunting(picture) == TO_SUNDAY
+    assert picture.floor.crosses == [] and "357 rows out of hours" in words_in(picture.page)
+
+
 check_invoices()
 check_receipts()
 check_kronor()
 check_routine()
+check_closing()
