@@ -431,3 +431,38 @@ test "a long holiday is neither a change nor a year's tightest turn" {
   expect captions(rows, :year).size == 1
   expect captions(fixtures.with_opening(rows, none, shut), :year).is_empty()
 }
+
+// Twenty weeks of totals, with `clock` after each date. The busy day and the closing times both
+// change halfway, and each day in `split` has its total in two rows.
+fn totals(open: Str?, split: [Int], clock: fn(Int) -> Text) -> Ledger {
+  var text = ""
+  for i in 0..140 {
+    total = if i % 7 == if i < 70 { 5 } else { 6 } { 1500 } else { 500 }
+    for amount in if split.has(i) { [100, total - 100][..] } else { [total][..] } {
+      text.add("{days_after(date("2025-01-06"), i)}{clock(i)},{amount}\n")
+    }
+  }
+
+  ledger.parse(text, opening: Opening.parse(open))
+}
+
+test "daily totals get the bunting that they would with no times, whenever they're written" {
+  var rng = random.new(each(0..20))
+  open: Str? = each(none, "Mon-Sun 07:00-17:00", "Tue-Fri 07:00-20:00, Sat-Sun 08:00-12:00")
+  closings = List.filled_by(14, _ => 3600 * [0, 12, 13, 17, 17, 20, 23][rng.below(7)])
+  (lateness, split) = (each(1, 600), List.filled_by(each(0, 14), i => 10 * i + 2))
+  timed = totals(open, split, i => {
+    " {stamps.clock_text(closings[i / 70 * 7 + i % 7] + rng.below(lateness))}"
+  })
+
+  plain = totals(open, split, _ => "")
+  expect captions(timed, :day).is_empty()
+  expect captions(timed, :year) == captions(plain, :year)
+  expect captions(timed, :week) == captions(plain, :week)
+  expect captions(timed, :week).size == 1
+}
+
+test "rows aren't daily totals if over a tenth of their dates have several" {
+  split = List.filled_by(15, i => 9 * i)
+  expect captions(totals("Mon-Sun 07:00-17:00", split, _ => " 17:00"), :week).is_empty()
+}
