@@ -104,6 +104,8 @@
   take 0 on Mondays "leaves Monday".
 - Trade is even if under 2.5% of it would have to move to level it, or if chance explains the rest. A
   shop with no Monday rows is even if its other days are, though the mixer drifts. With a 0 it isn't.
+- In telling whether a file is one of daily totals, a blank isn't a row, and a date with no row doesn't
+  count. Such a file may still be drawn by the day, if no cycle has a change and the day drifts farthest.
 - A missing row says nothing about a habit, and nor does a turn whose amounts are all 0. So a stall
   with rows only on Saturdays, and then only on Sundays, gets no flag. A single 0 is real trade. Trade
   that grows or shrinks with the same shares is no change.
@@ -152,7 +154,7 @@
 - Lost rows with only shut time between them are one gap, even if a row came out of hours meanwhile. The
   cross is where the first was lost.
 - The bunting is what it would be without the rows that are out of hours. A row that's just early or late
-  counts at the time that was due.
+  counts at the time that was due. In a file of daily totals, only a shut day's row is left out.
 - A shut hour says nothing about a habit, even in a log of single sales. If weekdays are open for
   different parts of an hour, it only counts on those with the commonest part, or in a tie the longest.
   Its share isn't scaled up, so a shop that opens at 07:30 and sells steadily "veers to" a new rush, and

@@ -50,6 +50,8 @@ it implies `--open Mon-Sun`.
   its line weren't in the file.
 - **Any other row in shut time is out of hours,** unless it's just early or late for a time that's due. It
   still shoves and counts toward flour, but says nothing about a habit. The key counts these rows.
+- **A daily total counts toward its day's habit,** even if it's written at closing or after. The key still
+  counts it as out of hours. A 0 then still isn't a row, so its day gets a cross.
 
 There are four limits:
 - **No hours past midnight.** `Fri 20:00-02:00` is refused.
@@ -80,7 +82,9 @@ fits. To choose one for two shops, draw each without `--tile`, and take the larg
   retrace each other, their colors take turns in stripes.
 - **Tiles** are the scale: each is a round amount across, or the amount that you gave `--tile`.
 - **Bunting** dates up to four changes of habit, and says where the trade went. That's when 5% or more
-  of it moves between weekdays, hours or months for three turns, however slightly the trail bends.
+  of it moves between weekdays, hours or months for three turns, however slightly the trail bends. By
+  the day, it has to last a week, and what happens every week is no change. If nine in ten of a file's dates
+  have just one row, those are daily totals: their bunting ignores the times, so there's none by the day.
 - **Flour** marks the days that broke the record. In a file of outgoings, those are the largest bills.
   If a file spans over 28 days, its first seven get none, except for its best day.
 - **A red cross** marks each place where rows are missing. Within a day, that takes a timetable: times

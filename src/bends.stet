@@ -22,9 +22,19 @@ pub data Bend { row: Size, change: Change, degrees: F64 }
 
 const max_bends = 4
 
+// A day's total says nothing about its hours, whenever it was written down. A walk by the week or
+// the year is the same without its times.
+pub fn find(ledger: Ledger, walked: Walk) -> List<Bend> {
+  claim result.is_empty() or any sharpest(_, _) returned found { has_changes_of(result, found) }
+  claim every sharpest(_, _) returned found { has_changes_of(result, found) }
+
+  if not ledger.has_daily_totals() { return find_in_hours(ledger, walked) }
+  if walked.cycle is :day { [] } else { find_in_hours(ledger.without_times(), walked) }
+}
+
 // The bends that the walk would have without the rows that are out of hours. A row that's just
 // early or late counts at the time that was due.
-pub fn find(ledger: Ledger, walked: Walk) -> List<Bend> {
+fn find_in_hours(ledger: Ledger, walked: Walk) -> List<Bend> {
   claim result.is_empty() or any sharpest(_, _) returned found { has_changes_of(result, found) }
   claim every sharpest(_, _) returned found { has_changes_of(result, found) }
 
