@@ -3,6 +3,7 @@
 import datetime
 import os
 import pathlib
+import random
 import subprocess
 
 from reading import Picture, run, words_in
@@ -76,8 +77,22 @@ def check_closing():
     assert picture.floor.crosses == [] and "357 rows out of hours" in words_in(picture.page)
 
 
+def sales(seed, count):
+    draws = random.Random(seed)
+    clock = lambda: datetime.datetime.min + datetime.timedelta(seconds=int(3600 * draws.triangular(7, 17, 9)))
+    return [f"{day} {clock().time()},20" for day in DAYS for _ in range(count(day))]
+
+
+def check_quiet():
+    save("quiet", sales(0, lambda day: 3 * crowd(day)))
+    check_sunday_by_the_week("quiet")
+    save("unchanged", sales(4, lambda day: 3))
+    assert bunting(draw("unchanged")) == []
+
+
 check_invoices()
 check_receipts()
 check_kronor()
 check_routine()
 check_closing()
+check_quiet()
