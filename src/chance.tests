@@ -1,0 +1,82 @@
+// Makes up years whose rows are drawn at random, and counts how many get the wrong bunting.
+import random
+import time
+import ./bends
+import ./changes { Change }
+import ./cycles { Cycle, Walk }
+import ./fixtures { date, days_after }
+import ./ledger { Ledger }
+
+// The years run for 51 weeks from Monday 6 January, so this is 7 July.
+const july = 182
+
+// `day` counts from 6 January.
+data Flag { day: Int, change: Change }
+
+fn flags(ledger: Ledger, cycle: Cycle) -> List<Flag> {
+  monday = date("2025-01-06").day_number()
+  bends.find(ledger, Walk.of(ledger, cycle))
+    .map(bend => Flag { day: ledger.rows[bend.row].at.day - monday, change: bend.change })
+}
+
+fn count_among_100(is_so: fn(Int) -> Bool) -> Int { List.filled_by(100, is_so).count(each => each) }
+
+// When in the day a shop's sales come.
+type Custom = early_peak | steady | round_the_clock | mornings | afternoons
+
+fn Custom.any_hour(self, edit rng: random.Rng) -> F64 {
+  match self {
+    :early_peak => 7.0 + 10.0 * min(rng.float(), rng.float())
+    :steady => 7.0 + 10.0 * rng.float()
+    :round_the_clock => 24.0 * rng.float()
+    :mornings => 7.0 + 5.0 * rng.float()
+    :afternoons => 12.0 + 5.0 * rng.float()
+  }
+}
+
+// In an uneven log, both the number of a day's sales and their amounts vary.
+type Till = plain | uneven | to_the_hour | with_a_blank
+
+fn sales(seed: Int, a_day: Int, till: Till, custom: fn(Int) -> Custom) -> Ledger {
+  var rng = random.new(seed), lines = List<Text>()
+  for day in 0..357 {
+    for _ in 0..if till is :uneven { rng.between(0, 2 * a_day) } else { a_day } {
+      second = (3600.0 * custom(day).any_hour(edit rng)).floor().to_int() else panic("it's small")
+      written = if till is :to_the_hour { second - second % 3600 } else { second }
+      at = days_after(date("2025-01-06"), day).start_of_day() + 1s * written
+      amount = if till is :uneven { 20.0 * (0.8 * rng.normal()).exp() } else { 20.0 }
+      is_blank = till is :with_a_blank and lines.size == 50
+      lines.push("{time.format(at)},{if is_blank { "" } else { amount.to_fixed(2) }}")
+    }
+  }
+
+  ledger.parse(lines.join("\n"))
+}
+
+test "at a few sales a day, at most 5 in 100 unchanged years get a flag" {
+  set_time_limit(120s)
+  (a_day, custom) = each(
+    (3, Custom.early_peak),
+    (3, Custom.steady),
+    (3, Custom.round_the_clock),
+    (5, Custom.early_peak),
+    (10, Custom.early_peak),
+  )
+
+  till = each(Till.all)
+  fooled = count_among_100(seed => {
+    ledger = sales(seed, a_day, till, _ => custom)
+    [Cycle.day, Cycle.week].any(cycle => not flags(ledger, cycle).is_empty())
+  })
+
+  expect fooled <= 5
+}
+
+test "three sales a day that move from mornings to afternoons get their flag" {
+  ledger = sales(each(0..20), 3, each(Till.plain, Till.uneven, Till.to_the_hour), day => {
+    if day < july { :mornings } else { :afternoons }
+  })
+
+  [Flag { day, change: :veers(hour) }] = flags(ledger, :day) else panic("it needs one flag")
+  expect (day - july).abs() <= 3 and 12 <= hour < 17
+}
