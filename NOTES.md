@@ -112,6 +112,8 @@
 - If a place has lost some of the rows that were due, the bunting judges it by the rest, unless those
   are usually under half of its trade. Rows that weren't due, and so get no cross, just add to their
   place. In a log of single sales with no blanks, an hour without a sale took nothing.
+- A log of single sales has no timetable. Its times are finer than hours, or else over one row in ten
+  days repeats another's time. The fewer sales an hour has, the more of its ups and downs are chance.
 - Refunds count against a place's share, and a file whose total is negative is read as outgoings.
 - In a walk of under six whole years with no change of habit, the bunting goes to each year's quietest
   month, where the ring is tightest, if that's under 80% of the usual month. A month is judged

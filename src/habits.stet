@@ -14,37 +14,46 @@ pub const most_by_chance = 3.0
 data Share { part: F64, turns: Int, variance: F64 }
 
 // The sizes of the parts add up to 1. A place with no rows has no share.
-pub type Habit { shares: List<Share?> }
+//
+// Most trade varies by the same percentage at every place. Trade that `is_lumpy` comes in lumps
+// that land by chance, so a place with half the trade has twice the variance. Its shares give the
+// variances that they'd have if they were even.
+pub type Habit { shares: List<Share?>, pub readonly is_lumpy: Bool }
 
-// One turn's habit. Its variances are 1 until they're set.
-pub fn Habit.of(amounts: [F64?]) -> Habit? {
-  scaled(amounts.map(amount => Share { part: try amount, turns: 1, variance: 1.0 }))
+// One turn's habit. If its trade is lumpy, `lump` is the part of it that one lump makes up, and the
+// variances are those of lumps that land at random. Otherwise they're 1 until they're set.
+pub fn Habit.of(amounts: [F64?], lump: F64? = none) -> Habit? {
+  places = amounts.count(amount => amount is not none)
+  variance = if lump is some(part) { part * F64(places) } else { 1.0 }
+  scaled(amounts.map(amount => Share { part: try amount, turns: 1, variance }), lump is not none)
 }
 
-pub fn Habit.set_variances(edit self, of_place: fn(Int) -> F64) {
+// `of_place` is given each place, and its variance so far.
+pub fn Habit.set_variances(edit self, of_place: fn(Int, F64) -> F64) {
   for i in 0..@shares.size {
-    if edit @shares[i] is some(share) { share.variance = of_place(i) }
+    if edit @shares[i] is some(share) { share.variance = of_place(i, share.variance) }
   }
 }
 
+pub fn Habit.share_count(self) -> Size { @shares.count(share => share is not none) }
+
 // It takes two places and some trade to show a habit.
-fn scaled(take shares: List<Share?>) -> Habit? {
+fn scaled(take shares: List<Share?>, is_lumpy: Bool) -> Habit? {
   total = math.sum_of(shares, share => share?.part.abs() else 0.0)
   if total == 0.0 or shares.count(share => share is not none) < 2 { return none }
   for edit each in shares {
     if edit each is some(share) { share.part /= total }
   }
 
-  Habit { shares }
+  Habit { shares, is_lumpy }
 }
 
 // The habit at just the places that had rows in this many turns.
 pub fn Habit.seen_for(self, turns: Int) -> Habit? {
-  scaled(@shares.map(each => if each is some(share) and share.turns >= turns {
-    each
-  } else {
-    none
-  }))
+  shares =
+    @shares.map(each => if each is some(share) and share.turns >= turns { each } else { none })
+
+  scaled(shares, @is_lumpy)
 }
 
 // Each place's share, or 0 if it has none.
@@ -119,7 +128,7 @@ pub fn Habit.mixed(self, other: Habit, way: F64) -> Habit? { @blended(other, (_,
 
 fn Habit.blended(self, other: Habit, way_of: fn(Share, Share) -> F64) -> Habit? {
   both = try @overlap(other)
-  scaled(List.filled_by(@shares.size, i => {
+  shares = List.filled_by(@shares.size, i => {
     share = other.shares[i] else return @shares[i]
     theirs = Share { ..share, part: share.part * both.own / both.other }
     own = @shares[i] else return theirs
@@ -127,7 +136,9 @@ fn Habit.blended(self, other: Habit, way_of: fn(Share, Share) -> F64) -> Habit? 
     variance = (1.0 - way).powi(2) * own.variance + way.powi(2) * theirs.variance
     part = own.part + way * (theirs.part - own.part)
     Share { part, turns: own.turns + theirs.turns, variance }
-  }))
+  })
+
+  scaled(shares, @is_lumpy)
 }
 
 // How far each place's share rises, from this habit to the other. That's still a share of a whole
@@ -153,13 +164,14 @@ pub fn Habit.shift_to(self, other: Habit) -> F64 {
 // The part of that shift that a turn could show, with the places that it has rows for.
 pub fn Habit.shift_shown_by(self, other: Habit, turn: Habit) -> F64 {
   shares = List.filled_by(@shares.size, i => if turn.shares[i] is none { none } else { @shares[i] })
-  Habit { shares }.shift_to(other)
+  Habit { ..self, shares }.shift_to(other)
 }
 
 // The habit that's `way` of the way to the other. It's made up, so it has no variance.
 pub fn Habit.partway_to(self, other: Habit, way: F64) -> Habit {
   rises = @rises_to(other)
   Habit {
+    ..self,
     shares: List.filled_by(@shares.size, i => {
       share = try @shares[i]
       Share { ..share, part: share.part + way * rises[i], variance: 0.0 }
@@ -170,14 +182,15 @@ pub fn Habit.partway_to(self, other: Habit, way: F64) -> Habit {
 // How one place grew between two habits, as a part of its size. `say` is how much the place counts.
 data Growth { rate: F64, say: F64, weight: F64 }
 
-fn Overlap.growth(self, own: Share, other: Share) -> Growth {
+fn Overlap.growth(self, own: Share, other: Share, is_lumpy: Bool) -> Growth {
   (from, to) = (own.part / @own, other.part / @other)
   size = (from.abs() + to.abs()) / 2.0
 
   // One sale can double a dead hour, so a place with under a quarter of an even share counts less.
   say = min(4.0 * size * F64(@places), 1.0).powi(2)
   rate = if size == 0.0 { 0.0 } else { (to - from) / size }
-  Growth { rate, say, weight: say / (own.variance + other.variance) }
+  steadiness = if is_lumpy { size * F64(@places) } else { 1.0 }
+  Growth { rate, say, weight: say * steadiness / (own.variance + other.variance) }
 }
 
 // `squares` says how far each place's growth is from that of the rest, squared and in variances. By
@@ -186,8 +199,10 @@ pub data Difference { squares: List<F64?>, freedom: F64 }
 
 pub fn Habit.difference(self, other: Habit) -> Difference? {
   both = try @overlap(other)
-  growths =
-    List.filled_by(@shares.size, i => some(both.growth(try @shares[i], try other.shares[i])))
+  growths = List.filled_by(@shares.size, i => {
+    some(both.growth(try @shares[i], try other.shares[i], @is_lumpy))
+  })
+
   known = growths.filter_map(growth => growth)
   mean =
     math.sum_of(known, each => each.weight * each.rate) / math.sum_of(known, each => each.weight)
@@ -212,8 +227,9 @@ pub fn Difference.surprise(self) -> F64 {
 
 // The limit is half of a change, so that there's no change between two even habits.
 pub fn Habit.is_even(self) -> Bool {
-  part = 1.0 / F64(@shares.count(share => share is not none))
-  even = Habit { shares: @shares.map(share => Share { ..try share, part, variance: 0.0 }) }
+  part = 1.0 / F64(@share_count())
+  shares: List<Share?> = @shares.map(share => Share { ..try share, part, variance: 0.0 })
+  even = Habit { ..self, shares }
   difference = @difference(even) else panic("they have the same places")
   @shift_to(even) < least_shift / 2.0 or difference.surprise() < most_by_chance
 }

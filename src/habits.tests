@@ -1,6 +1,6 @@
 fn habit(amounts: [F64?]) -> Habit {
   var shown = Habit.of(amounts) else panic("it shows a habit")
-  shown.set_variances(_ => 0.01)
+  shown.set_variances((_, _) => 0.01)
   shown
 }
 

@@ -26,7 +26,7 @@ pub fn find_switches(takings: Takings, shortest: Int, is_wanted: fn(Int) -> Bool
   var turns = List<Habit>(), numbers = List<Size>()
   for number, taken in takings.turns {
     if not is_wanted(taken.day) { continue }
-    turns.push(Habit.of(taken.amounts) else continue)
+    turns.push(Habit.of(taken.amounts, taken.lump) else continue)
     numbers.push(number)
   }
 

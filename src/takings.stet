@@ -11,8 +11,8 @@ import ./openings { Hours, Opening }
 import ./stamps { Stamp }
 
 // What each place took in the turn that began on `day`, or none where the rows don't say. Its last
-// row is in the walk's turn `turn`.
-pub data Taken { turn: Size, day: Int, amounts: List<F64?> }
+// row is in the walk's turn `turn`. It has a `lump` if the file's trade is lumpy (see Habit).
+pub data Taken { turn: Size, day: Int, amounts: List<F64?>, lump: F64? }
 
 // A turn's amounts are in the order of `places`. A place that never has a row isn't listed.
 pub data Takings { cycle: Cycle, places: List<Size>, turns: List<Taken> }
@@ -30,6 +30,7 @@ pub fn Takings.of(as_written: Ledger, walked: Walk) -> Takings {
   cells = add_up(entries, spans.size * places.size, slots.count())
   full = List.filled_by(places.size, column => full_weight(cells, column, places.size))
   without_rows: F64? = if slots.are_single_sales(ledger, places) { 0.0 } else { none }
+  is_lumpy = slots.are_hours_by_chance()
 
   // A file of outgoings has shares too.
   sign = F64(ledger.sign())
@@ -43,6 +44,7 @@ pub fn Takings.of(as_written: Ledger, walked: Walk) -> Takings {
         if not cell.has_rows { return without_rows }
         sign * try cell.scaled_to(full[column])
       }),
+      lump: if is_lumpy { lump_of(ledger.rows[start..end]) } else { none },
     }
   })
 
@@ -99,6 +101,12 @@ fn trading_days(rows: [Row], first_hour: Size) -> List<Turn> {
   days
 }
 
+// The part of these rows' trade that one makes up, on average. A large one counts for more.
+fn lump_of(rows: [Row]) -> F64 {
+  total = math.sum_of(rows, row => F64(row.amount).abs())
+  if total == 0.0 { 0.0 } else { math.sum_of(rows, row => (F64(row.amount) / total).powi(2)) }
+}
+
 // How busy each of these months was, beside what the rows that it has usually take.
 pub fn paces(ledger: Ledger, months: [Turn]) -> List<F64> {
   slots = Slots { cycle: :year, timetable: Timetable.of(ledger) }
@@ -128,12 +136,15 @@ fn Slots.slot_of(self, at: Stamp) -> Size {
   @group_of(at) * @per_group() + due
 }
 
-// In a log of single sales, no row is due, so an hour without one took nothing.
+fn Slots.are_hours_by_chance(self) -> Bool { @cycle is :day and @timetable.times.is_empty() }
+
+// In a log of single sales, no row is due, so an hour without one took nothing. Its times are finer
+// than hours, or else they often repeat.
 fn Slots.are_single_sales(self, ledger: Ledger, hours: [Size]) -> Bool {
-  @cycle is :day
-    and @timetable.times.is_empty()
-    and ledger.blanks.is_empty()
-    and Set.of(ledger.rows.map(row => row.at.second)).size > hours.size
+  if not @are_hours_by_chance() or not ledger.blanks.is_empty() { return false }
+  if Set.of(ledger.rows.map(row => row.at.second)).size > hours.size { return true }
+  repeats = ledger.rows.size - ledger.rows.chunks_by(row => row.at).size
+  10 * repeats > ledger.rows.chunks_by(row => row.at.day).size
 }
 
 // What one slot took on one day. A cell is one place in one turn.
