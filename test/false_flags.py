@@ -90,9 +90,17 @@ def check_quiet():
     assert bunting(draw("unchanged")) == []
 
 
+def check_net():
+    draws = random.Random(1)
+    save("net", [f"{day},{draws.randint(-100, 100)}" for day in DAYS])
+    for options in [], ["--cycle", "week"], ["--cycle", "year"]:
+        assert bunting(draw("net", *options)) == []
+
+
 check_invoices()
 check_receipts()
 check_kronor()
 check_routine()
 check_closing()
 check_quiet()
+check_net()
