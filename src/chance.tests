@@ -4,7 +4,7 @@ import time
 import ./bends
 import ./changes { Change }
 import ./cycles { Cycle, Walk }
-import ./fixtures { date, days_after }
+import ./fixtures { daily, date, days_after }
 import ./ledger { Ledger }
 
 // The years run for 51 weeks from Monday 6 January, so this is 7 July.
@@ -79,4 +79,64 @@ test "three sales a day that move from mornings to afternoons get their flag" {
 
   [Flag { day, change: :veers(hour) }] = flags(ledger, :day) else panic("it needs one flag")
   expect (day - july).abs() <= 3 and 12 <= hour < 17
+}
+
+// Each day's amount is drawn afresh from the 200 above `lowest`, and has `extra` added.
+fn profits(seed: Int, lowest: Int, extra: fn(time.Date) -> Int) -> Ledger {
+  var rng = random.new(seed)
+  daily("2025-01-06", 357, day => rng.between(lowest, lowest + 200) + extra(day))
+}
+
+test "with profits and losses, at most 5 in 100 unchanged years get a flag" {
+  (lowest, saturdays) = (each(-200, -130, -100, -70, -40, -10, 0), each(0, 300))
+  fooled = count_among_100(seed => {
+    ledger = profits(seed, lowest, day => if day.weekday() == 6 { saturdays } else { 0 })
+    not flags(ledger, :week).is_empty()
+  })
+
+  expect fooled <= 5
+}
+
+test "nor do more if the profits and losses are by the hour" {
+  fooled = count_among_100(seed => {
+    var rng = random.new(seed)
+    ledger = fixtures.by_place(:day, 120, (_, hour) => {
+      if 7 <= hour < 17 { rng.between(-100, 100) } else { none }
+    })
+
+    [Cycle.day, Cycle.week].any(cycle => not flags(ledger, cycle).is_empty())
+  })
+
+  expect fooled <= 5
+}
+
+test "among profits and losses, a good day that moves nearly always gets just its own flag" {
+  lowest = each(-100, -70, 0)
+  right = count_among_100(seed => {
+    ledger = profits(seed, lowest, day => {
+      if day.weekday() == if day < date("2025-07-07") { 6 } else { 7 } { 300 } else { 0 }
+    })
+
+    flags(ledger, :week) is [Flag { day, change: :veers(6) }] and (day - july).abs() <= 7
+  })
+
+  expect right >= 95
+}
+
+test "at most 5 in 100 years get a tightest turn for a month that was quiet by chance" {
+  lowest = each(-100, 0)
+  expect count_among_100(seed => not flags(profits(seed, lowest, _ => 0), :year).is_empty()) <= 5
+  expect count_among_100(seed => {
+    not flags(sales(seed, 3, :uneven, _ => :steady), :year).is_empty()
+  }) <= 5
+}
+
+test "a month that's really quiet is still the tightest turn, though days vary by a quarter" {
+  var rng = random.new(each(0..40))
+  ledger = daily("2025-01-06", 357, day => {
+    usual = if day.weekday() == 6 { 30 } else { 10 }
+    usual * rng.between(75, 125) * if day.month == 8 { 7 } else { 10 }
+  })
+
+  expect flags(ledger, :year) == [Flag { day: 222, change: :tightest }]
 }
