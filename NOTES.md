@@ -114,7 +114,8 @@
   place. In a log of single sales with no blanks, an hour without a sale took nothing.
 - A log of single sales has no timetable. Its times are finer than hours, or else over one row in ten
   days repeats another's time. The fewer sales an hour has, the more of its ups and downs are chance.
-- Refunds count against a place's share, and a file whose total is negative is read as outgoings.
+- Refunds count against a place's share, and a file whose total is negative is read as outgoings. A turn's
+  trade is its places' totals without their signs, so a weekday that gains and loses alike has a share near 0.
 - In a walk of under six whole years with no change of habit, the bunting goes to each year's quietest
   month, where the ring is tightest, if that's under 80% of the usual month. A month is judged
   against what the rows that it has usually take.

@@ -10,10 +10,19 @@ pub const least_shift = 0.05 - 1e-9
 // One look at the rows can be this many standard deviations out, and still be chance.
 pub const most_by_chance = 3.0
 
-// `part` is the mean of `turns` turns. Its variance is relative, so 0.01 is a tenth up or down.
-data Share { part: F64, turns: Int, variance: F64 }
+// `part` is the mean of `turns` turns, in which gains and losses of this much have `canceled` out.
+// Its variance is relative to its size, so 0.01 is a tenth up or down.
+data Share { part: F64, turns: Int, variance: F64, canceled: F64 = 0.0 }
 
-// The sizes of the parts add up to 1. A place with no rows has no share.
+// The mean of the turns without their signs. A place that gains in some and loses in others isn't a
+// small one, though its part is near 0.
+fn Share.size(self) -> F64 { @part.abs() + @canceled.abs() }
+
+fn Share.scaled(self, from: F64, to: F64) -> Share {
+  Share { ..self, part: @part * to / from, canceled: @canceled * to / from }
+}
+
+// The sizes of the shares add up to 1. A place with no rows has no share.
 //
 // Most trade varies by the same percentage at every place. Trade that `is_lumpy` comes in lumps
 // that land by chance, so a place with half the trade has twice the variance. Its shares give the
@@ -39,10 +48,10 @@ pub fn Habit.share_count(self) -> Size { @shares.count(share => share is not non
 
 // It takes two places and some trade to show a habit.
 fn scaled(take shares: List<Share?>, is_lumpy: Bool) -> Habit? {
-  total = math.sum_of(shares, share => share?.part.abs() else 0.0)
+  total = math.sum_of(shares, share => share?.size() else 0.0)
   if total == 0.0 or shares.count(share => share is not none) < 2 { return none }
   for edit each in shares {
-    if edit each is some(share) { share.part /= total }
+    if edit each is some(share) { share = share.scaled(from: total, to: 1.0) }
   }
 
   Habit { shares, is_lumpy }
@@ -79,8 +88,8 @@ fn Habit.overlap(self, other: Habit) -> Overlap? {
 
     (some(own), some(theirs)) = (share, other.shares[i]) else continue
     both.places += 1
-    both.own += own.part.abs()
-    both.other += theirs.part.abs()
+    both.own += own.size()
+    both.other += theirs.size()
   }
 
   if both.places < 2 or both.own == 0.0 or both.other == 0.0 { none } else { both }
@@ -93,11 +102,7 @@ spec fn Habit.common_trade(self, other: Habit, places: Int) -> F64 {
 
   if places <= 0 { return 0.0 }
   earlier = @common_trade(other, places - 1)
-  if @has(places - 1) and other.has(places - 1) {
-    earlier + @part(places - 1).abs()
-  } else {
-    earlier
-  }
+  if @has(places - 1) and other.has(places - 1) { earlier + @size(places - 1) } else { earlier }
 }
 
 spec fn Habit.has(self, place: Int) -> Bool {
@@ -106,6 +111,10 @@ spec fn Habit.has(self, place: Int) -> Bool {
 
 spec fn Habit.part(self, place: Int) -> F64 {
   if 0 <= place < @shares.size and @shares[place] is some(share) { share.part } else { 0.0 }
+}
+
+spec fn Habit.size(self, place: Int) -> F64 {
+  if 0 <= place < @shares.size and @shares[place] is some(share) { share.size() } else { 0.0 }
 }
 
 // Both habits have rows for this place, and it has more of their common trade in `more` than in
@@ -130,12 +139,13 @@ fn Habit.blended(self, other: Habit, way_of: fn(Share, Share) -> F64) -> Habit? 
   both = try @overlap(other)
   shares = List.filled_by(@shares.size, i => {
     share = other.shares[i] else return @shares[i]
-    theirs = Share { ..share, part: share.part * both.own / both.other }
+    theirs = share.scaled(from: both.other, to: both.own)
     own = @shares[i] else return theirs
     way = way_of(own, theirs)
     variance = (1.0 - way).powi(2) * own.variance + way.powi(2) * theirs.variance
     part = own.part + way * (theirs.part - own.part)
-    Share { part, turns: own.turns + theirs.turns, variance }
+    size = own.size() + way * (theirs.size() - own.size())
+    Share { part, turns: own.turns + theirs.turns, variance, canceled: size - part.abs() }
   })
 
   scaled(shares, @is_lumpy)
@@ -184,7 +194,7 @@ data Growth { rate: F64, say: F64, weight: F64 }
 
 fn Overlap.growth(self, own: Share, other: Share, is_lumpy: Bool) -> Growth {
   (from, to) = (own.part / @own, other.part / @other)
-  size = (from.abs() + to.abs()) / 2.0
+  size = (own.size() / @own + other.size() / @other) / 2.0
 
   // One sale can double a dead hour, so a place with under a quarter of an even share counts less.
   say = min(4.0 * size * F64(@places), 1.0).powi(2)

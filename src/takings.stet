@@ -30,7 +30,7 @@ pub fn Takings.of(as_written: Ledger, walked: Walk) -> Takings {
   cells = add_up(entries, spans.size * places.size, slots.count())
   full = List.filled_by(places.size, column => full_weight(cells, column, places.size))
   without_rows: F64? = if slots.are_single_sales(ledger, places) { 0.0 } else { none }
-  is_lumpy = slots.are_hours_by_chance()
+  is_lumpy = slots.are_hours_by_chance() or do_signs_flip(cells, places.size)
 
   // A file of outgoings has shares too.
   sign = F64(ledger.sign())
@@ -233,6 +233,19 @@ fn full_weight(cells: [Cell], column: Size, columns: Size) -> F64 {
   weights.sort_by(weight => weight)
   fuller = weights[weights.size / 2..]
   math.sum(fuller) / F64(fuller.size)
+}
+
+// Whether places often gain in one turn and lose in the next. Their amounts are then what's left of
+// larger ones, and a small place varies more for its size.
+fn do_signs_flip(cells: [Cell], columns: Size) -> Bool {
+  var steps = 0, flips = 0
+  for i in columns..cells.size {
+    (before, after) = (cells[i - columns], cells[i])
+    if before.has_rows and after.has_rows { steps += 1 }
+    if before.amount * after.amount < 0.0 { flips += 1 }
+  }
+
+  20 * flips > steps
 }
 
 // If most of the trade is missing, the rest is too little to go by.
