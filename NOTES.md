@@ -117,8 +117,8 @@
 - Refunds count against a place's share, and a file whose total is negative is read as outgoings. A turn's
   trade is its places' totals without their signs, so a weekday that gains and loses alike has a share near 0.
 - In a walk of under six whole years with no change of habit, the bunting goes to each year's quietest
-  month, where the ring is tightest, if that's under 80% of the usual month. A month is judged
-  against what the rows that it has usually take.
+  month, where the ring is tightest, if that's under 80% of the usual month, and the ups and downs within
+  a month wouldn't explain it. A month is judged against what the rows that it has usually take.
 - A record day's total beats every earlier day's, and the file's median. The best four get flour.
   A file of outgoings gets the flour that it would with every sign reversed, and its labels keep their
   signs.

@@ -165,12 +165,13 @@ fn tightest_month(ledger: Ledger, walked: Walk, turn: Turn) -> Bend? {
   }
 
   paces = takings.paces(ledger, months)
-  slowest = try paces.find_min_by(pace => pace)
-  usual = median(paces)
-  if paces[slowest] >= 0.8 * usual { return none }
+  slowest = try paces.find_min_by(pace => pace.rate)
+  (rate, usual) = (paces[slowest].rate, median(paces.map(pace => pace.rate)))
+  by_chance = habits.most_by_chance * median(paces.map(pace => pace.error))
+  if rate >= 0.8 * usual or usual - rate <= by_chance { return none }
   Bend {
     row: (months[slowest].start + months[slowest].end) / 2,
     change: :tightest,
-    degrees: 180.0 * (1.0 - paces[slowest] / usual),
+    degrees: 180.0 * (1.0 - rate / usual),
   }
 }

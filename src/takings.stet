@@ -107,14 +107,34 @@ fn lump_of(rows: [Row]) -> F64 {
   if total == 0.0 { 0.0 } else { math.sum_of(rows, row => (F64(row.amount) / total).powi(2)) }
 }
 
-// How busy each of these months was, beside what the rows that it has usually take.
-pub fn paces(ledger: Ledger, months: [Turn]) -> List<F64> {
+// How busy a month was, beside what the rows that it has usually take. By chance, `rate` has a
+// standard deviation of `error`.
+pub data Pace { rate: F64, error: F64 }
+
+pub fn paces(ledger: Ledger, months: [Turn]) -> List<Pace> {
   slots = Slots { cycle: :year, timetable: Timetable.of(ledger) }
   places = List.filled_by(Cycle.year.place_count(), place => Size(place))
   entries = list_entries(ledger, months, slots, places)
-  add_up(entries, months.size * places.size, slots.count())
-    .filter(cell => cell.has_rows)
-    .map(cell => if cell.size == 0.0 { 0.0 } else { cell.size / cell.weight })
+  cells = add_up(entries, months.size * places.size, slots.count())
+  entries.chunks_by(entry => entry.cell).map(month => {
+    Cell { size, weight, .. } = cells[month[0].cell]
+    if size == 0.0 { return Pace { rate: 0.0, error: 0.0 } }
+    Pace { rate: size / weight, error: spread_of_total(month) / weight }
+  })
+}
+
+// The standard deviation of these entries' total size, going by how each slot differs from week to
+// week. It's 0 if no slot comes twice.
+fn spread_of_total(entries: [Entry]) -> F64 {
+  var latest = Map<Size, F64>(), variances = List<F64>()
+  for entry in entries {
+    size = entry.amount.abs()
+    if latest.get(entry.slot) is some(earlier) { variances.push((size - earlier).powi(2) / 2.0) }
+    latest[entry.slot] = size
+  }
+
+  if variances.is_empty() { return 0.0 }
+  (math.sum(variances) * F64(entries.size) / F64(variances.size)).sqrt()
 }
 
 // A row's slot is its group, which is its weekday or in the day cycle its hour, and its time in the
