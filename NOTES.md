@@ -1,25 +1,27 @@
 # Notes
 
 ## Open questions about the spec
-- A `--tile` can be too small for the walk. The ticket fixes the scale and the page "whatever the file
-  holds", but rule 3 keeps the whole walk on the floor, so such an amount is refused. The walk gets the same
-  944 by 664 pixels as ever, since the rest of the floor is the mixer's and the labels' only sure room.
-  Would you rather have a larger page than a refusal?
+- The ticket wants no bunting for chance, and none on net.csv "in whichever cycle is drawn". By the year,
+  that file had a tightest turn, so now no file gets one for a month that chance explains. Would you rather
+  see the ring's tightest part marked anyway?
 
 ## Rules that must always hold
+The only exceptions are the limits that README.md gives.
 1. A day, week or year whose trade is even all round its circle comes home exactly.
 2. Every row of mine shoves the mixer once, toward its place in the cycle, as far as its amount.
    A row that can't be read is refused, and never skipped or guessed at. A 0 in shut time isn't a row.
+   Rows and cells are as CSV splits them, so a stray quote or comma can change them.
 3. The same amount is the same distance anywhere on the floor and in any direction, and the whole
    walk is on the floor.
-4. Where rows are missing I can see a mark, and no amount is made up for them. On a rough beat, README.md
-   gives the limit.
+4. Where rows are missing I can see a mark, and no amount is made up for them. README.md gives the limits
+   for a rough beat and a second till.
 5. No label covers the trail.
 6. Bunting hangs where my habits changed, however lopsided my trade already was, and not where they
-   didn't: not for what happens every week, and not for chance. README.md gives the limits.
-7. A flag never says that trade went to a place whose share fell.
-8. If my habits changed in any cycle that was tried, the floor shows a change.
-9. An amount that could mean two things is never guessed at. Without semicolons or `--decimal`, the
+   didn't: not for what happens every week, and not for chance. README.md says where this can fail.
+7. A flag never says that trade went to a place whose share fell. In a file whose total is negative,
+   that's its share of the outgoings.
+8. If a change of habit is found in any cycle that was tried, the floor shows a change.
+9. A cell whose amount could mean two things is never guessed at. Without semicolons or `--decimal`, the
    mark is a point, so there an amount means just one thing.
 10. Shut time never earns a cross, and an open day with no amount, between my first row and my last,
     always does.
@@ -35,8 +37,8 @@
 - The floor has one scale, and each sketch in the margin has its own, with a bar to say what it is.
 - `--tile` takes `.5` and `5.`, but no sign, exponent or spaces. The key gives all of the amount's digits,
   with commas, less any zeros that don't count. A very long one is lettered smaller, to fit.
-- A `--tile` that's too small for the winning cycle is refused, even if a runner-up would fit. None is too
-  large, though the walk may shrink to a dot.
+- A `--tile` that's too small for the winning cycle is refused, even if a runner-up would fit, and the page
+  never grows. None is too large, though the walk may shrink to a dot.
 - A day with no row is missing, even if the shop was shut.
 - Turns are counted from the first row. Each year is divided evenly among its own days, weeks or
   months, so a row can point up to one of those away from its date. An even calendar year needn't come
@@ -68,8 +70,9 @@
 - Every weekday has the same timetable, so a Saturday that closes early gets a cross each week.
 - Monthly rows keep an exact beat if their days of the month are at most nine apart.
 - A blank's date counts toward a rough beat. There, the gaps that are labeled are the longest in days.
-  Rows on a rough beat still point to their own dates, so equal amounts needn't come home exactly. A
-  month with a row only each week or two then has too few to be the tightest turn.
+  Rows on a rough beat still point to their own dates, or to mid-month if each has a month of its own, so
+  equal amounts needn't come home exactly. A month with a row only each week or two then has too few to be
+  the tightest turn.
 - A time is in the timetable if most days have it, not counting a first or last day that's cut short
   before it. Half will do if the rows are evenly spaced, and in a file of one or two dates, all of
   those even times are due. There's no timetable unless three in four of the times written are in it.
@@ -77,7 +80,8 @@
   rounds up. If those keep one, gaps and habits go by them. Rows still shove at their own times.
 - Rows whose times differ from day to day, as when they come every five hours, keep no timetable.
   Nor does a file with one row a day.
-- A row may be early or late by half of the timetable's shortest space, even across midnight.
+- A row may be early or late by half of the timetable's shortest space, even across midnight, and leave
+  no gap. For habits, it still counts in the hour that's written.
 - Rows a minute apart or less are single sales, and keep no timetable, unless nine in ten of their
   times have the same number of rows.
 - A place is a weekday, an hour or a month, and its share is its part of a turn's trade. A habit has
@@ -106,9 +110,9 @@
   shop with no Monday rows is even if its other days are, though the mixer drifts. With a 0 it isn't.
 - In telling whether a file is one of daily totals, a blank isn't a row, and a date with no row doesn't
   count. Such a file may still be drawn by the day, if no cycle has a change and the day drifts farthest.
-- A missing row says nothing about a habit, and nor does a turn whose amounts are all 0. So a stall
-  with rows only on Saturdays, and then only on Sundays, gets no flag. A single 0 is real trade. Trade
-  that grows or shrinks with the same shares is no change.
+- A row that's known to be missing says nothing about a habit, and nor does a turn whose amounts are all 0.
+  So a stall with rows only on Saturdays, and then only on Sundays, gets no flag. A single 0 is real trade.
+  Trade that grows or shrinks with the same shares is no change.
 - If a place has lost some of the rows that were due, the bunting judges it by the rest, unless those
   are usually under half of its trade. Rows that weren't due, and so get no cross, just add to their
   place. In a log of single sales with no blanks, an hour without a sale took nothing.

@@ -98,6 +98,37 @@ larger of two middle ones. A space gets a cross only if it's over one and a half
 label names the days between. A blank amount is still marked. The week isn't tried if the usual space is
 over eight days, or nine in ten of the dates share a weekday.
 
+## Limits
+These can mislead you, with no warning on the page. A false flag can also take the floor from a real one.
+
+Reading the file:
+- **Columns.** If none is named as the amounts, one that can't be read is passed over, and ids or times such
+  as `0930` may be drawn. Invoice numbers from `2025-01` to `2025-12` look like months.
+- **Stray quotes and commas.** Two ditto marks (`"`) hide the rows between them. An unquoted `1,200` is read
+  as 1 if there's a spare column for the rest.
+- **A second `--shut` replaces the first,** so give all of the holidays in one.
+- **Times are taken as written.** If they're in UTC, each change of the clocks brings crosses and a flag.
+
+Crosses and steps:
+- **Some lost rows get no cross:** a second till's, which can also fake a flag, and a week or so of days in
+  a file that was mostly weekly before it turned daily.
+- **Hundreds of crosses** run together and hide the chalk.
+- **Rows on a rough beat** point to mid-month if each has a month of its own.
+
+Bunting:
+- **A shop that makes a loss overall is read as outgoings,** as is one with a single huge negative row. If
+  its good day moves from Saturday to Sunday, the flag says "veers to Saturday".
+- **No flag** goes to a change in rows that come every 2 to 5 days, or every 5, 7 or 10 hours. One blank
+  amount can cost a log of single sales its flags by the day. A log that nearly always has one sale a day
+  is taken for daily totals.
+- **Rows that come just before the hour** for a week or more, even by a second, can get two false flags.
+- **A weekly routine takes about a month of rows to learn.** In a shorter file, a real change may get no
+  flag, and nor may a routine that only holds for a few weeks. If every weekday has a rush of its own, a habit
+  needs three weeks. If only some weekdays change, the flag speaks of those, and doesn't name them.
+- **Chance still gets a flag** in up to about 5 in 100 years of a few sales a day, or of profits and losses.
+  It's nearer 1 in 10 with a few huge rows, as in a bank statement. In such files, a small or short change
+  can be missed.
+
 ## What's proved, and what's tested
 The proofs are about runs that finish, and don't rule out a crash, except in reading an amount's cell.
 They take the options as given, so reading `--cycle`, `--open`, `--shut` and `--tile` is only tested. So is
@@ -110,6 +141,11 @@ writing the picture as SVG.
   Only tested: splitting the CSV into lines, finding the header and the columns, giving each row its line's
   date and amount, telling a 0 or a blank in shut time, and each shove's direction and length. A quoted
   cell can span several lines, so two stray quotes can hide the rows between them.
+- **A named column is never passed over.** If the header has the name that you gave `--amount-column`, or
+  without that, `amount`, `takings` or `total`, the column that's chosen for the amounts has such a name.
+
+  Only tested: which of those three wins, that its cells are drawn or the file refused, and that a running
+  number is no date.
 - **Even trade comes home.** The mixer ends each of these exactly where it began, whatever else is in the
   file:
   - By the week: any stretch of rows in which each open weekday takes the same total.
@@ -144,7 +180,8 @@ writing the picture as SVG.
   were found, up to four.
 
   Only tested: working out the habits, how far each share moved and whether trade is even, leaving out
-  shut time and rows out of hours, choosing the four, and getting each flag into the picture.
+  shut time, rows out of hours and the times of daily totals, choosing the four, and getting each flag into
+  the picture.
 - **A change of habit wins.** If a change was found in any cycle that was tried, the cycle that's ranked
   first has one too. It needn't be the biggest change.
 
@@ -152,22 +189,24 @@ writing the picture as SVG.
   floor.
 
 **It isn't proved that a flag marks a real change, has the right date, or appears for every change.**
-Finding changes is only tested, and REVIEWS.md has files on which it goes wrong. Settling the decimal mark,
+Finding changes is only tested, and it has the limits above. Settling the decimal mark,
 and finding gaps, records and rows out of hours, are only tested too. So is that a 0, a blank or no row for
 shut time gives the same picture.
 
 - src/scene.tests checks the bunting of made-up shops against an exact model, and again with rows missing
   and with trade that varies by a tenth. Such trade can now and then hide a change or fake one.
+- src/routines.tests checks shops with weekly routines. src/chance.tests counts the wrong flags in made-up
+  years of a few sales a day, and of profits and losses, a hundred of each kind.
 - test/picture.py measures finished SVGs: each step of the floor's trail and the sketches', the tiles and
   the signs, and that no lettering, mixer or other paint hides a trail or a cross. It does so with
   `--tile` too, up to the frame's edge, and test/tiles.py checks the owner's shops with that option.
 - test/marks.py checks that each cross, pin, burst and label is at its own point of the trail, and says
   the right thing. test/cases.py checks the bunting and the crosses of the owner's eight shops,
-  and test/misread.py the pictures of the owner's awkward files.
+  and test/misread.py and test/false_flags.py the pictures of the owner's awkward files.
 - test/hours.py checks the pictures of the owner's shops with opening hours. test/open_shops.py checks
   the steps, signs, crosses and key of made-up ones against a slow model.
 - test/large.sh draws a million rows, which takes 5 to 15 seconds, by the machine, and 320 MB, or up to
   400 MB with opening hours. A million single sales over a thousand years, drawn by the day, take twice
-  that, and a million rows that grow steeply can take 45 seconds.
+  as long and 950 MB, and a million rows that grow steeply can take 45 seconds.
 
 No test runs an SVG viewer, or checks that the strokes in src/alphabet.txt look like their letters.

@@ -1,5 +1,5 @@
 // Measures a file's ordinary ups and downs, by how each turn differs from the next. It takes
-// medians, so that holidays and changes of habit don't count.
+// medians where it can, so that holidays and changes of habit don't count.
 import math
 import ./habits { Habit }
 
