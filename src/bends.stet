@@ -7,7 +7,6 @@ import math { tau }
 import vectors { Vec2, vec2 }
 import ./changes { Change, Rise }
 import ./cycles { Cycle, Turn, Walk }
-import ./gaps { Timetable }
 import ./geometry { rounded }
 import ./habits { Habit, is_busier }
 import ./ledger { Ledger, Row }
@@ -16,6 +15,7 @@ import ./noise { median }
 import ./openings { Opening }
 import ./routines
 import ./takings { Takings }
+import ./timetables { Timetable }
 
 // `row` is the first row after the bend, so it's at that point of the trail.
 pub data Bend { row: Size, change: Change, degrees: F64 }

@@ -18,6 +18,7 @@ import ./rulers { Ruler }
 import ./scene { Story }
 import ./svg
 import ./tiles { Tile, tile_length }
+import ./timetables
 import ./walk { Spot, stride }
 
 const tray = Rect { ..room.walls, top: 10_870, bottom: 11_300 }
@@ -111,7 +112,7 @@ fn plot_floor(trail: [Spot], unit: Unit, tile: Tile?) -> Plot {
 fn draw_footnotes(ledger: Ledger, runners_up: [RunnerUp]) -> List<Html> {
   var lines = List<Html>()
   if ledger.opening.notice is some(notice) {
-    out_of_hours = gaps.count_out_of_hours(ledger)
+    out_of_hours = timetables.count_out_of_hours(ledger)
     lines.push(key.draw_opening(footnote_corner(0), key_strip.width(), notice, out_of_hours))
   }
 

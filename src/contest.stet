@@ -3,8 +3,8 @@ import math
 import ./beats { Beat, RoughBeat }
 import ./bends { Bend }
 import ./cycles { Cycle, Turn, Walk }
-import ./gaps { Timetable }
 import ./ledger { Ledger }
+import ./timetables { Timetable }
 import ./walk { stride }
 
 // A cycle that lost, or that the file can't show, with the reason.

@@ -2,6 +2,7 @@ import random
 import ./fixtures {
   Weekdays, daily, date, days_after, is_among, named, rows_at, spaced, with_opening,
 }
+import ./timetables { count_out_of_hours }
 
 fn listed(ledger: Ledger) -> Text {
   find(ledger).map(gap => "{gap.after}: {gap.text(ledger)}").join(", ")

@@ -5,10 +5,10 @@
 // only for comparing habits, and never reaches the trail.
 import math
 import ./cycles { Cycle, Turn, Walk }
-import ./gaps { Timetable }
 import ./ledger { Ledger, Row }
 import ./openings { Hours, Opening }
 import ./stamps { Stamp }
+import ./timetables { Timetable }
 
 // What each place took in the turn that began on `day`, or none where the rows don't say. Its last
 // row is in the walk's turn `turn`. It has a `lump` if the file's trade is lumpy (see Habit).
