@@ -15,7 +15,7 @@ import ./noise { median }
 import ./openings { Opening }
 import ./routines
 import ./takings { Takings }
-import ./timetables { Timetable }
+import ./timed_ledger { TimedLedger }
 
 // `row` is the first row after the bend, so it's at that point of the trail.
 pub data Bend { row: Size, change: Change, degrees: F64 }
@@ -24,32 +24,34 @@ const max_bends = 4
 
 // A day's total says nothing about its hours, whenever it was written down. A walk by the week or
 // the year is the same without its times.
-pub fn find(ledger: Ledger, walked: Walk) -> List<Bend> {
+pub fn find(timed: TimedLedger, walked: Walk) -> List<Bend> {
   claim result.is_empty() or any sharpest(_, _) returned found { has_changes_of(result, found) }
   claim every sharpest(_, _) returned found { has_changes_of(result, found) }
 
-  if not ledger.has_daily_totals() { return find_in_hours(ledger, walked) }
-  if walked.cycle is :day { [] } else { find_in_hours(ledger.without_times(), walked) }
+  if not timed.written.has_daily_totals() { return find_in_hours(timed, walked) }
+  if walked.cycle is :day { return [] }
+  by_date = timed.written.without_times()
+  find_in_hours(TimedLedger.of(by_date), walked)
 }
 
 // The bends that the walk would have without the rows that are out of hours. A row that's just
 // early or late counts at the time that was due.
-fn find_in_hours(ledger: Ledger, walked: Walk) -> List<Bend> {
+fn find_in_hours(timed: TimedLedger, walked: Walk) -> List<Bend> {
   claim result.is_empty() or any sharpest(_, _) returned found { has_changes_of(result, found) }
   claim every sharpest(_, _) returned found { has_changes_of(result, found) }
 
-  if ledger.rows.all(row => ledger.opening.is_open(row.at)) { return sharpest(ledger, walked) }
-  timetable = Timetable.of(ledger)
+  ledger = timed.written
+  if ledger.rows.all(row => ledger.opening.is_open(row.at)) { return sharpest(timed, walked) }
   var numbered = List<(Size, Row)>()
   for number, row in ledger.rows {
-    at = timetable.counts_at(ledger.opening, row.at) else continue
+    at = timed.counts_at(number) else continue
     numbered.push((number, Row { ..row, at }))
   }
 
   if numbered.is_empty() { return [] }
   numbered.sort_by(((_, row)) => row.at)
   in_hours = Ledger { ..ledger, rows: numbered.map(((_, row)) => row) }
-  found = sharpest(in_hours, Walk.of(in_hours, walked.cycle))
+  found = sharpest(TimedLedger.of(in_hours), Walk.of(in_hours, walked.cycle))
   found.map(bend => Bend { ..bend, row: numbered[bend.row].0 })
 }
 
@@ -58,8 +60,8 @@ spec fn has_changes_of(bends: [Bend], found: [Bend]) -> Bool {
 }
 
 // The sharpest bends, in order of time.
-fn sharpest(ledger: Ledger, walked: Walk) -> List<Bend> {
-  claim if Takings.of(ledger, walked) returns taken
+fn sharpest(timed: TimedLedger, walked: Walk) -> List<Bend> {
+  claim if Takings.of(timed, walked) returns taken
       and routines.find_switches(taken) returns switches {
     every bend in result {
       bend.change is :tightest
@@ -68,17 +70,17 @@ fn sharpest(ledger: Ledger, walked: Walk) -> List<Bend> {
   }
 
   // Up to four changes of habit are all kept, and none gives way to a tightest turn.
-  claim if Takings.of(ledger, walked) returns taken
+  claim if Takings.of(timed, walked) returns taken
       and routines.find_switches(taken) returns switches
       and not switches.is_empty() {
     result.size == min(switches.size, 4) and every bend in result { bend.change is not :tightest }
   }
 
-  takings = Takings.of(ledger, walked)
+  takings = Takings.of(timed, walked)
   var found = routines.find_switches(takings)
-    .map(switch => bend_at(switch, walked, takings.places, ledger.opening))
+    .map(switch => bend_at(switch, walked, takings.places, timed.written.opening))
   if found.is_empty() and walked.cycle is :year and walked.whole_turns().size < 2 * shortest_leg {
-    found = walked.turns.filter_map(turn => tightest_month(ledger, walked, turn))
+    found = walked.turns.filter_map(turn => tightest_month(timed, walked, turn))
   }
 
   found.sorted_by(bend => -bend.degrees).first_items(max_bends).sorted_by(bend => bend.row)
@@ -152,11 +154,11 @@ fn angle_of(cycle: Cycle, opening: Opening, place: Size) -> F64 {
 
 // A few years are too few to compare. But the beater turns steadily, so a year's ring curves most
 // sharply where the amounts are least.
-fn tightest_month(ledger: Ledger, walked: Walk, turn: Turn) -> Bend? {
+fn tightest_month(timed: TimedLedger, walked: Walk, turn: Turn) -> Bend? {
   claim if result is some(bend) { bend.change is :tightest }
 
   var months = List<Turn>(), start = turn.start
-  for rows in ledger.rows[turn.start..turn.end].chunks_by(row => row.at.month_number()) {
+  for rows in timed.written.rows[turn.start..turn.end].chunks_by(row => row.at.month_number()) {
     end = start + rows.size
     places = Set.of(walked.shoves[start..end].map(shove => shove.place)).size
     has_half_its_rows = 24 * places >= walked.shoves[start].dial.places()
@@ -164,7 +166,7 @@ fn tightest_month(ledger: Ledger, walked: Walk, turn: Turn) -> Bend? {
     start = end
   }
 
-  paces = takings.paces(ledger, months)
+  paces = takings.paces(timed, months)
   slowest = try paces.find_min_by(pace => pace.rate)
   (rate, usual) = (paces[slowest].rate, median(paces.map(pace => pace.rate)))
   by_chance = habits.most_by_chance * median(paces.map(pace => pace.error))

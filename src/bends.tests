@@ -5,7 +5,7 @@ import ./sample
 
 // Each bend's date, and the weekday that it names.
 fn listed(ledger: Ledger, cycle: Cycle = :week) -> List<Text> {
-  find(ledger, Walk.of(ledger, cycle)).map(bend => {
+  find(TimedLedger.of(ledger), Walk.of(ledger, cycle)).map(bend => {
     change = match bend.change {
       :sets_off(place) => "sets off {place + 1}"
       :veers(place) => "veers {place + 1}"

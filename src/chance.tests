@@ -6,6 +6,7 @@ import ./changes { Change }
 import ./cycles { Cycle, Walk }
 import ./fixtures { daily, date, days_after }
 import ./ledger { Ledger }
+import ./timed_ledger { TimedLedger }
 
 // The years run for 51 weeks from Monday 6 January, so this is 7 July.
 const july = 182
@@ -15,7 +16,7 @@ data Flag { day: Int, change: Change }
 
 fn flags(ledger: Ledger, cycle: Cycle) -> List<Flag> {
   monday = date("2025-01-06").day_number()
-  bends.find(ledger, Walk.of(ledger, cycle))
+  bends.find(TimedLedger.of(ledger), Walk.of(ledger, cycle))
     .map(bend => Flag { day: ledger.rows[bend.row].at.day - monday, change: bend.change })
 }
 

@@ -18,7 +18,7 @@ import ./rulers { Ruler }
 import ./scene { Story }
 import ./svg
 import ./tiles { Tile, tile_length }
-import ./timetables
+import ./timed_ledger { TimedLedger }
 import ./walk { Spot, stride }
 
 const tray = Rect { ..room.walls, top: 10_870, bottom: 11_300 }
@@ -42,13 +42,14 @@ pub fn draw(ledger: Ledger, cycle: Cycle?, title: Str, tile: Tile? = none) -> Te
 
   claim before scene.draw(_, story) { cycle is none or cycle == story.cycle }
 
+  timed = TimedLedger.of(ledger)
   outcome = match cycle {
-    some(chosen) => Outcome.uncontested(ledger, chosen)
-    none => contest.hold(ledger)
+    some(chosen) => Outcome.uncontested(timed, chosen)
+    none => contest.hold(timed)
   }
 
   walked = outcome.winner
-  footnotes = draw_footnotes(ledger, outcome.runners_up)
+  footnotes = draw_footnotes(timed, outcome.runners_up)
   page_width = room.walls.right + room.walls.left + margin.width(outcome.runners_up)
   page_height = key_strip.bottom + footnotes.size * footnote_height + 150
   page = Rect { left: 0, top: 0, right: page_width, bottom: page_height }
@@ -60,7 +61,7 @@ pub fn draw(ledger: Ledger, cycle: Cycle?, title: Str, tile: Tile? = none) -> Te
     turns: walked.turns.size,
     points: plot.points,
     sticks: chalk.sticks(ledger),
-    gaps: gaps.find(ledger),
+    gaps: gaps.find(timed),
     bends: outcome.bends,
     records: records.find(ledger),
   }
@@ -70,8 +71,8 @@ pub fn draw(ledger: Ledger, cycle: Cycle?, title: Str, tile: Tile? = none) -> Te
     <title>{title}</title>
     {textures}{svg.filled(page, colors.paper)}{draw_heading(title, caption(ledger, walked.cycle))}
     {room.draw_walls(walked.cycle, ledger.opening)}{room.draw_floor(ruler, plot.points[0])}
-    {scene.draw(ledger, story)}{chalk.draw_tray(story.sticks, tray)}
-    {key.draw(key_strip, ruler, ledger, story.gaps.size)}
+    {scene.draw(timed, story)}{chalk.draw_tray(story.sticks, tray)}
+    {key.draw(key_strip, ruler, timed, story.gaps.size)}
     {margin.draw(outcome.runners_up, story.sticks, story.gaps, ledger.unit)}{footnotes}
     </svg>
 
@@ -109,10 +110,10 @@ fn plot_floor(trail: [Spot], unit: Unit, tile: Tile?) -> Plot {
 }
 
 // The lines under the key, which only some pages have.
-fn draw_footnotes(ledger: Ledger, runners_up: [RunnerUp]) -> List<Html> {
+fn draw_footnotes(timed: TimedLedger, runners_up: [RunnerUp]) -> List<Html> {
   var lines = List<Html>()
-  if ledger.opening.notice is some(notice) {
-    out_of_hours = timetables.count_out_of_hours(ledger)
+  if timed.written.opening.notice is some(notice) {
+    out_of_hours = timed.count_out_of_hours()
     lines.push(key.draw_opening(footnote_corner(0), key_strip.width(), notice, out_of_hours))
   }
 

@@ -4,7 +4,7 @@ import ./beats { Beat, RoughBeat }
 import ./bends { Bend }
 import ./cycles { Cycle, Turn, Walk }
 import ./ledger { Ledger }
-import ./timetables { Timetable }
+import ./timed_ledger { TimedLedger }
 import ./walk { stride }
 
 // A cycle that lost, or that the file can't show, with the reason.
@@ -13,20 +13,21 @@ pub type RunnerUp = walked(walk: Walk, verdict: Text) | untried(cycle: Cycle, re
 // `bends` are the winner's.
 pub data Outcome { winner: Walk, bends: List<Bend>, runners_up: List<RunnerUp> }
 
-pub fn Outcome.uncontested(ledger: Ledger, cycle: Cycle) -> Outcome {
-  winner = Walk.of(ledger, cycle)
-  Outcome { bends: bends.find(ledger, winner), winner, runners_up: [] }
+pub fn Outcome.uncontested(timed: TimedLedger, cycle: Cycle) -> Outcome {
+  winner = Walk.of(timed.written, cycle)
+  Outcome { bends: bends.find(timed, winner), winner, runners_up: [] }
 }
 
 data Entrant { walked: Walk, bends: List<Bend>, drift: F64? }
 
 fn Entrant.has_change(self) -> Bool { @bends.any(bend => bend.change is not :tightest) }
 
-pub fn hold(ledger: Ledger) -> Outcome {
-  claim is_walk_of(result.winner, ledger)
+pub fn hold(timed: TimedLedger) -> Outcome {
+  claim is_walk_of(result.winner, timed.written)
 
+  ledger = timed.written
   var entrants = List<Entrant>(), untried = List<RunnerUp>()
-  (beat, rough_beat, timetable) = (Beat.of(ledger), RoughBeat.of(ledger), Timetable.of(ledger))
+  (beat, rough_beat) = (Beat.of(ledger), RoughBeat.of(ledger))
   for cycle in Cycle.all {
     invariant every entrant in entrants { is_walk_of(entrant.walked, ledger) }
 
@@ -35,15 +36,15 @@ pub fn hold(ledger: Ledger) -> Outcome {
     } else {
       walked = Walk.of(ledger, cycle)
       entrants.push(Entrant {
-        bends: bends.find(ledger, walked),
-        drift: drift(walked, ledger, timetable),
+        bends: bends.find(timed, walked),
+        drift: drift(walked, timed),
         walked,
       })
     }
   }
 
   if entrants.is_empty() {
-    return Outcome { ..Outcome.uncontested(ledger, :year), runners_up: untried.first_items(2) }
+    return Outcome { ..Outcome.uncontested(timed, :year), runners_up: untried.first_items(2) }
   }
 
   chance = chance_drift(ledger)
@@ -116,15 +117,16 @@ fn is_daily_reading(ledger: Ledger) -> Bool {
 
 // The farthest from its start that the mixer ends a whole turn. Partway through one it's always
 // away from home, and would be farther in a long cycle than in a short one.
-fn drift(walked: Walk, ledger: Ledger, timetable: Timetable) -> F64? {
-  ends = walked.whole_turns().filter_map(turn => full_circle(walked, turn, ledger, timetable))
+fn drift(walked: Walk, timed: TimedLedger) -> F64? {
+  ends = walked.whole_turns().filter_map(turn => full_circle(walked, turn, timed))
   spots = ends.map(end => walked.trail[end])
   spots.map(spot => F64(spot.x).hypot(F64(spot.y))).max_by(distance => distance)
 }
 
 // Weeks and years are cut at midnight. But if the file began at noon, the beater only comes full
 // circle at noon, some rows after the turn's end. This is none if the file stops before that.
-fn full_circle(walked: Walk, turn: Turn, ledger: Ledger, timetable: Timetable) -> Size? {
+fn full_circle(walked: Walk, turn: Turn, timed: TimedLedger) -> Size? {
+  (ledger, timetable) = (timed.written, timed.timetable)
   if walked.cycle is :day or timetable.times.is_empty() { return turn.end }
   rows = ledger.rows
   first_day = timetable.due_on(ledger.opening, rows[0].at.day)

@@ -5,7 +5,7 @@ import ./openings { Opening }
 import ./sample
 
 fn results(ledger: Ledger) -> Text {
-  outcome = hold(ledger)
+  outcome = hold(TimedLedger.of(ledger))
   others = outcome.runners_up.map(runner_up => match runner_up {
     :walked(walked, words) => "{walked.cycle.name}: {words}"
     :untried(cycle, reason) => "{cycle.name}: {reason}"
@@ -14,7 +14,7 @@ fn results(ledger: Ledger) -> Text {
   "{outcome.winner.cycle.name} wins; {others.join("; ")}"
 }
 
-fn winner(ledger: Ledger) -> Cycle { hold(ledger).winner.cycle }
+fn winner(ledger: Ledger) -> Cycle { hold(TimedLedger.of(ledger)).winner.cycle }
 
 expect results(ledger.parse(sample.year()))
   == "week wins; year: drifts 48% as far; day: drifts 15% as far"
@@ -105,7 +105,7 @@ test "a habit that changed in any cycle is on the floor, whichever cycle is the 
   most_lopsided = each(Cycle.all)
   moving = Cycle.all.filter(_ => each(false, true))
   ledger = shop(cycle => if cycle == most_lopsided { 40 } else { 3 }, moving)
-  outcome = hold(ledger)
+  outcome = hold(TimedLedger.of(ledger))
   changes = outcome.bends.filter(bend => bend.change is not :tightest)
   expect changes.size == min(moving.size, 1)
   expect moving.is_empty() or moving.has(outcome.winner.cycle)
@@ -141,14 +141,15 @@ test "a tightest turn isn't a change of habit" {
     (if day.month == 8 { 3 } else { 10 }) * if day.weekday() == 6 { 5 } else { 1 }
   })
 
-  expect Outcome.uncontested(ledger, :year).bends.map(bend => bend.change) == [:tightest]
+  expect Outcome.uncontested(TimedLedger.of(ledger), :year).bends.map(bend => bend.change)
+    == [:tightest]
   expect winner(ledger) == :week
 }
 
 test "a few early or late rows don't make a long beat show a week" {
   var rng = random.new(each(0..10))
   dates = fixtures.roughly_every(each(7, 10, 14, 30, 91), edit rng)
-  outcome = hold(rows_at(dates.map(day => "{day}").join(" ")))
+  outcome = hold(TimedLedger.of(rows_at(dates.map(day => "{day}").join(" "))))
   expect outcome.winner.cycle == :year and outcome.bends.is_empty()
   expect outcome.runners_up.all(runner_up => runner_up is :untried(_, _))
 }

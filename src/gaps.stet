@@ -4,15 +4,15 @@ import ./beats { Beat, RoughBeat }
 import ./ledger { Ledger, Row }
 import ./openings { Opening }
 import ./stamps { Stamp, clock_text }
+import ./timed_ledger { TimedLedger }
 import ./timetables { Due, Timetable }
 
 // The rows due from `first` to `last` are missing. `after` rows come before them, so that's the
 // point of the trail where the mixer stood meanwhile.
 pub data Gap { after: Size, first: Stamp, last: Stamp }
 
-pub fn find(as_written: Ledger) -> List<Gap> {
-  timetable = Timetable.of(as_written)
-  ledger = timetable.align(as_written)
+pub fn find(timed: TimedLedger) -> List<Gap> {
+  (ledger, timetable) = (timed.aligned(), timed.timetable)
   (beat, opening) = (beat_for_gaps(ledger), ledger.opening)
   rough_beat: RoughBeat? = if opening.is_stated() { none } else { RoughBeat.of(ledger) }
   var written = ledger.stamps()
@@ -31,8 +31,7 @@ pub fn find(as_written: Ledger) -> List<Gap> {
   var gaps = List<Gap>(), passed = 0
   for at in ends {
     after = ledger.rows.partition_point(row => row.at <= at)
-    between = as_written.rows[passed..after]
-    if gaps.is_empty() or between.any(row => parts_gaps(timetable, opening, row.at)) {
+    if gaps.is_empty() or are_parted(timed, passed, after) {
       gaps.push(Gap { after, first: at, last: at })
     } else {
       gaps[gaps.size - 1].last = at
@@ -50,9 +49,9 @@ fn beat_for_gaps(ledger: Ledger) -> Beat {
 }
 
 // Whether a day could lose some of its rows without leaving a gap.
-pub fn only_finds_days(ledger: Ledger) -> Bool {
-  ledger.rows.chunks_by(row => row.at.day).any(rows => rows.size > 1)
-    and Timetable.of(ledger).times.is_empty()
+pub fn only_finds_days(timed: TimedLedger) -> Bool {
+  timed.written.rows.chunks_by(row => row.at.day).any(rows => rows.size > 1)
+    and timed.timetable.times.is_empty()
 }
 
 // The first and the last beat between two rows, if there are any.
@@ -86,12 +85,19 @@ fn skipped_open_days(opening: Opening, before: Stamp, after: Stamp) -> List<Stam
   [Stamp { day: first, second: 0 }, Stamp { day: last, second: 0 }]
 }
 
-// A row that's out of hours doesn't, unless its day is open and has no times that are due. Then any
-// row will do for that day.
-fn parts_gaps(timetable: Timetable, opening: Opening, at: Stamp) -> Bool {
-  if timetable.counts_at(opening, at) is not none { return true }
-  due = timetable.due_on(opening, at.day)
-  opening.is_open_on(at.day) and due.start == due.end
+// Whether any of the rows from `start` up to `end` parts one gap from the next. A row that's out of
+// hours doesn't, unless its day is open and has no times that are due. Then any row will do for
+// that day.
+fn are_parted(timed: TimedLedger, start: Size, end: Size) -> Bool {
+  opening = timed.written.opening
+  for row in start..end {
+    if timed.counts_at(row) is not none { return true }
+    day = timed.written.rows[row].at.day
+    due = timed.timetable.due_on(opening, day)
+    if opening.is_open_on(day) and due.start == due.end { return true }
+  }
+
+  false
 }
 
 // The first and last times that were skipped between two rows, on each of their days.
@@ -122,13 +128,12 @@ fn skipped_on(
 }
 
 // The gaps in which the most rows were due come first.
-pub fn longest_first(as_written: Ledger, gaps: [Gap]) -> List<Gap> {
-  timetable = Timetable.of(as_written)
-  ledger = timetable.align(as_written)
+pub fn longest_first(timed: TimedLedger, gaps: [Gap]) -> List<Gap> {
+  ledger = timed.aligned()
   schedule = Schedule {
     start: ledger.first(),
     beat: beat_for_gaps(ledger),
-    timetable,
+    timetable: timed.timetable,
     opening: ledger.opening,
   }
 
@@ -177,8 +182,8 @@ fn Schedule.due_at(self, at: Stamp) -> Due {
 }
 
 // As in "11 May to 17 May", "29 Oct 14:00" or "Mar 2026".
-pub fn Gap.text(self, as_written: Ledger) -> Text {
-  ledger = Timetable.of(as_written).align(as_written)
+pub fn Gap.text(self, timed: TimedLedger) -> Text {
+  ledger = timed.aligned()
   beat = beat_for_gaps(ledger)
   with_year = [@first, @last, ledger.last()].any(at => at.date().year != ledger.first().date().year)
   names = [@first, @last].map(at => match beat.tick {

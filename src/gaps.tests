@@ -2,10 +2,17 @@ import random
 import ./fixtures {
   Weekdays, daily, date, days_after, is_among, named, rows_at, spaced, with_opening,
 }
-import ./timetables { count_out_of_hours }
 
 fn listed(ledger: Ledger) -> Text {
-  find(ledger).map(gap => "{gap.after}: {gap.text(ledger)}").join(", ")
+  timed = TimedLedger.of(ledger)
+  find(timed).map(gap => "{gap.after}: {gap.text(timed)}").join(", ")
+}
+
+fn found_in(ledger: Ledger) -> List<Gap> { find(TimedLedger.of(ledger)) }
+
+fn ranked(ledger: Ledger) -> List<Text> {
+  timed = TimedLedger.of(ledger)
+  longest_first(timed, find(timed)).map(gap => gap.text(timed))
 }
 
 fn gaps_in(stamps: Str) -> Text { listed(rows_at(stamps)) }
@@ -58,7 +65,7 @@ test "exactly the days that were left out are in gaps" (kept: List<Bool>) {
     none
   })
 
-  gaps = find(ledger)
+  gaps = found_in(ledger)
   for i, has_row in is_kept {
     day = days_after(first, i).day_number()
     holding = gaps.filter(gap => gap.first.day <= day <= gap.last.day).map(gap => gap.after)
@@ -72,7 +79,7 @@ type Shift = Int where 1 <= it < 23
 test "a shift that's left out of a timetable is a gap" (left_out: Shift) {
   var times = List.filled_by(24, i => "2026-03-0{i / 3 + 1}T{["06", "14", "22"][i % 3]}:00")
   at = Stamp.parse(times.remove(left_out)) else panic("that's a time")
-  expect find(rows_at(times.join(" "))) == [Gap { after: left_out, first: at, last: at }]
+  expect found_in(rows_at(times.join(" "))) == [Gap { after: left_out, first: at, last: at }]
 }
 
 test "the longest gap is the one in which the most rows were due" {
@@ -80,14 +87,14 @@ test "the longest gap is the one in which the most rows were due" {
     Set.of(["2T10", "3T22", "4T06", "5T10", "5T14", "5T18", "7T06", "7T10", "7T14", "7T18", "7T22"])
   due = List.filled_by(45, i => "{i / 5 + 1}T{(6 + 4 * (i % 5)).zero_pad(2)}")
   ledger = rows_at(due.filter(at => not is_missing.has(at)).map(at => "2026-03-0{at}:00").join(" "))
-  expect longest_first(ledger, find(ledger)).map(gap => gap.text(ledger))
-    == ["7 Mar", "5 Mar 10:00 to 18:00", "3 Mar to 4 Mar", "2 Mar 10:00"]
+  expect ranked(ledger) == ["7 Mar", "5 Mar 10:00 to 18:00", "3 Mar to 4 Mar", "2 Mar 10:00"]
 }
 
 test "blanks at the ends of a file count toward a gap's length, and one beside a row doesn't" {
   days = ["1,", "2,", "3,4", "3,", "4,4", "6,4", "7,", "8,", "9,"]
   read = ledger.parse(days.map(day => "2026-03-0{day}").join("\n"))
-  expect longest_first(read, find(read)).map(gap => gap.first.date().day) == [7, 1, 5, 3]
+  expect longest_first(TimedLedger.of(read), found_in(read)).map(gap => gap.first.date().day)
+    == [7, 1, 5, 3]
 }
 
 test "a row that's left out of a longer beat is a gap" (kept: List<Bool>) {
@@ -100,7 +107,7 @@ test "a row that's left out of a longer beat is a gap" (kept: List<Bool>) {
   })
 
   written = List.filled_by(dates.size, i => if is_kept[i] { "{dates[i]}" } else { "" })
-  gaps = find(rows_at(written.join(" ")))
+  gaps = found_in(rows_at(written.join(" ")))
   for i, has_row in is_kept {
     day = dates[i].day_number()
     holding = gaps.filter(gap => gap.first.day <= day <= gap.last.day).map(gap => gap.after)
@@ -127,7 +134,7 @@ test "on a beat of any number of days, the gaps are where rows were left out" (k
   }
 
   expected.dedup()
-  expect find(rows_at(written.join(" "))).map(gap => gap.after) == expected
+  expect found_in(rows_at(written.join(" "))).map(gap => gap.after) == expected
 }
 
 // A till that gives the minute of each sale.
@@ -180,7 +187,7 @@ test "a lost row is a gap, whatever time of day the file begins" {
   (from, count) = (each(0..per_day), per_day * days)
   lost = each(1..count - 1)
   ledger = every_few_hours(hours, from, from + count, i => i == from + lost)
-  expect find(ledger).map(gap => gap.after) == [lost]
+  expect found_in(ledger).map(gap => gap.after) == [lost]
 }
 
 test "a time is due if most days have it" (lacks_it: List<Bool>) {
@@ -188,12 +195,12 @@ test "a time is due if most days have it" (lacks_it: List<Bool>) {
   lost_days = lacks.count(each => each)
   if 2 * lost_days >= lacks.size { return }
   ledger = every_few_hours(8, 0, 3 * lacks.size, i => i % 3 == 1 and lacks[i / 3])
-  expect find(ledger).size == lost_days
+  expect found_in(ledger).size == lost_days
 }
 
 test "a late opening now and then doesn't make the other days miss it" {
   ledger = every_few_hours(6, 0, 4 * 14, i => i % 4 == 3 and i / 4 % 7 < 4)
-  expect find(ledger).is_empty()
+  expect found_in(ledger).is_empty()
 }
 
 // Six days of even shifts from midnight, of which one is written this many minutes late.
@@ -247,7 +254,7 @@ test "on a long beat with some rows early or late, the gaps are where rows were 
     kept.push(day)
   }
 
-  expect find(rows_at(kept.map(day => "{day}").join(" "))) == expected
+  expect found_in(rows_at(kept.map(day => "{day}").join(" "))) == expected
 }
 
 test "a rough beat needs three spaces in four of six days, and no exact beat that long" {
@@ -259,7 +266,7 @@ test "a rough beat needs three spaces in four of six days, and no exact beat tha
     ([12, 18, 18], [1, 2, 3]),
   )
 
-  expect find(spaced(spaces)).map(gap => gap.after) == crosses
+  expect found_in(spaced(spaces)).map(gap => gap.after) == crosses
 }
 
 test "a space gets a cross if it's over one and a half times the larger of the middle two" {
@@ -350,7 +357,7 @@ test "a day is in a gap just if it's open and has no amount, whatever beat the d
 
   shut = holidays.map(day => "{day}").join(",")
   read = ledger.parse(text, opening: Opening.parse(named(open), shut))
-  gaps = find(read)
+  gaps = found_in(read)
   for day in first.through(read.last().date()) {
     is_open = is_among(open, day) and not holidays.has(day)
     is_end = gaps.any(gap => gap.first.date() == day or gap.last.date() == day)
@@ -401,8 +408,7 @@ test "shut time doesn't make a gap longer" {
     shut: "2025-01-08",
   )
 
-  expect longest_first(ledger, find(ledger)).map(gap => gap.text(ledger))
-    == ["16 Jan", "21 Jan 08:00 to 13:00", "11 Jan", "7 Jan 13:00 to 16:00"]
+  expect ranked(ledger) == ["16 Jan", "21 Jan 08:00 to 13:00", "11 Jan", "7 Jan 13:00 to 16:00"]
 }
 
 test "a row in shut time is out of hours, unless it's early or late for a time that's due" {
@@ -414,7 +420,7 @@ test "a row in shut time is out of hours, unless it's early or late for a time t
   )
 
   ledger = hourly_shop((day, _) => day == 15, extra, shut: "2025-01-15")
-  expect count_out_of_hours(ledger) == count and listed(ledger) == ""
+  expect TimedLedger.of(ledger).count_out_of_hours() == count and listed(ledger) == ""
 }
 
 test "a row that's early or late stands in for its time, even across midnight" {
@@ -426,14 +432,14 @@ test "a row that's early or late stands in for its time, even across midnight" {
   stamps[4] = "2025-01-13T23:58"
   stamps[11] = "2025-01-15T03:20"
   ledger = with_opening(rows_at(stamps.join(" ")), "Mon-Fri 00:00-03:15")
-  expect count_out_of_hours(ledger) == 0 and listed(ledger) == ""
+  expect TimedLedger.of(ledger).count_out_of_hours() == 0 and listed(ledger) == ""
 }
 
 test "rows that are a few seconds off are judged at their nearest minutes" {
   var rng = random.new(each(0..10))
   exact = hourly_shop((day, hour) => (day, hour) == (16, 18), "08T21:30")
   off = with_opening(fixtures.shifted(exact, _ => rng.between(-30, 29)), late_thursdays)
-  expect count_out_of_hours(off) == 1 and listed(off) == "91: 16 Jan 18:00"
+  expect TimedLedger.of(off).count_out_of_hours() == 1 and listed(off) == "91: 16 Jan 18:00"
 }
 
 test "a row out of hours neither fills a gap nor parts it" {
@@ -445,5 +451,5 @@ test "a row out of hours neither fills a gap nor parts it" {
 test "a day's total that's written after closing is still that day's row" {
   totals = rows_at("2025-01-06T17:30 2025-01-08T17:30 2025-01-10T17:30 2025-01-13T17:30")
   ledger = with_opening(totals, "Mon-Fri 09:00-17:00")
-  expect count_out_of_hours(ledger) == 4 and listed(ledger) == "1: 7 Jan, 2: 9 Jan"
+  expect TimedLedger.of(ledger).count_out_of_hours() == 4 and listed(ledger) == "1: 7 Jan, 2: 9 Jan"
 }

@@ -3,19 +3,19 @@ import markup
 import ./colors
 import ./gaps
 import ./geometry { Point, Rect }
-import ./ledger { Ledger }
 import ./lettering { Words }
 import ./marks
 import ./rulers { Ruler }
+import ./timed_ledger { TimedLedger }
 
 fn note(text: Str) -> Words { Words { text, size: 130, color: colors.faded_ink } }
 
-pub fn draw(strip: Rect, tile: Ruler, ledger: Ledger, gap_count: Size) -> Html {
+pub fn draw(strip: Rect, tile: Ruler, timed: TimedLedger, gap_count: Size) -> Html {
   middle = strip.center().y
   how = note("Each row shoves the mixer toward its wall, as far as its amount.")
   ruler_left = Point { x: strip.left + how.width() + 900, y: middle }
   tile_name = note("A tile:")
-  missing = note(what_is_missing(ledger, gap_count))
+  missing = note(what_is_missing(timed, gap_count))
   gaps_left = strip.right - missing.width()
   gap_points: List<Point> = if gap_count == 0 {
     []
@@ -29,9 +29,9 @@ pub fn draw(strip: Rect, tile: Ruler, ledger: Ledger, gap_count: Size) -> Html {
     """
 }
 
-fn what_is_missing(ledger: Ledger, gap_count: Size) -> Text {
+fn what_is_missing(timed: TimedLedger, gap_count: Size) -> Text {
   if gap_count > 0 { return "{gap_count.with_noun("gap", "gaps")} in the rows" }
-  if gaps.only_finds_days(ledger) { "No days are missing." } else { "No rows are missing." }
+  if gaps.only_finds_days(timed) { "No days are missing." } else { "No rows are missing." }
 }
 
 // The key's second line, for a shop that says when it's open.

@@ -5,13 +5,14 @@ import ./changes { Change }
 import ./cycles { Walk }
 import ./fixtures { by_place }
 import ./ledger { Ledger }
+import ./timed_ledger { TimedLedger }
 
 // `day` counts from the Monday on which `by_place` begins.
 data Flag { day: Int, change: Change }
 
 fn flags(ledger: Ledger) -> List<Flag> {
   monday = fixtures.date("2025-01-06").day_number()
-  bends.find(ledger, Walk.of(ledger, :day))
+  bends.find(TimedLedger.of(ledger), Walk.of(ledger, :day))
     .map(bend => Flag { day: ledger.rows[bend.row].at.day - monday, change: bend.change })
 }
 

@@ -19,6 +19,7 @@ import ./mixer { Mixer }
 import ./records { Record }
 import ./room
 import ./stamps { Stamp }
+import ./timed_ledger { TimedLedger }
 
 // Every gap is marked, but only the longest few are spelled out.
 const max_gap_tags = 3
@@ -38,7 +39,7 @@ pub data Story {
 type Scene { plan: FloorPlan, under: List<Html> = [], over: List<Html> = [] }
 
 // What's placed first gets the best room.
-pub fn draw(ledger: Ledger, story: Story) -> Html {
+pub fn draw(timed: TimedLedger, story: Story) -> Html {
   // The labels and the mixer are drawn in boxes of their own size, off the trail that's drawn.
   claim before chalk.draw_trail(drawn, _, width) { drawn == story.points and width < elbow_room }
   claim before Tag.draw(tag, rect) { is_room_for(tag.width(), tag.height(), rect, story.points) }
@@ -52,7 +53,7 @@ pub fn draw(ledger: Ledger, story: Story) -> Html {
 
   claim never uses Words.draw except [Tag.draw, Bunting.draw]
 
-  points = story.points
+  (ledger, points) = (timed.written, story.points)
   var scene = Scene { plan: FloorPlan(room.floor, points) }
   scene.add_mixer(points)
   for rank, record in story.records {
@@ -73,8 +74,8 @@ pub fn draw(ledger: Ledger, story: Story) -> Html {
     scene.add_tag(points[record.end], tag)
   }
 
-  for gap in gaps.longest_first(ledger, story.gaps).first_items(max_gap_tags) {
-    scene.add_tag(points[gap.after], Tag("missing", gap.text(ledger), colors.missing_chalk))
+  for gap in gaps.longest_first(timed, story.gaps).first_items(max_gap_tags) {
+    scene.add_tag(points[gap.after], Tag("missing", gap.text(timed), colors.missing_chalk))
   }
 
   trail = chalk.draw_trail(points, story.sticks, chalk_width(story.turns))

@@ -9,7 +9,7 @@ data Flag { turn: Int, caption: Text }
 
 fn flags(ledger: Ledger, cycle: Cycle) -> List<Flag> {
   walked = Walk.of(ledger, cycle)
-  bends.find(ledger, walked).map(bend => {
+  bends.find(TimedLedger.of(ledger), walked).map(bend => {
     caption = bunting_for(ledger, cycle, bend).caption.text
     Flag {
       turn: walked.turns.find_where(turn => turn.start == bend.row) else panic("it starts a turn"),
@@ -298,8 +298,8 @@ test "whichever rows a month loses, a year's tightest turn is where trade was qu
     "{by_shift[shift] * by_weekday[day.weekday() - 1] * if day.month == quiet_month { 7 } else { 10 }}"
   })
 
-  months =
-    bends.find(ledger, Walk.of(ledger, :year)).map(bend => ledger.rows[bend.row].at.date().month)
+  months = bends.find(TimedLedger.of(ledger), Walk.of(ledger, :year))
+    .map(bend => ledger.rows[bend.row].at.date().month)
   expect months.size <= 1 and months.first() == quiet_month
 }
 
@@ -359,7 +359,7 @@ fn with_rush(open: Str, are_sales: Bool, first_hour: Int, rush: fn(Int) -> Int) 
 }
 
 fn captions(ledger: Ledger, cycle: Cycle) -> List<Text> {
-  bends.find(ledger, Walk.of(ledger, cycle)).map(bend => {
+  bends.find(TimedLedger.of(ledger), Walk.of(ledger, cycle)).map(bend => {
     "{ledger.rows[bend.row].at.day_text(false)} {bunting_for(ledger, cycle, bend).caption.text}"
   })
 }

@@ -8,6 +8,7 @@ import ./cycles { Cycle, Turn, Walk }
 import ./ledger { Ledger, Row }
 import ./openings { Hours, Opening }
 import ./stamps { Stamp }
+import ./timed_ledger { TimedLedger }
 import ./timetables { Timetable }
 
 // What each place took in the turn that began on `day`, or none where the rows don't say. Its last
@@ -17,9 +18,9 @@ pub data Taken { turn: Size, day: Int, amounts: List<F64?>, lump: F64? }
 // A turn's amounts are in the order of `places`. A place that never has a row isn't listed.
 pub data Takings { cycle: Cycle, places: List<Size>, turns: List<Taken> }
 
-pub fn Takings.of(as_written: Ledger, walked: Walk) -> Takings {
-  slots = Slots { cycle: walked.cycle, timetable: Timetable.of(as_written) }
-  ledger = slots.timetable.align(as_written)
+pub fn Takings.of(timed: TimedLedger, walked: Walk) -> Takings {
+  slots = Slots { cycle: walked.cycle, timetable: timed.timetable }
+  ledger = timed.aligned()
   places = Set.of(ledger.rows.map(row => walked.cycle.place_of(row.at))).keys().sorted()
 
   // The walk's day may begin at noon, but then a busy Sunday would look like a busy morning.
@@ -111,10 +112,10 @@ fn lump_of(rows: [Row]) -> F64 {
 // standard deviation of `error`.
 pub data Pace { rate: F64, error: F64 }
 
-pub fn paces(ledger: Ledger, months: [Turn]) -> List<Pace> {
-  slots = Slots { cycle: :year, timetable: Timetable.of(ledger) }
+pub fn paces(timed: TimedLedger, months: [Turn]) -> List<Pace> {
+  slots = Slots { cycle: :year, timetable: timed.timetable }
   places = List.filled_by(Cycle.year.place_count(), place => Size(place))
-  entries = list_entries(ledger, months, slots, places)
+  entries = list_entries(timed.written, months, slots, places)
   cells = add_up(entries, months.size * places.size, slots.count())
   entries.chunks_by(entry => entry.cell).map(month => {
     Cell { size, weight, .. } = cells[month[0].cell]

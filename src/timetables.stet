@@ -1,6 +1,6 @@
 // Finds the times of day at which a file's rows are due.
 import time
-import ./ledger { Ledger, Row }
+import ./ledger { Ledger }
 import ./openings { Opening, weekday_of }
 import ./stamps { Second, Stamp, seconds_per_day }
 
@@ -38,28 +38,8 @@ pub fn Timetable.due_on(self, opening: Opening, day: Int) -> Due {
   }
 }
 
-// The time at which a row counts, which is none if it's out of hours. One in shut time may be just
-// early or late for a time that's due, even across midnight.
-pub fn Timetable.counts_at(self, opening: Opening, as_written: Stamp) -> Stamp? {
-  if opening.is_open(as_written) { return as_written }
-  at = if @is_rounded { as_written.nearest_minute() } else { as_written }
-  for number in at.day - 1..=at.day + 1 {
-    day = time.DayNumber.of(number) else continue
-    (second, due) = (Stamp { day, second: 0 }.seconds_until(at), @due_on(opening, day))
-    first = max(due.start, @count_before(second))
-    if first < min(due.end, @count_through(second)) { return Stamp { day, second: @times[first] } }
-  }
-
-  none
-}
-
-pub fn count_out_of_hours(ledger: Ledger) -> Size {
-  if ledger.rows.all(row => ledger.opening.is_open(row.at)) { return 0 }
-  timetable = Timetable.of(ledger)
-  ledger.rows.count(row => timetable.counts_at(ledger.opening, row.at) is none)
-}
-
-// A log of single sales has no timetable, and nor has a file with one row a day.
+// A log of single sales has no timetable, and nor has a file with one row a day. This reads every
+// row, so a TimedLedger keeps the answer.
 pub fn Timetable.of(ledger: Ledger) -> Timetable {
   stamps = ledger.stamps()
   if Timetable.kept_by(stamps, ledger.opening) is some(exact) { return exact }
@@ -67,17 +47,6 @@ pub fn Timetable.of(ledger: Ledger) -> Timetable {
   rounded = Timetable.kept_by(stamps.map(at => at.nearest_minute()), ledger.opening)
     else return no_timetable
   Timetable { ..rounded, is_rounded: true }
-}
-
-// The same rows in the same order, at the times by which they keep this timetable. That's for
-// finding gaps and habits, and never reaches the trail.
-pub fn Timetable.align(self, ledger: Ledger) -> Ledger {
-  if not @is_rounded { return ledger }
-  Ledger {
-    ..ledger,
-    rows: ledger.rows.map(row => Row { ..row, at: row.at.nearest_minute() }),
-    blanks: ledger.blanks.map(at => at.nearest_minute()),
-  }
 }
 
 // Rows in shut time have no say.
