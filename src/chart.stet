@@ -5,7 +5,7 @@ import ./chalk
 import ./colors
 import ./contest { Outcome, RunnerUp }
 import ./cycles { Cycle, Walk }
-import ./gaps
+import ./gaps { Schedule }
 import ./geometry { Point, Rect }
 import ./key
 import ./ledger { Ledger }
@@ -56,12 +56,15 @@ pub fn draw(ledger: Ledger, cycle: Cycle?, title: Str, tile: Tile? = none) -> Te
 
   plot = plot_floor(walked.trail, ledger.unit, tile)
   ruler = tile?.ruler() else Ruler.at_least(tile_length, plot.scale, ledger.unit)
+  schedule = Schedule.of(timed)
+  missing = gaps.find(schedule)
   story = Story {
     cycle: walked.cycle,
     turns: walked.turns.size,
     points: plot.points,
     sticks: chalk.sticks(ledger),
-    gaps: gaps.find(timed),
+    gap_labels: gaps.label_longest(schedule, missing),
+    gaps: missing,
     bends: outcome.bends,
     records: records.find(ledger),
   }
@@ -71,7 +74,7 @@ pub fn draw(ledger: Ledger, cycle: Cycle?, title: Str, tile: Tile? = none) -> Te
     <title>{title}</title>
     {textures}{svg.filled(page, colors.paper)}{draw_heading(title, caption(ledger, walked.cycle))}
     {room.draw_walls(walked.cycle, ledger.opening)}{room.draw_floor(ruler, plot.points[0])}
-    {scene.draw(timed, story)}{chalk.draw_tray(story.sticks, tray)}
+    {scene.draw(ledger, story)}{chalk.draw_tray(story.sticks, tray)}
     {key.draw(key_strip, ruler, timed, story.gaps.size)}
     {margin.draw(outcome.runners_up, story.sticks, story.gaps, ledger.unit)}{footnotes}
     </svg>

@@ -1,37 +1,48 @@
-// Finds where rows are missing.
+// Finds where rows are missing, and labels the longest gaps.
 import time
 import ./beats { Beat, RoughBeat }
-import ./ledger { Ledger, Row }
 import ./openings { Opening }
 import ./stamps { Stamp, clock_text }
 import ./timed_ledger { TimedLedger }
-import ./timetables { Due, Timetable }
+import ./timetables { Due }
+
+// When a file's rows are due: on each beat, and at each time of its timetable.
+pub type Schedule { timed: read TimedLedger, beat: Beat, rough_beat: RoughBeat? }
+
+// A shop that says when it's open has a row due on each open day, so it keeps no rough beat. A
+// rough beat doesn't say when the lost rows were due, so its gaps are all of the days between.
+pub fn Schedule.of(timed: TimedLedger) -> Schedule {
+  ledger = timed.aligned()
+  rough_beat: RoughBeat? = if ledger.opening.is_stated() { none } else { RoughBeat.of(ledger) }
+  beat = if rough_beat is none { Beat.due_in(ledger) } else { Beat { tick: :day, step: 1 } }
+  Schedule { timed, beat, rough_beat }
+}
+
+fn Schedule.opening(self) -> read Opening { @timed.written.opening }
+
+fn Schedule.times_due_on(self, day: Int) -> Due { @timed.timetable.due_on(@opening(), day) }
 
 // The rows due from `first` to `last` are missing. `after` rows come before them, so that's the
 // point of the trail where the mixer stood meanwhile.
 pub data Gap { after: Size, first: Stamp, last: Stamp }
 
-pub fn find(timed: TimedLedger) -> List<Gap> {
-  (ledger, timetable) = (timed.aligned(), timed.timetable)
-  (beat, opening) = (beat_for_gaps(ledger), ledger.opening)
-  rough_beat: RoughBeat? = if opening.is_stated() { none } else { RoughBeat.of(ledger) }
-  var written = ledger.stamps()
-  written.dedup()
+pub fn find(schedule: Schedule) -> List<Gap> {
+  ledger = schedule.timed.aligned()
+  var stamps = ledger.stamps()
+  stamps.dedup()
 
   // A gap may last for centuries, so only the ends of each are listed.
   var ends = copy ledger.blanks
-  for i in 1..written.size {
-    (before, after) = (written[i - 1], written[i])
-    is_usual_space = rough_beat is some(rough) and not rough.is_gap(after.day - before.day)
-    if not is_usual_space { ends.append(skipped_beats(beat, opening, before, after)) }
-    ends.append(skipped_times(timetable, opening, before, after))
+  for i in 1..stamps.size {
+    ends.append(schedule.skipped_beats(stamps[i - 1], stamps[i]))
+    ends.append(schedule.skipped_times(stamps[i - 1], stamps[i]))
   }
 
   ends.sort()
   var gaps = List<Gap>(), passed = 0
   for at in ends {
     after = ledger.rows.partition_point(row => row.at <= at)
-    if gaps.is_empty() or are_parted(timed, passed, after) {
+    if gaps.is_empty() or schedule.parts_gaps(passed, after) {
       gaps.push(Gap { after, first: at, last: at })
     } else {
       gaps[gaps.size - 1].last = at
@@ -43,11 +54,6 @@ pub fn find(timed: TimedLedger) -> List<Gap> {
   gaps
 }
 
-// A rough beat doesn't say when the lost rows were due, so its gaps are all of the days between.
-fn beat_for_gaps(ledger: Ledger) -> Beat {
-  if RoughBeat.of(ledger) is none { Beat.due_in(ledger) } else { Beat { tick: :day, step: 1 } }
-}
-
 // Whether a day could lose some of its rows without leaving a gap.
 pub fn only_finds_days(timed: TimedLedger) -> Bool {
   timed.written.rows.chunks_by(row => row.at.day).any(rows => rows.size > 1)
@@ -55,11 +61,12 @@ pub fn only_finds_days(timed: TimedLedger) -> Bool {
 }
 
 // The first and the last beat between two rows, if there are any.
-fn skipped_beats(beat: Beat, opening: Opening, before: Stamp, after: Stamp) -> List<Stamp> {
-  if beat.tick.between(before, after) <= beat.step { return [] }
-  if opening.is_stated() { return skipped_open_days(opening, before, after) }
-  [(before, beat.step), (after, -beat.step)].map(((from, ticks)) => {
-    date = match beat.tick {
+fn Schedule.skipped_beats(self, before: Stamp, after: Stamp) -> List<Stamp> {
+  if @rough_beat is some(rough) and not rough.is_gap(after.day - before.day) { return [] }
+  if @beat.tick.between(before, after) <= @beat.step { return [] }
+  if @opening().is_stated() { return skipped_open_days(@opening(), before, after) }
+  [(before, @beat.step), (after, -@beat.step)].map(((from, ticks)) => {
+    date = match @beat.tick {
       :day => from.date().plus_days(ticks)
       :month => from.date().with_day(1).plus_months(ticks)
     }
@@ -85,67 +92,58 @@ fn skipped_open_days(opening: Opening, before: Stamp, after: Stamp) -> List<Stam
   [Stamp { day: first, second: 0 }, Stamp { day: last, second: 0 }]
 }
 
-// Whether any of the rows from `start` up to `end` parts one gap from the next. A row that's out of
-// hours doesn't, unless its day is open and has no times that are due. Then any row will do for
-// that day.
-fn are_parted(timed: TimedLedger, start: Size, end: Size) -> Bool {
-  opening = timed.written.opening
-  for row in start..end {
-    if timed.counts_at(row) is not none { return true }
-    day = timed.written.rows[row].at.day
-    due = timed.timetable.due_on(opening, day)
-    if opening.is_open_on(day) and due.start == due.end { return true }
-  }
-
-  false
-}
-
 // The first and last times that were skipped between two rows, on each of their days.
-fn skipped_times(
-  timetable: Timetable,
-  opening: Opening,
-  before: Stamp,
-  after: Stamp,
-) -> List<Stamp> {
-  on_first_day = skipped_on(timetable, opening, before.day, before, after)
+fn Schedule.skipped_times(self, before: Stamp, after: Stamp) -> List<Stamp> {
+  on_first_day = @skipped_on(before.day, before, after)
   if before.day == after.day { return on_first_day }
-  on_first_day + skipped_on(timetable, opening, after.day, before, after)
+  on_first_day + @skipped_on(after.day, before, after)
 }
 
 // A row that's early or late may be on the other side of midnight from its time.
-fn skipped_on(
-  timetable: Timetable,
-  opening: Opening,
-  day: time.DayNumber,
-  before: Stamp,
-  after: Stamp,
-) -> List<Stamp> {
-  (midnight, due) = (Stamp { day, second: 0 }, timetable.due_on(opening, day))
+fn Schedule.skipped_on(self, day: time.DayNumber, before: Stamp, after: Stamp) -> List<Stamp> {
+  timetable = @timed.timetable
+  (midnight, due) = (Stamp { day, second: 0 }, @times_due_on(day))
   from = max(due.start, timetable.count_through(midnight.seconds_until(before)))
   to = min(due.end, timetable.count_before(midnight.seconds_until(after)))
   if from >= to { return [] }
   [Stamp { day, second: timetable.times[from] }, Stamp { day, second: timetable.times[to - 1] }]
 }
 
-// The gaps in which the most rows were due come first.
-pub fn longest_first(timed: TimedLedger, gaps: [Gap]) -> List<Gap> {
-  ledger = timed.aligned()
-  schedule = Schedule {
-    start: ledger.first(),
-    beat: beat_for_gaps(ledger),
-    timetable: timed.timetable,
-    opening: ledger.opening,
+// Whether any of the rows from `start` up to `end` parts one gap from the next. A row that's out of
+// hours doesn't, unless its day is open and has no times that are due. Then any row will do for
+// that day.
+fn Schedule.parts_gaps(self, start: Size, end: Size) -> Bool {
+  for row in start..end {
+    if @timed.counts_at(row) is not none { return true }
+    day = @timed.written.rows[row].at.day
+    due = @times_due_on(day)
+    if @opening().is_open_on(day) and due.start == due.end { return true }
   }
 
-  measured = gaps.map(gap => (schedule.rows_due_in(gap, ledger.rows), gap))
+  false
+}
+
+// What's written beside the cross that has `after` rows before it.
+pub data GapLabel { after: Size, text: Text }
+
+// Every gap is marked, but only the longest few are spelled out.
+const max_labels = 3
+
+pub fn label_longest(schedule: Schedule, gaps: [Gap]) -> List<GapLabel> {
+  longest_first(schedule, gaps)
+    .first_items(max_labels)
+    .map(gap => GapLabel { after: gap.after, text: gap.text(schedule) })
+}
+
+// The gaps in which the most rows were due come first.
+fn longest_first(schedule: Schedule, gaps: [Gap]) -> List<Gap> {
+  measured = gaps.map(gap => (schedule.rows_due_in(gap), gap))
   measured.sorted_by(((due, _)) => -due).map(((_, gap)) => gap)
 }
 
-// When rows are due, from the first beat that has one.
-data Schedule { start: Stamp, beat: Beat, timetable: Timetable, opening: Opening }
-
 // A gap of whole days doesn't say how many times each has, so this counts between its neighbors.
-fn Schedule.rows_due_in(self, gap: Gap, rows: [Row]) -> Int {
+fn Schedule.rows_due_in(self, gap: Gap) -> Int {
+  rows = @timed.aligned().rows
   before = rows.get(gap.after - 1)?.at
   after = rows.get(rows.partition_point(row => row.at <= gap.last))?.at
   from = if before is some(at) { @due_at(at).end } else { @due_at(gap.first).start }
@@ -155,15 +153,16 @@ fn Schedule.rows_due_in(self, gap: Gap, rows: [Row]) -> Int {
 
 // How many rows are due from the start of one's day to the start of the other's.
 fn Schedule.due_on_days(self, from: Stamp, to: Stamp) -> Int {
-  if not @opening.is_stated() {
-    (first, last) = (@beat.tick.between(@start, from), @beat.tick.between(@start, to))
-    return (last / @beat.step - first / @beat.step) * max(@timetable.times.size, 1)
+  if not @opening().is_stated() {
+    start = @timed.aligned().first()
+    (first, last) = (@beat.tick.between(start, from), @beat.tick.between(start, to))
+    return (last / @beat.step - first / @beat.step) * max(@timed.timetable.times.size, 1)
   }
 
   var count = 0
   for day in from.day..to.day {
-    due = @timetable.due_on(@opening, day)
-    if @opening.is_open_on(day) { count += max(due.end - due.start, 1) }
+    due = @times_due_on(day)
+    if @opening().is_open_on(day) { count += max(due.end - due.start, 1) }
   }
 
   count
@@ -172,19 +171,18 @@ fn Schedule.due_on_days(self, from: Stamp, to: Stamp) -> Int {
 // Which of its day's due rows a row at this time stands for. It's none of them if it's off the
 // timetable.
 fn Schedule.due_at(self, at: Stamp) -> Due {
-  if not @opening.is_open_on(at.day) { return Due { start: 0, end: 0 } }
-  Due { start, end } = @timetable.due_on(@opening, at.day)
+  if not @opening().is_open_on(at.day) { return Due { start: 0, end: 0 } }
+  Due { start, end } = @times_due_on(at.day)
   if start == end { return Due { start: 0, end: 1 } }
   Due {
-    start: @timetable.count_before(at.second).clamp(start, end) - start,
-    end: @timetable.count_through(at.second).clamp(start, end) - start,
+    start: @timed.timetable.count_before(at.second).clamp(start, end) - start,
+    end: @timed.timetable.count_through(at.second).clamp(start, end) - start,
   }
 }
 
 // As in "11 May to 17 May", "29 Oct 14:00" or "Mar 2026".
-pub fn Gap.text(self, timed: TimedLedger) -> Text {
-  ledger = timed.aligned()
-  beat = beat_for_gaps(ledger)
+fn Gap.text(self, schedule: Schedule) -> Text {
+  (ledger, beat) = (schedule.timed.aligned(), schedule.beat)
   with_year = [@first, @last, ledger.last()].any(at => at.date().year != ledger.first().date().year)
   names = [@first, @last].map(at => match beat.tick {
     :day => at.day_text(with_year)

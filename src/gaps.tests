@@ -2,17 +2,20 @@ import random
 import ./fixtures {
   Weekdays, daily, date, days_after, is_among, named, rows_at, spaced, with_opening,
 }
+import ./ledger { Ledger }
+
+fn found_in(ledger: Ledger) -> List<Gap> { find(Schedule.of(TimedLedger.of(ledger))) }
 
 fn listed(ledger: Ledger) -> Text {
   timed = TimedLedger.of(ledger)
-  find(timed).map(gap => "{gap.after}: {gap.text(timed)}").join(", ")
+  schedule = Schedule.of(timed)
+  find(schedule).map(gap => "{gap.after}: {gap.text(schedule)}").join(", ")
 }
-
-fn found_in(ledger: Ledger) -> List<Gap> { find(TimedLedger.of(ledger)) }
 
 fn ranked(ledger: Ledger) -> List<Text> {
   timed = TimedLedger.of(ledger)
-  longest_first(timed, find(timed)).map(gap => gap.text(timed))
+  schedule = Schedule.of(timed)
+  longest_first(schedule, find(schedule)).map(gap => gap.text(schedule))
 }
 
 fn gaps_in(stamps: Str) -> Text { listed(rows_at(stamps)) }
@@ -93,8 +96,7 @@ test "the longest gap is the one in which the most rows were due" {
 test "blanks at the ends of a file count toward a gap's length, and one beside a row doesn't" {
   days = ["1,", "2,", "3,4", "3,", "4,4", "6,4", "7,", "8,", "9,"]
   read = ledger.parse(days.map(day => "2026-03-0{day}").join("\n"))
-  expect longest_first(TimedLedger.of(read), found_in(read)).map(gap => gap.first.date().day)
-    == [7, 1, 5, 3]
+  expect ranked(read) == ["7 Mar to 9 Mar", "1 Mar to 2 Mar", "5 Mar", "3 Mar"]
 }
 
 test "a row that's left out of a longer beat is a gap" (kept: List<Bool>) {

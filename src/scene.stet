@@ -10,7 +10,7 @@ import ./colors
 import ./cycles { Cycle, english_name }
 import ./floor_plan { FloorPlan, Request, elbow_room }
 import ./flour
-import ./gaps { Gap }
+import ./gaps { Gap, GapLabel }
 import ./geometry { Point, Rect }
 import ./ledger { Ledger }
 import ./lettering { Words }
@@ -19,10 +19,6 @@ import ./mixer { Mixer }
 import ./records { Record }
 import ./room
 import ./stamps { Stamp }
-import ./timed_ledger { TimedLedger }
-
-// Every gap is marked, but only the longest few are spelled out.
-const max_gap_tags = 3
 
 // What there is to say about a walk. `points` has the start, and then a point for each row.
 pub data Story {
@@ -31,6 +27,7 @@ pub data Story {
   points: List<Point>,
   sticks: List<Stick>,
   gaps: List<Gap>,
+  gap_labels: List<GapLabel>,
   bends: List<Bend>,
   records: List<Record>,
 }
@@ -39,7 +36,7 @@ pub data Story {
 type Scene { plan: FloorPlan, under: List<Html> = [], over: List<Html> = [] }
 
 // What's placed first gets the best room.
-pub fn draw(timed: TimedLedger, story: Story) -> Html {
+pub fn draw(ledger: Ledger, story: Story) -> Html {
   // The labels and the mixer are drawn in boxes of their own size, off the trail that's drawn.
   claim before chalk.draw_trail(drawn, _, width) { drawn == story.points and width < elbow_room }
   claim before Tag.draw(tag, rect) { is_room_for(tag.width(), tag.height(), rect, story.points) }
@@ -53,7 +50,7 @@ pub fn draw(timed: TimedLedger, story: Story) -> Html {
 
   claim never uses Words.draw except [Tag.draw, Bunting.draw]
 
-  (ledger, points) = (timed.written, story.points)
+  points = story.points
   var scene = Scene { plan: FloorPlan(room.floor, points) }
   scene.add_mixer(points)
   for rank, record in story.records {
@@ -74,8 +71,8 @@ pub fn draw(timed: TimedLedger, story: Story) -> Html {
     scene.add_tag(points[record.end], tag)
   }
 
-  for gap in gaps.longest_first(timed, story.gaps).first_items(max_gap_tags) {
-    scene.add_tag(points[gap.after], Tag("missing", gap.text(timed), colors.missing_chalk))
+  for label in story.gap_labels {
+    scene.add_tag(points[label.after], Tag("missing", label.text, colors.missing_chalk))
   }
 
   trail = chalk.draw_trail(points, story.sticks, chalk_width(story.turns))

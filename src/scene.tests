@@ -4,6 +4,7 @@ import time
 import ./cycles { Walk }
 import ./fixtures { by_place, date, days_after }
 import ./openings { Opening }
+import ./timed_ledger { TimedLedger }
 
 data Flag { turn: Int, caption: Text }
 
