@@ -11,8 +11,8 @@ import ./geometry { rounded }
 import ./habits { Habit, is_busier }
 import ./ledger { Ledger, Row }
 import ./legs { Switch, shortest_leg }
-import ./noise { median }
 import ./openings { Opening }
+import ./quiet_months
 import ./routines
 import ./takings { Takings }
 import ./timed_ledger { TimedLedger }
@@ -89,8 +89,8 @@ fn sharpest(timed: TimedLedger, walked: Walk) -> List<Bend> {
 // The bend is where the new habit's first turn starts. Trade is never said to go to a place whose
 // share of it fell between the two habits, or to leave one whose share rose.
 spec fn is_true_of(bend: Bend, switch: Switch, walked: Walk, places: [Size]) -> Bool {
-  switch.turn < walked.turns.size
-    and bend.row == walked.turns[switch.turn].start
+  switch.walk_turn < walked.turns.size
+    and bend.row == walked.turns[switch.walk_turn].start
     and match bend.change {
       :sets_off(place) | :veers(place) => is_busier_at(switch.after, switch.before, places, place)
       :leaves(place) => is_busier_at(switch.before, switch.after, places, place)
@@ -125,7 +125,7 @@ fn bend_at(switch: Switch, walked: Walk, places: [Size], opening: Opening) -> Be
   after = before + drift(walked.cycle, opening, places, rises)
   angle = before.cross(after).atan2(before.dot(after)).abs().to_degrees()
   Bend {
-    row: walked.turns[switch.turn].start,
+    row: walked.turns[switch.walk_turn].start,
     change: changes.describe(by_place, was_even, is_even),
     degrees: if was_even or is_even { 90.0 } else { angle },
   }
@@ -157,23 +157,6 @@ fn angle_of(cycle: Cycle, opening: Opening, place: Size) -> F64 {
 fn tightest_month(timed: TimedLedger, walked: Walk, turn: Turn) -> Bend? {
   claim if result is some(bend) { bend.change is :tightest }
 
-  var months = List<Turn>(), start = turn.start
-  for rows in timed.written.rows[turn.start..turn.end].chunks_by(row => row.at.month_number()) {
-    end = start + rows.size
-    places = Set.of(walked.shoves[start..end].map(shove => shove.place)).size
-    has_half_its_rows = 24 * places >= walked.shoves[start].dial.places()
-    if has_half_its_rows { months.push(Turn { start, end }) }
-    start = end
-  }
-
-  paces = takings.paces(timed, months)
-  slowest = try paces.find_min_by(pace => pace.rate)
-  (rate, usual) = (paces[slowest].rate, median(paces.map(pace => pace.rate)))
-  by_chance = habits.most_by_chance * median(paces.map(pace => pace.error))
-  if rate >= 0.8 * usual or usual - rate <= by_chance { return none }
-  Bend {
-    row: (months[slowest].start + months[slowest].end) / 2,
-    change: :tightest,
-    degrees: 180.0 * (1.0 - rate / usual),
-  }
+  quiet = try quiet_months.find(timed, walked, turn)
+  Bend { row: quiet.middle_row, change: :tightest, degrees: 180.0 * (1.0 - quiet.part_of_usual) }
 }

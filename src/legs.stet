@@ -2,6 +2,7 @@
 //
 // Each turn starts as a leg of its own, and neighbors are joined while chance explains how they
 // differ. A holiday is left as a leg too short to keep, and the legs on each side of it then join.
+// By the day, a turn here is a trading day, which needn't begin when the walk's turn does.
 import ./habits { Habit, least_shift, most_by_chance }
 import ./noise
 import ./takings { Takings }
@@ -9,8 +10,8 @@ import ./takings { Takings }
 // A habit has to last at least this many turns.
 pub const shortest_leg = 3
 
-// `turn` is the walk's first turn with the new habit, and `day` is when that habit began.
-pub data Switch { turn: Size, day: Int, before: Habit, after: Habit }
+// `walk_turn` is the walk's first turn with the new habit, and `day` is when that habit began.
+pub data Switch { walk_turn: Size, day: Int, before: Habit, after: Habit }
 
 // The turns from `start` up to `end`. Here, only turns that show a habit are counted.
 data Leg { start: Size, end: Size, habit: Habit }
@@ -24,7 +25,7 @@ pub fn find_switches(takings: Takings, shortest: Int, is_wanted: fn(Int) -> Bool
   require shortest >= shortest_leg
 
   var turns = List<Habit>(), numbers = List<Size>()
-  for number, taken in takings.turns {
+  for number, taken in takings.periods {
     if not is_wanted(taken.day) { continue }
     turns.push(Habit.of(taken.amounts, taken.lump) else continue)
     numbers.push(number)
@@ -34,8 +35,13 @@ pub fn find_switches(takings: Takings, shortest: Int, is_wanted: fn(Int) -> Bool
   noise.measure(edit turns, takings.places.size)
   legs = cut_into_legs(turns, shortest)
   changes_among(legs).map(((from, to)) => {
-    first = takings.turns[numbers[first_turn_after(turns, legs[from], legs[to])]]
-    Switch { turn: first.turn, day: first.day, before: legs[from].habit, after: legs[to].habit }
+    first = takings.periods[numbers[first_turn_after(turns, legs[from], legs[to])]]
+    Switch {
+      walk_turn: first.walk_turn,
+      day: first.day,
+      before: legs[from].habit,
+      after: legs[to].habit,
+    }
   })
 }
 

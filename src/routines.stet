@@ -47,7 +47,7 @@ fn switches_on(takings: Takings, weekdays: [Weekday]) -> List<Switch> {
 }
 
 fn diary_of(takings: Takings) -> Diary {
-  Map.of_pairs(takings.turns.filter_map(taken => some((taken.day, try Habit.of(taken.amounts)))))
+  Map.of_pairs(takings.periods.filter_map(taken => some((taken.day, try Habit.of(taken.amounts)))))
 }
 
 // A weekday that never shows a habit is in no group.

@@ -1,13 +1,13 @@
-// Each turn's takings, in the file's own unit, with a dash where the rows don't say.
+// Each period's takings, in the file's own unit, with a dash where the rows don't say.
 fn listed(rows: Str, cycle: Cycle) -> Text {
   parsed = ledger.parse(rows.words().map(row => "2026-06-{row}").join("\n"))
-  turns = Takings.of(TimedLedger.of(parsed), Walk.of(parsed, cycle)).turns
-    .map(turn => turn.amounts.map(each => {
+  periods = Takings.of(TimedLedger.of(parsed), Walk.of(parsed, cycle)).periods
+    .map(taken => taken.amounts.map(each => {
       amount = each else return "-"
       (amount * 10.0.powi(parsed.unit.exponent)).to_fixed(0)
     }))
 
-  turns.map(turn => turn.join(" ")).join(", ")
+  periods.map(period => period.join(" ")).join(", ")
 }
 
 test "a missing shift is worth what it usually takes, unless that's most of the place's trade" {
