@@ -7,6 +7,7 @@ import math { tau }
 import vectors { Vec2, vec2 }
 import ./changes { Change, Rise }
 import ./cycles { Cycle, Turn, Walk }
+import ./file_kinds { has_daily_totals }
 import ./geometry { rounded }
 import ./habits { Habit, is_busier }
 import ./ledger { Ledger, Row }
@@ -28,7 +29,7 @@ pub fn find(timed: TimedLedger, walked: Walk) -> List<Bend> {
   claim result.is_empty() or any sharpest(_, _) returned found { has_changes_of(result, found) }
   claim every sharpest(_, _) returned found { has_changes_of(result, found) }
 
-  if not timed.written.has_daily_totals() { return find_in_hours(timed, walked) }
+  if not has_daily_totals(timed.written) { return find_in_hours(timed, walked) }
   if walked.cycle is :day { return [] }
   by_date = timed.written.without_times()
   find_in_hours(TimedLedger.of(by_date), walked)

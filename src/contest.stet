@@ -3,6 +3,7 @@ import math
 import ./beats { Beat, RoughBeat }
 import ./bends { Bend }
 import ./cycles { Cycle, Turn, Walk }
+import ./file_kinds { is_daily_reading }
 import ./ledger { Ledger }
 import ./timed_ledger { TimedLedger }
 import ./walk { stride }
@@ -106,13 +107,6 @@ fn obstacle(ledger: Ledger, beat: Beat, rough_beat: RoughBeat?, cycle: Cycle) ->
     :year if ledger.last().day == first.day => "just one date"
     else => none
   }
-}
-
-// Whether each day has rows at just one time, and always at about the same hour.
-fn is_daily_reading(ledger: Ledger) -> Bool {
-  times = Set.of(ledger.rows.map(row => row.at)).size
-  days = Set.of(ledger.rows.map(row => row.at.day)).size
-  times == days and Set.of(ledger.rows.map(row => row.at.second / 3600)).size <= 3
 }
 
 // The farthest from its start that the mixer ends a whole turn. Partway through one it's always

@@ -54,12 +54,6 @@ pub fn find(schedule: Schedule) -> List<Gap> {
   gaps
 }
 
-// Whether a day could lose some of its rows without leaving a gap.
-pub fn only_finds_days(timed: TimedLedger) -> Bool {
-  timed.written.rows.chunks_by(row => row.at.day).any(rows => rows.size > 1)
-    and timed.timetable.times.is_empty()
-}
-
 // The first and the last beat between two rows, if there are any.
 fn Schedule.skipped_beats(self, before: Stamp, after: Stamp) -> List<Stamp> {
   if @rough_beat is some(rough) and not rough.is_gap(after.day - before.day) { return [] }

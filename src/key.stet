@@ -1,7 +1,7 @@
 // The line under the room that says how to read it.
 import markup
 import ./colors
-import ./gaps
+import ./file_kinds { only_finds_days }
 import ./geometry { Point, Rect }
 import ./lettering { Words }
 import ./marks
@@ -31,7 +31,7 @@ pub fn draw(strip: Rect, tile: Ruler, timed: TimedLedger, gap_count: Size) -> Ht
 
 fn what_is_missing(timed: TimedLedger, gap_count: Size) -> Text {
   if gap_count > 0 { return "{gap_count.with_noun("gap", "gaps")} in the rows" }
-  if gaps.only_finds_days(timed) { "No days are missing." } else { "No rows are missing." }
+  if only_finds_days(timed) { "No days are missing." } else { "No rows are missing." }
 }
 
 // The key's second line, for a shop that says when it's open.

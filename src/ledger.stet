@@ -28,12 +28,6 @@ pub fn Ledger.stamps(self) -> List<Stamp> { (@rows.map(row => row.at) + @blanks)
 // Whether the file gives times of day, and not just dates.
 pub fn Ledger.has_times(self) -> Bool { @rows.any(row => row.at.second != 0) }
 
-// Whether nine in ten of the dates with rows have just one.
-pub fn Ledger.has_daily_totals(self) -> Bool {
-  dates = @rows.chunks_by(row => row.at.day)
-  10 * dates.count(rows => rows.size == 1) >= 9 * dates.size
-}
-
 // The same rows in the same order, with their times cut off.
 pub fn Ledger.without_times(self) -> Ledger {
   var ledger = Ledger {

@@ -1,6 +1,7 @@
 // What each place took in each turn or trading day, which is what habits are made of.
 import math
 import ./cycles { Cycle, Walk }
+import ./file_kinds { are_hours_by_chance, are_single_sales }
 import ./ledger { Row }
 import ./tally { Period, Tally }
 import ./timed_ledger { TimedLedger }
@@ -84,18 +85,6 @@ fn by_period(
 fn lump_of(rows: [Row]) -> F64 {
   total = math.sum_of(rows, row => F64(row.amount).abs())
   if total == 0.0 { 0.0 } else { math.sum_of(rows, row => (F64(row.amount) / total).powi(2)) }
-}
-
-fn are_hours_by_chance(timed: TimedLedger) -> Bool { timed.timetable.times.is_empty() }
-
-// In a log of single sales, no row is due, so an hour without one took nothing. Its times are finer
-// than hours, or else they often repeat.
-fn are_single_sales(timed: TimedLedger, hours: [Size]) -> Bool {
-  ledger = timed.written
-  if not are_hours_by_chance(timed) or not ledger.blanks.is_empty() { return false }
-  if Set.of(ledger.rows.map(row => row.at.second)).size > hours.size { return true }
-  repeats = ledger.rows.size - ledger.rows.chunks_by(row => row.at).size
-  10 * repeats > ledger.rows.chunks_by(row => row.at.day).size
 }
 
 // Whether places often gain in one turn and lose in the next. Their amounts are then what's left of

@@ -1,5 +1,6 @@
 // Finds the times of day at which a file's rows are due.
 import time
+import ./file_kinds { are_counts_uneven }
 import ./ledger { Ledger }
 import ./openings { Opening, weekday_of }
 import ./stamps { Second, Stamp, seconds_per_day }
@@ -63,15 +64,6 @@ fn Timetable.kept_by(all_stamps: [Stamp], opening: Opening) -> Timetable? {
   spacing = spaces.min() else panic("there are two")
   if spacing <= 60 and are_counts_uneven(stamps) { return none }
   Timetable { times, leeway: spacing / 2 }
-}
-
-// A busy till has a sale in most minutes. But it has several in some, while a meter's minutes
-// nearly all have the same number of rows.
-fn are_counts_uneven(stamps: [Stamp]) -> Bool {
-  var times_by_count = Map<Int, Int>()
-  for alike in stamps.chunks_by(at => at) { times_by_count.increment(alike.size) }
-  times = times_by_count.values()
-  times.all(each => 10 * each < 9 * times.sum())
 }
 
 // The times that most of the days that are open then have, provided that they account for most
