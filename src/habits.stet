@@ -3,6 +3,7 @@
 // Two habits are only compared at the places that both have rows for, and each is first scaled to
 // the same total there. So neither a missing row nor growth can make them differ.
 import math
+import ./variation { Variation }
 
 // This much of the trade has to move for a habit to change. It's 5%, less what floats may lose.
 pub const least_shift = 0.05 - 1e-9
@@ -23,18 +24,15 @@ fn Share.scaled(self, from: F64, to: F64) -> Share {
 }
 
 // The sizes of the shares add up to 1. A place with no rows has no share.
-//
-// Most trade varies by the same percentage at every place. Trade that `is_lumpy` comes in lumps
-// that land by chance, so a place with half the trade has twice the variance. Its shares give the
-// variances that they'd have if they were even.
-pub type Habit { shares: List<Share?>, pub readonly is_lumpy: Bool }
+pub type Habit { shares: List<Share?>, pub readonly variation: Variation }
 
-// One turn's habit. If its trade is lumpy, `lump` is the part of it that one lump makes up, and the
-// variances are those of lumps that land at random. Otherwise they're 1 until they're set.
-pub fn Habit.of(amounts: [F64?], lump: F64? = none) -> Habit? {
-  places = amounts.count(amount => amount is not none)
-  variance = if lump is some(part) { part * F64(places) } else { 1.0 }
-  scaled(amounts.map(amount => Share { part: try amount, turns: 1, variance }), lump is not none)
+// One turn's habit. Each share has this variance until they're set.
+pub fn Habit.of(
+  amounts: [F64?],
+  variation: Variation = :by_percent,
+  variance: F64 = 1.0,
+) -> Habit? {
+  scaled(amounts.map(amount => Share { part: try amount, turns: 1, variance }), variation)
 }
 
 // `of_place` is given each place, and its variance so far.
@@ -47,14 +45,14 @@ pub fn Habit.set_variances(edit self, of_place: fn(Int, F64) -> F64) {
 pub fn Habit.share_count(self) -> Size { @shares.count(share => share is not none) }
 
 // It takes two places and some trade to show a habit.
-fn scaled(take shares: List<Share?>, is_lumpy: Bool) -> Habit? {
+fn scaled(take shares: List<Share?>, variation: Variation) -> Habit? {
   total = math.sum_of(shares, share => share?.size() else 0.0)
   if total == 0.0 or shares.count(share => share is not none) < 2 { return none }
   for edit each in shares {
     if edit each is some(share) { share = share.scaled(from: total, to: 1.0) }
   }
 
-  Habit { shares, is_lumpy }
+  Habit { shares, variation }
 }
 
 // The habit at just the places that had rows in this many turns.
@@ -62,7 +60,7 @@ pub fn Habit.seen_for(self, turns: Int) -> Habit? {
   shares =
     @shares.map(each => if each is some(share) and share.turns >= turns { each } else { none })
 
-  scaled(shares, @is_lumpy)
+  scaled(shares, @variation)
 }
 
 // Each place's share, or 0 if it has none.
@@ -148,7 +146,7 @@ fn Habit.blended(self, other: Habit, way_of: fn(Share, Share) -> F64) -> Habit? 
     Share { part, turns: own.turns + theirs.turns, variance, canceled: size - part.abs() }
   })
 
-  scaled(shares, @is_lumpy)
+  scaled(shares, @variation)
 }
 
 // How far each place's share rises, from this habit to the other. That's still a share of a whole
@@ -192,14 +190,14 @@ pub fn Habit.partway_to(self, other: Habit, way: F64) -> Habit {
 // How one place grew between two habits, as a part of its size. `say` is how much the place counts.
 data Growth { rate: F64, say: F64, weight: F64 }
 
-fn Overlap.growth(self, own: Share, other: Share, is_lumpy: Bool) -> Growth {
+fn Overlap.growth(self, own: Share, other: Share, variation: Variation) -> Growth {
   (from, to) = (own.part / @own, other.part / @other)
   size = (own.size() / @own + other.size() / @other) / 2.0
 
   // One sale can double a dead hour, so a place with under a quarter of an even share counts less.
   say = min(4.0 * size * F64(@places), 1.0).powi(2)
   rate = if size == 0.0 { 0.0 } else { (to - from) / size }
-  steadiness = if is_lumpy { size * F64(@places) } else { 1.0 }
+  steadiness = variation.steadiness(size * F64(@places))
   Growth { rate, say, weight: say * steadiness / (own.variance + other.variance) }
 }
 
@@ -210,7 +208,7 @@ pub data Difference { squares: List<F64?>, freedom: F64 }
 pub fn Habit.difference(self, other: Habit) -> Difference? {
   both = try @overlap(other)
   growths = List.filled_by(@shares.size, i => {
-    some(both.growth(try @shares[i], try other.shares[i], @is_lumpy))
+    some(both.growth(try @shares[i], try other.shares[i], @variation))
   })
 
   known = growths.filter_map(growth => growth)

@@ -27,7 +27,7 @@ pub fn find_switches(takings: Takings, shortest: Int, is_wanted: fn(Int) -> Bool
   var turns = List<Habit>(), numbers = List<Size>()
   for number, taken in takings.periods {
     if not is_wanted(taken.day) { continue }
-    turns.push(Habit.of(taken.amounts, taken.lump) else continue)
+    turns.push(takings.habit_in(taken) else continue)
     numbers.push(number)
   }
 

@@ -8,7 +8,8 @@ import ./legs { Switch, shortest_leg }
 import ./openings { Weekday, weekday_of }
 import ./takings { Takings }
 
-// The habit of each day that shows one.
+// The habit of each day that shows one. Their noise isn't measured, so only their shares are
+// compared.
 type Diary = Map<Int, Habit>
 
 data GroupSwitch { group: List<Weekday>, switch: Switch }
@@ -47,7 +48,7 @@ fn switches_on(takings: Takings, weekdays: [Weekday]) -> List<Switch> {
 }
 
 fn diary_of(takings: Takings) -> Diary {
-  Map.of_pairs(takings.periods.filter_map(taken => some((taken.day, try Habit.of(taken.amounts)))))
+  Map.of_pairs(takings.periods.filter_map(taken => some((taken.day, try takings.habit_in(taken)))))
 }
 
 // A weekday that never shows a habit is in no group.

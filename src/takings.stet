@@ -1,18 +1,18 @@
 // What each place took in each turn or trading day, which is what habits are made of.
-import math
 import ./cycles { Cycle, Walk }
 import ./file_kinds { are_hours_by_chance, are_single_sales }
-import ./ledger { Row }
+import ./habits { Habit }
 import ./tally { Period, Tally }
 import ./timed_ledger { TimedLedger }
 import ./trading_days { TradingDays }
+import ./variation { Variation, lump_of }
 
 // What each place took in the period that began on `day`, or none where the rows don't say. Its
-// last row is in `Walk.turns[walk_turn]`. It has a `lump` if the file's trade is lumpy (see Habit).
-pub data Taken { walk_turn: Size, day: Int, amounts: List<F64?>, lump: F64? }
+// last row is in `Walk.turns[walk_turn]`. One of its rows is a `lump` of its trade, on average.
+pub data Taken { walk_turn: Size, day: Int, amounts: List<F64?>, lump: F64 }
 
 // A period's amounts are in the order of `places`. A place that never has a row isn't listed.
-pub data Takings { cycle: Cycle, places: List<Size>, periods: List<Taken> }
+pub data Takings { cycle: Cycle, places: List<Size>, variation: Variation, periods: List<Taken> }
 
 pub fn Takings.of(timed: TimedLedger, walked: Walk) -> Takings {
   places = Set.of(timed.aligned().rows.map(row => walked.cycle.place_of(row.at))).keys().sorted()
@@ -21,6 +21,12 @@ pub fn Takings.of(timed: TimedLedger, walked: Walk) -> Takings {
   } else {
     by_turn(timed, walked, places)
   }
+}
+
+// This is none if the period shows no habit.
+pub fn Takings.habit_in(self, taken: Taken) -> Habit? {
+  places = taken.amounts.count(amount => amount is not none)
+  Habit.of(taken.amounts, @variation, @variation.first_guess(taken.lump, places))
 }
 
 fn by_turn(timed: TimedLedger, walked: Walk, places: [Size]) -> Takings {
@@ -47,8 +53,7 @@ fn by_trading_day(timed: TimedLedger, walked: Walk, hours: [Size]) -> Takings {
   takings
 }
 
-// `without_rows` is what a place took in a period in which it has no row. Rows `land_by_chance` if
-// nothing says at which places they're due.
+// `without_rows` is what a place took in a period in which it has no row.
 fn by_period(
   timed: TimedLedger,
   walked: Walk,
@@ -60,7 +65,6 @@ fn by_period(
   ledger = timed.aligned()
   tally = Tally.of(ledger, timed.timetable, walked.cycle, periods, places)
   full = List.filled_by(places.size, column => tally.full_weight(column))
-  is_lumpy = land_by_chance or do_signs_flip(tally)
 
   // A file of outgoings has shares too.
   sign = F64(ledger.sign())
@@ -74,29 +78,14 @@ fn by_period(
         if not cell.has_rows { return without_rows }
         sign * try cell.scaled_to(full[column])
       }),
-      lump: if is_lumpy { lump_of(ledger.rows[start..end]) } else { none },
+      lump: lump_of(ledger.rows[start..end]),
     }
   })
 
-  Takings { cycle: walked.cycle, places: copy places, periods: taken }
-}
-
-// The part of these rows' trade that one makes up, on average. A large one counts for more.
-fn lump_of(rows: [Row]) -> F64 {
-  total = math.sum_of(rows, row => F64(row.amount).abs())
-  if total == 0.0 { 0.0 } else { math.sum_of(rows, row => (F64(row.amount) / total).powi(2)) }
-}
-
-// Whether places often gain in one turn and lose in the next. Their amounts are then what's left of
-// larger ones, and a small place varies more for its size.
-fn do_signs_flip(tally: Tally) -> Bool {
-  (cells, columns) = (tally.cells, tally.columns)
-  var steps = 0, flips = 0
-  for i in columns..cells.size {
-    (before, after) = (cells[i - columns], cells[i])
-    if before.has_rows and after.has_rows { steps += 1 }
-    if before.amount * after.amount < 0.0 { flips += 1 }
+  Takings {
+    cycle: walked.cycle,
+    places: copy places,
+    variation: Variation.of(tally, land_by_chance),
+    periods: taken,
   }
-
-  20 * flips > steps
 }

@@ -1,3 +1,5 @@
+import ./ledger
+
 // Each period's takings, in the file's own unit, with a dash where the rows don't say.
 fn listed(rows: Str, cycle: Cycle) -> Text {
   parsed = ledger.parse(rows.words().map(row => "2026-06-{row}").join("\n"))
