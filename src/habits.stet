@@ -175,6 +175,11 @@ pub fn Habit.shift_shown_by(self, other: Habit, turn: Habit) -> F64 {
   Habit { ..self, shares }.shift_to(other)
 }
 
+// The same shares, as if they were known exactly.
+pub fn Habit.without_variance(self) -> Habit {
+  Habit { ..self, shares: @shares.map(share => Share { ..try share, variance: 0.0 }) }
+}
+
 // The habit that's `way` of the way to the other. It's made up, so it has no variance.
 pub fn Habit.partway_to(self, other: Habit, way: F64) -> Habit {
   rises = @rises_to(other)

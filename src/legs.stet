@@ -71,7 +71,8 @@ fn cut_into_legs(turns: [Habit], shortest: Int) -> List<Leg> {
 // other fits its turns about as well as its own habit does. That one was fitted to them, which is
 // worth about one for each degree of freedom, so it has to win by more.
 fn is_on_the_way(turns: [Habit], before: Leg, leg: Leg, after: Leg) -> Bool {
-  level = leg.habit.partway_to(leg.habit, 0.0)
+  // The slide has no variance, so the leg's own habit may have none either, or it would fit better.
+  level = leg.habit.without_variance()
   var lead = 0.0, freedom = 0.0
   for i in leg.start..leg.end {
     way = F64(i + 1 - before.end) / F64(after.start + 1 - before.end)

@@ -14,8 +14,16 @@ type Diary = Map<Int, Habit>
 
 data GroupSwitch { group: List<Weekday>, switch: Switch }
 
-// A group of one weekday may date a change this far from where the others do.
+// Days that are under half of a change apart are as good as the same.
+const as_good_as_same = least_shift / 2.0
+
+// Switches this close are taken for the same change. A group of one weekday may date it this far
+// from where the other groups do, or from where all of the days together do.
 const most_days_apart = 28
+
+fn are_one_change(switch: Switch, other: Switch) -> Bool {
+  (switch.day - other.day).abs() <= most_days_apart
+}
 
 pub fn find_switches(takings: Takings) -> List<Switch> {
   if takings.cycle is not :day { return legs.find_switches(takings, shortest_leg, _ => true) }
@@ -35,7 +43,7 @@ pub fn find_switches(takings: Takings) -> List<Switch> {
   // A habit of a week or two gives a small group too few turns, but may stand out from the routine.
   diary = diary_of(takings)
   missed = of_all_days.filter(switch => {
-    found.all(other => (other.day - switch.day).abs() > most_days_apart) and is_news(diary, switch)
+    not found.any(other => are_one_change(switch, other)) and is_news(diary, switch)
   })
 
   (found + missed).sorted_by(switch => switch.day)
@@ -83,15 +91,14 @@ fn are_unlike(diary: Diary, days: [Int], offset: Int, places: Size) -> Bool {
   math.sum(votes) > most_by_chance * 0.8 * (F64(votes.size) / F64(places)).sqrt()
 }
 
-// Days that are under half of a change apart are as good as the same.
-fn distance(from: Habit, to: Habit) -> F64 { max(from.shift_to(to), least_shift / 2.0).powi(2) }
+fn distance(from: Habit, to: Habit) -> F64 { max(from.shift_to(to), as_good_as_same).powi(2) }
 
 // Puts together the switches of different groups that are the same change, in order of time.
 fn gather(found: [GroupSwitch]) -> List<List<GroupSwitch>> {
   var changes = List<List<GroupSwitch>>()
   for next in found.sorted_by(each => each.switch.day) {
     if edit changes.last() is some(together)
-        and together.any(each => next.switch.day - each.switch.day <= most_days_apart)
+        and together.any(each => are_one_change(each.switch, next.switch))
         and together.all(each => each.group != next.group) {
       together.push(next)
     } else {
@@ -114,16 +121,26 @@ fn as_one(together: [GroupSwitch], weekdays: Int) -> Switch? {
     changed += group.size
   }
 
-  // Each group's own habit changed, but one's rush may have moved to the hour that another's left.
-  // Under three weekdays aren't three turns running, so they have to move the whole week's shares.
-  part_needed = if changed >= shortest_leg { 0.5 } else { F64(weekdays) / F64(changed) }
-  if before.shift_to(after) < part_needed * least_shift { return none }
+  if before.shift_to(after) < shift_needed(changed, weekdays) { return none }
 
   // The weekdays all show it within a week of the first, unless chance has misled a few.
   days = together.flat_map(each => each.group.map(_ => each.switch.day))
   first = together.first_where(each => each.switch.day > days[days.size / 2] - 7)
     else panic("the middle one is")
   Switch { ..first.switch, before, after }
+}
+
+// It takes this many weekdays for their change to be judged apart from the rest of the week.
+const fewest_weekdays_apart = 3
+
+// How far the average day of the weekdays that changed has to move, in a week of `weekdays` days.
+fn shift_needed(changed: Int, weekdays: Int) -> F64 {
+  // So few have to move the whole week's shares by as much as any change does.
+  if changed < fewest_weekdays_apart { return F64(weekdays) / F64(changed) * least_shift }
+
+  // Each group's own habit has changed by enough. But one's rush may have moved to the hour that
+  // another's left, so this only asks that the days aren't as good as the same.
+  as_good_as_same
 }
 
 // Whether each day of the switch's first week, or all but one, has moved over halfway to the new

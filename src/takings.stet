@@ -8,7 +8,7 @@ import ./trading_days { TradingDays }
 import ./variation { Variation, lump_of }
 
 // What each place took in the period that began on `day`, or none where the rows don't say. Its
-// last row is in `Walk.turns[walk_turn]`. One of its rows is a `lump` of its trade, on average.
+// last row is in `Walk.turns[walk_turn]`. `lump` is the part of its trade that a row makes up.
 pub data Taken { walk_turn: Size, day: Int, amounts: List<F64?>, lump: F64 }
 
 // A period's amounts are in the order of `places`. A place that never has a row isn't listed.
