@@ -98,7 +98,7 @@ the last section says.
 - The four changes that get bunting are those that bend the drift most. Setting off and evening out count as
   right angles, so a Saturday that only gets busier is the first to lose its flag.
 - A flag is dated by the first turn that shows the new habit. A turn with no rows for the places that
-  changed doesn't show it.
+  changed doesn't show it. The date is that of the turn's first row as written, even just before midnight.
 - If two places' shares rose or fell alike, a flag names the earlier from Monday, midnight or January. It
   "leaves" a place that it names for its fall. Lopsided trade that becomes even "evens out", and even trade
   "sets off for" its place. Even trade that starts to take 0 on Mondays "leaves Monday".

@@ -1,22 +1,7 @@
 import random
-import ./cycles { Cycle }
 import ./fixtures { daily }
+import ./flags/reading { captions_by_date, flags }
 import ./sample
-
-// Each bend's date, and the weekday that it names.
-fn listed(ledger: Ledger, cycle: Cycle = :week) -> List<Text> {
-  find(TimedLedger.of(ledger), Walk.of(ledger, cycle)).map(bend => {
-    change = match bend.change {
-      :sets_off(place) => "sets off {place + 1}"
-      :veers(place) => "veers {place + 1}"
-      :leaves(place) => "leaves {place + 1}"
-      :evens_out => "evens out"
-      :tightest => "tightest"
-    }
-
-    "{ledger.rows[bend.row].at.date()} {change}"
-  })
-}
 
 // Fifty-two weeks from a Monday. `busy` gives each month's busy weekday, or 0.
 fn year_of(busy: [Int], seed: Int, noise: Int) -> Ledger {
@@ -28,23 +13,27 @@ fn year_of(busy: [Int], seed: Int, noise: Int) -> Ledger {
 
 // They change on 2 March, 22 June and 21 September, and the sample's turns start on Thursdays.
 test "the sample's three habits are found" {
-  expect listed(ledger.parse(sample.year()))
-    == ["2026-03-05 sets off 6", "2026-06-25 veers 7", "2026-09-24 veers 2"]
+  expect captions_by_date(ledger.parse(sample.year()), :week) == [
+    "2026-03-05 sets off for Saturday",
+    "2026-06-25 veers to Sunday",
+    "2026-09-24 veers to Tuesday",
+  ]
 }
 
 test "a switch from Saturdays to Sundays is one bend, in its week" {
   ledger = year_of([6, 6, 6, 6, 6, 6, 7, 7, 7, 7, 7, 7], seed: each(0..40), noise: 100)
-  expect listed(ledger) == ["2024-07-01 veers 7"]
+  expect captions_by_date(ledger, :week) == ["2024-07-01 veers to Sunday"]
 }
 
 test "a habit that comes and goes is two bends" {
   ledger = year_of([0, 0, 0, 4, 4, 4, 0, 0, 0, 0, 0, 0], seed: 0, noise: 0)
-  expect listed(ledger) == ["2024-04-01 sets off 4", "2024-07-01 evens out"]
+  expect captions_by_date(ledger, :week)
+    == ["2024-04-01 sets off for Thursday", "2024-07-01 evens out"]
 }
 
 test "steady trade has no bends, however noisy" {
   ledger = year_of(List.filled(12, each(0, 6)), seed: each(0..40), noise: each(0, 100, 900))
-  expect listed(ledger).is_empty()
+  expect captions_by_date(ledger, :week).is_empty()
 }
 
 test "a holiday, a gap and steady growth aren't bends" {
@@ -54,18 +43,25 @@ test "a holiday, a gap and steady growth aren't bends" {
     (1000 + 3 * day.day_of_year()) * if day.weekday() == 6 { 2 } else { 1 }
   })
 
-  expect listed(ledger).is_empty()
+  expect captions_by_date(ledger, :week).is_empty()
+}
+
+// The last word of each caption.
+fn weekdays_named(ledger: Ledger) -> Text {
+  flags(ledger, :week).filter_map(flag => flag.caption.words().last()).join(" ")
 }
 
 test "only the four sharpest are kept" {
   ledger = year_of([1, 1, 2, 2, 5, 5, 1, 1, 4, 4, 7, 7], seed: 0, noise: 0)
-  expect listed(ledger).map(bend => bend.last_bytes(1)).join(" ") == "5 1 4 7"
+  expect weekdays_named(ledger) == "Friday Monday Thursday Sunday"
 }
 
 test "a single year turns most sharply in its quiet month" {
-  expect listed(daily("2026-01-01", 365, day => if day.month == 8 { 3 } else { 10 }), :year)
-    == ["2026-08-16 tightest"]
-  expect listed(daily("2026-01-01", 365, _ => 10), :year).is_empty()
+  expect captions_by_date(
+    daily("2026-01-01", 365, day => if day.month == 8 { 3 } else { 10 }),
+    :year,
+  ) == ["2026-08-16 tightest turn"]
+  expect captions_by_date(daily("2026-01-01", 365, _ => 10), :year).is_empty()
 }
 
 test "six seasons show a change, though the last year isn't over" {
@@ -74,24 +70,24 @@ test "six seasons show a change, though the last year isn't over" {
     if month == if year < 3 { 5 } else { 7 } { 300 } else { 100 }
   })
 
-  expect listed(seasons, :year) == ["2003-04-01 veers 8"]
+  expect captions_by_date(seasons, :year) == ["2003-04-01 veers to August"]
 }
 
 // A move to the next weekday bends the drift by 51 degrees, and to the one after by 103.
 test "setting off is sharper than a move of one day, and less sharp than a move of two" {
   (busy, kept): (List<Int>, Str) = each(
-    ([0, 0, 1, 1, 2, 2, 4, 4, 6, 6, 1, 1], "1 4 6 1"),
-    ([0, 0, 1, 1, 3, 3, 5, 5, 7, 7, 2, 2], "3 5 7 2"),
+    ([0, 0, 1, 1, 2, 2, 4, 4, 6, 6, 1, 1], "Monday Thursday Saturday Monday"),
+    ([0, 0, 1, 1, 3, 3, 5, 5, 7, 7, 2, 2], "Wednesday Friday Sunday Tuesday"),
   )
 
   ledger = year_of(busy, seed: 0, noise: 0)
-  expect listed(ledger).map(bend => bend.last_bytes(1)).join(" ") == kept
+  expect weekdays_named(ledger) == kept
 }
 
 test "a quiet month has to be under 80% of the usual one" {
   (august, bends) = each((79, 1), (81, 0))
   ledger = daily("2026-01-01", 365, day => if day.month == 8 { august } else { 100 })
-  expect listed(ledger, :year).size == bends
+  expect captions_by_date(ledger, :year).size == bends
 }
 
 test "a month that lost its Saturdays' rows isn't a quiet one" {
@@ -99,5 +95,5 @@ test "a month that lost its Saturdays' rows isn't a quiet one" {
     if day.weekday() != 6 { 10 } else if day.month == 6 { none } else { 40 }
   })
 
-  expect listed(ledger, :year).is_empty()
+  expect captions_by_date(ledger, :year).is_empty()
 }

@@ -1,24 +1,13 @@
 // Makes up years whose rows are drawn at random, and counts how many get the wrong bunting.
 import random
 import time
-import ./bends
-import ./changes { Change }
-import ./cycles { Cycle, Walk }
+import ./cycles { Cycle }
 import ./fixtures { daily, date, days_after }
+import ./flags/reading { captions_by_date, flags }
 import ./ledger { Ledger }
-import ./timed_ledger { TimedLedger }
 
 // The years run for 51 weeks from Monday 6 January, so this is 7 July.
 const july = 182
-
-// `day` counts from 6 January.
-data Flag { day: Int, change: Change }
-
-fn flags(ledger: Ledger, cycle: Cycle) -> List<Flag> {
-  monday = date("2025-01-06").day_number()
-  bends.find(TimedLedger.of(ledger), Walk.of(ledger, cycle))
-    .map(bend => Flag { day: ledger.rows[bend.row].at.day - monday, change: bend.change })
-}
 
 fn count_among_100(is_so: fn(Int) -> Bool) -> Int { List.filled_by(100, is_so).count(each => each) }
 
@@ -78,8 +67,8 @@ test "three sales a day that move from mornings to afternoons get their flag" {
     if day < july { :mornings } else { :afternoons }
   })
 
-  [Flag { day, change: :veers(hour) }] = flags(ledger, :day) else panic("it needs one flag")
-  expect (day - july).abs() <= 3 and 12 <= hour < 17
+  [flag] = flags(ledger, :day) else panic("it needs one flag")
+  expect (flag.day() - july).abs() <= 3 and flag.change is :veers(12..=16)
 }
 
 // Each day's amount is drawn afresh from the 200 above `lowest`, and has `extra` added.
@@ -98,7 +87,7 @@ test "with profits and losses, at most 5 in 100 unchanged years get a flag" {
   expect fooled <= 5
 }
 
-test "nor do more if the profits and losses are by the hour" {
+test "with profits and losses by the hour, at most 5 in 100 unchanged shops get a flag" {
   fooled = count_among_100(seed => {
     var rng = random.new(seed)
     ledger = fixtures.by_place(:day, 120, (_, hour) => {
@@ -118,7 +107,7 @@ test "among profits and losses, a good day that moves nearly always gets just it
       if day.weekday() == if day < date("2025-07-07") { 6 } else { 7 } { 300 } else { 0 }
     })
 
-    flags(ledger, :week) is [Flag { day, change: :veers(6) }] and (day - july).abs() <= 7
+    flags(ledger, :week) is [flag] and flag.change == :veers(6) and (flag.day() - july).abs() <= 7
   })
 
   expect right >= 95
@@ -139,5 +128,5 @@ test "a month that's really quiet is still the tightest turn, though days vary b
     usual * rng.between(75, 125) * if day.month == 8 { 7 } else { 10 }
   })
 
-  expect flags(ledger, :year) == [Flag { day: 222, change: :tightest }]
+  expect captions_by_date(ledger, :year) == ["2025-08-16 tightest turn"]
 }

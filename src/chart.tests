@@ -1,6 +1,6 @@
 import random
 import time
-import ./fixtures { daily }
+import ./fixtures { busy_saturday, daily }
 import ./sample
 
 fn lettered(picture: Str, text: Str) -> Bool { picture.contains("aria-label=\"{text}\"") }
@@ -117,7 +117,6 @@ fn bunting_in(ledger: Ledger, cycle: Cycle? = none) -> List<Text> {
   })
 }
 
-const busy_saturday: [Int] = [480, 510, 540, 570, 720, 1080, 600]
 const busy_sunday: [Int] = [480, 510, 540, 570, 720, 600, 1080]
 
 // Twelve weeks of one habit from 6 January 2025, and then twelve of another.

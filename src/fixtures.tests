@@ -93,3 +93,18 @@ pub fn named(weekdays: Weekdays, hours: Str = "") -> Text {
   week = date("2025-01-06").through(date("2025-01-12")).filter(day => is_among(weekdays, day))
   week.map(day => "{stamps.weekday_names[day.weekday() - 1][..3]} {hours}").join(",")
 }
+
+// What a shop takes on each weekday, from Monday.
+pub const busy_saturday: [Int] = [480, 510, 540, 570, 720, 1080, 600]
+
+// How far trade is up or down: evenly by up to a tenth, or normally with this standard deviation.
+pub type Scatter = within_a_tenth | normal(F64)
+
+// The first kind gives thousandths, so that small amounts lose nothing by rounding.
+pub fn varied(edit rng: random.Rng, amount: Int?, scatter: Scatter) -> Int? {
+  usual = try amount
+  match scatter {
+    :within_a_tenth => usual * rng.between(900, 1100)
+    :normal(deviation) => (F64(usual) * max(1.0 + deviation * rng.normal(), 0.0)).to_int()
+  }
+}

@@ -90,7 +90,7 @@ fn date_text(ledger: Ledger, at: Stamp) -> Text {
   if beats.are_monthly(ledger) { at.month_text() } else { at.day_text(ledger.spans_years()) }
 }
 
-fn bunting_for(ledger: Ledger, cycle: Cycle, bend: Bend) -> Bunting {
+pub fn bunting_for(ledger: Ledger, cycle: Cycle, bend: Bend) -> Bunting {
   claim tells_of(result.caption.text, cycle, bend.change)
 
   at = ledger.rows[bend.row].at

@@ -1,23 +1,9 @@
 // Makes up shops whose habits are known, and reads what their bunting says.
 import random
 import time
-import ./cycles { Walk }
-import ./fixtures { by_place, date, days_after }
+import ./fixtures { busy_saturday, by_place, date, days_after, varied }
+import ./flags/reading { captions_by_date, captions_by_turn, flags }
 import ./openings { Opening }
-import ./timed_ledger { TimedLedger }
-
-data Flag { turn: Int, caption: Text }
-
-fn flags(ledger: Ledger, cycle: Cycle) -> List<Flag> {
-  walked = Walk.of(ledger, cycle)
-  bends.find(TimedLedger.of(ledger), walked).map(bend => {
-    caption = bunting_for(ledger, cycle, bend).caption.text
-    Flag {
-      turn: walked.turns.find_where(turn => turn.start == bend.row) else panic("it starts a turn"),
-      caption: caption.cut_text(": ").1 else caption,
-    }
-  })
-}
 
 // What each place takes in a turn, or none where the shop is shut and writes no row.
 type Amounts = List<Int?>
@@ -93,14 +79,11 @@ test "a habit that changes gets one flag, in that turn, which says where the tra
     after[place]
   })
 
-  expect flags(ledger, cycle) == match right_caption(cycle, before, after) {
-    some(caption) => [Flag { turn: switch, caption }]
-    none => List<Flag>()
+  expect captions_by_turn(ledger, cycle) == match right_caption(cycle, before, after) {
+    some(caption) => [(switch, caption)]
+    none => List<(Int, Text)>()
   }
 }
-
-// Real trade is up or down by as much as a tenth.
-fn varied(edit rng: random.Rng, amount: Int?) -> Int? { (try amount) * rng.between(900, 1100) }
 
 test "in trade that varies, a move of 7% is dated within a turn, and a move of 2% is no change" {
   var rng = random.new(each(0..60))
@@ -118,7 +101,11 @@ test "in trade that varies, a move of 7% is dated within a turn, and a move of 2
     by_place(
       cycle,
       24,
-      (turn, place) => varied(edit rng, if turn < 12 { before[place] } else { after[place] }),
+      (turn, place) => varied(
+        edit rng,
+        if turn < 12 { before[place] } else { after[place] },
+        :within_a_tenth,
+      ),
     ),
     cycle,
   )
@@ -202,8 +189,6 @@ test "one habit raises no flag when a place loses some of its rows" {
   expect flags(ledger, cycle).is_empty()
 }
 
-const busy_saturday: [Int] = [480, 510, 540, 570, 720, 1080, 600]
-
 // A week for each item, in which that many percent of the takings move from Saturday to Sunday.
 fn weeks_of(moved: [Int], seed: Int?) -> Ledger {
   var rng = random.new(seed else 0)
@@ -215,8 +200,7 @@ fn weeks_of(moved: [Int], seed: Int?) -> Ledger {
         else => 0
       }
 
-    if seed is none { return amount }
-    (F64(amount) * (1.0 + 0.1 * rng.normal())).to_int()
+    if seed is none { amount } else { varied(edit rng, amount, :normal(0.1)) }
   })
 }
 
@@ -234,10 +218,8 @@ test "a move that never lasts three turns running is no change" {
 }
 
 test "a move of three turns is a change, though it's not the same in each" {
-  expect flags(weeks_of(twelve_weeks + [8, 12, 10] + twelve_weeks, none), :week) == [
-    Flag { turn: 12, caption: "veers to Sunday" },
-    Flag { turn: 15, caption: "veers to Saturday" },
-  ]
+  expect captions_by_turn(weeks_of(twelve_weeks + [8, 12, 10] + twelve_weeks, none), :week)
+    == [(12, "veers to Sunday"), (15, "veers to Saturday")]
 }
 
 test "a slow move is one change, dated halfway through" {
@@ -261,7 +243,7 @@ test "a holiday in the middle of a short habit doesn't hide it" {
     busy_saturday[if week >= 12 and day >= 5 { 11 - day } else { day }]
   })
 
-  expect flags(ledger, :week) == [Flag { turn: 12, caption: "veers to Sunday" }]
+  expect captions_by_turn(ledger, :week) == [(12, "veers to Sunday")]
 }
 
 test "a long habit isn't lost because its neighbor is almost the same" {
@@ -270,7 +252,7 @@ test "a long habit isn't lost because its neighbor is almost the same" {
     100 * busy_saturday[day] + if week >= 6000 and day == 0 { 140 } else { 0 }
   })
 
-  expect flags(ledger, :week) == [Flag { turn: 12_000, caption: "veers to Sunday" }]
+  expect captions_by_turn(ledger, :week) == [(12_000, "veers to Sunday")]
 }
 
 test "a flag isn't dated by turns that have no rows for the places that changed" {
@@ -278,10 +260,14 @@ test "a flag isn't dated by turns that have no rows for the places that changed"
   lost_weeks = each(1, 5)
   ledger = by_place(:week, 24, (week, day) => {
     if day >= 5 and 12 - lost_weeks <= week < 12 { return none }
-    varied(edit rng, busy_saturday[if week >= 12 and day >= 5 { 11 - day } else { day }])
+    varied(
+      edit rng,
+      busy_saturday[if week >= 12 and day >= 5 { 11 - day } else { day }],
+      :within_a_tenth,
+    )
   })
 
-  expect flags(ledger, :week) == [Flag { turn: 12, caption: "veers to Sunday" }]
+  expect captions_by_turn(ledger, :week) == [(12, "veers to Sunday")]
 }
 
 test "whichever rows a month loses, a year's tightest turn is where trade was quiet" {
@@ -299,8 +285,7 @@ test "whichever rows a month loses, a year's tightest turn is where trade was qu
     "{by_shift[shift] * by_weekday[day.weekday() - 1] * if day.month == quiet_month { 7 } else { 10 }}"
   })
 
-  months = bends.find(TimedLedger.of(ledger), Walk.of(ledger, :year))
-    .map(bend => ledger.rows[bend.row].at.date().month)
+  months = flags(ledger, :year).map(flag => flag.date.month)
   expect months.size <= 1 and months.first() == quiet_month
 }
 
@@ -317,8 +302,8 @@ test "a log of single sales gets the flags of its hourly totals, whenever in the
     }
   }
 
-  moved: List<Flag> = [Flag { turn: 20, caption: "veers to 12:00" }]
-  expect flags(ledger.parse(text), :day) == if new_rush == 8 { [] } else { moved }
+  moved: List<(Int, Text)> = [(20, "veers to 12:00")]
+  expect captions_by_turn(ledger.parse(text), :day) == if new_rush == 8 { [] } else { moved }
 }
 
 test "rows that are off by under half a minute have the flags that they'd have on the dot" {
@@ -333,7 +318,8 @@ test "rows that are off by under half a minute have the flags that they'd have o
     rng.between(-15, 9) + if 2 * i >= exact.rows.size { gain } else { 0 }
   })
 
-  expect flags(off, :day) == flags(exact, :day)
+  // The dates may differ, since a turn's first row may be written just before midnight.
+  expect captions_by_turn(off, :day) == captions_by_turn(exact, :day)
 }
 
 const short_weekends = "Mon-Thu 08:00-17:00, Fri 08:00-12:30, Sat 08:00-12:30, Sun 10:00-14:00"
@@ -359,12 +345,6 @@ fn with_rush(open: Str, are_sales: Bool, first_hour: Int, rush: fn(Int) -> Int) 
   ledger.parse(text, opening: opening)
 }
 
-fn captions(ledger: Ledger, cycle: Cycle) -> List<Text> {
-  bends.find(TimedLedger.of(ledger), Walk.of(ledger, cycle)).map(bend => {
-    "{ledger.rows[bend.row].at.day_text(false)} {bunting_for(ledger, cycle, bend).caption.text}"
-  })
-}
-
 test "short days are no change, even in a log of single sales" {
   open = each(
     short_weekends,
@@ -372,7 +352,7 @@ test "short days are no change, even in a log of single sales" {
     "Mon 08:00-17:00, Wed-Fri 11:00-20:00",
   )
   ledger = with_rush(open, each(false, true), first_hour: each(8, 11, 16), _ => 11)
-  expect captions(ledger, each(Cycle.day, Cycle.week)).is_empty()
+  expect captions_by_date(ledger, each(Cycle.day, Cycle.week)).is_empty()
 }
 
 test "a rush that moves is found, though some days are short and others shut" {
@@ -383,7 +363,7 @@ test "a rush that moves is found, though some days are short and others shut" {
     11
   })
 
-  expect captions(ledger, :day) == ["27 Jan veers to 11:00"]
+  expect captions_by_date(ledger, :day) == ["2025-01-27 veers to 11:00"]
 }
 
 test "rows out of hours change no flag" (strays: List<(u8, u16, i16)>) {
@@ -407,20 +387,20 @@ test "rows out of hours change no flag" (strays: List<(u8, u16, i16)>) {
     if not is_near_hours { extra.add("{time.format(at)},{amount}\n") }
   }
 
-  flagged = captions(ledger.parse(regular, opening: opening), cycle)
+  flagged = captions_by_date(ledger.parse(regular, opening: opening), cycle)
   expect flagged.size == if moves { 1 } else { 0 }
-  expect captions(ledger.parse(regular + extra, opening: opening), cycle) == flagged
+  expect captions_by_date(ledger.parse(regular + extra, opening: opening), cycle) == flagged
 }
 
 test "Mondays out of hours are no new habit, and a first row that starts to come early isn't either" {
   mondays =
     by_place(:week, 24, (week, day) => if day > 0 { 100 } else if week < 12 { 1 } else { 500 })
-  expect captions(mondays, :week).size == 1
-  expect captions(fixtures.with_opening(mondays, "Tue-Sun"), :week).is_empty()
+  expect captions_by_date(mondays, :week).size == 1
+  expect captions_by_date(fixtures.with_opening(mondays, "Tue-Sun"), :week).is_empty()
 
   hourly = by_place(:day, 24, (_, hour) => if 8 <= hour < 12 { 10 * hour } else { none })
   early = fixtures.shifted(hourly, i => if i % 4 == 0 and i >= 64 { -120 } else { 0 })
-  expect captions(fixtures.with_opening(early, "Mon-Sun 08:00-12:00"), :day).is_empty()
+  expect captions_by_date(fixtures.with_opening(early, "Mon-Sun 08:00-12:00"), :day).is_empty()
 }
 
 test "a long holiday is neither a change nor a year's tightest turn" {
@@ -429,8 +409,8 @@ test "a long holiday is neither a change nor a year's tightest turn" {
   })
 
   shut = List.filled_by(4, i => "{2019 + i}-08-01..{2019 + i}-08-20").join(",")
-  expect captions(rows, :year).size == 1
-  expect captions(fixtures.with_opening(rows, none, shut), :year).is_empty()
+  expect captions_by_date(rows, :year).size == 1
+  expect captions_by_date(fixtures.with_opening(rows, none, shut), :year).is_empty()
 }
 
 // Twenty weeks of totals, with `clock` after each date. The busy day and the closing times both
@@ -457,13 +437,13 @@ test "daily totals get the bunting that they would with no times, whenever they'
   })
 
   plain = totals(open, split, _ => "")
-  expect captions(timed, :day).is_empty()
-  expect captions(timed, :year) == captions(plain, :year)
-  expect captions(timed, :week) == captions(plain, :week)
-  expect captions(timed, :week).size == 1
+  expect captions_by_date(timed, :day).is_empty()
+  expect captions_by_date(timed, :year) == captions_by_date(plain, :year)
+  expect captions_by_date(timed, :week) == captions_by_date(plain, :week)
+  expect captions_by_date(timed, :week).size == 1
 }
 
 test "rows aren't daily totals if over a tenth of their dates have several" {
   split = List.filled_by(15, i => 9 * i)
-  expect captions(totals("Mon-Sun 07:00-17:00", split, _ => " 17:00"), :week).is_empty()
+  expect captions_by_date(totals("Mon-Sun 07:00-17:00", split, _ => " 17:00"), :week).is_empty()
 }
