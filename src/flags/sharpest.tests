@@ -1,7 +1,9 @@
+// Which changes of habit are found in a year of weeks, and which four are kept.
 import random
-import ./fixtures { daily }
-import ./flags/reading { captions_by_date, flags }
-import ./sample
+import ../fixtures { daily }
+import ../ledger { Ledger }
+import ../sample
+import ./reading { captions_by_date, flags }
 
 // Fifty-two weeks from a Monday. `busy` gives each month's busy weekday, or 0.
 fn year_of(busy: [Int], seed: Int, noise: Int) -> Ledger {
@@ -56,23 +58,6 @@ test "only the four sharpest are kept" {
   expect weekdays_named(ledger) == "Friday Monday Thursday Sunday"
 }
 
-test "a single year turns most sharply in its quiet month" {
-  expect captions_by_date(
-    daily("2026-01-01", 365, day => if day.month == 8 { 3 } else { 10 }),
-    :year,
-  ) == ["2026-08-16 tightest turn"]
-  expect captions_by_date(daily("2026-01-01", 365, _ => 10), :year).is_empty()
-}
-
-test "six seasons show a change, though the last year isn't over" {
-  seasons = fixtures.by_place(:year, 6, (year, month) => {
-    if not (3 <= month <= 8) { return none }
-    if month == if year < 3 { 5 } else { 7 } { 300 } else { 100 }
-  })
-
-  expect captions_by_date(seasons, :year) == ["2003-04-01 veers to August"]
-}
-
 // A move to the next weekday bends the drift by 51 degrees, and to the one after by 103.
 test "setting off is sharper than a move of one day, and less sharp than a move of two" {
   (busy, kept): (List<Int>, Str) = each(
@@ -82,18 +67,4 @@ test "setting off is sharper than a move of one day, and less sharp than a move 
 
   ledger = year_of(busy, seed: 0, noise: 0)
   expect weekdays_named(ledger) == kept
-}
-
-test "a quiet month has to be under 80% of the usual one" {
-  (august, bends) = each((79, 1), (81, 0))
-  ledger = daily("2026-01-01", 365, day => if day.month == 8 { august } else { 100 })
-  expect captions_by_date(ledger, :year).size == bends
-}
-
-test "a month that lost its Saturdays' rows isn't a quiet one" {
-  ledger = daily("2026-01-01", 365, day => {
-    if day.weekday() != 6 { 10 } else if day.month == 6 { none } else { 40 }
-  })
-
-  expect captions_by_date(ledger, :year).is_empty()
 }

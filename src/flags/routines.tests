@@ -1,7 +1,7 @@
 // Makes up shops whose rush depends on the weekday, and reads their bunting by the day.
 import random
-import ./fixtures { by_place, varied }
-import ./flags/reading { captions_by_date, flags }
+import ../fixtures { by_place, varied }
+import ./reading { captions_by_date, flags }
 
 // The shop is open from 07:00 to 20:00. A rush takes 300, and any other hour 50.
 fn hourly(hour: Int, rush: Int) -> Int? {

@@ -1,10 +1,10 @@
 // Makes up years whose rows are drawn at random, and counts how many get the wrong bunting.
 import random
 import time
-import ./cycles { Cycle }
-import ./fixtures { daily, date, days_after }
-import ./flags/reading { captions_by_date, flags }
-import ./ledger { Ledger }
+import ../cycles { Cycle }
+import ../fixtures { daily, date, days_after }
+import ../ledger { Ledger }
+import ./reading { captions_by_date, flags }
 
 // The years run for 51 weeks from Monday 6 January, so this is 7 July.
 const july = 182
