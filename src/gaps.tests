@@ -49,7 +49,7 @@ test "a log of single sales only misses whole days" {
     == "3: 3 Mar"
 }
 
-// The owner's limit: whether row i, of those due every `days` days, was lost in a space that passes
+// README.md's limit: whether row i, of those due every `days` days, was lost in a space that passes
 // for a usual one, because so many were lost that the rest keep a rough beat.
 fn is_lost_in_rough_beat(is_kept: [Bool], days: Int, i: Int) -> Bool {
   kept = List.filled_by(is_kept.size, row => row).filter(row => is_kept[row])

@@ -1,5 +1,5 @@
 #!/usr/bin/env python3
-"""Makes up shops with opening hours, and checks their pictures against a slow model of the owner's rules."""
+"""Makes up shops with opening hours, and checks their pictures against a slow model of the rules."""
 import calendar
 import datetime
 import itertools

@@ -201,6 +201,27 @@ class Picture:
         return [element for element in self.page if element.get("class") == name]
 
 
+def bunting(picture):
+    """The date and the caption of each string of flags, which is tied to a pin of its own."""
+    strings = [label for label in picture.labels if label.is_bunting]
+    assert all(pin in string.anchors for pin, string in zip(picture.pins, strings, strict=True))
+    return [string.words for string in strings]
+
+
+def records(picture):
+    """The words of each record's label, of which there's one for each burst of flour."""
+    found = [label.words for label in picture.labels if label.words[0].startswith("record")]
+    assert len(found) == len(picture.of_class("flour"))
+    return found
+
+
+def crosses(picture):
+    """The dates beside the crosses, in a picture with so few that each has a label."""
+    found = [label.words[1] for label in picture.labels if label.words[0] == "missing"]
+    assert len(found) == len(picture.floor.crosses)
+    return found
+
+
 def signs_on(picture):
     """The signs on the walls. Each is a plaque, its words and an arrow."""
     return [each for each in picture.page if kind(each) == "g" and [kind(part) for part in each] == ["rect", "path", "path"]]

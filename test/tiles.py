@@ -1,24 +1,14 @@
 #!/usr/bin/env python3
-"""The owner's files from the ticket on --tile, and what their pictures must hold."""
-import datetime
+"""Checks that --tile sets the floor's scale, or is refused."""
 import itertools
 import math
-import os
-import pathlib
-import subprocess
 
-from reading import Picture, box_around, heading_to, holds, ink, kind, overlap, run, words_in
+from reading import Picture, box_around, crosses, heading_to, holds, ink, kind, overlap, records, run, words_in
+from shops import days, draw, refusal, save
 
 
-def days(count):
-    return [datetime.date(2025, 1, 6) + datetime.timedelta(days=i) for i in range(count)]
-
-
-def draw(name, lines, tile, *options):
-    print("checking", name)
-    pathlib.Path(f"{name}.csv").write_text("".join(f"{line}\n" for line in lines))
-    assert run(f"{name}.csv", "--tile", tile, *options, "-o", f"{name}.svg") == b""
-    picture = Picture(pathlib.Path(f"{name}.svg").read_bytes())
+def draw_at_tile(name, tile, *options):
+    picture = draw(name, "--tile", tile, *options)
     assert picture.floor.cycle == "week" and picture.floor.bar_length == 600
     assert picture.floor.bar_amount == float(tile)
     check_tiles(picture)
@@ -53,14 +43,12 @@ def margin_of(picture):
 
 
 def check_refused(name, tile):
-    command = [os.environ["PROGRAM"], f"{name}.csv", "--tile", tile, "-o", "refused.svg"]
-    refused = subprocess.run(command, capture_output=True, text=True)
-    assert (refused.returncode, refused.stdout) == (2, "") and f'--tile: "{tile}"' in refused.stderr
-    assert not pathlib.Path("refused.svg").exists()
+    assert f'--tile: "{tile}"' in refusal(2, name, "--tile", tile)
 
 
-def check_even():
-    picture = draw("even", ["date,takings"] + [f"{day},500" for day in days(56)], "1000")
+def check_even_trade():
+    save("even", [(day, 500) for day in days(56)])
+    picture = draw_at_tile("even", "1000")
     check_steps(picture, 56 * [30])
     assert picture.floor.points[-1] == picture.floor.points[0] and "= 1,000" in words_in(picture.page)
     usual = Picture(run("even.csv"))
@@ -70,43 +58,46 @@ def check_even():
     check_refused("even", "1,000")
 
 
-def check_busy():
-    picture = draw("busy", ["date,takings"] + [f"{day},{1500 if day.weekday() == 5 else 500}" for day in days(56)], "1000")
+def check_busy_saturdays():
+    save("busy", [(day, 1500 if day.weekday() == 5 else 500) for day in days(56)])
+    picture = draw_at_tile("busy", "1000")
     check_steps(picture, 8 * [30, 30, 30, 30, 30, 90, 30])
     check_end(picture, 480, 257)
     assert "= 1,000" in words_in(picture.page)
     check_refused("busy", "100")
 
 
-def check_six():
-    lines = [f"{day},600" for day in days(28) if day.weekday() != 0 and (day.month, day.day) != (1, 21)]
-    picture = draw("six", ["date,takings"] + lines, "300", "--open", "Tue-Sun", "--cycle", "week")
+def check_shut_mondays():
+    save("six", [(day, 600) for day in days(28) if day.weekday() != 0 and (day.month, day.day) != (1, 21)])
+    picture = draw_at_tile("six", "300", "--open", "Tue-Sun", "--cycle", "week")
     check_steps(picture, 23 * [120])
     check_end(picture, 120, 180)
-    assert len(picture.floor.crosses) == 1 and ["missing", "21 Jan"] in [label.words for label in picture.labels]
+    assert crosses(picture) == ["21 Jan"]
     assert "= 300" in words_in(picture.page)
 
 
-def check_kilos():
-    lines = [f"{day};{'7,50' if day.day == 16 else '5,00'}" for day in days(14)]
-    picture = draw("kilos", ["date;kilos"] + lines, "2.5", "--cycle", "week")
+def check_decimal_comma():
+    rows = [(day, "7,50" if day.day == 16 else "5,00") for day in days(14)]
+    save("kilos", rows, header=("date", "kilos"), separator=";")
+    picture = draw_at_tile("kilos", "2.5", "--cycle", "week")
     check_steps(picture, 10 * [120] + [180] + 3 * [120])
     check_end(picture, 60, 154)
-    assert ["record 7.5", "16 Jan"] in [label.words for label in picture.labels]
+    assert ["record 7.5", "16 Jan"] in records(picture)
 
 
 def check_dots():
     """A walk may be a single dot, and a long amount keeps clear of the rest of the key."""
     for amount, tile in [(0, "0.00000001"), (500, "1" + 60 * "0")]:
-        picture = draw("dot", [f"{day},{amount}" for day in days(21) if day.day != 15], tile, "--cycle", "week")
+        save("dot", [(day, amount) for day in days(21) if day.day != 15], header=None)
+        picture = draw_at_tile("dot", tile, "--cycle", "week")
         assert picture.floor.points == picture.floor.crosses == [picture.floor.start]
         assert {"start", "missing"} <= set(words_in(picture.page))
         boxes = [box_around(ink(each)) for each in picture.page if each.get("aria-label") or each.get("class") == "gaps"]
         assert not any(overlap(one, other) for one, other in itertools.combinations(boxes, 2))
 
 
-check_even()
-check_busy()
-check_six()
-check_kilos()
+check_even_trade()
+check_busy_saturdays()
+check_shut_mondays()
+check_decimal_comma()
 check_dots()

@@ -22,7 +22,7 @@ fn name_of(cycle: Cycle, place: Int) -> Text {
   }
 }
 
-// A model of the owner's rules, in exact arithmetic. It's none if the habit hasn't changed.
+// A model of the rules, in exact arithmetic. It's none if the habit hasn't changed.
 fn right_caption(cycle: Cycle, before: Amounts, after: Amounts) -> Text? {
   rises = List.filled_by(before.size, place => {
     (after[place] else 0) * total(before) - (before[place] else 0) * total(after)

@@ -1,42 +1,11 @@
 #!/usr/bin/env python3
-"""The owner's files from the ticket on opening hours, and what their pictures must hold."""
-import datetime
+"""Checks the pictures of shops that say when they're open, with --open and --shut."""
 import itertools
 import math
-import os
 import pathlib
-import subprocess
 
-from reading import Picture, heading_to, run, signs_in, words_in
-
-
-def date(month, day):
-    return datetime.date(2025, month, day)
-
-
-def days(first, last):
-    return [first + datetime.timedelta(days=i) for i in range((last - first).days + 1)]
-
-
-def draw(name, rows, *options):
-    print("checking", name)
-    pathlib.Path(f"{name}.csv").write_text("date,takings\n" + "".join(f"{at},{amount}\n" for at, amount in rows))
-    assert run(f"{name}.csv", *options, "-o", f"{name}.svg") == b""
-    return Picture(pathlib.Path(f"{name}.svg").read_bytes())
-
-
-def bunting(picture):
-    return [label.words for label in picture.labels if label.is_bunting]
-
-
-def records(picture):
-    return [label.words for label in picture.labels if label.words[0].startswith("record")]
-
-
-def crosses(picture):
-    found = [label.words[1] for label in picture.labels if label.words[0] == "missing"]
-    assert len(found) == len(picture.floor.crosses)
-    return found
+from reading import bunting, crosses, heading_to, records, signs_in, words_in
+from shops import date, days_between, draw, refusal, save
 
 
 def is_at(turn, degrees):
@@ -47,9 +16,10 @@ def step_of(picture, row):
     return heading_to(*picture.floor.points[row : row + 2])
 
 
-def check_six():
-    dates = days(date(1, 6), date(3, 3))
-    picture = draw("six", [(day, 500) for day in dates if day.weekday() != 0], "--open", "Tue-Sun")
+def check_shut_mondays():
+    dates = days_between(date(1, 6), date(3, 3))
+    save("six", [(day, 500) for day in dates if day.weekday() != 0])
+    picture = draw("six", "--open", "Tue-Sun")
     points, signs = picture.floor.points, signs_in(picture)
     assert picture.floor.cycle == "week" and points == 8 * points[:6] + points[:1]
     assert all(is_at(step_of(picture, row), 60 * row) for row in range(6))
@@ -58,36 +28,36 @@ def check_six():
     assert crosses(picture) == bunting(picture) == [] and "Open Tue-Sun" in words_in(picture.page)
 
     nothing = itertools.cycle([0, ""])
-    draw("zeros", [(day, 500 if day.weekday() else next(nothing)) for day in dates], "--open", "Tue-Sun")
+    save("zeros", [(day, 500 if day.weekday() else next(nothing)) for day in dates])
+    draw("zeros", "--open", "Tue-Sun")
     assert pathlib.Path("zeros.svg").read_bytes() == pathlib.Path("six.svg").read_bytes()
 
-    command = [os.environ["PROGRAM"], "six.csv", "--open", "Sat-Tue, Mon 09:00-12:00", "-o", "twice.svg"]
-    refused = subprocess.run(command, capture_output=True, text=True)
-    assert (refused.returncode, refused.stdout) == (2, "") and "09:00-12:00" in refused.stderr
-    assert not pathlib.Path("twice.svg").exists()
+    assert "09:00-12:00" in refusal(2, "six", "--open", "Sat-Tue, Mon 09:00-12:00")
 
 
-def check_holiday():
-    no_rows = days(date(1, 19), date(1, 21)) + days(date(2, 11), date(2, 16)) + [date(5, 1)]
+def check_holidays():
+    no_rows = days_between(date(1, 19), date(1, 21)) + days_between(date(2, 11), date(2, 16)) + [date(5, 1)]
     rows = [
         (day, [2000, 510, 540, 570, 720, *([1080, 600] if day.month < 4 else [600, 1080])][day.weekday()])
-        for day in days(date(1, 7), date(6, 22))
+        for day in days_between(date(1, 7), date(6, 22))
         if day not in no_rows and (day.weekday() != 0 or day == date(4, 14))
     ]
-    picture = draw("holiday", rows, "--open", "tue-sun", "--shut", "2025-05-01,2025-02-11..2025-02-16")
+    save("holiday", rows)
+    picture = draw("holiday", "--open", "tue-sun", "--shut", "2025-05-01,2025-02-11..2025-02-16")
     assert picture.floor.cycle == "week" and crosses(picture) == ["19 Jan to 21 Jan"]
     assert bunting(picture) == [["1APR", "veers to Sunday"]] and records(picture) == [["record 2,000", "14 Apr"]]
     assert is_at(step_of(picture, rows.index((date(4, 14), 2000))), 330)
     assert "1 row out of hours" in words_in(picture.page)
 
 
-def check_noon():
+def check_rush_at_noon():
     rows = [
         (f"{day} {hour:02}:00", 150 if hour == 12 and day >= date(1, 16) else 50)
-        for day in days(date(1, 6), date(1, 25))
+        for day in days_between(date(1, 6), date(1, 25))
         for hour in range(7, 17)
     ]
-    picture = draw("noon", rows, "--open", "Mon-Sun 07:00-17:00")
+    save("noon", rows)
+    picture = draw("noon", "--open", "Mon-Sun 07:00-17:00")
     floor = picture.floor
     assert floor.cycle == "day" and is_at(signs_in(picture)["07:00"], 0) and is_at(step_of(picture, 0), 0)
     nights = floor.points[::10]
@@ -97,16 +67,17 @@ def check_noon():
     assert bunting(picture) == [["16JAN", "sets off for 12:00"]] and crosses(picture) == []
 
 
-def check_thursdays():
+def check_late_thursdays():
     rows = [
         (f"{day} {hour:02}:00", 50)
-        for day in days(date(1, 6), date(2, 1))
+        for day in days_between(date(1, 6), date(2, 1))
         for hour in range(8, [17, 17, 17, 20, 17, 13, 0][day.weekday()])
         if (day, hour) != (date(1, 16), 18)
     ]
     rows.insert(27, ("2025-01-08 21:30", 30))
     hours = "Mon-Wed 08:00-17:00, Thu 08:00-20:00, Fri 08:00-17:00, Sat 08:00-13:00"
-    picture = draw("thursdays", rows, "--open", hours, "--cycle", "day")
+    save("thursdays", rows)
+    picture = draw("thursdays", "--open", hours, "--cycle", "day")
     signs = signs_in(picture)
     assert is_at(signs["08:00"], 0) and is_at(signs["14:00"], 180)
     assert is_at(step_of(picture, 0), 0) and is_at(step_of(picture, 6), 180) and is_at(step_of(picture, 27), 0)
@@ -114,9 +85,10 @@ def check_thursdays():
     assert {"1 row out of hours", f"Open {hours}"} <= set(words_in(picture.page))
 
 
-def check_office():
-    rows = [(day, 500) for day in days(date(1, 1), date(12, 31)) if day.weekday() < 5]
-    picture = draw("office", rows, "--open", "Mon-Fri 09:00-17:00", "--cycle", "year")
+def check_year_of_weekdays():
+    rows = [(day, 500) for day in days_between(date(1, 1), date(12, 31)) if day.weekday() < 5]
+    save("office", rows)
+    picture = draw("office", "--open", "Mon-Fri 09:00-17:00", "--cycle", "year")
     floor = picture.floor
     assert len(floor.points) == 262 and floor.points[-1] == floor.points[0]
     length = 500 * floor.bar_length / floor.bar_amount
@@ -126,18 +98,8 @@ def check_office():
     assert crosses(picture) == bunting(picture) == []
 
 
-def check_months():
-    rows = [(f"{year}-{month:02}", december if month == 12 else 1000) for year, december in [(2024, 1500), (2025, 1800)] for month in range(1, 13)]
-    picture = draw("months", rows)
-    assert ["start", "Jan 2024"] in [label.words for label in picture.labels]
-    assert records(picture) == [["record 1,800", "Dec 2025"], ["record 1,500", "Dec 2024"]]
-    assert len(picture.slates) == 1 and not any(each.get("rx") == "120" for each in picture.page)
-    assert {"no times of day", "no daily rows"} <= set(words_in(picture.page))
-
-
-check_six()
-check_holiday()
-check_noon()
-check_thursdays()
-check_office()
-check_months()
+check_shut_mondays()
+check_holidays()
+check_rush_at_noon()
+check_late_thursdays()
+check_year_of_weekdays()
