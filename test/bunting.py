@@ -1,10 +1,11 @@
 #!/usr/bin/env python3
 """Checks that bunting hangs where a habit changed, and nowhere else."""
 import datetime
+import pathlib
 import random
 
-from reading import bunting, words_in
-from shops import crowd, days, draw, save
+from reading import bunting, run, words_in
+from shops import crowd, date, days, draw, save
 
 BUSY_SATURDAY = [480, 510, 540, 570, 720, 1080, 600]
 BUSY_SUNDAY = [480, 510, 540, 570, 720, 600, 1080]
@@ -30,9 +31,18 @@ def check_marks(name, rows, *options, flags=(), crosses=()):
         """A row of 0 leaves the mixer where it was, and adds no point to the chalk."""
         return picture.floor.points[sum(amount != 0 for _, amount in rows[:count])]
 
-    assert bunting(picture) == [[date, caption] for date, caption, _ in flags]
+    assert bunting(picture) == [[day, caption] for day, caption, _ in flags]
     assert picture.pins == [point_after(count) for _, _, count in flags]
     assert picture.floor.crosses == [point_after(count) for count in crosses]
+
+
+def check_sample_year():
+    assert run("--sample", "-o", "year.csv") == b""
+    header, *lines = pathlib.Path("year.csv").read_text().splitlines()
+    assert (header, len(lines)) == ("date,takings", 1071)
+    picture = draw("year")
+    assert picture.floor.cycle == "week" and len(picture.floor.crosses) == 2
+    assert bunting(picture) == [["5MAR", "sets off for Saturday"], ["25JUN", "veers to Sunday"], ["24SEP", "veers to Tuesday"]]
 
 
 def check_move_to_sunday():
@@ -50,6 +60,30 @@ def check_move_to_lunchtime():
         for hour in range(7, 17)
     ]
     check_marks("lunch", rows, "--cycle", "day", flags=[("16JAN", "veers to 12:00", 100)])
+
+
+def check_nights_past_midnight():
+    rows = [
+        (day + datetime.timedelta(days=hour // 24), f"{hour % 24:02}:00", 300 if hour == (22 if i < 20 else 25) else 100)
+        for i, day in enumerate(days(40))
+        for hour in range(20, 26)
+    ]
+    save("bar", rows, header=("date", "time", "takings"), separator="\t")
+    picture = draw("bar")
+    assert picture.floor.cycle == "day" and picture.floor.crosses == [] and bunting(picture) == [["26JAN", "veers to 01:00"]]
+
+
+def check_move_at_weekends_only():
+    rush = lambda day: 8 if day.weekday() < 5 else 10 if day < date(3, 8) else 13
+    save("weekend", [(f"{day} {hour:02}:00", 400 if hour == rush(day) else 50) for day in days(112) for hour in range(7, 18)])
+    picture = draw("weekend")
+    assert picture.floor.cycle == "day" and picture.floor.crosses == [] and bunting(picture) == [["8MAR", "veers to 13:00"]]
+
+
+def check_quiet_month():
+    save("august", [(day, 300 if day.month == 8 else 500) for day in days(365, first=date(1, 1))])
+    picture = draw("august", "--cycle", "year")
+    assert picture.floor.cycle == "year" and bunting(picture) == [["16AUG", "tightest turn"]]
 
 
 def check_closing_on_mondays():
@@ -121,8 +155,12 @@ def check_random_profits_and_losses():
         assert bunting(draw("net", *options)) == []
 
 
+check_sample_year()
 check_move_to_sunday()
 check_move_to_lunchtime()
+check_nights_past_midnight()
+check_move_at_weekends_only()
+check_quiet_month()
 check_closing_on_mondays()
 check_missing_rows_and_growth_are_no_change()
 check_change_beats_drift()

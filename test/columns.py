@@ -1,7 +1,18 @@
 #!/usr/bin/env python3
 """Checks which columns of a file are drawn, and how their amounts are read."""
-from reading import bunting, records, words_in
-from shops import crowd, days, draw, refusal, save
+from reading import Picture, bunting, records, run, words_in
+from shops import crowd, csv_of, date, days, draw, refusal, save
+
+
+def check_columns_that_are_asked_for():
+    rows = [
+        (ordered, baked, 75, 80 if baked.weekday() == 5 and baked < date(3, 3) else 40)
+        for ordered, baked in zip(days(112, first=date(1, 4)), days(112))
+    ]
+    text = csv_of(rows, header=("ordered", "baked", "buns", "pies"))
+    picture = Picture(run("--date-column", "baked", "--amount-column", "pies", "--title", "Our pies", text=text))
+    assert words_in(picture.page)[:2] == ["Our pies", "112 rows of pies, 6 Jan 2025 to 27 Apr 2025. One turn of the beater is a week."]
+    assert bunting(picture) == [["3MAR", "evens out"]]
 
 
 def check_invoice_numbers_are_no_dates():
@@ -38,6 +49,7 @@ def check_settled_decimal_mark():
     assert records(draw("dollars")) == [["record 1,200", "8 Jan"]]
 
 
+check_columns_that_are_asked_for()
 check_invoice_numbers_are_no_dates()
 check_receipt_numbers_are_no_amounts()
 check_unreadable_takings_are_refused()

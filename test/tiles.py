@@ -43,7 +43,9 @@ def margin_of(picture):
 
 
 def check_refused(name, tile):
-    assert f'--tile: "{tile}"' in refusal(2, name, "--tile", tile)
+    message = refusal(2, name, "--tile", tile)
+    assert f'--tile: "{tile}"' in message
+    return message
 
 
 def check_even_trade():
@@ -64,7 +66,7 @@ def check_busy_saturdays():
     check_steps(picture, 8 * [30, 30, 30, 30, 30, 90, 30])
     check_end(picture, 480, 257)
     assert "= 1,000" in words_in(picture.page)
-    check_refused("busy", "100")
+    assert check_refused("busy", "100").endswith("too small for the whole walk to fit on the floor, so try 1000\n")
 
 
 def check_shut_mondays():
