@@ -6,7 +6,8 @@ The only exceptions are the limits that README.md gives.
 2. Every row shoves the mixer once, toward its place in the cycle, as far as its amount. A 0 in shut time
    isn't a row. Rows and cells are as CSV splits them, so a stray quote or comma can change them.
 3. What can't be read is refused, and never skipped or guessed at. That goes for a row, for an amount that
-   could mean two things, and for a column that's named as the amounts.
+   could mean two things, and for a column that's named as the amounts. Without semicolons or
+   `--decimal`, the mark is a point, so there an amount means just one thing.
 4. The same amount is the same distance anywhere on the floor, in any direction, and in any two charts that
    are drawn with the same `--tile`. The whole walk is on the floor.
 5. Missing rows are marked, and no amount is made up for them. An open day with no amount, between the first
