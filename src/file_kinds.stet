@@ -17,8 +17,8 @@ pub fn has_daily_totals(ledger: Ledger) -> Bool {
 }
 
 // Decides whether the day is left untried, which takes rows that would all shove about the same
-// way.
-// So this counts times and not rows: every date has just one, and they're in three hours at most.
+// way. So this counts times and not rows: every date has just one, and they're in three hours at
+// most.
 pub fn is_daily_reading(ledger: Ledger) -> Bool {
   times = Set.of(ledger.rows.map(row => row.at)).size
   days = Set.of(ledger.rows.map(row => row.at.day)).size
@@ -44,8 +44,8 @@ pub fn are_counts_uneven(stamps: [Stamp]) -> Bool {
   times.all(each => 10 * each < 9 * times.sum())
 }
 
-// Decides whether a day's hours are judged as lumpy trade. That only makes the bunting more wary,
-// so it's enough that no hour is due.
+// Decides whether a day's hours are judged as lumpy trade. That makes up no amounts, so it's enough
+// that no hour is due.
 pub fn are_hours_by_chance(timed: TimedLedger) -> Bool { timed.timetable.times.is_empty() }
 
 // Decides whether an hour with no row took nothing. A wrong 0 could fake a habit, so this asks
